@@ -86,9 +86,9 @@ pub fn Face.slice(self, meter: Int) -> Face {
 }
 
 // Describes two lengths of wall, end to end, as one.
-pub fn Face.joined(self, next: Face) -> Face {
-  claim result.condition() == worse(@condition(), next.condition())
-  claim result.cracks() == @cracks() + next.cracks()
+pub fn Face.joined(take self, next: Face) -> Face {
+  claim result.condition() == worse(old @condition(), next.condition())
+  claim result.cracks() == old @cracks() + next.cracks()
 
   if self is :seen(first) and next is :seen(second) {
     return :seen(Findings {

@@ -1,0 +1,93 @@
+// The block is laid out on a grid of whole meters. x grows to the east, and y to the south.
+
+pub const max_reach = 200
+
+pub type Coordinate = Int
+  where -max_reach <= it <= max_reach, "Give a whole number from -200 to 200."
+
+pub type Length = Int where 1 <= it <= max_reach, "Give a whole number from 1 to 200."
+
+pub table Side | label: Str {
+  north        | "North"
+  east         | "East"
+  south        | "South"
+  west         | "West"
+}
+
+pub fn Side.opposite(self) -> Side {
+  match self {
+    :north => :south
+    :east => :west
+    :south => :north
+    :west => :east
+  }
+}
+
+pub fn Side.runs_east(self) -> Bool { self is :north | :south }
+
+// The meters `from..to` of one side of a rectangle, counted from that side's north or west end.
+pub data Span { side: Side, from: Int, to: Int } where 0 <= from < to <= max_reach
+
+// One meter of a side.
+pub data Spot { side: Side, meter: Int }
+
+pub fn Span.length(self) -> Int { @to - @from }
+
+pub fn Span.has(self, spot: Spot) -> Bool { spot.side == @side and @from <= spot.meter < @to }
+
+pub data Outline { x: Coordinate, y: Coordinate, width: Length, depth: Length }
+
+pub fn Outline.right(self) -> Int { @x + @width }
+
+pub fn Outline.bottom(self) -> Int { @y + @depth }
+
+pub fn Outline.length(self, side: Side) -> Length {
+  if side.runs_east() { @width } else { @depth }
+}
+
+pub fn Outline.has(self, spot: Spot) -> Bool { 0 <= spot.meter < @length(spot.side) }
+
+// Whether the square meter whose north-west corner is at x and y lies inside.
+pub fn Outline.covers(self, x: Int, y: Int) -> Bool { @x <= x < @right() and @y <= y < @bottom() }
+
+pub fn Outline.overlaps(self, other: Outline) -> Bool {
+  @x < other.right() and other.x < @right() and @y < other.bottom() and other.y < @bottom()
+}
+
+// The part of this outline that runs along the other. Corners that only meet don't count.
+pub fn Outline.contact(self, other: Outline) -> Span? {
+  (west, east) = (max(@x, other.x) - @x, min(@right(), other.right()) - @x)
+  (north, south) = (max(@y, other.y) - @y, min(@bottom(), other.bottom()) - @y)
+  if west < east {
+    if other.bottom() == @y { return Span { side: :north, from: west, to: east } }
+    if other.y == @bottom() { return Span { side: :south, from: west, to: east } }
+  }
+
+  if north < south {
+    if other.right() == @x { return Span { side: :west, from: north, to: south } }
+    if other.x == @right() { return Span { side: :east, from: north, to: south } }
+  }
+
+  none
+}
+
+// Two neighbors agree on whether they touch, on which sides, and for how far.
+pub proof fn contact_is_mutual(a: Outline, b: Outline) {
+  claim (a.contact(b) is none) == (b.contact(a) is none)
+  claim if a.contact(b) is some(ours) and b.contact(a) is some(theirs) {
+    theirs.side == ours.side.opposite() and theirs.length() == ours.length()
+  }
+}
+
+pub proof fn ground_in_common_is_an_overlap(a: Outline, b: Outline, x: Int, y: Int) {
+  claim if a.covers(x, y) and b.covers(x, y) { a.overlaps(b) }
+}
+
+test "a contact is measured from each outline's own corner" {
+  long = Outline { x: 0, y: 0, width: 4, depth: 9 }
+  short = Outline { x: 4, y: 6, width: 3, depth: 5 }
+  expect long.contact(short) == Span { side: :east, from: 6, to: 9 }
+  expect short.contact(long) == Span { side: :west, from: 0, to: 3 }
+  expect long.contact(Outline { ..short, y: 9 }) is none
+  expect long.contact(Outline { ..short, x: 5 }) is none
+}

@@ -1,0 +1,78 @@
+// What's recorded about one house. Its walls are kept a meter at a time, so the record still holds
+// when a neighbor is drawn later and cuts one wall into two, or is removed and leaves two as one.
+import ./face { Face }
+import ./geometry { Outline, Side, Span, Spot }
+
+pub type Tenths = Decimal(1)
+pub type Height = Tenths where 1.5 <= it <= 15, "Give a height from 1.5 to 15 meters."
+
+pub table Slope | label: Str     | low_side: Side? {
+  unrecorded    | "Not recorded" | none
+  north         | "North"        | :north
+  east          | "East"         | :east
+  south         | "South"        | :south
+  west          | "West"         | :west
+  hollow        | "Hollow"       | none
+}
+
+// A broken spout still lets water out, but down the wall and not clear of it.
+pub table Spout | label: Str {
+  clear         | "Clear"
+  broken        | "Broken"
+  blocked       | "Blocked"
+}
+
+pub type House {
+  pub height: Height = 3.0,
+  pub slope: Slope = :unrecorded,
+  pub spouts: Map<Spot, Spout> = Map(),
+  meters: Map<Spot, Face> = Map(),
+}
+
+pub fn House.new() -> House {
+  claim every spot: Spot { result.face_at(spot) == :unvisited }
+
+  House {}
+}
+
+pub fn House.face_at(self, spot: Spot) -> Face { @meters.get(spot) else :unvisited }
+
+// A length of wall is as bad as its worst meter.
+pub fn House.face(self, span: Span) -> Face {
+  claim every meter in span.from..span.to {
+    result.condition().is_at_least(@face_at(Spot { side: span.side, meter }).condition())
+  }
+
+  claim any meter in span.from..span.to {
+    result.condition() == @face_at(Spot { side: span.side, meter }).condition()
+  }
+
+  // It's never sound unless somebody saw all of it.
+  claim if result.condition() == :sound {
+    every meter in span.from..span.to { @face_at(Spot { side: span.side, meter }) is :seen(_) }
+  }
+
+  var whole = @face_at(Spot { side: span.side, meter: span.from })
+  for meter in span.from + 1..span.to {
+    whole = whole.joined(@face_at(Spot { side: span.side, meter }))
+  }
+
+  whole
+}
+
+pub fn House.describe(edit self, span: Span, described: Face) {
+  claim every spot: Spot {
+    @face_at(spot)
+      == if span.has(spot) { described.slice(spot.meter) } else { (old self).face_at(spot) }
+  }
+
+  for meter in span.from..span.to {
+    @meters[Spot { side: span.side, meter }] = described.slice(meter)
+  }
+}
+
+// Whether every spout and crack would still be on the house if it had this outline.
+pub fn House.fits(self, outline: Outline) -> Bool {
+  @spouts.all((spot, _) => outline.has(spot))
+    and @meters.all((spot, recorded) => outline.has(spot) or recorded.cracks().is_empty())
+}
