@@ -1,4 +1,5 @@
 // What a surveyor records about one face of a wall.
+import json { Json }
 import ./condition { Condition, Grade, worse }
 
 pub table Material | label: Str {
@@ -38,6 +39,8 @@ pub type Findings {
   pub thickness: Thickness? = none,
 }
   claim every crack in @cracks { @grade.is_at_least(crack.width.least) }
+
+pub Findings is Json
 
 // Only a face that was seen has anywhere to keep a grade.
 pub type Face = unvisited | unseen(Obstacle) | seen(Findings)

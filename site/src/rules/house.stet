@@ -1,5 +1,6 @@
 // What's recorded about one house. Its walls are kept a meter at a time, so the record still holds
 // when a neighbor is drawn later and cuts one wall into two, or is removed and leaves two as one.
+import json { Json }
 import ./face { Face }
 import ./geometry { Outline, Side, Span, Spot }
 
@@ -28,6 +29,8 @@ pub type House {
   pub spouts: Map<Spot, Spout> = Map(),
   meters: Map<Spot, Face> = Map(),
 }
+
+pub House is Json
 
 pub fn House.new() -> House {
   claim every spot: Spot { result.face_at(spot) == :unvisited }

@@ -1,0 +1,120 @@
+// The whole record of one block. All else that the page shows is worked out from this.
+import json { Json }
+import ./face { Face }
+import ./geometry { Outline, Span }
+import ./house { House }
+
+pub type PlotId = Int
+
+// A street is an outlet for water, and so is a courtyard that has a drain to one.
+pub type Use = house(House) | courtyard(has_drain: Bool) | street
+
+pub data Plot { key id: PlotId, name: Text, outline: Outline, use: Use, remarks: Text = "" }
+
+pub fn Plot.house(self) -> read House? {
+  if @use is :house(built) { built } else { none }
+}
+
+pub fn Plot.is_house(self) -> Bool { @use is :house(_) }
+
+pub fn Plot.is_outlet(self) -> Bool { @use is :street | :courtyard(true) }
+
+// Two plots, which make the same pair whichever is named first.
+pub data Pair { low: PlotId, high: PlotId }
+
+pub fn Pair.new(a: PlotId, b: PlotId) -> Pair { Pair { low: min(a, b), high: max(a, b) } }
+
+pub type Refusal = overlaps(name: Text) | cuts_off_records
+
+pub type Survey {
+  pub name: Text,
+  pub readonly plots: Map<PlotId, Plot> = Map(),
+
+  // Houses that touch share the wall between them, unless they're listed here.
+  pub back_to_back: Set<Pair> = Set(),
+  next_id: PlotId = 1,
+}
+  claim every id, plot in @plots { plot.id == id and id < @next_id }
+  // allow(slow-guard): A block has tens of plots, or a few hundred at the most.
+  claim every i, a in @plots {
+    every j, b in @plots { i == j or not a.outline.overlaps(b.outline) }
+  }
+
+pub Survey is Json
+
+pub fn Survey.new(name: Str) -> Survey { Survey { name } }
+
+pub fn Survey.houses(self) -> List<Plot> { @plots.values().filter(plot => plot.is_house()) }
+
+pub fn Survey.name_of(self, id: PlotId) -> Text { @plots[id].name }
+
+pub fn Survey.names_of(self, ids: [PlotId]) -> List<Text> { ids.map(id => @name_of(id)) }
+
+// Returns a plot that's in the way of this outline, other than the one that's being moved.
+pub fn Survey.obstacle(self, outline: Outline, moving: PlotId? = none) -> read Plot? {
+  claim (result is none)
+    == every id, plot in @plots { moving == id or not plot.outline.overlaps(outline) }
+
+  for id, plot in @plots {
+    if moving != id and plot.outline.overlaps(outline) { return plot }
+  }
+
+  none
+}
+
+pub fn Survey.add(edit self, name: Str, outline: Outline, take use: Use) -> PlotId {
+  claim succeeds == every _, plot in old @plots { not plot.outline.overlaps(outline) }
+  claim if fails { identical(self, old self) }
+
+  if @obstacle(outline) is some(other) { fail Refusal.overlaps(other.name) }
+  id = @next_id
+  @next_id += 1
+  @plots[id] = Plot { id, name, outline, use }
+  id
+}
+
+// Moves or resizes a plot. Its records keep their distance from its north-west corner.
+pub fn Survey.place(edit self, id: PlotId, outline: Outline) {
+  claim if fails { identical(self, old self) }
+
+  if @obstacle(outline, moving: id) is some(other) { fail Refusal.overlaps(other.name) }
+  if not @plots.has(id) { return }
+  if @plots[id].use is :house(built) and not built.fits(outline) { fail Refusal.cuts_off_records }
+  @plots[id].outline = outline
+}
+
+pub fn Survey.remove(edit self, id: PlotId) { @plots.retain((other, _) => other != id) }
+
+// A blank name is ignored, since the report has no other way to speak of a plot.
+pub fn Survey.rename(edit self, id: PlotId, name: Str) {
+  if edit @plots.get(id) is some(plot) and not name.is_blank() { plot.name = name.trim() }
+}
+
+pub fn Survey.set_remarks(edit self, id: PlotId, remarks: Str) {
+  if edit @plots.get(id) is some(plot) { plot.remarks = remarks }
+}
+
+pub fn Survey.set_drain(edit self, id: PlotId, has_drain: Bool) {
+  if edit @plots.get(id) is some(plot) and plot.use is :courtyard(_) {
+    plot.use = :courtyard(has_drain)
+  }
+}
+
+pub fn Survey.change_house(edit self, id: PlotId, change: fn(edit House)) {
+  if edit @plots.get(id) is some(plot) and edit plot.use is :house(built) { change(edit built) }
+}
+
+pub fn Survey.describe(edit self, id: PlotId, span: Span, described: Face) {
+  @change_house(id, built => built.describe(span, described))
+}
+
+pub fn Survey.set_shared(edit self, pair: Pair, is_shared: Bool) {
+  if is_shared { @back_to_back.swap_remove(pair) } else { @back_to_back.add(pair) }
+}
+
+pub fn Survey.share_a_wall(self, a: Plot, b: Plot) -> Bool {
+  a.is_house()
+    and b.is_house()
+    and a.outline.contact(b.outline) is not none
+    and not @back_to_back.has(Pair(a.id, b.id))
+}

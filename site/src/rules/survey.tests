@@ -1,0 +1,29 @@
+import ./geometry { Spot }
+
+const corner = Outline { x: 0, y: 0, width: 5, depth: 4 }
+
+test "plots may touch, but not overlap" {
+  var block = Survey("Test")
+  _ = block.add("Cissé", corner, :house(House()))
+  lane = block.add("Lane", Outline { ..corner, x: 5 }, :street)
+  expect block.add("Yard", Outline { ..corner, y: 3 }, :courtyard(false)) fails :overlaps("Cissé")
+  expect block.place(lane, Outline { ..corner, x: 4 }) fails :overlaps("Cissé")
+  block.place(lane, Outline { ..corner, x: 6 })
+  expect block.plots[lane].outline.x == 6
+}
+
+test "a house can't shrink away from its spout" {
+  var block = Survey("Test")
+  id = block.add("Cissé", corner, :house(House()))
+  block.change_house(id, built => built.spouts[Spot { side: :north, meter: 4 }] = :clear)
+  expect block.place(id, Outline { ..corner, width: 4 }) fails :cuts_off_records
+}
+
+test "a survey reads back from JSON, unless its plots overlap there" {
+  var block = Survey("Test")
+  _ = block.add("Cissé", corner, :house(House()))
+  _ = block.add("Lane", Outline { ..corner, x: 5 }, :street)
+  text = json.encode(block)
+  expect json.try_decode<Survey>(text) == block
+  expect json.try_decode<Survey>(text.replace(`"x":5`, `"x":4`)) is none
+}
