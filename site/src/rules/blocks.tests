@@ -1,0 +1,28 @@
+// Helpers that build small blocks for the tests of the rules.
+import ./condition { Grade }
+import ./face { Crack, Face }
+import ./geometry { Outline, Side, Span }
+import ./house { House }
+import ./survey { PlotId, Survey, Use }
+
+pub fn add(edit block: Survey, use: Use, x: Int, y: Int, width: Int = 4, depth: Int = 4) -> PlotId {
+  block.add("Plot {block.plots.size + 1}", Outline { x, y, width, depth }, use)
+}
+
+// Houses of 4 by 4 meters, from west to east, whose ids count from 1.
+pub fn terrace(count: Int) -> Survey {
+  var block = Survey("Test")
+  for index in 0..count { _ = add(edit block, :house(House()), index * 4, 0) }
+  block
+}
+
+pub fn graded(grade: Grade, cracks: [Crack] = []) -> Face {
+  var described = Face.unvisited
+  described.set_grade(grade)
+  for crack in cracks { described.set_crack(crack) }
+  described
+}
+
+pub fn describe_side(edit block: Survey, id: PlotId, side: Side, described: Face) {
+  block.describe(id, Span { side, from: 0, to: block.plots[id].outline.length(side) }, described)
+}
