@@ -32,6 +32,9 @@ pub type Survey {
 
   // Houses that touch share the wall between them, unless they're listed here.
   pub back_to_back: Set<Pair> = Set(),
+
+  // The faces of each shared wall that was queried and found to be right, as they were then.
+  pub confirmed: Map<Pair, (Face, Face)> = Map(),
   next_id: PlotId = 1,
 }
   claim every id, plot in @plots { plot.id == id and id < @next_id }

@@ -1,0 +1,51 @@
+import ./blocks { describe_side, graded, terrace }
+import ./face { Crack, Face }
+
+fn block_with(front: Face, back: Face) -> Survey {
+  var block = terrace(2)
+  describe_side(edit block, 1, :east, front)
+  describe_side(edit block, 2, :west, back)
+  block
+}
+
+fn shared_wall(block: Survey) -> Wall { walls.find_walls(block)[:shared(Pair(1, 2))] }
+
+fn queried(front: Face, back: Face) -> List<Query> {
+  conflicts(shared_wall(block_with(front, back)))
+}
+
+fn built_of(material: Material?, thickness: Thickness?) -> Face {
+  var described = graded(:sound)
+  if edit described is :seen(found) { (found.material, found.thickness) = (material, thickness) }
+  described
+}
+
+test "grades are queried once they're two steps apart" {
+  expect queried(graded(:sound), graded(:worn)) == []
+  expect queried(graded(:sound), graded(:damaged)) == [:grades_differ(:sound, :damaged)]
+  expect queried(graded(:failing), graded(:worn)) == [:grades_differ(:failing, :worn)]
+  expect queried(graded(:failing), :unseen(:covered)) == []
+}
+
+test "material and thickness are queried only if both sides gave them" {
+  ours = built_of(:round_brick, 40)
+  expect queried(ours, built_of(none, none)) == []
+  expect queried(ours, built_of(:round_brick, 50)) == []
+  expect queried(ours, built_of(:cement_block, 51))
+    == [:materials_differ(:round_brick, :cement_block), :thicknesses_differ(40, 51)]
+}
+
+test "a gaping crack is queried unless the other side has a crack there" {
+  gaping = graded(:failing, cracks: [Crack { meter: 3, width: :gaping }])
+  expect queried(graded(:damaged), gaping) == [:one_sided_crack(2, 3)]
+  expect queried(graded(:damaged, cracks: [Crack { meter: 2 }]), gaping) == []
+}
+
+test "a confirmed wall is queried again when a face changes" {
+  var block = block_with(graded(:sound), graded(:damaged))
+  wall = shared_wall(block)
+  confirm(edit block, wall)
+  expect open_queries(block, shared_wall(block)) == []
+  describe_side(edit block, 2, :west, graded(:failing))
+  expect open_queries(block, shared_wall(block)) == [:grades_differ(:sound, :failing)]
+}
