@@ -1,8 +1,8 @@
 // Helpers that build small blocks for the tests of the rules.
 import ./condition { Grade }
 import ./face { Crack, Face }
-import ./geometry { Outline, Side, Span }
-import ./house { House }
+import ./geometry { Outline, Side, Span, Spot }
+import ./house { Height, House, Slope, Spout }
 import ./survey { PlotId, Survey, Use }
 
 pub fn add(edit block: Survey, use: Use, x: Int, y: Int, width: Int = 4, depth: Int = 4) -> PlotId {
@@ -25,4 +25,18 @@ pub fn graded(grade: Grade, cracks: [Crack] = []) -> Face {
 
 pub fn describe_side(edit block: Survey, id: PlotId, side: Side, described: Face) {
   block.describe(id, Span { side, from: 0, to: block.plots[id].outline.length(side) }, described)
+}
+
+// Gives the roof a spout in the second meter of its low edge.
+pub fn set_roof(
+  edit block: Survey,
+  id: PlotId,
+  slope: Slope,
+  height: Height = 3.0,
+  spout: Spout = :clear,
+) {
+  block.change_house(id, built => {
+    (built.slope, built.height) = (slope, height)
+    if slope.low_side is some(side) { built.spouts[Spot { side, meter: 1 }] = spout }
+  })
 }
