@@ -3,7 +3,7 @@ import ./condition { Grade }
 import ./face { Crack, Face }
 import ./geometry { Outline, Side, Span, Spot }
 import ./house { Height, House, Slope, Spout }
-import ./survey { PlotId, Survey, Use }
+import ./survey { Plot, PlotId, Survey, Use }
 
 pub fn add(edit block: Survey, use: Use, x: Int, y: Int, width: Int = 4, depth: Int = 4) -> PlotId {
   block.add("Plot {block.plots.size + 1}", Outline { x, y, width, depth }, use)
@@ -39,4 +39,54 @@ pub fn set_roof(
     (built.slope, built.height) = (slope, height)
     if slope.low_side is some(side) { built.spouts[Spot { side, meter: 1 }] = spout }
   })
+}
+
+// One cell of a generated block. Most are houses that share a height, so that water travels far.
+pub data Cell { kind: Choice, side: Side, is_tall: Bool, spouts: (Spout, Spout?), grade: Grade }
+pub type Choice = Int where 0 <= it <= 11
+
+// Lays the cells out three to a row, staggered like bricks, so that an edge may face two plots.
+pub fn generated(cells: [Cell]) -> Survey {
+  var block = Survey("Test")
+  for index, cell in cells[..min(cells.size, 12)] {
+    use: Use = match cell.kind {
+      5 => continue
+      6 | 7 => :street
+      8 | 9 => :courtyard(cell.is_tall)
+      else => :house(house_in(cell))
+    }
+
+    _ = add(edit block, use, index % 3 * 4 + index / 3 % 2 * 2, index / 3 * 4)
+  }
+
+  block
+}
+
+fn house_in(cell: Cell) -> House {
+  var built = House()
+  side = cell.side
+  built.height = if cell.is_tall { 4.0 } else { 3.0 }
+  built.slope = if cell.kind == 10 {
+    :hollow
+  } else {
+    Slope.from_name(side.name) else panic("no such slope")
+  }
+
+  built.spouts[Spot { side, meter: 0 }] = cell.spouts.0
+  if cell.spouts.1 is some(spout) { built.spouts[Spot { side, meter: 3 }] = spout }
+  built.describe(Span { side, from: 0, to: 4 }, graded(cell.grade))
+  built
+}
+
+// The plot that covers the square of ground just outside this spot.
+pub fn plot_outside(block: Survey, plot: Plot, spot: Spot) -> Plot? {
+  at = plot.outline
+  (x, y) = match spot.side {
+    :north => (at.x + spot.meter, at.y - 1)
+    :south => (at.x + spot.meter, at.y + at.depth)
+    :west => (at.x - 1, at.y + spot.meter)
+    :east => (at.x + at.width, at.y + spot.meter)
+  }
+
+  block.plots.values().first_where(other => other.outline.covers(x, y))
 }

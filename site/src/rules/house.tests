@@ -1,11 +1,5 @@
-import ./condition { Grade }
+import ./blocks { graded }
 import ./face { Crack }
-
-fn graded(grade: Grade) -> Face {
-  var described = Face.unvisited
-  described.set_grade(grade)
-  described
-}
 
 fn east(from: Int, to: Int) -> Span { Span { side: :east, from, to } }
 

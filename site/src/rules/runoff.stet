@@ -16,7 +16,7 @@ pub fn plot_beyond(block: Survey, plot: Plot, spot: Spot) -> PlotId? {
   none
 }
 
-fn is_higher(block: Survey, id: PlotId?, than: House) -> Bool {
+pub fn is_higher(block: Survey, id: PlotId?, than: House) -> Bool {
   other = block.plots.get(id else return false) else return false
   other.use is :house(built) and built.height > than.height
 }
@@ -101,3 +101,8 @@ pub fn Runoff.new(block: Survey) -> Runoff {
 
 // The roofs that this one's water crosses, beginning with itself.
 pub fn Runoff.downstream(self, roof: PlotId) -> List<PlotId> { flow.downstream(@network, roof) }
+
+// Every plot that these roofs pour onto, once each.
+pub fn Runoff.landings(self, roofs: [PlotId]) -> Set<PlotId> {
+  Set.of(roofs.flat_map(roof => @outfalls[roof].filter_map(outfall => outfall.onto)))
+}

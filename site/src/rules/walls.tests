@@ -1,4 +1,4 @@
-import ./blocks { add, describe_side, graded, terrace }
+import ./blocks { add, describe_side, graded, plot_outside, terrace }
 
 const between = WallId.shared(Pair(1, 2))
 
@@ -55,16 +55,4 @@ test "every meter round a house is in just one wall, which knows what's beyond i
       }
     }
   }
-}
-
-fn plot_outside(block: Survey, plot: Plot, spot: Spot) -> Plot? {
-  at = plot.outline
-  (x, y) = match spot.side {
-    :north => (at.x + spot.meter, at.y - 1)
-    :south => (at.x + spot.meter, at.y + at.depth)
-    :west => (at.x - 1, at.y + spot.meter)
-    :east => (at.x + at.width, at.y + spot.meter)
-  }
-
-  block.plots.values().first_where(other => other.outline.covers(x, y))
 }

@@ -1,0 +1,93 @@
+import ./blocks { Cell, add, generated, set_roof, terrace }
+import ./geometry { Side, Span }
+import ./survey { Pair }
+
+fn faults_in(block: Survey) -> List<Fault> {
+  find_faults(block, walls.find_walls(block).values(), Runoff(block))
+}
+
+fn own(id: PlotId, side: Side) -> WallId { :own(id, Span { side, from: 0, to: 4 }) }
+
+fn two_roofs_to_a_street() -> Survey {
+  var block = terrace(2)
+  _ = add(edit block, :street, 8, 0)
+  set_roof(edit block, 1, :east)
+  set_roof(edit block, 2, :east)
+  block
+}
+
+test "a broken spout soaks the wall under it, with the water of every roof above" {
+  var block = two_roofs_to_a_street()
+  expect faults_in(block) == []
+  set_roof(edit block, 2, :east, spout: :broken)
+  expect faults_in(block)
+    == [Fault { place: 2, cause: :broken_spout, sources: [1, 2], soaks: [own(2, :east)] }]
+}
+
+test "water against a taller house soaks the shared wall, or both that stand back to back" {
+  var block = two_roofs_to_a_street()
+  set_roof(edit block, 2, :east, height: 6.0)
+  fault = Fault { place: 1, cause: :higher_roof, sources: [1], soaks: [:shared(Pair(1, 2))] }
+  expect faults_in(block) == [fault]
+  block.set_shared(Pair(1, 2), false)
+  expect faults_in(block) == [Fault { ..fault, soaks: [own(1, :east), own(2, :west)] }]
+}
+
+test "a closed courtyard soaks every wall round it, even of a house that sends it no water" {
+  var block = terrace(1)
+  yard = add(edit block, :courtyard(false), 4, 0)
+  across = add(edit block, :house(House()), 8, 0)
+  expect faults_in(block).all(fault => fault.cause == :slope_unrecorded)
+  set_roof(edit block, 1, :east)
+  expect faults_in(block)[0] == Fault {
+    place: yard,
+    cause: :closed_courtyard,
+    sources: [1],
+    soaks: [own(1, :east), own(across, :west)],
+  }
+}
+
+test "two roofs that drain into each other are one fault" {
+  var block = two_roofs_to_a_street()
+  set_roof(edit block, 2, :west)
+  expect faults_in(block)
+    == [Fault { place: 1, cause: :circling, sources: [1, 2], soaks: [:shared(Pair(1, 2))] }]
+}
+
+test "a blocked spout traps water only if no other runs" {
+  var block = two_roofs_to_a_street()
+  set_roof(edit block, 2, :east, spout: :blocked)
+  expect faults_in(block).map(fault => fault.cause) == [:blocked_spout]
+  block.change_house(2, built => built.spouts[Spot { side: :east, meter: 3 }] = :clear)
+  expect faults_in(block).map(fault => fault.cause) == [:spare_spout]
+  block.change_house(2, built => built.spouts.clear())
+  expect faults_in(block).map(fault => fault.cause) == [:no_spout]
+}
+
+test "a roof is trapped just when a plain model says so, and then a fault says why" (
+  cells: List<Cell>,
+) {
+  block = generated(cells)
+  (water, found) = (Runoff(block), faults_in(block))
+  for plot in block.houses() {
+    expect water.is_trapped(plot.id) == not gets_away(block, plot, [])
+    expect water.is_trapped(plot.id)
+      == found.any(fault => fault.cause.traps and fault.sources.has(plot.id))
+  }
+}
+
+// Follows every drop across the ground's squares, with none of the code that it checks.
+fn gets_away(block: Survey, plot: Plot, crossed: List<PlotId>) -> Bool {
+  :house(built) = plot.use else return plot.use != :courtyard(false)
+  if crossed.has(plot.id) { return false }
+  var has_left = false
+  for spot, spout in built.spouts {
+    if spout == :blocked or spot.side.name != built.slope.name { continue }
+    below = blocks.plot_outside(block, plot, spot) else return false
+    if below.use is :house(next) and next.height > built.height { continue }
+    if not gets_away(block, below, crossed + [plot.id]) { return false }
+    has_left = true
+  }
+
+  has_left
+}
