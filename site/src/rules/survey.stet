@@ -3,6 +3,7 @@ import json { Json }
 import ./face { Face }
 import ./geometry { Outline, Span }
 import ./house { House }
+import ./rates { Rates }
 
 pub type PlotId = Int
 
@@ -28,6 +29,7 @@ pub type Refusal = overlaps(name: Text) | cuts_off_records
 
 pub type Survey {
   pub name: Text,
+  pub prices: Rates = Rates {},
   pub readonly plots: Map<PlotId, Plot> = Map(),
 
   // Houses that touch share the wall between them, unless they're listed here.

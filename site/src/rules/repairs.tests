@@ -1,0 +1,52 @@
+import ./blocks { Cell, add, describe_side, generated, graded, set_roof, terrace }
+import ./face { Crack }
+import ./runoff { Runoff }
+import ./survey { Pair, Survey }
+
+fn repairs_in(block: Survey) -> List<Repair> {
+  all_walls = walls.find_walls(block)
+  list_repairs(
+    all_walls,
+    faults.find_faults(block, all_walls.values(), Runoff(block)),
+    block.prices,
+  )
+}
+
+test "a shared wall is priced once, by its worse face, and two back to back are priced apart" {
+  var block = terrace(2)
+  describe_side(edit block, 1, :east, graded(:worn))
+  describe_side(edit block, 2, :west, graded(:damaged))
+  expect repairs_in(block).map(repair => (repair.cost, repair.share_of(1))) == [(24_000, 12_000)]
+  block.set_shared(Pair(1, 2), false)
+  expect repairs_in(block).map(repair => (repair.cost, repair.share_of(1)))
+    == [(6000, 6000), (24_000, 0)]
+}
+
+test "a damaged wall becomes urgent when a crack goes through it" {
+  var block = terrace(2)
+  describe_side(edit block, 1, :east, graded(:damaged, cracks: [Crack { meter: 1 }]))
+  expect not repairs_in(block)[0].is_urgent
+  describe_side(edit block, 2, :west, graded(:worn, cracks: [Crack { meter: 1 }]))
+  expect repairs_in(block)[0].is_urgent
+}
+
+test "a soaked wall is urgent if it's damaged, and brings in the roofs above without charging them" {
+  var block = terrace(2)
+  _ = add(edit block, :street, 8, 0)
+  set_roof(edit block, 1, :east)
+  set_roof(edit block, 2, :east, spout: :broken)
+  describe_side(edit block, 2, :east, graded(:worn))
+  expect repairs_in(block).map(repair => repair.is_urgent) == [true, false]
+  describe_side(edit block, 2, :east, graded(:damaged))
+  expect repairs_in(block).map(repair => repair.work) == [:spout, :patch]
+  for repair in repairs_in(block) {
+    expect repair.is_urgent and repair.payers == [2] and repair.households == Set.of([1, 2])
+  }
+}
+
+test "the households' shares of each repair add up to its cost" (cells: List<Cell>) {
+  block = generated(cells)
+  for repair in repairs_in(block) {
+    expect block.houses().sum(plot => repair.share_of(plot.id)) == repair.cost
+  }
+}
