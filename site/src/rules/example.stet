@@ -1,0 +1,85 @@
+// A made-up block, which shows a first visitor most of what a survey can find.
+import ./condition { Grade }
+import ./face { Crack, Face, Material }
+import ./geometry { Outline, Spot }
+import ./house { Height, House, Slope, Spout }
+import ./survey { Pair, Plot, Survey, Use }
+import ./walls
+
+pub fn example_block() -> Survey {
+  var block = Survey("Example block")
+  lay_out(edit block) catch _ { panic("the example's plots overlap") }
+  for _, wall in walls.find_walls(block) {
+    for stretch in wall.stretches() { block.describe(stretch.owner, stretch.span, seen(:sound)) }
+  }
+
+  record_damage(edit block)
+  block.set_shared(Pair(named(block, "Kontao").id, named(block, "Tapo").id), false)
+  block.set_remarks(named(block, "Nientao").id, "The east rooms are locked until market day.")
+  block
+}
+
+fn lay_out(edit block: Survey) {
+  plots: List<(Text, Int, Int, Int, Int, Use)> = [
+    ("Maïga", 0, 0, 10, 9, roofed(6.2, :south, [2, 7])),
+    ("Touré", 10, 0, 11, 6, roofed(3.2, :north, [2, 8])),
+    ("Cissé", 21, 0, 11, 8, roofed(3.6, :south, [9])),
+    ("Nientao", 10, 6, 11, 8, roofed(5.6, :south, [8])),
+    ("Diarra", 21, 8, 6, 7, roofed(3.0, :east, [5])),
+    ("Traoré", 0, 14, 12, 8, roofed(3.0, :south, [3], spout: :broken)),
+    ("Kontao", 12, 14, 9, 8, roofed(4.0, :west, [5])),
+    ("Tapo", 21, 15, 11, 7, roofed(3.4, :south, [7])),
+    ("Well court", 0, 9, 10, 5, :courtyard(true)),
+    ("Goat yard", 27, 8, 5, 7, :courtyard(false)),
+    ("Mosque Street", -3, -4, 38, 4, :street),
+    ("Market Street", -3, 22, 38, 4, :street),
+    ("Potters' Lane", -3, 0, 3, 22, :street),
+    ("River Lane", 32, 0, 3, 22, :street),
+  ]
+
+  for (name, x, y, width, depth, use) in plots {
+    _ = block.add(name, Outline { x, y, width, depth }, use)
+  }
+}
+
+fn record_damage(edit block: Survey) {
+  gaping = Crack { meter: 4, width: :gaping, course: :diagonal }
+  faces: List<(Text, Text, Face)> = [
+    ("Touré", "Maïga", seen(:failing, cracks: [Crack { meter: 1 }, gaping])),
+    ("Maïga", "Touré", seen(:worn, cracks: [Crack { meter: 1 }])),
+    ("Traoré", "Market Street", seen(:damaged, cracks: [Crack { meter: 4, width: :open }])),
+    ("Tapo", "Goat yard", seen(:damaged, cracks: [Crack { meter: 8, course: :horizontal }])),
+    ("Diarra", "Goat yard", seen(:worn)),
+    ("Cissé", "River Lane", seen(:worn)),
+    ("Kontao", "Traoré", seen(:worn, material: :molded_brick)),
+    ("Nientao", "Diarra", :unseen(:no_entry)),
+    ("Nientao", "Cissé", :unseen(:no_entry)),
+    ("Maïga", "Potters' Lane", :unvisited),
+  ]
+
+  for (name, toward, described) in faces {
+    plot = named(block, name)
+    span = plot.outline.contact(named(block, toward).outline) else panic("these plots don't touch")
+    block.describe(plot.id, span, described)
+  }
+}
+
+fn named(block: Survey, name: Str) -> Plot {
+  block.plots.values().first_where(plot => plot.name == name) else panic("no plot has this name")
+}
+
+fn roofed(height: Height, slope: Slope, spouts_at: [Int], spout: Spout = :clear) -> Use {
+  var built = House()
+  (built.height, built.slope) = (height, slope)
+  side = slope.low_side else panic("the example's roofs all slope")
+  for meter in spouts_at { built.spouts[Spot { side, meter }] = spout }
+  :house(built)
+}
+
+fn seen(grade: Grade, cracks: [Crack] = [], material: Material = :round_brick) -> Face {
+  var described = Face.unvisited
+  described.set_grade(grade)
+  for crack in cracks { described.set_crack(crack) }
+  if edit described is :seen(found) { (found.material, found.thickness) = (material, 45) }
+  described
+}
