@@ -16,9 +16,9 @@
   --terracotta: light-dark(#8c4420, #c9794a);
   --water: light-dark(#1671b8, #55aef0);
 
-  --sound: light-dark(#5d6b3c, #9db56d);
+  --sound: light-dark(#8a6a48, #a98a68);
   --unknown: light-dark(#75708a, #b0abc7);
-  --worn: light-dark(#c99400, #f0cb46);
+  --worn: light-dark(#d9a000, #f0cb46);
   --damaged: light-dark(#dd5a10, #ff8f45);
   --failing: light-dark(#a3162f, #ff8a9b);
 }

@@ -7,10 +7,11 @@ path { fill: none }
 .roof { fill: var(--roof) }
 .shadow { fill: #2b1605; opacity: 0.2; pointer-events: none }
 
-.masonry { stroke: var(--condition); stroke-width: 0.3 }
+.masonry { stroke: var(--condition); stroke-width: 0.32 }
 .shared .masonry { stroke-width: 0.6 }
 [data-condition="unknown"] .masonry { stroke-dasharray: 0.45 0.25 }
 .seam { stroke: var(--roof); stroke-width: 0.14; stroke-dasharray: 0 0.5; stroke-linecap: round }
+.torons { stroke: var(--sound); stroke-width: 0.13; stroke-linecap: round }
 .soaked { stroke: var(--water); stroke-width: 1.2; opacity: 0.35 }
 
 .urgent-mark circle { fill: #a3162f; stroke: white; stroke-width: 0.12 }
@@ -30,8 +31,17 @@ path { fill: none }
   stroke-dasharray: 0.25 0.75;
 }
 
+.rivulets {
+  stroke: var(--water);
+  stroke-width: 0.08;
+  stroke-linecap: round;
+  stroke-dasharray: 0.3 0.2;
+  opacity: 0.75;
+}
+
 @media (prefers-reduced-motion: no-preference) {
   .stream { animation: run 1.1s linear infinite }
+  .rivulets { animation: run 2.4s linear infinite }
 }
 
 @keyframes run {
@@ -45,6 +55,13 @@ path { fill: none }
   dominant-baseline: central;
 }
 
-.name.of-house text { font: 600 1.1px var(--font-heading) }
+.name.of-house text {
+  font: 600 1.1px var(--font-heading);
+  stroke: var(--roof);
+  stroke-width: 0.3;
+  stroke-linejoin: round;
+  paint-order: stroke;
+}
+
 .name .note { font: 0.6px var(--font-sans) }
 .name.of-house .flag { font: 700 0.62px var(--font-sans); fill: var(--failing) }

@@ -54,6 +54,9 @@ view WallLine(wall: Wall) {
 
   <g class="wall" class.shared={wall.is_shared()} data-condition={wall.condition()}>
     if notebook.found.is_soaked(wall.id()) { <path class="soaked" d={path}/> }
+    if wall.front.beyond is some(id) and notebook.block.plots.get(id)?.use == :street {
+      <path class="torons" d={shapes.torons(plot.outline, wall.front.span)}/>
+    }
     <path class="masonry" d={path}/>
     if wall.is_shared() { <path class="seam" d={path}/> }
   </g>
@@ -107,6 +110,7 @@ view Water(plot: Plot) {
     }
     for fall in falls key fall.spot {
       at = shapes.at_spot(plot.outline, fall.spot).toward(fall.spot.side, shapes.throw)
+      <path class="rivulets" d={shapes.rivulets(plot.outline, fall.spot)}/>
       <circle class="splash" cx={at.x} cy={at.y} r="0.22"/>
     }
   </g>

@@ -64,28 +64,55 @@ pub fn frame_of(block: Survey) -> Frame {
 // How far from the wall a spout throws its water.
 pub const throw = 1.2
 
-// The curves that water takes to a roof's spouts, both its own rain and what lands on it.
+// The curves that water takes to a roof's spouts from where it lands off other roofs.
 pub fn streams(block: Survey, water: Runoff, plot: Plot) -> List<Text> {
-  low = plot.house()?.slope.low_side else return []
-  run = F64(if low.runs_east() { plot.outline.depth } else { plot.outline.width })
-  var starts: List<(Point, Side)> = [(center(plot.outline).toward(low, run / 5.0), low)]
-  for roof, falls in water.outfalls {
-    for fall in falls {
-      if fall.onto != plot.id { continue }
-      side = fall.spot.side
-      starts.push((at_spot(block.plots[roof].outline, fall.spot).toward(side, throw), side))
+  var paths = List<Text>()
+  for exit in water.outfalls[plot.id] {
+    (spout, low) = (at_spot(plot.outline, exit.spot), exit.spot.side)
+    paths.push(line(spout.toward(low, -0.6), spout.toward(low, throw)))
+    for roof, falls in water.outfalls {
+      for fall in falls {
+        if fall.onto != plot.id { continue }
+        landing = at_spot(block.plots[roof].outline, fall.spot).toward(fall.spot.side, throw)
+        paths.push(curve(landing, fall.spot.side, spout.toward(low, -0.6), low))
+      }
     }
   }
 
-  water.outfalls[plot.id].flat_map(fall => {
-    starts.map(((start, heading)) => curve(start, heading, at_spot(plot.outline, fall.spot), low))
-  })
+  paths
+}
+
+// A fan of small curves, for the roof's own rain as it gathers at a spout.
+pub fn rivulets(outline: Outline, spot: Spot) -> Text {
+  low = spot.side
+  run = F64(if low.runs_east() { outline.depth } else { outline.width })
+  mouth = at_spot(outline, spot).toward(low, -0.5)
+  var path = ""
+  for spread in [-2.4, -1.2, 0.0, 1.2, 2.4] {
+    across = F64(spot.meter) + 0.5 + spread
+    if across < 0.5 or across > F64(outline.length(low)) - 0.5 { continue }
+    reach = min(run * 0.4, 3.2) * (1.0 - spread.abs() / 10.0)
+    path.add(curve(on_side(outline, low, across).toward(low, -reach), low, mouth, low))
+  }
+
+  path
+}
+
+// The palm beams that stand out from a house's street walls, which the plasterers climb on.
+pub fn torons(outline: Outline, span: Span) -> Text {
+  var path = ""
+  for meter in span.from + 1..span.to {
+    root = on_side(outline, span.side, F64(meter))
+    path.add(line(root, root.toward(span.side, 0.35)))
+  }
+
+  path
 }
 
 fn curve(start: Point, heading: Side, spout: Point, leaving: Side) -> Text {
   bend = min(((spout.x - start.x).abs() + (spout.y - start.y).abs()) / 4.0, 3.0)
   (first, second) = (start.toward(heading, bend), spout.toward(leaving, -bend))
-  "M{start.text()} C{first.text()} {second.text()} {spout.text()} L{spout.toward(leaving, throw).text()}"
+  "M{start.text()} C{first.text()} {second.text()} {spout.text()}"
 }
 
 // Lines across the frame, both ways, at every multiple of `step` meters.
