@@ -28,3 +28,38 @@
 [data-condition="worn"] { --condition: var(--worn) }
 [data-condition="damaged"] { --condition: var(--damaged) }
 [data-condition="failing"] { --condition: var(--failing) }
+
+.badge.wet { background: color-mix(in srgb, var(--water) 14%, transparent); color: light-dark(#0d5a96, #8ccafa) }
+
+/* These are shared by the pages of the form. */
+.panel {
+  display: grid;
+  grid-template-columns: minmax(0, 1fr);
+  gap: 1.1rem;
+  padding: 1.1rem 1.25rem 1.25rem;
+  border: 1px solid var(--border);
+  border-radius: 0.75rem;
+  background: var(--card);
+  overflow-wrap: anywhere;
+}
+
+.panel h2 { font-size: 1.6rem; outline: none; scroll-margin-block: 10rem }
+.panel h3 { font-size: 1.1rem }
+.panel section { display: grid; grid-template-columns: minmax(0, 1fr); gap: 0.65rem }
+
+/* A list in which each row is one button. */
+.rows { margin: 0; padding: 0; list-style: none }
+.rows li { margin: 0; border-bottom: 1px solid var(--border) }
+.rows small { display: block; color: var(--muted-foreground) }
+.rows button > :first-child { margin-inline-end: auto }
+.rows button:hover { background: var(--muted) }
+
+.rows button {
+  display: flex;
+  flex-wrap: wrap;
+  align-items: center;
+  gap: 0.35rem;
+  width: 100%;
+  padding: 0.6rem 0.4rem;
+  text-align: start;
+}

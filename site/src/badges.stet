@@ -1,0 +1,5 @@
+import ./rules/condition { Condition }
+
+pub view ConditionBadge(state: Condition) {
+  <span class="condition" data-condition={state}>{state.label}</span>
+}

@@ -1,0 +1,24 @@
+// What the surveyor is looking at.
+import ./notebook
+import ./rules/survey { PlotId }
+import ./rules/walls { WallId }
+
+var plot_id: PlotId? = none
+var wall_id: WallId? = none
+
+// Each of these is none once the thing that was chosen has gone from the survey.
+pub live plot = if @plot_id is some(id) { copy notebook.block.plots.get(id) } else { none }
+pub live wall = if @wall_id is some(id) { copy notebook.found.walls.get(id) } else { none }
+
+pub fn show_block() { go_to(none, none) }
+
+pub fn show_plot(id: PlotId) { go_to(id, none) }
+
+pub fn show_face(house: PlotId, id: WallId) { go_to(house, id) }
+
+fn go_to(next_plot: PlotId?, next_wall: WallId?) {
+  (@plot_id, @wall_id) = (next_plot, next_wall)
+
+  // This also brings the form into view on a phone, where it's below the plan.
+  Window.focus("form-title")
+}

@@ -1,0 +1,23 @@
+// The form beside the plan, which shows the block, one plot or one wall.
+import ../cursor
+import ../rules/survey { Plot }
+import ../wording
+import ./heading { Heading }
+import ./overview { Overview }
+import ./wall_list { WallList }
+
+pub view FormPanel() {
+  <aside class="panel" aria-label="Survey form">
+    if cursor.plot is some(plot) { <PlotForm key={plot.id} plot={plot}/> } else { <Overview/> }
+  </aside>
+}
+
+view PlotForm(plot: Plot) {
+  <Heading
+    title={plot.name}
+    subtitle="{wording.kind_of(plot)}, {plot.outline.width} by {plot.outline.depth} m"
+    parent="Block"
+    on.back={cursor.show_block()}
+  />
+  <WallList plot={plot}/>
+}
