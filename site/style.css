@@ -4,24 +4,50 @@
 
 :root {
   --font-heading: "Iowan Old Style", "Palatino Linotype", Palatino, Georgia, serif;
-  --background: light-dark(#fbf7f0, #1b1612);
+  --background: #fbf7f0;
 
   /* The plan and the other drawings use the colors of the town. */
-  --ink: light-dark(#3a2414, #f5e8d5);
-  --ground: light-dark(#f6efe2, #211b16);
-  --street: light-dark(#eadfca, #322a22);
-  --courtyard: light-dark(#d9d3a9, #3b3d28);
-  --roof: light-dark(#e9c898, #57402b);
-  --plaster: light-dark(#d6ab76, #8a6540);
-  --terracotta: light-dark(#8c4420, #c9794a);
-  --water: light-dark(#1671b8, #55aef0);
+  --ink: #3a2414;
+  --ground: #f6efe2;
+  --street: #eadfca;
+  --courtyard: #d9d3a9;
+  --roof: #e9c898;
+  --plaster: #d6ab76;
+  --terracotta: #8c4420;
+  --water: #1671b8;
+  --water-text: #0d5a96;
+  --mud: #6b3418;
 
-  --sound: light-dark(#8a6a48, #a98a68);
-  --unknown: light-dark(#75708a, #b0abc7);
-  --worn: light-dark(#d9a000, #f0cb46);
-  --damaged: light-dark(#dd5a10, #ff8f45);
-  --failing: light-dark(#a3162f, #ff8a9b);
+  --sound: #8a6a48;
+  --unknown: #75708a;
+  --worn: #d9a000;
+  --damaged: #dd5a10;
+  --failing: #a3162f;
 }
+
+@media screen and (prefers-color-scheme: dark) {
+  :root {
+    --background: #1b1612;
+    --ink: #f5e8d5;
+    --ground: #211b16;
+    --street: #322a22;
+    --courtyard: #3b3d28;
+    --roof: #57402b;
+    --plaster: #8a6540;
+    --terracotta: #c9794a;
+    --water: #55aef0;
+    --water-text: #8ccafa;
+    --mud: #3d2212;
+    --sound: #a98a68;
+    --unknown: #b0abc7;
+    --worn: #f0cb46;
+    --damaged: #ff8f45;
+    --failing: #ff8a9b;
+  }
+}
+
+h1, h2, h3 { font-family: var(--font-heading); letter-spacing: 0 }
+h1, h2, h3, p { margin: 0 }
 
 [data-condition="sound"] { --condition: var(--sound) }
 [data-condition="unknown"] { --condition: var(--unknown) }
@@ -29,7 +55,7 @@
 [data-condition="damaged"] { --condition: var(--damaged) }
 [data-condition="failing"] { --condition: var(--failing) }
 
-.badge.wet { background: color-mix(in srgb, var(--water) 14%, transparent); color: light-dark(#0d5a96, #8ccafa) }
+.badge.wet { background: color-mix(in srgb, var(--water) 14%, transparent); color: var(--water-text) }
 
 /* These are shared by the pages of the form. */
 .panel {
@@ -63,3 +89,39 @@
   padding: 0.6rem 0.4rem;
   text-align: start;
 }
+
+/* A row of radio buttons that look like one control. Each input lies unseen over its label. */
+.choices { display: flex; flex-wrap: wrap; gap: 0.3rem; margin: 0; padding: 0; border: 0 }
+.choices legend { margin-bottom: 0.4rem; font-size: inherit }
+.choices input { position: absolute; inset: 0; width: 100%; height: 100%; margin: 0; opacity: 0; cursor: inherit }
+
+.choices label {
+  --tone: var(--condition, var(--water));
+  position: relative;
+  display: block;
+  flex: 1 1 auto;
+  padding: 0.55rem 0.4rem;
+  border: 1px solid var(--border);
+  border-radius: 0.45rem;
+  text-align: center;
+  white-space: nowrap;
+  cursor: pointer;
+}
+
+.choices label:has(:checked) {
+  border-color: var(--tone);
+  background: color-mix(in srgb, var(--tone) 16%, transparent);
+  box-shadow: inset 0 0 0 1px var(--tone);
+}
+
+.choices label:has(:focus-visible) { outline: 2px solid var(--ring); outline-offset: 2px }
+.choices label:has(:disabled) { opacity: 0.45; cursor: not-allowed }
+
+.pair { display: grid; grid-template-columns: repeat(2, minmax(0, 1fr)); gap: 0.65rem; align-items: start }
+
+/* A list of things that can each be changed or removed, such as cracks or spouts. */
+.entries { display: grid; gap: 0.4rem; margin: 0; padding: 0; outline: none }
+.entries:empty { display: none }
+.entries li { display: flex; align-items: center; gap: 0.4rem; margin: 0 }
+.entries li > span { flex: 1 }
+.entries select { width: auto }

@@ -1,5 +1,4 @@
 .masthead {
-  --mud: light-dark(#6b3418, #3d2212);
   position: relative;
   display: flex;
   flex-wrap: wrap;

@@ -46,7 +46,7 @@ view HouseRow(plot: Plot) {
         <span class="badge warning">"Queried"</span>
       }
       if found.water.is_trapped(plot.id) { <span class="badge wet">"Water trapped"</span> }
-      if found.parties.any(party => party.households.has(plot.id)) {
+      if found.urgent().any(repair => repair.payers.has(plot.id)) {
         <span class="badge danger">"Urgent"</span>
       }
     </button>

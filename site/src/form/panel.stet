@@ -4,11 +4,20 @@ import ../rules/survey { Plot }
 import ../wording
 import ./heading { Heading }
 import ./overview { Overview }
+import ./wall_form { WallForm }
 import ./wall_list { WallList }
 
 pub view FormPanel() {
   <aside class="panel" aria-label="Survey form">
-    if cursor.plot is some(plot) { <PlotForm key={plot.id} plot={plot}/> } else { <Overview/> }
+    if cursor.plot is some(plot) {
+      if cursor.wall is some(wall) and wall.stretch_of(plot.id) is some(stretch) {
+        <WallForm key={(plot.id, wall.id())} wall={wall} stretch={stretch}/>
+      } else {
+        <PlotForm key={plot.id} plot={plot}/>
+      }
+    } else {
+      <Overview/>
+    }
   </aside>
 }
 

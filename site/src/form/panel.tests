@@ -9,10 +9,10 @@ test "the overview says what each house needs" {
     "Maïga 1 unseen Queried Urgent",
     "Touré Queried Urgent",
     "Cissé Water trapped Urgent",
-    "Nientao 2 unseen Urgent",
+    "Nientao 2 unseen",
     "Diarra Water trapped Urgent",
     "Traoré Queried Urgent",
-    "Kontao Queried Urgent",
+    "Kontao Queried",
     "Tapo Urgent",
   ]
 

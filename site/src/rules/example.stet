@@ -80,6 +80,7 @@ fn seen(grade: Grade, cracks: [Crack] = [], material: Material = :round_brick) -
   var described = Face.unvisited
   described.set_grade(grade)
   for crack in cracks { described.set_crack(crack) }
-  if edit described is :seen(found) { (found.material, found.thickness) = (material, 45) }
+  described.set_material(material)
+  described.set_thickness(45)
   described
 }

@@ -80,6 +80,14 @@ pub fn Face.remove_crack(edit self, meter: Int) {
   if edit self is :seen(found) { found.cracks.retain(crack => crack.meter != meter) }
 }
 
+pub fn Face.set_material(edit self, material: Material?) {
+  if edit self is :seen(found) { found.material = material }
+}
+
+pub fn Face.set_thickness(edit self, thickness: Thickness?) {
+  if edit self is :seen(found) { found.thickness = thickness }
+}
+
 // What this face says about one meter of its length.
 pub fn Face.slice(self, meter: Int) -> Face {
   claim result.condition() == @condition()

@@ -1,0 +1,152 @@
+// The fields that describe one face of a wall.
+import icons { Icon }
+import ../notebook
+import ../rules/condition { grades }
+import ../rules/face { Course, Crack, Face, Findings, Material, Obstacle, Width }
+import ../rules/walls { Stretch }
+import ./elevation { Elevation }
+
+fn change_face(stretch: Stretch, make_change: fn(edit Face)) {
+  var described = copy stretch.face
+  make_change(edit described)
+  notebook.change(block => block.describe(stretch.owner, stretch.span, described))
+}
+
+pub view FaceForm(stretch: Stretch) {
+  <section class="face">
+    <ConditionChoices stretch={stretch}/>
+    <Elevation stretch={stretch}>
+      if stretch.face is :seen(_) { <CrackButtons stretch={stretch}/> }
+    </Elevation>
+    match stretch.face {
+      :unvisited => <p class="muted">
+        "Choose a condition, or “Not seen” if you couldn't look at it."
+      </p>
+      :unseen(obstacle) => <ObstacleField stretch={stretch} obstacle={obstacle}/>
+      :seen(found) => <FindingsFields stretch={stretch} found={found}/>
+    }
+  </section>
+}
+
+view ConditionChoices(stretch: Stretch) {
+  state = stretch.face.condition()
+
+  <fieldset class="choices">
+    <legend>"Condition of this face"</legend>
+    for grade in grades {
+      <label data-condition={grade}>
+        <input
+          type="radio"
+          name="condition"
+          checked={state == grade}
+          disabled={not stretch.face.allows(grade)}
+          on.change={change_face(stretch, it => it.set_grade(grade))}
+        />
+        {grade.label}
+      </label>
+    }
+    <label data-condition="unknown">
+      <input
+        type="radio"
+        name="condition"
+        checked={stretch.face is :unseen(_)}
+        disabled={not stretch.face.cracks().is_empty()}
+        on.change={change_face(stretch, it => it = :unseen(:no_entry))}
+      />
+      "Not seen"
+    </label>
+  </fieldset>
+  if state != :unknown {
+    <small class="muted">
+      {state.meaning}
+      if not stretch.face.cracks().is_empty() { " Its cracks rule out the faded choices." }
+    </small>
+  }
+}
+
+view CrackButtons(stretch: Stretch) {
+  for meter in stretch.span.from..stretch.span.to {
+    number = meter - stretch.span.from + 1
+    is_cracked = stretch.face.cracks().any(crack => crack.meter == meter)
+    <button
+      class="plain meter"
+      aria-label="Crack in meter {number}"
+      aria-pressed={is_cracked}
+      on.click={change_face(stretch, it => if is_cracked {
+        it.remove_crack(meter)
+      } else {
+        it.set_crack(Crack { meter })
+      })}
+    >
+      "{number}"
+    </button>
+  }
+}
+
+view ObstacleField(stretch: Stretch, obstacle: Obstacle) {
+  <label>
+    "Why not?"
+    <select value={obstacle} on.change={change_face(stretch, it => it = :unseen(value))}>
+      for choice in Obstacle.all { <option value={choice.name}>{choice.label}</option> }
+    </select>
+  </label>
+}
+
+view FindingsFields(stretch: Stretch, found: Findings) {
+  (left, right) = if stretch.span.side.runs_east() { ("West", "East") } else { ("North", "South") }
+
+  <small class="ends muted">
+    <span>{left}</span>"Press a meter to mark a crack"<span>{right}</span>
+  </small>
+  <ul class="entries" tabindex="-1">
+    for crack in found.cracks { <CrackRow stretch={stretch} crack={crack}/> }
+  </ul>
+  <div class="pair">
+    <label>
+      "Built of"
+      <select value={found.material} on.change={change_face(stretch, it => it.set_material(value))}>
+        <option value="">"Can't tell"</option>
+        for choice in Material.all { <option value={choice.name}>{choice.label}</option> }
+      </select>
+    </label>
+    <label>
+      "Thickness in cm"
+      <input
+        inputmode="numeric"
+        value={found.thickness}
+        on.change={change_face(stretch, it => it.set_thickness(value))}
+      />
+    </label>
+  </div>
+}
+
+view CrackRow(stretch: Stretch, crack: Crack) {
+  fn save(changed: Crack) { change_face(stretch, it => it.set_crack(changed)) }
+
+  number = stretch.offset_of(crack) + 1
+
+  <li>
+    <span>"Meter {number}"</span>
+    <select
+      aria-label="Width of the crack in meter {number}"
+      value={crack.width}
+      on.change={save(Crack { ..crack, width: value })}
+    >
+      for choice in Width.all { <option value={choice.name}>{choice.label}</option> }
+    </select>
+    <select
+      aria-label="Course of the crack in meter {number}"
+      value={crack.course}
+      on.change={save(Crack { ..crack, course: value })}
+    >
+      for choice in Course.all { <option value={choice.name}>{choice.label}</option> }
+    </select>
+    <button
+      class="ghost icon"
+      aria-label="Remove the crack in meter {number}"
+      on.click={change_face(stretch, it => it.remove_crack(crack.meter))}
+    >
+      <Icon name={icons.x}/>
+    </button>
+  </li>
+}

@@ -1,0 +1,60 @@
+import test_tabs { BrowserTab, css, open_tab }
+import ../steps { open_wall, title }
+
+with test_tabs
+
+// This wall of 9 meters hasn't been visited.
+fn open_lane_wall(tab: BrowserTab) {
+  tab.click("Open Maïga")
+  open_wall(tab, "Potters' Lane")
+}
+
+test "a face starts with nothing chosen, and what's entered outlasts a reload" {
+  tab = open_tab("/")
+  open_lane_wall(tab)
+  expect not tab.is_checked("Sound") and not tab.is_checked("Not seen")
+  tab.click("Worn")
+  tab.type("Built of", "Cement block")
+  tab.type("Thickness in cm", "35")
+  tab.press("enter")
+  tab.reload()
+  expect tab.is_visible("42 of 42 wall faces visited")
+  open_lane_wall(tab)
+  expect tab.is_checked("Worn") and tab.value("Thickness in cm") == "35"
+  expect tab.value("Built of") == "cement_block"
+}
+
+test "a crack is drawn in its meter, and rules out the grades that it contradicts" {
+  tab = open_tab("/")
+  open_lane_wall(tab)
+  tab.click("Sound")
+  tab.click("Crack in meter 5")
+  expect tab.attribute(css(".crack"), "transform") == "translate(200 52)"
+  expect tab.is_checked("Worn") and tab.is_disabled("Sound") and tab.is_disabled("Not seen")
+  tab.type("Width of the crack in meter 5", "Gaping")
+  expect tab.is_checked("Failing") and tab.is_disabled("Damaged")
+  tab.click("Crack in meter 5")
+  expect tab.count(css(".crack")) == 0 and tab.is_enabled("Sound")
+}
+
+test "a face that turns out not to have been seen stops being sound" {
+  tab = open_tab("/")
+  open_lane_wall(tab)
+  tab.click("Sound")
+  tab.click("Not seen")
+  tab.type("Why not?", "It's covered up")
+  tab.click("Back to Maïga")
+  expect tab.texts(css(".walls li")).last() == "West wall 9 m, on Potters' Lane Unknown"
+}
+
+test "a thickness that's still being typed stays with its own wall" {
+  tab = open_tab("/")
+  tab.click("Open Tapo")
+  open_wall(tab, "River Lane")
+  tab.type("Thickness in cm", "60")
+  tab.click("Next wall")
+  expect title(tab) == "South wall" and tab.value("Thickness in cm") == "45"
+  tab.click("Back to Tapo")
+  open_wall(tab, "River Lane")
+  expect tab.value("Thickness in cm") == "60"
+}
