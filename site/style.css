@@ -125,3 +125,19 @@ h1, h2, h3, p { margin: 0 }
 .entries li { display: flex; align-items: center; gap: 0.4rem; margin: 0 }
 .entries li > span { flex: 1 }
 .entries select { width: auto }
+
+/* Something to act on. It's blue if it's about water, and yellow if it's a query. */
+.callout {
+  --tone: var(--water);
+  display: grid;
+  justify-items: start;
+  gap: 0.4rem;
+  padding: 0.7rem 0.85rem;
+  border-radius: 0.5rem;
+  background: color-mix(in srgb, var(--tone) 13%, transparent);
+}
+
+.callout.queries { --tone: var(--worn) }
+.callout ul { margin: 0; padding-inline-start: 1.1rem }
+.callout button.small { background: var(--card) }
+button.link { white-space: normal; text-align: start }

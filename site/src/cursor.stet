@@ -16,6 +16,9 @@ pub fn show_plot(id: PlotId) { go_to(id, none) }
 
 pub fn show_face(house: PlotId, id: WallId) { go_to(house, id) }
 
+// A wall's id changes when it's split in two or joined, and this keeps its page open.
+pub fn follow_wall(id: WallId) { @wall_id = id }
+
 fn go_to(next_plot: PlotId?, next_wall: WallId?) {
   (@plot_id, @wall_id) = (next_plot, next_wall)
 

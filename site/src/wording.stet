@@ -1,4 +1,5 @@
 // The phrases that the form and the report both use.
+import ./rules/queries { Query }
 import ./rules/survey { Plot, PlotId, Survey }
 import ./rules/walls { Stretch, Wall }
 
@@ -23,6 +24,21 @@ pub fn outlook(block: Survey, wall: Wall, stretch: Stretch) -> Text {
   other = block.plots[stretch.beyond else return "facing undrawn ground"]
   if wall.is_shared() { return "shared with {other.name}" }
   if other.is_house() { "back to back with {other.name}" } else { "on {other.name}" }
+}
+
+pub fn question(block: Survey, wall: Wall, query: Query) -> Text {
+  (front, back): (Text, Text) = match query {
+    :grades_differ(a, b) => (a.label, b.label)
+    :materials_differ(a, b) => (a.label, b.label)
+    :thicknesses_differ(a, b) => ("{a} cm thick", "{b} cm")
+    :one_sided_crack(seen_by, offset) => {
+      place = "meter {offset + 1} on the {block.name_of(seen_by)} side"
+      return "A crack gapes in {place}, but none shows there on the other."
+    }
+  }
+
+  sides = block.names_of(wall.owners())
+  "It's {front.lower_ascii()} on the {sides[0]} side, but {back.lower_ascii()} on the {sides[1]} side."
 }
 
 expect listed(["A"]) == "A" and listed(["A", "B"]) == "A and B"

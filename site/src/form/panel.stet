@@ -11,7 +11,7 @@ pub view FormPanel() {
   <aside class="panel" aria-label="Survey form">
     if cursor.plot is some(plot) {
       if cursor.wall is some(wall) and wall.stretch_of(plot.id) is some(stretch) {
-        <WallForm key={(plot.id, wall.id())} wall={wall} stretch={stretch}/>
+        <WallForm key={(plot.id, stretch.span)} wall={wall} stretch={stretch}/>
       } else {
         <PlotForm key={plot.id} plot={plot}/>
       }

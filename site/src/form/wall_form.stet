@@ -6,6 +6,7 @@ import ../rules/walls { Stretch, Wall }
 import ../wording
 import ./face_form { FaceForm }
 import ./heading { Heading }
+import ./neighbor { NeighborSection }
 
 pub view WallForm(wall: Wall, stretch: Stretch) {
   <Heading
@@ -15,6 +16,11 @@ pub view WallForm(wall: Wall, stretch: Stretch) {
     on.back={cursor.show_plot(stretch.owner)}
   />
   <FaceForm stretch={stretch}/>
+  if stretch.beyond is some(id)
+      and notebook.block.plots.get(id) is some(beyond)
+      and beyond.is_house() {
+    <NeighborSection wall={wall} stretch={stretch} next_door={beyond}/>
+  }
   <NextButton wall={wall} stretch={stretch}/>
 }
 

@@ -1,5 +1,5 @@
 .drawing { text-rendering: geometricPrecision }
-.overlay { pointer-events: none }
+.wall, .overlay { pointer-events: none }
 path { fill: none }
 
 .street { fill: var(--street) }
@@ -58,7 +58,8 @@ path { fill: none }
 .name.of-house text {
   font: 600 1.1px var(--font-heading);
   stroke: var(--roof);
-  stroke-width: 0.3;
+  stroke-width: 0.2;
+  stroke-opacity: 0.7;
   stroke-linejoin: round;
   paint-order: stroke;
 }

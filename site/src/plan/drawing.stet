@@ -5,13 +5,15 @@ import ../rules/survey { Plot }
 import ../rules/walls { Wall }
 import ./shapes { Point }
 
-pub view Drawing() {
+// `children` are drawn over the roofs, and under the walls and the water.
+pub view Drawing(children: view()) {
   // The lowest roofs come first, so that taller houses cast their shadows on them.
   live houses = notebook.block.houses().sorted_by(plot => plot.house()?.height.units else 0)
 
   <g class="drawing">
-    for id, plot in notebook.block.plots if not plot.is_house() { <Ground plot={plot}/> }
+    for _, plot in notebook.block.plots if not plot.is_house() { <Ground plot={plot}/> }
     for plot in @houses { <Roof plot={plot}/> }
+    children()
     for id, wall in notebook.found.walls key id { <WallLine wall={wall}/> }
     <g class="overlay">
       for fault in notebook.found.faults key (fault.place, fault.cause) {
@@ -29,7 +31,14 @@ pub view Drawing() {
 }
 
 pub view Patch(outline: Outline, ...rect) {
-  <rect x={outline.x} y={outline.y} width={outline.width} height={outline.depth} .../>
+  <rect
+    role="presentation"
+    x={outline.x}
+    y={outline.y}
+    width={outline.width}
+    height={outline.depth}
+    ...
+  />
 }
 
 view Ground(plot: Plot) {

@@ -10,8 +10,7 @@ pub view Plan(children: view(), ...svg) {
   <svg class="plan" viewBox="{@frame.x} {@frame.y} {@frame.width} {@frame.depth}" ...>
     <path class="grid" d={shapes.grid(@frame, 1)}/>
     <path class="grid" d={shapes.grid(@frame, 5)}/>
-    <Drawing/>
-    children()
+    <Drawing>children()</Drawing>
   </svg>
 }
 

@@ -7,7 +7,7 @@
   .sheet { max-width: calc(max(100dvh - 13.5rem, 20rem) * var(--shape)) }
 }
 
-.chosen { fill: white; fill-opacity: 0.14; stroke: var(--ink); stroke-width: 0.12 }
+.chosen { fill: white; fill-opacity: 0.3; stroke: var(--ink); stroke-width: 0.12 }
 .chosen-face { stroke: var(--ink); stroke-width: 0.7; stroke-dasharray: 0.1 0.2 }
 
 .target { cursor: pointer; opacity: 0 }

@@ -44,6 +44,7 @@ view Targets() {
     />
     for (wall, stretch) in notebook.found.faces_of(id) key wall {
       <path
+        role="presentation"
         class="target"
         d={shapes.along(plot.outline, stretch.span, 0.4)}
         on.click={cursor.show_face(id, wall)}

@@ -1,0 +1,1 @@
+.neighbor { padding-top: 1rem; border-top: 1px solid var(--border) }
