@@ -70,6 +70,7 @@ h1, h2, h3, p { margin: 0 }
 }
 
 .panel h2 { font-size: 1.6rem; outline: none; scroll-margin-block: 10rem }
+.topic { display: grid; grid-template-columns: minmax(0, 1fr); gap: 1.1rem; margin: 0; padding: 0 }
 .panel h3 { font-size: 1.1rem }
 .panel section { display: grid; grid-template-columns: minmax(0, 1fr); gap: 0.65rem }
 

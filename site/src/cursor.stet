@@ -3,6 +3,14 @@ import ./notebook
 import ./rules/survey { PlotId }
 import ./rules/walls { WallId }
 
+pub table Topic | label: Str {
+  walls         | "Walls"
+  roof          | "Roof"
+}
+
+// This stays as it is from house to house, for someone who's walking the roofs.
+pub var topic = Topic.walls
+
 var plot_id: PlotId? = none
 var wall_id: WallId? = none
 
@@ -14,7 +22,12 @@ pub fn show_block() { go_to(none, none) }
 
 pub fn show_plot(id: PlotId) { go_to(id, none) }
 
-pub fn show_face(house: PlotId, id: WallId) { go_to(house, id) }
+pub fn show_topic(next: Topic) { @topic = next }
+
+pub fn show_face(house: PlotId, id: WallId) {
+  @topic = :walls
+  go_to(house, id)
+}
 
 // A wall's id changes when it's split in two or joined, and this keeps its page open.
 pub fn follow_wall(id: WallId) { @wall_id = id }

@@ -1,5 +1,6 @@
 // The phrases that the form and the report both use.
 import ./rules/queries { Query }
+import ./rules/runoff { Runoff }
 import ./rules/survey { Plot, PlotId, Survey }
 import ./rules/walls { Stretch, Wall }
 
@@ -24,6 +25,41 @@ pub fn outlook(block: Survey, wall: Wall, stretch: Stretch) -> Text {
   other = block.plots[stretch.beyond else return "facing undrawn ground"]
   if wall.is_shared() { return "shared with {other.name}" }
   if other.is_house() { "back to back with {other.name}" } else { "on {other.name}" }
+}
+
+pub fn wall_name(block: Survey, wall: Wall) -> Text {
+  if wall.is_shared() { return "The wall between {names(block, wall.owners())}" }
+  face_name(block, wall, wall.front)
+}
+
+pub fn face_name(block: Survey, wall: Wall, stretch: Stretch) -> Text {
+  "{block.name_of(stretch.owner)}: {stretch.span.side.name} wall, {outlook(block, wall, stretch)}"
+}
+
+pub fn landing(block: Survey, onto: PlotId?) -> Text {
+  if onto is some(id) { block.name_of(id) } else { "undrawn ground" }
+}
+
+// A sentence for each roof that this one's water crosses.
+pub fn journey(block: Survey, water: Runoff, start: PlotId) -> Text {
+  var sentences = List<Text>()
+  for roof in water.downstream(start) {
+    var below = List<Text>()
+    for onto in Set.of(water.outfalls[roof].map(fall => fall.onto)) {
+      below.push(landing(block, onto))
+    }
+
+    name = block.name_of(roof)
+    sentences.push(
+      if below.is_empty() {
+        "It gets no further than {name}."
+      } else {
+        "{name} drains onto {listed(below)}."
+      }
+    )
+  }
+
+  sentences.join(" ")
 }
 
 pub fn question(block: Survey, wall: Wall, query: Query) -> Text {

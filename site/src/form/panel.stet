@@ -1,9 +1,12 @@
 // The form beside the plan, which shows the block, one plot or one wall.
-import ../cursor
+import widgets/tabs
+import ../cursor { Topic }
+import ../rules/house { House }
 import ../rules/survey { Plot }
 import ../wording
 import ./heading { Heading }
 import ./overview { Overview }
+import ./roof_form { RoofForm }
 import ./wall_form { WallForm }
 import ./wall_list { WallList }
 
@@ -28,5 +31,23 @@ view PlotForm(plot: Plot) {
     parent="Block"
     on.back={cursor.show_block()}
   />
-  <WallList plot={plot}/>
+  if plot.house() is some(built) { <HouseTabs plot={plot} built={built}/> }
+}
+
+view HouseTabs(plot: Plot, built: House) {
+  <tabs.Tabs
+    id="topics"
+    aria-label="Parts of the house"
+    items={Topic.all}
+    selected={cursor.topic}
+    on.select={cursor.show_topic(value)}
+  >
+    view label(topic) { {topic.label} }
+  </tabs.Tabs>
+  <tabs.Panel id="topics" class="topic">
+    match cursor.topic {
+      :walls => <WallList plot={plot}/>
+      :roof => <RoofForm plot={plot} built={built}/>
+    }
+  </tabs.Panel>
 }

@@ -2,9 +2,11 @@
 import icons { Icon }
 import ../cursor
 import ../notebook
+import ../rules/repairs
 import ../rules/walls { Stretch, Wall }
 import ../wording
 import ./face_form { FaceForm }
+import ./fault_note { FaultNotes }
 import ./heading { Heading }
 import ./neighbor { NeighborSection }
 
@@ -21,6 +23,7 @@ pub view WallForm(wall: Wall, stretch: Stretch) {
       and beyond.is_house() {
     <NeighborSection wall={wall} stretch={stretch} next_door={beyond}/>
   }
+  <FaultNotes faults={repairs.soaking(notebook.found.faults, wall.id())}/>
   <NextButton wall={wall} stretch={stretch}/>
 }
 

@@ -7,13 +7,13 @@ import ./geometry { Outline, Side, Span, Spot }
 pub type Tenths = Decimal(1)
 pub type Height = Tenths where 1.5 <= it <= 15, "Give a height from 1.5 to 15 meters."
 
-pub table Slope | label: Str     | low_side: Side? {
-  unrecorded    | "Not recorded" | none
-  north         | "North"        | :north
-  east          | "East"         | :east
-  south         | "South"        | :south
-  west          | "West"         | :west
-  hollow        | "Hollow"       | none
+pub table Slope | label: Str | low_side: Side? {
+  north         | "North"    | :north
+  east          | "East"     | :east
+  south         | "South"    | :south
+  west          | "West"     | :west
+  hollow        | "Hollow"   | none
+  unrecorded    | "Not seen" | none
 }
 
 // A broken spout still lets water out, but down the wall and not clear of it.

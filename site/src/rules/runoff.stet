@@ -106,3 +106,24 @@ pub fn Runoff.downstream(self, roof: PlotId) -> List<PlotId> { flow.downstream(@
 pub fn Runoff.landings(self, roofs: [PlotId]) -> Set<PlotId> {
   Set.of(roofs.flat_map(roof => @outfalls[roof].filter_map(outfall => outfall.onto)))
 }
+
+// One way that a roof's water goes, as the plots that it's on in turn. Where the water divides,
+// this follows a part that's trapped if there is one.
+pub fn Runoff.route(self, block: Survey, roof: PlotId) -> List<PlotId> {
+  var plots: List<PlotId> = [roof]
+  loop {
+    falls = @outfalls.get(plots[plots.size - 1]) else return plots
+    worst = falls.min_by(fall => @gets_away(block, fall)) else return plots
+    next = worst.onto else return plots
+    if plots.has(next) { return plots }
+    plots.push(next)
+  }
+}
+
+fn Runoff.gets_away(self, block: Survey, outfall: Outfall) -> Bool {
+  match step_of(block, outfall) {
+    :onto(next) => not @is_trapped(next)
+    :outlet => true
+    :stuck => false
+  }
+}

@@ -52,3 +52,12 @@ test "ground that isn't drawn is no outlet, and nor is a courtyard until it has 
   block.set_drain(yard, true)
   expect trapped(block) == []
 }
+
+test "where water divides, its route follows the part that's trapped" {
+  var block = terrace(1)
+  _ = add(edit block, :street, 4, 0, depth: 2)
+  yard = add(edit block, :courtyard(false), 4, 2, depth: 2)
+  set_roof(edit block, 1, :east)
+  block.change_house(1, built => built.spouts[Spot { side: :east, meter: 2 }] = :clear)
+  expect trapped(block) == [1] and Runoff(block).route(block, 1) == [1, yard]
+}

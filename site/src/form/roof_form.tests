@@ -1,0 +1,58 @@
+import test_tabs { css, open_tab }
+import ../steps { open_roof, open_wall, trapped }
+
+with test_tabs
+
+test "water is followed across three roofs, to the street and the wall that it harms" {
+  tab = open_tab("/")
+  open_roof(tab, "Nientao")
+  expect tab.is_visible("Its water reaches an outlet") and tab.count(css(".pool")) == 0
+  expect tab.texts(css(".cascade text")) == ["Nientao", "Kontao", "Traoré", "Market Street"]
+  expect tab.texts(css(".route"))
+    == ["Nientao drains onto Kontao. Kontao drains onto Traoré. Traoré drains onto Market Street."]
+  expect tab.is_visible("Water from Nientao, Traoré and Kontao soaks:")
+  expect tab.texts(css(".fault li")) == ["Traoré: south wall, on Market Street"]
+}
+
+test "blocking a spout traps the roofs above it, and a second spout frees them" {
+  tab = open_tab("/")
+  open_roof(tab, "Kontao")
+  tab.type("State of the west spout in meter 6", "Blocked")
+  expect trapped(tab) == ["Cissé", "Nientao", "Diarra", "Kontao"]
+  expect tab.is_visible("Its water is trapped") and tab.count(css(".pool")) == 1
+  expect tab.texts(css(".fault li")) == ["The wall between Traoré and Kontao"]
+  tab.click("Add spout")
+  expect trapped(tab) == ["Cissé", "Diarra"] and tab.is_disabled("Add spout")
+  tab.click("Remove the west spout in meter 5")
+  expect trapped(tab).size == 4
+}
+
+test "a roof is turned away from a closed courtyard" {
+  tab = open_tab("/")
+  open_roof(tab, "Cissé")
+  tab.click("West")
+  tab.type("Place for a new spout", "Meter 8, over Nientao")
+  tab.click("Add spout")
+  expect tab.is_visible("Cissé: The low edge has no spout that can run.")
+  tab.type("Place for a new spout", "Meter 2, over Touré")
+  tab.click("Add spout")
+  expect tab.texts(css(".cascade text")) == ["Cissé", "Touré", "Mosque Street"]
+  expect trapped(tab) == ["Diarra"]
+}
+
+test "raising a roof dams its neighbor, and a height that makes no sense isn't saved" {
+  tab = open_tab("/")
+  open_roof(tab, "Traoré")
+  for (height, count) in [("45", 2), ("", 2), ("4.5", 4)] {
+    tab.type("Height of the roof in meters", height)
+    tab.press("enter")
+    expect trapped(tab).size == count
+  }
+}
+
+test "a wall's page says whose water soaks it" {
+  tab = open_tab("/")
+  tab.click("Open Tapo")
+  open_wall(tab, "Goat yard")
+  expect tab.is_visible("Water from Cissé and Diarra soaks:")
+}
