@@ -21,6 +21,10 @@
 h1 { display: flex; align-items: center; gap: 0.6rem; font-size: 1.35rem; letter-spacing: 0; color: inherit }
 h1 svg { width: 1.8rem; height: 1.8rem; fill: #e9c898 }
 
+.actions { display: flex; gap: 0.2rem; margin-inline-start: auto }
+.actions > :global(button) { color: inherit }
+.actions > :global(button):is(:hover, [aria-expanded="true"]) { background: #ffffff22 }
+
 main { max-width: 96rem; margin-inline: auto; padding: 1.4rem 1.5rem }
 .survey { display: grid; grid-template-columns: minmax(0, 1fr); gap: 1.5rem; align-items: start }
 

@@ -1,11 +1,34 @@
 // A condition survey for a block of adjoining mud-brick houses.
+import icons { Icon }
+import widgets/shortcuts { Command }
+import widgets/toasts
+import widgets/tooltips
 import ./form/panel { FormPanel }
+import ./notebook
 import ./plan/workbench { Workbench }
 
+type Shortcut = undo | redo
+
+const commands = [
+  Command { id: Shortcut.undo, label: "Undo", keys: "mod+z" },
+  Command { id: Shortcut.redo, label: "Redo", keys: "mod+shift+z" },
+]
+
 view Page() {
-  <div>
+  var listener = shortcuts.Listener()
+
+  fn press(key: KeyEvent) {
+    shortcut = @listener.press(key, commands) else return
+    match shortcut {
+      :undo => notebook.step_back()
+      :redo => notebook.step_forward()
+    }
+  }
+
+  <div on.keydown={press(event)}>
     <header class="masthead">
       <h1><Emblem/>"Earthen House Survey"</h1>
+      <div class="actions"><UndoButtons/></div>
     </header>
     <main>
       <div class="survey">
@@ -13,7 +36,30 @@ view Page() {
         <FormPanel/>
       </div>
     </main>
+    <toasts.ToastList/>
+    <tooltips.Tooltips/>
   </div>
+}
+
+view UndoButtons() {
+  <button
+    class="ghost icon"
+    aria-label="Undo"
+    data-tip="Undo"
+    disabled={not notebook.can_undo}
+    on.click={notebook.step_back()}
+  >
+    <Icon name={icons.undo_2}/>
+  </button>
+  <button
+    class="ghost icon"
+    aria-label="Redo"
+    data-tip="Redo"
+    disabled={not notebook.can_redo}
+    on.click={notebook.step_forward()}
+  >
+    <Icon name={icons.redo_2}/>
+  </button>
 }
 
 // The front of a house, with its pinnacles and its door.

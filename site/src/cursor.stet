@@ -6,6 +6,7 @@ import ./rules/walls { WallId }
 pub table Topic | label: Str {
   walls         | "Walls"
   roof          | "Roof"
+  details       | "Details"
 }
 
 // This stays as it is from house to house, for someone who's walking the roofs.

@@ -1,7 +1,7 @@
 // The phrases that the form and the report both use.
 import ./rules/queries { Query }
 import ./rules/runoff { Runoff }
-import ./rules/survey { Plot, PlotId, Survey }
+import ./rules/survey { Plot, PlotId, Refusal, Survey }
 import ./rules/walls { Stretch, Wall }
 
 pub fn listed(names: [Text]) -> Text {
@@ -60,6 +60,13 @@ pub fn journey(block: Survey, water: Runoff, start: PlotId) -> Text {
   }
 
   sentences.join(" ")
+}
+
+pub fn why_refused(refusal: Refusal) -> Text {
+  match refusal {
+    :overlaps(name) => "That would overlap {name}."
+    :cuts_off_records => "That would cut off a crack or a spout. Remove it first."
+  }
 }
 
 pub fn question(block: Survey, wall: Wall, query: Query) -> Text {

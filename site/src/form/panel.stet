@@ -1,9 +1,12 @@
 // The form beside the plan, which shows the block, one plot or one wall.
 import widgets/tabs
 import ../cursor { Topic }
+import ../notebook
 import ../rules/house { House }
 import ../rules/survey { Plot }
 import ../wording
+import ./details { Details }
+import ./fault_note { FaultNotes }
 import ./heading { Heading }
 import ./overview { Overview }
 import ./roof_form { RoofForm }
@@ -31,7 +34,25 @@ view PlotForm(plot: Plot) {
     parent="Block"
     on.back={cursor.show_block()}
   />
-  if plot.house() is some(built) { <HouseTabs plot={plot} built={built}/> }
+  match plot.use {
+    :house(built) => <HouseTabs plot={plot} built={built}/>
+    :courtyard(has_drain) => <CourtyardForm plot={plot} has_drain={has_drain}/>
+    :street => <Details plot={plot}/>
+  }
+}
+
+view CourtyardForm(plot: Plot, has_drain: Bool) {
+  <label>
+    <input
+      type="checkbox"
+      role="switch"
+      checked={has_drain}
+      on.change={notebook.change(block => block.set_drain(plot.id, checked))}
+    />
+    "It has a working drain to the street"
+  </label>
+  <FaultNotes faults={notebook.found.faults.filter(fault => fault.place == plot.id)}/>
+  <Details plot={plot}/>
 }
 
 view HouseTabs(plot: Plot, built: House) {
@@ -48,6 +69,7 @@ view HouseTabs(plot: Plot, built: House) {
     match cursor.topic {
       :walls => <WallList plot={plot}/>
       :roof => <RoofForm plot={plot} built={built}/>
+      :details => <Details plot={plot}/>
     }
   </tabs.Panel>
 }
