@@ -12,6 +12,7 @@
   --street: #eadfca;
   --courtyard: #d9d3a9;
   --roof: #e9c898;
+  --chosen: #ffffff;
   --plaster: #d6ab76;
   --terracotta: #8c4420;
   --water: #1671b8;
@@ -33,6 +34,7 @@
     --street: #322a22;
     --courtyard: #3b3d28;
     --roof: #57402b;
+    --chosen: #b98654;
     --plaster: #8a6540;
     --terracotta: #c9794a;
     --water: #55aef0;

@@ -5,13 +5,15 @@ import widgets/toasts
 import widgets/tooltips
 import ./form/panel { FormPanel }
 import ./notebook
+import ./plan/pencil
 import ./plan/workbench { Workbench }
 
-type Shortcut = undo | redo
+type Shortcut = undo | redo | cancel
 
 const commands = [
   Command { id: Shortcut.undo, label: "Undo", keys: "mod+z" },
   Command { id: Shortcut.redo, label: "Redo", keys: "mod+shift+z" },
+  Command { id: Shortcut.cancel, label: "Cancel a drag", keys: "escape" },
 ]
 
 view Page() {
@@ -22,6 +24,7 @@ view Page() {
     match shortcut {
       :undo => notebook.step_back()
       :redo => notebook.step_forward()
+      :cancel => pencil.cancel()
     }
   }
 

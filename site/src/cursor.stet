@@ -23,6 +23,9 @@ pub fn show_block() { go_to(none, none) }
 
 pub fn show_plot(id: PlotId) { go_to(id, none) }
 
+// This leaves the focus alone, so that the plan stays in view for drawing the next one.
+pub fn show_new_plot(id: PlotId) { (@plot_id, @wall_id, @topic) = (id, none, :details) }
+
 pub fn show_topic(next: Topic) { @topic = next }
 
 pub fn show_face(house: PlotId, id: WallId) {

@@ -16,11 +16,7 @@ fn remove(plot: Plot) {
 pub view Details(plot: Plot) {
   <label>
     if plot.is_house() { "Household" } else { "Name" }
-    <input
-      id="plot-name"
-      value={plot.name}
-      on.change={notebook.change(block => block.rename(plot.id, value))}
-    />
+    <input value={plot.name} on.change={notebook.change(block => block.rename(plot.id, value))}/>
   </label>
   <label>
     "Remarks"

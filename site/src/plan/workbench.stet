@@ -1,8 +1,11 @@
 // The plan as something to work on.
+import icons { Icon }
 import extra/zoomable { Zoomable }
 import ../cursor
 import ../notebook
 import ./drawing { Patch }
+import ./gesture { Tool }
+import ./pencil
 import ./plan { Legend, Plan }
 import ./shapes
 
@@ -14,14 +17,64 @@ pub view Workbench() {
     aria-label="Plan"
     style.--shape={F64(@frame.width) / F64(@frame.depth)}
   >
+    <Toolbar/>
     <Zoomable label="Plan of the block" class="sheet">
-      <Plan aria-hidden="true">
+      <Plan
+        aria-hidden="true"
+        data-tool={pencil.tool}
+        on.pointerdown={pencil.press(event)}
+        on.pointermove={pencil.follow(event)}
+        on.pointerup={pencil.release(event)}
+        on.pointercancel={pencil.cancel()}
+      >
         <Highlight/>
         <Targets/>
+        <Sketch/>
       </Plan>
     </Zoomable>
     <Legend/>
   </section>
+}
+
+view Toolbar() {
+  <div class="toolbar">
+    <div class="segmented" role="group" aria-label="Tools">
+      for tool in Tool.all {
+        <button aria-pressed={pencil.tool == tool} on.click={pencil.pick(tool)}>
+          <Icon class="wide-only" name={icon_of(tool)}/>{tool.label}
+        </button>
+      }
+    </div>
+    <p class="hint muted">
+      if pencil.drag?.outline() is some(outline) {
+        "{outline.width} by {outline.depth} m"
+      } else {
+        "{pencil.tool.hint} "
+        if pencil.tool.draws() is not none {
+          <button class="link" on.click={pencil.add_anywhere()}>
+            "Or add one and type its size"
+          </button>
+        }
+      }
+    </p>
+  </div>
+}
+
+table icon_of(tool: Tool) -> icons.Drawing {
+  :inspect   => icons.mouse_pointer_2
+  :arrange   => icons.move
+  :house     => icons.house_plus
+  :courtyard => icons.trees
+  :street    => icons.footprints
+}
+
+// Where the plot that's being dragged would end up.
+view Sketch() {
+  drag = pencil.drag else return
+  outline = drag.outline() else return
+  is_refused = notebook.block.obstacle(outline, moving: drag.held()) is not none
+
+  <Patch class="sketch" class.refused={is_refused} outline={outline}/>
 }
 
 view Highlight() {
@@ -42,6 +95,14 @@ view Targets() {
       outline={plot.outline}
       on.click={cursor.show_plot(id)}
     />
+    if pencil.tool == :arrange {
+      <circle
+        class="handle"
+        cx={F64(plot.outline.right()) - 0.6}
+        cy={F64(plot.outline.bottom()) - 0.6}
+        r="0.3"
+      />
+    }
     for (wall, stretch) in notebook.found.faces_of(id) key wall {
       <path
         role="presentation"

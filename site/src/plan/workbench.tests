@@ -1,0 +1,102 @@
+import test_tabs { BrowserTab, css, open_blank_tab, open_tab, wait }
+import ../steps { title }
+
+with test_tabs
+
+// Points at the middle of a square meter.
+fn point(tab: BrowserTab, square: (Int, Int)) {
+  tab.point_at(css(".plan"), F64(square.0) + 0.5, F64(square.1) + 0.5)
+}
+
+fn hold(tab: BrowserTab, from: (Int, Int), to: (Int, Int)) {
+  point(tab, from)
+  tab.pointer_down()
+  point(tab, to)
+}
+
+fn stroke(tab: BrowserTab, from: (Int, Int), to: (Int, Int)) {
+  hold(tab, from, to)
+  tab.pointer_up()
+}
+
+// This clears the ground from (21, 15) to (31, 21).
+fn remove_tapo(tab: BrowserTab) {
+  for button in ["Open Tapo", "Details", "Remove from the block"] { tab.click(button) }
+}
+
+fn outline_of(tab: BrowserTab, name: Str) -> Text {
+  ["x", "y", "width", "height"]
+    .filter_map(part => tab.attribute(css("[data-plot='{name}']"), part))
+    .join(" ")
+}
+
+test "a house that's drawn against another shares its wall, and can be moved and resized" {
+  tab = open_tab("/")
+  remove_tapo(tab)
+  tab.click("House")
+  stroke(tab, (26, 18), (22, 15))
+  expect title(tab) == "House 1" and outline_of(tab, "House 1") == "22 15 5 4"
+  tab.click("Walls")
+  expect tab.texts(css(".walls li"))[0] == "North wall 5 m, shared with Diarra To visit Unknown"
+
+  tab.click("Move")
+  stroke(tab, (23, 16), (25, 17))
+  expect outline_of(tab, "House 1") == "24 16 5 4"
+  stroke(tab, (28, 19), (30, 18))
+  expect outline_of(tab, "House 1") == "24 16 7 3"
+}
+
+test "nothing is drawn by a drag that overlaps, by one that's escaped, or by a click" {
+  tab = open_tab("/")
+  remove_tapo(tab)
+  tab.click("House")
+  stroke(tab, (24, 18), (22, 14))
+  expect tab.is_visible("That would overlap Diarra.")
+  hold(tab, (22, 16), (25, 18))
+  expect tab.texts(css(".hint")) == ["4 by 3 m"]
+  tab.press("escape")
+  tab.pointer_up()
+  stroke(tab, (22, 16), (22, 16))
+  expect tab.count(css(".plan .roof")) == 7
+}
+
+test "a finger draws too, unless its touch is interrupted" {
+  tab = open_blank_tab()
+  tab.add_touch_screen()
+  tab.visit("/")
+  remove_tapo(tab)
+  tab.click("Courtyard")
+  for is_interrupted in [true, false] {
+    expect tab.count(css(".plan .courtyard")) == 2
+    tab.finger_down(css(".plan"), 22.5, 16.5)
+    tab.finger_move(css(".plan"), 25.5, 18.5)
+    if is_interrupted { tab.cancel_touch() } else { tab.finger_up() }
+  }
+
+  expect outline_of(tab, "Courtyard 1") == "22 16 4 3"
+}
+
+test "a plan that's zoomed in is drawn on at the right place" {
+  tab = open_tab("/")
+  remove_tapo(tab)
+  tab.click("Zoom in")
+  wait(1s)
+  tab.click("House")
+  stroke(tab, (21, 15), (23, 16))
+  expect outline_of(tab, "House 1") == "21 15 3 2"
+}
+
+test "a press just inside a wall opens that house's face of it" {
+  tab = open_tab("/")
+  stroke(tab, (10, 1), (10, 1))
+  expect title(tab) == "West wall" and tab.is_visible("6 m, shared with Maïga")
+}
+
+test "a plot can be added without dragging, and the plan grows to show it" {
+  tab = open_tab("/")
+  tab.click("House")
+  tab.click("Or add one and type its size")
+  tab.click("Or add one and type its size")
+  expect title(tab) == "House 2" and outline_of(tab, "House 2") == "6 26 6 6"
+  expect tab.attribute(css(".plan"), "viewBox") == "-4 -5 40 38"
+}
