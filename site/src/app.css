@@ -21,6 +21,11 @@
 h1 { display: flex; align-items: center; gap: 0.6rem; font-size: 1.35rem; letter-spacing: 0; color: inherit }
 h1 svg { width: 1.8rem; height: 1.8rem; fill: #e9c898 }
 
+.screens { gap: 0.2rem; margin: 0; border: 0; box-shadow: none }
+.screens :global([role="tab"]) { margin: 0; padding: 0.3rem 1rem; min-height: 2.2rem; border: 0; border-radius: 2rem; color: inherit; box-shadow: none }
+.screens :global([aria-selected="true"]) { background: #fbeedb; color: #3a2414 }
+.screen { margin: 0; padding: 0 }
+
 .actions { display: flex; gap: 0.2rem; margin-inline-start: auto }
 .actions > :global(button) { color: inherit }
 .actions > :global(button):is(:hover, [aria-expanded="true"]) { background: #ffffff22 }
@@ -30,6 +35,10 @@ main { max-width: 96rem; margin-inline: auto; padding: 1.4rem 1.5rem }
 
 @media (min-width: 56rem) {
   .survey { grid-template-columns: minmax(0, 1fr) clamp(24rem, 35vw, 31rem) }
+}
+
+@media print {
+  .masthead { display: none }
 }
 
 @media (max-width: 40rem) {

@@ -1,12 +1,15 @@
 // A condition survey for a block of adjoining mud-brick houses.
 import icons { Icon }
 import widgets/shortcuts { Command }
+import widgets/tabs
 import widgets/toasts
 import widgets/tooltips
+import ./cursor { Screen }
 import ./form/panel { FormPanel }
 import ./notebook
 import ./plan/pencil
 import ./plan/workbench { Workbench }
+import ./report/report { Report }
 
 type Shortcut = undo | redo | cancel
 
@@ -31,13 +34,25 @@ view Page() {
   <div on.keydown={press(event)}>
     <header class="masthead">
       <h1><Emblem/>"Earthen House Survey"</h1>
+      <tabs.Tabs
+        id="screens"
+        class="screens"
+        aria-label="Screens"
+        items={Screen.all}
+        selected={cursor.screen}
+        on.select={cursor.show_screen(value)}
+      >
+        view label(screen) { {screen.label} }
+      </tabs.Tabs>
       <div class="actions"><UndoButtons/></div>
     </header>
     <main>
-      <div class="survey">
-        <Workbench/>
-        <FormPanel/>
-      </div>
+      <tabs.Panel id="screens" class="screen">
+        match cursor.screen {
+          :survey => <div class="survey"><Workbench/><FormPanel/></div>
+          :report => <Report/>
+        }
+      </tabs.Panel>
     </main>
     <toasts.ToastList/>
     <tooltips.Tooltips/>

@@ -3,11 +3,18 @@ import ./notebook
 import ./rules/survey { PlotId }
 import ./rules/walls { WallId }
 
+pub table Screen | label: Str {
+  survey         | "Survey"
+  report         | "Report"
+}
+
 pub table Topic | label: Str {
   walls         | "Walls"
   roof          | "Roof"
   details       | "Details"
 }
+
+pub var screen = Screen.survey
 
 // This stays as it is from house to house, for someone who's walking the roofs.
 pub var topic = Topic.walls
@@ -19,6 +26,8 @@ var wall_id: WallId? = none
 pub live plot = if @plot_id is some(id) { copy notebook.block.plots.get(id) } else { none }
 pub live wall = if @wall_id is some(id) { copy notebook.found.walls.get(id) } else { none }
 
+pub fn show_screen(next: Screen) { @screen = next }
+
 pub fn show_block() { go_to(none, none) }
 
 pub fn show_plot(id: PlotId) { go_to(id, none) }
@@ -27,6 +36,11 @@ pub fn show_plot(id: PlotId) { go_to(id, none) }
 pub fn show_new_plot(id: PlotId) { (@plot_id, @wall_id, @topic) = (id, none, :details) }
 
 pub fn show_topic(next: Topic) { @topic = next }
+
+pub fn show_roof(house: PlotId) {
+  @topic = :roof
+  go_to(house, none)
+}
 
 pub fn show_face(house: PlotId, id: WallId) {
   @topic = :walls
@@ -37,7 +51,7 @@ pub fn show_face(house: PlotId, id: WallId) {
 pub fn follow_wall(id: WallId) { @wall_id = id }
 
 fn go_to(next_plot: PlotId?, next_wall: WallId?) {
-  (@plot_id, @wall_id) = (next_plot, next_wall)
+  (@screen, @plot_id, @wall_id) = (:survey, next_plot, next_wall)
 
   // This also brings the form into view on a phone, where it's below the plan.
   Window.focus("form-title")

@@ -1,5 +1,7 @@
 // The phrases that the form and the report both use.
+import ./rules/assessment { Assessment }
 import ./rules/queries { Query }
+import ./rules/repairs { Repair }
 import ./rules/runoff { Runoff }
 import ./rules/survey { Plot, PlotId, Refusal, Survey }
 import ./rules/walls { Stretch, Wall }
@@ -82,6 +84,38 @@ pub fn question(block: Survey, wall: Wall, query: Query) -> Text {
 
   sides = block.names_of(wall.owners())
   "It's {front.lower_ascii()} on the {sides[0]} side, but {back.lower_ascii()} on the {sides[1]} side."
+}
+
+pub fn francs(amount: Int) -> Text { "{amount.with_commas()} F" }
+
+pub fn task(repair: Repair) -> Text {
+  if repair.job is :drainage(_, cause) and cause.remedy is some(remedy) {
+    remedy
+  } else {
+    repair.work.label
+  }
+}
+
+pub fn site(block: Survey, found: Assessment, repair: Repair) -> Text {
+  match repair.job {
+    :wall(id) => wall_name(block, found.walls[id])
+    :drainage(place, :closed_courtyard) => block.name_of(place)
+    :drainage(place, _) => "{block.name_of(place)}: roof"
+  }
+}
+
+pub fn reason(block: Survey, found: Assessment, repair: Repair) -> Text {
+  sources = names(block, repair.sources)
+  match repair.job {
+    :drainage(_, cause) => "{cause.label}. The water is from {sources}."
+    :wall(id) => {
+      wall = found.walls[id]
+      var parts: List<Text> = ["{wall.area()} m²", wall.condition().name]
+      if wall.is_cracked_through() { parts.push("cracked right through") }
+      if not repair.sources.is_empty() { parts.push("soaked by water from {sources}") }
+      "{parts.join(", ")}."
+    }
+  }
 }
 
 expect listed(["A"]) == "A" and listed(["A", "B"]) == "A and B"

@@ -65,3 +65,14 @@ pub fn Assessment.faces_of(self, house: PlotId) -> List<(WallId, Stretch)> {
     .filter_map(wall => (wall.id(), copy (try wall.stretch_of(house))))
     .sorted_by(((_, stretch)) => (Int(stretch.span.side), stretch.span.from))
 }
+
+// The faults that call for another visit, and not for a mason.
+pub fn Assessment.survey_gaps(self) -> List<Fault> {
+  @faults.filter(fault => fault.cause.remedy is none)
+}
+
+pub fn Assessment.is_complete(self) -> Bool {
+  @queried.is_empty()
+    and @survey_gaps().is_empty()
+    and @stretches().all(stretch => stretch.face is :seen(_))
+}

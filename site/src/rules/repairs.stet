@@ -6,13 +6,15 @@ import ./walls { Wall, WallId }
 
 pub type Job = wall(WallId) | drainage(place: PlotId, cause: Cause)
 
-// `payers` share the cost. `households` also has those whose water or walls are caught up in it.
+// `payers` share the cost, and `sources` are the roofs whose water does the harm. `households` has
+// all of those, and anyone else whose wall that water soaks.
 pub data Repair {
   key job: Job,
   work: Work,
   is_urgent: Bool,
   cost: Int,
   payers: List<PlotId>,
+  sources: List<PlotId> = [],
   households: Set<PlotId>,
 }
 
@@ -42,15 +44,16 @@ fn wall_repair(wall: Wall, found: [Fault], prices: Rates) -> Repair? {
 
   state = wall.condition()
   work = try rates.work_for(state)
-  water = soaking(found, wall.id())
-  is_getting_worse = not water.is_empty() or wall.is_cracked_through()
+  sources = Set.of(soaking(found, wall.id()).flat_map(fault => fault.sources)).keys()
+  is_getting_worse = not sources.is_empty() or wall.is_cracked_through()
   Repair {
     job: :wall(wall.id()),
     work,
     is_urgent: state == :failing or (state == :damaged and is_getting_worse),
     cost: (wall.area().units * prices.price(work)).ceil_div(10),
     payers: wall.owners(),
-    households: Set.of(wall.owners() + water.flat_map(fault => fault.sources)),
+    households: Set.of(wall.owners() + sources),
+    sources,
   }
 }
 
@@ -74,6 +77,7 @@ fn drainage_repair(fault: Fault, all_walls: Map<WallId, Wall>, prices: Rates) ->
     is_urgent: fault.cause != :spare_spout,
     cost: prices.price(work),
     payers: if is_common { fault.sources } else { [fault.place] },
+    sources: fault.sources,
     households: Set.of(fault.sources + fault.soaks.flat_map(id => all_walls[id].owners())),
   }
 }
