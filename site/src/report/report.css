@@ -2,6 +2,8 @@
 .report > header { display: flex; align-items: end; justify-content: space-between; gap: 1rem }
 .report :global(section) { display: grid; grid-template-columns: minmax(0, 1fr); gap: 0.75rem; align-content: start }
 .report :global(h3) { font-size: 1.35rem; break-after: avoid }
+.report :global(.loose-ends) { columns: 26rem; column-gap: 2rem }
+.report :global(.loose-ends li) { break-inside: avoid }
 h2 { font-size: 2.2rem; overflow-wrap: anywhere }
 
 .halves { display: grid; grid-template-columns: repeat(auto-fit, minmax(min(26rem, 100%), 1fr)); gap: 2rem }

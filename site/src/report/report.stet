@@ -3,6 +3,7 @@ import icons { Icon }
 import ../notebook
 import ../plan/plan { Legend, Plan }
 import ../wording
+import ./costs { Prices, RepairTable, ShareTable }
 import ./loose_ends { LooseEnds }
 import ./urgent { UrgentRepairs }
 
@@ -30,6 +31,9 @@ pub view Report() {
       </figure>
     </div>
     <LooseEnds/>
+    <RepairTable/>
+    <ShareTable/>
+    <Prices/>
   </div>
 }
 

@@ -1,0 +1,38 @@
+import test_tabs { css, open_tab }
+
+with test_tabs
+
+test "every repair is listed, with the urgent ones first" {
+  tab = open_tab("/")
+  tab.click("Report")
+  expect tab.texts(css(".all-repairs td:nth-child(5)"))
+    == ["279,000", "72,000", "34,000", "15,000", "3,000", "16,000", "14,400", "10,500"]
+  expect tab.count(css(".all-repairs td", text: "Urgent")) == 5
+}
+
+test "the households' shares are those worked out by hand" {
+  tab = open_tab("/")
+  tab.click("Report")
+  expect tab.texts(css(".shares tbody tr:has(td + td)")) == [
+    "Cissé 7,500 21,900",
+    "Diarra 7,500 18,000",
+    "Kontao 0 8,000",
+    "Maïga 139,500 139,500",
+    "Nientao The east rooms are locked until market day. 0 0",
+    "Tapo 34,000 34,000",
+    "Touré 139,500 139,500",
+    "Traoré 75,000 83,000",
+  ]
+}
+
+test "a new price changes the estimate, and an odd franc isn't lost" {
+  tab = open_tab("/")
+  tab.click("Report")
+  tab.type("Rebuild, per m²", "1002")
+  tab.press("enter")
+
+  // 37.2 m² now come to 37,274.4 F, which is rounded up.
+  expect tab.texts(css(".figure")).last() == "202,175 F"
+  expect tab.texts(css(".shares tr", showing: "18,63"))
+    == ["Maïga 18,638 18,638", "Touré 18,637 18,637"]
+}
