@@ -4,6 +4,7 @@ import widgets/shortcuts { Command }
 import widgets/tabs
 import widgets/toasts
 import widgets/tooltips
+import ./block_menu { BlockDialogs, BlockMenu }
 import ./cursor { Screen }
 import ./form/panel { FormPanel }
 import ./notebook
@@ -44,9 +45,14 @@ view Page() {
       >
         view label(screen) { {screen.label} }
       </tabs.Tabs>
-      <div class="actions"><UndoButtons/></div>
+      <div class="actions"><UndoButtons/><BlockMenu/></div>
     </header>
     <main>
+      if notebook.is_unreadable {
+        <p class="alert danger" role="alert">
+          "The survey in this browser couldn't be read, so this is the example."
+        </p>
+      }
       <tabs.Panel id="screens" class="screen">
         match cursor.screen {
           :survey => <div class="survey"><Workbench/><FormPanel/></div>
@@ -54,6 +60,7 @@ view Page() {
         }
       </tabs.Panel>
     </main>
+    <BlockDialogs/>
     <toasts.ToastList/>
     <tooltips.Tooltips/>
   </div>

@@ -13,6 +13,7 @@ live store =
 
 pub live block = @store.value
 pub live found = assess(@block)
+pub live is_unreadable = @store.is_unreadable
 pub live can_undo = @history.can_undo()
 pub live can_redo = @history.can_redo()
 

@@ -1,6 +1,8 @@
 // The form's first page, which lists the block's plots and what each still needs.
+import ../block_menu
 import ../cursor
 import ../notebook
+import ../rules/example { example_name }
 import ../rules/survey { Plot }
 
 pub view Overview() {
@@ -10,8 +12,12 @@ pub view Overview() {
 
   <header>
     <h2 id="form-title" tabindex="-1">{notebook.block.name}</h2>
-    <p class="muted">"Choose a house to describe its walls and follow its roof water."</p>
+    <Advice/>
   </header>
+  if notebook.block.plots.is_empty() {
+    <FirstSteps/>
+    return
+  }
   <label>
     "{@visited} of {@faces.size} wall faces visited"
     <progress value={@visited} max={@faces.size}></progress>
@@ -31,6 +37,26 @@ pub view Overview() {
       </div>
     </section>
   }
+}
+
+view Advice() {
+  if notebook.block.houses().is_empty() { return }
+  <p class="muted">
+    "Choose a house to describe its walls and follow its roof water. "
+    if notebook.block.name == example_name {
+      "These mud-brick houses are made up. "
+      <button class="link" on.click={block_menu.ask_to_start()}>"Start your own block"</button>
+    }
+  </p>
+}
+
+view FirstSteps() {
+  <ol>
+    <li>"Draw each house on the plan. Houses that touch share a wall."</li>
+    <li>"Draw the streets and courtyards, so that the water has somewhere to go."</li>
+    <li>"Open each house, and describe its walls and its roof."</li>
+    <li>"Read the report for what's urgent, and who has to arrange it."</li>
+  </ol>
 }
 
 view HouseRow(plot: Plot) {

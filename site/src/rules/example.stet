@@ -6,8 +6,10 @@ import ./house { Height, House, Slope, Spout }
 import ./survey { Pair, Plot, Survey, Use }
 import ./walls
 
+pub const example_name = "Example block"
+
 pub fn example_block() -> Survey {
-  var block = Survey("Example block")
+  var block = Survey(example_name)
   lay_out(edit block) catch _ { panic("the example's plots overlap") }
   for _, wall in walls.find_walls(block) {
     for stretch in wall.stretches() { block.describe(stretch.owner, stretch.span, seen(:sound)) }

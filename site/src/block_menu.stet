@@ -1,0 +1,123 @@
+// What can be done with the block as a whole: renaming it, starting another, and files.
+import browser
+import icons { Icon }
+import json
+import uploads
+import widgets/dialog
+import widgets/menus
+import ./cursor
+import ./notebook
+import ./plan/pencil
+import ./rules/example { example_block }
+import ./rules/survey { Survey }
+
+type Prompt = start | rename | open
+
+var prompt: Prompt? = none
+
+pub fn ask_to_start() { @prompt = :start }
+
+pub view BlockMenu() {
+  <menus.Menu class="ghost" aria-label="Block menu">
+    view label() {
+      <Icon name={icons.folder_open}/><span class="wide-only">"Block"</span>
+    }
+    <menus.MenuItem on.click={ask_to_start()}>"Start a new block"</menus.MenuItem>
+    <menus.MenuItem on.click={@prompt = :rename}>"Rename this block"</menus.MenuItem>
+    <menus.MenuItem on.click={save_file()}>"Save to a file"</menus.MenuItem>
+    <menus.MenuItem on.click={@prompt = :open}>"Open a file"</menus.MenuItem>
+    <menus.MenuItem on.click={switch_to(example_block())}>"Show the example"</menus.MenuItem>
+  </menus.Menu>
+}
+
+pub view BlockDialogs() {
+  if @prompt is some(asked) {
+    <dialog.Dialog aria-labelledby="prompt-title" on.close={@prompt = none}>
+      match asked {
+        :start => <NameForm
+          title="Start a new block"
+          first=""
+          accept="Start"
+          on.name={switch_to(Survey(value))}
+        />
+        :rename => <NameForm
+          title="Rename this block"
+          first={notebook.block.name}
+          accept="Rename"
+          on.name={notebook.change(block => block.name = copy value)}
+        />
+        :open => <FileForm/>
+      }
+    </dialog.Dialog>
+  }
+  <dialog.ConfirmDialog/>
+}
+
+view NameForm(title: Str, first: Str, accept: Str, on.name: Text) {
+  var name: Text = first
+
+  fn submit() {
+    on.name(@name.trim())
+    @prompt = none
+  }
+
+  <form on.submit={submit()}>
+    <h2 id="prompt-title">{title}</h2>
+    <label>"Name of the block" <input value={edit @name}/></label>
+    <footer>
+      <button type="button" on.click={@prompt = none}>"Cancel"</button>
+      <button class="primary" disabled={@name.is_blank()}>{accept}</button>
+    </footer>
+  </form>
+}
+
+view FileForm() {
+  var is_unreadable = false
+
+  action read(files: List<File>) {
+    restart if running
+
+    text = await Files.read_text(files.first() else return)
+    opened = json.try_decode<Survey>(text else "")
+    @is_unreadable = opened is none
+    switch_to(opened else return)
+    @prompt = none
+  }
+
+  <div class="stack">
+    <h2 id="prompt-title">"Open a file"</h2>
+    <uploads.DropZone class="empty" on.files={read(value)}>
+      <p>"Drop a saved survey here."</p>
+      <uploads.FileButton accept=".json" multiple={false} on.files={read(value)}>
+        "Choose a file"
+      </uploads.FileButton>
+    </uploads.DropZone>
+    if @is_unreadable {
+      <p class="danger" role="alert">"That file isn't a survey, or it's damaged."</p>
+    }
+    <button on.click={@prompt = none}>"Cancel"</button>
+  </div>
+}
+
+fn save_file() {
+  Files.download(File([json.encode(notebook.block)], "{notebook.block.name}.json"))
+}
+
+action switch_to(next: Survey) {
+  skip if running
+
+  has_work = not notebook.block.plots.is_empty() and notebook.block != example_block()
+  if has_work and not await confirm_replacing(notebook.block.name) { return }
+  notebook.change(block => block = copy next)
+  pencil.pick(if next.plots.is_empty() { :house } else { :inspect })
+  cursor.show_block()
+}
+
+fn confirm_replacing(name: Str) -> Bool {
+  await dialog.confirm(
+    "Replace {name}?",
+    detail: "This browser keeps one block at a time. To keep this one, save it to a file first.",
+    accept: "Replace",
+    is_destructive: true,
+  )
+}

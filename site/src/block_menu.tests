@@ -1,0 +1,74 @@
+import test_tabs { BrowserTab, css, open_tab }
+import ./steps { title, trapped }
+
+with test_tabs
+
+fn choose(tab: BrowserTab, item: Str) {
+  tab.click("Block menu")
+  tab.click(item)
+}
+
+fn open_file(tab: BrowserTab, contents: [u8]) {
+  choose(tab, "Open a file")
+  tab.add_file("block.json", "application/json", contents)
+  tab.drop_files(css(".drop-zone"), ["block.json"])
+}
+
+test "a new block needs a name, and starts empty with the house tool in hand" {
+  tab = open_tab("/")
+  tab.click("Start your own block")
+  expect tab.is_disabled("Start")
+  tab.type("Name of the block", "Sankoré 4")
+  tab.click("Start")
+  expect title(tab) == "Sankoré 4" and tab.count(css(".roof")) == 0
+  expect tab.attribute("House", "aria-pressed") == "true"
+  tab.click("Report")
+  expect tab.is_visible("There's nothing to report until the survey has a house.")
+}
+
+test "work is replaced only after a yes, and Undo still brings it back" {
+  tab = open_tab("/")
+  choose(tab, "Rename this block")
+  tab.type("Name of the block", "Ours")
+  tab.click("Rename")
+  for (answer, name) in [("Cancel", "Ours"), ("Replace", "Example block")] {
+    choose(tab, "Show the example")
+    tab.click(answer)
+    expect title(tab) == name
+  }
+
+  tab.click("Undo")
+  expect title(tab) == "Ours"
+}
+
+test "a saved file opens on another device" {
+  tab = open_tab("/")
+  tab.click("Open Well court")
+  tab.click("It has a working drain to the street")
+  choose(tab, "Save to a file")
+  saved = tab.downloads()[0]
+  expect saved.name == "Example block.json"
+
+  phone = open_tab("/", browser: "phone")
+  phone.click("Open Goat yard")
+  phone.click("It has a working drain to the street")
+  open_file(phone, saved.body)
+  phone.click("Replace")
+  expect trapped(phone) == ["Maïga", "Cissé", "Diarra"]
+}
+
+test "a file that's damaged, or breaks a rule, is turned away" {
+  (good, bad) = each((`"plots":[`, ""), (`"failing"`, `"sound"`), (`"sound"`, `"unknown"`))
+  tab = open_tab("/")
+  open_file(tab, json.encode(example_block()).replace(good, bad).bytes)
+  expect tab.is_visible("That file isn't a survey, or it's damaged.")
+  tab.click("Cancel")
+  expect tab.is_disabled("Undo")
+}
+
+test "the page says so if what the browser kept can't be read" {
+  tab = open_tab("/")
+  tab.store(:unsent, "survey", "nonsense")
+  tab.reload()
+  expect tab.has_text(css(".alert"), "couldn't be read")
+}
