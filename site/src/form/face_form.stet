@@ -25,7 +25,22 @@ pub view FaceForm(stretch: Stretch) {
       :unseen(obstacle) => <ObstacleField stretch={stretch} obstacle={obstacle}/>
       :seen(found) => <FindingsFields stretch={stretch} found={found}/>
     }
+    if stretch.face is :seen(_) and stretch.unseen_meters > 0 { <PartlySeen stretch={stretch}/> }
   </section>
+}
+
+view PartlySeen(stretch: Stretch) {
+  <div class="callout queries">
+    <p>
+      "This wall has grown since it was described, and nobody has seen {stretch.unseen_meters} m of it."
+    </p>
+    <button
+      class="small"
+      on.click={notebook.change(block => block.describe(stretch.owner, stretch.span, stretch.face))}
+    >
+      "I looked, and it's the same all along"
+    </button>
+  </div>
 }
 
 view ConditionChoices(stretch: Stretch) {

@@ -58,3 +58,26 @@ test "a thickness that's still being typed stays with its own wall" {
   open_wall(tab, "River Lane")
   expect tab.value("Thickness in cm") == "60"
 }
+
+test "when a wall grows, the part that nobody saw is neither sound nor forgotten" {
+  tab = open_tab("/")
+  tab.click("Open Nientao")
+  open_wall(tab, "Cissé")
+  grade = each("Sound", "Worn")
+  tab.click(grade)
+  for button in ["Back to Nientao", "Back to Block"] { tab.click(button) }
+  for name in ["Cissé", "Diarra"] {
+    tab.click("Open {name}")
+    for button in ["Details", "Remove from the block"] { tab.click(button) }
+  }
+
+  for button in ["Open Nientao", "Walls"] { tab.click(button) }
+  open_wall(tab, "undrawn ground")
+  if grade == "Sound" {
+    expect tab.is_checked("Not seen")
+  } else {
+    expect tab.is_checked("Worn") and tab.has_text(css(".callout"), "nobody has seen 6 m of it")
+    tab.click("I looked, and it's the same all along")
+    expect tab.count(css(".callout")) == 0
+  }
+}

@@ -62,7 +62,7 @@ view FirstSteps() {
 view HouseRow(plot: Plot) {
   found = notebook.found
   faces = found.faces_of(plot.id)
-  unknown = faces.count(((_, stretch)) => stretch.face.condition() == :unknown)
+  unknown = faces.count(((_, stretch)) => stretch.unseen_meters > 0)
 
   <li>
     <button class="plain" aria-label="Open {plot.name}" on.click={cursor.show_plot(plot.id)}>

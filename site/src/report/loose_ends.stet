@@ -36,8 +36,9 @@ pub view LooseEnds() {
 view UnseenFaces() {
   for id, wall in notebook.found.walls key id {
     for stretch in wall.stretches() key stretch.owner {
+      if stretch.unseen_meters == 0 { continue }
       why: Text = match stretch.face {
-        :seen(_) => continue
+        :seen(_) => "Nobody has seen {stretch.unseen_meters} m of it."
         :unvisited => "Not visited yet."
         :unseen(obstacle) => "Not seen. {obstacle.label}."
       }

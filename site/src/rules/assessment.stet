@@ -74,5 +74,5 @@ pub fn Assessment.survey_gaps(self) -> List<Fault> {
 pub fn Assessment.is_complete(self) -> Bool {
   @queried.is_empty()
     and @survey_gaps().is_empty()
-    and @stretches().all(stretch => stretch.face is :seen(_))
+    and @stretches().all(stretch => stretch.unseen_meters == 0)
 }

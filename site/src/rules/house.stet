@@ -63,6 +63,15 @@ pub fn House.face(self, span: Span) -> Face {
   whole
 }
 
+pub fn House.unseen_meters(self, span: Span) -> Int {
+  var count = 0
+  for meter in span.from..span.to {
+    if @face_at(Spot { side: span.side, meter }) is not :seen(_) { count += 1 }
+  }
+
+  count
+}
+
 pub fn House.describe(edit self, span: Span, described: Face) {
   claim every spot: Spot {
     @face_at(spot)

@@ -5,11 +5,26 @@ import ./geometry { Side, Span, Spot }
 import ./house { Height, House, Tenths }
 import ./survey { Pair, Plot, PlotId, Survey }
 
-// One house's side of a wall. `beyond` is the plot that it faces, if that's been drawn.
-pub data Stretch { owner: PlotId, span: Span, beyond: PlotId?, height: Height, face: Face }
+// One house's side of a wall. `beyond` is the plot that it faces, if that's been drawn. A face that
+// has damage may still have `unseen_meters`, if the wall has grown since it was described.
+pub data Stretch {
+  owner: PlotId,
+  span: Span,
+  beyond: PlotId?,
+  height: Height,
+  face: Face,
+  unseen_meters: Int,
+}
 
 fn Stretch.new(owner: PlotId, built: House, span: Span, beyond: PlotId?) -> Stretch {
-  Stretch { owner, span, beyond, height: built.height, face: built.face(span) }
+  Stretch {
+    owner,
+    span,
+    beyond,
+    height: built.height,
+    face: built.face(span),
+    unseen_meters: built.unseen_meters(span),
+  }
 }
 
 // How far a crack is from the wall's north or west end, which is the same from both sides.
