@@ -1,7 +1,7 @@
 // What a drag across the plan means.
 import ../rules/geometry { Coordinate, Length, Outline }
 import ../rules/house { House }
-import ../rules/survey { PlotId, Survey, Use }
+import ../rules/survey { Plot, PlotId, Survey, Use }
 import ./shapes
 
 pub table Tool | label: Str  | hint: Str {
@@ -28,10 +28,14 @@ pub type Intent = draw | move(PlotId, Outline) | resize(PlotId, Outline)
 
 pub data Gesture { intent: Intent, from: Square, to: Square }
 
+pub fn plot_at(block: Survey, at: Square) -> Plot? {
+  block.plots.values().first_where(plot => plot.outline.covers(at.x, at.y))
+}
+
 pub fn begin(block: Survey, tool: Tool, at: Square) -> Gesture? {
   if tool == :inspect { return none }
   if tool != :arrange { return Gesture { intent: :draw, from: at, to: at } }
-  held = try block.plots.values().first_where(plot => plot.outline.covers(at.x, at.y))
+  held = try plot_at(block, at)
   is_corner = at == Square { x: held.outline.right() - 1, y: held.outline.bottom() - 1 }
   intent = if is_corner {
     Intent.resize(held.id, held.outline)

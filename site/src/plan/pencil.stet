@@ -20,9 +20,10 @@ pub fn cancel() { @drag = none }
 
 pub fn press(event: PointerEvent) {
   if event.button != 0 or @tool == :inspect { return }
-  if @drag is none {
-    (@drag, @pointer) = (gesture.begin(notebook.block, @tool, square_under(event)), event.id)
-  }
+
+  // A second finger means that the first wasn't drawing.
+  if @drag is not none { return cancel() }
+  (@drag, @pointer) = (gesture.begin(notebook.block, @tool, square_under(event)), event.id)
 
   // Otherwise the frame round the plan would take this as a pan.
   if @drag is not none { event.stop_propagation() }
@@ -35,9 +36,13 @@ pub fn follow(event: PointerEvent) {
 pub fn release(event: PointerEvent) {
   if event.id != @pointer { return }
   finished = @drag.take() else return
-  if finished.from == finished.to { return }
+  if finished.from == finished.to { return open_plot_at(finished.to) }
   outline = finished.outline() else return warn("That's beyond the edge of the plan.")
   if finished.held() is some(id) { place(id, outline) } else { add(outline) }
+}
+
+fn open_plot_at(square: Square) {
+  if gesture.plot_at(notebook.block, square) is some(plot) { cursor.show_plot(plot.id) }
 }
 
 pub fn add_anywhere() {

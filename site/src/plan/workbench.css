@@ -27,6 +27,7 @@
 
 .target { cursor: pointer; opacity: 0 }
 rect.target { fill: white }
+:global([data-tool="arrange"]) rect.target { fill: none; stroke: var(--ink); stroke-width: 0.06; opacity: 0.5 }
 path.target { stroke: white; stroke-width: 0.8 }
 
 @media (hover: hover) {

@@ -100,3 +100,22 @@ test "a plot can be added without dragging, and the plan grows to show it" {
   expect title(tab) == "House 2" and outline_of(tab, "House 2") == "6 26 6 6"
   expect tab.attribute(css(".plan"), "viewBox") == "-4 -5 40 38"
 }
+
+test "a press that doesn't drag opens the plot, whichever tool is in hand" {
+  tab = open_tab("/")
+  tab.click(each("House", "Move"))
+  stroke(tab, (4, 4), (4, 4))
+  expect title(tab) == "Maïga" and tab.is_disabled("Undo")
+}
+
+test "a second finger calls off a drag" {
+  tab = open_tab("/")
+  tab.click("Move")
+  tab.finger_down(css(".plan"), 34.5, 21.5)
+  tab.finger_move(css(".plan"), 34.5, 10.5)
+  expect tab.texts(css(".hint")) == ["3 by 11 m"]
+  tab.finger_down(css(".plan"), 4.5, 4.5, finger: 2)
+  tab.finger_up()
+  tab.finger_up(finger: 2)
+  expect outline_of(tab, "River Lane") == "32 0 3 22"
+}
