@@ -107,6 +107,7 @@ pub fn site(block: Survey, found: Assessment, repair: Repair) -> Text {
 pub fn reason(block: Survey, found: Assessment, repair: Repair) -> Text {
   sources = names(block, repair.sources)
   match repair.job {
+    :drainage(_, cause) if cause == :spare_spout => "{cause.label}."
     :drainage(_, cause) => "{cause.label}. The water is from {sources}."
     :wall(id) => {
       wall = found.walls[id]

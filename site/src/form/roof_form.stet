@@ -53,9 +53,13 @@ pub view RoofForm(plot: Plot, built: House) {
 
 view SpoutRow(plot: Plot, spot: Spot, spout: Spout) {
   name = "the {spot.side.name} spout in meter {spot.meter + 1}"
+  is_running = notebook.found.water.outfalls[plot.id].any(fall => fall.spot == spot)
 
   <li>
-    <span>"{spot.side.label} edge, meter {spot.meter + 1}, over {beneath(plot, spot)}"</span>
+    <span>
+      "{spot.side.label} edge, meter {spot.meter + 1}, over {beneath(plot, spot)}"
+      if not is_running { <small class="muted idle">"No water leaves here."</small> }
+    </span>
     <select
       aria-label="State of {name}"
       value={spout}

@@ -8,6 +8,10 @@ test "water is followed across three roofs, to the street and the wall that it h
   open_roof(tab, "Nientao")
   expect tab.is_visible("Its water reaches an outlet") and tab.count(css(".pool")) == 0
   expect tab.texts(css(".cascade text")) == ["Nientao", "Kontao", "Traoré", "Market Street"]
+
+  // The tallest roof, of 5.6 m, is drawn 80 high, and those of 4 and 3 m are to scale.
+  expect tab.attribute(css(".cascade .house:nth-of-type(2)"), "height") == "57"
+  expect tab.attribute(css(".cascade .house:nth-of-type(3)"), "height") == "42"
   expect tab.texts(css(".route"))
     == ["Nientao drains onto Kontao. Kontao drains onto Traoré. Traoré drains onto Market Street."]
   expect tab.is_visible("Water from Nientao, Traoré and Kontao soaks:")
@@ -38,6 +42,11 @@ test "a roof is turned away from a closed courtyard" {
   tab.click("Add spout")
   expect tab.texts(css(".cascade text")) == ["Cissé", "Touré", "Mosque Street"]
   expect trapped(tab) == ["Diarra"]
+  expect tab.texts(css(".spouts li > span")) == [
+    "South edge, meter 10, over Goat yard No water leaves here.",
+    "West edge, meter 8, over Nientao No water leaves here.",
+    "West edge, meter 2, over Touré",
+  ]
 }
 
 test "raising a roof dams its neighbor, and a height that makes no sense isn't saved" {

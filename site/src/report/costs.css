@@ -1,1 +1,2 @@
+.site { display: grid; padding-block: 0.3rem }
 .prices { display: grid; grid-template-columns: repeat(auto-fit, minmax(9.5rem, 1fr)); gap: 0.75rem; align-items: end }

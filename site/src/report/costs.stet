@@ -27,7 +27,6 @@ pub view RepairTable() {
   live columns = [
     column("site", "Where", cell_class: "wrap"),
     column("task", "Work", width: 200, cell_class: "wrap"),
-    column("reason", "Why", sortable: false, cell_class: "wrap"),
     column("when", "When", width: 140),
     column("cost", "Francs", width: 120),
   ]
@@ -43,7 +42,11 @@ pub view RepairTable() {
     <h3>"Every repair"</h3>
     <data_table.Table table={@table} label="Every repair" empty="No repairs are recorded.">
       view cell(row, field) {
-        if field == "cost" { {row.cost.with_commas()} } else { {@table.cell_text(row, field)} }
+        match field {
+          "site" => <div class="site">{row.site}<small class="muted">{row.reason}</small></div>
+          "cost" => "{row.cost.with_commas()}"
+          else => "{@table.cell_text(row, field)}"
+        }
       }
     </data_table.Table>
   </section>

@@ -5,7 +5,7 @@ with test_tabs
 test "every repair is listed, with the urgent ones first" {
   tab = open_tab("/")
   tab.click("Report")
-  expect tab.texts(css(".all-repairs td:nth-child(5)"))
+  expect tab.texts(css(".all-repairs td:nth-child(4)"))
     == ["279,000", "72,000", "34,000", "15,000", "3,000", "16,000", "14,400", "10,500"]
   expect tab.count(css(".all-repairs td", text: "Urgent")) == 5
 }
