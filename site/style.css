@@ -4,7 +4,7 @@
 
 :root {
   --font-heading: "Iowan Old Style", "Palatino Linotype", Palatino, Georgia, serif;
-  --background: #fbf7f0;
+  --paper: #fbf7f0;
 
   /* The plan and the other drawings use the colors of the town. */
   --ink: #3a2414;
@@ -28,7 +28,7 @@
 
 @media screen and (prefers-color-scheme: dark) {
   :root {
-    --background: #1b1612;
+    --paper: #1b1612;
     --ink: #f5e8d5;
     --ground: #211b16;
     --street: #322a22;
@@ -48,6 +48,7 @@
   }
 }
 
+body { background: var(--paper) }
 h1, h2, h3 { font-family: var(--font-heading); letter-spacing: 0 }
 h1, h2, h3, p { margin: 0 }
 
