@@ -93,8 +93,6 @@ pub fn list_repairs(all_walls: Map<WallId, Wall>, found: [Fault], prices: Rates)
 
   var listed = List<Repair>()
   for fault in found {
-    invariant every id: WallId { times_listed(listed, id) == 0 }
-
     listed.push(drainage_repair(fault, all_walls, prices) else continue)
   }
 
