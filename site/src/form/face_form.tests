@@ -81,3 +81,11 @@ test "when a wall grows, the part that nobody saw is neither sound nor forgotten
     expect tab.count(css(".callout")) == 0
   }
 }
+
+test "a crack is placed from the end of its wall, which may not be the corner of its house" {
+  tab = open_tab("/")
+  tab.click("Open Tapo")
+  open_wall(tab, "Goat yard")
+  expect tab.attribute("Crack in meter 3", "aria-pressed") == "true" and tab.is_visible("Meter 3")
+  expect tab.attribute(css(".crack"), "transform") == "translate(200 52)"
+}

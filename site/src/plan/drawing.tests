@@ -16,3 +16,10 @@ test "the plan marks trapped water, the walls that are soaked and those that are
   expect tab.count(css(".plan .soaked")) == 4
   expect tab.count(css(".urgent-mark")) == 3
 }
+
+test "a stream runs from where water lands on a roof to that roof's spout" {
+  tab = open_tab("/")
+  expect tab.count(css(".stream[d*=C]")) == 2 and tab.count(css(".splash")) == 10
+  expect tab.count(css(".stream[d^='M18.50 15.20'][d$='12.60 19.50']")) == 1  // Across Kontao
+  expect tab.count(css(".stream[d^='M10.80 19.50'][d$='3.50 21.40']")) == 1   // Across Traoré
+}
