@@ -1,18 +1,11 @@
-import json
-import test_tabs { BrowserTab, css, open_tab, role }
+import test_tabs { css, open_tab, role }
 import ./rules/blocks { add, describe_side, graded, set_roof }
 import ./rules/geometry { Side }
 import ./rules/house { House }
 import ./rules/survey { Survey }
-import ./steps { open_wall, trapped }
+import ./steps { open_wall, open_with, trapped }
 
 with test_tabs
-
-fn open_with(block: Survey) -> BrowserTab {
-  tab = open_tab("/")
-  tab.store(:unsent, "survey", json.encode(block))
-  tab
-}
 
 test "one house is surveyed from start to finish" {
   var block = Survey("Corner")

@@ -1,5 +1,13 @@
 // Steps that the page tests share.
-import test_tabs { BrowserTab, css }
+import json
+import test_tabs { BrowserTab, css, open_tab }
+import ./rules/survey { Survey }
+
+pub fn open_with(block: Survey) -> BrowserTab {
+  tab = open_tab("/")
+  tab.store(:unsent, "survey", json.encode(block))
+  tab
+}
 
 pub fn title(tab: BrowserTab) -> Text { tab.texts(css("#form-title"))[0] }
 
@@ -9,6 +17,22 @@ pub fn open_wall(tab: BrowserTab, toward: Str) { tab.click(css(".walls button", 
 pub fn open_roof(tab: BrowserTab, house: Str) {
   tab.click("Open {house}")
   tab.click("Roof")
+}
+
+// Changes some of the present house's measurements, all at once.
+pub fn measure(
+  tab: BrowserTab,
+  west: Int? = none,
+  north: Int? = none,
+  width: Int? = none,
+  depth: Int? = none,
+) {
+  tab.click("Details")
+  if west is some(meters) { tab.type("West edge at", "{meters}") }
+  if north is some(meters) { tab.type("North edge at", "{meters}") }
+  if width is some(meters) { tab.type("West to east, in m", "{meters}") }
+  if depth is some(meters) { tab.type("North to south, in m", "{meters}") }
+  tab.click("Apply measurements")
 }
 
 // The houses that the plan flags.

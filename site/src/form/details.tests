@@ -1,5 +1,9 @@
-import test_tabs { css, open_tab }
-import ../steps { title, trapped }
+import test_tabs { BrowserTab, css, open_tab }
+import ../rules/blocks { add_sound_house, graded, lone_house }
+import ../rules/face { Crack, Face }
+import ../rules/geometry { Span }
+import ../rules/survey { Survey }
+import ../steps { measure, open_wall, open_with, title, trapped }
 
 with test_tabs
 
@@ -58,4 +62,126 @@ test "two tabs keep each other's work, which Undo can't erase" {
   second.click("It has a working drain to the street")
   expect trapped(first) == ["Maïga"] and trapped(second) == ["Maïga"]
   expect first.is_disabled("Undo") and second.is_enabled("Undo")
+}
+
+// A's north side runs for 6 m along B, and then for 2 m along C.
+fn open_three_houses(toward_b: Face, toward_c: Face) -> BrowserTab {
+  var block = Survey("Test")
+  add_sound_house(edit block, "A", Outline { x: 0, y: 0, width: 8, depth: 6 })
+  add_sound_house(edit block, "B", Outline { x: 0, y: -4, width: 6, depth: 4 })
+  add_sound_house(edit block, "C", Outline { x: 6, y: -4, width: 6, depth: 4 })
+  block.describe(1, Span { side: :north, from: 0, to: 6 }, toward_b)
+  block.describe(1, Span { side: :north, from: 6, to: 8 }, toward_c)
+  tab = open_with(block)
+  tab.click("Open A")
+  tab
+}
+
+// The conditions of the present house's walls, from the north side round to the west.
+fn conditions(tab: BrowserTab) -> List<Text> {
+  tab.click("Walls")
+  tab.texts(css(".walls .condition"))
+}
+
+fn spouts(tab: BrowserTab) -> List<Text> {
+  tab.click("Roof")
+  tab.texts(css(".spouts li > span"))
+}
+
+// Opens a wall, and returns the meters that have cracks.
+fn cracks(tab: BrowserTab, toward: Str) -> List<Text> {
+  tab.click("Walls")
+  open_wall(tab, toward)
+  tab.texts(css(".meter[aria-pressed=true]"))
+}
+
+test "a wall that wasn't seen is still unknown when the house's other end is corrected" {
+  tab = open_three_houses(graded(:sound), :unseen(:no_entry))
+  measure(tab, west: 2, width: 6)
+  tab.click("Walls")
+  expect tab.texts(css(".walls li"))[..2]
+    == ["North wall 4 m, shared with B Sound", "North wall 2 m, shared with C Unknown"]
+  tab.click("Report")
+  expect tab.texts(css(".loose-ends li", showing: "wall"))
+    == ["A: north wall, shared with C Not seen. Nobody let us in."]
+}
+
+test "a correction doesn't spread a failing face to the wall beside it" {
+  tab = open_three_houses(graded(:failing), graded(:sound))
+  measure(tab, west: 1, width: 7)
+  expect conditions(tab) == ["Failing", "Sound", "Sound", "Sound", "Sound"]
+  tab.click("Report")
+  expect tab.texts(css(".party li"))
+    == ["Rebuild The wall between A and B 15.0 m², failing. 112,500 F"]
+  expect tab.texts(css(".figure")).last() == "112,500 F"
+}
+
+test "a crack and a spout stay where they are when the west edge is corrected" {
+  tab = open_tab("/")
+  tab.click("Open Tapo")
+  measure(tab, west: 22, width: 10)
+  expect spouts(tab) == ["South edge, meter 7, over Market Street"]
+  expect cracks(tab, "Goat yard") == ["3"]
+}
+
+test "a corrected north edge takes its own wall along, and leaves the cracks beside it in place" {
+  tab = open_tab("/")
+  tab.click("Open Touré")
+  measure(tab, north: 1, depth: 5)
+  expect conditions(tab)[0] == "Sound"
+  expect spouts(tab)
+    == ["North edge, meter 3, over undrawn ground", "North edge, meter 9, over undrawn ground"]
+  expect cracks(tab, "Maïga") == ["1", "4"]
+  expect tab.value("Width of the crack in meter 1") == "hairline"
+  expect tab.value("Width of the crack in meter 4") == "gaping"
+}
+
+test "the west edge can be corrected as far as a spout, and no further" {
+  tab = open_tab("/")
+  tab.click("Open Traoré")
+  measure(tab, west: 4, width: 8)
+  expect tab.is_visible("That would cut off a crack or a spout. Remove it first.")
+  expect tab.is_visible("House, 12 by 8 m") and tab.is_disabled("Undo")
+  measure(tab, west: 3, width: 9)
+  expect spouts(tab) == ["South edge, meter 1, over Market Street"]
+  expect cracks(tab, "Market Street") == ["2"]
+}
+
+test "a crack moves with its house, but stays put when the house grows westward" {
+  tab = open_with(lone_house(graded(:worn, cracks: [Crack { meter: 1 }])))
+  tab.click("Open Sow")
+  measure(tab, west: 5)
+  expect cracks(tab, "South") == ["2"]
+  tab.click("Back to Sow")
+  measure(tab, west: 2, width: 9)
+  expect cracks(tab, "South") == ["5"]
+  expect tab.has_text(css(".callout"), "nobody has seen 3 m of it")
+}
+
+test "meters that are cut off and added again are unvisited, until both steps are undone" {
+  tab = open_with(lone_house(graded(:sound)))
+  tab.click("Open Sow")
+  measure(tab, width: 4)
+  measure(tab, width: 6)
+  expect conditions(tab) == ["Unknown", "Sound", "Unknown", "Sound"]
+  for _ in 0..2 { tab.click("Undo") }
+  expect tab.is_visible("House, 6 by 6 m")
+  expect conditions(tab) == ["Sound", "Sound", "Sound", "Sound"]
+}
+
+// An earlier version saved this. The house is 1 m wide, but has a record of a second meter.
+const narrowed_earlier = `{"name":"Old","prices":{"chosen":[]},"plots":[[1,{"id":1,"name":"Sow",`
+  + `"outline":{"x":0,"y":0,"width":1,"depth":1},`
+  + `"use":{"house":{"height":3.0,"slope":"unrecorded","spouts":[],"meters":[`
+  + `[{"side":"north","meter":0},{"seen":{"grade":"sound","cracks":[]}}],`
+  + `[{"side":"north","meter":1},{"seen":{"grade":"sound","cracks":[]}}]]}},`
+  + `"remarks":""}]],"back_to_back":[],"confirmed":[],"next_id":2}`
+
+test "a meter that was cut off in an older save doesn't come back as seen" {
+  tab = open_tab("/")
+  tab.store(:unsent, "survey", narrowed_earlier)
+  tab.click("Open Sow")
+  expect conditions(tab)[0] == "Sound"
+  measure(tab, width: 2)
+  expect conditions(tab)[0] == "Unknown"
 }

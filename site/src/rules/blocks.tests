@@ -27,6 +27,19 @@ pub fn describe_side(edit block: Survey, id: PlotId, side: Side, described: Face
   block.describe(id, Span { side, from: 0, to: block.plots[id].outline.length(side) }, described)
 }
 
+pub fn add_sound_house(edit block: Survey, name: Str, outline: Outline) {
+  id = block.add(name, outline, :house(House()))
+  for side in Side.all { describe_side(edit block, id, side, graded(:sound)) }
+}
+
+// One house of 6 by 6 meters, named Sow, whose other three walls are sound.
+pub fn lone_house(south: Face) -> Survey {
+  var block = Survey("Test")
+  add_sound_house(edit block, "Sow", Outline { x: 0, y: 0, width: 6, depth: 6 })
+  describe_side(edit block, 1, :south, south)
+  block
+}
+
 // Gives the roof a spout in the second meter of its low edge.
 pub fn set_roof(
   edit block: Survey,
