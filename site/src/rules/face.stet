@@ -96,6 +96,19 @@ pub fn Face.slice(self, meter: Int) -> Face {
   :seen(Findings { ..found, cracks: found.cracks.filter(crack => crack.meter == meter) })
 }
 
+// Whether two faces differ only in that the meter of each crack is `shift` higher in the second.
+pub spec fn says_the_same(first: Face, second: Face, shift: Int) -> Bool {
+  :seen(a) = first else return first == second
+  second is :seen(b)
+    and (a.grade, a.material, a.thickness) == (b.grade, b.material, b.thickness)
+    and a.cracks.size == b.cracks.size
+    and every i in 0..a.cracks.size {
+      b.cracks[i].meter == a.cracks[i].meter + shift
+        and b.cracks[i].width == a.cracks[i].width
+        and b.cracks[i].course == a.cracks[i].course
+    }
+}
+
 // Describes two lengths of wall, end to end, as one.
 pub fn Face.joined(take self, next: Face) -> Face {
   claim result.condition() == worse(old @condition(), next.condition())

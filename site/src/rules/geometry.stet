@@ -71,6 +71,16 @@ pub fn Outline.contact(self, other: Outline) -> Span? {
   none
 }
 
+// Whether two spots are one meter of wall, before and after an outline changes. A side that keeps
+// its length has moved with its house. Any other was corrected, and stays where it is on the plan.
+pub spec fn is_same_meter(was: Outline, before: Spot, now: Outline, after: Spot) -> Bool {
+  side = before.side
+  if after.side != side or not was.has(before) or not now.has(after) { return false }
+  if was.length(side) == now.length(side) { return before.meter == after.meter }
+  if side.runs_east() { return was.x + before.meter == now.x + after.meter }
+  was.y + before.meter == now.y + after.meter
+}
+
 // Two neighbors agree on whether they touch, on which sides, and for how far.
 pub proof fn contact_is_mutual(a: Outline, b: Outline) {
   claim (a.contact(b) is none) == (b.contact(a) is none)

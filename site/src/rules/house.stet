@@ -1,8 +1,8 @@
 // What's recorded about one house. Its walls are kept a meter at a time, so the record still holds
 // when a neighbor is drawn later and cuts one wall into two, or is removed and leaves two as one.
 import json { Json }
-import ./face { Face }
-import ./geometry { Outline, Side, Span, Spot }
+import ./face { Face, says_the_same }
+import ./geometry { Outline, Side, Span, Spot, is_same_meter }
 
 pub type Tenths = Decimal(1)
 pub type Height = Tenths where 1.5 <= it <= 15, "Give a height from 1.5 to 15 meters."
@@ -87,4 +87,31 @@ pub fn House.describe(edit self, span: Span, described: Face) {
 pub fn House.fits(self, outline: Outline) -> Bool {
   @spouts.all((spot, _) => outline.has(spot))
     and @meters.all((spot, recorded) => outline.has(spot) or recorded.cracks().is_empty())
+}
+
+// Each meter that's still there has the findings and the spout that it had.
+pub spec fn keeps_records(built: House, was: Outline, changed: House, now: Outline) -> Bool {
+  every before: Spot {
+    every after: Spot {
+      if is_same_meter(was, before, now, after) {
+        says_the_same(built.face_at(before), changed.face_at(after), after.meter - before.meter)
+          and changed.spouts.get(after) == built.spouts.get(before)
+      }
+    }
+  }
+}
+
+pub spec fn House.is_blank_where_added(self, was: Outline, now: Outline) -> Bool {
+  every after: Spot {
+    if every before: Spot { not is_same_meter(was, before, now, after) } {
+      @face_at(after) == :unvisited and not @spouts.has(after)
+    }
+  }
+}
+
+pub spec fn House.would_lose_a_crack_or_spout(self, was: Outline, now: Outline) -> Bool {
+  any before: Spot {
+    (@spouts.has(before) or not @face_at(before).cracks().is_empty())
+      and every after: Spot { not is_same_meter(was, before, now, after) }
+  }
 }

@@ -2,7 +2,7 @@
 import json { Json }
 import ./face { Face }
 import ./geometry { Outline, Span }
-import ./house { House }
+import ./house { House, keeps_records }
 import ./rates { Rates }
 
 pub type PlotId = Int
@@ -81,6 +81,21 @@ pub fn Survey.add(edit self, name: Str, outline: Outline, take use: Use) -> Plot
 // Moves or resizes a plot. Its records keep their distance from its north-west corner.
 pub fn Survey.place(edit self, id: PlotId, outline: Outline) {
   claim if fails { identical(self, old self) }
+
+  // Nothing slides along its wall, and no meter that's added counts as seen.
+  claim if succeeds and (old self).plots.get(id) is some(plot) and plot.use is :house(built) {
+    @plots.get(id) is some(placed)
+      and placed.outline == outline
+      and placed.use is :house(changed)
+      and keeps_records(built, plot.outline, changed, outline)
+      and changed.is_blank_where_added(plot.outline, outline)
+  }
+
+  claim if (old self).plots.get(id) is some(plot) and plot.use is :house(built) {
+    fails
+      == ((old self).obstacle(outline, moving: id) is not none
+        or built.would_lose_a_crack_or_spout(plot.outline, outline))
+  }
 
   if @obstacle(outline, moving: id) is some(other) { fail Refusal.overlaps(other.name) }
   if not @plots.has(id) { return }
