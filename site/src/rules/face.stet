@@ -96,6 +96,14 @@ pub fn Face.slice(self, meter: Int) -> Face {
   :seen(Findings { ..found, cracks: found.cracks.filter(crack => crack.meter == meter) })
 }
 
+pub fn Face.renumbered(self, shift: Int) -> Face {
+  claim says_the_same(self, result, shift)
+
+  :seen(found) = self else return self
+  cracks = found.cracks.map(crack => Crack { ..crack, meter: crack.meter + shift })
+  :seen(Findings { ..found, cracks })
+}
+
 // Whether two faces differ only in that the meter of each crack is `shift` higher in the second.
 pub spec fn says_the_same(first: Face, second: Face, shift: Int) -> Bool {
   :seen(a) = first else return first == second

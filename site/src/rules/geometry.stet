@@ -47,6 +47,22 @@ pub fn Outline.length(self, side: Side) -> Length {
 
 pub fn Outline.has(self, spot: Spot) -> Bool { 0 <= spot.meter < @length(spot.side) }
 
+// How much higher a side's meters are numbered once this outline has become the next.
+pub fn Outline.shift_to(self, next: Outline, side: Side) -> Int {
+  if @length(side) == next.length(side) { return 0 }
+  if side.runs_east() { @x - next.x } else { @y - next.y }
+}
+
+// Where a spot is once this outline has become the next. It's none unless it's on both.
+pub fn Outline.carry(self, spot: Spot, next: Outline) -> Spot? {
+  claim every after: Spot { (result == after) == is_same_meter(self, spot, next, after) }
+  claim if result is some(after) { is_same_meter(self, spot, next, after) }
+
+  if not @has(spot) { return none }
+  carried = Spot { ..spot, meter: spot.meter + @shift_to(next, spot.side) }
+  if next.has(carried) { carried } else { none }
+}
+
 // Whether the square meter whose north-west corner is at x and y lies inside.
 pub fn Outline.covers(self, x: Int, y: Int) -> Bool { @x <= x < @right() and @y <= y < @bottom() }
 

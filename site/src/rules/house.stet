@@ -83,10 +83,44 @@ pub fn House.describe(edit self, span: Span, described: Face) {
   }
 }
 
-// Whether every spout and crack would still be on the house if it had this outline.
-pub fn House.fits(self, outline: Outline) -> Bool {
-  @spouts.all((spot, _) => outline.has(spot))
-    and @meters.all((spot, recorded) => outline.has(spot) or recorded.cracks().is_empty())
+// Whether every spout and crack would still be on the house if its outline changed.
+pub fn House.fits(self, was: Outline, now: Outline) -> Bool {
+  claim result == not @would_lose_a_crack_or_spout(was, now)
+
+  @spouts.all((spot, _) => was.carry(spot, now) is not none)
+    and @meters.all(
+      (spot, recorded) => was.carry(spot, now) is not none or recorded.cracks().is_empty()
+    )
+}
+
+// Keeps the records of the meters that are on both outlines. A survey that was saved by an earlier
+// version may have records beyond the end of a wall, and those are dropped too.
+pub fn House.remeasured(self, was: Outline, now: Outline) -> House {
+  claim keeps_records(self, was, result, now)
+  claim result.is_blank_where_added(was, now)
+
+  var spouts = Map<Spot, Spout>(), meters = Map<Spot, Face>()
+  for spot, spout in @spouts {
+    invariant every after: Spot {
+      spouts.get(after) == if now.carry(after, was) is some(before) and not _rest.has(before) { @spouts.get(before) } else { none }
+    }
+
+    carried = was.carry(spot, now) else continue
+    spouts[carried] = spout
+  }
+
+  for spot, recorded in @meters {
+    invariant every after: Spot {
+      if now.carry(after, was) is some(before) and @meters.has(before) and not _rest.has(before) {
+        meters.has(after) and says_the_same(@meters[before], meters[after], after.meter - before.meter)
+      } else { not meters.has(after) }
+    }
+
+    carried = was.carry(spot, now) else continue
+    meters[carried] = recorded.renumbered(carried.meter - spot.meter)
+  }
+
+  House { ..self, spouts, meters }
 }
 
 // Each meter that's still there has the findings and the spout that it had.

@@ -1,5 +1,6 @@
 import ./blocks { describe_side, graded, terrace }
 import ./face { Crack, Face }
+import ./geometry { Outline, Side }
 
 fn block_with(front: Face, back: Face) -> Survey {
   var block = terrace(2)
@@ -48,4 +49,18 @@ test "a confirmed wall is queried again when a face changes" {
   expect open_queries(block, shared_wall(block)) == []
   describe_side(edit block, 2, :west, graded(:failing))
   expect open_queries(block, shared_wall(block)) == [:grades_differ(:sound, :failing)]
+}
+
+test "a wall stays confirmed when a correction leaves both of its faces as they were" {
+  cracks = [Crack { meter: 2 }]
+  var block = block_with(graded(:worn, cracks: cracks), graded(:failing, cracks: cracks))
+  wall = shared_wall(block)
+  confirm(edit block, wall)
+  (id, side, grade): (Int, Side, Grade) = each((1, :east, :worn), (2, :west, :failing))
+  block.place(id, Outline { ..block.plots[id].outline, y: -2, depth: 6 })
+  expect open_queries(block, shared_wall(block)) == []
+
+  // The crack's old number is now another part of the wall.
+  describe_side(edit block, id, side, graded(grade, cracks: cracks))
+  expect open_queries(block, shared_wall(block)) == [:grades_differ(:worn, :failing)]
 }

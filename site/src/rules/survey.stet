@@ -78,7 +78,7 @@ pub fn Survey.add(edit self, name: Str, outline: Outline, take use: Use) -> Plot
   id
 }
 
-// Moves or resizes a plot. Its records keep their distance from its north-west corner.
+// Moves or resizes a plot. `is_same_meter` says where its records go.
 pub fn Survey.place(edit self, id: PlotId, outline: Outline) {
   claim if fails { identical(self, old self) }
 
@@ -99,8 +99,30 @@ pub fn Survey.place(edit self, id: PlotId, outline: Outline) {
 
   if @obstacle(outline, moving: id) is some(other) { fail Refusal.overlaps(other.name) }
   if not @plots.has(id) { return }
-  if @plots[id].use is :house(built) and not built.fits(outline) { fail Refusal.cuts_off_records }
+  was = @plots[id].outline
+  if @plots[id].use is :house(built) {
+    if not built.fits(was, outline) { fail Refusal.cuts_off_records }
+    @plots[id].use = :house(built.remeasured(was, outline))
+  }
+
   @plots[id].outline = outline
+  renumber_confirmed(edit @confirmed, @plots, id, was)
+}
+
+// A confirmed face's cracks are numbered as its house's are, or it would seem to have changed.
+fn renumber_confirmed(
+  edit confirmed: Map<Pair, (Face, Face)>,
+  plots: Map<PlotId, Plot>,
+  id: PlotId,
+  was: Outline,
+) {
+  for _, other in plots {
+    if was.contact(other.outline) is some(span)
+        and edit confirmed.get(Pair(id, other.id)) is some(faces) {
+      edit ours = if id < other.id { faces.0 } else { faces.1 }
+      ours = ours.renumbered(was.shift_to(plots[id].outline, span.side))
+    }
+  }
 }
 
 pub fn Survey.remove(edit self, id: PlotId) { @plots.retain((other, _) => other != id) }
