@@ -1,5 +1,7 @@
 import test_tabs { BrowserTab, css, open_tab }
-import ../steps { open_wall, title }
+import ../rules/blocks { graded, lone_house }
+import ../rules/face { Crack }
+import ../steps { measure, open_wall, open_with, title }
 
 with test_tabs
 
@@ -88,4 +90,53 @@ test "a crack is placed from the end of its wall, which may not be the corner of
   open_wall(tab, "Goat yard")
   expect tab.attribute("Crack in meter 3", "aria-pressed") == "true" and tab.is_visible("Meter 3")
   expect tab.attribute(css(".crack"), "transform") == "translate(200 52)"
+}
+
+// This wall was 6 m long when it was found to be worn, and has since grown eastward to 9.
+fn open_grown_wall(cracks: [Crack] = []) -> BrowserTab {
+  tab = open_with(lone_house(graded(:worn, cracks: cracks)))
+  tab.click("Open Sow")
+  measure(tab, width: 9)
+  tab.click("Walls")
+  open_wall(tab, "South")
+  tab
+}
+
+fn expect_unseen(tab: BrowserTab, meters: Int) {
+  expect tab.has_text(css(".face"), "nobody has seen {meters} m of it")
+  tab.click("Report")
+  expect tab.texts(css(".loose-ends li", showing: "south wall"))
+    == ["Sow: south wall, facing undrawn ground Nobody has seen {meters} m of it."]
+  tab.click("Survey")
+}
+
+test "unseen meters stay unseen until one has a crack, or the surveyor has looked" {
+  tab = open_grown_wall()
+  tab.type("Thickness in cm", "40")
+  tab.press("enter")
+  tab.type("Built of", "Cement block")
+  tab.click("Crack in meter 2")
+  tab.type("Width of the crack in meter 2", "Open")
+  expect tab.is_checked("Damaged")
+  expect_unseen(tab, 3)
+  expect tab.value("Thickness in cm") == "40" and tab.value("Built of") == "cement_block"
+
+  tab.click("Crack in meter 8")
+  expect_unseen(tab, 2)
+
+  tab.click("I looked, and it's the same all along")
+  expect tab.is_checked("Damaged") and tab.count(css(".callout")) == 0
+  tab.click("Report")
+  expect tab.count(css(".loose-ends li", showing: "south wall")) == 0
+}
+
+test "changing or removing a crack leaves meters unseen, but choosing a grade covers them" {
+  tab = open_grown_wall(cracks: [Crack { meter: 1 }])
+  tab.type("Course of the crack in meter 2", "Diagonal")
+  expect_unseen(tab, 3)
+  tab.click(each("Remove the crack in meter 2", "Crack in meter 2"))
+  expect tab.count(css(".crack")) == 0
+  expect_unseen(tab, 3)
+  tab.click("Damaged")
+  expect tab.is_checked("Damaged") and tab.count(css(".callout")) == 0
 }
