@@ -2,14 +2,12 @@
 import icons { Icon }
 import ../notebook
 import ../rules/condition { grades }
-import ../rules/face { Course, Crack, Face, Findings, Material, Obstacle, Width }
+import ../rules/face { Course, Crack, Entry, Findings, Material, Obstacle, Width }
 import ../rules/walls { Stretch }
 import ./elevation { Elevation }
 
-fn change_face(stretch: Stretch, make_change: fn(edit Face)) {
-  var described = copy stretch.face
-  make_change(edit described)
-  notebook.change(block => block.describe(stretch.owner, stretch.span, described))
+fn enter(stretch: Stretch, entry: Entry) {
+  notebook.change(block => block.enter(stretch.owner, stretch.span, entry))
 }
 
 pub view FaceForm(stretch: Stretch) {
@@ -34,10 +32,7 @@ view PartlySeen(stretch: Stretch) {
     <p>
       "This wall has grown since it was described, and nobody has seen {stretch.unseen_meters} m of it."
     </p>
-    <button
-      class="small"
-      on.click={notebook.change(block => block.describe(stretch.owner, stretch.span, stretch.face))}
-    >
+    <button class="small" on.click={enter(stretch, :same_all_along)}>
       "I looked, and it's the same all along"
     </button>
   </div>
@@ -55,7 +50,7 @@ view ConditionChoices(stretch: Stretch) {
           name="condition"
           checked={state == grade}
           disabled={not stretch.face.allows(grade)}
-          on.change={change_face(stretch, it => it.set_grade(grade))}
+          on.change={enter(stretch, :grade(grade))}
         />
         {grade.label}
       </label>
@@ -66,7 +61,7 @@ view ConditionChoices(stretch: Stretch) {
         name="condition"
         checked={stretch.face is :unseen(_)}
         disabled={not stretch.face.cracks().is_empty()}
-        on.change={change_face(stretch, it => it = :unseen(:no_entry))}
+        on.change={enter(stretch, :not_seen(:no_entry))}
       />
       "Not seen"
     </label>
@@ -87,11 +82,7 @@ view CrackButtons(stretch: Stretch) {
       class="plain meter"
       aria-label="Crack in meter {number}"
       aria-pressed={is_cracked}
-      on.click={change_face(stretch, it => if is_cracked {
-        it.remove_crack(meter)
-      } else {
-        it.set_crack(Crack { meter })
-      })}
+      on.click={enter(stretch, if is_cracked { :no_crack(meter) } else { :crack(Crack { meter }) })}
     >
       "{number}"
     </button>
@@ -101,7 +92,7 @@ view CrackButtons(stretch: Stretch) {
 view ObstacleField(stretch: Stretch, obstacle: Obstacle) {
   <label>
     "Why not?"
-    <select value={obstacle} on.change={change_face(stretch, it => it = :unseen(value))}>
+    <select value={obstacle} on.change={enter(stretch, :not_seen(value))}>
       for choice in Obstacle.all { <option value={choice.name}>{choice.label}</option> }
     </select>
   </label>
@@ -119,7 +110,7 @@ view FindingsFields(stretch: Stretch, found: Findings) {
   <div class="pair">
     <label>
       "Built of"
-      <select value={found.material} on.change={change_face(stretch, it => it.set_material(value))}>
+      <select value={found.material} on.change={enter(stretch, :material(value))}>
         <option value="">"Can't tell"</option>
         for choice in Material.all { <option value={choice.name}>{choice.label}</option> }
       </select>
@@ -129,14 +120,14 @@ view FindingsFields(stretch: Stretch, found: Findings) {
       <input
         inputmode="numeric"
         value={found.thickness}
-        on.change={change_face(stretch, it => it.set_thickness(value))}
+        on.change={enter(stretch, :thickness(value))}
       />
     </label>
   </div>
 }
 
 view CrackRow(stretch: Stretch, crack: Crack) {
-  fn save(changed: Crack) { change_face(stretch, it => it.set_crack(changed)) }
+  fn save(changed: Crack) { enter(stretch, :crack(changed)) }
 
   number = stretch.offset_of(crack) + 1
 
@@ -159,7 +150,7 @@ view CrackRow(stretch: Stretch, crack: Crack) {
     <button
       class="ghost icon"
       aria-label="Remove the crack in meter {number}"
-      on.click={change_face(stretch, it => it.remove_crack(crack.meter))}
+      on.click={enter(stretch, :no_crack(crack.meter))}
     >
       <Icon name={icons.x}/>
     </button>

@@ -88,6 +88,28 @@ pub fn Face.set_thickness(edit self, thickness: Thickness?) {
   if edit self is :seen(found) { found.thickness = thickness }
 }
 
+// One thing that a surveyor enters about a face.
+pub type Entry =
+  | grade(Grade)
+  | not_seen(Obstacle)
+  | same_all_along
+  | material(Material?)
+  | thickness(Thickness?)
+  | crack(Crack)
+  | no_crack(meter: Int)
+
+pub fn Face.enter(edit self, entry: Entry) {
+  match entry {
+    :grade(grade) => @set_grade(grade)
+    :not_seen(obstacle) => self = :unseen(obstacle)
+    :same_all_along => {}
+    :material(material) => @set_material(material)
+    :thickness(thickness) => @set_thickness(thickness)
+    :crack(crack) => @set_crack(crack)
+    :no_crack(meter) => @remove_crack(meter)
+  }
+}
+
 // What this face says about one meter of its length.
 pub fn Face.slice(self, meter: Int) -> Face {
   claim result.condition() == @condition()

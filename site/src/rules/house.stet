@@ -1,7 +1,8 @@
 // What's recorded about one house. Its walls are kept a meter at a time, so the record still holds
 // when a neighbor is drawn later and cuts one wall into two, or is removed and leaves two as one.
 import json { Json }
-import ./face { Face, says_the_same }
+import ./condition { worse }
+import ./face { Entry, Face, says_the_same }
 import ./geometry { Outline, Side, Span, Spot, is_same_meter }
 
 pub type Tenths = Decimal(1)
@@ -83,6 +84,39 @@ pub fn House.describe(edit self, span: Span, described: Face) {
   }
 }
 
+pub fn House.enter(edit self, span: Span, entry: Entry) {
+  spec shown = old @face(span)
+
+  // A meter that nobody saw stays as it was, unless the entry speaks of its whole face or marks a
+  // crack in it.
+  claim every spot: Spot {
+    if (old self).face_at(spot) is not :seen(_) and @face_at(spot) != (old self).face_at(spot) {
+      entry is :grade(_) | :not_seen(_) | :same_all_along
+        or (entry is :crack(crack) and crack.meter == spot.meter)
+    }
+  }
+
+  claim every spot: Spot { span.has(spot) or @face_at(spot) == (old self).face_at(spot) }
+
+  claim every spot: Spot {
+    if span.has(spot) {
+      state = @face_at(spot).condition()
+      match entry {
+        :grade(grade) if shown.allows(grade) => state == grade
+        :not_seen(_) => state == :unknown
+        :same_all_along => state == shown.condition()
+        :crack(crack) if crack.meter == spot.meter and shown is :seen(_) =>
+          state == worse(shown.condition(), crack.width.least)
+        else => true
+      }
+    }
+  }
+
+  var described = @face(span)
+  described.enter(entry)
+  @describe(span, described)
+}
+
 // Whether every spout and crack would still be on the house if its outline changed.
 pub fn House.fits(self, was: Outline, now: Outline) -> Bool {
   claim result == not @would_lose_a_crack_or_spout(was, now)
@@ -102,7 +136,12 @@ pub fn House.remeasured(self, was: Outline, now: Outline) -> House {
   var spouts = Map<Spot, Spout>(), meters = Map<Spot, Face>()
   for spot, spout in @spouts {
     invariant every after: Spot {
-      spouts.get(after) == if now.carry(after, was) is some(before) and not _rest.has(before) { @spouts.get(before) } else { none }
+      spouts.get(after)
+        == if now.carry(after, was) is some(before) and not _rest.has(before) {
+          @spouts.get(before)
+        } else {
+          none
+        }
     }
 
     carried = was.carry(spot, now) else continue
@@ -112,8 +151,11 @@ pub fn House.remeasured(self, was: Outline, now: Outline) -> House {
   for spot, recorded in @meters {
     invariant every after: Spot {
       if now.carry(after, was) is some(before) and @meters.has(before) and not _rest.has(before) {
-        meters.has(after) and says_the_same(@meters[before], meters[after], after.meter - before.meter)
-      } else { not meters.has(after) }
+        meters.has(after)
+          and says_the_same(@meters[before], meters[after], after.meter - before.meter)
+      } else {
+        not meters.has(after)
+      }
     }
 
     carried = was.carry(spot, now) else continue

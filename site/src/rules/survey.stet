@@ -1,6 +1,6 @@
 // The whole record of one block. All else that the page shows is worked out from this.
 import json { Json }
-import ./face { Face }
+import ./face { Entry, Face }
 import ./geometry { Outline, Span }
 import ./house { House, keeps_records }
 import ./rates { Rates }
@@ -148,6 +148,10 @@ pub fn Survey.change_house(edit self, id: PlotId, change: fn(edit House)) {
 
 pub fn Survey.describe(edit self, id: PlotId, span: Span, described: Face) {
   @change_house(id, built => built.describe(span, described))
+}
+
+pub fn Survey.enter(edit self, id: PlotId, span: Span, entry: Entry) {
+  @change_house(id, built => built.enter(span, entry))
 }
 
 pub fn Survey.set_shared(edit self, pair: Pair, is_shared: Bool) {
