@@ -98,6 +98,15 @@ pub type Entry =
   | crack(Crack)
   | no_crack(meter: Int)
 
+// Whether the entry speaks for this meter of its face even if nobody had seen it before.
+pub fn Entry.covers(self, meter: Int) -> Bool {
+  match self {
+    :grade(_) | :not_seen(_) | :same_all_along => true
+    :crack(crack) => crack.meter == meter
+    :material(_) | :thickness(_) | :no_crack(_) => false
+  }
+}
+
 pub fn Face.enter(edit self, entry: Entry) {
   match entry {
     :grade(grade) => @set_grade(grade)

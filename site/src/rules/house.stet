@@ -73,6 +73,7 @@ pub fn House.unseen_meters(self, span: Span) -> Int {
   count
 }
 
+// Overwrites every meter, seen or not. What a surveyor does in the form goes through `enter`.
 pub fn House.describe(edit self, span: Span, described: Face) {
   claim every spot: Spot {
     @face_at(spot)
@@ -114,7 +115,16 @@ pub fn House.enter(edit self, span: Span, entry: Entry) {
 
   var described = @face(span)
   described.enter(entry)
-  @describe(span, described)
+  for meter in span.from..span.to {
+    invariant every done in span.from..meter {
+      if entry.covers(done) {
+        @face_at(Spot { side: span.side, meter: done }).condition() == described.condition()
+      }
+    }
+
+    spot = Spot { side: span.side, meter }
+    if @face_at(spot) is :seen(_) or entry.covers(meter) { @meters[spot] = described.slice(meter) }
+  }
 }
 
 // Whether every spout and crack would still be on the house if its outline changed.
