@@ -55,6 +55,13 @@ test "every screen fits a phone" {
   }
 }
 
+test "the tinted page reaches the bottom of a tall window" {
+  tab = open_tab("/")
+  tab.resize(1300, 1600)
+  tinted = tab.bounding_box(css("body"))
+  expect (tinted.y, tinted.height) == (0.0, 1600.0)
+}
+
 test "nothing that's done at random makes the page panic" {
   set_time_limit(120s)
   tab = open_tab("/")

@@ -36,3 +36,12 @@ test "a new price changes the estimate, and an odd franc isn't lost" {
   expect tab.texts(css(".shares tr", showing: "18,63"))
     == ["Maïga 18,638 18,638", "Touré 18,637 18,637"]
 }
+
+test "the tables' sorting numbers and arrows are on the screen, but not on paper" {
+  tab = open_tab("/")
+  tab.click("Report")
+  (headings, arrows) = (css(".all-repairs th"), css("th svg"))
+  expect tab.texts(headings) == ["Where", "Work", "When 1", "Francs 2"] and tab.count(arrows) > 0
+  tab.set_printing(true)
+  expect tab.texts(headings) == ["Where", "Work", "When", "Francs"] and tab.count(arrows) == 0
+}
