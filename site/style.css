@@ -49,6 +49,7 @@
 }
 
 body { background: var(--paper) }
+@media screen { body { min-height: 100dvh } }
 h1, h2, h3 { font-family: var(--font-heading); letter-spacing: 0 }
 h1, h2, h3, p { margin: 0 }
 
