@@ -92,7 +92,7 @@ view CrackButtons(stretch: Stretch) {
 view ObstacleField(stretch: Stretch, obstacle: Obstacle) {
   <label>
     "Why not?"
-    <select value={obstacle} on.change={enter(stretch, :not_seen(value))}>
+    <select value={obstacle} on.change={enter(stretch, :obstacle(value))}>
       for choice in Obstacle.all { <option value={choice.name}>{choice.label}</option> }
     </select>
   </label>

@@ -1,6 +1,7 @@
 import test_tabs { BrowserTab, css, open_tab }
 import ../rules/blocks { graded, lone_house }
 import ../rules/face { Crack }
+import ../rules/geometry { Span }
 import ../steps { measure, open_wall, open_with, title }
 
 with test_tabs
@@ -139,4 +140,32 @@ test "changing or removing a crack leaves meters unseen, but choosing a grade co
   expect_unseen(tab, 3)
   tab.click("Damaged")
   expect tab.is_checked("Damaged") and tab.count(css(".callout")) == 0
+}
+
+test "a sound wall that has grown keeps its details when it's graded again" {
+  var south = graded(:sound)
+  south.set_thickness(45)
+  south.set_material(:round_brick)
+  tab = open_with(lone_house(south))
+  tab.click("Open Sow")
+  measure(tab, west: each(0, -1), width: 7)
+  tab.click("Walls")
+  open_wall(tab, "South")
+  tab.click(each("Sound", "Worn"))
+  expect tab.value("Thickness in cm") == "45" and tab.value("Built of") == "round_brick"
+}
+
+test "giving another reason why a wall's end wasn't seen leaves the rest of it sound" {
+  var block = lone_house(graded(:sound))
+  block.enter(1, Span { side: :south, from: 4, to: 6 }, :not_seen(:no_entry))
+  tab = open_with(block)
+  tab.click("Open Sow")
+  open_wall(tab, "South")
+  tab.type("Why not?", "It's covered up")
+  expect tab.value("Why not?") == "covered"
+  tab.click("Back to Sow")
+  measure(tab, width: 4)
+  tab.click("Walls")
+  open_wall(tab, "South")
+  expect tab.is_checked("Sound")
 }

@@ -92,30 +92,99 @@ pub fn Face.set_thickness(edit self, thickness: Thickness?) {
 pub type Entry =
   | grade(Grade)
   | not_seen(Obstacle)
+  | obstacle(Obstacle)
   | same_all_along
   | material(Material?)
   | thickness(Thickness?)
   | crack(Crack)
   | no_crack(meter: Int)
 
-// Whether the entry speaks for this meter of its face even if nobody had seen it before.
-pub fn Entry.covers(self, meter: Int) -> Bool {
+// Whether the entry says that somebody has seen this meter of its face.
+fn Entry.vouches_for(self, meter: Int) -> Bool {
   match self {
-    :grade(_) | :not_seen(_) | :same_all_along => true
+    :grade(_) | :same_all_along => true
     :crack(crack) => crack.meter == meter
-    :material(_) | :thickness(_) | :no_crack(_) => false
+    :not_seen(_) | :obstacle(_) | :material(_) | :thickness(_) | :no_crack(_) => false
   }
 }
 
-pub fn Face.enter(edit self, entry: Entry) {
+// A grade has to fit the face's cracks, and a face has to have a grade before it has any detail.
+pub fn Face.accepts(self, entry: Entry) -> Bool {
   match entry {
-    :grade(grade) => @set_grade(grade)
-    :not_seen(obstacle) => self = :unseen(obstacle)
-    :same_all_along => {}
-    :material(material) => @set_material(material)
-    :thickness(thickness) => @set_thickness(thickness)
-    :crack(crack) => @set_crack(crack)
-    :no_crack(meter) => @remove_crack(meter)
+    :grade(grade) => @allows(grade)
+    :not_seen(_) | :obstacle(_) => true
+    :same_all_along | :material(_) | :thickness(_) | :crack(_) | :no_crack(_) => self is :seen(_)
+  }
+}
+
+// One meter's record after an entry. `known` describes all the seen meters of its face, and a meter
+// that's seen for the first time starts with that grade, material and thickness.
+pub fn Face.entered(self, entry: Entry, meter: Int, known: Face) -> Face {
+  claim keeps_the_rest(self, result, entry, known.condition())
+  claim if result is :seen(found) { found.has_entry(entry, meter) }
+  claim if result == :unvisited { self == :unvisited }
+  claim if entry is :crack(crack) and crack.meter == meter and known is :seen(_) {
+    result.condition()
+      == worse((if self is :seen(_) { self } else { known }).condition(), crack.width.least)
+  }
+
+  var record = copy self
+  if self is not :seen(_) and entry.vouches_for(meter) and known is :seen(found) {
+    record = :seen(Findings { ..found, cracks: [] })
+  }
+
+  match entry {
+    :grade(grade) => record.set_grade(grade)
+    :not_seen(obstacle) => record = :unseen(obstacle)
+    :obstacle(obstacle) => if self is :unseen(_) { record = :unseen(obstacle) }
+    :same_all_along => if known is :seen(found) { record.lower_to(found.grade) }
+    :material(material) => record.set_material(material)
+    :thickness(thickness) => record.set_thickness(thickness)
+    :crack(crack) => {
+      if crack.meter == meter { record.set_crack(crack) } else { record.remove_crack(crack.meter) }
+      if not known.condition().is_at_least(crack.width.least) { record.lower_to(crack.width.least) }
+    }
+    :no_crack(at) => record.remove_crack(at)
+  }
+
+  record
+}
+
+fn Face.lower_to(edit self, grade: Grade) {
+  if edit self is :seen(found) { found.grade = worse(found.grade, grade) }
+}
+
+// A seen meter keeps each finding that the entry doesn't speak of. `shown` is the condition of its
+// whole face. Only saying that the face wasn't seen after all takes its findings back.
+pub spec fn keeps_the_rest(before: Face, after: Face, entry: Entry, shown: Condition) -> Bool {
+  :seen(was) = before else return true
+  :seen(now) = after else return entry is :not_seen(_)
+  may_regrade = match entry {
+    :grade(_) | :same_all_along => true
+    :crack(crack) => now.grade == worse(was.grade, crack.width.least)
+      and (now.cracks.has(crack) or not shown.is_at_least(crack.width.least))
+    else => false
+  }
+
+  (now.grade == was.grade or may_regrade)
+    and (now.material == was.material or entry is :material(_))
+    and (now.thickness == was.thickness or entry is :thickness(_))
+    and every crack in now.cracks { was.cracks.has(crack) or entry == :crack(crack) }
+    and every crack in was.cracks {
+      now.cracks.has(crack)
+        or entry == :no_crack(crack.meter)
+        or (entry is :crack(marked) and marked.meter == crack.meter)
+    }
+}
+
+// A seen meter has the detail that was entered.
+pub spec fn Findings.has_entry(self, entry: Entry, meter: Int) -> Bool {
+  match entry {
+    :material(material) => @material == material
+    :thickness(thickness) => @thickness == thickness
+    :crack(crack) => @cracks.has(crack) == (crack.meter == meter)
+    :no_crack(at) => every crack in @cracks { crack.meter != at }
+    else => true
   }
 }
 

@@ -2,7 +2,7 @@
 // when a neighbor is drawn later and cuts one wall into two, or is removed and leaves two as one.
 import json { Json }
 import ./condition { worse }
-import ./face { Entry, Face, says_the_same }
+import ./face { Entry, Face, keeps_the_rest, says_the_same }
 import ./geometry { Outline, Side, Span, Spot, is_same_meter }
 
 pub type Tenths = Decimal(1)
@@ -56,12 +56,78 @@ pub fn House.face(self, span: Span) -> Face {
     every meter in span.from..span.to { @face_at(Spot { side: span.side, meter }) is :seen(_) }
   }
 
-  var whole = @face_at(Spot { side: span.side, meter: span.from })
-  for meter in span.from + 1..span.to {
-    whole = whole.joined(@face_at(Spot { side: span.side, meter }))
+  claim result is not :seen(_) or identical(result, @seen_part(span))
+
+  // It hides no crack, and if it has a grade then it hides no material or thickness.
+  claim @has_cracks(span.side, span.from, span.to, result)
+  claim if result is :seen(_) { @has_details(span.side, span.from, span.to, result) }
+
+  var whole = @seen_part(span)
+  if whole is not :seen(_) { return @face_at(Spot { side: span.side, meter: span.from }) }
+  for meter in span.from..span.to {
+    record = @face_at(Spot { side: span.side, meter })
+    if record is not :seen(_) { return whole.joined(record) }
   }
 
   whole
+}
+
+// Describes just the meters that somebody saw, as one.
+fn House.seen_part(self, span: Span) -> Face {
+  claim @is_worst_seen(span.side, span.from, span.to, result)
+  claim @has_cracks(span.side, span.from, span.to, result)
+  claim @has_details(span.side, span.from, span.to, result)
+
+  var whole = Face.unvisited
+  for meter in span.from..span.to {
+    invariant @is_worst_seen(span.side, span.from, meter, whole)
+    invariant @has_cracks(span.side, span.from, meter, whole)
+    invariant @has_details(span.side, span.from, meter, whole)
+
+    record = @face_at(Spot { side: span.side, meter })
+    if record is not :seen(_) { continue }
+    whole = if whole is :seen(_) { whole.joined(record) } else { record }
+  }
+
+  whole
+}
+
+spec fn House.is_worst_seen(self, side: Side, from: Int, to: Int, whole: Face) -> Bool {
+  (whole is not :seen(_) or any meter in from..to {
+    @face_at(Spot { side, meter }).condition() == whole.condition()
+  })
+    and every meter in from..to {
+      if @face_at(Spot { side, meter }) is :seen(found) {
+        whole is :seen(_) and whole.condition().is_at_least(found.grade)
+      }
+    }
+}
+
+// The face has the cracks of these meters, and no others.
+spec fn House.has_cracks(self, side: Side, from: Int, to: Int, whole: Face) -> Bool {
+  (every meter in from..to {
+    every crack in @face_at(Spot { side, meter }).cracks() { whole.cracks().has(crack) }
+  })
+    and every crack in whole.cracks() {
+      any meter in from..to { @face_at(Spot { side, meter }).cracks().has(crack) }
+    }
+}
+
+// The face has a material or a thickness if any of these meters has, and it's one of theirs.
+spec fn House.has_details(self, side: Side, from: Int, to: Int, whole: Face) -> Bool {
+  :seen(all) = whole else return true
+  (every meter in from..to {
+    if @face_at(Spot { side, meter }) is :seen(found) {
+      (found.material is none or all.material is not none)
+        and (found.thickness is none or all.thickness is not none)
+    }
+  })
+    and (any meter in from..to {
+      @face_at(Spot { side, meter }) is :seen(found) and found.material == all.material
+    })
+    and any meter in from..to {
+      @face_at(Spot { side, meter }) is :seen(found) and found.thickness == all.thickness
+    }
 }
 
 pub fn House.unseen_meters(self, span: Span) -> Int {
@@ -88,42 +154,57 @@ pub fn House.describe(edit self, span: Span, described: Face) {
 pub fn House.enter(edit self, span: Span, entry: Entry) {
   spec shown = old @face(span)
 
-  // A meter that nobody saw stays as it was, unless the entry speaks of its whole face or marks a
-  // crack in it.
+  // A meter that nobody saw stays as it was, unless the entry speaks of its whole face, marks a
+  // crack in it, or gives another reason why it wasn't seen.
   claim every spot: Spot {
     if (old self).face_at(spot) is not :seen(_) and @face_at(spot) != (old self).face_at(spot) {
       entry is :grade(_) | :not_seen(_) | :same_all_along
         or (entry is :crack(crack) and crack.meter == spot.meter)
+        or (entry is :obstacle(obstacle) and @face_at(spot) == :unseen(obstacle))
     }
   }
 
   claim every spot: Spot { span.has(spot) or @face_at(spot) == (old self).face_at(spot) }
+  claim shown.accepts(entry) or identical(self, old self)
+  claim identical(self, House { ..old self, meters: @meters })
 
   claim every spot: Spot {
     if span.has(spot) {
-      state = @face_at(spot).condition()
+      (was, state) = ((old self).face_at(spot), @face_at(spot).condition())
       match entry {
         :grade(grade) if shown.allows(grade) => state == grade
         :not_seen(_) => state == :unknown
-        :same_all_along => state == shown.condition()
+        :same_all_along if shown is :seen(_) => state == shown.condition()
         :crack(crack) if crack.meter == spot.meter and shown is :seen(_) =>
-          state == worse(shown.condition(), crack.width.least)
+          state == worse((if was is :seen(_) { was } else { shown }).condition(), crack.width.least)
         else => true
       }
     }
   }
 
-  var described = @face(span)
-  described.enter(entry)
+  // The entry is recorded, and all else that was recorded is kept.
+  claim every spot: Spot {
+    if span.has(spot) and shown is :seen(_) and @face_at(spot) is :seen(found) {
+      found.has_entry(entry, spot.meter)
+    }
+  }
+
+  claim every spot: Spot {
+    keeps_the_rest((old self).face_at(spot), @face_at(spot), entry, shown.condition())
+  }
+
+  if not @face(span).accepts(entry) { return }
+  known = @seen_part(span)
   for meter in span.from..span.to {
-    invariant every done in span.from..meter {
-      if entry.covers(done) {
-        @face_at(Spot { side: span.side, meter: done }).condition() == described.condition()
-      }
+    invariant every spot: Spot {
+      was = (old self).face_at(spot)
+      is_done = span.has(spot) and spot.meter < meter
+      identical(@face_at(spot), if is_done { was.entered(entry, spot.meter, known) } else { was })
     }
 
     spot = Spot { side: span.side, meter }
-    if @face_at(spot) is :seen(_) or entry.covers(meter) { @meters[spot] = described.slice(meter) }
+    record = @face_at(spot).entered(entry, meter, known)
+    if record != :unvisited { @meters[spot] = record }
   }
 }
 

@@ -1,5 +1,5 @@
 import ./blocks { graded }
-import ./face { Crack }
+import ./face { Crack, Findings }
 
 fn east(from: Int, to: Int) -> Span { Span { side: :east, from, to } }
 
@@ -34,4 +34,55 @@ test "a house doesn't fit an outline that would cut off a crack or a spout" {
   expect house.fits(was, Outline { x: 2, y: 4, width: 4, depth: 2 })
   expect not house.fits(was, Outline { x: 2, y: 5, width: 4, depth: 9 })
   expect not house.fits(was, Outline { x: 3, y: 4, width: 9, depth: 2 })
+}
+
+// A failing wall of 4 m and a worn one of 2 m, which have become one face.
+fn two_walls_as_one() -> House {
+  var house = House()
+  house.enter(east(0, 4), :grade(:failing))
+  house.enter(east(0, 4), :material(:round_brick))
+  house.enter(east(4, 6), :grade(:worn))
+  house.enter(east(4, 6), :material(:cement_block))
+  house
+}
+
+test "a detail doesn't spread one wall's grade or material to another that has joined it" {
+  var house = two_walls_as_one()
+  entry: Entry = each(
+    :thickness(45),
+    :crack(Crack { meter: 1, width: :gaping }),
+    :crack(Crack { meter: 5 }),
+    :no_crack(2),
+  )
+  house.enter(east(0, 6), entry)
+  expect house.face(east(4, 6))
+    is :seen(Findings { grade: :worn, material: some(:cement_block), .. })
+}
+
+test "a crack that lowers its face's grade lowers all of it" {
+  var house = cracked_house()
+  house.enter(east(0, 6), :crack(Crack { meter: 4, width: :open }))
+  expect house.face(east(0, 4)) == graded(:damaged)
+}
+
+test "a meter that's seen for the first time takes its face's details" {
+  var house = House()
+  house.enter(east(0, 6), :grade(:sound))
+  house.enter(east(0, 6), :thickness(45))
+  house.enter(east(0, 7), :grade(:sound))
+  expect house.face(east(6, 7)) is :seen(Findings { thickness: some(45), .. })
+}
+
+test "an unseen meter doesn't hide the details of a sound length before it" {
+  var house = House()
+  house.enter(east(0, 2), :grade(:sound))
+  house.enter(east(0, 2), :thickness(45))
+  house.enter(east(3, 5), :grade(:worn))
+  expect house.face(east(0, 5)) is :seen(Findings { grade: :worn, thickness: some(45), .. })
+}
+
+test "a grade that the cracks rule out makes no meter seen" {
+  var house = cracked_house()
+  house.enter(east(0, 8), :grade(:sound))
+  expect house == cracked_house()
 }
