@@ -1,5 +1,9 @@
 import test_tabs { BrowserTab, css, open_tab }
-import ../steps { open_wall, title }
+import ../rules/blocks { add, add_sound_house, describe_side, graded, set_roof }
+import ../rules/face { Crack, Thickness }
+import ../rules/geometry { Outline, Side }
+import ../rules/survey { Survey }
+import ../steps { measure, open_wall, open_with, title }
 
 with test_tabs
 
@@ -55,4 +59,45 @@ test "a wall can be split in two and joined again, and loses nothing" {
   expect tab.is_focused("One wall, shared with Touré")
   tab.click("One wall, shared with Touré")
   expect verdict(tab) == ["Failing"] and tab.count(css(".crack")) == 3
+}
+
+// A's south side runs along B's north side, and a crack gapes right through the wall. The faces
+// differ in thickness, which has been confirmed, and nothing else is left to find out.
+fn open_confirmed() -> BrowserTab {
+  var block = Survey("Test")
+  add_sound_house(edit block, "A", Outline { x: 0, y: 0, width: 8, depth: 4 })
+  add_sound_house(edit block, "B", Outline { x: 0, y: 4, width: 12, depth: 4 })
+  _ = add(edit block, :street, 0, 8, width: 12)
+  sides: List<(Int, Side, Thickness)> = [(1, :south, 40), (2, :north, 60)]
+  for (id, side, thickness) in sides {
+    var described = graded(:failing, cracks: [Crack { meter: 4, width: :gaping }])
+    described.set_thickness(thickness)
+    describe_side(edit block, id, side, described)
+    set_roof(edit block, id, :south)
+  }
+
+  tab = open_with(block)
+  tab.click("Open A")
+  open_wall(tab, "shared with B")
+  for button in ["I looked again, and both are right", "Back to A"] { tab.click(button) }
+  tab
+}
+
+test "a move that leaves a crack gaping on one side is queried, though the wall was confirmed" {
+  tab = open_confirmed()
+  measure(tab, west: 3)
+  tab.click("Report")
+  expect tab.is_visible("The survey isn't complete")
+  expect tab.has_text(css(".loose-ends"), "A crack gapes in meter 5 on the A side")
+  expect tab.has_text(css(".loose-ends"), "A crack gapes in meter 2 on the B side")
+  tab.click("Undo")
+  expect tab.is_visible("The survey is complete")
+}
+
+test "a correction that leaves the cracks opposite each other keeps the wall confirmed" {
+  tab = open_confirmed()
+  measure(tab, west: 1, width: 7)
+  expect tab.is_visible("House, 7 by 4 m")
+  tab.click("Report")
+  expect tab.is_visible("The survey is complete")
 }

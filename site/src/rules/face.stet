@@ -56,6 +56,8 @@ pub fn Face.cracks(self) -> List<Crack> {
   if self is :seen(found) { found.cracks } else { [] }
 }
 
+pub fn Face.gapes(self) -> Bool { @cracks().any(crack => crack.width == :gaping) }
+
 // A face can't be graded better than its cracks show it to be.
 pub fn Face.allows(self, grade: Grade) -> Bool {
   @cracks().all(crack => grade.is_at_least(crack.width.least))

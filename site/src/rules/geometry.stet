@@ -47,10 +47,15 @@ pub fn Outline.length(self, side: Side) -> Length {
 
 pub fn Outline.has(self, spot: Spot) -> Bool { 0 <= spot.meter < @length(spot.side) }
 
+// Where on the plan a side's meters are counted from.
+pub fn Outline.start(self, side: Side) -> Int {
+  if side.runs_east() { @x } else { @y }
+}
+
 // How much higher a side's meters are numbered once this outline has become the next.
 pub fn Outline.shift_to(self, next: Outline, side: Side) -> Int {
   if @length(side) == next.length(side) { return 0 }
-  if side.runs_east() { @x - next.x } else { @y - next.y }
+  @start(side) - next.start(side)
 }
 
 // Where a spot is once this outline has become the next. It's none unless it's on both.
@@ -85,6 +90,14 @@ pub fn Outline.contact(self, other: Outline) -> Span? {
   }
 
   none
+}
+
+// Whether each meter that's left along a neighbor is opposite the same part of it, once this
+// outline has become the next.
+pub fn Outline.stays_opposite(self, neighbor: Outline, next: Outline) -> Bool {
+  side = (@contact(neighbor) else return false).side
+  has_moved_along = @length(side) == next.length(side) and @start(side) != next.start(side)
+  next.contact(neighbor)?.side == side and not has_moved_along
 }
 
 // Whether two spots are one meter of wall, before and after an outline changes. A side that keeps

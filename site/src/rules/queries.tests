@@ -64,3 +64,16 @@ test "a wall stays confirmed when a correction leaves both of its faces as they 
   describe_side(edit block, id, side, graded(grade, cracks: cracks))
   expect open_queries(block, shared_wall(block)) == [:grades_differ(:worn, :failing)]
 }
+
+test "a move brings back a confirmed query only if a crack gapes in the wall" {
+  (width, is_asked): (face.Width, Bool) = each((:hairline, false), (:gaping, true))
+  var block = block_with(
+    graded(:worn, cracks: [Crack { meter: 2 }]),
+    graded(:failing, cracks: [Crack { meter: 1, width }]),
+  )
+  wall = shared_wall(block)
+  confirm(edit block, wall)
+  id = each(1, 2)
+  block.place(id, Outline { ..block.plots[id].outline, y: each(-1, 1) })
+  expect open_queries(block, shared_wall(block)).has(:grades_differ(:worn, :failing)) == is_asked
+}

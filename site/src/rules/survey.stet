@@ -1,6 +1,6 @@
 // The whole record of one block. All else that the page shows is worked out from this.
 import json { Json }
-import ./face { Entry, Face }
+import ./face { Entry, Face, says_the_same }
 import ./geometry { Outline, Span }
 import ./house { House, keeps_records }
 import ./rates { Rates }
@@ -97,6 +97,18 @@ pub fn Survey.place(edit self, id: PlotId, outline: Outline) {
         or built.would_lose_a_crack_or_spout(plot.outline, outline))
   }
 
+  // No confirmation is made up, or comes to cover a crack that it didn't leave on one side only.
+  claim every pair, faces in @confirmed {
+    (old self).confirmed.get(pair) is some(earlier)
+      and gape_alike((old self).plots, earlier, @plots, faces, pair)
+  }
+
+  claim every pair, faces in old @confirmed {
+    if (pair.low != id and pair.high != id) or not (faces.0.gapes() or faces.1.gapes()) {
+      @confirmed.has(pair)
+    }
+  }
+
   if @obstacle(outline, moving: id) is some(other) { fail Refusal.overlaps(other.name) }
   if not @plots.has(id) { return }
   was = @plots[id].outline
@@ -106,23 +118,90 @@ pub fn Survey.place(edit self, id: PlotId, outline: Outline) {
   }
 
   @plots[id].outline = outline
-  renumber_confirmed(edit @confirmed, @plots, id, was)
+  @confirmed = still_confirmed(@confirmed, @plots, id, was)
 }
 
-// A confirmed face's cracks are numbered as its house's are, or it would seem to have changed.
-fn renumber_confirmed(
-  edit confirmed: Map<Pair, (Face, Face)>,
+// The confirmations that stand once a plot has left the outline that it had.
+fn still_confirmed(
+  confirmed: Map<Pair, (Face, Face)>,
   plots: Map<PlotId, Plot>,
   id: PlotId,
   was: Outline,
-) {
-  for _, other in plots {
-    if was.contact(other.outline) is some(span)
-        and edit confirmed.get(Pair(id, other.id)) is some(faces) {
-      edit ours = if id < other.id { faces.0 } else { faces.1 }
-      ours = ours.renumbered(was.shift_to(plots[id].outline, span.side))
-    }
+) -> Map<Pair, (Face, Face)> {
+  claim every pair, faces in result {
+    confirmed.get(pair) is some(earlier)
+      and identical(carried(pair, earlier, plots, id, was), some(faces))
   }
+
+  claim every pair, faces in confirmed {
+    result.has(pair) or carried(pair, faces, plots, id, was) is none
+  }
+
+  var kept = Map<Pair, (Face, Face)>()
+  for pair, faces in confirmed {
+    kept[pair] = carried(pair, faces, plots, id, was) else continue
+  }
+
+  kept
+}
+
+// A confirmed face's cracks are numbered as its house's are, or it would seem to have changed. A
+// gaping crack was judged by what was opposite it, so its confirmation lapses if that changes.
+fn carried(
+  pair: Pair,
+  faces: (Face, Face),
+  plots: Map<PlotId, Plot>,
+  id: PlotId,
+  was: Outline,
+) -> (Face, Face)? {
+  if pair.low != id and pair.high != id { return faces }
+  now = (plots.get(id) else return faces).outline
+  neighbor =
+    (plots.get(if pair.low == id { pair.high } else { pair.low }) else return faces).outline
+  if (faces.0.gapes() or faces.1.gapes()) and not was.stays_opposite(neighbor, now) { return none }
+  shift = was.shift_to(now, (was.contact(neighbor) else return faces).side)
+  if pair.low == id {
+    (faces.0.renumbered(shift), faces.1)
+  } else {
+    (faces.0, faces.1.renumbered(shift))
+  }
+}
+
+// Whether the same cracks of a wall gape on one side only, before and after its plots change.
+spec fn gape_alike(
+  before: Map<PlotId, Plot>,
+  was: (Face, Face),
+  after: Map<PlotId, Plot>,
+  now: (Face, Face),
+  pair: Pair,
+) -> Bool {
+  every index: Int {
+    gapes_alone(before, pair.low, was.0, index, pair.high, was.1)
+        == gapes_alone(after, pair.low, now.0, index, pair.high, now.1)
+      and gapes_alone(before, pair.high, was.1, index, pair.low, was.0)
+        == gapes_alone(after, pair.high, now.1, index, pair.low, now.0)
+  }
+}
+
+// Whether this one of our cracks gapes, and none of theirs is within a meter of it on the plan.
+spec fn gapes_alone(
+  plots: Map<PlotId, Plot>,
+  us: PlotId,
+  ours: Face,
+  index: Int,
+  them: PlotId,
+  theirs: Face,
+) -> Bool {
+  plots.get(us) is some(near)
+    and plots.get(them) is some(far)
+    and near.outline.contact(far.outline) is some(span)
+    and ours.cracks().get(index) is some(crack)
+    and crack.width == :gaping
+    and every other in theirs.cracks() {
+      (
+        near.outline.start(span.side) + crack.meter - far.outline.start(span.side) - other.meter
+      ).abs() > 1
+    }
 }
 
 pub fn Survey.remove(edit self, id: PlotId) { @plots.retain((other, _) => other != id) }
