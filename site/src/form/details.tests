@@ -1,5 +1,5 @@
 import test_tabs { BrowserTab, css, open_tab }
-import ../rules/blocks { add_sound_house, graded, lone_house }
+import ../rules/blocks { add_sound_house, describe, graded, lone_house }
 import ../rules/face { Crack, Face }
 import ../rules/geometry { Span }
 import ../rules/survey { Survey }
@@ -70,8 +70,11 @@ fn open_three_houses(toward_b: Face, toward_c: Face) -> BrowserTab {
   add_sound_house(edit block, "A", Outline { x: 0, y: 0, width: 8, depth: 6 })
   add_sound_house(edit block, "B", Outline { x: 0, y: -4, width: 6, depth: 4 })
   add_sound_house(edit block, "C", Outline { x: 6, y: -4, width: 6, depth: 4 })
-  block.describe(1, Span { side: :north, from: 0, to: 6 }, toward_b)
-  block.describe(1, Span { side: :north, from: 6, to: 8 }, toward_c)
+  block.change_house(1, built => {
+    describe(edit built, Span { side: :north, from: 0, to: 6 }, toward_b)
+    describe(edit built, Span { side: :north, from: 6, to: 8 }, toward_c)
+  })
+
   tab = open_with(block)
   tab.click("Open A")
   tab

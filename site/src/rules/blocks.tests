@@ -23,8 +23,20 @@ pub fn graded(grade: Grade, cracks: [Crack] = []) -> Face {
   described
 }
 
+// Makes the entries that leave a face as it's described here, whatever it was before.
+pub fn describe(edit built: House, span: Span, described: Face) {
+  built.enter(span, :not_seen(if described is :unseen(obstacle) { obstacle } else { :no_entry }))
+  if described is :seen(found) {
+    built.enter(span, :grade(found.grade))
+    built.enter(span, :material(found.material))
+    built.enter(span, :thickness(found.thickness))
+    for crack in found.cracks { built.enter(span, :crack(crack)) }
+  }
+}
+
 pub fn describe_side(edit block: Survey, id: PlotId, side: Side, described: Face) {
-  block.describe(id, Span { side, from: 0, to: block.plots[id].outline.length(side) }, described)
+  span = Span { side, from: 0, to: block.plots[id].outline.length(side) }
+  block.change_house(id, built => describe(edit built, span, described))
 }
 
 pub fn add_sound_house(edit block: Survey, name: Str, outline: Outline) {
@@ -87,7 +99,7 @@ fn house_in(cell: Cell) -> House {
 
   built.spouts[Spot { side, meter: 0 }] = cell.spouts.0
   if cell.spouts.1 is some(spout) { built.spouts[Spot { side, meter: 3 }] = spout }
-  built.describe(Span { side, from: 0, to: 4 }, graded(cell.grade))
+  describe(edit built, Span { side, from: 0, to: 4 }, graded(cell.grade))
   built
 }
 

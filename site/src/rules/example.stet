@@ -1,6 +1,6 @@
 // A made-up block, which shows a first visitor most of what a survey can find.
 import ./condition { Grade }
-import ./face { Crack, Face, Material }
+import ./face { Crack, Entry, Material }
 import ./geometry { Outline, Spot }
 import ./house { Height, House, Slope, Spout }
 import ./survey { Pair, Plot, Survey, Use }
@@ -12,10 +12,14 @@ pub fn example_block() -> Survey {
   var block = Survey(example_name)
   lay_out(edit block) catch _ { panic("the example's plots overlap") }
   for _, wall in walls.find_walls(block) {
-    for stretch in wall.stretches() { block.describe(stretch.owner, stretch.span, seen(:sound)) }
+    for stretch in wall.stretches() {
+      beyond = stretch.beyond else panic("the example has no undrawn ground")
+      for entry in entries_for(block.name_of(stretch.owner), block.name_of(beyond)) {
+        block.enter(stretch.owner, stretch.span, entry)
+      }
+    }
   }
 
-  record_damage(edit block)
   block.set_shared(Pair(named(block, "Kontao").id, named(block, "Tapo").id), false)
   block.set_remarks(named(block, "Nientao").id, "The east rooms are locked until market day.")
   block
@@ -44,25 +48,18 @@ fn lay_out(edit block: Survey) {
   }
 }
 
-fn record_damage(edit block: Survey) {
+fn entries_for(name: Str, toward: Str) -> List<Entry> {
   gaping = Crack { meter: 4, width: :gaping, course: :diagonal }
-  faces: List<(Text, Text, Face)> = [
-    ("Touré", "Maïga", seen(:failing, cracks: [Crack { meter: 1 }, gaping])),
-    ("Maïga", "Touré", seen(:worn, cracks: [Crack { meter: 1 }])),
-    ("Traoré", "Market Street", seen(:damaged, cracks: [Crack { meter: 4, width: :open }])),
-    ("Tapo", "Goat yard", seen(:damaged, cracks: [Crack { meter: 8, course: :horizontal }])),
-    ("Diarra", "Goat yard", seen(:worn)),
-    ("Cissé", "River Lane", seen(:worn)),
-    ("Kontao", "Traoré", seen(:worn, material: :molded_brick)),
-    ("Nientao", "Diarra", :unseen(:no_entry)),
-    ("Nientao", "Cissé", :unseen(:no_entry)),
-    ("Maïga", "Potters' Lane", :unvisited),
-  ]
-
-  for (name, toward, described) in faces {
-    plot = named(block, name)
-    span = plot.outline.contact(named(block, toward).outline) else panic("these plots don't touch")
-    block.describe(plot.id, span, described)
+  match (name, toward) {
+    ("Touré", "Maïga") => seen(:failing, cracks: [Crack { meter: 1 }, gaping])
+    ("Maïga", "Touré") => seen(:worn, cracks: [Crack { meter: 1 }])
+    ("Traoré", "Market Street") => seen(:damaged, cracks: [Crack { meter: 4, width: :open }])
+    ("Tapo", "Goat yard") => seen(:damaged, cracks: [Crack { meter: 8, course: :horizontal }])
+    ("Diarra", "Goat yard") | ("Cissé", "River Lane") => seen(:worn)
+    ("Kontao", "Traoré") => seen(:worn, material: :molded_brick)
+    ("Nientao", "Diarra") | ("Nientao", "Cissé") => [:not_seen(:no_entry)]
+    ("Maïga", "Potters' Lane") => []
+    else => seen(:sound)
   }
 }
 
@@ -78,11 +75,7 @@ fn roofed(height: Height, slope: Slope, spouts_at: [Int], spout: Spout = :clear)
   :house(built)
 }
 
-fn seen(grade: Grade, cracks: [Crack] = [], material: Material = :round_brick) -> Face {
-  var described = Face.unvisited
-  described.set_grade(grade)
-  for crack in cracks { described.set_crack(crack) }
-  described.set_material(material)
-  described.set_thickness(45)
-  described
+fn seen(grade: Grade, cracks: [Crack] = [], material: Material = :round_brick) -> List<Entry> {
+  entries: List<Entry> = [:grade(grade), :material(material), :thickness(45)]
+  entries + cracks.map(crack => Entry.crack(crack))
 }

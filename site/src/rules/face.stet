@@ -190,14 +190,6 @@ pub spec fn Findings.has_entry(self, entry: Entry, meter: Int) -> Bool {
   }
 }
 
-// What this face says about one meter of its length.
-pub fn Face.slice(self, meter: Int) -> Face {
-  claim result.condition() == @condition()
-
-  :seen(found) = self else return self
-  :seen(Findings { ..found, cracks: found.cracks.filter(crack => crack.meter == meter) })
-}
-
 pub fn Face.renumbered(self, shift: Int) -> Face {
   claim says_the_same(self, result, shift)
 

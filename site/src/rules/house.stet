@@ -139,18 +139,6 @@ pub fn House.unseen_meters(self, span: Span) -> Int {
   count
 }
 
-// Overwrites every meter, seen or not. What a surveyor does in the form goes through `enter`.
-pub fn House.describe(edit self, span: Span, described: Face) {
-  claim every spot: Spot {
-    @face_at(spot)
-      == if span.has(spot) { described.slice(spot.meter) } else { (old self).face_at(spot) }
-  }
-
-  for meter in span.from..span.to {
-    @meters[Spot { side: span.side, meter }] = described.slice(meter)
-  }
-}
-
 pub fn House.enter(edit self, span: Span, entry: Entry) {
   spec shown = old @face(span)
 

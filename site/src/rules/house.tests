@@ -1,4 +1,4 @@
-import ./blocks { graded }
+import ./blocks { describe, graded }
 import ./face { Crack, Findings }
 
 fn east(from: Int, to: Int) -> Span { Span { side: :east, from, to } }
@@ -6,7 +6,7 @@ fn east(from: Int, to: Int) -> Span { Span { side: :east, from, to } }
 fn cracked_house() -> House {
   var house = House(), described = graded(:worn)
   described.set_crack(Crack { meter: 4 })
-  house.describe(east(0, 6), described)
+  describe(edit house, east(0, 6), described)
   house
 }
 
@@ -19,7 +19,7 @@ test "when a wall is cut in two, both parts keep its grade and one keeps its cra
 
 test "a sound wall that grows by a meter is no longer known to be sound" {
   var house = House()
-  house.describe(east(0, 6), graded(:sound))
+  describe(edit house, east(0, 6), graded(:sound))
   expect house.face(east(0, 6)).condition() == :sound
   expect house.face(east(0, 7)) == :unvisited
 }

@@ -225,10 +225,6 @@ pub fn Survey.change_house(edit self, id: PlotId, change: fn(edit House)) {
   if edit @plots.get(id) is some(plot) and edit plot.use is :house(built) { change(edit built) }
 }
 
-pub fn Survey.describe(edit self, id: PlotId, span: Span, described: Face) {
-  @change_house(id, built => built.describe(span, described))
-}
-
 pub fn Survey.enter(edit self, id: PlotId, span: Span, entry: Entry) {
   @change_house(id, built => built.enter(span, entry))
 }
