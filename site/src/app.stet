@@ -12,6 +12,17 @@ import ./plan/pencil
 import ./plan/workbench { Workbench }
 import ./report/report { Report }
 
+// The survey is changed in these ways and no others, whatever handler is added later.
+claim never uses Storage.set except [
+  notebook.change,
+  notebook.enter,
+  notebook.place,
+  notebook.confirm,
+  notebook.open,
+  notebook.step_back,
+  notebook.step_forward,
+]
+
 type Shortcut = undo | redo | cancel
 
 const commands = [

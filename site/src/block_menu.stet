@@ -108,7 +108,7 @@ action switch_to(next: Survey) {
 
   has_work = not notebook.block.plots.is_empty() and notebook.block != example_block()
   if has_work and not await confirm_replacing(notebook.block.name) { return }
-  notebook.change(block => block = copy next)
+  notebook.open(next)
   pencil.pick(if next.plots.is_empty() { :house } else { :inspect })
   cursor.show_block()
 }

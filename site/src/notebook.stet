@@ -3,7 +3,11 @@ import storage
 import extra/undo
 import ./rules/assessment { assess }
 import ./rules/example { example_block }
-import ./rules/survey { Survey }
+import ./rules/face { Entry }
+import ./rules/geometry { Outline }
+import ./rules/queries
+import ./rules/survey { PlotId, Survey }
+import ./rules/walls { Stretch, Wall }
 
 var history = undo.History<Survey>.new(max_steps: 100)
 
@@ -17,7 +21,23 @@ pub live is_unreadable = @store.is_unreadable
 pub live can_undo = @history.can_undo()
 pub live can_redo = @history.can_redo()
 
+// The page changes a face by `enter`, an outline by `place` and a confirmation by `confirm`. It's
+// proved that nothing which is passed to this function does any of those.
 pub fn change<R: Owned, E>(make_change: pure fn(edit Survey) -> R fails E) -> R fails E {
+  save(it => it.amend(make_change))
+}
+
+pub fn enter(stretch: Stretch, entry: Entry) {
+  save(it => it.enter(stretch.owner, stretch.span, entry))
+}
+
+pub fn place(id: PlotId, outline: Outline) { save(it => it.place(id, outline)) }
+
+pub fn confirm(wall: Wall) { save(it => queries.confirm(edit it, wall)) }
+
+pub fn open(next: Survey) { save(it => it = copy next) }
+
+fn save<R: Owned, E>(make_change: pure fn(edit Survey) -> R fails E) -> R fails E {
   before = copy @block
   outcome = @store.change(make_change)
   if @block != before { @history.record(before) }

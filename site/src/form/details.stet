@@ -38,9 +38,7 @@ view Measurements(id: PlotId, outline: Outline) {
 
   fn apply(moving: PlotId, wanted: Outline) {
     @problem = none
-    notebook.change(block => block.place(moving, wanted)) catch refusal {
-      @problem = wording.why_refused(refusal)
-    }
+    notebook.place(moving, wanted) catch refusal { @problem = wording.why_refused(refusal) }
   }
 
   <form on.submit={apply(id, @draft)}>

@@ -1,14 +1,10 @@
 // The fields that describe one face of a wall.
 import icons { Icon }
-import ../notebook
+import ../notebook { enter }
 import ../rules/condition { grades }
-import ../rules/face { Course, Crack, Entry, Findings, Material, Obstacle, Width }
+import ../rules/face { Course, Crack, Findings, Material, Obstacle, Width }
 import ../rules/walls { Stretch }
 import ./elevation { Elevation }
-
-fn enter(stretch: Stretch, entry: Entry) {
-  notebook.change(block => block.enter(stretch.owner, stretch.span, entry))
-}
 
 pub view FaceForm(stretch: Stretch) {
   <section class="face">

@@ -66,7 +66,7 @@ view Queries(wall: Wall) {
           <li>{wording.question(notebook.block, wall, query)}</li>
         }
       </ul>
-      <button class="small" on.click={notebook.change(block => queries.confirm(edit block, wall))}>
+      <button class="small" on.click={notebook.confirm(wall)}>
         "I looked again, and both are right"
       </button>
     </div>

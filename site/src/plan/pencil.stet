@@ -50,9 +50,14 @@ pub fn add_anywhere() {
 }
 
 fn add(outline: Outline) {
-  use = @tool.draws() else return
-  name = gesture.unused_name(notebook.block, @tool)
-  id = notebook.change(block => block.add(name, outline, use)) catch refusal {
+  drawing = @tool
+  if drawing.draws() is none { return }
+  name = gesture.unused_name(notebook.block, drawing)
+
+  // The plot is made inside the closure, where it can be proved to start unvisited.
+  id = notebook.change(
+    block => block.add(name, outline, drawing.draws() else panic("this tool draws nothing"))
+  ) catch refusal {
     return warn(wording.why_refused(refusal))
   }
 
@@ -60,9 +65,7 @@ fn add(outline: Outline) {
 }
 
 fn place(id: PlotId, outline: Outline) {
-  notebook.change(block => block.place(id, outline)) catch refusal {
-    warn(wording.why_refused(refusal))
-  }
+  notebook.place(id, outline) catch refusal { warn(wording.why_refused(refusal)) }
 }
 
 fn warn(message: Str) { toasts.show(message, kind: :warning) }

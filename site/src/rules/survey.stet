@@ -1,7 +1,7 @@
 // The whole record of one block. All else that the page shows is worked out from this.
 import json { Json }
 import ./face { Entry, Face, says_the_same }
-import ./geometry { Outline, Span }
+import ./geometry { Outline, Span, Spot }
 import ./house { House, keeps_records }
 import ./rates { Rates }
 
@@ -55,6 +55,33 @@ pub fn Survey.name_of(self, id: PlotId) -> Text { @plots[id].name }
 
 pub fn Survey.names_of(self, ids: [PlotId]) -> List<Text> { ids.map(id => @name_of(id)) }
 
+// What's recorded about one meter of a plot's walls.
+pub spec fn Survey.face_at(self, id: PlotId, spot: Spot) -> Face {
+  if @plots.get(id) is some(plot) and plot.use is :house(built) {
+    built.face_at(spot)
+  } else {
+    :unvisited
+  }
+}
+
+// Makes a change that has nothing to say about any face. The claims are proved of each closure that
+// the page passes, so they cover a handler that's added later too.
+pub fn Survey.amend<R: Owned, E>(edit self, make_change: pure fn(edit Survey) -> R fails E) -> R
+    fails E {
+  // Each plot has the faces that it had, and a new one is unvisited.
+  claim every id, _ in @plots {
+    every spot: Spot { @face_at(id, spot) == (old self).face_at(id, spot) }
+  }
+
+  claim every id, plot in @plots {
+    if (old self).plots.get(id) is some(was) { plot.outline == was.outline }
+  }
+
+  claim identical(@confirmed, old @confirmed)
+
+  make_change(edit self)
+}
+
 // Returns a plot that's in the way of this outline, other than the one that's being moved.
 pub fn Survey.obstacle(self, outline: Outline, moving: PlotId? = none) -> read Plot? {
   claim (result is none)
@@ -81,6 +108,10 @@ pub fn Survey.add(edit self, name: Str, outline: Outline, take use: Use) -> Plot
 // Moves or resizes a plot. `is_same_meter` says where its records go.
 pub fn Survey.place(edit self, id: PlotId, outline: Outline) {
   claim if fails { identical(self, old self) }
+
+  claim every other: PlotId {
+    other == id or identical(@plots.get(other), (old self).plots.get(other))
+  }
 
   // Nothing slides along its wall, and no meter that's added counts as seen.
   claim if succeeds and (old self).plots.get(id) is some(plot) and plot.use is :house(built) {
@@ -226,6 +257,15 @@ pub fn Survey.change_house(edit self, id: PlotId, change: fn(edit House)) {
 }
 
 pub fn Survey.enter(edit self, id: PlotId, span: Span, entry: Entry) {
+  claim every other: PlotId {
+    every spot: Spot {
+      (was, now) = ((old self).face_at(other, spot), @face_at(other, spot))
+      now == was or (other == id and span.has(spot))
+    }
+  }
+
+  claim identical(@confirmed, old @confirmed)
+
   @change_house(id, built => built.enter(span, entry))
 }
 
