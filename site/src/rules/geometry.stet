@@ -75,8 +75,24 @@ pub fn Outline.overlaps(self, other: Outline) -> Bool {
   @x < other.right() and other.x < @right() and @y < other.bottom() and other.y < @bottom()
 }
 
+// Whether the other outline has the square of ground that's just outside this spot.
+pub spec fn Outline.looks_onto(self, spot: Spot, other: Outline) -> Bool {
+  (x, y) = match spot.side {
+    :north => (@x + spot.meter, @y - 1)
+    :south => (@x + spot.meter, @y + @depth)
+    :west => (@x - 1, @y + spot.meter)
+    :east => (@x + @width, @y + spot.meter)
+  }
+
+  @has(spot) and other.x <= x < other.x + other.width and other.y <= y < other.y + other.depth
+}
+
 // The part of this outline that runs along the other. Corners that only meet don't count.
 pub fn Outline.contact(self, other: Outline) -> Span? {
+  claim every spot: Spot {
+    (result is some(span) and span.has(spot)) == (@looks_onto(spot, other) and not @overlaps(other))
+  }
+
   (west, east) = (max(@x, other.x) - @x, min(@right(), other.right()) - @x)
   (north, south) = (max(@y, other.y) - @y, min(@bottom(), other.bottom()) - @y)
   if west < east {
@@ -110,11 +126,13 @@ pub spec fn is_same_meter(was: Outline, before: Spot, now: Outline, after: Spot)
   was.y + before.meter == now.y + after.meter
 }
 
-// Two neighbors agree on whether they touch, on which sides, and for how far.
+// Two neighbors agree on whether they touch, on which sides, where and for how far.
 pub proof fn contact_is_mutual(a: Outline, b: Outline) {
   claim (a.contact(b) is none) == (b.contact(a) is none)
   claim if a.contact(b) is some(ours) and b.contact(a) is some(theirs) {
-    theirs.side == ours.side.opposite() and theirs.length() == ours.length()
+    theirs.side == ours.side.opposite()
+      and theirs.length() == ours.length()
+      and a.start(ours.side) + ours.from == b.start(theirs.side) + theirs.from
   }
 }
 

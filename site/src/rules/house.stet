@@ -131,6 +131,9 @@ spec fn House.has_details(self, side: Side, from: Int, to: Int, whole: Face) -> 
 }
 
 pub fn House.unseen_meters(self, span: Span) -> Int {
+  claim (result == 0)
+    == every meter in span.from..span.to { @face_at(Spot { side: span.side, meter }) is :seen(_) }
+
   var count = 0
   for meter in span.from..span.to {
     if @face_at(Spot { side: span.side, meter }) is not :seen(_) { count += 1 }

@@ -9,6 +9,8 @@ import ./survey { Plot, PlotId, Survey }
 pub data Outfall { spot: Spot, spout: Spout, onto: PlotId? }
 
 pub fn plot_beyond(block: Survey, plot: Plot, spot: Spot) -> PlotId? {
+  claim if block.has(plot) { block.is_beyond(plot.outline, spot, result) }
+
   for id, other in block.plots {
     if plot.outline.contact(other.outline) is some(span) and span.has(spot) { return id }
   }

@@ -55,6 +55,10 @@ pub fn Survey.name_of(self, id: PlotId) -> Text { @plots[id].name }
 
 pub fn Survey.names_of(self, ids: [PlotId]) -> List<Text> { ids.map(id => @name_of(id)) }
 
+pub spec fn Survey.has(self, plot: Plot) -> Bool {
+  @plots.get(plot.id) is some(kept) and identical(kept, plot)
+}
+
 // What's recorded about one meter of a plot's walls.
 pub spec fn Survey.face_at(self, id: PlotId, spot: Spot) -> Face {
   if @plots.get(id) is some(plot) and plot.use is :house(built) {
@@ -62,6 +66,12 @@ pub spec fn Survey.face_at(self, id: PlotId, spot: Spot) -> Face {
   } else {
     :unvisited
   }
+}
+
+// Whether this is the plot that's just outside a spot, or is none and nothing has been drawn there.
+pub spec fn Survey.is_beyond(self, outline: Outline, spot: Spot, beyond: PlotId?) -> Bool {
+  (if beyond is some(drawn) { @plots.has(drawn) })
+    and every id, other in @plots { outline.looks_onto(spot, other.outline) == (beyond == id) }
 }
 
 // Makes a change that has nothing to say about any face. The claims are proved of each closure that
