@@ -1,6 +1,8 @@
 // Follows water through a network of roofs. Nothing here knows about slopes or spouts.
 import ./survey { PlotId }
 
+part proofs/flow
+
 // Where some of a roof's water goes next.
 pub type Step = onto(roof: PlotId) | outlet | stuck
 
@@ -22,15 +24,17 @@ pub spec fn leads_out(network: Network, ranks: Map<PlotId, Size>) -> Bool {
   }
 }
 
+pub spec fn has_no_false_alarm(network: Network, ranks: Map<PlotId, Size>) -> Bool {
+  every roof, steps in network {
+    if empties(steps, ranks) { ranks.has(roof) }
+  }
+}
+
 // Returns the roofs whose water all reaches an outlet, ranked from the outlets upward. A roof has
 // to earn its place here, so any that's in doubt, or in a loop, is left out.
 pub fn draining_roofs(network: Network) -> Map<PlotId, Size> {
   claim leads_out(network, result)
-
-  // There are no false alarms either.
-  claim every roof, steps in network {
-    if empties(steps, result) { result.has(roof) }
-  }
+  claim has_no_false_alarm(network, result)
 
   var ranks = Map<PlotId, Size>()
   loop {
@@ -55,15 +59,77 @@ fn next_to_drain(network: Network, ranks: Map<PlotId, Size>) -> PlotId? {
   none
 }
 
+pub spec fn pours_onto(network: Network, roof: PlotId, next: PlotId) -> Bool {
+  network.get(roof) is some(steps) and steps.has(:onto(next))
+}
+
+spec data Hops { count: Int }
+
+// Whether some of one roof's water crosses another. Every roof reaches itself.
+pub spec fn reaches(network: Network, from: PlotId, to: PlotId) -> Bool {
+  opaque
+
+  any hops: Hops { reaches_within(network, from, to, hops.count) }
+}
+
+spec fn reaches_within(network: Network, from: PlotId, to: PlotId, hops: Int) -> Bool {
+  decreases hops
+
+  from == to
+    or (hops > 0 and any next: PlotId {
+      pours_onto(network, from, next) and reaches_within(network, next, to, hops - 1)
+    })
+}
+
+pub spec fn is_in_a_loop(network: Network, roof: PlotId) -> Bool {
+  any next: PlotId {
+    pours_onto(network, roof, next) and reaches(network, next, roof)
+  }
+}
+
+// Some water can't leave this roof, or lands where there's no outlet, or comes back to it.
+pub spec fn is_dead_end(network: Network, roof: PlotId) -> Bool {
+  network.get(roof) is some(steps)
+    and (steps.is_empty() or steps.has(:stuck) or is_in_a_loop(network, roof))
+}
+
 // The roofs that water from this one crosses, nearest first and beginning with itself.
 pub fn downstream(network: Network, start: PlotId) -> List<PlotId> {
+  claim every roof: PlotId { result.has(roof) == reaches(network, start, roof) }
+
   var reached: List<PlotId> = [start], done = 0
+  proof reaches_itself(network, start)
   while done < reached.size {
-    for step in network[reached[done]] {
-      if step is :onto(next) and not reached.has(next) { reached.push(next) }
+    invariant reached.has(start) and every roof in reached { reaches(network, start, roof) }
+    invariant every i in 0..done {
+      every next: PlotId {
+        if pours_onto(network, reached[i], next) { reached.has(next) }
+      }
+    }
+
+    spec earlier = reached
+    from = reached[done]
+    for at, step in network[from] {
+      invariant earlier.size <= reached.size
+        and every i in 0..earlier.size { reached[i] == earlier[i] }
+      invariant every roof in reached { reaches(network, start, roof) }
+      invariant every i in 0..at {
+        if network[from][i] is :onto(next) { reached.has(next) }
+      }
+
+      if step is :onto(next) and not reached.has(next) {
+        proof reaches_further(network, start, from, next)
+        reached.push(next)
+      }
     }
 
     done += 1
+  }
+
+  prove every roof: PlotId {
+    if reaches(network, start, roof) { reached.has(roof) }
+  } by {
+    stays_among(network, reached, start, roof)
   }
 
   reached

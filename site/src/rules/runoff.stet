@@ -1,9 +1,11 @@
 // Traces each roof's water. It runs to the roof's low edge, leaves by every spout there that works,
 // and lands on whatever is beyond that spout.
 import ./flow { Network, Step }
-import ./geometry { Spot }
+import ./geometry { Side, Spot }
 import ./house { House, Spout }
 import ./survey { Plot, PlotId, Survey }
+
+part proofs/runoff
 
 // A spout that water leaves by. `onto` is none if nothing has been drawn beneath it.
 pub data Outfall { spot: Spot, spout: Spout, onto: PlotId? }
@@ -23,9 +25,39 @@ pub fn is_higher(block: Survey, id: PlotId?, than: House) -> Bool {
   other.use is :house(built) and built.height > than.height
 }
 
+pub spec fn faces_a_taller_house(block: Survey, plot: Plot, built: House, spot: Spot) -> Bool {
+  any _, other in block.plots {
+    plot.outline.looks_onto(spot, other.outline)
+      and other.use is :house(next)
+      and next.height > built.height
+  }
+}
+
+pub spec fn slopes_toward(built: House, side: Side) -> Bool {
+  (built.slope, side) is (:north, :north) | (:east, :east) | (:south, :south) | (:west, :west)
+}
+
+// A spout runs if it's on the low edge, isn't blocked, and doesn't face a taller house. Its water
+// lands on the square of ground that's just outside it.
+pub spec fn runs(block: Survey, plot: Plot, fall: Outfall) -> Bool {
+  plot.use is :house(built)
+    and built.spouts.get(fall.spot) == fall.spout
+    and fall.spout is :clear | :broken
+    and slopes_toward(built, fall.spot.side)
+    and not faces_a_taller_house(block, plot, built, fall.spot)
+    and block.is_beyond(plot.outline, fall.spot, fall.onto)
+}
+
 fn outfalls_of(block: Survey, plot: Plot, built: House) -> List<Outfall> {
+  proved require block.has(plot) and identical(plot.use, :house(built))
+  claim every fall: Outfall { result.has(fall) == runs(block, plot, fall) }
+
   var found = List<Outfall>()
   for spot, spout in built.spouts {
+    invariant every fall: Outfall {
+      found.has(fall) == (runs(block, plot, fall) and not _rest.has(fall.spot))
+    }
+
     if spout == :blocked or built.slope.low_side != spot.side { continue }
     onto = plot_beyond(block, plot, spot)
     if not is_higher(block, onto, built) { found.push(Outfall { spot, spout, onto }) }
@@ -34,13 +66,26 @@ fn outfalls_of(block: Survey, plot: Plot, built: House) -> List<Outfall> {
   found
 }
 
+// Every house is here with all of its running spouts, and nothing else is.
+spec fn are_the_outfalls(block: Survey, outfalls: Map<PlotId, List<Outfall>>) -> Bool {
+  (every id, plot in block.plots { outfalls.has(id) == plot.is_house() })
+    and every roof, falls in outfalls {
+      block.plots.get(roof) is some(plot)
+        and every fall: Outfall { falls.has(fall) == runs(block, plot, fall) }
+    }
+}
+
 fn all_outfalls(block: Survey) -> Map<PlotId, List<Outfall>> {
-  claim every id, plot in block.plots {
-    if plot.is_house() { result.has(id) }
-  }
+  claim are_the_outfalls(block, result)
 
   var found = Map<PlotId, List<Outfall>>()
   for id, plot in block.plots {
+    invariant every roof, falls in found {
+      block.plots.get(roof) is some(done)
+        and done.is_house()
+        and every fall: Outfall { falls.has(fall) == runs(block, done, fall) }
+    }
+
     if plot.use is :house(built) { found[id] = outfalls_of(block, plot, built) }
   }
 
@@ -53,10 +98,18 @@ pub fn step_of(block: Survey, outfall: Outfall) -> Step {
   if plot.is_house() { :onto(id) } else if plot.is_outlet() { :outlet } else { :stuck }
 }
 
-fn network_of(block: Survey, outfalls: Map<PlotId, List<Outfall>>) -> Network {
-  claim every roof, steps in result {
+spec fn is_network_of(
+  block: Survey,
+  outfalls: Map<PlotId, List<Outfall>>,
+  network: Network,
+) -> Bool {
+  (every roof, _ in outfalls { network.has(roof) }) and every roof, steps in network {
     outfalls.get(roof) is some(falls) and steps == falls.map(outfall => step_of(block, outfall))
   }
+}
+
+fn network_of(block: Survey, outfalls: Map<PlotId, List<Outfall>>) -> Network {
+  claim is_network_of(block, outfalls, result)
 
   var network = Network()
   for roof, falls in outfalls {
@@ -84,28 +137,96 @@ spec fn Runoff.gets_nearer(self, block: Survey, roof: PlotId, outfall: Outfall) 
   }
 }
 
-pub fn Runoff.new(block: Survey) -> Runoff {
-  claim every id, plot in block.plots {
-    if plot.is_house() { result.outfalls.has(id) }
+// The same, for any roof that isn't trapped, however far it is from an outlet.
+spec fn Runoff.is_safe(self, block: Survey, outfall: Outfall) -> Bool {
+  outfall.onto is some(next) and block.plots.get(next) is some(below) and match below.use {
+    :street => true
+    :courtyard(has_drain) => has_drain
+    :house(_) => not @is_trapped(next)
   }
+}
 
-  // Every roof's water reaches a recorded outlet, or the roof is flagged as trapped.
-  claim every roof, falls in result.outfalls {
-    result.is_trapped(roof)
-      or (not falls.is_empty()
-        and every outfall in falls { result.gets_nearer(block, roof, outfall) })
+// Every roof's water reaches a recorded outlet, or the roof is flagged as trapped. A roof is only
+// flagged if it has no running spout, or if one lands on a flagged roof or where there's no outlet.
+pub spec fn Runoff.flags_trapped_roofs(self, block: Survey) -> Bool {
+  every roof, falls in @outfalls {
+    if @is_trapped(roof) {
+      falls.is_empty() or any outfall in falls { not @is_safe(block, outfall) }
+    } else {
+      not falls.is_empty() and every outfall in falls { @gets_nearer(block, roof, outfall) }
+    }
   }
+}
+
+pub spec fn Runoff.pours_onto(self, roof: PlotId, place: PlotId) -> Bool {
+  @outfalls.get(roof) is some(falls) and any fall in falls { fall.onto == place }
+}
+
+// Whether some of one roof's water crosses another. Every roof reaches itself.
+pub spec fn Runoff.reaches(self, roof: PlotId, other: PlotId) -> Bool {
+  flow.reaches(@network, roof, other)
+}
+
+// The spouts are the survey's, and water goes from roof to roof by them alone.
+pub spec fn Runoff.is_true_to(self, block: Survey) -> Bool {
+  are_the_outfalls(block, @outfalls) and every roof: PlotId {
+    every next: PlotId {
+      flow.pours_onto(@network, roof, next) == (@pours_onto(roof, next) and @outfalls.has(next))
+    }
+  }
+}
+
+// Whether this spout's water comes back to its roof.
+pub spec fn Runoff.comes_back(self, roof: PlotId, fall: Outfall) -> Bool {
+  fall.onto is some(next) and @outfalls.has(next) and @reaches(next, roof)
+}
+
+// The roof has no running spout, or has one whose water lands where there's no outlet or comes
+// back.
+pub spec fn Runoff.is_dead_end(self, block: Survey, roof: PlotId) -> Bool {
+  @outfalls.get(roof) is some(falls)
+    and (falls.is_empty()
+      or any fall in falls { step_of(block, fall) == :stuck or @comes_back(roof, fall) })
+}
+
+pub spec fn Runoff.traps_at_dead_ends(self, block: Survey) -> Bool {
+  every roof, _ in @outfalls {
+    if @is_trapped(roof) {
+      any end: PlotId { @reaches(roof, end) and @is_dead_end(block, end) }
+    }
+  }
+}
+
+pub fn Runoff.new(block: Survey) -> Runoff {
+  claim result.is_true_to(block)
+  claim result.flags_trapped_roofs(block)
+  claim result.traps_at_dead_ends(block)
 
   outfalls = all_outfalls(block)
   network = network_of(block, outfalls)
-  Runoff { outfalls, ranks: flow.draining_roofs(network), network }
+  water = Runoff { outfalls, ranks: flow.draining_roofs(network), network }
+  proof {
+    follows_the_spouts(block, water)
+    ranks_give_the_flags(block, water)
+    trapped_roofs_have_dead_ends(block, water)
+  }
+
+  water
 }
 
 // The roofs that this one's water crosses, beginning with itself.
-pub fn Runoff.downstream(self, roof: PlotId) -> List<PlotId> { flow.downstream(@network, roof) }
+pub fn Runoff.downstream(self, roof: PlotId) -> List<PlotId> {
+  claim every other: PlotId { result.has(other) == @reaches(roof, other) }
+
+  flow.downstream(@network, roof)
+}
 
 // Every plot that these roofs pour onto, once each.
 pub fn Runoff.landings(self, roofs: [PlotId]) -> Set<PlotId> {
+  claim every place: PlotId {
+    result.has(place) == any roof in roofs { @pours_onto(roof, place) }
+  }
+
   Set.of(roofs.flat_map(roof => @outfalls[roof].filter_map(outfall => outfall.onto)))
 }
 

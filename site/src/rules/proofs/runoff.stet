@@ -1,0 +1,38 @@
+// Carries what's proved of the network over to the spouts that it was made from.
+part of runoff
+
+proof fn follows_the_spouts(block: Survey, water: Runoff) {
+  require are_the_outfalls(block, water.outfalls),
+    is_network_of(block, water.outfalls, water.network)
+  claim water.is_true_to(block)
+}
+
+proof fn ranks_give_the_flags(block: Survey, water: Runoff) {
+  require is_network_of(block, water.outfalls, water.network)
+  require flow.leads_out(water.network, water.ranks),
+    flow.has_no_false_alarm(water.network, water.ranks)
+  claim water.flags_trapped_roofs(block)
+}
+
+proof fn trapped_roofs_have_dead_ends(block: Survey, water: Runoff) {
+  spec network = water.network
+
+  require water.is_true_to(block), is_network_of(block, water.outfalls, network)
+  require flow.has_no_false_alarm(network, water.ranks)
+
+  claim water.traps_at_dead_ends(block)
+
+  prove every end: PlotId {
+    if flow.is_dead_end(network, end) { water.is_dead_end(block, end) }
+  }
+
+  prove every roof, _ in water.outfalls {
+    if water.is_trapped(roof) {
+      any end: PlotId {
+        flow.reaches(network, roof, end) and flow.is_dead_end(network, end)
+      }
+    }
+  } by {
+    flow.trapped_water_ends(network, water.ranks, roof, network.keys())
+  }
+}
