@@ -1,9 +1,11 @@
 // Says where roof water goes wrong, whose water that is, and which walls it soaks.
 import ./geometry { Spot }
 import ./house { House }
-import ./runoff { Runoff }
+import ./runoff { Outfall, Runoff, faces_a_taller_house, slopes_toward }
 import ./survey { Plot, PlotId, Survey }
 import ./walls { Wall, WallId }
+
+part proofs/faults
 
 // A cause that has no remedy is a gap in the survey, and not a job for a mason.
 pub table Cause    | traps: Bool | label: Str                                   | remedy: Str? {
@@ -22,26 +24,226 @@ pub table Cause    | traps: Bool | label: Str                                   
 // `sources` are the roofs whose water comes to this place.
 pub data Fault { place: PlotId, cause: Cause, sources: List<PlotId>, soaks: List<WallId> }
 
-pub fn find_faults(block: Survey, all_walls: [Wall], water: Runoff) -> List<Fault> {
-  routes = Map.of(block.houses(), plot => (plot.id, water.downstream(plot.id)))
-  var found = List<Fault>()
-  for place, plot in block.plots {
-    match plot.use {
-      :house(built) => for (cause, spots) in roof_faults(block, water, plot, built) {
-        sources = routes.keys().filter(roof => routes[roof].has(place))
-        found.push(Fault { place, cause, sources, soaks: walls_at(block, all_walls, plot, spots) })
-      }
-      :courtyard(false) => {
-        sources = routes.keys().filter(roof => water.landings(routes[roof]).has(place))
-        if sources.is_empty() { continue }
-        soaks = all_walls.filter(wall => wall.front.beyond == place).map(wall => wall.id())
-        found.push(Fault { place, cause: :closed_courtyard, sources, soaks })
-      }
-      :courtyard(true) | :street => {}
+// Whether this is wrong with a plot.
+pub spec fn suffers(block: Survey, water: Runoff, plot: Plot, cause: Cause) -> Bool {
+  :house(built) = plot.use
+    else return cause == :closed_courtyard
+      and plot.use is :courtyard(false)
+      and any roof: PlotId { water.pours_onto(roof, plot.id) }
+
+  falls = water.outfalls.get(plot.id) else return false
+  has_exit = any spot: Spot { is_exit(block, plot, built, spot) }
+  has_spout = any spot: Spot { is_exit(block, plot, built, spot) and built.spouts.has(spot) }
+  match cause {
+    :slope_unrecorded => built.slope == :unrecorded
+    :hollow => built.slope == :hollow
+    :higher_roof => falls.is_empty() and built.slope is not :unrecorded | :hollow and not has_exit
+    :no_spout => falls.is_empty() and has_exit and not has_spout
+    :blocked_spout => falls.is_empty() and has_spout
+    :unmapped_ground => any fall in falls { fall.onto is none }
+    :broken_spout => any fall in falls { fall.spout == :broken }
+    :circling => is_first_in_its_loop(water, plot.id)
+      and any fall in falls { water.comes_back(plot.id, fall) }
+    :spare_spout => not (falls.is_empty() and has_spout) and any spot, spout in built.spouts {
+      spout != :clear and not wets(water, plot, :broken_spout, spot)
     }
+    :closed_courtyard => false
+  }
+}
+
+// A meter of the low edge where water could leave.
+spec fn is_exit(block: Survey, plot: Plot, built: House, spot: Spot) -> Bool {
+  plot.outline.has(spot)
+    and slopes_toward(built, spot.side)
+    and not faces_a_taller_house(block, plot, built, spot)
+}
+
+spec fn is_first_in_its_loop(water: Runoff, roof: PlotId) -> Bool {
+  every other: PlotId {
+    if water.reaches(roof, other) and water.reaches(other, roof) { roof <= other }
+  }
+}
+
+// Whether such a fault lets water get at this meter of its house's walls.
+spec fn wets(water: Runoff, plot: Plot, cause: Cause, spot: Spot) -> Bool {
+  falls = water.outfalls.get(plot.id) else return false
+  match cause {
+    :higher_roof | :no_spout | :blocked_spout =>
+      plot.outline.has(spot) and plot.use is :house(built) and slopes_toward(built, spot.side)
+    :broken_spout => any fall in falls { fall.spot == spot and fall.spout == :broken }
+    :circling => any fall in falls { fall.spot == spot and water.comes_back(plot.id, fall) }
+    :slope_unrecorded | :unmapped_ground | :hollow | :closed_courtyard | :spare_spout => false
+  }
+}
+
+// Whether the wall is under this spot, or stands back to back with the one that is.
+spec fn is_at(block: Survey, wall: Wall, plot: Plot, spot: Spot) -> Bool {
+  if wall.stretch_of(plot.id) is some(ours) { return ours.span.has(spot) }
+  wall.front.beyond == plot.id and block.is_beyond(plot.outline, spot, wall.front.owner)
+}
+
+spec fn soaks(block: Survey, water: Runoff, plot: Plot, cause: Cause, wall: Wall) -> Bool {
+  if cause == :closed_courtyard { return wall.front.beyond == plot.id }
+  any spot: Spot {
+    wets(water, plot, cause, spot) and is_at(block, wall, plot, spot)
+  }
+}
+
+// Whether some of a roof's water comes to this plot.
+spec fn comes_to(water: Runoff, roof: PlotId, plot: Plot) -> Bool {
+  if not water.outfalls.has(roof) { return false }
+  if plot.is_house() { return water.reaches(roof, plot.id) }
+  any last: PlotId {
+    water.reaches(roof, last) and water.pours_onto(last, plot.id)
+  }
+}
+
+// The fault is real, and names just the roofs whose water comes to it and the walls that it soaks.
+pub spec fn Fault.is_true_to(self, block: Survey, all_walls: [Wall], water: Runoff) -> Bool {
+  block.plots.get(@place) is some(plot)
+    and suffers(block, water, plot, @cause)
+    and (every roof: PlotId { @sources.has(roof) == comes_to(water, roof, plot) })
+    and every id: WallId {
+      @soaks.has(id)
+        == any wall in all_walls { wall.id() == id and soaks(block, water, plot, @cause, wall) }
+    }
+}
+
+pub spec fn has_each_fault_of(found: [Fault], block: Survey, water: Runoff, plot: Plot) -> Bool {
+  every cause: Cause {
+    if suffers(block, water, plot, cause) {
+      any fault in found { fault.place == plot.id and fault.cause == cause }
+    }
+  }
+}
+
+// Whether one of these faults says why this roof's water is trapped.
+pub spec fn explains(found: [Fault], roof: PlotId) -> Bool {
+  any fault in found { fault.cause.traps and fault.sources.has(roof) }
+}
+
+pub fn find_faults(block: Survey, all_walls: [Wall], water: Runoff) -> List<Fault> {
+  proved require water.is_true_to(block) and water.traps_at_dead_ends(block)
+  claim every fault in result { fault.is_true_to(block, all_walls, water) }
+  claim every _, plot in block.plots { has_each_fault_of(result, block, water, plot) }
+  claim every roof, _ in water.outfalls {
+    if water.is_trapped(roof) { explains(result, roof) }
+  }
+
+  routes = all_routes(water)
+  var found = List<Fault>()
+  for _, plot in block.plots {
+    invariant every fault in found { fault.is_true_to(block, all_walls, water) }
+    invariant every id, done in block.plots {
+      _rest.has(id) or has_each_fault_of(found, block, water, done)
+    }
+
+    found.append(faults_at(block, all_walls, water, routes, plot))
+  }
+
+  prove every roof, _ in water.outfalls {
+    every end: PlotId {
+      if water.reaches(roof, end) and water.is_dead_end(block, end) { explains(found, roof) }
+    }
+  } by {
+    dead_end_is_reported(block, all_walls, water, found, roof, end)
   }
 
   found
+}
+
+// The roofs that each roof's water crosses.
+type Routes = Map<PlotId, List<PlotId>>
+
+spec fn are_the_routes(water: Runoff, routes: Routes) -> Bool {
+  (every roof: PlotId { routes.has(roof) == water.outfalls.has(roof) })
+    and every roof, route in routes {
+      every other: PlotId { route.has(other) == water.reaches(roof, other) }
+    }
+}
+
+fn all_routes(water: Runoff) -> Routes {
+  claim are_the_routes(water, result)
+
+  var routes = Routes()
+  for roof, _ in water.outfalls { routes[roof] = water.downstream(roof) }
+  routes
+}
+
+fn sources_of(water: Runoff, routes: Routes, plot: Plot) -> List<PlotId> {
+  proved require are_the_routes(water, routes)
+  claim every roof: PlotId { result.has(roof) == comes_to(water, roof, plot) }
+
+  var sources = List<PlotId>()
+  for roof, route in routes {
+    invariant every id: PlotId {
+      sources.has(id) == (comes_to(water, id, plot) and not _rest.has(id))
+    }
+
+    is_source = if plot.is_house() {
+      route.has(plot.id)
+    } else {
+      water.landings(route).has(plot.id)
+    }
+
+    if is_source { sources.push(roof) }
+  }
+
+  sources
+}
+
+fn faults_at(
+  block: Survey,
+  all_walls: [Wall],
+  water: Runoff,
+  routes: Routes,
+  plot: Plot,
+) -> List<Fault> {
+  proved require block.has(plot) and water.is_true_to(block) and are_the_routes(water, routes)
+  claim every fault in result { fault.is_true_to(block, all_walls, water) }
+  claim has_each_fault_of(result, block, water, plot)
+
+  place = plot.id
+  var found = List<Fault>()
+  match plot.use {
+    :house(built) => {
+      wrong = roof_faults(block, water, plot, built)
+      for at, (cause, spots) in wrong {
+        invariant found.size == at
+          and every i in 0..at { found[i].place == place and found[i].cause == wrong[i].0 }
+        invariant every fault in found { fault.is_true_to(block, all_walls, water) }
+
+        sources = sources_of(water, routes, plot)
+        found.push(Fault { place, cause, sources, soaks: walls_at(block, all_walls, plot, spots) })
+      }
+    }
+    :courtyard(false) => {
+      prove every roof: PlotId { water.reaches(roof, roof) } by {
+        runoff.reaches_itself(water, roof)
+      }
+
+      sources = sources_of(water, routes, plot)
+      prove every roof: PlotId {
+        if water.pours_onto(roof, place) { sources.has(roof) }
+      }
+
+      if not sources.is_empty() {
+        found.push(Fault {
+          place,
+          cause: :closed_courtyard,
+          sources,
+          soaks: walls_round(all_walls, place),
+        })
+      }
+    }
+    :courtyard(true) | :street => {}
+  }
+
+  found
+}
+
+spec fn are_wet(water: Runoff, plot: Plot, cause: Cause, spots: [Spot]) -> Bool {
+  every spot: Spot { spots.has(spot) == wets(water, plot, cause, spot) }
 }
 
 // What's wrong on one roof, each with the meters of its edge where water gets at the wall.
@@ -51,41 +253,106 @@ fn roof_faults(
   plot: Plot,
   built: House,
 ) -> List<(Cause, List<Spot>)> {
+  proved require block.has(plot) and identical(plot.use, :house(built)) and water.is_true_to(block)
+  claim every (cause, spots) in result { are_wet(water, plot, cause, spots) }
+  claim every cause: Cause {
+    is_listed(result, cause) == suffers(block, water, plot, cause)
+  }
+
   falls = water.outfalls[plot.id]
   var found = List<(Cause, List<Spot>)>()
   if falls.is_empty() { found.push(why_water_stays(block, plot, built)) }
-  if falls.any(fall => fall.onto is none) { found.push((:unmapped_ground, [])) }
-
-  circling = circling_spots(water, plot.id)
-  if not circling.is_empty() { found.push((:circling, circling)) }
-
-  broken = falls.filter(fall => fall.spout == :broken).map(fall => fall.spot)
-  if not broken.is_empty() { found.push((:broken_spout, broken)) }
-
-  has_others = built.spouts.count((_, spout) => spout != :clear) > broken.size
-  if has_others and not found.any(((cause, _)) => cause == :blocked_spout) {
-    found.push((:spare_spout, []))
+  prove falls.is_empty() or slopes_toward(built, falls[0].spot.side)
+  prove every cause: Cause {
+    is_listed(found, cause)
+      == (cause is :slope_unrecorded | :hollow | :higher_roof | :no_spout | :blocked_spout
+        and suffers(block, water, plot, cause))
   }
 
+  if falls.any(fall => fall.onto is none) { found.push((:unmapped_ground, [])) }
+
+  circling = circling_spots(block, water, plot)
+  if not circling.is_empty() { found.push((:circling, circling)) }
+
+  broken = broken_spots(falls)
+  prove are_wet(water, plot, :broken_spout, broken)
+    and broken.is_empty() != suffers(block, water, plot, :broken_spout)
+  has_others = built.spouts.any((spot, spout) => spout != :clear and not broken.has(spot))
+  if not broken.is_empty() { found.push((:broken_spout, broken)) }
+  prove every cause: Cause {
+    is_listed(found, cause) == (cause != :spare_spout and suffers(block, water, plot, cause))
+  }
+
+  if has_others and not is_listed(found, :blocked_spout) { found.push((:spare_spout, [])) }
   found
+}
+
+fn is_listed(found: [(Cause, List<Spot>)], cause: Cause) -> Bool {
+  found.any(wrong => wrong.0 == cause)
+}
+
+fn broken_spots(falls: [Outfall]) -> List<Spot> {
+  claim every spot: Spot {
+    result.has(spot) == any fall in falls { fall.spot == spot and fall.spout == :broken }
+  }
+
+  falls.filter(fall => fall.spout == :broken).map(fall => fall.spot)
 }
 
 // Water that can't leave a sloping roof lies along the whole of its low edge.
 fn why_water_stays(block: Survey, plot: Plot, built: House) -> (Cause, List<Spot>) {
+  proved require block.has(plot)
+  claim every spot: Spot {
+    result.1.has(spot) == (plot.outline.has(spot) and slopes_toward(built, spot.side))
+  }
+
+  claim result.0
+    == if built.slope == :hollow {
+      Cause.hollow
+    } else if built.slope == :unrecorded {
+      :slope_unrecorded
+    } else if any spot: Spot { is_exit(block, plot, built, spot) and built.spouts.has(spot) } {
+      :blocked_spout
+    } else if any spot: Spot { is_exit(block, plot, built, spot) } {
+      :no_spout
+    } else {
+      :higher_roof
+    }
+
   if built.slope == :hollow { return (:hollow, []) }
   side = built.slope.low_side else return (:slope_unrecorded, [])
   edge = List.filled_by(plot.outline.length(side), meter => Spot { side, meter })
+  prove every spot: Spot {
+    if plot.outline.has(spot) and spot.side == side { edge[spot.meter] == spot }
+  }
+
   exits =
     edge.filter(spot => not runoff.is_higher(block, runoff.plot_beyond(block, plot, spot), built))
+  prove every spot: Spot { exits.has(spot) == is_exit(block, plot, built, spot) }
   if exits.is_empty() { return (:higher_roof, edge) }
   if exits.any(spot => built.spouts.has(spot)) { (:blocked_spout, edge) } else { (:no_spout, edge) }
 }
 
 // The spouts whose water comes back to this roof. A loop is one fault, so only the roof in it that
 // was drawn first reports it.
-fn circling_spots(water: Runoff, roof: PlotId) -> List<Spot> {
+fn circling_spots(block: Survey, water: Runoff, plot: Plot) -> List<Spot> {
+  proved require block.has(plot) and plot.is_house() and water.is_true_to(block)
+  claim result.is_empty() != suffers(block, water, plot, :circling)
+  claim result.is_empty() or are_wet(water, plot, :circling, result)
+
+  roof = plot.id
+  proof runoff.loops_go_both_ways(block, water, roof)
   ring = water.downstream(roof).filter(other => water.downstream(other).has(roof))
+  proof runoff.reaches_itself(water, roof)
+  prove every other: PlotId {
+    ring.has(other) == (water.reaches(roof, other) and water.reaches(other, roof))
+  }
+
   if ring.min() != roof { return [] }
+  prove every fall in water.outfalls[roof] {
+    water.comes_back(roof, fall) == (fall.onto is some(next) and ring.has(next))
+  }
+
   water.outfalls[roof]
     .filter(fall => fall.onto is some(next) and ring.has(next))
     .map(fall => fall.spot)
@@ -93,11 +360,30 @@ fn circling_spots(water: Runoff, roof: PlotId) -> List<Spot> {
 
 // The walls under these spots. Where two stand back to back, the water gets at both.
 fn walls_at(block: Survey, all_walls: [Wall], plot: Plot, spots: [Spot]) -> List<WallId> {
+  proved require block.has(plot)
+  claim every id: WallId {
+    result.has(id) == any wall in all_walls {
+      wall.id() == id and any spot in spots { is_at(block, wall, plot, spot) }
+    }
+  }
+
   neighbors = spots.filter_map(spot => runoff.plot_beyond(block, plot, spot))
+  prove every id: PlotId {
+    neighbors.has(id) == any spot in spots { block.is_beyond(plot.outline, spot, id) }
+  }
+
   all_walls
     .filter(wall => {
       if wall.stretch_of(plot.id) is some(ours) { return spots.any(spot => ours.span.has(spot)) }
       wall.front.beyond == plot.id and neighbors.has(wall.front.owner)
     })
     .map(wall => wall.id())
+}
+
+fn walls_round(all_walls: [Wall], place: PlotId) -> List<WallId> {
+  claim every id: WallId {
+    result.has(id) == any wall in all_walls { wall.id() == id and wall.front.beyond == place }
+  }
+
+  all_walls.filter(wall => wall.front.beyond == place).map(wall => wall.id())
 }

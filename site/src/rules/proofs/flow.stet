@@ -67,7 +67,7 @@ pub proof fn reaches_further(network: Network, from: PlotId, last: PlotId, next:
   reaches_onward(network, from, last, next)
 }
 
-proof fn has_a_first_step(network: Network, from: PlotId, to: PlotId) {
+pub proof fn has_a_first_step(network: Network, from: PlotId, to: PlotId) {
   require reaches(network, from, to), from != to
   claim any next: PlotId {
     pours_onto(network, from, next) and reaches(network, next, to)

@@ -36,3 +36,43 @@ proof fn trapped_roofs_have_dead_ends(block: Survey, water: Runoff) {
     flow.trapped_water_ends(network, water.ranks, roof, network.keys())
   }
 }
+
+pub proof fn reaches_itself(water: Runoff, roof: PlotId) {
+  claim water.reaches(roof, roof)
+
+  flow.reaches_itself(water.network, roof)
+}
+
+pub proof fn reaches_onward(water: Runoff, a: PlotId, b: PlotId, c: PlotId) {
+  require water.reaches(a, b), water.reaches(b, c)
+  claim water.reaches(a, c)
+
+  flow.reaches_onward(water.network, a, b, c)
+}
+
+pub proof fn shares_the_loop(block: Survey, water: Runoff, roof: PlotId, other: PlotId) {
+  require water.is_true_to(block),
+    water.is_in_a_loop(roof),
+    water.reaches(roof, other),
+    water.reaches(other, roof)
+  claim water.is_in_a_loop(other)
+
+  prove every next: PlotId {
+    if water.reaches(next, roof) and next != roof { water.outfalls.has(next) }
+  } by {
+    flow.has_a_first_step(water.network, next, roof)
+  }
+
+  flow.shares_the_loop(water.network, roof, other)
+}
+
+pub proof fn loops_go_both_ways(block: Survey, water: Runoff, roof: PlotId) {
+  require water.is_true_to(block)
+  claim every next: PlotId {
+    if water.pours_onto(roof, next) and water.reaches(next, roof) { water.reaches(roof, next) }
+  } by {
+    if next != roof { flow.has_a_first_step(water.network, next, roof) }
+    flow.reaches_itself(water.network, roof)
+    flow.reaches_further(water.network, roof, roof, next)
+  }
+}
