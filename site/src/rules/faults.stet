@@ -102,6 +102,7 @@ spec fn comes_to(water: Runoff, roof: PlotId, plot: Plot) -> Bool {
 pub spec fn Fault.is_true_to(self, block: Survey, all_walls: [Wall], water: Runoff) -> Bool {
   block.plots.get(@place) is some(plot)
     and suffers(block, water, plot, @cause)
+    and not @sources.is_empty()
     and (every roof: PlotId { @sources.has(roof) == comes_to(water, roof, plot) })
     and every id: WallId {
       @soaks.has(id)
@@ -203,6 +204,7 @@ fn faults_at(
   claim every fault in result { fault.is_true_to(block, all_walls, water) }
   claim has_each_fault_of(result, block, water, plot)
 
+  prove every roof: PlotId { water.reaches(roof, roof) } by { runoff.reaches_itself(water, roof) }
   place = plot.id
   var found = List<Fault>()
   match plot.use {
@@ -214,14 +216,11 @@ fn faults_at(
         invariant every fault in found { fault.is_true_to(block, all_walls, water) }
 
         sources = sources_of(water, routes, plot)
+        prove sources.has(place)
         found.push(Fault { place, cause, sources, soaks: walls_at(block, all_walls, plot, spots) })
       }
     }
     :courtyard(false) => {
-      prove every roof: PlotId { water.reaches(roof, roof) } by {
-        runoff.reaches_itself(water, roof)
-      }
-
       sources = sources_of(water, routes, plot)
       prove every roof: PlotId {
         if water.pours_onto(roof, place) { sources.has(roof) }

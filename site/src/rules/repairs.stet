@@ -27,7 +27,67 @@ pub fn soaking(found: [Fault], id: WallId) -> List<Fault> {
   found.filter(fault => fault.soaks.has(id))
 }
 
+spec fn is_soaked_by(found: [Fault], id: WallId, roof: PlotId) -> Bool {
+  any fault in found { fault.soaks.has(id) and fault.sources.has(roof) }
+}
+
+fn roofs_that_soak(found: [Fault], id: WallId) -> List<PlotId> {
+  claim every roof: PlotId { result.has(roof) == is_soaked_by(found, id, roof) }
+
+  Set.of(soaking(found, id).flat_map(fault => fault.sources)).keys()
+}
+
+spec fn price_of(prices: Rates, work: Work) -> Int { prices.chosen.get(work) else work.usual }
+
+// A wall costs its length times its taller house's height times the price, rounded up to a franc.
+spec fn is_cost_of(wall: Wall, price: Int, cost: Int) -> Bool {
+  decimeters =
+    max(wall.front.height.units, if wall.back is some(back) { back.height.units } else { 0 })
+  tenths_of_francs = (wall.front.span.to - wall.front.span.from) * decimeters * price
+  (cost - 1) * 10 < tenths_of_francs <= cost * 10
+}
+
+// This is the repair that the wall calls for, with its work, cost, urgency and households.
+pub spec fn Repair.mends(self, wall: Wall, found: [Fault], prices: Rates) -> Bool {
+  (id, state) = (wall.id(), wall.condition())
+  is_soaked = any roof: PlotId { is_soaked_by(found, id, roof) }
+  @job == :wall(id)
+    and (state, @work) is (:worn, :replaster) | (:damaged, :patch) | (:failing, :rebuild)
+    and is_cost_of(wall, price_of(prices, @work), @cost)
+    and @is_urgent
+      == (state == :failing or (state == :damaged and (is_soaked or wall.is_cracked_through())))
+    and every household: PlotId {
+      is_owner = wall.front.owner == household or wall.back?.owner == household
+      @payers.has(household) == is_owner
+        and @households.has(household) == (is_owner or is_soaked_by(found, id, household))
+    }
+}
+
+// This is the repair that the fault calls for, with its cost, urgency and households.
+pub spec fn Repair.remedies(
+  self,
+  fault: Fault,
+  all_walls: Map<WallId, Wall>,
+  prices: Rates,
+) -> Bool {
+  @job == :drainage(fault.place, fault.cause)
+    and fault.cause.remedy is not none
+    and @cost == price_of(prices, @work)
+    and @is_urgent == (fault.cause.traps or fault.cause == :broken_spout)
+    and every household: PlotId {
+      @households.has(household)
+        == (fault.sources.has(household) or owns_one_of(all_walls, fault.soaks, household))
+    }
+}
+
+spec fn owns_one_of(all_walls: Map<WallId, Wall>, ids: [WallId], household: PlotId) -> Bool {
+  any id in ids {
+    all_walls.get(id) is some(wall) and wall.owners().has(household)
+  }
+}
+
 fn wall_repair(wall: Wall, found: [Fault], prices: Rates) -> Repair? {
+  claim if result is some(repair) { repair.mends(wall, found, prices) }
   claim (result is none) == not wall.condition().needs_repair()
   claim if result is some(repair) {
     repair.job == :wall(wall.id())
@@ -44,7 +104,7 @@ fn wall_repair(wall: Wall, found: [Fault], prices: Rates) -> Repair? {
 
   state = wall.condition()
   work = try rates.work_for(state)
-  sources = Set.of(soaking(found, wall.id()).flat_map(fault => fault.sources)).keys()
+  sources = roofs_that_soak(found, wall.id())
   is_getting_worse = not sources.is_empty() or wall.is_cracked_through()
   Repair {
     job: :wall(wall.id()),
@@ -65,7 +125,8 @@ table work_on(cause: Cause) -> Work? {
 }
 
 fn drainage_repair(fault: Fault, all_walls: Map<WallId, Wall>, prices: Rates) -> Repair? {
-  claim if result is some(repair) { repair.job is :drainage(_, _) }
+  claim (result is none) == (fault.cause.remedy is none)
+  claim if result is some(repair) { repair.remedies(fault, all_walls, prices) }
 
   work = try work_on(fault.cause)
 
@@ -91,8 +152,21 @@ pub fn list_repairs(all_walls: Map<WallId, Wall>, found: [Fault], prices: Rates)
     times_listed(result, id) == if needs_repair(all_walls, id) { 1 } else { 0 }
   }
 
+  claim every repair in result { repair.is_called_for(all_walls, found, prices) }
+  claim every fault in found {
+    fault.cause.remedy is none or has_remedy(result, fault, all_walls, prices)
+  }
+
   var listed = List<Repair>()
-  for fault in found {
+  for at, fault in found {
+    invariant every repair in listed {
+      repair.job is :drainage(_, _) and repair.is_called_for(all_walls, found, prices)
+    }
+
+    invariant every done in found[..at] {
+      done.cause.remedy is none or has_remedy(listed, done, all_walls, prices)
+    }
+
     listed.push(drainage_repair(fault, all_walls, prices) else continue)
   }
 
@@ -100,6 +174,11 @@ pub fn list_repairs(all_walls: Map<WallId, Wall>, found: [Fault], prices: Rates)
     invariant every id: WallId {
       times_listed(listed, id)
         == if needs_repair(all_walls, id) and not _rest.has(id) { 1 } else { 0 }
+    }
+
+    invariant every repair in listed { repair.is_called_for(all_walls, found, prices) }
+    invariant every fault in found {
+      fault.cause.remedy is none or has_remedy(listed, fault, all_walls, prices)
     }
 
     listed.push(wall_repair(wall, found, prices) else continue)
@@ -114,4 +193,25 @@ pub spec fn times_listed(listed: [Repair], id: WallId) -> Int {
 
 pub spec fn needs_repair(all_walls: Map<WallId, Wall>, id: WallId) -> Bool {
   all_walls.get(id) is some(wall) and wall.condition().needs_repair()
+}
+
+pub spec fn Repair.is_called_for(
+  self,
+  all_walls: Map<WallId, Wall>,
+  found: [Fault],
+  prices: Rates,
+) -> Bool {
+  match @job {
+    :wall(id) => all_walls.get(id) is some(wall) and @mends(wall, found, prices)
+    :drainage(_, _) => any fault in found { @remedies(fault, all_walls, prices) }
+  }
+}
+
+pub spec fn has_remedy(
+  listed: [Repair],
+  fault: Fault,
+  all_walls: Map<WallId, Wall>,
+  prices: Rates,
+) -> Bool {
+  any repair in listed { repair.remedies(fault, all_walls, prices) }
 }

@@ -86,6 +86,13 @@ pub fn Wall.height(self) -> Height {
 pub fn Wall.area(self) -> Tenths { @height() * @front.span.length() }
 
 pub fn Wall.is_cracked_through(self) -> Bool {
+  claim result
+    == (@back is some(far) and any ours in @front.face.cracks() {
+      any theirs in far.face.cracks() {
+        -1 <= (ours.meter - @front.span.from) - (theirs.meter - far.span.from) <= 1
+      }
+    })
+
   back = @back else return false
   @front.face.cracks().any(crack => back.has_crack_near(@front.offset_of(crack)))
 }
