@@ -18,17 +18,49 @@ spec fn are_apart(a: Party, b: Party) -> Bool {
 }
 
 // Nobody with a part in a repair is left out of its party, and nobody is in two parties.
-spec fn are_well_formed(formed: [Party]) -> Bool {
+pub spec fn are_well_formed(formed: [Party]) -> Bool {
   every i in 0..formed.size {
     formed[i].has_everyone() and every j in 0..i { are_apart(formed[i], formed[j]) }
   }
 }
 
+spec fn divides(group: Set<PlotId>, households: Set<PlotId>) -> Bool {
+  (any id in households { group.has(id) }) and any id in households { not group.has(id) }
+}
+
+// Nobody is in the party needlessly. However it's divided, some repair needs both parts.
+pub spec fn Party.is_linked(self) -> Bool {
+  every group: Set<PlotId> {
+    if divides(group, @households) {
+      any repair in @repairs { divides(group, repair.households) }
+    }
+  }
+}
+
+spec fn times_in(listed: [Repair], repair: Repair) -> Int {
+  listed.count(other => identical(other, repair))
+}
+
+spec fn times_arranged(formed: [Party], repair: Repair) -> Int {
+  formed.sum(party => times_in(party.repairs, repair))
+}
+
+// The parties have each urgent repair just as often as it's listed, and have no other.
+pub spec fn arrange_the_urgent(formed: [Party], listed: [Repair]) -> Bool {
+  every repair: Repair {
+    times_arranged(formed, repair) == if repair.is_urgent { times_in(listed, repair) } else { 0 }
+  }
+}
+
 pub fn form_parties(listed: [Repair]) -> List<Party> {
   claim are_well_formed(result)
+  claim arrange_the_urgent(result, listed)
+  claim every party in result { party.is_linked() }
 
   var formed = List<Party>()
-  for repair in listed {
+  for at, repair in listed {
+    invariant arrange_the_urgent(formed, listed[..at])
+
     if repair.is_urgent { formed = with_repair(formed, repair) }
   }
 
@@ -37,8 +69,13 @@ pub fn form_parties(listed: [Repair]) -> List<Party> {
 
 // Merges every party that has a part in this repair.
 fn with_repair(formed: [Party], repair: Repair) -> List<Party> {
-  proved require are_well_formed(formed)
+  proved require are_well_formed(formed) and every party in formed { party.is_linked() }
   claim are_well_formed(result)
+  claim every other: Repair {
+    times_arranged(result, other) == times_arranged(formed, other) + times_in([repair], other)
+  }
+
+  claim every party in result { party.is_linked() }
 
   var others = List<Party>(), merged = Party { households: repair.households, repairs: [repair] }
   for at, party in formed {
@@ -52,6 +89,12 @@ fn with_repair(formed: [Party], repair: Repair) -> List<Party> {
       every id in formed[later].households {
         merged.households.has(id) == repair.households.has(id)
       }
+    }
+
+    invariant merged.is_linked() and every other in others { other.is_linked() }
+    invariant every other: Repair {
+      times_arranged(others, other) + times_in(merged.repairs, other)
+        == times_arranged(formed[..at], other) + times_in([repair], other)
     }
 
     if party.households.any(household => repair.households.has(household)) {
@@ -70,6 +113,9 @@ fn Party.absorb(edit self, other: Party) {
   }
 
   claim @repairs == other.repairs + old @repairs
+  claim if (old self).is_linked() and other.is_linked() and not are_apart(other, old self) {
+    @is_linked()
+  }
 
   for household in other.households { @households.add(household) }
   @repairs = other.repairs + @repairs
