@@ -1,12 +1,15 @@
 // Everything that follows from a survey, worked out in one place so that the plan, the form and
 // the report can't disagree.
+import ./condition { worse }
 import ./faults { Fault }
 import ./parties { Party }
 import ./queries
 import ./repairs { Repair }
 import ./runoff { Runoff }
 import ./survey { Pair, PlotId, Survey }
-import ./walls { Stretch, Wall, WallId }
+import ./walls { Stretch, Wall, WallId, condition_toward }
+
+part proofs/assessment
 
 pub data Assessment {
   walls: Map<WallId, Wall>,
@@ -18,21 +21,34 @@ pub data Assessment {
 }
 
 pub fn assess(block: Survey) -> Assessment {
-  // A shared wall that needs work is in the list of repairs exactly once.
+  // A shared wall takes the worse condition of its two faces, and if it needs work then it's in the
+  // list of repairs exactly once.
   claim every _, a in block.plots {
     every _, b in block.plots {
       if block.share_a_wall(a, b) { result.counts_once(:shared(Pair(a.id, b.id))) }
     }
   }
 
+  claim takes_the_worse_face(block, result.walls)
+
+  // Every roof's water reaches a recorded outlet, or the roof is flagged as trapped.
+  claim result.water.is_true_to(block) and result.water.flags_trapped_roofs(block)
+
+  // Each part is worked out from this survey, and from the other parts as they're returned.
+  claim result.has_the_walls_of(block)
+  claim result.has_the_faults_of(block)
+  claim result.has_the_repairs_of(block)
+  claim are_the_parties(result.parties, result.repairs)
+  claim are_the_queried(block, result.walls, result.queried)
+
   all_walls = walls.find_walls(block)
+  proof shared_walls_take_the_worse_face(block, all_walls)
   water = Runoff(block)
   found = faults.find_faults(block, all_walls.values(), water)
   listed = repairs.list_repairs(all_walls, found, block.prices)
   Assessment {
-    queried: all_walls.keys()
-      .filter(id => not queries.open_queries(block, all_walls[id]).is_empty()),
-    parties: parties.form_parties(listed).sorted_by(party => -party.cost()),
+    queried: queried_walls(block, all_walls),
+    parties: dearest_first(listed),
     walls: all_walls,
     water,
     faults: found,
@@ -40,9 +56,65 @@ pub fn assess(block: Survey) -> Assessment {
   }
 }
 
+fn queried_walls(block: Survey, all_walls: Map<WallId, Wall>) -> List<WallId> {
+  claim are_the_queried(block, all_walls, result)
+
+  all_walls.keys().filter(id => not queries.open_queries(block, all_walls[id]).is_empty())
+}
+
+fn dearest_first(listed: [Repair]) -> List<Party> {
+  claim are_the_parties(result, listed)
+
+  parties.form_parties(listed).sorted_by(party => -party.cost())
+}
+
 spec fn Assessment.counts_once(self, id: WallId) -> Bool {
   @walls.get(id) is some(wall)
     and repairs.times_listed(@repairs, id) == if wall.condition().needs_repair() { 1 } else { 0 }
+}
+
+spec fn takes_the_worse_face(block: Survey, all_walls: Map<WallId, Wall>) -> Bool {
+  every _, a in block.plots {
+    every _, b in block.plots {
+      if block.share_a_wall(a, b) {
+        all_walls.get(:shared(Pair(a.id, b.id))) is some(wall)
+          and wall.condition() == worse(condition_toward(a, b), condition_toward(b, a))
+      }
+    }
+  }
+}
+
+spec fn Assessment.has_the_walls_of(self, block: Survey) -> Bool {
+  walls.cover_once(block, @walls)
+    and every id, wall in @walls { wall.id() == id and walls.is_true_to(block, wall) }
+}
+
+spec fn Assessment.has_the_faults_of(self, block: Survey) -> Bool {
+  (every fault in @faults { fault.is_true_to(block, @walls.values(), @water) })
+    and (every _, plot in block.plots { faults.has_each_fault_of(@faults, block, @water, plot) })
+    and every roof, _ in @water.outfalls {
+      if @water.is_trapped(roof) { faults.explains(@faults, roof) }
+    }
+}
+
+spec fn Assessment.has_the_repairs_of(self, block: Survey) -> Bool {
+  (every id, _ in @walls { @counts_once(id) })
+    and (every repair in @repairs { repair.is_called_for(@walls, @faults, block.prices) })
+    and every fault in @faults {
+      fault.cause.remedy is none or repairs.has_remedy(@repairs, fault, @walls, block.prices)
+    }
+}
+
+spec fn are_the_parties(formed: [Party], listed: [Repair]) -> Bool {
+  parties.are_well_formed(formed)
+    and parties.arrange_the_urgent(formed, listed)
+    and every party in formed { party.is_linked() }
+}
+
+spec fn are_the_queried(block: Survey, all_walls: Map<WallId, Wall>, queried: [WallId]) -> Bool {
+  every id: WallId {
+    queried.has(id) == (all_walls.get(id) is some(wall) and queries.is_in_doubt(block, wall))
+  }
 }
 
 pub fn Assessment.total_cost(self) -> Int { @repairs.sum(repair => repair.cost) }
@@ -54,6 +126,10 @@ pub fn Assessment.stretches(self) -> List<Stretch> {
 }
 
 pub fn Assessment.trapped_roofs(self) -> List<PlotId> {
+  claim every roof: PlotId {
+    result.has(roof) == (@water.outfalls.has(roof) and @water.is_trapped(roof))
+  }
+
   @water.outfalls.keys().filter(roof => @water.is_trapped(roof))
 }
 
