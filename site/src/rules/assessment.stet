@@ -1,13 +1,15 @@
 // Everything that follows from a survey, worked out in one place so that the plan, the form and
 // the report can't disagree.
 import ./condition { worse }
+import ./face { Crack }
 import ./faults { Fault }
+import ./geometry { Spot }
 import ./parties { Party }
 import ./queries
 import ./repairs { Repair }
 import ./runoff { Runoff }
-import ./survey { Pair, PlotId, Survey }
-import ./walls { Stretch, Wall, WallId, condition_toward }
+import ./survey { Pair, Plot, PlotId, Survey }
+import ./walls { Stretch, Wall, WallId, face_toward }
 
 part proofs/assessment
 
@@ -41,12 +43,21 @@ pub fn assess(block: Survey) -> Assessment {
   claim are_the_parties(result.parties, result.repairs)
   claim are_the_queried(block, result.walls, result.queried)
 
+  // These are the harms that the rules are there to prevent.
+  claim result.calls_nothing_unseen_sound(block)
+  claim result.leaves_no_failing_meter(block)
+  claim result.leaves_no_trapped_roof(block)
+  claim if result.is_complete() { is_all_seen(block) and has_no_unasked_crack(block) }
+  claim if result.is_complete() {
+    result.queried.is_empty() and result.survey_gaps().is_empty()
+  }
+
   all_walls = walls.find_walls(block)
   proof shared_walls_take_the_worse_face(block, all_walls)
   water = Runoff(block)
   found = faults.find_faults(block, all_walls.values(), water)
   listed = repairs.list_repairs(all_walls, found, block.prices)
-  Assessment {
+  assessed = Assessment {
     queried: queried_walls(block, all_walls),
     parties: dearest_first(listed),
     walls: all_walls,
@@ -54,6 +65,16 @@ pub fn assess(block: Survey) -> Assessment {
     faults: found,
     repairs: listed,
   }
+
+  proof {
+    sound_walls_were_seen(block, assessed)
+    failing_meters_are_arranged(block, assessed)
+    trapped_roofs_are_reported(block, assessed)
+    complete_means_seen(block, assessed)
+    complete_means_asked(block, assessed)
+  }
+
+  assessed
 }
 
 fn queried_walls(block: Survey, all_walls: Map<WallId, Wall>) -> List<WallId> {
@@ -78,7 +99,8 @@ spec fn takes_the_worse_face(block: Survey, all_walls: Map<WallId, Wall>) -> Boo
     every _, b in block.plots {
       if block.share_a_wall(a, b) {
         all_walls.get(:shared(Pair(a.id, b.id))) is some(wall)
-          and wall.condition() == worse(condition_toward(a, b), condition_toward(b, a))
+          and wall.condition()
+            == worse(face_toward(a, b).condition(), face_toward(b, a).condition())
       }
     }
   }
@@ -114,6 +136,90 @@ spec fn are_the_parties(formed: [Party], listed: [Repair]) -> Bool {
 spec fn are_the_queried(block: Survey, all_walls: Map<WallId, Wall>, queried: [WallId]) -> Bool {
   every id: WallId {
     queried.has(id) == (all_walls.get(id) is some(wall) and queries.is_in_doubt(block, wall))
+  }
+}
+
+spec fn Assessment.calls_nothing_unseen_sound(self, block: Survey) -> Bool {
+  every _, wall in @walls {
+    every owner: PlotId {
+      every spot: Spot {
+        if wall.has(owner, spot) and wall.condition() == :sound {
+          block.face_at(owner, spot) is :seen(_)
+        }
+      }
+    }
+  }
+}
+
+spec fn Assessment.leaves_no_failing_meter(self, block: Survey) -> Bool {
+  every owner, plot in block.plots {
+    every spot: Spot {
+      if plot.outline.has(spot) and block.face_at(owner, spot).condition() == :failing {
+        @rebuilds(owner, spot)
+      }
+    }
+  }
+}
+
+// Whether the owner's work party is to rebuild the wall that has this meter.
+spec fn Assessment.rebuilds(self, owner: PlotId, spot: Spot) -> Bool {
+  any party in @parties {
+    party.households.has(owner) and any repair in party.repairs {
+      repair.work == :rebuild
+        and repair.job is :wall(id)
+        and @walls.get(id) is some(wall)
+        and wall.has(owner, spot)
+    }
+  }
+}
+
+spec fn Assessment.leaves_no_trapped_roof(self, block: Survey) -> Bool {
+  every roof, plot in block.plots {
+    if plot.is_house() and @water.is_trapped(roof) {
+      @frees(roof) or any gap in @survey_gaps() { gap.sources.has(roof) }
+    }
+  }
+}
+
+// Whether the household's work party is to mend something that traps this roof's water.
+spec fn Assessment.frees(self, roof: PlotId) -> Bool {
+  any fault in @faults {
+    fault.cause.traps and fault.sources.has(roof) and any party in @parties {
+      party.households.has(roof)
+        and any repair in party.repairs { repair.job == :drainage(fault.place, fault.cause) }
+    }
+  }
+}
+
+spec fn is_all_seen(block: Survey) -> Bool {
+  every owner, plot in block.plots {
+    every spot: Spot {
+      if plot.is_house() and plot.outline.has(spot) { block.face_at(owner, spot) is :seen(_) }
+    }
+  }
+}
+
+// No crack gapes on just one side of a shared wall, unless somebody has confirmed that wall.
+spec fn has_no_unasked_crack(block: Survey) -> Bool {
+  every _, a in block.plots {
+    every _, b in block.plots {
+      if block.share_a_wall(a, b) and not block.confirmed.has(Pair(a.id, b.id)) {
+        cracks_go_through(a, b)
+      }
+    }
+  }
+}
+
+// Each crack that gapes on the near side has one within a meter of it on the plan, on the far side.
+spec fn cracks_go_through(near: Plot, far: Plot) -> Bool {
+  span = near.outline.contact(far.outline) else return true
+  shift = near.outline.start(span.side) - far.outline.start(span.side)
+  every ours in face_toward(near, far).cracks() {
+    if ours.width == :gaping and span.from <= ours.meter < span.to {
+      any theirs in face_toward(far, near).cracks() {
+        (ours.meter + shift - theirs.meter).abs() <= 1
+      }
+    }
   }
 }
 

@@ -120,3 +120,16 @@ fn Party.absorb(edit self, other: Party) {
   for household in other.households { @households.add(household) }
   @repairs = other.repairs + @repairs
 }
+
+pub proof fn urgent_repair_has_a_party(formed: [Party], listed: [Repair], repair: Repair) {
+  require are_well_formed(formed), arrange_the_urgent(formed, listed)
+  require repair.is_urgent, any other in listed { identical(other, repair) }
+  claim any party in formed {
+    (any other in party.repairs { identical(other, repair) })
+      and every id in repair.households { party.households.has(id) }
+  }
+
+  prove times_in(listed, repair) > 0
+  prove times_arranged(formed, repair) > 0
+  prove any party in formed { times_in(party.repairs, repair) > 0 }
+}

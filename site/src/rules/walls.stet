@@ -99,7 +99,7 @@ pub fn Wall.is_cracked_through(self) -> Bool {
 
 // The side that a house turns to another plot, if they touch.
 fn stretch_toward(plot: Plot, other: Plot) -> Stretch? {
-  claim if result is some(found) { found.face.condition() == condition_toward(plot, other) }
+  claim if result is some(found) { identical(found.face, face_toward(plot, other)) }
 
   Stretch(plot.id, try plot.house(), try plot.outline.contact(other.outline), other.id)
 }
@@ -208,11 +208,12 @@ spec fn is_open(block: Survey, outline: Outline, span: Span) -> Bool {
     and every meter in span.from..span.to { block.is_beyond(outline, Spot { side, meter }, none) }
 }
 
-pub spec fn condition_toward(plot: Plot, other: Plot) -> Condition {
+// The face that a house turns to another plot.
+pub spec fn face_toward(plot: Plot, other: Plot) -> Face {
   if plot.use is :house(built) and plot.outline.contact(other.outline) is some(span) {
-    built.face(span).condition()
+    built.face(span)
   } else {
-    :unknown
+    :unvisited
   }
 }
 
@@ -221,6 +222,7 @@ pub spec fn Stretch.is_true_to(self, block: Survey) -> Bool {
   block.plots.get(@owner) is some(plot)
     and plot.use is :house(built)
     and @height == built.height
+    and built.face(@span) returns _
     and identical(@face, built.face(@span))
     and @unseen_meters == built.unseen_meters(@span)
     and if @beyond is some(id) {

@@ -1,3 +1,4 @@
+// Shows that the claims about an assessment's parts rule out each harm.
 part of assessment
 
 proof fn shared_walls_take_the_worse_face(block: Survey, all_walls: Map<WallId, Wall>) {
@@ -9,4 +10,173 @@ proof fn shared_walls_take_the_worse_face(block: Survey, all_walls: Map<WallId, 
   }
 
   claim takes_the_worse_face(block, all_walls)
+}
+
+proof fn wall_is_as_bad_as_its_meter(block: Survey, wall: Wall, owner: PlotId, spot: Spot) {
+  require walls.is_true_to(block, wall), wall.has(owner, spot)
+  claim wall.condition().is_at_least(block.face_at(owner, spot).condition())
+}
+
+proof fn sound_walls_were_seen(block: Survey, found: Assessment) {
+  require found.has_the_walls_of(block)
+  claim found.calls_nothing_unseen_sound(block)
+
+  prove every _, wall in found.walls {
+    every owner: PlotId {
+      every spot: Spot {
+        if wall.has(owner, spot) and wall.condition() == :sound {
+          block.face_at(owner, spot) is :seen(_)
+        }
+      }
+    }
+  } by {
+    wall_is_as_bad_as_its_meter(block, wall, owner, spot)
+  }
+}
+
+proof fn failing_wall_is_arranged(
+  block: Survey,
+  found: Assessment,
+  id: WallId,
+  owner: PlotId,
+  spot: Spot,
+) {
+  require found.has_the_repairs_of(block), are_the_parties(found.parties, found.repairs)
+  require found.walls.get(id) is some(wall)
+    and wall.has(owner, spot)
+    and wall.condition() == :failing
+  claim found.rebuilds(owner, spot)
+
+  prove any repair in found.repairs { repair.job == :wall(id) }
+  prove every repair in found.repairs {
+    if repair.job == :wall(id) { found.rebuilds(owner, spot) }
+  } by {
+    prove repair.is_urgent and repair.work == :rebuild and repair.households.has(owner)
+    parties.urgent_repair_has_a_party(found.parties, found.repairs, repair)
+  }
+}
+
+proof fn failing_meters_are_arranged(block: Survey, found: Assessment) {
+  require found.has_the_walls_of(block),
+    found.has_the_repairs_of(block),
+    are_the_parties(found.parties, found.repairs)
+  claim found.leaves_no_failing_meter(block)
+
+  prove every id, wall in found.walls {
+    every owner: PlotId {
+      every spot: Spot {
+        if wall.has(owner, spot) and block.face_at(owner, spot).condition() == :failing {
+          found.rebuilds(owner, spot)
+        }
+      }
+    }
+  } by {
+    wall_is_as_bad_as_its_meter(block, wall, owner, spot)
+    failing_wall_is_arranged(block, found, id, owner, spot)
+  }
+}
+
+proof fn trap_is_arranged(block: Survey, found: Assessment, at: Int, roof: PlotId) {
+  require found.has_the_repairs_of(block), are_the_parties(found.parties, found.repairs)
+  require found.faults.get(at) is some(fault)
+    and fault.cause.traps
+    and fault.cause.remedy is not none
+    and fault.sources.has(roof)
+  claim found.frees(roof)
+
+  prove every repair in found.repairs {
+    if repair.remedies(found.faults[at], found.walls, block.prices) { found.frees(roof) }
+  } by {
+    parties.urgent_repair_has_a_party(found.parties, found.repairs, repair)
+  }
+}
+
+proof fn trapped_roofs_are_reported(block: Survey, found: Assessment) {
+  require found.water.is_true_to(block), found.has_the_faults_of(block)
+  require found.has_the_repairs_of(block), are_the_parties(found.parties, found.repairs)
+  claim found.leaves_no_trapped_roof(block)
+
+  prove every at, fault in found.faults {
+    every roof in fault.sources {
+      if fault.cause.traps and fault.cause.remedy is not none { found.frees(roof) }
+    }
+  } by {
+    trap_is_arranged(block, found, at, roof)
+  }
+}
+
+proof fn complete_means_seen(block: Survey, found: Assessment) {
+  require found.has_the_walls_of(block)
+  claim if found.is_complete() { is_all_seen(block) }
+}
+
+proof fn seen_stretch_has_a_grade(block: Survey, stretch: Stretch) {
+  require stretch.is_true_to(block), is_all_seen(block)
+  claim stretch.face is :seen(_)
+
+  prove every meter in stretch.span.from..stretch.span.to {
+    block.face_at(stretch.owner, Spot { side: stretch.span.side, meter }) is :seen(_)
+  }
+}
+
+spec fn is_near(far: Stretch, offset: Int) -> Bool {
+  any crack in far.face.cracks() { (crack.meter - far.span.from - offset).abs() <= 1 }
+}
+
+proof fn crack_is_matched(block: Survey, wall: Wall, near: Stretch, far: Stretch, crack: Crack) {
+  require identical(wall, Wall { front: near, back: far })
+    or identical(wall, Wall { front: far, back: near })
+  require not block.confirmed.has(Pair(near.owner, far.owner)), not queries.is_in_doubt(block, wall)
+  require far.face is :seen(_),
+    near.face.cracks().has(crack),
+    crack.width == :gaping,
+    near.span.from <= crack.meter
+  claim is_near(far, crack.meter - near.span.from)
+
+  prove not queries.calls_for(wall, :one_sided_crack(near.owner, crack.meter - near.span.from))
+}
+
+proof fn unqueried_cracks_go_through(block: Survey, wall: Wall, a: Plot, b: Plot) {
+  require block.has(a),
+    block.has(b),
+    walls.is_true_to(block, wall),
+    wall.id() == :shared(Pair(a.id, b.id))
+  require is_all_seen(block),
+    not block.confirmed.has(Pair(a.id, b.id)),
+    not queries.is_in_doubt(block, wall)
+  claim cracks_go_through(a, b)
+
+  geometry.contact_is_mutual(a.outline, b.outline)
+  if wall.stretch_of(a.id) is some(near) and wall.stretch_of(b.id) is some(far) {
+    prove identical(near.face, face_toward(a, b)) and identical(far.face, face_toward(b, a))
+    seen_stretch_has_a_grade(block, near)
+    seen_stretch_has_a_grade(block, far)
+    prove every crack in near.face.cracks() {
+      if crack.width == :gaping and near.span.from <= crack.meter < near.span.to {
+        is_near(far, crack.meter - near.span.from)
+      }
+    } by {
+      crack_is_matched(block, wall, near, far, crack)
+    }
+  }
+}
+
+proof fn complete_means_asked(block: Survey, found: Assessment) {
+  require found.has_the_walls_of(block),
+    takes_the_worse_face(block, found.walls),
+    are_the_queried(block, found.walls, found.queried)
+  claim if found.queried.is_empty() and is_all_seen(block) { has_no_unasked_crack(block) }
+
+  prove every _, a in block.plots {
+    every _, b in block.plots {
+      if found.queried.is_empty()
+          and is_all_seen(block)
+          and block.share_a_wall(a, b)
+          and not block.confirmed.has(Pair(a.id, b.id)) {
+        cracks_go_through(a, b)
+      }
+    }
+  } by {
+    unqueried_cracks_go_through(block, found.walls[:shared(Pair(a.id, b.id))], a, b)
+  }
 }
