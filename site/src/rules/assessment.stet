@@ -215,7 +215,7 @@ spec fn cracks_go_through(near: Plot, far: Plot) -> Bool {
   span = near.outline.contact(far.outline) else return true
   shift = near.outline.start(span.side) - far.outline.start(span.side)
   every ours in face_toward(near, far).cracks() {
-    if ours.width == :gaping and span.from <= ours.meter < span.to {
+    if ours.width == :gaping {
       any theirs in face_toward(far, near).cracks() {
         (ours.meter + shift - theirs.meter).abs() <= 1
       }

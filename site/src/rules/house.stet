@@ -30,6 +30,11 @@ pub type House {
   pub spouts: Map<Spot, Spout> = Map(),
   meters: Map<Spot, Face> = Map(),
 }
+  claim every spot, record in @meters {
+    if record is :seen(found) {
+      every crack in found.cracks { crack.meter == spot.meter }
+    }
+  }
 
 pub House is Json
 

@@ -1,3 +1,5 @@
+import ./blocks { graded, lone_house }
+import ./face { Crack }
 import ./geometry { Spot }
 
 const corner = Outline { x: 0, y: 0, width: 5, depth: 4 }
@@ -26,4 +28,12 @@ test "a survey reads back from JSON, unless its plots overlap there" {
   text = json.encode(block)
   expect json.try_decode<Survey>(text) == block
   expect json.try_decode<Survey>(text.replace(`"x":5`, `"x":4`)) is none
+}
+
+test "a file is turned away if a crack is kept under another meter than its own" {
+  text = json.encode(lone_house(graded(:worn, cracks: [Crack { meter: 3 }])))
+  expect json.try_decode<Survey>(text) is not none
+  wrong = each("4", "99", "-9223372036854775808")
+  expect json.try_decode<Survey>(text.replace(`"meter":3,"width"`, "\"meter\":{wrong},\"width\""))
+    is none
 }
