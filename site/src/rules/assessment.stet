@@ -48,9 +48,6 @@ pub fn assess(block: Survey) -> Assessment {
   claim result.leaves_no_failing_meter(block)
   claim result.leaves_no_trapped_roof(block)
   claim if result.is_complete() { is_all_seen(block) and has_no_unasked_crack(block) }
-  claim if result.is_complete() {
-    result.queried.is_empty() and result.survey_gaps().is_empty()
-  }
 
   all_walls = walls.find_walls(block)
   proof shared_walls_take_the_worse_face(block, all_walls)
@@ -254,6 +251,11 @@ pub fn Assessment.survey_gaps(self) -> List<Fault> {
 }
 
 pub fn Assessment.is_complete(self) -> Bool {
+  claim result
+    == (@queried.is_empty()
+      and (every fault in @faults { fault.cause is not :slope_unrecorded | :unmapped_ground })
+      and every stretch in @stretches() { stretch.unseen_meters == 0 })
+
   @queried.is_empty()
     and @survey_gaps().is_empty()
     and @stretches().all(stretch => stretch.unseen_meters == 0)

@@ -267,6 +267,12 @@ pub fn Survey.change_house(edit self, id: PlotId, change: fn(edit House)) {
 }
 
 pub fn Survey.enter(edit self, id: PlotId, span: Span, entry: Entry) {
+  // All that's proved of House.enter holds for this house, and no other face changes.
+  claim if (old self).plots.get(id) is some(was) and was.use is :house(built) {
+    @plots.get(id) is some(plot)
+      and identical(plot, Plot { ..was, use: :house(after_entry(built, span, entry)) })
+  }
+
   claim every other: PlotId {
     every spot: Spot {
       (was, now) = ((old self).face_at(other, spot), @face_at(other, spot))
@@ -277,6 +283,12 @@ pub fn Survey.enter(edit self, id: PlotId, span: Span, entry: Entry) {
   claim identical(@confirmed, old @confirmed)
 
   @change_house(id, built => built.enter(span, entry))
+}
+
+spec fn after_entry(built: House, span: Span, entry: Entry) -> House {
+  var changed = built
+  changed.enter(span, entry)
+  changed
 }
 
 pub fn Survey.set_shared(edit self, pair: Pair, is_shared: Bool) {
