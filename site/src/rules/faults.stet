@@ -58,9 +58,13 @@ spec fn is_exit(block: Survey, plot: Plot, built: House, spot: Spot) -> Bool {
     and not faces_a_taller_house(block, plot, built, spot)
 }
 
+spec fn feed_each_other(water: Runoff, a: PlotId, b: PlotId) -> Bool {
+  water.reaches(a, b) and water.reaches(b, a)
+}
+
 spec fn is_first_in_its_loop(water: Runoff, roof: PlotId) -> Bool {
   every other: PlotId {
-    if water.reaches(roof, other) and water.reaches(other, roof) { roof <= other }
+    if feed_each_other(water, roof, other) { roof <= other }
   }
 }
 
@@ -84,6 +88,13 @@ spec fn is_at(block: Survey, wall: Wall, plot: Plot, spot: Spot) -> Bool {
 
 spec fn soaks(block: Survey, water: Runoff, plot: Plot, cause: Cause, wall: Wall) -> Bool {
   if cause == :closed_courtyard { return wall.front.beyond == plot.id }
+  if cause != :circling { return is_under_water(block, water, plot, cause, wall) }
+  any id, other in block.plots {
+    feed_each_other(water, plot.id, id) and is_under_water(block, water, other, cause, wall)
+  }
+}
+
+spec fn is_under_water(block: Survey, water: Runoff, plot: Plot, cause: Cause, wall: Wall) -> Bool {
   any spot: Spot {
     wets(water, plot, cause, spot) and is_at(block, wall, plot, spot)
   }
@@ -217,7 +228,13 @@ fn faults_at(
 
         sources = sources_of(water, routes, plot)
         prove sources.has(place)
-        found.push(Fault { place, cause, sources, soaks: walls_at(block, all_walls, plot, spots) })
+        soaked = if cause == :circling {
+          walls_in_loop(block, all_walls, water, plot)
+        } else {
+          walls_at(block, all_walls, plot, spots)
+        }
+
+        found.push(Fault { place, cause, sources, soaks: soaked })
       }
     }
     :courtyard(false) => {
@@ -339,22 +356,56 @@ fn circling_spots(block: Survey, water: Runoff, plot: Plot) -> List<Spot> {
   claim result.is_empty() != suffers(block, water, plot, :circling)
   claim result.is_empty() or are_wet(water, plot, :circling, result)
 
-  roof = plot.id
-  proof runoff.loops_go_both_ways(block, water, roof)
-  ring = water.downstream(roof).filter(other => water.downstream(other).has(roof))
-  proof runoff.reaches_itself(water, roof)
-  prove every other: PlotId {
-    ring.has(other) == (water.reaches(roof, other) and water.reaches(other, roof))
-  }
+  proof runoff.reaches_itself(water, plot.id)
+  ring = ring_of(water, plot.id)
+  prove ring.has(plot.id)
+  if ring.min() == plot.id { returning_spots(water, plot) } else { [] }
+}
 
-  if ring.min() != roof { return [] }
-  prove every fall in water.outfalls[roof] {
-    water.comes_back(roof, fall) == (fall.onto is some(next) and ring.has(next))
-  }
+fn ring_of(water: Runoff, roof: PlotId) -> List<PlotId> {
+  claim every other: PlotId { result.has(other) == feed_each_other(water, roof, other) }
 
-  water.outfalls[roof]
-    .filter(fall => fall.onto is some(next) and ring.has(next))
+  water.downstream(roof).filter(other => water.downstream(other).has(roof))
+}
+
+fn returning_spots(water: Runoff, plot: Plot) -> List<Spot> {
+  claim are_wet(water, plot, :circling, result)
+  claim result.is_empty() != water.is_in_a_loop(plot.id)
+
+  water.outfalls[plot.id]
+    .filter(
+      fall => fall.onto is some(next)
+        and water.outfalls.has(next)
+        and water.downstream(next).has(plot.id)
+    )
     .map(fall => fall.spot)
+}
+
+// A loop's water stands on every wall that it crosses, and not only at the roof that reports it.
+fn walls_in_loop(block: Survey, all_walls: [Wall], water: Runoff, plot: Plot) -> List<WallId> {
+  claim every id: WallId {
+    result.has(id) == any wall in all_walls {
+      wall.id() == id and soaks(block, water, plot, :circling, wall)
+    }
+  }
+
+  ring = ring_of(water, plot.id)
+  var soaked = List<WallId>()
+  for roof, member in block.plots {
+    invariant every id: WallId {
+      soaked.has(id) == any key, other in block.plots {
+        not _rest.has(key) and ring.has(key) and any wall in all_walls {
+          wall.id() == id and is_under_water(block, water, other, :circling, wall)
+        }
+      }
+    }
+
+    if ring.has(roof) {
+      soaked.append(walls_at(block, all_walls, member, returning_spots(water, member)))
+    }
+  }
+
+  Set.of(soaked).keys()
 }
 
 // The walls under these spots. Where two stand back to back, the water gets at both.

@@ -54,6 +54,25 @@ test "two roofs that drain into each other are one fault" {
     == [Fault { place: 1, cause: :circling, sources: [1, 2], soaks: [:shared(Pair(1, 2))] }]
 }
 
+test "a loop of three roofs soaks each wall that it crosses, whichever was drawn first" {
+  roofs: List<(Int, Int, house.Slope)> = [(0, 0, :south), (4, 0, :south), (2, 4, :north)]
+  first = each(0..3)
+  var block = Survey("Test")
+  for index in 0..3 {
+    (x, y, slope) = roofs[(first + index) % 3]
+    side = slope.low_side else panic("these roofs all slope")
+    var built = House()
+    built.slope = slope
+    for meter in [0, 3] { built.spouts[Spot { side, meter }] = :clear }
+    _ = add(edit block, :house(built), x, y)
+  }
+
+  loops = faults_in(block).filter(fault => fault.cause == :circling)
+  south = 3 - first
+  crossed = [1, 2, 3].filter(id => id != south).map(id => WallId.shared(Pair(id, south)))
+  expect loops.map(fault => Set.of(fault.soaks)) == [Set.of(crossed)] and loops[0].soaks.size == 2
+}
+
 test "a blocked spout traps water only if no other runs" {
   var block = two_roofs_to_a_street()
   set_roof(edit block, 2, :east, spout: :blocked)
@@ -90,4 +109,72 @@ fn gets_away(block: Survey, plot: Plot, crossed: List<PlotId>) -> Bool {
   }
 
   has_left
+}
+
+test "the walls that are soaked are those that a plain model wets" (
+  cells: List<Cell>,
+  are_shared: Bool,
+) {
+  var block = generated(cells)
+  for a in 1..=12 {
+    for b in 1..a { block.set_shared(Pair(a, b), are_shared) }
+  }
+
+  (found, wet) = (faults_in(block), wet_edges(block))
+  for id, wall in walls.find_walls(block) {
+    (plot, span) = (block.plots[wall.front.owner], wall.front.span)
+    var is_wet = false
+    for meter in span.from..span.to {
+      if wet.has(edge_at(plot, Spot { side: span.side, meter })) { is_wet = true }
+    }
+
+    expect found.any(fault => fault.soaks.has(id)) == is_wet
+  }
+}
+
+// The middle of a meter of wall on the plan, in half meters, which is the same from both sides.
+fn edge_at(plot: Plot, spot: Spot) -> (Int, Int) {
+  (at, along) = (plot.outline, spot.meter * 2 + 1)
+  match spot.side {
+    :north => (at.x * 2 + along, at.y * 2)
+    :south => (at.x * 2 + along, (at.y + at.depth) * 2)
+    :west => (at.x * 2, at.y * 2 + along)
+    :east => ((at.x + at.width) * 2, at.y * 2 + along)
+  }
+}
+
+fn wet_edges(block: Survey) -> Set<(Int, Int)> {
+  var wet = Set<(Int, Int)>()
+  for plot in block.houses() { rain_on(block, plot, [], edit wet) }
+  wet
+}
+
+// `left_by` has each roof that this water has crossed, and the spout that it left by.
+fn rain_on(block: Survey, plot: Plot, left_by: List<(PlotId, Spot)>, edit wet: Set<(Int, Int)>) {
+  if plot.use == :courtyard(false) {
+    for side in Side.all { wet_side(plot, side, edit wet) }
+  }
+
+  :house(built) = plot.use else return
+  if left_by.find_where(((roof, _)) => roof == plot.id) is some(start) {
+    for (roof, spot) in left_by[start..] { wet.add(edge_at(block.plots[roof], spot)) }
+    return
+  }
+
+  low_side = Side.from_name(built.slope.name) else return
+  var has_left = false
+  for spot, spout in built.spouts {
+    if spout == :blocked or spot.side != low_side { continue }
+    below = blocks.plot_outside(block, plot, spot)
+    if below?.use is some(:house(next)) and next.height > built.height { continue }
+    has_left = true
+    if spout == :broken { wet.add(edge_at(plot, spot)) }
+    if below is some(next) { rain_on(block, next, left_by + [(plot.id, spot)], edit wet) }
+  }
+
+  if not has_left { wet_side(plot, low_side, edit wet) }
+}
+
+fn wet_side(plot: Plot, side: Side, edit wet: Set<(Int, Int)>) {
+  for meter in 0..plot.outline.length(side) { wet.add(edge_at(plot, Spot { side, meter })) }
 }

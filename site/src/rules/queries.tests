@@ -1,6 +1,6 @@
 import ./blocks { describe_side, graded, terrace }
 import ./face { Crack, Face }
-import ./geometry { Outline, Side }
+import ./geometry { Coordinate, Length, Outline, Side }
 
 fn block_with(front: Face, back: Face) -> Survey {
   var block = terrace(2)
@@ -76,4 +76,55 @@ test "a move brings back a confirmed query only if a crack gapes in the wall" {
   id = each(1, 2)
   block.place(id, Outline { ..block.plots[id].outline, y: each(-1, 1) })
   expect open_queries(block, shared_wall(block)).has(:grades_differ(:worn, :failing)) == is_asked
+}
+
+type HouseId = Int where 1 <= it <= 2
+type Meter = Int where 0 <= it <= 3
+type Shift = Int where -2 <= it <= 2
+
+type Step =
+  | confirm
+  | move(HouseId, Shift)
+  | correct_north_edge(HouseId, Shift)
+  | mark(HouseId, Meter, face.Width)
+
+// What's asked about a wall, without saying how far along it a crack is.
+fn questions(wall: Wall) -> List<Query> {
+  conflicts(wall).map(query => if query is :one_sided_crack(seen_by, _) {
+    Query.one_sided_crack(seen_by, 0)
+  } else {
+    query
+  })
+}
+
+test "whatever is moved, corrected or marked, only a query that was confirmed goes unasked" (
+  steps: List<Step>,
+) {
+  gaping = [Crack { meter: 2, width: :gaping }]
+  var block =
+    block_with(graded(:worn, cracks: [Crack { meter: 2 }]), graded(:failing, cracks: gaping))
+  var answered = List<Query>()
+  for step in [Step.confirm] + steps {
+    before = walls.find_walls(block).get(:shared(Pair(1, 2))) else return
+    match step {
+      :confirm => {
+        confirm(edit block, before)
+        answered = questions(before)
+      }
+      :move(id, shift) | :correct_north_edge(id, shift) => {
+        was = copy block.plots[id].outline
+        y = Coordinate.of(was.y + shift) else continue
+        depth =
+          Length.of(if step is :move(_, _) { was.depth } else { was.depth - shift }) else continue
+        block.place(id, Outline { ..was, y, depth }) catch :cuts_off_records { continue }
+      }
+      :mark(id, meter, width) => if before.stretch_of(id) is some(stretch)
+          and meter < stretch.span.length() {
+        block.enter(id, stretch.span, :crack(Crack { meter: stretch.span.from + meter, width }))
+      }
+    }
+
+    wall = walls.find_walls(block).get(:shared(Pair(1, 2))) else return
+    expect open_queries(block, wall) == conflicts(wall) or questions(wall) == answered
+  }
 }

@@ -50,3 +50,23 @@ test "the households' shares of each repair add up to its cost" (cells: List<Cel
     expect block.houses().sum(plot => repair.share_of(plot.id)) == repair.cost
   }
 }
+
+// The cost and the payers of a fault at plot 2, which has the water of roofs 1 and 3.
+fn bill_for(cause: Cause) -> (Int, List<PlotId>)? {
+  repair =
+    try drainage_repair(Fault { place: 2, cause, sources: [1, 3], soaks: [] }, Map(), Rates {})
+  (repair.cost, repair.payers)
+}
+
+test bill_for {
+  :slope_unrecorded => none
+  :unmapped_ground  => none
+  :hollow           => some((25_000, [2]))
+  :higher_roof      => some((25_000, [2]))
+  :circling         => some((25_000, [1, 3]))
+  :closed_courtyard => some((15_000, [1, 3]))
+  :no_spout         => some((3000, [2]))
+  :blocked_spout    => some((3000, [2]))
+  :broken_spout     => some((3000, [2]))
+  :spare_spout      => some((3000, [2]))
+}

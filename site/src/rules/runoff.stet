@@ -178,7 +178,7 @@ pub spec fn Runoff.is_true_to(self, block: Survey) -> Bool {
 
 // Whether this spout's water comes back to its roof.
 pub spec fn Runoff.comes_back(self, roof: PlotId, fall: Outfall) -> Bool {
-  fall.onto is some(next) and @reaches(next, roof)
+  fall.onto is some(next) and @outfalls.has(next) and @reaches(next, roof)
 }
 
 pub spec fn Runoff.is_in_a_loop(self, roof: PlotId) -> Bool {

@@ -58,7 +58,7 @@ pub proof fn reaches_onward(network: Network, a: PlotId, b: PlotId, c: PlotId) {
   }
 }
 
-pub proof fn reaches_further(network: Network, from: PlotId, last: PlotId, next: PlotId) {
+proof fn reaches_further(network: Network, from: PlotId, last: PlotId, next: PlotId) {
   require reaches(network, from, last), pours_onto(network, last, next)
   claim reaches(network, from, next)
 
@@ -67,7 +67,7 @@ pub proof fn reaches_further(network: Network, from: PlotId, last: PlotId, next:
   reaches_onward(network, from, last, next)
 }
 
-pub proof fn has_a_first_step(network: Network, from: PlotId, to: PlotId) {
+proof fn has_a_first_step(network: Network, from: PlotId, to: PlotId) {
   require reaches(network, from, to), from != to
   claim any next: PlotId {
     pours_onto(network, from, next) and reaches(network, next, to)

@@ -57,22 +57,5 @@ pub proof fn shares_the_loop(block: Survey, water: Runoff, roof: PlotId, other: 
     water.reaches(other, roof)
   claim water.is_in_a_loop(other)
 
-  prove every next: PlotId {
-    if water.reaches(next, roof) and next != roof { water.outfalls.has(next) }
-  } by {
-    flow.has_a_first_step(water.network, next, roof)
-  }
-
   flow.shares_the_loop(water.network, roof, other)
-}
-
-pub proof fn loops_go_both_ways(block: Survey, water: Runoff, roof: PlotId) {
-  require water.is_true_to(block)
-  claim every next: PlotId {
-    if water.pours_onto(roof, next) and water.reaches(next, roof) { water.reaches(roof, next) }
-  } by {
-    if next != roof { flow.has_a_first_step(water.network, next, roof) }
-    flow.reaches_itself(water.network, roof)
-    flow.reaches_further(water.network, roof, roof, next)
-  }
 }
