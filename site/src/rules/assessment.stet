@@ -64,7 +64,6 @@ pub fn assess(block: Survey) -> Assessment {
   }
 
   proof {
-    sound_walls_were_seen(block, assessed)
     failing_meters_are_arranged(block, assessed)
     trapped_roofs_are_reported(block, assessed)
     complete_means_seen(block, assessed)

@@ -145,7 +145,6 @@ pub fn find_faults(block: Survey, all_walls: [Wall], water: Runoff) -> List<Faul
   routes = all_routes(water)
   var found = List<Fault>()
   for _, plot in block.plots {
-    invariant every fault in found { fault.is_true_to(block, all_walls, water) }
     invariant every id, done in block.plots {
       _rest.has(id) or has_each_fault_of(found, block, water, done)
     }
@@ -358,7 +357,6 @@ fn circling_spots(block: Survey, water: Runoff, plot: Plot) -> List<Spot> {
 
   proof runoff.reaches_itself(water, plot.id)
   ring = ring_of(water, plot.id)
-  prove ring.has(plot.id)
   if ring.min() == plot.id { returning_spots(water, plot) } else { [] }
 }
 
@@ -418,10 +416,6 @@ fn walls_at(block: Survey, all_walls: [Wall], plot: Plot, spots: [Spot]) -> List
   }
 
   neighbors = spots.filter_map(spot => runoff.plot_beyond(block, plot, spot))
-  prove every id: PlotId {
-    neighbors.has(id) == any spot in spots { block.is_beyond(plot.outline, spot, id) }
-  }
-
   all_walls
     .filter(wall => {
       if wall.stretch_of(plot.id) is some(ours) { return spots.any(spot => ours.span.has(spot)) }

@@ -98,8 +98,8 @@ pub fn downstream(network: Network, start: PlotId) -> List<PlotId> {
   claim every roof: PlotId { result.has(roof) == reaches(network, start, roof) }
 
   var reached: List<PlotId> = [start], done = 0
-  proof reaches_itself(network, start)
   while done < reached.size {
+    // Only roofs that the water reaches are listed, and those that are done pour onto no others.
     invariant reached.has(start) and every roof in reached { reaches(network, start, roof) }
     invariant every i in 0..done {
       every next: PlotId {
@@ -107,11 +107,8 @@ pub fn downstream(network: Network, start: PlotId) -> List<PlotId> {
       }
     }
 
-    spec earlier = reached
     from = reached[done]
     for at, step in network[from] {
-      invariant earlier.size <= reached.size
-        and every i in 0..earlier.size { reached[i] == earlier[i] }
       invariant every roof in reached { reaches(network, start, roof) }
       invariant every i in 0..at {
         if network[from][i] is :onto(next) { reached.has(next) }

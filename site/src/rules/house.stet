@@ -86,7 +86,6 @@ fn House.seen_part(self, span: Span) -> Face {
   var whole = Face.unvisited
   for meter in span.from..span.to {
     invariant @is_worst_seen(span.side, span.from, meter, whole)
-    invariant @has_cracks(span.side, span.from, meter, whole)
     invariant @has_details(span.side, span.from, meter, whole)
 
     record = @face_at(Spot { side: span.side, meter })

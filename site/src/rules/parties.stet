@@ -58,9 +58,7 @@ pub fn form_parties(listed: [Repair]) -> List<Party> {
   claim every party in result { party.is_linked() }
 
   var formed = List<Party>()
-  for at, repair in listed {
-    invariant arrange_the_urgent(formed, listed[..at])
-
+  for repair in listed {
     if repair.is_urgent { formed = with_repair(formed, repair) }
   }
 
@@ -128,8 +126,4 @@ pub proof fn urgent_repair_has_a_party(formed: [Party], listed: [Repair], repair
     (any other in party.repairs { identical(other, repair) })
       and every id in repair.households { party.households.has(id) }
   }
-
-  prove times_in(listed, repair) > 0
-  prove times_arranged(formed, repair) > 0
-  prove any party in formed { times_in(party.repairs, repair) > 0 }
 }

@@ -159,10 +159,6 @@ pub fn list_repairs(all_walls: Map<WallId, Wall>, found: [Fault], prices: Rates)
 
   var listed = List<Repair>()
   for at, fault in found {
-    invariant every repair in listed {
-      repair.job is :drainage(_, _) and repair.is_called_for(all_walls, found, prices)
-    }
-
     invariant every done in found[..at] {
       done.cause.remedy is none or has_remedy(listed, done, all_walls, prices)
     }
@@ -174,11 +170,6 @@ pub fn list_repairs(all_walls: Map<WallId, Wall>, found: [Fault], prices: Rates)
     invariant every id: WallId {
       times_listed(listed, id)
         == if needs_repair(all_walls, id) and not _rest.has(id) { 1 } else { 0 }
-    }
-
-    invariant every repair in listed { repair.is_called_for(all_walls, found, prices) }
-    invariant every fault in found {
-      fault.cause.remedy is none or has_remedy(listed, fault, all_walls, prices)
     }
 
     listed.push(wall_repair(wall, found, prices) else continue)

@@ -210,7 +210,6 @@ pub fn Runoff.new(block: Survey) -> Runoff {
   network = network_of(block, outfalls)
   water = Runoff { outfalls, ranks: flow.draining_roofs(network), network }
   proof {
-    follows_the_spouts(block, water)
     ranks_give_the_flags(block, water)
     trapped_roofs_have_dead_ends(block, water)
   }

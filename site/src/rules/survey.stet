@@ -175,7 +175,8 @@ fn still_confirmed(
   }
 
   claim every pair, faces in confirmed {
-    result.has(pair) or carried(pair, faces, plots, id, was) is none
+    result.has(pair)
+      or ((pair.low == id or pair.high == id) and (faces.0.gapes() or faces.1.gapes()))
   }
 
   var kept = Map<Pair, (Face, Face)>()

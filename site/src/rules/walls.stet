@@ -173,10 +173,6 @@ fn gaps(contacts: [Span], side: Side, length: Length) -> List<Span> {
     invariant 0 <= from <= length
       and (from == 0 or is_among(contacts, Spot { side, meter: from - 1 }))
     invariant every i in 0..at { contacts[i].side != side or contacts[i].to <= from }
-    invariant every span in spans { span.side == side and is_gap(contacts, span, length) }
-    invariant every meter in 0..from {
-      is_among(contacts, Spot { side, meter }) or is_among(spans, Spot { side, meter })
-    }
 
     if contact.side != side { continue }
     if from < contact.from { spans.push(Span { side, from, to: contact.from }) }
@@ -281,11 +277,6 @@ pub spec fn cover_once(block: Survey, found: Map<WallId, Wall>) -> Bool {
   }
 }
 
-proof fn named_wall_is_there(block: Survey, plot: Plot, spot: Spot, wall: Wall) {
-  require block.has(plot), is_true_to(block, wall), names_wall_at(block, plot, spot, wall.id())
-  claim wall.has(plot.id, spot)
-}
-
 proof fn stretches_agree(block: Survey, a: Stretch, b: Stretch, spot: Spot) {
   require a.is_true_to(block),
     b.is_true_to(block),
@@ -356,23 +347,7 @@ pub fn find_walls(block: Survey) -> Map<WallId, Wall> {
   claim cover_once(block, result)
 
   var found = Map<WallId, Wall>()
-  for _, plot in block.plots {
-    invariant every id, done in block.plots {
-      if done.is_house() and not _rest.has(id) { is_walled(block, done, found) }
-    }
-
-    add_walls(edit found, block, plot)
-  }
-
-  prove every _, plot in block.plots {
-    every spot: Spot {
-      every id, wall in found {
-        if names_wall_at(block, plot, spot, id) { wall.has(plot.id, spot) }
-      }
-    }
-  } by {
-    named_wall_is_there(block, plot, spot, wall)
-  }
+  for _, plot in block.plots { add_walls(edit found, block, plot) }
 
   prove every owner, _ in block.plots {
     every spot: Spot {

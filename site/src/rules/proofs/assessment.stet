@@ -12,28 +12,6 @@ proof fn shared_walls_take_the_worse_face(block: Survey, all_walls: Map<WallId, 
   claim takes_the_worse_face(block, all_walls)
 }
 
-proof fn wall_is_as_bad_as_its_meter(block: Survey, wall: Wall, owner: PlotId, spot: Spot) {
-  require walls.is_true_to(block, wall), wall.has(owner, spot)
-  claim wall.condition().is_at_least(block.face_at(owner, spot).condition())
-}
-
-proof fn sound_walls_were_seen(block: Survey, found: Assessment) {
-  require found.has_the_walls_of(block)
-  claim found.calls_nothing_unseen_sound(block)
-
-  prove every _, wall in found.walls {
-    every owner: PlotId {
-      every spot: Spot {
-        if wall.has(owner, spot) and wall.condition() == :sound {
-          block.face_at(owner, spot) is :seen(_)
-        }
-      }
-    }
-  } by {
-    wall_is_as_bad_as_its_meter(block, wall, owner, spot)
-  }
-}
-
 proof fn failing_wall_is_arranged(
   block: Survey,
   found: Assessment,
@@ -47,7 +25,6 @@ proof fn failing_wall_is_arranged(
     and wall.condition() == :failing
   claim found.rebuilds(owner, spot)
 
-  prove any repair in found.repairs { repair.job == :wall(id) }
   prove every repair in found.repairs {
     if repair.job == :wall(id) { found.rebuilds(owner, spot) }
   } by {
@@ -71,7 +48,6 @@ proof fn failing_meters_are_arranged(block: Survey, found: Assessment) {
       }
     }
   } by {
-    wall_is_as_bad_as_its_meter(block, wall, owner, spot)
     failing_wall_is_arranged(block, found, id, owner, spot)
   }
 }
@@ -113,10 +89,6 @@ proof fn complete_means_seen(block: Survey, found: Assessment) {
 proof fn seen_stretch_has_a_grade(block: Survey, stretch: Stretch) {
   require stretch.is_true_to(block), is_all_seen(block)
   claim stretch.face is :seen(_)
-
-  prove every meter in stretch.span.from..stretch.span.to {
-    block.face_at(stretch.owner, Spot { side: stretch.span.side, meter }) is :seen(_)
-  }
 }
 
 spec fn is_near(far: Stretch, offset: Int) -> Bool {

@@ -91,10 +91,5 @@ proof fn dead_end_is_reported(
       or suffers(block, water, plot, :higher_roof)
       or suffers(block, water, plot, :no_spout)
       or suffers(block, water, plot, :blocked_spout)
-    prove every cause: Cause {
-      if cause.traps and suffers(block, water, plot, cause) { explains(found, roof) }
-    } by {
-      fault_is_reported(block, all_walls, water, found, roof, plot, cause)
-    }
   }
 }

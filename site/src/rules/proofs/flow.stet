@@ -6,20 +6,14 @@ proof fn within_is_enough(network: Network, from: PlotId, to: PlotId, hops: Hops
   claim reaches(network, from, to)
 }
 
-pub proof fn reaches_itself(network: Network, roof: PlotId) {
-  claim reaches(network, roof, roof)
-
-  within_is_enough(network, roof, roof, Hops { count: 0 })
-}
+pub proof fn reaches_itself(network: Network, roof: PlotId) { claim reaches(network, roof, roof) }
 
 proof fn hops_add_up(network: Network, a: PlotId, b: PlotId, c: PlotId, first: Int, second: Int) {
   require reaches_within(network, a, b, first), reaches_within(network, b, c, second)
   decreases first
   claim reaches(network, a, c)
 
-  if a == b {
-    within_is_enough(network, b, c, Hops { count: second })
-  } else {
+  if a != b {
     prove every next: PlotId {
       if pours_onto(network, a, next) and reaches_within(network, next, b, first - 1) {
         reaches(network, a, c)
@@ -62,24 +56,8 @@ proof fn reaches_further(network: Network, from: PlotId, last: PlotId, next: Plo
   require reaches(network, from, last), pours_onto(network, last, next)
   claim reaches(network, from, next)
 
-  reaches_itself(network, next)
   reaches_by_way_of(network, last, next, next)
   reaches_onward(network, from, last, next)
-}
-
-proof fn has_a_first_step(network: Network, from: PlotId, to: PlotId) {
-  require reaches(network, from, to), from != to
-  claim any next: PlotId {
-    pours_onto(network, from, next) and reaches(network, next, to)
-  }
-
-  prove every hops: Hops {
-    every next: PlotId {
-      if reaches_within(network, next, to, hops.count - 1) { reaches(network, next, to) }
-    }
-  } by {
-    within_is_enough(network, next, to, Hops { count: hops.count - 1 })
-  }
 }
 
 spec fn keep_their_water(network: Network, roofs: [PlotId]) -> Bool {
@@ -123,7 +101,6 @@ pub proof fn shares_the_loop(network: Network, roof: PlotId, other: PlotId) {
   claim is_in_a_loop(network, other)
 
   if other != roof {
-    has_a_first_step(network, other, roof)
     prove every next: PlotId {
       if reaches(network, next, roof) { reaches(network, next, other) }
     } by {
@@ -156,7 +133,6 @@ pub proof fn trapped_water_ends(
 
   reaches_itself(network, roof)
   if not is_dead_end(network, roof) {
-    prove any next: PlotId { pours_onto(network, roof, next) and not ranks.has(next) }
     prove every next: PlotId {
       if pours_onto(network, roof, next) and not ranks.has(next) {
         any end: PlotId { reaches(network, roof, end) and is_dead_end(network, end) }

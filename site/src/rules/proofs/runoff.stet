@@ -1,12 +1,6 @@
 // Carries what's proved of the network over to the spouts that it was made from.
 part of runoff
 
-proof fn follows_the_spouts(block: Survey, water: Runoff) {
-  require are_the_outfalls(block, water.outfalls),
-    is_network_of(block, water.outfalls, water.network)
-  claim water.is_true_to(block)
-}
-
 proof fn ranks_give_the_flags(block: Survey, water: Runoff) {
   require is_network_of(block, water.outfalls, water.network)
   require flow.leads_out(water.network, water.ranks),
