@@ -26,6 +26,15 @@ test "a household can be renamed, but not to nothing" {
   }
 }
 
+test "remarks that are still being typed outlast a reload" {
+  tab = open_tab("/")
+  for button in ["Open Tapo", "Details"] { tab.click(button) }
+  tab.type("Remarks", "The north beam has termites.")
+  tab.reload()
+  for button in ["Open Tapo", "Details"] { tab.click(button) }
+  expect tab.value("Remarks") == "The north beam has termites."
+}
+
 test "measurements are refused, with the reason, if they overlap a plot or cut off a record" {
   tab = open_tab("/")
   tab.click("Open Tapo")

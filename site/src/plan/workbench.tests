@@ -76,6 +76,18 @@ test "a finger draws too, unless its touch is interrupted" {
   expect outline_of(tab, "Courtyard 1") == "22 16 4 3"
 }
 
+test "a name that's just been typed is kept when a finger draws the next house" {
+  tab = open_tab("/")
+  remove_tapo(tab)
+  tab.click("House")
+  stroke(tab, (22, 16), (24, 18))
+  tab.type("Household", "Sanogo")
+  tab.finger_down(css(".plan"), 26.5, 16.5)
+  tab.finger_move(css(".plan"), 28.5, 18.5)
+  tab.finger_up()
+  expect tab.texts(css(".of-house text:first-child"))[7..] == ["Sanogo", "House 1"]
+}
+
 test "a plan that's zoomed in is drawn on at the right place" {
   tab = open_tab("/")
   remove_tapo(tab)
