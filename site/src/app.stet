@@ -58,7 +58,7 @@ view Page() {
       </tabs.Tabs>
       <div class="actions"><UndoButtons/><BlockMenu/></div>
     </header>
-    <main>
+    <main id="content" tabindex="-1">
       if notebook.is_unreadable {
         <p class="alert danger" role="alert">
           "The survey in this browser couldn't be read, so this is the example."

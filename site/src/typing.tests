@@ -40,3 +40,13 @@ test "whatever interrupts the typing, each field keeps what was typed" {
   for button in clicks { later.click(button) }
   expect later.value(field).to_float() == 12.0
 }
+
+test "typing goes on where it was, after a visit to another app" {
+  tab = open_tab("/")
+  for button in ["Open Tapo", "Details"] { tab.click(button) }
+  tab.type("Remarks", "Termite")
+  tab.hide()
+  tab.show()
+  tab.press("s")
+  expect tab.value("Remarks") == "Termites"
+}

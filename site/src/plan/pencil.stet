@@ -4,6 +4,7 @@ import ../cursor
 import ../notebook
 import ../rules/geometry { Outline }
 import ../rules/survey { PlotId }
+import ../typing
 import ../wording
 import ./gesture { Gesture, Square, Tool }
 import ./shapes
@@ -20,6 +21,9 @@ pub fn cancel() { @drag = none }
 
 pub fn press(event: PointerEvent) {
   if event.button != 0 or @tool == :inspect { return }
+
+  // A finger, unlike a mouse, leaves the focus in a field that this press may take away.
+  typing.finish()
 
   // A second finger means that the first wasn't drawing.
   if @drag is not none { return cancel() }
