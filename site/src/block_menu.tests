@@ -66,6 +66,20 @@ test "a file that's damaged, or breaks a rule, is turned away" {
   expect tab.is_disabled("Undo")
 }
 
+test "some other program's file doesn't replace the block with an empty one" {
+  tab = open_tab("/")
+  open_file(tab, `{"name":"Sankoré 4","type":"FeatureCollection","features":[]}`.bytes)
+  expect tab.is_visible("That file isn't a survey, or it's damaged.")
+}
+
+test "a file is turned away if a spout is off its wall" {
+  tab = open_tab("/")
+  broken_spout = `"meter":3},"broken"`
+  off_the_wall = broken_spout.replace("3", each("12", "{Int.max_value()}"))
+  open_file(tab, json.encode(example_block()).replace(broken_spout, off_the_wall).bytes)
+  expect tab.is_visible("That file isn't a survey, or it's damaged.")
+}
+
 test "the page says so if what the browser kept can't be read" {
   tab = open_tab("/")
   tab.store(:unsent, "survey", "nonsense")
