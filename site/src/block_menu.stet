@@ -10,6 +10,7 @@ import ./notebook
 import ./plan/pencil
 import ./rules/example { example_block }
 import ./rules/survey { Survey }
+import ./rules/survey_file
 
 type Prompt = start | rename | open
 
@@ -78,7 +79,7 @@ view FileForm() {
     restart if running
 
     text = await Files.read_text(files.first() else return)
-    opened = json.try_decode<Survey>(text else "")
+    opened = survey_file.read(text else "")
     @is_unreadable = opened is none
     switch_to(opened else return)
     @prompt = none

@@ -1,0 +1,35 @@
+import ./blocks { Cell, generated, graded, lone_house, set_roof }
+import ./example { example_block }
+import ./face { Crack }
+import ./geometry { Span }
+
+test "whatever was saved is read back" (cells: List<Cell>) {
+  for block in [generated(cells), example_block(), Survey("Empty")] {
+    expect read(json.encode(block)) == block
+  }
+}
+
+fn saved_house() -> Text {
+  var block = lone_house(graded(:worn, cracks: [Crack { meter: 3 }]))
+  block.enter(1, Span { side: :south, from: 0, to: 6 }, :material(:round_brick))
+  block.enter(1, Span { side: :south, from: 0, to: 6 }, :thickness(45))
+  set_roof(edit block, 1, :east)
+  json.encode(block)
+}
+
+test "a file is turned away if the name of any one of its fields is damaged" {
+  text = saved_house()
+  for at in 0..text.size {
+    if text.bytes[at..].starts_with(`":`) { expect read("{text[..at]}x{text[at..]}") is none }
+  }
+}
+
+test "a file that has no list of plots isn't a survey" {
+  expect read(each("", "[]", "\{}", `{"name":"Sankoré 4"}`, `{"name":"A","plots":null}`)) is none
+}
+
+test "a file is read only if each crack and spout is on its wall" {
+  (width, depth) = (each(1..=6), each(1..=6))
+  text = saved_house().replace(`"width":6,"depth":6`, "\"width\":{width},\"depth\":{depth}")
+  expect (read(text) is not none) == (width > 3 and depth > 1)
+}
