@@ -33,3 +33,13 @@ test "a file is read only if each crack and spout is on its wall" {
   text = saved_house().replace(`"width":6,"depth":6`, "\"width\":{width},\"depth\":{depth}")
   expect (read(text) is not none) == (width > 3 and depth > 1)
 }
+
+// An earlier version left a record of the meter that it had cut off.
+test "a file from an earlier version is read" {
+  text = `{"name":"Old","prices":{"chosen":[]},"plots":[[1,{"id":1,"name":"Sow",`
+    + `"outline":{"x":0,"y":0,"width":1,"depth":1},`
+    + `"use":{"house":{"height":3.0,"slope":"unrecorded","spouts":[],"meters":[`
+    + `[{"side":"north","meter":1},{"seen":{"grade":"sound","cracks":[]}}]]}},`
+    + `"remarks":""}]],"back_to_back":[],"confirmed":[],"next_id":2}`
+  expect read(text)?.name == "Old"
+}
