@@ -169,3 +169,12 @@ test "giving another reason why a wall's end wasn't seen leaves the rest of it s
   open_wall(tab, "South")
   expect tab.is_checked("Sound")
 }
+
+test "a wall that wasn't seen is to be visited again, whichever end of it grows" {
+  tab = open_with(lone_house(:unseen(:no_entry)))
+  tab.click("Open Sow")
+  measure(tab, west: each(-3, 0), width: 9)
+  tab.click("Report")
+  expect tab.texts(css(".loose-ends li", showing: "south wall"))
+    == ["Sow: south wall, facing undrawn ground Not visited yet."]
+}
