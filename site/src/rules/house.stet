@@ -63,6 +63,11 @@ pub fn House.face(self, span: Span) -> Face {
 
   claim result is not :seen(_) or identical(result, @seen_part(span))
 
+  // A face without a grade is left to visit just if one of its meters is.
+  claim result is :seen(_)
+    or (result == :unvisited)
+      == any meter in span.from..span.to { @face_at(Spot { side: span.side, meter }) == :unvisited }
+
   // It hides no crack, and if it has a grade then it hides no material or thickness.
   claim @has_cracks(span.side, span.from, span.to, result)
   claim if result is :seen(_) { @has_details(span.side, span.from, span.to, result) }
