@@ -72,14 +72,24 @@ pub fn House.face(self, span: Span) -> Face {
   claim @has_cracks(span.side, span.from, span.to, result)
   claim if result is :seen(_) { @has_details(span.side, span.from, span.to, result) }
 
-  var whole = @seen_part(span)
-  if whole is not :seen(_) { return @face_at(Spot { side: span.side, meter: span.from }) }
+  whole = @seen_part(span)
+  rest = @unseen_part(span)
+  if whole is not :seen(_) { return rest else panic("a span has at least one meter") }
+  whole.joined(rest else return whole)
+}
+
+// Describes the meters that nobody saw, if there are any. One that's unvisited speaks for them all.
+fn House.unseen_part(self, span: Span) -> Face? {
+  var first: Face? = none
   for meter in span.from..span.to {
+    invariant first is none | some(:unseen(_))
+
     record = @face_at(Spot { side: span.side, meter })
-    if record is not :seen(_) { return whole.joined(record) }
+    if record == :unvisited { return record }
+    if first is none and record is :unseen(_) { first = record }
   }
 
-  whole
+  first
 }
 
 // Describes just the meters that somebody saw, as one.
