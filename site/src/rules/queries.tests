@@ -78,6 +78,17 @@ test "a move brings back a confirmed query only if a crack gapes in the wall" {
   expect open_queries(block, shared_wall(block)).has(:grades_differ(:worn, :failing)) == is_asked
 }
 
+test "a confirmation doesn't follow a house round to its neighbor's other side" {
+  var block = block_with(graded(:sound), graded(:damaged))
+  describe_side(edit block, 1, :west, graded(:sound))
+  describe_side(edit block, 2, :east, graded(:damaged))
+  wall = shared_wall(block)
+  confirm(edit block, wall)
+  stops: List<Coordinate> = each([8], [20, 8])
+  for x in stops { block.place(1, Outline { ..block.plots[1].outline, x }) }
+  expect open_queries(block, shared_wall(block)) == [:grades_differ(:sound, :damaged)]
+}
+
 type HouseId = Int where 1 <= it <= 2
 type Meter = Int where 0 <= it <= 3
 type Shift = Int where -2 <= it <= 2
