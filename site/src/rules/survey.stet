@@ -1,7 +1,7 @@
 // The whole record of one block. All else that the page shows is worked out from this.
 import json { Json }
 import ./face { Entry, Face, says_the_same }
-import ./geometry { Outline, Span, Spot }
+import ./geometry { Outline, Side, Span, Spot }
 import ./house { House, keeps_records }
 import ./rates { Rates }
 
@@ -144,6 +144,11 @@ pub fn Survey.place(edit self, id: PlotId, outline: Outline) {
       and gape_alike((old self).plots, earlier, @plots, faces, pair)
   }
 
+  // Nor does one pass to a wall on another side of the two houses.
+  claim every pair, _ in @confirmed {
+    side_between(@plots, pair) == side_between((old self).plots, pair)
+  }
+
   claim every pair, faces in old @confirmed {
     if (pair.low != id and pair.high != id) or not (faces.0.gapes() or faces.1.gapes()) {
       @confirmed.has(pair)
@@ -207,6 +212,11 @@ fn carried(
   } else {
     (faces.0, faces.1.renumbered(shift))
   }
+}
+
+// The side that the pair's first plot turns to its second, if they touch.
+spec fn side_between(plots: Map<PlotId, Plot>, pair: Pair) -> Side? {
+  (try plots.get(pair.low)).outline.contact((try plots.get(pair.high)).outline)?.side
 }
 
 // Whether the same cracks of a wall gape on one side only, before and after its plots change.
