@@ -150,9 +150,9 @@ pub fn Survey.place(edit self, id: PlotId, outline: Outline) {
   }
 
   claim every pair, faces in old @confirmed {
-    if (pair.low != id and pair.high != id) or not (faces.0.gapes() or faces.1.gapes()) {
-      @confirmed.has(pair)
-    }
+    @confirmed.has(pair)
+      or ((old self).plots.get(id) is some(plot)
+        and may_lapse(pair, faces, @plots, id, plot.outline))
   }
 
   if @obstacle(outline, moving: id) is some(other) { fail Refusal.overlaps(other.name) }
@@ -180,8 +180,7 @@ fn still_confirmed(
   }
 
   claim every pair, faces in confirmed {
-    result.has(pair)
-      or ((pair.low == id or pair.high == id) and (faces.0.gapes() or faces.1.gapes()))
+    result.has(pair) or may_lapse(pair, faces, plots, id, was)
   }
 
   var kept = Map<Pair, (Face, Face)>()
@@ -193,7 +192,8 @@ fn still_confirmed(
 }
 
 // A confirmed face's cracks are numbered as its house's are, or it would seem to have changed. A
-// gaping crack was judged by what was opposite it, so its confirmation lapses if that changes.
+// confirmation lapses if the houses stop touching on that side. A gaping crack was judged by what
+// was opposite it, so its confirmation also lapses if that changes.
 fn carried(
   pair: Pair,
   faces: (Face, Face),
@@ -205,12 +205,30 @@ fn carried(
   now = (plots.get(id) else return faces).outline
   neighbor =
     (plots.get(if pair.low == id { pair.high } else { pair.low }) else return faces).outline
+  if now.contact(neighbor)?.side != was.contact(neighbor)?.side { return none }
   if (faces.0.gapes() or faces.1.gapes()) and not was.stays_opposite(neighbor, now) { return none }
   shift = was.shift_to(now, (was.contact(neighbor) else return faces).side)
   if pair.low == id {
     (faces.0.renumbered(shift), faces.1)
   } else {
     (faces.0, faces.1.renumbered(shift))
+  }
+}
+
+// The wall belongs to the plot that was moved, and either has a gaping crack or is no longer on the
+// same side of it.
+spec fn may_lapse(
+  pair: Pair,
+  faces: (Face, Face),
+  plots: Map<PlotId, Plot>,
+  id: PlotId,
+  was: Outline,
+) -> Bool {
+  plots.get(id) is some(moved) and any key, other in plots {
+    (pair == Pair { low: id, high: key } or pair == Pair { low: key, high: id })
+      and (faces.0.gapes()
+        or faces.1.gapes()
+        or moved.outline.contact(other.outline)?.side != was.contact(other.outline)?.side)
   }
 }
 
