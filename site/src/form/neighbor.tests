@@ -1,7 +1,7 @@
 import test_tabs { BrowserTab, css, open_tab }
 import ../rules/blocks { add, add_sound_house, describe_side, graded, set_roof }
-import ../rules/face { Crack, Thickness }
-import ../rules/geometry { Outline, Side }
+import ../rules/face { Crack, Material, Thickness }
+import ../rules/geometry { Outline, Side, Span }
 import ../rules/survey { Survey }
 import ../steps { measure, open_wall, open_with, title }
 
@@ -100,4 +100,21 @@ test "a correction that leaves the cracks opposite each other keeps the wall con
   expect tab.is_visible("House, 7 by 4 m")
   tab.click("Report")
   expect tab.is_visible("The survey is complete")
+}
+
+test "faces that conflict along part of a wall are queried, whichever part that is" {
+  // A's south side was described as two walls, before B was drawn along both of them.
+  var block = Survey("Test")
+  add_sound_house(edit block, "A", Outline { x: 0, y: 0, width: 8, depth: 4 })
+  (west, east): (Material, Material) =
+    each((:cement_block, :round_brick), (:round_brick, :cement_block))
+  block.enter(1, Span { side: :south, from: 0, to: 4 }, :material(west))
+  block.enter(1, Span { side: :south, from: 4, to: 8 }, :material(east))
+  add_sound_house(edit block, "B", Outline { x: 0, y: 4, width: 8, depth: 4 })
+
+  tab = open_with(block)
+  tab.click("Open B")
+  open_wall(tab, "shared with A")
+  tab.type("Built of", "Round mud brick")
+  expect tab.count(css(".queries li"), showing: "cement block on the A side") == 1
 }
