@@ -1,6 +1,7 @@
 import ./blocks { describe_side, graded, terrace }
-import ./face { Crack, Face }
-import ./geometry { Coordinate, Length, Outline, Side }
+import ./face { Crack, Face, Findings }
+import ./geometry { Coordinate, Length, Outline, Side, Span, Spot }
+import ./survey { Plot }
 
 fn block_with(front: Face, back: Face) -> Survey {
   var block = terrace(2)
@@ -138,4 +139,64 @@ test "whatever is moved, corrected or marked, only a query that was confirmed go
     wall = walls.find_walls(block).get(:shared(Pair(1, 2))) else return
     expect open_queries(block, wall) == conflicts(wall) or questions(wall) == answered
   }
+}
+
+type Gauge = Int where 39 <= it <= 41
+
+type DetailStep =
+  | confirm
+  | slide(HouseId, Shift)
+  | build(HouseId, Meter, Material)
+  | thicken(HouseId, Meter, Gauge)
+  | thin(HouseId, Meter)
+
+// Compares the two houses' records square by square of the plan, with none of the code's walls.
+fn disagreements(block: Survey) -> Set<Text> {
+  (west, east) = (block.plots[1], block.plots[2])
+  var found = Set<Text>()
+  for y in max(west.outline.y, east.outline.y)..min(west.outline.y, east.outline.y) + 4 {
+    (a, b) = (findings_at(west, :east, y), findings_at(east, :west, y))
+    if a.material is some(ours) and b.material is some(theirs) and ours != theirs {
+      found.add("{ours.name} {theirs.name}")
+    }
+
+    if a.thickness is some(ours) and b.thickness is some(theirs) and (ours - theirs).abs() > 10 {
+      found.add("{ours} {theirs}")
+    }
+  }
+
+  found
+}
+
+fn findings_at(plot: Plot, side: Side, y: Int) -> Findings {
+  record = plot.house()?.face_at(Spot { side, meter: y - plot.outline.y })
+  if record is some(:seen(found)) { found } else { panic("every meter was graded") }
+}
+
+test "two meters that are opposite and disagree are queried, until that's been confirmed" (
+  steps: List<DetailStep>,
+) {
+  var block = block_with(built_of(:round_brick, 30), built_of(:round_brick, 30))
+  var answered = Set<Text>()
+  for step in steps {
+    match step {
+      :confirm => {
+        wall = shared_wall(block)
+        confirm(edit block, wall)
+        answered = disagreements(block)
+      }
+      :slide(id, shift) => block.place(id, Outline { ..block.plots[id].outline, y: shift / 2 })
+      :build(id, meter, material) => block.enter(id, meter_of(id, meter), :material(material))
+      :thicken(id, meter, gauge) => block.enter(id, meter_of(id, meter), :thickness(gauge))
+      :thin(id, meter) => block.enter(id, meter_of(id, meter), :thickness(30))
+    }
+
+    is_asked = not open_queries(block, shared_wall(block)).is_empty()
+    if disagreements(block).any(found => not answered.has(found)) { expect is_asked }
+    if disagreements(block).is_empty() or step == :confirm { expect not is_asked }
+  }
+}
+
+fn meter_of(house: HouseId, meter: Meter) -> Span {
+  Span { side: if house == 1 { :east } else { :west }, from: meter, to: meter + 1 }
 }
