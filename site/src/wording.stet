@@ -74,8 +74,10 @@ pub fn why_refused(refusal: Refusal) -> Text {
 pub fn question(block: Survey, wall: Wall, query: Query) -> Text {
   (front, back): (Text, Text) = match query {
     :grades_differ(a, b) => (a.label, b.label)
-    :materials_differ(a, b) => (a.label, b.label)
-    :thicknesses_differ(a, b) => ("{a} cm thick", "{b} cm")
+    :details_differ(mismatch) | :details_differ_in_part(mismatch) => match mismatch {
+      :materials(a, b) => (a.label, b.label)
+      :thicknesses(a, b) => ("{a} cm thick", "{b} cm")
+    }
     :one_sided_crack(seen_by, offset) => {
       place = "meter {offset + 1} on the {block.name_of(seen_by)} side"
       return "A crack gapes in {place}, but none shows there on the other."
@@ -83,7 +85,8 @@ pub fn question(block: Survey, wall: Wall, query: Query) -> Text {
   }
 
   sides = block.names_of(wall.owners())
-  "It's {front.lower_ascii()} on the {sides[0]} side, but {back.lower_ascii()} on the {sides[1]} side."
+  subject = if query is :details_differ_in_part(_) { "Part of it is" } else { "It's" }
+  "{subject} {front.lower_ascii()} on the {sides[0]} side, but {back.lower_ascii()} on the {sides[1]} side."
 }
 
 pub fn francs(amount: Int) -> Text { "{amount.with_commas()} F" }

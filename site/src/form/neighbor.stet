@@ -53,7 +53,7 @@ view FarFace(wall: Wall, far: Stretch, name: Str) {
 }
 
 view Queries(wall: Wall) {
-  conflicts = queries.conflicts(wall)
+  conflicts = queries.conflicts(notebook.block, wall)
 
   if conflicts.is_empty() { return }
   if queries.is_confirmed(notebook.block, wall) {

@@ -116,5 +116,11 @@ test "faces that conflict along part of a wall are queried, whichever part that 
   tab.click("Open B")
   open_wall(tab, "shared with A")
   tab.type("Built of", "Round mud brick")
-  expect tab.count(css(".queries li"), showing: "cement block on the A side") == 1
+  subject = if west == :cement_block { "It's" } else { "Part of it is" }
+  expect tab.texts(css(".queries li"))
+    == ["{subject} cement block on the A side, but round mud brick on the B side."]
+  tab.click("I looked again, and both are right")
+  tab.reload()
+  tab.click("Report")
+  expect tab.count(css(".loose-ends li", showing: "between A and B")) == 0
 }

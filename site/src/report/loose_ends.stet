@@ -17,7 +17,11 @@ pub view LooseEnds() {
         wall = found.walls[id]
         <LooseEnd
           place={wording.wall_name(block, wall)}
-          why={queries.conflicts(wall).map(query => wording.question(block, wall, query)).join(" ")}
+          why={
+            queries.conflicts(block, wall)
+              .map(query => wording.question(block, wall, query))
+              .join(" ")
+          }
           on.open={cursor.show_face(wall.front.owner, id)}
         />
       }

@@ -29,6 +29,9 @@ pub table Obstacle | label: Str {
 
 pub type Thickness = Int where 10 <= it <= 200, "Give a thickness from 10 to 200 cm."
 
+// How two descriptions of one wall disagree about the way that it's built.
+pub type Mismatch = materials(Material, Material) | thicknesses(Thickness, Thickness)
+
 // `meter` counts along the house's side, from 0 at its north or west end.
 pub data Crack { key meter: Int, width: Width = :hairline, course: Course = :vertical }
 

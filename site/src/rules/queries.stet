@@ -1,6 +1,6 @@
 // Questions for the surveyor, when the two faces of a shared wall don't sound like the same wall.
 import ./condition { Grade, grades }
-import ./face { Material, Thickness }
+import ./face { Face, Mismatch }
 import ./survey { Pair, PlotId, Survey }
 import ./walls { Stretch, Wall }
 
@@ -10,24 +10,40 @@ const thickness_tolerance = 10
 // Where a case has two values, the first is from the wall's front.
 pub type Query =
   | grades_differ(Grade, Grade)
-  | materials_differ(Material, Material)
-  | thicknesses_differ(Thickness, Thickness)
+  | details_differ(Mismatch)
+  | details_differ_in_part(Mismatch)
   | one_sided_crack(seen_by: PlotId, offset: Int)
 
 // Whether the wall's faces give cause for this query. The limits are written out again here, so
 // that a slip in the code's own is caught.
-pub spec fn calls_for(wall: Wall, query: Query) -> Bool {
+pub spec fn calls_for(block: Survey, wall: Wall, query: Query) -> Bool {
   back = wall.back else return false
   :seen(ours) = wall.front.face else return false
   :seen(theirs) = back.face else return false
   match query {
     :grades_differ(a, b) =>
       (a, b) == (ours.grade, theirs.grade) and (is_far_better(a, b) or is_far_better(b, a))
-    :materials_differ(a, b) => ours.material == a and theirs.material == b and a != b
-    :thicknesses_differ(a, b) =>
-      ours.thickness == a and theirs.thickness == b and (a > b + 10 or b > a + 10)
+    :details_differ(mismatch) => differ_by(wall.front.face, back.face, mismatch)
+    :details_differ_in_part(mismatch) => is_hidden(block, wall.front, back, mismatch)
     :one_sided_crack(_, _) =>
       gapes_on_one_side(wall.front, back, query) or gapes_on_one_side(back, wall.front, query)
+  }
+}
+
+pub spec fn differ_by(first: Face, second: Face, mismatch: Mismatch) -> Bool {
+  :seen(ours) = first else return false
+  :seen(theirs) = second else return false
+  match mismatch {
+    :materials(a, b) => ours.material == a and theirs.material == b and a != b
+    :thicknesses(a, b) =>
+      ours.thickness == a and theirs.thickness == b and (a > b + 10 or b > a + 10)
+  }
+}
+
+// Two meters that are opposite each other differ in a way that the faces as a whole don't show.
+spec fn is_hidden(block: Survey, front: Stretch, back: Stretch, mismatch: Mismatch) -> Bool {
+  not differ_by(front.face, back.face, mismatch) and any offset in 0..front.span.length() {
+    differ_by(record_at(block, front, offset), record_at(block, back, offset), mismatch)
   }
 }
 
@@ -44,8 +60,8 @@ spec fn gapes_on_one_side(near: Stretch, far: Stretch, query: Query) -> Bool {
     and every other in far.face.cracks() { (other.meter - far.span.from - offset).abs() > 1 }
 }
 
-pub fn conflicts(wall: Wall) -> List<Query> {
-  claim every query: Query { result.has(query) == calls_for(wall, query) }
+pub fn conflicts(block: Survey, wall: Wall) -> List<Query> {
+  claim every query: Query { result.has(query) == calls_for(block, wall, query) }
 
   back = wall.back else return []
   :seen(ours) = wall.front.face else return []
@@ -55,17 +71,55 @@ pub fn conflicts(wall: Wall) -> List<Query> {
     found.push(:grades_differ(ours.grade, theirs.grade))
   }
 
+  found
+    + mismatches(wall.front.face, back.face).map(it => Query.details_differ(it))
+    + hidden_mismatches(block, wall.front, back).map(it => Query.details_differ_in_part(it))
+    + one_sided_cracks(wall.front, back)
+    + one_sided_cracks(back, wall.front)
+}
+
+fn mismatches(first: Face, second: Face) -> List<Mismatch> {
+  claim every mismatch: Mismatch { result.has(mismatch) == differ_by(first, second, mismatch) }
+
+  :seen(ours) = first else return []
+  :seen(theirs) = second else return []
+  var found = List<Mismatch>()
   if ours.material is some(a) and theirs.material is some(b) and a != b {
-    found.push(:materials_differ(a, b))
+    found.push(:materials(a, b))
   }
 
   if ours.thickness is some(a)
       and theirs.thickness is some(b)
       and (a - b).abs() > thickness_tolerance {
-    found.push(:thicknesses_differ(a, b))
+    found.push(:thicknesses(a, b))
   }
 
-  found + one_sided_cracks(wall.front, back) + one_sided_cracks(back, wall.front)
+  found
+}
+
+// A face that was once two walls shows one material and one thickness, but each meter has its own.
+fn hidden_mismatches(block: Survey, front: Stretch, back: Stretch) -> List<Mismatch> {
+  claim every mismatch: Mismatch {
+    result.has(mismatch) == is_hidden(block, front, back, mismatch)
+  }
+
+  var found = List<Mismatch>()
+  for offset in 0..front.span.length() {
+    invariant every mismatch: Mismatch {
+      found.has(mismatch) == any done in 0..offset {
+        differ_by(record_at(block, front, done), record_at(block, back, done), mismatch)
+      }
+    }
+
+    found.append(mismatches(record_at(block, front, offset), record_at(block, back, offset)))
+  }
+
+  shown = mismatches(front.face, back.face)
+  Set.of(found).keys().filter(mismatch => not shown.has(mismatch))
+}
+
+fn record_at(block: Survey, stretch: Stretch, offset: Int) -> Face {
+  block.face_at(stretch.owner, stretch.spot_at(offset))
 }
 
 fn rank(grade: Grade) -> Int { grades.find(grade) else panic("every grade is listed") }
@@ -83,29 +137,45 @@ fn one_sided_cracks(near: Stretch, far: Stretch) -> List<Query> {
 pub fn confirm(edit block: Survey, wall: Wall) {
   claim is_confirmed(block, wall) == wall.is_shared()
   claim every pair: Pair {
-    wall.id() == :shared(pair) or block.confirmed.get(pair) == (old block).confirmed.get(pair)
+    wall.id() == :shared(pair)
+      or (block.confirmed.get(pair) == (old block).confirmed.get(pair)
+        and block.confirmed_in_part.get(pair) == (old block).confirmed_in_part.get(pair))
   }
 
   claim identical(block.plots, old block.plots)
 
   back = wall.back else return
-  block.confirmed[Pair(wall.front.owner, back.owner)] = (wall.front.face, back.face)
+  pair = Pair(wall.front.owner, back.owner)
+  block.confirmed[pair] = (wall.front.face, back.face)
+  block.confirmed_in_part[pair] = hidden_mismatches(block, wall.front, back)
 }
 
 pub fn is_confirmed(block: Survey, wall: Wall) -> Bool {
   back = wall.back else return false
-  block.confirmed.get(Pair(wall.front.owner, back.owner)) == (wall.front.face, back.face)
+  pair = Pair(wall.front.owner, back.owner)
+  answered = block.confirmed_in_part.get(pair) else []
+  block.confirmed.get(pair) == (wall.front.face, back.face)
+    and hidden_mismatches(block, wall.front, back).all(mismatch => answered.has(mismatch))
 }
 
-// Whether the wall calls for a query, and nobody has confirmed the very faces that it has now.
+// Somebody has confirmed the very faces that the wall has now, and each mismatch that they hide.
+spec fn is_answered(block: Survey, front: Stretch, back: Stretch) -> Bool {
+  pair = Pair(front.owner, back.owner)
+  block.confirmed.get(pair) == (front.face, back.face) and every mismatch: Mismatch {
+    if is_hidden(block, front, back, mismatch) {
+      block.confirmed_in_part.get(pair) is some(answered) and answered.has(mismatch)
+    }
+  }
+}
+
 pub spec fn is_in_doubt(block: Survey, wall: Wall) -> Bool {
   wall.back is some(back)
-    and block.confirmed.get(Pair(wall.front.owner, back.owner)) != (wall.front.face, back.face)
-    and any query: Query { calls_for(wall, query) }
+    and not is_answered(block, wall.front, back)
+    and any query: Query { calls_for(block, wall, query) }
 }
 
 pub fn open_queries(block: Survey, wall: Wall) -> List<Query> {
   claim result.is_empty() != is_in_doubt(block, wall)
 
-  if is_confirmed(block, wall) { [] } else { conflicts(wall) }
+  if is_confirmed(block, wall) { [] } else { conflicts(block, wall) }
 }

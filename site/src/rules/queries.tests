@@ -1,5 +1,5 @@
 import ./blocks { describe_side, graded, terrace }
-import ./face { Crack, Face, Findings }
+import ./face { Crack, Findings, Material, Thickness }
 import ./geometry { Coordinate, Length, Outline, Side, Span, Spot }
 import ./survey { Plot }
 
@@ -13,7 +13,8 @@ fn block_with(front: Face, back: Face) -> Survey {
 fn shared_wall(block: Survey) -> Wall { walls.find_walls(block)[:shared(Pair(1, 2))] }
 
 fn queried(front: Face, back: Face) -> List<Query> {
-  conflicts(shared_wall(block_with(front, back)))
+  block = block_with(front, back)
+  conflicts(block, shared_wall(block))
 }
 
 fn built_of(material: Material?, thickness: Thickness?) -> Face {
@@ -33,8 +34,10 @@ test "material and thickness are queried only if both sides gave them" {
   ours = built_of(:round_brick, 40)
   expect queried(ours, built_of(none, none)) == []
   expect queried(ours, built_of(:round_brick, 50)) == []
-  expect queried(ours, built_of(:cement_block, 51))
-    == [:materials_differ(:round_brick, :cement_block), :thicknesses_differ(40, 51)]
+  expect queried(ours, built_of(:cement_block, 51)) == [
+    :details_differ(:materials(:round_brick, :cement_block)),
+    :details_differ(:thicknesses(40, 51)),
+  ]
 }
 
 test "a gaping crack is queried unless the other side has a crack there" {
@@ -101,8 +104,8 @@ type Step =
   | mark(HouseId, Meter, face.Width)
 
 // What's asked about a wall, without saying how far along it a crack is.
-fn questions(wall: Wall) -> List<Query> {
-  conflicts(wall).map(query => if query is :one_sided_crack(seen_by, _) {
+fn questions(block: Survey, wall: Wall) -> List<Query> {
+  conflicts(block, wall).map(query => if query is :one_sided_crack(seen_by, _) {
     Query.one_sided_crack(seen_by, 0)
   } else {
     query
@@ -121,7 +124,7 @@ test "whatever is moved, corrected or marked, only a query that was confirmed go
     match step {
       :confirm => {
         confirm(edit block, before)
-        answered = questions(before)
+        answered = questions(block, before)
       }
       :move(id, shift) | :correct_north_edge(id, shift) => {
         was = copy block.plots[id].outline
@@ -137,7 +140,7 @@ test "whatever is moved, corrected or marked, only a query that was confirmed go
     }
 
     wall = walls.find_walls(block).get(:shared(Pair(1, 2))) else return
-    expect open_queries(block, wall) == conflicts(wall) or questions(wall) == answered
+    expect open_queries(block, wall) == conflicts(block, wall) or questions(block, wall) == answered
   }
 }
 

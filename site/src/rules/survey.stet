@@ -1,6 +1,6 @@
 // The whole record of one block. All else that the page shows is worked out from this.
 import json { Json }
-import ./face { Entry, Face, says_the_same }
+import ./face { Entry, Face, Mismatch, says_the_same }
 import ./geometry { Outline, Side, Span, Spot }
 import ./house { House, keeps_records }
 import ./rates { Rates }
@@ -37,6 +37,9 @@ pub type Survey {
 
   // The faces of each shared wall that was queried and found to be right, as they were then.
   pub confirmed: Map<Pair, (Face, Face)> = Map(),
+
+  // What else was confirmed then, which only the records of single meters showed.
+  pub confirmed_in_part: Map<Pair, List<Mismatch>> = Map(),
   next_id: PlotId = 1,
 }
   claim every id, plot in @plots { plot.id == id and id < @next_id }
@@ -60,7 +63,7 @@ pub spec fn Survey.has(self, plot: Plot) -> Bool {
 }
 
 // What's recorded about one meter of a plot's walls.
-pub spec fn Survey.face_at(self, id: PlotId, spot: Spot) -> Face {
+pub fn Survey.face_at(self, id: PlotId, spot: Spot) -> Face {
   if @plots.get(id) is some(plot) and plot.use is :house(built) {
     built.face_at(spot)
   } else {
@@ -88,6 +91,7 @@ pub fn Survey.amend<R: Owned, E>(edit self, make_change: pure fn(edit Survey) ->
   }
 
   claim identical(@confirmed, old @confirmed)
+  claim identical(@confirmed_in_part, old @confirmed_in_part)
 
   make_change(edit self)
 }
@@ -144,7 +148,9 @@ pub fn Survey.place(edit self, id: PlotId, outline: Outline) {
       and gape_alike((old self).plots, earlier, @plots, faces, pair)
   }
 
-  // Nor does one pass to a wall on another side of the two houses.
+  claim identical(@confirmed_in_part, old @confirmed_in_part)
+
+  // No confirmation passes to a wall on another side of the two houses.
   claim every pair, _ in @confirmed {
     side_between(@plots, pair) == side_between((old self).plots, pair)
   }
@@ -310,6 +316,7 @@ pub fn Survey.enter(edit self, id: PlotId, span: Span, entry: Entry) {
   }
 
   claim identical(@confirmed, old @confirmed)
+  claim identical(@confirmed_in_part, old @confirmed_in_part)
 
   @change_house(id, built => built.enter(span, entry))
 }

@@ -30,6 +30,10 @@ fn Stretch.new(owner: PlotId, built: House, span: Span, beyond: PlotId?) -> Stre
 // How far a crack is from the wall's north or west end, which is the same from both sides.
 pub fn Stretch.offset_of(self, crack: Crack) -> Int { crack.meter - @span.from }
 
+pub fn Stretch.spot_at(self, offset: Int) -> Spot {
+  Spot { side: @span.side, meter: @span.from + offset }
+}
+
 // Two people who pace out the same crack may differ by a meter.
 pub fn Stretch.has_crack_near(self, offset: Int) -> Bool {
   @face.cracks().any(crack => (@offset_of(crack) - offset).abs() <= 1)

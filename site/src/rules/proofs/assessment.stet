@@ -105,7 +105,11 @@ proof fn crack_is_matched(block: Survey, wall: Wall, near: Stretch, far: Stretch
     near.span.from <= crack.meter
   claim is_near(far, crack.meter - near.span.from)
 
-  prove not queries.calls_for(wall, :one_sided_crack(near.owner, crack.meter - near.span.from))
+  prove not queries.calls_for(
+    block,
+    wall,
+    :one_sided_crack(near.owner, crack.meter - near.span.from),
+  )
 }
 
 proof fn unqueried_cracks_go_through(block: Survey, wall: Wall, a: Plot, b: Plot) {
