@@ -73,16 +73,21 @@ pub fn House.face(self, span: Span) -> Face {
   claim if result is :seen(_) { @has_details(span.side, span.from, span.to, result) }
 
   whole = @seen_part(span)
-  rest = @unseen_part(span)
-  if whole is not :seen(_) { return rest else panic("a span has at least one meter") }
-  whole.joined(rest else return whole)
+  rest = @unseen_part(span) else return whole
+  if whole is :seen(_) { whole.joined(rest) } else { rest }
 }
 
 // Describes the meters that nobody saw, if there are any. One that's unvisited speaks for them all.
 fn House.unseen_part(self, span: Span) -> Face? {
+  claim (result is none)
+    == every meter in span.from..span.to { @face_at(Spot { side: span.side, meter }) is :seen(_) }
+
   var first: Face? = none
   for meter in span.from..span.to {
     invariant first is none | some(:unseen(_))
+    invariant (first is none) == every done in span.from..meter {
+      @face_at(Spot { side: span.side, meter: done }) is :seen(_)
+    }
 
     record = @face_at(Spot { side: span.side, meter })
     if record == :unvisited { return record }
