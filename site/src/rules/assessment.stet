@@ -1,7 +1,7 @@
 // Everything that follows from a survey, worked out in one place so that the plan, the form and
 // the report can't disagree.
 import ./condition { worse }
-import ./face { Crack }
+import ./face { Crack, Face, Mismatch }
 import ./faults { Fault }
 import ./geometry { Spot }
 import ./parties { Party }
@@ -48,6 +48,7 @@ pub fn assess(block: Survey) -> Assessment {
   claim result.leaves_no_failing_meter(block)
   claim result.leaves_no_trapped_roof(block)
   claim if result.is_complete() { is_all_seen(block) and has_no_unasked_crack(block) }
+  claim if result.is_complete() { has_no_unasked_mismatch(block) }
 
   all_walls = walls.find_walls(block)
   proof shared_walls_take_the_worse_face(block, all_walls)
@@ -68,6 +69,7 @@ pub fn assess(block: Survey) -> Assessment {
     trapped_roofs_are_reported(block, assessed)
     complete_means_seen(block, assessed)
     complete_means_asked(block, assessed)
+    complete_means_alike(block, assessed)
   }
 
   assessed
@@ -217,6 +219,41 @@ spec fn cracks_go_through(near: Plot, far: Plot) -> Bool {
       }
     }
   }
+}
+
+// No shared wall is built one way on one side and another on the other, in any meter, unless
+// somebody has confirmed that wall.
+spec fn has_no_unasked_mismatch(block: Survey) -> Bool {
+  every _, a in block.plots {
+    every _, b in block.plots {
+      if block.share_a_wall(a, b) and not block.confirmed.has(Pair(a.id, b.id)) {
+        are_built_alike(block, a, b)
+      }
+    }
+  }
+}
+
+spec fn are_built_alike(block: Survey, near: Plot, far: Plot) -> Bool {
+  span = near.outline.contact(far.outline) else return true
+  every ours: Spot {
+    every theirs: Spot {
+      is_opposite = theirs.side == span.side.opposite()
+        and near.outline.start(span.side) + ours.meter
+          == far.outline.start(span.side) + theirs.meter
+      if span.has(ours) and is_opposite {
+        agree(block.face_at(near.id, ours), block.face_at(far.id, theirs))
+      }
+    }
+  }
+}
+
+spec fn agree(ours: Face, theirs: Face) -> Bool {
+  :seen(a) = ours else return true
+  :seen(b) = theirs else return true
+  (a.material is none or b.material is none or a.material == b.material)
+    and if a.thickness is some(first) and b.thickness is some(second) {
+      (first - second).abs() <= 10
+    }
 }
 
 pub fn Assessment.total_cost(self) -> Int { @repairs.sum(repair => repair.cost) }

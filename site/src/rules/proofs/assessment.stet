@@ -156,3 +156,93 @@ proof fn complete_means_asked(block: Survey, found: Assessment) {
     unqueried_cracks_go_through(block, found.walls[:shared(Pair(a.id, b.id))], a, b)
   }
 }
+
+proof fn unqueried_meters_agree(
+  block: Survey,
+  wall: Wall,
+  back: Stretch,
+  offset: Int,
+  ours: Face,
+  theirs: Face,
+) {
+  require identical(wall.back, some(back)), wall.front.face is :seen(_), back.face is :seen(_)
+  require not block.confirmed.has(Pair(wall.front.owner, back.owner)),
+    not queries.is_in_doubt(block, wall)
+  require 0 <= offset < wall.front.span.length()
+  require identical(ours, block.face_at(wall.front.owner, wall.front.spot_at(offset)))
+  require identical(theirs, block.face_at(back.owner, back.spot_at(offset)))
+  claim agree(ours, theirs) and agree(theirs, ours)
+
+  prove every mismatch: Mismatch { not queries.differ_by(ours, theirs, mismatch) } by {
+    prove not queries.calls_for(block, wall, :details_differ(mismatch))
+    prove not queries.calls_for(block, wall, :details_differ_in_part(mismatch))
+  }
+
+  if ours is :seen(a) and theirs is :seen(b) {
+    if a.material is some(first) and b.material is some(second) {
+      prove not queries.differ_by(ours, theirs, :materials(first, second))
+    }
+
+    if a.thickness is some(first) and b.thickness is some(second) {
+      prove not queries.differ_by(ours, theirs, :thicknesses(first, second))
+    }
+  }
+}
+
+proof fn unqueried_wall_is_alike(block: Survey, wall: Wall, a: Plot, b: Plot) {
+  require block.has(a),
+    block.has(b),
+    walls.is_true_to(block, wall),
+    wall.id() == :shared(Pair(a.id, b.id))
+  require is_all_seen(block),
+    not block.confirmed.has(Pair(a.id, b.id)),
+    not queries.is_in_doubt(block, wall)
+  claim are_built_alike(block, a, b)
+
+  geometry.contact_is_mutual(a.outline, b.outline)
+  if wall.back is some(back)
+      and wall.stretch_of(a.id) is some(near)
+      and wall.stretch_of(b.id) is some(far) {
+    seen_stretch_has_a_grade(block, wall.front)
+    seen_stretch_has_a_grade(block, back)
+    prove every ours: Spot {
+      every theirs: Spot {
+        if near.span.has(ours)
+            and far.span.has(theirs)
+            and ours.meter - near.span.from == theirs.meter - far.span.from {
+          agree(block.face_at(a.id, ours), block.face_at(b.id, theirs))
+        }
+      }
+    } by {
+      offset = ours.meter - near.span.from
+      unqueried_meters_agree(
+        block,
+        wall,
+        back,
+        offset,
+        block.face_at(wall.front.owner, wall.front.spot_at(offset)),
+        block.face_at(back.owner, back.spot_at(offset)),
+      )
+    }
+  }
+}
+
+proof fn complete_means_alike(block: Survey, found: Assessment) {
+  require found.has_the_walls_of(block),
+    takes_the_worse_face(block, found.walls),
+    are_the_queried(block, found.walls, found.queried)
+  claim if found.queried.is_empty() and is_all_seen(block) { has_no_unasked_mismatch(block) }
+
+  prove every _, a in block.plots {
+    every _, b in block.plots {
+      if found.queried.is_empty()
+          and is_all_seen(block)
+          and block.share_a_wall(a, b)
+          and not block.confirmed.has(Pair(a.id, b.id)) {
+        are_built_alike(block, a, b)
+      }
+    }
+  } by {
+    unqueried_wall_is_alike(block, found.walls[:shared(Pair(a.id, b.id))], a, b)
+  }
+}
