@@ -63,6 +63,13 @@ pub fn Face.gapes(self) -> Bool { @cracks().any(crack => crack.width == :gaping)
 
 // A face can't be graded better than its cracks show it to be.
 pub fn Face.allows(self, grade: Grade) -> Bool {
+  // This doesn't rely on the table of widths, so it would catch a mistake there.
+  claim result == every crack in @cracks() {
+    (crack.width, grade) is (:hairline, :worn | :damaged | :failing)
+      | (:open, :damaged | :failing)
+      | (:gaping, :failing)
+  }
+
   @cracks().all(crack => grade.is_at_least(crack.width.least))
 }
 

@@ -51,6 +51,11 @@ test "the households' shares of each repair add up to its cost" (cells: List<Cel
   }
 }
 
+test "no job is listed twice" (cells: List<Cell>) {
+  jobs = repairs_in(generated(cells)).map(repair => repair.job)
+  expect Set.of(jobs).size == jobs.size
+}
+
 // The cost and the payers of a fault at plot 2, which has the water of roofs 1 and 3.
 fn bill_for(cause: Cause) -> (Int, List<PlotId>)? {
   repair =

@@ -136,10 +136,14 @@ pub fn Survey.place(edit self, id: PlotId, outline: Outline) {
       and changed.is_blank_where_added(plot.outline, outline)
   }
 
-  claim if (old self).plots.get(id) is some(plot) and plot.use is :house(built) {
+  claim if succeeds and (old self).plots.get(id) is some(plot) {
+    @plots.get(id) is some(placed) and placed.outline == outline and is_same_plot(plot, placed)
+  }
+
+  claim if (old self).plots.get(id) is some(plot) {
     fails
       == ((old self).obstacle(outline, moving: id) is not none
-        or built.would_lose_a_crack_or_spout(plot.outline, outline))
+        or (plot.use is :house(built) and built.would_lose_a_crack_or_spout(plot.outline, outline)))
   }
 
   // No confirmation is made up, or comes to cover a crack that it didn't leave on one side only.
@@ -171,6 +175,16 @@ pub fn Survey.place(edit self, id: PlotId, outline: Outline) {
 
   @plots[id].outline = outline
   @confirmed = still_confirmed(@confirmed, @plots, id, was)
+}
+
+// Whether a plot has kept all that doesn't depend on where it is.
+spec fn is_same_plot(was: Plot, now: Plot) -> Bool {
+  (now.name, now.remarks) == (was.name, was.remarks)
+    and if was.use is :house(built) {
+      now.use is :house(changed) and (changed.height, changed.slope) == (built.height, built.slope)
+    } else {
+      now.use == was.use
+    }
 }
 
 // The confirmations that stand once a plot has left the outline that it had.
@@ -328,6 +342,11 @@ spec fn after_entry(built: House, span: Span, entry: Entry) -> House {
 }
 
 pub fn Survey.set_shared(edit self, pair: Pair, is_shared: Bool) {
+  claim every other: Pair {
+    @back_to_back.has(other)
+      == if other == pair { not is_shared } else { old @back_to_back.has(other) }
+  }
+
   if is_shared { @back_to_back.swap_remove(pair) } else { @back_to_back.add(pair) }
 }
 
@@ -336,4 +355,13 @@ pub fn Survey.share_a_wall(self, a: Plot, b: Plot) -> Bool {
     and b.is_house()
     and a.outline.contact(b.outline) is not none
     and not @back_to_back.has(Pair(a.id, b.id))
+}
+
+// All that's claimed of shared walls would be true if none were ever found to be shared.
+pub proof fn neighbors_share_a_wall(block: Survey, a: Plot, b: Plot, spot: Spot) {
+  require block.has(a), block.has(b), a.use is :house(_), b.use is :house(_)
+  require a.outline.looks_onto(spot, b.outline)
+  claim block.share_a_wall(a, b) != block.back_to_back.has(
+    if a.id < b.id { Pair { low: a.id, high: b.id } } else { Pair { low: b.id, high: a.id } }
+  )
 }
