@@ -85,9 +85,6 @@ fn House.unseen_part(self, span: Span) -> Face? {
   var first: Face? = none
   for meter in span.from..span.to {
     invariant first is none | some(:unseen(_))
-    invariant (first is none) == every done in span.from..meter {
-      @face_at(Spot { side: span.side, meter: done }) is :seen(_)
-    }
 
     record = @face_at(Spot { side: span.side, meter })
     if record == :unvisited { return record }

@@ -329,6 +329,8 @@ fn add_walls(edit found: Map<WallId, Wall>, block: Survey, plot: Plot) {
     }
 
     wall = wall_toward(block, plot, other) else continue
+
+    // This wall accounts for every meter that faces the other plot.
     prove every spot: Spot {
       if plot.outline.looks_onto(spot, other.outline) {
         names_wall_at(block, plot, spot, wall.id())
