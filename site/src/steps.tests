@@ -39,3 +39,9 @@ pub fn measure(
 pub fn trapped(tab: BrowserTab) -> List<Text> {
   tab.texts(css(".name:has(.flag) text:first-child"))
 }
+
+// Turns to the report, and reads each row of its table of repairs.
+pub fn repairs(tab: BrowserTab) -> List<Text> {
+  tab.click("Report")
+  tab.texts(css(".all-repairs tr:has(.site)"))
+}

@@ -1,4 +1,6 @@
 import test_tabs { css, open_tab }
+import ../rules/blocks { add, graded, lay_roof, lone_house }
+import ../steps { open_with, repairs }
 
 with test_tabs
 
@@ -44,4 +46,17 @@ test "the tables' sorting numbers and arrows are on the screen, but not on paper
   expect tab.texts(headings) == ["Where", "Work", "When 1", "Francs 2"] and tab.is_visible(arrows)
   tab.set_printing(true)
   expect tab.texts(headings) == ["Where", "Work", "When", "Francs"] and not tab.is_visible(arrows)
+}
+
+test "a spare spout is a job of its own, though the low edge is blocked" {
+  var block = lone_house(graded(:sound))
+  _ = add(edit block, :street, 0, 6, width: 6)
+  lay_roof(edit block, 1, :south, [(:south, 1, :blocked), (:north, 1, :broken)])
+  tab = open_with(block)
+  expect repairs(tab) == [
+    "Sow: roof A spout on the low edge is blocked. The water is from Sow. Clear the spout Urgent 3,000",
+    "Sow: roof A spare spout is blocked or broken. Mend the spare spout At replastering 3,000",
+  ]
+  expect tab.texts(css(".figure")).last() == "6,000 F"
+  expect tab.value("Spout work, per job") == "3000"
 }

@@ -66,6 +66,14 @@ pub fn set_roof(
   })
 }
 
+// Gives the roof this slope and just these spouts, whose meters count from 1 as the form's do.
+pub fn lay_roof(edit block: Survey, id: PlotId, slope: Slope, spouts: [(Side, Int, Spout)]) {
+  block.change_house(id, built => {
+    built.slope = slope
+    built.spouts = Map.of(spouts, ((side, meter, spout)) => (Spot { side, meter: meter - 1 }, spout))
+  })
+}
+
 // One cell of a generated block. Most are houses that share a height, so that water travels far.
 pub data Cell { kind: Choice, side: Side, is_tall: Bool, spouts: (Spout, Spout?), grade: Grade }
 pub type Choice = Int where 0 <= it <= 11
