@@ -47,6 +47,7 @@ pub fn assess(block: Survey) -> Assessment {
   claim result.calls_nothing_unseen_sound(block)
   claim result.leaves_no_failing_meter(block)
   claim result.leaves_no_trapped_roof(block)
+  claim result.leaves_no_spare_spout(block)
   claim if result.is_complete() { is_all_seen(block) and has_no_unasked_crack(block) }
   claim if result.is_complete() { has_no_unasked_mismatch(block) }
 
@@ -67,6 +68,7 @@ pub fn assess(block: Survey) -> Assessment {
   proof {
     failing_meters_are_arranged(block, assessed)
     trapped_roofs_are_reported(block, assessed)
+    spare_spouts_are_mended(block, assessed)
     complete_means_seen(block, assessed)
     complete_means_asked(block, assessed)
     complete_means_alike(block, assessed)
@@ -185,6 +187,19 @@ spec fn Assessment.frees(self, roof: PlotId) -> Bool {
     fault.cause.traps and fault.sources.has(roof) and any party in @parties {
       party.households.has(roof)
         and any repair in party.repairs { repair.job == :drainage(fault.place, fault.cause) }
+    }
+  }
+}
+
+// A blocked or broken spout off the low edge has its job, whatever else is wrong with the roof.
+spec fn Assessment.leaves_no_spare_spout(self, block: Survey) -> Bool {
+  every roof, plot in block.plots {
+    if plot.use is :house(built) {
+      every spot, spout in built.spouts {
+        if spout is :blocked | :broken and not runoff.slopes_toward(built, spot.side) {
+          any repair in @repairs { repair.job == :drainage(roof, :spare_spout) }
+        }
+      }
     }
   }
 }

@@ -70,7 +70,8 @@ pub fn set_roof(
 pub fn lay_roof(edit block: Survey, id: PlotId, slope: Slope, spouts: [(Side, Int, Spout)]) {
   block.change_house(id, built => {
     built.slope = slope
-    built.spouts = Map.of(spouts, ((side, meter, spout)) => (Spot { side, meter: meter - 1 }, spout))
+    built.spouts =
+      Map.of(spouts, ((side, meter, spout)) => (Spot { side, meter: meter - 1 }, spout))
   })
 }
 
