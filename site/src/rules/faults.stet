@@ -44,8 +44,10 @@ pub spec fn suffers(block: Survey, water: Runoff, plot: Plot, cause: Cause) -> B
     :broken_spout => any fall in falls { fall.spout == :broken }
     :circling => is_first_in_its_loop(water, plot.id)
       and any fall in falls { water.comes_back(plot.id, fall) }
-    :spare_spout => not (falls.is_empty() and has_spout) and any spot, spout in built.spouts {
-      spout != :clear and not wets(water, plot, :broken_spout, spot)
+    :spare_spout => any spot, spout in built.spouts {
+      spout != :clear
+        and not wets(water, plot, :broken_spout, spot)
+        and not (falls.is_empty() and has_spout and slopes_toward(built, spot.side))
     }
     :closed_courtyard => false
   }
@@ -292,13 +294,18 @@ fn roof_faults(
   broken = broken_spots(falls)
   prove are_wet(water, plot, :broken_spout, broken)
     and broken.is_empty() != suffers(block, water, plot, :broken_spout)
-  has_others = built.spouts.any((spot, spout) => spout != :clear and not broken.has(spot))
   if not broken.is_empty() { found.push((:broken_spout, broken)) }
   prove every cause: Cause {
     is_listed(found, cause) == (cause != :spare_spout and suffers(block, water, plot, cause))
   }
 
-  if has_others and not is_listed(found, :blocked_spout) { found.push((:spare_spout, [])) }
+  // Clearing a blocked edge is one job, which covers all the spouts on it.
+  blocked_edge = if is_listed(found, :blocked_spout) { built.slope.low_side } else { none }
+  has_spares = built.spouts.any(
+    (spot, spout) => spout != :clear and not broken.has(spot) and blocked_edge != spot.side
+  )
+
+  if has_spares { found.push((:spare_spout, [])) }
   found
 }
 

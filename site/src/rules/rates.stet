@@ -8,7 +8,7 @@ pub table Work | label: Str            | unit: Str  | usual: Francs {
   replaster    | "Replaster"           | "per m²"   | 500
   patch        | "Patch and replaster" | "per m²"   | 2000
   rebuild      | "Rebuild"             | "per m²"   | 7500
-  spout        | "Spout work"          | "per roof" | 3000
+  spout        | "Spout work"          | "per job"  | 3000
   slope        | "New roof slope"      | "per roof" | 25_000
   drain        | "Courtyard drain"     | "each"     | 15_000
 }
