@@ -40,6 +40,12 @@ pub fn trapped(tab: BrowserTab) -> List<Text> {
   tab.texts(css(".name:has(.flag) text:first-child"))
 }
 
+// Turns to the report, and reads the figures at its top.
+pub fn figures(tab: BrowserTab) -> List<Text> {
+  tab.click("Report")
+  tab.texts(css(".figure"))
+}
+
 // Turns to the report, and reads each row of its table of repairs.
 pub fn repairs(tab: BrowserTab) -> List<Text> {
   tab.click("Report")

@@ -1,5 +1,9 @@
 import test_tabs { css, open_tab }
-import ../steps { open_roof, open_wall, title }
+import ../rules/blocks { add, add_sound_house, describe_side, graded, lay_roof }
+import ../rules/geometry { Outline, Side, Span }
+import ../rules/house { Spout }
+import ../rules/survey { Survey }
+import ../steps { figures, open_roof, open_wall, open_with, repairs, title }
 
 with test_tabs
 
@@ -61,4 +65,44 @@ test "each loose end is listed, and leads to its page of the form" {
   ]
   tab.click(css(".loose-ends button", showing: "The wall between Traoré and Kontao"))
   expect title(tab) == "East wall" and tab.is_visible("8 m, shared with Kontao")
+}
+
+// B is taller than A, and stands along the first 3 m of its low edge. Their wall is damaged.
+fn beside_a_taller_house(spouts: [(Side, Int, Spout)]) -> Survey {
+  var block = Survey("Test")
+  add_sound_house(edit block, "A", Outline { x: 0, y: 0, width: 6, depth: 6 })
+  add_sound_house(edit block, "B", Outline { x: 0, y: 6, width: 3, depth: 4 })
+  _ = add(edit block, :street, 3, 6, width: 3)
+  _ = add(edit block, :street, -2, 10, width: 12, depth: 2)
+  block.change_house(2, built => built.height = 5.0)
+  block.enter(1, Span { side: :south, from: 0, to: 3 }, :grade(:damaged))
+  describe_side(edit block, 2, :north, graded(:damaged))
+  lay_roof(edit block, 1, :south, spouts)
+  lay_roof(edit block, 2, :south, [(:south, 1, :clear)])
+  block
+}
+
+test "a spout that pours against a taller house has to be moved, and soaks their wall" {
+  tab = open_with(beside_a_taller_house([(:south, 2, each(:clear, :broken)), (:south, 5, :clear)]))
+  expect figures(tab) == ["2", "1 of 8", "0", "33,000 F"]
+  expect tab.texts(css(".party h4")) == ["A and B"]
+  expect tab.texts(css(".party li")) == [
+    "Move the spout A: roof A spout pours against a taller house. The water is from A. 3,000 F",
+    "Patch and replaster The wall between A and B 15.0 m², damaged, soaked by water from A. 30,000 F",
+  ]
+  expect tab.texts(css(".shares tbody tr:has(td + td)")) == ["A 18,000 18,000", "B 15,000 15,000"]
+}
+
+test "a blocked spout that faces a taller house is only a spare" {
+  tab = open_with(beside_a_taller_house([(:south, 2, :blocked), (:south, 5, :clear)]))
+  expect repairs(tab) == [
+    "The wall between A and B 15.0 m², damaged. Patch and replaster At replastering 30,000",
+    "A: roof A spare spout is blocked or broken. Mend the spare spout At replastering 3,000",
+  ]
+}
+
+test "a roof whose only spout faces a taller house is trapped, and needs another" {
+  tab = open_with(beside_a_taller_house([(:south, 2, :clear)]))
+  expect figures(tab) == ["2", "1 of 8", "1", "33,000 F"]
+  expect tab.texts(css(".party li strong")) == ["Fit a spout", "Patch and replaster"]
 }
