@@ -48,6 +48,7 @@ pub fn assess(block: Survey) -> Assessment {
   claim result.leaves_no_failing_meter(block)
   claim result.leaves_no_trapped_roof(block)
   claim result.leaves_no_spare_spout(block)
+  claim result.calls_no_wet_wall_dry(block)
   claim if result.is_complete() { is_all_seen(block) and has_no_unasked_crack(block) }
   claim if result.is_complete() { has_no_unasked_mismatch(block) }
 
@@ -69,6 +70,7 @@ pub fn assess(block: Survey) -> Assessment {
     failing_meters_are_arranged(block, assessed)
     trapped_roofs_are_reported(block, assessed)
     spare_spouts_are_mended(block, assessed)
+    wet_walls_are_soaked(block, assessed)
     complete_means_seen(block, assessed)
     complete_means_asked(block, assessed)
     complete_means_alike(block, assessed)
@@ -198,6 +200,19 @@ spec fn Assessment.leaves_no_spare_spout(self, block: Survey) -> Bool {
       every spot, spout in built.spouts {
         if spout is :blocked | :broken and not runoff.slopes_toward(built, spot.side) {
           any repair in @repairs { repair.job == :drainage(roof, :spare_spout) }
+        }
+      }
+    }
+  }
+}
+
+// An open spout that points water at a taller house soaks the wall there, whatever the others do.
+spec fn Assessment.calls_no_wet_wall_dry(self, block: Survey) -> Bool {
+  every roof, plot in block.plots {
+    every spot: Spot {
+      if runoff.pours_against_a_wall(block, plot, spot) {
+        every id, wall in @walls {
+          if wall.has(roof, spot) { @is_soaked(id) }
         }
       }
     }

@@ -166,7 +166,11 @@ fn rain_on(block: Survey, plot: Plot, left_by: List<(PlotId, Spot)>, edit wet: S
   for spot, spout in built.spouts {
     if spout == :blocked or spot.side != low_side { continue }
     below = blocks.plot_outside(block, plot, spot)
-    if below?.use is some(:house(next)) and next.height > built.height { continue }
+    if below?.use is some(:house(next)) and next.height > built.height {
+      wet.add(edge_at(plot, spot))
+      continue
+    }
+
     has_left = true
     if spout == :broken { wet.add(edge_at(plot, spot)) }
     if below is some(next) { rain_on(block, next, left_by + [(plot.id, spot)], edit wet) }

@@ -48,6 +48,13 @@ pub spec fn runs(block: Survey, plot: Plot, fall: Outfall) -> Bool {
     and block.is_beyond(plot.outline, fall.spot, fall.onto)
 }
 
+pub spec fn pours_against_a_wall(block: Survey, plot: Plot, spot: Spot) -> Bool {
+  plot.use is :house(built)
+    and built.spouts.get(spot) is some(:clear | :broken)
+    and slopes_toward(built, spot.side)
+    and faces_a_taller_house(block, plot, built, spot)
+}
+
 fn outfalls_of(block: Survey, plot: Plot, built: House) -> List<Outfall> {
   proved require block.has(plot) and identical(plot.use, :house(built))
   claim every fall: Outfall { result.has(fall) == runs(block, plot, fall) }

@@ -87,6 +87,12 @@ proof fn spare_spouts_are_mended(block: Survey, found: Assessment) {
   claim found.leaves_no_spare_spout(block)
 }
 
+proof fn wet_walls_are_soaked(block: Survey, found: Assessment) {
+  require found.water.is_true_to(block), found.has_the_faults_of(block)
+  require found.has_the_walls_of(block)
+  claim found.calls_no_wet_wall_dry(block)
+}
+
 proof fn complete_means_seen(block: Survey, found: Assessment) {
   require found.has_the_walls_of(block)
   claim if found.is_complete() { is_all_seen(block) }
