@@ -1,6 +1,7 @@
 // A roof's slope and spouts, and where they send its water.
 import icons { Icon }
 import ../notebook
+import ../rules/faults
 import ../rules/geometry { Side, Spot }
 import ../rules/house { House, Slope, Spout }
 import ../rules/runoff
@@ -18,6 +19,8 @@ fn beneath(plot: Plot, spot: Spot) -> Text {
 }
 
 pub view RoofForm(plot: Plot, built: House) {
+  at_walls = faults.spouts_at_walls(notebook.block, notebook.found.water, plot, built)
+
   <fieldset class="choices">
     <legend>"The roof slopes down to the"</legend>
     for slope in Slope.all {
@@ -44,21 +47,27 @@ pub view RoofForm(plot: Plot, built: House) {
     <h3>"Spouts"</h3>
     if built.spouts.is_empty() { <p class="muted">"None is recorded yet."</p> }
     <ul class="entries spouts" tabindex="-1">
-      for spot, spout in built.spouts key spot { <SpoutRow plot={plot} spot={spot} spout={spout}/> }
+      for spot, spout in built.spouts key spot {
+        <SpoutRow plot={plot} spot={spot} spout={spout} is_at_a_wall={at_walls.has(spot)}/>
+      }
     </ul>
     <NewSpout key={built.slope} plot={plot} built={built}/>
   </section>
   <Journey plot={plot}/>
 }
 
-view SpoutRow(plot: Plot, spot: Spot, spout: Spout) {
+view SpoutRow(plot: Plot, spot: Spot, spout: Spout, is_at_a_wall: Bool) {
   name = "the {spot.side.name} spout in meter {spot.meter + 1}"
   is_running = notebook.found.water.outfalls[plot.id].any(fall => fall.spot == spot)
 
   <li>
     <span>
       "{spot.side.label} edge, meter {spot.meter + 1}, over {beneath(plot, spot)}"
-      if not is_running { <small class="muted idle">"No water leaves here."</small> }
+      if not is_running {
+        <small class="muted idle">
+          if is_at_a_wall { "It pours against a taller house." } else { "No water leaves here." }
+        </small>
+      }
     </span>
     <select
       aria-label="State of {name}"

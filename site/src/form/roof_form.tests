@@ -38,13 +38,14 @@ test "a roof is turned away from a closed courtyard" {
   tab.type("Place for a new spout", "Meter 8, over Nientao")
   tab.click("Add spout")
   expect tab.is_visible("Cissé: The low edge has no spout that can run.")
+  expect tab.texts(css(".idle")) == ["No water leaves here.", "No water leaves here."]
   tab.type("Place for a new spout", "Meter 2, over Touré")
   tab.click("Add spout")
   expect tab.texts(css(".cascade text")) == ["Cissé", "Touré", "Mosque Street"]
   expect trapped(tab) == ["Diarra"]
   expect tab.texts(css(".spouts li > span")) == [
     "South edge, meter 10, over Goat yard No water leaves here.",
-    "West edge, meter 8, over Nientao No water leaves here.",
+    "West edge, meter 8, over Nientao It pours against a taller house.",
     "West edge, meter 2, over Touré",
   ]
 }

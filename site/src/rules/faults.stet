@@ -1,7 +1,7 @@
 // Says where roof water goes wrong, whose water that is, and which walls it soaks.
 import ./geometry { Spot }
 import ./house { House }
-import ./runoff { Outfall, Runoff, faces_a_taller_house, slopes_toward }
+import ./runoff { Outfall, Runoff, faces_a_taller_house, pours_against_a_wall, slopes_toward }
 import ./survey { Plot, PlotId, Survey }
 import ./walls { Wall, WallId }
 
@@ -18,6 +18,7 @@ pub table Cause    | traps: Bool | label: Str                                   
   circling         | true        | "Level roofs drain into each other"          | "Slope one roof toward an outlet"
   closed_courtyard | true        | "The courtyard has no working drain"         | "Open a drain to the street"
   broken_spout     | false       | "A broken spout pours down the wall"         | "Replace the spout"
+  spout_at_a_wall  | false       | "A spout pours against a taller house"       | "Move the spout"
   spare_spout      | false       | "A spare spout is blocked or broken"         | "Mend the spare spout"
 }
 
@@ -42,11 +43,13 @@ pub spec fn suffers(block: Survey, water: Runoff, plot: Plot, cause: Cause) -> B
     :blocked_spout => falls.is_empty() and has_spout
     :unmapped_ground => any fall in falls { fall.onto is none }
     :broken_spout => any fall in falls { fall.spout == :broken }
+    :spout_at_a_wall => any spot: Spot { wets(block, water, plot, cause, spot) }
     :circling => is_first_in_its_loop(water, plot.id)
       and any fall in falls { water.comes_back(plot.id, fall) }
     :spare_spout => any spot, spout in built.spouts {
       spout != :clear
-        and not wets(water, plot, :broken_spout, spot)
+        and not wets(block, water, plot, :broken_spout, spot)
+        and not wets(block, water, plot, :spout_at_a_wall, spot)
         and not (falls.is_empty() and has_spout and slopes_toward(built, spot.side))
     }
     :closed_courtyard => false
@@ -71,12 +74,13 @@ spec fn is_first_in_its_loop(water: Runoff, roof: PlotId) -> Bool {
 }
 
 // Whether such a fault lets water get at this meter of its house's walls.
-spec fn wets(water: Runoff, plot: Plot, cause: Cause, spot: Spot) -> Bool {
+spec fn wets(block: Survey, water: Runoff, plot: Plot, cause: Cause, spot: Spot) -> Bool {
   falls = water.outfalls.get(plot.id) else return false
   match cause {
     :higher_roof | :no_spout | :blocked_spout =>
       plot.outline.has(spot) and plot.use is :house(built) and slopes_toward(built, spot.side)
     :broken_spout => any fall in falls { fall.spot == spot and fall.spout == :broken }
+    :spout_at_a_wall => not falls.is_empty() and pours_against_a_wall(block, plot, spot)
     :circling => any fall in falls { fall.spot == spot and water.comes_back(plot.id, fall) }
     :slope_unrecorded | :unmapped_ground | :hollow | :closed_courtyard | :spare_spout => false
   }
@@ -98,7 +102,7 @@ spec fn soaks(block: Survey, water: Runoff, plot: Plot, cause: Cause, wall: Wall
 
 spec fn is_under_water(block: Survey, water: Runoff, plot: Plot, cause: Cause, wall: Wall) -> Bool {
   any spot: Spot {
-    wets(water, plot, cause, spot) and is_at(block, wall, plot, spot)
+    wets(block, water, plot, cause, spot) and is_at(block, wall, plot, spot)
   }
 }
 
@@ -259,8 +263,8 @@ fn faults_at(
   found
 }
 
-spec fn are_wet(water: Runoff, plot: Plot, cause: Cause, spots: [Spot]) -> Bool {
-  every spot: Spot { spots.has(spot) == wets(water, plot, cause, spot) }
+spec fn are_wet(block: Survey, water: Runoff, plot: Plot, cause: Cause, spots: [Spot]) -> Bool {
+  every spot: Spot { spots.has(spot) == wets(block, water, plot, cause, spot) }
 }
 
 // What's wrong on one roof, each with the meters of its edge where water gets at the wall.
@@ -271,7 +275,7 @@ fn roof_faults(
   built: House,
 ) -> List<(Cause, List<Spot>)> {
   proved require block.has(plot) and identical(plot.use, :house(built)) and water.is_true_to(block)
-  claim every (cause, spots) in result { are_wet(water, plot, cause, spots) }
+  claim every (cause, spots) in result { are_wet(block, water, plot, cause, spots) }
   claim every cause: Cause {
     is_listed(result, cause) == suffers(block, water, plot, cause)
   }
@@ -292,9 +296,12 @@ fn roof_faults(
   if not circling.is_empty() { found.push((:circling, circling)) }
 
   broken = broken_spots(falls)
-  prove are_wet(water, plot, :broken_spout, broken)
+  prove are_wet(block, water, plot, :broken_spout, broken)
     and broken.is_empty() != suffers(block, water, plot, :broken_spout)
   if not broken.is_empty() { found.push((:broken_spout, broken)) }
+
+  at_walls = spouts_at_walls(block, water, plot, built)
+  if not at_walls.is_empty() { found.push((:spout_at_a_wall, at_walls)) }
   prove every cause: Cause {
     is_listed(found, cause) == (cause != :spare_spout and suffers(block, water, plot, cause))
   }
@@ -302,7 +309,10 @@ fn roof_faults(
   // Clearing a blocked edge is one job, which covers all the spouts on it.
   blocked_edge = if is_listed(found, :blocked_spout) { built.slope.low_side } else { none }
   has_spares = built.spouts.any(
-    (spot, spout) => spout != :clear and not broken.has(spot) and blocked_edge != spot.side
+    (spot, spout) => spout != :clear
+      and not broken.has(spot)
+      and not at_walls.has(spot)
+      and blocked_edge != spot.side
   )
 
   if has_spares { found.push((:spare_spout, [])) }
@@ -319,6 +329,21 @@ fn broken_spots(falls: [Outfall]) -> List<Spot> {
   }
 
   falls.filter(fall => fall.spout == :broken).map(fall => fall.spot)
+}
+
+// The spouts that pour against a taller house. If none of the roof's others runs, then all of its
+// low edge is at fault instead.
+pub fn spouts_at_walls(block: Survey, water: Runoff, plot: Plot, built: House) -> List<Spot> {
+  claim if block.has(plot) and identical(plot.use, :house(built)) {
+    are_wet(block, water, plot, :spout_at_a_wall, result)
+  }
+
+  if water.outfalls[plot.id].is_empty() { return [] }
+  built.spouts.keys().filter(
+    spot => built.spouts[spot] != :blocked
+      and built.slope.low_side == spot.side
+      and runoff.is_higher(block, runoff.plot_beyond(block, plot, spot), built)
+  )
 }
 
 // Water that can't leave a sloping roof lies along the whole of its low edge.
@@ -360,11 +385,11 @@ fn why_water_stays(block: Survey, plot: Plot, built: House) -> (Cause, List<Spot
 fn circling_spots(block: Survey, water: Runoff, plot: Plot) -> List<Spot> {
   proved require block.has(plot) and plot.is_house() and water.is_true_to(block)
   claim result.is_empty() != suffers(block, water, plot, :circling)
-  claim result.is_empty() or are_wet(water, plot, :circling, result)
+  claim result.is_empty() or are_wet(block, water, plot, :circling, result)
 
   proof runoff.reaches_itself(water, plot.id)
   ring = ring_of(water, plot.id)
-  if ring.min() == plot.id { returning_spots(water, plot) } else { [] }
+  if ring.min() == plot.id { returning_spots(block, water, plot) } else { [] }
 }
 
 fn ring_of(water: Runoff, roof: PlotId) -> List<PlotId> {
@@ -373,8 +398,8 @@ fn ring_of(water: Runoff, roof: PlotId) -> List<PlotId> {
   water.downstream(roof).filter(other => water.downstream(other).has(roof))
 }
 
-fn returning_spots(water: Runoff, plot: Plot) -> List<Spot> {
-  claim are_wet(water, plot, :circling, result)
+fn returning_spots(block: Survey, water: Runoff, plot: Plot) -> List<Spot> {
+  claim are_wet(block, water, plot, :circling, result)
   claim result.is_empty() != water.is_in_a_loop(plot.id)
 
   water.outfalls[plot.id]
@@ -406,7 +431,7 @@ fn walls_in_loop(block: Survey, all_walls: [Wall], water: Runoff, plot: Plot) ->
     }
 
     if ring.has(roof) {
-      soaked.append(walls_at(block, all_walls, member, returning_spots(water, member)))
+      soaked.append(walls_at(block, all_walls, member, returning_spots(block, water, member)))
     }
   }
 

@@ -1,4 +1,4 @@
-import ./blocks { Cell, add, generated, set_roof, terrace }
+import ./blocks { Cell, add, generated, lay_roof, set_roof, terrace }
 import ./geometry { Side, Span }
 import ./survey { Pair }
 
@@ -31,6 +31,25 @@ test "water against a taller house soaks the shared wall, or both that stand bac
   expect faults_in(block) == [fault]
   block.set_shared(Pair(1, 2), false)
   expect faults_in(block) == [Fault { ..fault, soaks: [own(1, :east), own(2, :west)] }]
+}
+
+test "spouts that pour against a taller house are one fault, with the water of the roofs above" {
+  var block = terrace(2)
+  tall = add(edit block, :house(House()), 8, 0, depth: 2)
+  _ = add(edit block, :street, 8, 2, width: 8, depth: 2)
+  set_roof(edit block, 1, :east)
+  lay_roof(edit block, 2, :east, [(:east, 1, :clear), (:east, 2, :broken), (:east, 4, :clear)])
+  set_roof(edit block, tall, :south, height: 6.0)
+  fault = Fault { place: 2, cause: :spout_at_a_wall, sources: [1, 2], soaks: [:shared(Pair(2, 3))] }
+  expect faults_in(block) == [fault]
+  block.set_shared(Pair(2, 3), false)
+  both = [2, 3].map(id => WallId.own(id, Span {
+    side: if id == 2 { :east } else { :west },
+    from: 0,
+    to: 2,
+  }))
+
+  expect faults_in(block) == [Fault { ..fault, soaks: both }]
 }
 
 test "a closed courtyard soaks every wall round it, even of a house that sends it no water" {

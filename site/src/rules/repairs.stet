@@ -73,7 +73,7 @@ pub spec fn Repair.remedies(
   @job == :drainage(fault.place, fault.cause)
     and fault.cause.remedy is not none
     and @cost == price_of(prices, @work)
-    and @is_urgent == (fault.cause.traps or fault.cause == :broken_spout)
+    and @is_urgent == (fault.cause.traps or fault.cause is :broken_spout | :spout_at_a_wall)
     and every household: PlotId {
       @households.has(household)
         == (fault.sources.has(household) or owns_one_of(all_walls, fault.soaks, household))
@@ -120,7 +120,7 @@ fn wall_repair(wall: Wall, found: [Fault], prices: Rates) -> Repair? {
 table work_on(cause: Cause) -> Work? {
   :slope_unrecorded or :unmapped_ground => none
   :hollow or :higher_roof or :circling  => :slope
-  :no_spout or :blocked_spout or :broken_spout or :spare_spout => :spout
+  :no_spout or :blocked_spout or :broken_spout or :spout_at_a_wall or :spare_spout => :spout
   :closed_courtyard                     => :drain
 }
 

@@ -73,5 +73,6 @@ test bill_for {
   :no_spout         => some((3000, [2]))
   :blocked_spout    => some((3000, [2]))
   :broken_spout     => some((3000, [2]))
+  :spout_at_a_wall  => some((3000, [2]))
   :spare_spout      => some((3000, [2]))
 }
