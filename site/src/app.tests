@@ -1,9 +1,9 @@
-import test_tabs { css, open_tab, role }
+import test_tabs { BrowserTab, css, open_tab, role }
 import ./rules/blocks { add, describe_side, graded, set_roof }
 import ./rules/geometry { Side }
 import ./rules/house { House }
 import ./rules/survey { Survey }
-import ./steps { open_wall, open_with, trapped }
+import ./steps { figures, measure, open_roof, open_wall, open_with, repairs, trapped }
 
 with test_tabs
 
@@ -25,6 +25,77 @@ test "one house is surveyed from start to finish" {
   tab.click("Report")
   expect tab.texts(css(".figure")) == ["0", "1 of 4", "0", "6,000 F"]
   expect tab.is_visible("The survey is complete") and tab.count(css(".loose-ends li")) == 0
+}
+
+// Draws a house as a surveyor would, with a spout on its low south edge, but gives it no height.
+fn survey_house(tab: BrowserTab, name: Str, north_edge: Int, north_wall: Str) {
+  for button in ["House", "Or add one and type its size"] { tab.click(button) }
+  tab.type("Household", name)
+  measure(tab, west: 0, north: north_edge)
+  tab.click("Walls")
+  open_wall(tab, "North")
+  tab.click(north_wall)
+  for _ in 0..3 {
+    for button in ["Next wall", "Sound"] { tab.click(button) }
+  }
+
+  for button in ["Done", "Roof", role(:radio, "South")[..]] { tab.click(button) }
+  tab.type("Place for a new spout", "0")
+  for button in ["Add spout", "Back to Block"] { tab.click(button) }
+}
+
+fn set_height(tab: BrowserTab, house: Str, height: Str) {
+  tab.click("Survey")
+  open_roof(tab, house)
+  tab.type("Height of the roof in meters", height)
+  tab.click("Back to Block")
+}
+
+fn expect_only_b_to_measure(tab: BrowserTab) {
+  expect repairs(tab)
+    == ["A: north wall, facing undrawn ground 15.0 m², worn. Replaster At replastering 7,500"]
+  expect trapped(tab) == ["A"] and tab.is_visible("The survey isn't complete")
+  expect tab.texts(css(".loose-ends li")) == [
+    "A: roof A spout pours toward a roof that may be higher, so water from A counts as trapped. It needs the height of B.",
+    "B: roof The roof's height isn't recorded.",
+  ]
+}
+
+test "no water is followed, and no new slope is ordered, on a height that nobody entered" {
+  set_time_limit(120s)
+  var block = Survey("Test")
+  _ = add(edit block, :street, 0, 12, width: 6, depth: 2)
+  tab = open_with(block)
+  survey_house(tab, "A", 0, "Worn")
+  survey_house(tab, "B", 6, "Sound")
+  expect figures(tab) == ["0", "1 of 7", "1", "9,000 F"]
+  expect trapped(tab) == ["A"] and tab.is_visible("The survey isn't complete")
+  expect repairs(tab) == [
+    "A: north wall, facing undrawn ground 18.0 m², worn. Its height is assumed. Replaster At replastering 9,000",
+  ]
+  expect tab.texts(css(".loose-ends li")) == [
+    "A: roof A spout pours toward a roof that may be higher, so water from A counts as trapped. It needs the heights of A and B.",
+    "A: roof The roof's height isn't recorded.",
+    "B: roof The roof's height isn't recorded.",
+  ]
+
+  set_height(tab, "A", "2.5")
+  expect_only_b_to_measure(tab)
+
+  set_height(tab, "B", "2.5")
+  expect figures(tab) == ["0", "1 of 7", "0", "7,500 F"]
+  expect tab.is_visible("The survey is complete")
+
+  set_height(tab, "B", "5")
+  expect figures(tab) == ["1", "1 of 7", "1", "32,500 F"]
+  expect tab.texts(css(".party li")) == [
+    "Lay the roof to a new slope A: roof The roof slopes into a taller house. The water is from A. 25,000 F",
+  ]
+
+  set_height(tab, "B", "")
+  expect_only_b_to_measure(tab)
+  tab.reload()
+  expect_only_b_to_measure(tab)
 }
 
 test "a block of sixty houses is reported in full" {

@@ -57,6 +57,28 @@ test "a saved file opens on another device" {
   expect trapped(phone) == ["Maïga", "Cissé", "Diarra"]
 }
 
+// The page saved this when every house had a height. It's the example, with its queries confirmed.
+const earlier_example: Str = embed "earlier_example.json"
+
+test "a survey or a file from an earlier version keeps its heights and its confirmations" {
+  tab = open_tab("/")
+  if each(true, false) {
+    open_file(tab, earlier_example.bytes)
+  } else {
+    tab.store(:unsent, "survey", earlier_example)
+  }
+
+  tab.click("Report")
+  expect tab.texts(css(".figures dd")) == [
+    "5", "403,000 F",
+    "6 of 30", "12 shared walls, counted once",
+    "2", "Cissé and Diarra",
+    "443,900 F", "The survey isn't complete",
+  ]
+  expect tab.texts(css(".loose-ends small"))
+    == ["Not visited yet.", "Not seen. Nobody let us in.", "Not seen. Nobody let us in."]
+}
+
 test "a file that's damaged, or breaks a rule, is turned away" {
   (good, bad) = each((`"plots":[`, ""), (`"failing"`, `"sound"`), (`"sound"`, `"unknown"`))
   tab = open_tab("/")
