@@ -39,8 +39,8 @@ pub view RoofForm(plot: Plot, built: House) {
     "Height of the roof in meters"
     <input
       inputmode="decimal"
-      value={built.height}
-      on.change={change_roof(plot, it => it.height = value)}
+      value={built.height()}
+      on.change={change_roof(plot, it => it.set_height(value))}
     />
   </label>
   <section>

@@ -74,7 +74,7 @@ fn beside_a_taller_house(spouts: [(Side, Int, Spout)]) -> Survey {
   add_sound_house(edit block, "B", Outline { x: 0, y: 6, width: 3, depth: 4 })
   _ = add(edit block, :street, 3, 6, width: 3)
   _ = add(edit block, :street, -2, 10, width: 12, depth: 2)
-  block.change_house(2, built => built.height = 5.0)
+  block.change_house(2, built => built.set_height(5.0))
   block.enter(1, Span { side: :south, from: 0, to: 3 }, :grade(:damaged))
   describe_side(edit block, 2, :north, graded(:damaged))
   lay_roof(edit block, 1, :south, spouts)

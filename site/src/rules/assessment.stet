@@ -49,6 +49,8 @@ pub fn assess(block: Survey) -> Assessment {
   claim result.leaves_no_trapped_roof(block)
   claim result.leaves_no_spare_spout(block)
   claim result.calls_no_wet_wall_dry(block)
+  claim result.trusts_no_missing_height(block)
+  claim if result.is_complete() { is_all_measured(block) }
   claim if result.is_complete() { is_all_seen(block) and has_no_unasked_crack(block) }
   claim if result.is_complete() { has_no_unasked_mismatch(block) }
 
@@ -71,6 +73,8 @@ pub fn assess(block: Survey) -> Assessment {
     trapped_roofs_are_reported(block, assessed)
     spare_spouts_are_mended(block, assessed)
     wet_walls_are_soaked(block, assessed)
+    free_water_is_measured(block, assessed)
+    complete_means_measured(block, assessed)
     complete_means_seen(block, assessed)
     complete_means_asked(block, assessed)
     complete_means_alike(block, assessed)
@@ -216,6 +220,31 @@ spec fn Assessment.calls_no_wet_wall_dry(self, block: Survey) -> Bool {
         }
       }
     }
+  }
+}
+
+// A roof's water is only said to get away if both heights were entered, wherever an open spout
+// points it at another house.
+spec fn Assessment.trusts_no_missing_height(self, block: Survey) -> Bool {
+  every roof, plot in block.plots {
+    if plot.use is :house(built) and not @water.is_trapped(roof) {
+      every spot, spout in built.spouts {
+        every _, other in block.plots {
+          if spout != :blocked
+              and runoff.slopes_toward(built, spot.side)
+              and plot.outline.looks_onto(spot, other.outline)
+              and other.use is :house(next) {
+            built.height() is not none and next.height() is not none
+          }
+        }
+      }
+    }
+  }
+}
+
+spec fn is_all_measured(block: Survey) -> Bool {
+  every _, plot in block.plots {
+    if plot.use is :house(built) { built.height() is not none }
   }
 }
 

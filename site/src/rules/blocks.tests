@@ -9,10 +9,17 @@ pub fn add(edit block: Survey, use: Use, x: Int, y: Int, width: Int = 4, depth: 
   block.add("Plot {block.plots.size + 1}", Outline { x, y, width, depth }, use)
 }
 
+// A house whose height was entered as 3 m.
+pub fn measured() -> House {
+  var built = House()
+  built.set_height(3.0)
+  built
+}
+
 // Houses of 4 by 4 meters, from west to east, whose ids count from 1.
 pub fn terrace(count: Int) -> Survey {
   var block = Survey("Test")
-  for index in 0..count { _ = add(edit block, :house(House()), index * 4, 0) }
+  for index in 0..count { _ = add(edit block, :house(measured()), index * 4, 0) }
   block
 }
 
@@ -40,7 +47,7 @@ pub fn describe_side(edit block: Survey, id: PlotId, side: Side, described: Face
 }
 
 pub fn add_sound_house(edit block: Survey, name: Str, outline: Outline) {
-  id = block.add(name, outline, :house(House()))
+  id = block.add(name, outline, :house(measured()))
   for side in Side.all { describe_side(edit block, id, side, graded(:sound)) }
 }
 
@@ -61,7 +68,8 @@ pub fn set_roof(
   spout: Spout = :clear,
 ) {
   block.change_house(id, built => {
-    (built.slope, built.height) = (slope, height)
+    built.slope = slope
+    built.set_height(height)
     if slope.low_side is some(side) { built.spouts[Spot { side, meter: 1 }] = spout }
   })
 }
@@ -77,7 +85,7 @@ pub fn lay_roof(edit block: Survey, id: PlotId, slope: Slope, spouts: [(Side, In
 
 // One cell of a generated block. Most are houses that share a height, so that water travels far.
 pub data Cell { kind: Choice, side: Side, is_tall: Bool, spouts: (Spout, Spout?), grade: Grade }
-pub type Choice = Int where 0 <= it <= 11
+pub type Choice = Int where 0 <= it <= 12
 
 // Lays the cells out three to a row, staggered like bricks, so that an edge may face two plots.
 pub fn generated(cells: [Cell]) -> Survey {
@@ -99,7 +107,7 @@ pub fn generated(cells: [Cell]) -> Survey {
 fn house_in(cell: Cell) -> House {
   var built = House()
   side = cell.side
-  built.height = if cell.is_tall { 4.0 } else { 3.0 }
+  built.set_height(if cell.kind == 12 { none } else if cell.is_tall { 4.0 } else { 3.0 })
   built.slope = if cell.kind == 10 {
     :hollow
   } else {

@@ -69,7 +69,8 @@ fn named(block: Survey, name: Str) -> Plot {
 
 fn roofed(height: Height, slope: Slope, spouts_at: [Int], spout: Spout = :clear) -> Use {
   var built = House()
-  (built.height, built.slope) = (height, slope)
+  built.set_height(height)
+  built.slope = slope
   side = slope.low_side else panic("the example's roofs all slope")
   for meter in spouts_at { built.spouts[Spot { side, meter }] = spout }
   :house(built)

@@ -1,4 +1,4 @@
-import ./blocks { Cell, add, generated, lay_roof, set_roof, terrace }
+import ./blocks { Cell, add, generated, lay_roof, measured, set_roof, terrace }
 import ./geometry { Side, Span }
 import ./survey { Pair }
 
@@ -55,7 +55,7 @@ test "spouts that pour against a taller house are one fault, with the water of t
 test "a closed courtyard soaks every wall round it, even of a house that sends it no water" {
   var block = terrace(1)
   yard = add(edit block, :courtyard(false), 4, 0)
-  across = add(edit block, :house(House()), 8, 0)
+  across = add(edit block, :house(measured()), 8, 0)
   expect faults_in(block).all(fault => fault.cause == :slope_unrecorded)
   set_roof(edit block, 1, :east)
   expect faults_in(block)[0] == Fault {
@@ -80,7 +80,7 @@ test "a loop of three roofs soaks each wall that it crosses, whichever was drawn
   for index in 0..3 {
     (x, y, slope) = roofs[(first + index) % 3]
     side = slope.low_side else panic("these roofs all slope")
-    var built = House()
+    var built = measured()
     built.slope = slope
     for meter in [0, 3] { built.spouts[Spot { side, meter }] = :clear }
     _ = add(edit block, :house(built), x, y)
@@ -122,7 +122,11 @@ fn gets_away(block: Survey, plot: Plot, crossed: List<PlotId>) -> Bool {
   for spot, spout in built.spouts {
     if spout == :blocked or spot.side.name != built.slope.name { continue }
     below = blocks.plot_outside(block, plot, spot) else return false
-    if below.use is :house(next) and next.height > built.height { continue }
+    if below.use is :house(next) {
+      (ours, theirs) = (built.height() else return false, next.height() else return false)
+      if theirs > ours { continue }
+    }
+
     if not gets_away(block, below, crossed + [plot.id]) { return false }
     has_left = true
   }
@@ -185,14 +189,20 @@ fn rain_on(block: Survey, plot: Plot, left_by: List<(PlotId, Spot)>, edit wet: S
   for spot, spout in built.spouts {
     if spout == :blocked or spot.side != low_side { continue }
     below = blocks.plot_outside(block, plot, spot)
-    if below?.use is some(:house(next)) and next.height > built.height {
-      wet.add(edge_at(plot, spot))
-      continue
+    var is_followed = true
+    if below?.use is some(:house(next)) {
+      is_followed = built.height() is not none and next.height() is not none
+      if built.height() is some(ours) and next.height() is some(theirs) and theirs > ours {
+        wet.add(edge_at(plot, spot))
+        continue
+      }
     }
 
     has_left = true
     if spout == :broken { wet.add(edge_at(plot, spot)) }
-    if below is some(next) { rain_on(block, next, left_by + [(plot.id, spot)], edit wet) }
+    if is_followed and below is some(next) {
+      rain_on(block, next, left_by + [(plot.id, spot)], edit wet)
+    }
   }
 
   if not has_left { wet_side(plot, low_side, edit wet) }

@@ -25,7 +25,10 @@ pub table Spout | label: Str {
 }
 
 pub type House {
-  pub height: Height = 3.0,
+  // These two are read by `height`. Earlier versions saved just the first, which counts as entered.
+  last_height: Height = 3.0,
+  has_height: Bool = true,
+
   pub slope: Slope = :unrecorded,
   pub spouts: Map<Spot, Spout> = Map(),
   meters: Map<Spot, Face> = Map(),
@@ -36,13 +39,29 @@ pub type House {
     }
   }
 
-pub House is Json
+pub House is Json { last_height as "height" }
 
 pub fn House.new() -> House {
   claim every spot: Spot { result.face_at(spot) == :unvisited }
+  claim result.height() is none
 
   House {}
 }
+
+// It's none unless somebody has entered it.
+pub fn House.height(self) -> Height? {
+  if @has_height { @last_height } else { none }
+}
+
+pub fn House.set_height(edit self, height: Height?) {
+  claim @height() == height
+
+  @has_height = height is not none
+  if height is some(entered) { @last_height = entered }
+}
+
+// A height to price walls and draw by. It mustn't decide where water goes.
+pub fn House.working_height(self) -> Height { @height() else 3.0 }
 
 pub fn House.face_at(self, spot: Spot) -> Face { @meters.get(spot) else :unvisited }
 

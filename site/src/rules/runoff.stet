@@ -22,14 +22,14 @@ pub fn plot_beyond(block: Survey, plot: Plot, spot: Spot) -> PlotId? {
 
 pub fn is_higher(block: Survey, id: PlotId?, than: House) -> Bool {
   other = block.plots.get(id else return false) else return false
-  other.use is :house(built) and built.height > than.height
+  other.use is :house(built) and built.working_height() > than.working_height()
 }
 
 pub spec fn faces_a_taller_house(block: Survey, plot: Plot, built: House, spot: Spot) -> Bool {
   any _, other in block.plots {
     plot.outline.looks_onto(spot, other.outline)
       and other.use is :house(next)
-      and next.height > built.height
+      and next.working_height() > built.working_height()
   }
 }
 

@@ -181,7 +181,8 @@ pub fn Survey.place(edit self, id: PlotId, outline: Outline) {
 spec fn is_same_plot(was: Plot, now: Plot) -> Bool {
   (now.name, now.remarks) == (was.name, was.remarks)
     and if was.use is :house(built) {
-      now.use is :house(changed) and (changed.height, changed.slope) == (built.height, built.slope)
+      now.use is :house(changed)
+        and (changed.height(), changed.slope) == (built.height(), built.slope)
     } else {
       now.use == was.use
     }

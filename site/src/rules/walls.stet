@@ -21,7 +21,7 @@ fn Stretch.new(owner: PlotId, built: House, span: Span, beyond: PlotId?) -> Stre
     owner,
     span,
     beyond,
-    height: built.height,
+    height: built.working_height(),
     face: built.face(span),
     unseen_meters: built.unseen_meters(span),
   }
@@ -221,7 +221,7 @@ pub spec fn face_toward(plot: Plot, other: Plot) -> Face {
 pub spec fn Stretch.is_true_to(self, block: Survey) -> Bool {
   block.plots.get(@owner) is some(plot)
     and plot.use is :house(built)
-    and @height == built.height
+    and @height == (built.height() else 3.0)
     and built.face(@span) returns _
     and identical(@face, built.face(@span))
     and @unseen_meters == built.unseen_meters(@span)

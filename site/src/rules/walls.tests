@@ -11,7 +11,7 @@ test "two houses that touch have seven walls, or eight if they stand back to bac
 
 test "a shared wall takes the worse face and the taller house" {
   var block = terrace(2)
-  block.change_house(2, built => built.height = 5.5)
+  block.change_house(2, built => built.set_height(5.5))
   describe_side(edit block, 1, :east, graded(:sound))
   expect find_walls(block)[between].condition() == :unknown
   describe_side(edit block, 2, :west, graded(:damaged))

@@ -93,6 +93,16 @@ proof fn wet_walls_are_soaked(block: Survey, found: Assessment) {
   claim found.calls_no_wet_wall_dry(block)
 }
 
+proof fn free_water_is_measured(block: Survey, found: Assessment) {
+  require found.water.is_true_to(block), found.water.flags_trapped_roofs(block)
+  claim found.trusts_no_missing_height(block)
+}
+
+proof fn complete_means_measured(block: Survey, found: Assessment) {
+  require found.water.is_true_to(block), found.has_the_faults_of(block)
+  claim if found.is_complete() { is_all_measured(block) }
+}
+
 proof fn complete_means_seen(block: Survey, found: Assessment) {
   require found.has_the_walls_of(block)
   claim if found.is_complete() { is_all_seen(block) }
