@@ -22,6 +22,7 @@ test "one house is surveyed from start to finish" {
   tab.click("Roof")
   tab.click(role(:radio, "East"))
   tab.click("Add spout")
+  tab.type("Height of the roof in meters", "3")
   tab.click("Report")
   expect tab.texts(css(".figure")) == ["0", "1 of 4", "0", "6,000 F"]
   expect tab.is_visible("The survey is complete") and tab.count(css(".loose-ends li")) == 0

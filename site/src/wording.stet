@@ -1,5 +1,6 @@
 // The phrases that the form and the report both use.
 import ./rules/assessment { Assessment }
+import ./rules/faults { Fault }
 import ./rules/queries { Query }
 import ./rules/repairs { Repair }
 import ./rules/runoff { Runoff }
@@ -48,7 +49,11 @@ pub fn journey(block: Survey, water: Runoff, start: PlotId) -> Text {
   for roof in water.downstream(start) {
     var below = List<Text>()
     for onto in Set.of(water.outfalls[roof].map(fall => fall.onto)) {
-      below.push(landing(block, onto))
+      below.push(match onto {
+        :plot(id) => landing(block, id)
+        :unmeasured(id) => "{landing(block, id)} (if it's no higher)"
+        :undrawn => landing(block, none)
+      })
     }
 
     name = block.name_of(roof)
@@ -62,6 +67,15 @@ pub fn journey(block: Survey, water: Runoff, start: PlotId) -> Text {
   }
 
   sentences.join(" ")
+}
+
+// What the survey lacks at a roof, and what follows from that.
+pub fn gap(block: Survey, water: Runoff, fault: Fault) -> Text {
+  if not fault.cause.traps { return "{fault.cause.label}." }
+  said = "{fault.cause.label}, so water from {names(block, fault.sources)} counts as trapped."
+  if fault.cause != :unmeasured_drop { return said }
+  needed = water.heights_needed(block, fault.place)
+  "{said} It needs the {if needed.size == 1 { "height" } else { "heights" }} of {names(block, needed)}."
 }
 
 pub fn why_refused(refusal: Refusal) -> Text {
@@ -117,7 +131,7 @@ pub fn reason(block: Survey, found: Assessment, repair: Repair) -> Text {
       var parts: List<Text> = ["{wall.area()} m²", wall.condition().name]
       if wall.is_cracked_through() { parts.push("cracked right through") }
       if not repair.sources.is_empty() { parts.push("soaked by water from {sources}") }
-      "{parts.join(", ")}."
+      "{parts.join(", ")}.{if wall.is_height_assumed() { " Its height is assumed." } else { "" }}"
     }
   }
 }

@@ -12,7 +12,7 @@ data Tread { key id: PlotId, name: Text, is_house: Bool, left: Int, right: Int, 
 fn Tread.middle(self) -> Int { (@left + @right) / 2 }
 
 fn treads_of(route: [Plot]) -> List<Tread> {
-  heights = route.map(plot => plot.house()?.working_height().units else 0)
+  heights = route.map(plot => plot.house()?.drawn_height().units else 0)
 
   // The scale leaves room for at least five meters, so that a low house looks low.
   tallest = max(heights.max() else 0, 50)

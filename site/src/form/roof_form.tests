@@ -53,11 +53,23 @@ test "a roof is turned away from a closed courtyard" {
 test "raising a roof dams its neighbor, and a height that makes no sense isn't saved" {
   tab = open_tab("/")
   open_roof(tab, "Traoré")
-  for (height, count) in [("45", 2), ("", 2), ("4.5", 4)] {
+  for (height, count) in [("45", 2), ("4.5", 4), ("3", 2), ("", 4)] {
     tab.type("Height of the roof in meters", height)
     tab.press("enter")
     expect trapped(tab).size == count
   }
+}
+
+test "a roof's page says where its water is left, when the next has no height" {
+  tab = open_tab("/")
+  open_roof(tab, "Traoré")
+  tab.type("Height of the roof in meters", "")
+  tab.click("Back to Block")
+  open_roof(tab, "Nientao")
+  expect tab.texts(css(".cascade text")) == ["Nientao", "Kontao"]
+  expect tab.texts(css(".route"))
+    == ["Nientao drains onto Kontao. Kontao drains onto Traoré (if it's no higher)."]
+  expect tab.texts(css(".fault")) == ["Kontao: A spout pours toward a roof that may be higher."]
 }
 
 test "a wall's page says whose water soaks it" {

@@ -8,8 +8,7 @@ import ./shapes { Point }
 // `children` are drawn over the roofs, and under the walls and the water.
 pub view Drawing(children: view()) {
   // The lowest roofs come first, so that taller houses cast their shadows on them.
-  live houses =
-    notebook.block.houses().sorted_by(plot => plot.house()?.working_height().units else 0)
+  live houses = notebook.block.houses().sorted_by(plot => plot.house()?.drawn_height().units else 0)
 
   <g class="drawing">
     for _, plot in notebook.block.plots if not plot.is_house() { <Ground plot={plot}/> }
@@ -49,7 +48,7 @@ view Ground(plot: Plot) {
 view Roof(plot: Plot) {
   built = plot.house() else return
   at = plot.outline
-  cast = F64(built.working_height().units) / 60.0
+  cast = F64(built.drawn_height().units) / 60.0
 
   <path
     class="shadow"

@@ -72,7 +72,7 @@ pub fn streams(block: Survey, water: Runoff, plot: Plot) -> List<Text> {
     paths.push(line(spout.toward(low, -0.6), spout.toward(low, throw)))
     for roof, falls in water.outfalls {
       for fall in falls {
-        if fall.onto != plot.id { continue }
+        if fall.onto != :plot(plot.id) { continue }
         landing = at_spot(block.plots[roof].outline, fall.spot).toward(fall.spot.side, throw)
         paths.push(curve(landing, fall.spot.side, spout.toward(low, -0.6), low))
       }

@@ -28,7 +28,7 @@ pub view LooseEnds() {
       for fault in found.survey_gaps() key (fault.place, fault.cause) {
         <LooseEnd
           place="{block.name_of(fault.place)}: roof"
-          why="{fault.cause.label}, so water from {wording.names(block, fault.sources)} counts as trapped."
+          why={wording.gap(block, found.water, fault)}
           on.open={cursor.show_roof(fault.place)}
         />
       }

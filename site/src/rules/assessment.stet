@@ -348,7 +348,10 @@ pub fn Assessment.survey_gaps(self) -> List<Fault> {
 pub fn Assessment.is_complete(self) -> Bool {
   claim result
     == (@queried.is_empty()
-      and (every fault in @faults { fault.cause is not :slope_unrecorded | :unmapped_ground })
+      and (every fault in @faults {
+        fault.cause is not :slope_unrecorded | :height_unrecorded | :unmapped_ground
+          | :unmeasured_drop
+      })
       and every stretch in @stretches() { stretch.unseen_meters == 0 })
 
   @queried.is_empty()

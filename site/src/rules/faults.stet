@@ -8,18 +8,20 @@ import ./walls { Wall, WallId }
 part proofs/faults
 
 // A cause that has no remedy is a gap in the survey, and not a job for a mason.
-pub table Cause    | traps: Bool | label: Str                                   | remedy: Str? {
-  slope_unrecorded | true        | "The roof's slope isn't recorded"            | none
-  unmapped_ground  | true        | "A spout pours onto ground that isn't drawn" | none
-  hollow           | true        | "Water stands in a hollow of the roof"       | "Lay the roof to a new slope"
-  no_spout         | true        | "The low edge has no spout that can run"     | "Fit a spout"
-  blocked_spout    | true        | "A spout on the low edge is blocked"         | "Clear the spout"
-  higher_roof      | true        | "The roof slopes into a taller house"        | "Lay the roof to a new slope"
-  circling         | true        | "Level roofs drain into each other"          | "Slope one roof toward an outlet"
-  closed_courtyard | true        | "The courtyard has no working drain"         | "Open a drain to the street"
-  broken_spout     | false       | "A broken spout pours down the wall"         | "Replace the spout"
-  spout_at_a_wall  | false       | "A spout pours against a taller house"       | "Move the spout"
-  spare_spout      | false       | "A spare spout is blocked or broken"         | "Mend the spare spout"
+pub table Cause     | traps: Bool | label: Str                                       | remedy: Str? {
+  slope_unrecorded  | true        | "The roof's slope isn't recorded"                | none
+  unmapped_ground   | true        | "A spout pours onto ground that isn't drawn"     | none
+  unmeasured_drop   | true        | "A spout pours toward a roof that may be higher" | none
+  height_unrecorded | false       | "The roof's height isn't recorded"               | none
+  hollow            | true        | "Water stands in a hollow of the roof"           | "Lay the roof to a new slope"
+  no_spout          | true        | "The low edge has no spout that can run"         | "Fit a spout"
+  blocked_spout     | true        | "A spout on the low edge is blocked"             | "Clear the spout"
+  higher_roof       | true        | "The roof slopes into a taller house"            | "Lay the roof to a new slope"
+  circling          | true        | "Level roofs drain into each other"              | "Slope one roof toward an outlet"
+  closed_courtyard  | true        | "The courtyard has no working drain"             | "Open a drain to the street"
+  broken_spout      | false       | "A broken spout pours down the wall"             | "Replace the spout"
+  spout_at_a_wall   | false       | "A spout pours against a taller house"           | "Move the spout"
+  spare_spout       | false       | "A spare spout is blocked or broken"             | "Mend the spare spout"
 }
 
 // `sources` are the roofs whose water comes to this place.
@@ -41,7 +43,9 @@ pub spec fn suffers(block: Survey, water: Runoff, plot: Plot, cause: Cause) -> B
     :higher_roof => falls.is_empty() and built.slope is not :unrecorded | :hollow and not has_exit
     :no_spout => falls.is_empty() and has_exit and not has_spout
     :blocked_spout => falls.is_empty() and has_spout
-    :unmapped_ground => any fall in falls { fall.onto is none }
+    :unmapped_ground => any fall in falls { fall.onto == :undrawn }
+    :unmeasured_drop => any fall in falls { fall.onto is :unmeasured(_) }
+    :height_unrecorded => built.height() is none
     :broken_spout => any fall in falls { fall.spout == :broken }
     :spout_at_a_wall => any spot: Spot { wets(block, water, plot, cause, spot) }
     :circling => is_first_in_its_loop(water, plot.id)
@@ -82,7 +86,8 @@ spec fn wets(block: Survey, water: Runoff, plot: Plot, cause: Cause, spot: Spot)
     :broken_spout => any fall in falls { fall.spot == spot and fall.spout == :broken }
     :spout_at_a_wall => not falls.is_empty() and pours_against_a_wall(block, plot, spot)
     :circling => any fall in falls { fall.spot == spot and water.comes_back(plot.id, fall) }
-    :slope_unrecorded | :unmapped_ground | :hollow | :closed_courtyard | :spare_spout => false
+    :slope_unrecorded | :height_unrecorded | :unmapped_ground | :unmeasured_drop => false
+    :hollow | :closed_courtyard | :spare_spout => false
   }
 }
 
@@ -290,7 +295,9 @@ fn roof_faults(
         and suffers(block, water, plot, cause))
   }
 
-  if falls.any(fall => fall.onto is none) { found.push((:unmapped_ground, [])) }
+  if falls.any(fall => fall.onto == :undrawn) { found.push((:unmapped_ground, [])) }
+  if falls.any(fall => fall.onto is :unmeasured(_)) { found.push((:unmeasured_drop, [])) }
+  if built.height() is none { found.push((:height_unrecorded, [])) }
 
   circling = circling_spots(block, water, plot)
   if not circling.is_empty() { found.push((:circling, circling)) }
@@ -404,7 +411,7 @@ fn returning_spots(block: Survey, water: Runoff, plot: Plot) -> List<Spot> {
 
   water.outfalls[plot.id]
     .filter(
-      fall => fall.onto is some(next)
+      fall => fall.onto is :plot(next)
         and water.outfalls.has(next)
         and water.downstream(next).has(plot.id)
     )

@@ -52,6 +52,19 @@ test "spouts that pour against a taller house are one fault, with the water of t
   expect faults_in(block) == [Fault { ..fault, soaks: both }]
 }
 
+test "water is followed no further than a missing height, but its broken spout is still a fault" {
+  var block = two_roofs_to_a_street()
+  set_roof(edit block, 1, :east, spout: :broken)
+  set_roof(edit block, 2, :east, height: 2.0, spout: :broken)
+  block.change_house(2, built => built.set_height(none))
+  expect faults_in(block) == [
+    Fault { place: 1, cause: :unmeasured_drop, sources: [1], soaks: [] },
+    Fault { place: 1, cause: :broken_spout, sources: [1], soaks: [:shared(Pair(1, 2))] },
+    Fault { place: 2, cause: :height_unrecorded, sources: [2], soaks: [] },
+    Fault { place: 2, cause: :broken_spout, sources: [2], soaks: [own(2, :east)] },
+  ]
+}
+
 test "a closed courtyard soaks every wall round it, even of a house that sends it no water" {
   var block = terrace(1)
   yard = add(edit block, :courtyard(false), 4, 0)

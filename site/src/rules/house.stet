@@ -8,6 +8,8 @@ import ./geometry { Outline, Side, Span, Spot, is_same_meter }
 pub type Tenths = Decimal(1)
 pub type Height = Tenths where 1.5 <= it <= 15, "Give a height from 1.5 to 15 meters."
 
+pub const assumed_height: Height = 3.0
+
 pub table Slope | label: Str | low_side: Side? {
   north         | "North"    | :north
   east          | "East"     | :east
@@ -45,7 +47,7 @@ pub fn House.new() -> House {
   claim every spot: Spot { result.face_at(spot) == :unvisited }
   claim result.height() is none
 
-  House {}
+  House { has_height: false }
 }
 
 // It's none unless somebody has entered it.
@@ -60,8 +62,8 @@ pub fn House.set_height(edit self, height: Height?) {
   if height is some(entered) { @last_height = entered }
 }
 
-// A height to price walls and draw by. It mustn't decide where water goes.
-pub fn House.working_height(self) -> Height { @height() else 3.0 }
+// This is only for drawings. It mustn't decide where water goes.
+pub fn House.drawn_height(self) -> Height { @height() else assumed_height }
 
 pub fn House.face_at(self, spot: Spot) -> Face { @meters.get(spot) else :unvisited }
 

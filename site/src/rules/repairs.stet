@@ -2,7 +2,7 @@
 import ./faults { Cause, Fault }
 import ./rates { Rates, Work }
 import ./survey { PlotId }
-import ./walls { Wall, WallId }
+import ./walls { Stretch, Wall, WallId }
 
 pub type Job = wall(WallId) | drainage(place: PlotId, cause: Cause)
 
@@ -39,10 +39,12 @@ fn roofs_that_soak(found: [Fault], id: WallId) -> List<PlotId> {
 
 spec fn price_of(prices: Rates, work: Work) -> Int { prices.chosen.get(work) else work.usual }
 
+spec fn decimeters_of(stretch: Stretch) -> Int { stretch.height?.units else 30 }
+
 // A wall costs its length times its taller house's height times the price, rounded up to a franc.
 spec fn is_cost_of(wall: Wall, price: Int, cost: Int) -> Bool {
   decimeters =
-    max(wall.front.height.units, if wall.back is some(back) { back.height.units } else { 0 })
+    max(decimeters_of(wall.front), if wall.back is some(back) { decimeters_of(back) } else { 0 })
   tenths_of_francs = (wall.front.span.to - wall.front.span.from) * decimeters * price
   (cost - 1) * 10 < tenths_of_francs <= cost * 10
 }
@@ -118,10 +120,10 @@ fn wall_repair(wall: Wall, found: [Fault], prices: Rates) -> Repair? {
 }
 
 table work_on(cause: Cause) -> Work? {
-  :slope_unrecorded or :unmapped_ground => none
-  :hollow or :higher_roof or :circling  => :slope
+  :slope_unrecorded or :height_unrecorded or :unmapped_ground or :unmeasured_drop => none
+  :hollow or :higher_roof or :circling => :slope
   :no_spout or :blocked_spout or :broken_spout or :spout_at_a_wall or :spare_spout => :spout
-  :closed_courtyard                     => :drain
+  :closed_courtyard                    => :drain
 }
 
 fn drainage_repair(fault: Fault, all_walls: Map<WallId, Wall>, prices: Rates) -> Repair? {

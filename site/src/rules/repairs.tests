@@ -2,6 +2,7 @@ import ./blocks { Cell, add, describe_side, generated, graded, set_roof, terrace
 import ./face { Crack }
 import ./runoff { Runoff }
 import ./survey { Pair, Survey }
+import ./house
 
 fn repairs_in(block: Survey) -> List<Repair> {
   all_walls = walls.find_walls(block)
@@ -20,6 +21,18 @@ test "a shared wall is priced once, by its worse face, and two back to back are 
   block.set_shared(Pair(1, 2), false)
   expect repairs_in(block).map(repair => (repair.cost, repair.share_of(1)))
     == [(6000, 6000), (24_000, 0)]
+}
+
+test "a shared wall takes 3 m for a missing height, and is then assumed whichever is taller" {
+  (ours, theirs, cost): (house.Height?, house.Height?, Int) =
+    each((none, none, 6000), (2.5, none, 6000), (none, 5.0, 10_000), (2.5, 2.0, 5000))
+  var block = terrace(2)
+  block.change_house(1, built => built.set_height(ours))
+  block.change_house(2, built => built.set_height(theirs))
+  describe_side(edit block, 1, :east, graded(:worn))
+  expect repairs_in(block).map(repair => repair.cost) == [cost]
+  expect walls.find_walls(block)[:shared(Pair(1, 2))].is_height_assumed()
+    == (theirs is none or ours is none)
 }
 
 test "a damaged wall becomes urgent when a crack goes through it" {
@@ -64,15 +77,17 @@ fn bill_for(cause: Cause) -> (Int, List<PlotId>)? {
 }
 
 test bill_for {
-  :slope_unrecorded => none
-  :unmapped_ground  => none
-  :hollow           => some((25_000, [2]))
-  :higher_roof      => some((25_000, [2]))
-  :circling         => some((25_000, [1, 3]))
-  :closed_courtyard => some((15_000, [1, 3]))
-  :no_spout         => some((3000, [2]))
-  :blocked_spout    => some((3000, [2]))
-  :broken_spout     => some((3000, [2]))
-  :spout_at_a_wall  => some((3000, [2]))
-  :spare_spout      => some((3000, [2]))
+  :slope_unrecorded  => none
+  :unmapped_ground   => none
+  :height_unrecorded => none
+  :unmeasured_drop   => none
+  :hollow            => some((25_000, [2]))
+  :higher_roof       => some((25_000, [2]))
+  :circling          => some((25_000, [1, 3]))
+  :closed_courtyard  => some((15_000, [1, 3]))
+  :no_spout          => some((3000, [2]))
+  :blocked_spout     => some((3000, [2]))
+  :broken_spout      => some((3000, [2]))
+  :spout_at_a_wall   => some((3000, [2]))
+  :spare_spout       => some((3000, [2]))
 }

@@ -7,8 +7,16 @@ import ./survey { Plot, PlotId, Survey }
 
 part proofs/runoff
 
-// A spout that water leaves by. `onto` is none if nothing has been drawn beneath it.
-pub data Outfall { spot: Spot, spout: Spout, onto: PlotId? }
+// What's beneath a spout. A house is `unmeasured` if it or the spout's own has no height, and water
+// is followed no further there than it is on ground that's undrawn.
+pub type Landing = plot(PlotId) | unmeasured(house: PlotId) | undrawn
+
+// A spout that water leaves by.
+pub data Outfall { spot: Spot, spout: Spout, onto: Landing }
+
+fn Outfall.followed_to(self) -> PlotId? {
+  if @onto is :plot(id) { id } else { none }
+}
 
 pub fn plot_beyond(block: Survey, plot: Plot, spot: Spot) -> PlotId? {
   claim if block.has(plot) { block.is_beyond(plot.outline, spot, result) }
@@ -22,14 +30,19 @@ pub fn plot_beyond(block: Survey, plot: Plot, spot: Spot) -> PlotId? {
 
 pub fn is_higher(block: Survey, id: PlotId?, than: House) -> Bool {
   other = block.plots.get(id else return false) else return false
-  other.use is :house(built) and built.working_height() > than.working_height()
+  other.use is :house(built)
+    and built.height() is some(theirs)
+    and than.height() is some(ours)
+    and theirs > ours
 }
 
 pub spec fn faces_a_taller_house(block: Survey, plot: Plot, built: House, spot: Spot) -> Bool {
   any _, other in block.plots {
     plot.outline.looks_onto(spot, other.outline)
       and other.use is :house(next)
-      and next.working_height() > built.working_height()
+      and next.height() is some(theirs)
+      and built.height() is some(ours)
+      and theirs > ours
   }
 }
 
@@ -45,7 +58,17 @@ pub spec fn runs(block: Survey, plot: Plot, fall: Outfall) -> Bool {
     and fall.spout is :clear | :broken
     and slopes_toward(built, fall.spot.side)
     and not faces_a_taller_house(block, plot, built, fall.spot)
-    and block.is_beyond(plot.outline, fall.spot, fall.onto)
+    and match fall.onto {
+      :plot(id) | :unmeasured(id) => block.is_beyond(plot.outline, fall.spot, id)
+        and (fall.onto is :unmeasured(_)) == lacks_a_height(block, built, id)
+      :undrawn => block.is_beyond(plot.outline, fall.spot, none)
+    }
+}
+
+spec fn lacks_a_height(block: Survey, built: House, below: PlotId) -> Bool {
+  block.plots.get(below) is some(other)
+    and other.use is :house(next)
+    and (built.height() is none or next.height() is none)
 }
 
 pub spec fn pours_against_a_wall(block: Survey, plot: Plot, spot: Spot) -> Bool {
@@ -66,11 +89,18 @@ fn outfalls_of(block: Survey, plot: Plot, built: House) -> List<Outfall> {
     }
 
     if spout == :blocked or built.slope.low_side != spot.side { continue }
-    onto = plot_beyond(block, plot, spot)
-    if not is_higher(block, onto, built) { found.push(Outfall { spot, spout, onto }) }
+    beyond = plot_beyond(block, plot, spot)
+    if is_higher(block, beyond, built) { continue }
+    found.push(Outfall { spot, spout, onto: landing_on(block, beyond, built) })
   }
 
   found
+}
+
+fn landing_on(block: Survey, beyond: PlotId?, from: House) -> Landing {
+  id = beyond else return :undrawn
+  :house(next) = block.plots[id].use else return :plot(id)
+  if from.height() is none or next.height() is none { :unmeasured(id) } else { :plot(id) }
 }
 
 // Every house is here with all of its running spouts, and nothing else is.
@@ -100,7 +130,7 @@ fn all_outfalls(block: Survey) -> Map<PlotId, List<Outfall>> {
 }
 
 pub fn step_of(block: Survey, outfall: Outfall) -> Step {
-  id = outfall.onto else return :stuck
+  :plot(id) = outfall.onto else return :stuck
   plot = block.plots.get(id) else return :stuck
   if plot.is_house() { :onto(id) } else if plot.is_outlet() { :outlet } else { :stuck }
 }
@@ -137,7 +167,7 @@ pub fn Runoff.is_trapped(self, roof: PlotId) -> Bool { not @ranks.has(roof) }
 // The water lands in a street, in a courtyard that has a drain, or on a roof that isn't trapped and
 // is nearer to an outlet than the one that it left.
 spec fn Runoff.gets_nearer(self, block: Survey, roof: PlotId, outfall: Outfall) -> Bool {
-  outfall.onto is some(next) and block.plots.get(next) is some(below) and match below.use {
+  outfall.onto is :plot(next) and block.plots.get(next) is some(below) and match below.use {
     :street => true
     :courtyard(has_drain) => has_drain
     :house(_) => @ranks.get(next) is some(lower) and @ranks.get(roof) is some(rank) and lower < rank
@@ -146,7 +176,7 @@ spec fn Runoff.gets_nearer(self, block: Survey, roof: PlotId, outfall: Outfall) 
 
 // The same, for any roof that isn't trapped, however far it is from an outlet.
 spec fn Runoff.is_safe(self, block: Survey, outfall: Outfall) -> Bool {
-  outfall.onto is some(next) and block.plots.get(next) is some(below) and match below.use {
+  outfall.onto is :plot(next) and block.plots.get(next) is some(below) and match below.use {
     :street => true
     :courtyard(has_drain) => has_drain
     :house(_) => not @is_trapped(next)
@@ -166,7 +196,7 @@ pub spec fn Runoff.flags_trapped_roofs(self, block: Survey) -> Bool {
 }
 
 pub spec fn Runoff.pours_onto(self, roof: PlotId, place: PlotId) -> Bool {
-  @outfalls.get(roof) is some(falls) and any fall in falls { fall.onto == place }
+  @outfalls.get(roof) is some(falls) and any fall in falls { fall.onto == :plot(place) }
 }
 
 // Whether some of one roof's water crosses another. Every roof reaches itself.
@@ -185,7 +215,7 @@ pub spec fn Runoff.is_true_to(self, block: Survey) -> Bool {
 
 // Whether this spout's water comes back to its roof.
 pub spec fn Runoff.comes_back(self, roof: PlotId, fall: Outfall) -> Bool {
-  fall.onto is some(next) and @outfalls.has(next) and @reaches(next, roof)
+  fall.onto is :plot(next) and @outfalls.has(next) and @reaches(next, roof)
 }
 
 pub spec fn Runoff.is_in_a_loop(self, roof: PlotId) -> Bool {
@@ -237,7 +267,19 @@ pub fn Runoff.landings(self, roofs: [PlotId]) -> Set<PlotId> {
     result.has(place) == any roof in roofs { @pours_onto(roof, place) }
   }
 
-  Set.of(roofs.flat_map(roof => @outfalls[roof].filter_map(outfall => outfall.onto)))
+  Set.of(roofs.flat_map(roof => @outfalls[roof].filter_map(outfall => outfall.followed_to())))
+}
+
+// The houses whose heights are needed before this roof's water can be followed any further.
+pub fn Runoff.heights_needed(self, block: Survey, roof: PlotId) -> List<PlotId> {
+  var houses = Set<PlotId>()
+  for fall in @outfalls[roof] {
+    :unmeasured(next) = fall.onto else continue
+    houses.add(roof)
+    houses.add(next)
+  }
+
+  houses.keys().filter(id => block.plots[id].house()?.height() is none)
 }
 
 // One way that a roof's water goes, as the plots that it's on in turn. Where the water divides,
@@ -247,7 +289,7 @@ pub fn Runoff.route(self, block: Survey, roof: PlotId) -> List<PlotId> {
   loop {
     falls = @outfalls.get(plots[plots.size - 1]) else return plots
     worst = falls.min_by(fall => @gets_away(block, fall)) else return plots
-    next = worst.onto else return plots
+    next = worst.followed_to() else return plots
     if plots.has(next) { return plots }
     plots.push(next)
   }

@@ -43,3 +43,9 @@ test "a file from an earlier version is read" {
     + `"remarks":""}]],"back_to_back":[],"confirmed":[],"next_id":2}`
   expect read(text)?.name == "Old"
 }
+
+test "a house has a height only if its file gives one" {
+  expect read(saved_house())?.plots[1].house()?.height() == 3.0
+  opened = read(saved_house().replace(`"height":3.0,`, "")) else panic("the file was turned away")
+  expect opened.plots[1].house()?.height() is none
+}

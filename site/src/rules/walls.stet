@@ -2,7 +2,7 @@
 import ./condition { Condition, worse }
 import ./face { Crack, Face }
 import ./geometry { Length, Outline, Side, Span, Spot }
-import ./house { Height, House, Tenths }
+import ./house { Height, House, Tenths, assumed_height }
 import ./survey { Pair, Plot, PlotId, Survey }
 
 // One house's side of a wall. `beyond` is the plot that it faces, if that's been drawn. A face that
@@ -11,7 +11,7 @@ pub data Stretch {
   owner: PlotId,
   span: Span,
   beyond: PlotId?,
-  height: Height,
+  height: Height?,
   face: Face,
   unseen_meters: Int,
 }
@@ -21,7 +21,7 @@ fn Stretch.new(owner: PlotId, built: House, span: Span, beyond: PlotId?) -> Stre
     owner,
     span,
     beyond,
-    height: built.working_height(),
+    height: built.height(),
     face: built.face(span),
     unseen_meters: built.unseen_meters(span),
   }
@@ -82,10 +82,15 @@ pub fn Wall.condition(self) -> Condition {
   worse(@front.face.condition(), back.face.condition())
 }
 
-// A shared wall is as high as the taller of its houses.
+// A shared wall is as high as the taller of its houses. A missing height is assumed.
 pub fn Wall.height(self) -> Height {
-  if @back is some(back) and back.height > @front.height { back.height } else { @front.height }
+  ours = @front.height else assumed_height
+  theirs = (@back else return ours).height else assumed_height
+  if theirs > ours { theirs } else { ours }
 }
+
+// A house that has no height might be the taller, however tall its neighbor is.
+pub fn Wall.is_height_assumed(self) -> Bool { @stretches().any(stretch => stretch.height is none) }
 
 pub fn Wall.area(self) -> Tenths { @height() * @front.span.length() }
 
@@ -221,7 +226,7 @@ pub spec fn face_toward(plot: Plot, other: Plot) -> Face {
 pub spec fn Stretch.is_true_to(self, block: Survey) -> Bool {
   block.plots.get(@owner) is some(plot)
     and plot.use is :house(built)
-    and @height == (built.height() else 3.0)
+    and @height == built.height()
     and built.face(@span) returns _
     and identical(@face, built.face(@span))
     and @unseen_meters == built.unseen_meters(@span)

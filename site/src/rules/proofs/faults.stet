@@ -80,10 +80,19 @@ proof fn dead_end_is_reported(
     loop_is_reported(block, all_walls, water, found, roof, end, water.outfalls.keys())
   } else if water.outfalls[end].first_where(fall => runoff.step_of(block, fall) == :stuck)
       is some(stuck) {
-    if stuck.onto is some(yard) {
-      fault_is_reported(block, all_walls, water, found, roof, block.plots[yard], :closed_courtyard)
-    } else {
-      fault_is_reported(block, all_walls, water, found, roof, plot, :unmapped_ground)
+    match stuck.onto {
+      :plot(yard) => fault_is_reported(
+        block,
+        all_walls,
+        water,
+        found,
+        roof,
+        block.plots[yard],
+        :closed_courtyard,
+      )
+      :unmeasured(_) =>
+        fault_is_reported(block, all_walls, water, found, roof, plot, :unmeasured_drop)
+      :undrawn => fault_is_reported(block, all_walls, water, found, roof, plot, :unmapped_ground)
     }
   } else {
     prove suffers(block, water, plot, :slope_unrecorded)
