@@ -1,8 +1,9 @@
 import test_tabs { BrowserTab, css, open_tab }
 import ../rules/blocks { graded, lone_house }
+import ../rules/condition { Grade }
 import ../rules/face { Crack }
 import ../rules/geometry { Span }
-import ../steps { measure, open_wall, open_with, title }
+import ../steps { measure, open_wall, open_with, repairs, title }
 
 with test_tabs
 
@@ -93,9 +94,9 @@ test "a crack is placed from the end of its wall, which may not be the corner of
   expect tab.attribute(css(".crack"), "transform") == "translate(200 52)"
 }
 
-// This wall was 6 m long when it was found to be worn, and has since grown eastward to 9.
-fn open_grown_wall(cracks: [Crack] = []) -> BrowserTab {
-  tab = open_with(lone_house(graded(:worn, cracks: cracks)))
+// This wall was 6 m long when it was graded, and has since grown eastward to 9.
+fn open_grown_wall(grade: Grade = :worn, cracks: [Crack] = []) -> BrowserTab {
+  tab = open_with(lone_house(graded(grade, cracks: cracks)))
   tab.click("Open Sow")
   measure(tab, width: 9)
   tab.click("Walls")
@@ -170,11 +171,40 @@ test "giving another reason why a wall's end wasn't seen leaves the rest of it s
   expect tab.is_checked("Sound")
 }
 
+// The form, which is open at this wall of Sow's, and the report both say this of it.
+fn expect_told(tab: BrowserTab, side: Str, told: Str) {
+  expect tab.texts(css(".face .callout p")) == [told]
+  tab.click("Report")
+  expect tab.texts(css(".loose-ends li", showing: "{side} wall"))
+    == ["Sow: {side} wall, facing undrawn ground {told}"]
+  tab.click("Survey")
+}
+
+test "not seeing the rest of a wall leaves the part that was seen, with its crack and its repair" {
+  cracks: List<Crack> = each([], [Crack { meter: 1, width: :gaping }])
+  tab = open_grown_wall(grade: :failing, cracks: cracks)
+  tab.click("Not seen")
+  for reason in ["Nobody let us in", "It's covered up"] {
+    if reason != "Nobody let us in" { tab.type("Why not?", reason) }
+    expect tab.is_checked("Failing") and not tab.is_checked("Not seen")
+    expect tab.count(css(".crack")) == cracks.size
+    expect_told(tab, "south", "3 m not seen. {reason}.")
+    expect repairs(tab)
+      == ["Sow: south wall, facing undrawn ground 27.0 m², failing. Rebuild Urgent 202,500"]
+    tab.click("Survey")
+  }
+}
+
 test "a wall that wasn't seen is to be visited again, whichever end of it grows" {
   tab = open_with(lone_house(:unseen(:no_entry)))
   tab.click("Open Sow")
   measure(tab, west: each(-3, 0), width: 9)
-  tab.click("Report")
-  expect tab.texts(css(".loose-ends li", showing: "south wall"))
-    == ["Sow: south wall, facing undrawn ground Not visited yet."]
+  tab.click("Walls")
+  expect tab.texts(css(".walls li"))[0] == "North wall 9 m, facing undrawn ground To visit Unknown"
+  open_wall(tab, "South")
+  expect_told(tab, "south", "6 m not seen. Nobody let us in. 3 m not visited yet.")
+  tab.click("Back to Sow")
+  open_wall(tab, "North")
+  expect_told(tab, "north", "3 m not visited yet.")
+  expect tab.texts(css(".elevation text")) == ["Only partly visited"]
 }
