@@ -186,6 +186,18 @@ pub fn House.unseen_meters(self, span: Span) -> Int {
 
 pub fn House.enter(edit self, span: Span, entry: Entry) {
   spec shown = old @face(span)
+  spec is_all_seen = every meter in span.from..span.to {
+    (old self).face_at(Spot { side: span.side, meter }) is :seen(_)
+  }
+
+  // Saying that the rest of a face couldn't be seen never changes what was seen.
+  claim every spot: Spot {
+    if entry is :not_seen(_) | :obstacle(_)
+        and not is_all_seen
+        and (old self).face_at(spot) is :seen(_) {
+      identical(@face_at(spot), (old self).face_at(spot))
+    }
+  }
 
   // A meter that nobody saw stays as it was, unless the entry speaks of its whole face, marks a
   // crack in it, or gives another reason why it wasn't seen.
