@@ -39,6 +39,21 @@ pub fn face_name(block: Survey, wall: Wall, stretch: Stretch) -> Text {
   "{block.name_of(stretch.owner)}: {stretch.span.side.name} wall, {outlook(block, wall, stretch)}"
 }
 
+// What nobody has seen of a face. It has counts unless that's all of it, for one cause.
+pub fn unseen(stretch: Stretch) -> Text {
+  var sentences = List<Text>()
+  if stretch.obstacle is some(obstacle) {
+    sentences.push(if stretch.is_mixed() { "{stretch.hidden_meters()} m not seen." } else { "Not seen." })
+    sentences.push("{obstacle.label}.")
+  }
+
+  if stretch.unvisited_meters > 0 {
+    sentences.push(if stretch.is_mixed() { "{stretch.unvisited_meters} m not visited yet." } else { "Not visited yet." })
+  }
+
+  sentences.join(" ")
+}
+
 pub fn landing(block: Survey, onto: PlotId?) -> Text {
   if onto is some(id) { block.name_of(id) } else { "undrawn ground" }
 }

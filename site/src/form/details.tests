@@ -167,7 +167,7 @@ test "a crack moves with its house, but stays put when the house grows westward"
   tab.click("Back to Sow")
   measure(tab, west: 2, width: 9)
   expect cracks(tab, "South") == ["5"]
-  expect tab.has_text(css(".callout"), "nobody has seen 3 m of it")
+  expect tab.has_text(css(".callout"), "3 m not visited yet.")
 }
 
 test "meters that are cut off and added again are unvisited, until both steps are undone" {

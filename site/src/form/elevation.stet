@@ -14,9 +14,7 @@ pub view Elevation(stretch: Stretch, children: view()) {
     <svg viewBox="0 0 {width} 90" aria-hidden="true">
       <path class="plaster" d="M0 90 2 12Q9 -8 16 12H384Q391 -8 398 12L400 90Z"/>
       if state == :unknown {
-        <text x="200" y="56">
-          if stretch.face == :unvisited { "Not visited yet" } else { "Nobody could see this face" }
-        </text>
+        <text x="200" y="56">{caption(stretch.face == :unvisited, stretch.is_mixed())}</text>
       } else {
         <path class="beams" d="M20 24H390"/>
         if state.is_at_least(:worn) { <Streaks/> }
@@ -34,6 +32,13 @@ pub view Elevation(stretch: Stretch, children: view()) {
     </svg>
     <div class="meters">children()</div>
   </div>
+}
+
+table caption(is_to_visit: Bool, is_mixed: Bool) -> Str {
+  true | false => "Not visited yet"
+  true | true => "Only partly visited"
+  false | false => "Nobody could see this face"
+  false | true => "Only partly seen"
 }
 
 table outline_of(course: Course) -> Literal {

@@ -4,6 +4,7 @@ import ../notebook { enter }
 import ../rules/condition { grades }
 import ../rules/face { Course, Crack, Findings, Material, Obstacle, Width }
 import ../rules/walls { Stretch }
+import ../wording
 import ./elevation { Elevation }
 
 pub view FaceForm(stretch: Stretch) {
@@ -16,21 +17,22 @@ pub view FaceForm(stretch: Stretch) {
       :unvisited => <p class="muted">
         "Choose a condition, or “Not seen” if you couldn't look at it."
       </p>
-      :unseen(obstacle) => <ObstacleField stretch={stretch} obstacle={obstacle}/>
+      :unseen(_) => {}
       :seen(found) => <FindingsFields stretch={stretch} found={found}/>
     }
-    if stretch.face is :seen(_) and stretch.unseen_meters > 0 { <PartlySeen stretch={stretch}/> }
+    if stretch.is_mixed() { <UnseenPart stretch={stretch}/> }
+    if stretch.obstacle is some(obstacle) { <ObstacleField stretch={stretch} obstacle={obstacle}/> }
   </section>
 }
 
-view PartlySeen(stretch: Stretch) {
+view UnseenPart(stretch: Stretch) {
   <div class="callout queries">
-    <p>
-      "This wall has grown since it was described, and nobody has seen {stretch.unseen_meters} m of it."
-    </p>
-    <button class="small" on.click={enter(stretch, :same_all_along)}>
-      "I looked, and it's the same all along"
-    </button>
+    <p>{wording.unseen(stretch)}</p>
+    if stretch.face is :seen(_) {
+      <button class="small" on.click={enter(stretch, :same_all_along)}>
+        "I looked, and it's the same all along"
+      </button>
+    }
   </div>
 }
 
@@ -56,8 +58,8 @@ view ConditionChoices(stretch: Stretch) {
         type="radio"
         name="condition"
         checked={stretch.face is :unseen(_)}
-        disabled={not stretch.face.cracks().is_empty()}
-        on.change={enter(stretch, :not_seen(:no_entry))}
+        disabled={stretch.unseen_meters == 0 and not stretch.face.cracks().is_empty()}
+        on.change={enter(stretch, :not_seen(stretch.obstacle else :no_entry))}
       />
       "Not seen"
     </label>

@@ -80,7 +80,7 @@ test "when a wall grows, the part that nobody saw is neither sound nor forgotten
   if grade == "Sound" {
     expect tab.is_checked("Not seen")
   } else {
-    expect tab.is_checked("Worn") and tab.has_text(css(".callout"), "nobody has seen 6 m of it")
+    expect tab.is_checked("Worn") and tab.is_visible("6 m not seen. Nobody let us in.")
     tab.click("I looked, and it's the same all along")
     expect tab.count(css(".callout")) == 0
   }
@@ -105,11 +105,7 @@ fn open_grown_wall(grade: Grade = :worn, cracks: [Crack] = []) -> BrowserTab {
 }
 
 fn expect_unseen(tab: BrowserTab, meters: Int) {
-  expect tab.has_text(css(".face"), "nobody has seen {meters} m of it")
-  tab.click("Report")
-  expect tab.texts(css(".loose-ends li", showing: "south wall"))
-    == ["Sow: south wall, facing undrawn ground Nobody has seen {meters} m of it."]
-  tab.click("Survey")
+  expect_told(tab, "south", "{meters} m not visited yet.")
 }
 
 test "unseen meters stay unseen until one has a crack, or the surveyor has looked" {
@@ -207,4 +203,25 @@ test "a wall that wasn't seen is to be visited again, whichever end of it grows"
   open_wall(tab, "North")
   expect_told(tab, "north", "3 m not visited yet.")
   expect tab.texts(css(".elevation text")) == ["Only partly visited"]
+}
+
+test "a sound length is still sound when the rest couldn't be seen, and the reason outlasts more growth" {
+  tab = open_grown_wall(grade: :sound)
+  tab.click("Not seen")
+  tab.type("Why not?", "It's covered up")
+  expect tab.is_checked("Not seen") and tab.texts(css(".elevation text")) == ["Only partly seen"]
+  expect_told(tab, "south", "3 m not seen. It's covered up.")
+  resize_and_return(tab, 11)
+  expect_told(tab, "south", "3 m not seen. It's covered up. 2 m not visited yet.")
+  tab.click("Not seen")
+  expect_told(tab, "south", "5 m not seen. It's covered up.")
+  resize_and_return(tab, 6)
+  expect tab.is_checked("Sound") and tab.count(css(".face .callout")) == 0
+}
+
+fn resize_and_return(tab: BrowserTab, width: Int) {
+  tab.click("Back to Sow")
+  measure(tab, width: width)
+  tab.click("Walls")
+  open_wall(tab, "South")
 }

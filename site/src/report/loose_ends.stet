@@ -41,14 +41,9 @@ view UnseenFaces() {
   for id, wall in notebook.found.walls key id {
     for stretch in wall.stretches() key stretch.owner {
       if stretch.unseen_meters == 0 { continue }
-      why: Text = match stretch.face {
-        :seen(_) => "Nobody has seen {stretch.unseen_meters} m of it."
-        :unvisited => "Not visited yet."
-        :unseen(obstacle) => "Not seen. {obstacle.label}."
-      }
       <LooseEnd
         place={wording.face_name(notebook.block, wall, stretch)}
-        why={why}
+        why={wording.unseen(stretch)}
         on.open={cursor.show_face(stretch.owner, id)}
       />
     }

@@ -2,7 +2,7 @@
 // when a neighbor is drawn later and cuts one wall into two, or is removed and leaves two as one.
 import json { Json }
 import ./condition { worse }
-import ./face { Entry, Face, keeps_the_rest, says_the_same }
+import ./face { Entry, Face, Obstacle, keeps_the_rest, says_the_same }
 import ./geometry { Outline, Side, Span, Spot, is_same_meter }
 
 pub type Tenths = Decimal(1)
@@ -184,6 +184,25 @@ pub fn House.unseen_meters(self, span: Span) -> Int {
   count
 }
 
+// Those of the unseen meters that nobody has tried to see.
+pub fn House.unvisited_meters(self, span: Span) -> Int {
+  var count = 0
+  for meter in span.from..span.to {
+    if @face_at(Spot { side: span.side, meter }) == :unvisited { count += 1 }
+  }
+
+  count
+}
+
+// The first reason, from the north or west end, why a meter couldn't be seen.
+pub fn House.first_obstacle(self, span: Span) -> Obstacle? {
+  for meter in span.from..span.to {
+    if @face_at(Spot { side: span.side, meter }) is :unseen(obstacle) { return obstacle }
+  }
+
+  none
+}
+
 pub fn House.enter(edit self, span: Span, entry: Entry) {
   spec shown = old @face(span)
   spec is_all_seen = every meter in span.from..span.to {
@@ -218,7 +237,8 @@ pub fn House.enter(edit self, span: Span, entry: Entry) {
       (was, state) = ((old self).face_at(spot), @face_at(spot).condition())
       match entry {
         :grade(grade) if shown.allows(grade) => state == grade
-        :not_seen(_) => state == :unknown
+        :not_seen(obstacle) if is_all_seen or was is not :seen(_) =>
+          @face_at(spot) == :unseen(obstacle)
         :same_all_along if shown is :seen(_) => state == shown.condition()
         :crack(crack) if crack.meter == spot.meter and shown is :seen(_) =>
           state == worse((if was is :seen(_) { was } else { shown }).condition(), crack.width.least)
@@ -240,14 +260,16 @@ pub fn House.enter(edit self, span: Span, entry: Entry) {
 
   if not @face(span).accepts(entry) { return }
   known = @seen_part(span)
+  spares_the_seen = entry is :not_seen(_) and @unseen_meters(span) > 0
   for meter in span.from..span.to {
     invariant every spot: Spot {
       was = (old self).face_at(spot)
-      is_done = span.has(spot) and spot.meter < meter
+      is_done = span.has(spot) and spot.meter < meter and not (spares_the_seen and was is :seen(_))
       identical(@face_at(spot), if is_done { was.entered(entry, spot.meter, known) } else { was })
     }
 
     spot = Spot { side: span.side, meter }
+    if spares_the_seen and @face_at(spot) is :seen(_) { continue }
     record = @face_at(spot).entered(entry, meter, known)
     if record != :unvisited { @meters[spot] = record }
   }

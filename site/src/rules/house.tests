@@ -86,3 +86,24 @@ test "a grade that the cracks rule out makes no meter seen" {
   house.enter(east(0, 8), :grade(:sound))
   expect house == cracked_house()
 }
+
+test "a face counts its unseen and unvisited meters, and gives the first reason" (
+  drawn: List<Obstacle??>,
+) {
+  // A meter is unvisited, seen, or hidden by an obstacle.
+  meters = drawn[..min(drawn.size, 20)]
+  var house = House()
+  for meter, visit in meters {
+    obstacle = visit else continue
+    house.enter(
+      east(meter, meter + 1),
+      if obstacle is some(why) { :not_seen(why) } else { :grade(:worn) },
+    )
+  }
+
+  span = east(0, meters.size + 1)
+  reasons = meters.filter_map(visit => try visit)
+  expect house.unvisited_meters(span) == meters.count(visit => visit is none) + 1
+  expect house.unseen_meters(span) - house.unvisited_meters(span) == reasons.size
+  expect house.first_obstacle(span) == reasons.first()
+}

@@ -1,6 +1,6 @@
 // Finds the block's walls, and links the two faces of each one that's shared.
 import ./condition { Condition, worse }
-import ./face { Crack, Face }
+import ./face { Crack, Face, Obstacle }
 import ./geometry { Length, Outline, Side, Span, Spot }
 import ./house { Height, House, Tenths, assumed_height }
 import ./survey { Pair, Plot, PlotId, Survey }
@@ -14,6 +14,10 @@ pub data Stretch {
   height: Height?,
   face: Face,
   unseen_meters: Int,
+
+  // Some of those may be unvisited. The others couldn't be seen, and this is the first reason.
+  unvisited_meters: Int,
+  obstacle: Obstacle?,
 }
 
 fn Stretch.new(owner: PlotId, built: House, span: Span, beyond: PlotId?) -> Stretch {
@@ -24,7 +28,16 @@ fn Stretch.new(owner: PlotId, built: House, span: Span, beyond: PlotId?) -> Stre
     height: built.height(),
     face: built.face(span),
     unseen_meters: built.unseen_meters(span),
+    unvisited_meters: built.unvisited_meters(span),
+    obstacle: built.first_obstacle(span),
   }
+}
+
+pub fn Stretch.hidden_meters(self) -> Int { @unseen_meters - @unvisited_meters }
+
+// Whether its meters aren't all seen, all hidden or all unvisited.
+pub fn Stretch.is_mixed(self) -> Bool {
+  @unseen_meters > 0 and max(@hidden_meters(), @unvisited_meters) < @span.length()
 }
 
 // How far a crack is from the wall's north or west end, which is the same from both sides.
