@@ -51,3 +51,6 @@ pub fn repairs(tab: BrowserTab) -> List<Text> {
   tab.click("Report")
   tab.texts(css(".all-repairs tr:has(.site)"))
 }
+
+// What the page is asking about, if it's waiting for a yes or a no.
+pub fn question(tab: BrowserTab) -> List<Text> { tab.texts(css("dialog p")) }

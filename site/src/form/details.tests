@@ -1,9 +1,10 @@
 import test_tabs { BrowserTab, css, open_tab }
-import ../rules/blocks { add_sound_house, describe, graded, lone_house }
+import ../rules/blocks { add, add_sound_house, describe, graded, lay_roof, lone_house }
+import ../rules/condition { Grade }
 import ../rules/face { Crack, Face }
 import ../rules/geometry { Span }
 import ../rules/survey { Survey }
-import ../steps { measure, open_wall, open_with, title, trapped }
+import ../steps { measure, open_wall, open_with, question, repairs, title, trapped }
 
 with test_tabs
 
@@ -179,6 +180,41 @@ test "meters that are cut off and added again are unvisited, until both steps ar
   for _ in 0..2 { tab.click("Undo") }
   expect tab.is_visible("House, 6 by 6 m")
   expect conditions(tab) == ["Sound", "Sound", "Sound", "Sound"]
+}
+
+// Sow's roof slopes east to a street.
+fn open_sow(south: Grade) -> BrowserTab {
+  var block = lone_house(graded(south))
+  _ = add(edit block, :street, 6, 0, depth: 6)
+  lay_roof(edit block, 1, :east, [(:east, 1, :clear)])
+  tab = open_with(block)
+  tab.click("Open Sow")
+  tab
+}
+
+test "a change of size that would cut off a failing wall asks first" {
+  rebuild: Text = "Sow: south wall, facing undrawn ground 18.0 m², failing. Rebuild Urgent 135,000"
+  tab = open_sow(:failing)
+  measure(tab, west: -20, width: 7)
+  expect question(tab) == ["Sow: south wall, facing undrawn ground, would lose 6 m."]
+  tab.click("Cancel")
+  expect tab.is_visible("House, 6 by 6 m") and tab.is_disabled("Undo")
+  expect repairs(tab) == [rebuild]
+
+  tab.click("Survey")
+  measure(tab, west: -20, width: 7)
+  tab.click("Cut them off")
+  expect tab.is_visible("House, 7 by 6 m")
+  expect repairs(tab) == []
+  tab.click("Undo")
+  expect repairs(tab) == [rebuild] and tab.is_disabled("Undo")
+}
+
+test "nothing is asked about a move alone, or about a wall that's only worn" {
+  (south, width): (Grade, Int) = each((:failing, 6), (:worn, 7), (:worn, 5))
+  tab = open_sow(south)
+  measure(tab, west: -20, width: width)
+  expect question(tab) == [] and tab.is_enabled("Undo")
 }
 
 // An earlier version saved this. The house is 1 m wide, but has a record of a second meter.

@@ -1,5 +1,6 @@
 import test_tabs { BrowserTab, css, open_blank_tab, open_tab, wait }
-import ../steps { title }
+import ../rules/blocks { graded, lone_house }
+import ../steps { open_with, question, title }
 
 with test_tabs
 
@@ -44,6 +45,18 @@ test "a house that's drawn against another shares its wall, and can be moved and
   expect outline_of(tab, "House 1") == "24 16 5 4"
   stroke(tab, (28, 19), (30, 18))
   expect outline_of(tab, "House 1") == "24 16 7 3"
+}
+
+test "dragging a dot over a failing meter asks first" {
+  tab = open_with(lone_house(graded(:failing)))
+  tab.click("Move")
+  for (answer, outline) in [("Cancel", "0 0 6 6"), ("Cut them off", "0 0 5 6")] {
+    expect tab.is_disabled("Undo")
+    stroke(tab, (5, 5), (4, 5))
+    expect question(tab) == ["Sow: south wall, facing undrawn ground, would lose 1 m."]
+    tab.click(answer)
+    expect outline_of(tab, "Sow") == outline
+  }
 }
 
 test "nothing is drawn by a drag that overlaps, by one that's escaped, or by a click" {
