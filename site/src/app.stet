@@ -1,5 +1,6 @@
 // A condition survey for a block of adjoining mud-brick houses.
 import icons { Icon }
+import widgets/dialog
 import widgets/shortcuts { Command }
 import widgets/tabs
 import widgets/toasts
@@ -22,6 +23,9 @@ claim never uses Storage.set except [
   notebook.step_back,
   notebook.step_forward,
 ]
+
+// Only the surveyor's yes agrees to cut off a damaged meter.
+claim before notebook.place(_, _, agreed) { agreed.is_empty() or last dialog.confirm returned true }
 
 type Shortcut = undo | redo | cancel
 

@@ -4,7 +4,7 @@ import extra/undo
 import ./rules/assessment { assess }
 import ./rules/example { example_block }
 import ./rules/face { Entry }
-import ./rules/geometry { Outline }
+import ./rules/geometry { Outline, Spot }
 import ./rules/queries
 import ./rules/survey { PlotId, Survey }
 import ./rules/walls { Stretch, Wall }
@@ -31,7 +31,9 @@ pub fn enter(stretch: Stretch, entry: Entry) {
   save(it => it.enter(stretch.owner, stretch.span, entry))
 }
 
-pub fn place(id: PlotId, outline: Outline) { save(it => it.place(id, outline)) }
+pub fn place(id: PlotId, outline: Outline, agreed: [Spot] = []) {
+  save(it => it.place(id, outline, agreed: agreed))
+}
 
 pub fn confirm(wall: Wall) { save(it => queries.confirm(edit it, wall)) }
 

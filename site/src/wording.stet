@@ -43,12 +43,20 @@ pub fn face_name(block: Survey, wall: Wall, stretch: Stretch) -> Text {
 pub fn unseen(stretch: Stretch) -> Text {
   var sentences = List<Text>()
   if stretch.obstacle is some(obstacle) {
-    sentences.push(if stretch.is_mixed() { "{stretch.hidden_meters()} m not seen." } else { "Not seen." })
+    sentences.push(
+      if stretch.is_mixed() { "{stretch.hidden_meters()} m not seen." } else { "Not seen." }
+    )
     sentences.push("{obstacle.label}.")
   }
 
   if stretch.unvisited_meters > 0 {
-    sentences.push(if stretch.is_mixed() { "{stretch.unvisited_meters} m not visited yet." } else { "Not visited yet." })
+    sentences.push(
+      if stretch.is_mixed() {
+        "{stretch.unvisited_meters} m not visited yet."
+      } else {
+        "Not visited yet."
+      }
+    )
   }
 
   sentences.join(" ")

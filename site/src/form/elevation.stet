@@ -35,10 +35,10 @@ pub view Elevation(stretch: Stretch, children: view()) {
 }
 
 table caption(is_to_visit: Bool, is_mixed: Bool) -> Str {
-  true | false => "Not visited yet"
-  true | true => "Only partly visited"
+  true  | false => "Not visited yet"
+  true  | true  => "Only partly visited"
   false | false => "Nobody could see this face"
-  false | true => "Only partly seen"
+  false | true  => "Only partly seen"
 }
 
 table outline_of(course: Course) -> Literal {

@@ -349,3 +349,10 @@ pub spec fn House.would_lose_a_crack_or_spout(self, was: Outline, now: Outline) 
       and every after: Spot { not is_same_meter(was, before, now, after) }
   }
 }
+
+pub spec fn House.would_lose_damage_at(self, before: Spot, was: Outline, now: Outline) -> Bool {
+  was.has(before)
+    and @face_at(before) is :seen(found)
+    and found.grade is :damaged | :failing
+    and every after: Spot { not is_same_meter(was, before, now, after) }
+}

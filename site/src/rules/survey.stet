@@ -119,9 +119,17 @@ pub fn Survey.add(edit self, name: Str, outline: Outline, take use: Use) -> Plot
   id
 }
 
-// Moves or resizes a plot. `is_same_meter` says where its records go.
-pub fn Survey.place(edit self, id: PlotId, outline: Outline) {
+// Moves or resizes a plot. `is_same_meter` says where its records go. `agreed` has the meters that
+// the surveyor has agreed to lose.
+pub fn Survey.place(edit self, id: PlotId, outline: Outline, agreed: [Spot] = []) {
   claim if fails { identical(self, old self) }
+
+  // No damaged or failing meter is cut off without that agreement.
+  claim if succeeds and (old self).plots.get(id) is some(plot) and plot.use is :house(built) {
+    every spot: Spot {
+      if built.would_lose_damage_at(spot, plot.outline, outline) { agreed.has(spot) }
+    }
+  }
 
   claim every other: PlotId {
     other == id or identical(@plots.get(other), (old self).plots.get(other))
