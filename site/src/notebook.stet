@@ -31,7 +31,7 @@ pub fn enter(stretch: Stretch, entry: Entry) {
   save(it => it.enter(stretch.owner, stretch.span, entry))
 }
 
-pub fn place(id: PlotId, outline: Outline, agreed: [Spot] = []) {
+pub fn place(id: PlotId, outline: Outline, agreed: [Spot]) {
   save(it => it.place(id, outline, agreed: agreed))
 }
 

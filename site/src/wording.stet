@@ -1,6 +1,7 @@
 // The phrases that the form and the report both use.
 import ./rules/assessment { Assessment }
 import ./rules/faults { Fault }
+import ./rules/geometry { Spot }
 import ./rules/queries { Query }
 import ./rules/repairs { Repair }
 import ./rules/runoff { Runoff }
@@ -106,6 +107,17 @@ pub fn why_refused(refusal: Refusal) -> Text {
     :overlaps(name) => "That would overlap {name}."
     :cuts_off_records => "That would cut off a crack or a spout. Remove it first."
   }
+}
+
+// A sentence for each of the house's walls that has any of these meters.
+pub fn losses(block: Survey, found: Assessment, house: PlotId, meters: [Spot]) -> Text {
+  var sentences = List<Text>()
+  for (id, stretch) in found.faces_of(house) {
+    lost = meters.count(spot => stretch.span.has(spot))
+    if lost > 0 { sentences.push("{face_name(block, found.walls[id], stretch)}, would lose {lost} m.") }
+  }
+
+  sentences.join(" ")
 }
 
 pub fn question(block: Survey, wall: Wall, query: Query) -> Text {

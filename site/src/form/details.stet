@@ -3,6 +3,7 @@ import icons { Icon }
 import widgets/toasts
 import ../cursor
 import ../notebook
+import ../placing
 import ../rules/geometry { Outline }
 import ../rules/survey { Plot, PlotId }
 import ../wording
@@ -38,10 +39,10 @@ view Measurements(id: PlotId, outline: Outline) {
 
   fn apply(moving: PlotId, wanted: Outline) {
     @problem = none
-    notebook.place(moving, wanted) catch refusal { @problem = wording.why_refused(refusal) }
+    await placing.place(moving, wanted) catch refusal { @problem = wording.why_refused(refusal) }
   }
 
-  <form on.submit={apply(id, @draft)}>
+  <form on.submit={await apply(id, @draft)}>
     <div class="pair">
       <label>"West to east, in m" <input inputmode="numeric" value={edit @draft.width}/></label>
       <label>"North to south, in m" <input inputmode="numeric" value={edit @draft.depth}/></label>

@@ -43,12 +43,15 @@ test "measurements are refused, with the reason, if they overlap a plot or cut o
   for (width, shown) in [
     ("12", "That would overlap River Lane."),
     ("8", "That would cut off a crack or a spout. Remove it first."),
-    ("9", "House, 9 by 7 m"),
+    ("9", "Tapo: north wall, on Goat yard, would lose 2 m."),
   ] {
     tab.type("West to east, in m", width)
     tab.click("Apply measurements")
     expect tab.is_visible(shown)
   }
+
+  tab.click("Cut them off")
+  expect tab.is_visible("House, 9 by 7 m")
 }
 
 test "removing a house leaves the roofs above it with nowhere to drain, until that's undone" {
@@ -122,6 +125,7 @@ test "a wall that wasn't seen is still unknown when the house's other end is cor
 test "a correction doesn't spread a failing face to the wall beside it" {
   tab = open_three_houses(graded(:failing), graded(:sound))
   measure(tab, west: 1, width: 7)
+  tab.click("Cut them off")
   expect conditions(tab) == ["Failing", "Sound", "Sound", "Sound", "Sound"]
   tab.click("Report")
   expect tab.texts(css(".party li"))
@@ -141,6 +145,7 @@ test "a corrected north edge takes its own wall along, and leaves the cracks bes
   tab = open_tab("/")
   tab.click("Open Touré")
   measure(tab, north: 1, depth: 5)
+  tab.click("Cut them off")
   expect conditions(tab)[0] == "Sound"
   expect spouts(tab)
     == ["North edge, meter 3, over undrawn ground", "North edge, meter 9, over undrawn ground"]
@@ -156,6 +161,7 @@ test "the west edge can be corrected as far as a spout, and no further" {
   expect tab.is_visible("That would cut off a crack or a spout. Remove it first.")
   expect tab.is_visible("House, 12 by 8 m") and tab.is_disabled("Undo")
   measure(tab, west: 3, width: 9)
+  tab.click("Cut them off")
   expect spouts(tab) == ["South edge, meter 1, over Market Street"]
   expect cracks(tab, "Market Street") == ["2"]
 }
@@ -215,6 +221,49 @@ test "nothing is asked about a move alone, or about a wall that's only worn" {
   tab = open_sow(south)
   measure(tab, west: -20, width: width)
   expect question(tab) == [] and tab.is_enabled("Undo")
+}
+
+test "each wall that would lose damaged meters is named, with just those meters" {
+  tab = open_three_houses(graded(:damaged), graded(:failing))
+  measure(tab, width: 5)
+  expect question(tab) == [
+    "A: north wall, shared with B, would lose 1 m. A: north wall, shared with C, would lose 2 m.",
+  ]
+}
+
+test "only the damaged meters of a face are counted, and a neighbor's are left alone" {
+  var block = lone_house(graded(:worn))
+  block.enter(1, Span { side: :south, from: 3, to: 5 }, :grade(:damaged))
+  add_sound_house(edit block, "B", Outline { x: 0, y: -4, width: 6, depth: 4 })
+  block.enter(2, Span { side: :south, from: 0, to: 6 }, :grade(:failing))
+  tab = open_with(block)
+  tab.click("Open Sow")
+  measure(tab, width: 2)
+  expect question(tab) == ["Sow: south wall, facing undrawn ground, would lose 2 m."]
+}
+
+test "a change that's refused isn't asked about" {
+  tab = open_sow(:failing)
+  measure(tab, west: 2, width: 5)
+  expect tab.is_visible("That would overlap Plot 2.") and question(tab) == []
+  measure(tab, west: 1, north: 1, width: 5, depth: 5)
+  expect tab.is_visible("That would cut off a crack or a spout. Remove it first.")
+  expect question(tab) == []
+}
+
+test "a yes doesn't cover damage that another tab recorded while the question was open" {
+  tab = open_sow(:failing)
+  measure(tab, width: 5)
+  other = open_tab("/")
+  other.click("Open Sow")
+  open_wall(other, "North")
+  other.click("Damaged")
+  tab.click("Cut them off")
+  expect question(tab) == [
+    "Sow: north wall, facing undrawn ground, would lose 1 m. Sow: south wall, facing undrawn ground, would lose 1 m.",
+  ]
+  tab.click("Cut them off")
+  expect tab.is_visible("House, 5 by 6 m")
 }
 
 // An earlier version saved this. The house is 1 m wide, but has a record of a second meter.

@@ -97,6 +97,7 @@ test "a move that leaves a crack gaping on one side is queried, though the wall 
 test "a correction that leaves the cracks opposite each other keeps the wall confirmed" {
   tab = open_confirmed()
   measure(tab, west: 1, width: 7)
+  tab.click("Cut them off")
   expect tab.is_visible("House, 7 by 4 m")
   tab.click("Report")
   expect tab.is_visible("The survey is complete")

@@ -2,6 +2,7 @@
 import widgets/toasts
 import ../cursor
 import ../notebook
+import ../placing
 import ../rules/geometry { Outline }
 import ../rules/survey { PlotId }
 import ../typing
@@ -68,8 +69,10 @@ fn add(outline: Outline) {
   cursor.show_new_plot(id)
 }
 
-fn place(id: PlotId, outline: Outline) {
-  notebook.place(id, outline) catch refusal { warn(wording.why_refused(refusal)) }
+action place(id: PlotId, outline: Outline) {
+  skip if running
+
+  await placing.place(id, outline) catch refusal { warn(wording.why_refused(refusal)) }
 }
 
 fn warn(message: Str) { toasts.show(message, kind: :warning) }

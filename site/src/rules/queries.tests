@@ -131,7 +131,14 @@ test "whatever is moved, corrected or marked, only a query that was confirmed go
         y = Coordinate.of(was.y + shift) else continue
         depth =
           Length.of(if step is :move(_, _) { was.depth } else { was.depth - shift }) else continue
-        block.place(id, Outline { ..was, y, depth }) catch :cuts_off_records { continue }
+        agreed = List.filled_by(was.depth, meter => Spot {
+          side: if id == 1 { :east } else { :west },
+          meter,
+        })
+
+        block.place(id, Outline { ..was, y, depth }, agreed: agreed) catch :cuts_off_records {
+          continue
+        }
       }
       :mark(id, meter, width) => if before.stretch_of(id) is some(stretch)
           and meter < stretch.span.length() {

@@ -27,6 +27,9 @@ pub fn Pair.new(a: PlotId, b: PlotId) -> Pair { Pair { low: min(a, b), high: max
 
 pub type Refusal = overlaps(name: Text) | cuts_off_records
 
+// A change that's only made once the surveyor has agreed to lose these damaged or failing meters.
+pub data NeedsAgreement { meters: List<Spot> }
+
 pub type Survey {
   pub name: Text,
   pub prices: Rates = Rates {},
@@ -148,10 +151,16 @@ pub fn Survey.place(edit self, id: PlotId, outline: Outline, agreed: [Spot] = []
     @plots.get(id) is some(placed) and placed.outline == outline and is_same_plot(plot, placed)
   }
 
+  // Nobody is asked about a change that's refused anyway, or that loses no such meter.
   claim if (old self).plots.get(id) is some(plot) {
-    fails
-      == ((old self).obstacle(outline, moving: id) is not none
-        or (plot.use is :house(built) and built.would_lose_a_crack_or_spout(plot.outline, outline)))
+    is_refused = (old self).obstacle(outline, moving: id) is not none
+      or (plot.use is :house(built) and built.would_lose_a_crack_or_spout(plot.outline, outline))
+    is_unagreed = plot.use is :house(built) and any spot: Spot {
+      built.would_lose_damage_at(spot, plot.outline, outline) and not agreed.has(spot)
+    }
+
+    fails == (is_refused or is_unagreed)
+      and (fails NeedsAgreement { .. }) == (is_unagreed and not is_refused)
   }
 
   // No confirmation is made up, or comes to cover a crack that it didn't leave on one side only.
@@ -178,6 +187,8 @@ pub fn Survey.place(edit self, id: PlotId, outline: Outline, agreed: [Spot] = []
   was = @plots[id].outline
   if @plots[id].use is :house(built) {
     if not built.fits(was, outline) { fail Refusal.cuts_off_records }
+    lost = built.damage_cut_off(was, outline)
+    if not lost.all(spot => agreed.has(spot)) { fail NeedsAgreement { meters: lost } }
     @plots[id].use = :house(built.remeasured(was, outline))
   }
 
