@@ -108,3 +108,41 @@ test "the page says so if what the browser kept can't be read" {
   tab.reload()
   expect tab.has_text(css(".alert"), "couldn't be read")
 }
+
+const broken_survey = `{"name":"Sanfil","plots":[[1,`
+
+// Saves each unreadable survey that the menu offers, and returns what those files hold.
+fn rescued(tab: BrowserTab) -> List<Text> {
+  earlier = tab.downloads().size
+  tab.click("Block menu")
+  offers = tab.texts(css("[role=menuitem]", showing: "unreadable"))
+  tab.press("escape")
+  for offer in offers { choose(tab, offer) }
+  tab.downloads()[earlier..].map(file => file.body.utf8() else panic("this isn't text"))
+}
+
+fn start_a_block(tab: BrowserTab) {
+  choose(tab, "Start a new block")
+  tab.type("Name of the block", "Sankoré 4")
+  for button in ["Start", "Or add one and type its size"] { tab.click(button) }
+}
+
+test "a survey that can't be read can be saved as it is, even after other work and a reload" {
+  tab = open_tab("/")
+  tab.store(:unsent, "survey", broken_survey)
+  tab.reload()
+  tab.click("Save its text to a file")
+  expect tab.downloads().map(file => file.body.utf8()) == [broken_survey]
+  start_a_block(tab)
+  expect rescued(tab) == [broken_survey] and tab.count(css(".alert")) == 0
+  tab.reload()
+  expect rescued(tab) == [broken_survey] and tab.is_visible("Open House 1")
+}
+
+test "a browser that never had an unreadable survey offers none" {
+  tab = open_tab("/")
+  expect rescued(tab) == []
+  start_a_block(tab)
+  tab.reload()
+  expect rescued(tab) == [] and not tab.is_visible("Save its text to a file")
+}
