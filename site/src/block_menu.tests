@@ -146,3 +146,16 @@ test "a browser that never had an unreadable survey offers none" {
   tab.reload()
   expect rescued(tab) == [] and not tab.is_visible("Save its text to a file")
 }
+
+test "each unreadable text that the browser keeps is offered, however it's damaged" {
+  set_time_limit(2m)
+  breaks_a_rule = json.encode(example_block()).replace(`"failing"`, `"sound"`)
+  damaged: Text = each("", " Maïga\r\n\t\"\\ ", breaks_a_rule)
+  tab = open_tab("/")
+  tab.store(:unsent, "survey", broken_survey)
+  start_a_block(tab)
+  tab.store(:unsent, "survey", damaged)
+  expect rescued(tab) == [damaged, broken_survey]
+  start_a_block(tab)
+  expect rescued(tab) == [damaged] and tab.stored(:unsent, "survey.unread") == damaged
+}
