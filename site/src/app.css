@@ -31,7 +31,6 @@ h1 svg { width: 1.8rem; height: 1.8rem; fill: #e9c898 }
 .actions > :global(button):is(:hover, [aria-expanded="true"]) { background: #ffffff22 }
 
 main { max-width: 96rem; margin-inline: auto; padding: 1.4rem 1.5rem; outline: none }
-.alert { margin-bottom: 1rem }
 .survey { display: grid; grid-template-columns: minmax(0, 1fr); gap: 1.5rem; align-items: start }
 
 @media (min-width: 56rem) {

@@ -5,7 +5,7 @@ import widgets/shortcuts { Command }
 import widgets/tabs
 import widgets/toasts
 import widgets/tooltips
-import ./block_menu { BlockDialogs, BlockMenu }
+import ./block_menu { BlockDialogs, BlockMenu, UnreadableAlert }
 import ./cursor { Screen }
 import ./form/panel { FormPanel }
 import ./notebook
@@ -63,11 +63,7 @@ view Page() {
       <div class="actions"><UndoButtons/><BlockMenu/></div>
     </header>
     <main id="content" tabindex="-1">
-      if notebook.is_unreadable {
-        <p class="alert danger" role="alert">
-          "The survey in this browser couldn't be read, so this is the example."
-        </p>
-      }
+      <UnreadableAlert/>
       <tabs.Panel id="screens" class="screen">
         match cursor.screen {
           :survey => <div class="survey"><Workbench/><FormPanel/></div>

@@ -26,9 +26,26 @@ pub view BlockMenu() {
     <menus.MenuItem on.click={ask_to_start()}>"Start a new block"</menus.MenuItem>
     <menus.MenuItem on.click={@prompt = :rename}>"Rename this block"</menus.MenuItem>
     <menus.MenuItem on.click={save_file()}>"Save to a file"</menus.MenuItem>
+    for index, text in notebook.unreadable_texts key index {
+      <menus.MenuItem on.click={save_unreadable(text)}>
+        "Save the unreadable survey" if index > 0 { " ({index + 1})" }
+      </menus.MenuItem>
+    }
     <menus.MenuItem on.click={@prompt = :open}>"Open a file"</menus.MenuItem>
     <menus.MenuItem on.click={switch_to(example_block())}>"Show the example"</menus.MenuItem>
   </menus.Menu>
+}
+
+pub view UnreadableAlert() {
+  if not notebook.is_unreadable { return }
+
+  text = notebook.unreadable_texts.first() else return
+
+  <p class="alert danger" role="alert">
+    "The survey in this browser couldn't be read, so this is the example. "
+    <button class="link" on.click={save_unreadable(text)}>"Save its text to a file"</button>
+    ", or do that later from the Block menu."
+  </p>
 }
 
 pub view BlockDialogs() {
@@ -103,6 +120,8 @@ view FileForm() {
 fn save_file() {
   Files.download(File([json.encode(notebook.block)], "{notebook.block.name}.json"))
 }
+
+fn save_unreadable(text: Str) { Files.download(File([text], "Unreadable survey.json")) }
 
 action switch_to(next: Survey) {
   skip if running

@@ -155,7 +155,18 @@ test "each unreadable text that the browser keeps is offered, however it's damag
   tab.store(:unsent, "survey", broken_survey)
   start_a_block(tab)
   tab.store(:unsent, "survey", damaged)
+  tab.reload()
   expect rescued(tab) == [damaged, broken_survey]
   start_a_block(tab)
-  expect rescued(tab) == [damaged] and tab.stored(:unsent, "survey.unread") == damaged
+  expect rescued(tab) == [damaged, broken_survey]
+}
+
+test "a tab that's already open offers the unreadable survey too, whichever tab sets it aside" {
+  (first, second) = (open_tab("/"), open_tab("/"))
+  first.store(:unsent, "survey", broken_survey)
+  expect rescued(first) == [broken_survey]
+  first.store(:unsent, "survey", "nonsense")
+  expect rescued(first) == ["nonsense"]
+  start_a_block(second)
+  expect rescued(first) == ["nonsense"] and rescued(second) == ["nonsense"]
 }

@@ -21,6 +21,25 @@ pub live is_unreadable = @store.is_unreadable
 pub live can_undo = @history.can_undo()
 pub live can_redo = @history.can_redo()
 
+// The text of each survey that couldn't be read and that the browser still keeps, latest first.
+pub var unreadable_texts = List<Text>()
+
+live other_tabs = storage.watch("survey", on.outside_change: find_unreadable())
+
+task follow_unreadable {
+  restart on @is_unreadable
+
+  find_unreadable()
+}
+
+// At its next save, the slot moves such a text to "survey.unread", or "survey.unread.2" and so on.
+fn find_unreadable() {
+  var keys = Storage.keys(:unsent).filter(key => key.starts_with("survey.unread"))
+  keys.sort_by(key => (key.size, key[..]))
+  if @is_unreadable { keys.push("survey") }
+  @unreadable_texts = Set.of(keys.reversed().filter_map(key => Storage.get(:unsent, key))).keys()
+}
+
 // The page changes a face by `enter`, an outline by `place` and a confirmation by `confirm`. It's
 // proved that nothing which is passed to this function does any of those.
 pub fn change<R: Owned, E>(make_change: pure fn(edit Survey) -> R fails E) -> R fails E {

@@ -1,0 +1,1 @@
+.alert { display: block; margin-bottom: 1rem }
