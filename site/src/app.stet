@@ -9,6 +9,7 @@ import ./block_menu { BlockDialogs, BlockMenu, UnreadableAlert }
 import ./cursor { Screen }
 import ./form/panel { FormPanel }
 import ./notebook
+import ./placing
 import ./plan/pencil
 import ./plan/workbench { Workbench }
 import ./report/report { Report }
@@ -25,7 +26,10 @@ claim never uses Storage.set except [
 ]
 
 // Only the surveyor's yes agrees to cut off a damaged meter.
-claim before notebook.place(_, _, agreed) { agreed.is_empty() or last dialog.confirm returned true }
+claim before notebook.place(id, _, agreed) {
+  agreed.is_empty()
+    or (dialog.confirm returned true and placing.confirm_losing(id, agreed) returned true)
+}
 
 type Shortcut = undo | redo | cancel
 

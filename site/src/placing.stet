@@ -1,4 +1,4 @@
-// Moves or resizes a plot, whether by the form or by a drag, and asks before it cuts off any damage.
+// Moves or resizes a plot, from the form or by a drag, and asks before that cuts off any damage.
 import widgets/dialog
 import ./notebook
 import ./rules/geometry { Outline, Spot }
@@ -7,16 +7,16 @@ import ./wording
 
 // It asks again if more would be lost by the time of the answer, as after an entry in another tab.
 pub fn place(id: PlotId, outline: Outline) {
-  var agreed = List<Spot>()
-  loop {
-    notebook.place(id, outline, agreed) catch NeedsAgreement(needed) {
-      if not await confirm_losing(id, needed.meters) { return }
-      agreed = needed.meters
-      continue
-    }
-
-    return
+  var at_stake = attempt(id, outline, [])
+  while at_stake is some(meters) and await confirm_losing(id, meters) {
+    at_stake = attempt(id, outline, meters)
   }
+}
+
+// Makes the change, or else returns the meters that have to be agreed to first.
+fn attempt(id: PlotId, outline: Outline, agreed: [Spot]) -> List<Spot>? {
+  notebook.place(id, outline, agreed) catch NeedsAgreement(needed) { return needed.meters }
+  none
 }
 
 fn confirm_losing(house: PlotId, meters: [Spot]) -> Bool {

@@ -114,7 +114,9 @@ pub fn losses(block: Survey, found: Assessment, house: PlotId, meters: [Spot]) -
   var sentences = List<Text>()
   for (id, stretch) in found.faces_of(house) {
     lost = meters.count(spot => stretch.span.has(spot))
-    if lost > 0 { sentences.push("{face_name(block, found.walls[id], stretch)}, would lose {lost} m.") }
+    if lost > 0 {
+      sentences.push("{face_name(block, found.walls[id], stretch)}, would lose {lost} m.")
+    }
   }
 
   sentences.join(" ")

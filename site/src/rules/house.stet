@@ -289,9 +289,11 @@ pub fn House.fits(self, was: Outline, now: Outline) -> Bool {
 pub fn House.damage_cut_off(self, was: Outline, now: Outline) -> List<Spot> {
   claim every spot: Spot { result.has(spot) == @would_lose_damage_at(spot, was, now) }
 
-  @meters.keys().filter(spot => was.has(spot)
-    and was.carry(spot, now) is none
-    and @face_at(spot).condition().is_at_least(:damaged))
+  @meters.keys().filter(
+    spot => was.has(spot)
+      and was.carry(spot, now) is none
+      and @face_at(spot).condition().is_at_least(:damaged)
+  )
 }
 
 // Keeps the records of the meters that are on both outlines. A survey that was saved by an earlier

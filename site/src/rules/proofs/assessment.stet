@@ -85,17 +85,67 @@ proof fn spare_spouts_are_mended(block: Survey, found: Assessment) {
   require found.water.is_true_to(block), found.has_the_faults_of(block)
   require found.has_the_repairs_of(block)
   claim found.leaves_no_spare_spout(block)
+
+  prove every fault in found.faults {
+    if fault.cause == :spare_spout {
+      any repair in found.repairs { repair.job == :drainage(fault.place, :spare_spout) }
+    }
+  }
+}
+
+proof fn wet_wall_is_soaked(block: Survey, found: Assessment, plot: Plot, spot: Spot, id: WallId) {
+  require found.water.is_true_to(block), found.has_the_faults_of(block), block.has(plot)
+  require runoff.pours_against_a_wall(block, plot, spot)
+  require found.walls.get(id) is some(wall)
+    and wall.id() == id
+    and walls.is_true_to(block, wall)
+    and wall.has(plot.id, spot)
+  claim found.is_soaked(id)
+
+  spec wall = found.walls[id]
+  prove wall.stretch_of(plot.id) is some(ours) and ours.span.has(spot)
+  faults.spout_soaks_its_wall(
+    block,
+    found.walls.values(),
+    found.water,
+    found.faults,
+    plot,
+    spot,
+    wall,
+  )
 }
 
 proof fn wet_walls_are_soaked(block: Survey, found: Assessment) {
   require found.water.is_true_to(block), found.has_the_faults_of(block)
   require found.has_the_walls_of(block)
   claim found.calls_no_wet_wall_dry(block)
+
+  prove every roof, plot in block.plots {
+    every spot: Spot {
+      every id, wall in found.walls {
+        if runoff.pours_against_a_wall(block, plot, spot) and wall.has(roof, spot) {
+          found.is_soaked(id)
+        }
+      }
+    }
+  } by {
+    wet_wall_is_soaked(block, found, plot, spot, id)
+  }
 }
 
 proof fn free_water_is_measured(block: Survey, found: Assessment) {
   require found.water.is_true_to(block), found.water.flags_trapped_roofs(block)
   claim found.trusts_no_missing_height(block)
+
+  prove every roof, plot in block.plots {
+    every spot: Spot {
+      every _, other in block.plots {
+        if runoff.spouts_onto_a_guess(block, plot, spot, other) { found.water.is_trapped(roof) }
+      }
+    }
+  } by {
+    runoff.missing_height_traps(block, found.water, plot, spot, other)
+  }
 }
 
 proof fn complete_means_measured(block: Survey, found: Assessment) {

@@ -1,4 +1,5 @@
-// Shows that wherever trapped water ends, there's a fault that names its roof.
+// Shows that wherever trapped water ends, there's a fault that names its roof, and that a spout
+// against a taller house soaks its wall.
 part of faults
 
 spec fn are_the_faults(block: Survey, all_walls: [Wall], water: Runoff, found: [Fault]) -> Bool {
@@ -101,4 +102,35 @@ proof fn dead_end_is_reported(
       or suffers(block, water, plot, :no_spout)
       or suffers(block, water, plot, :blocked_spout)
   }
+}
+
+// If no other spout runs, the fault is one of those that wet the whole low edge.
+pub proof fn spout_soaks_its_wall(
+  block: Survey,
+  all_walls: [Wall],
+  water: Runoff,
+  found: [Fault],
+  plot: Plot,
+  spot: Spot,
+  wall: Wall,
+) {
+  require are_the_faults(block, all_walls, water, found), block.has(plot)
+  require pours_against_a_wall(block, plot, spot)
+  require any listed in all_walls { identical(listed, wall) }
+  require wall.stretch_of(plot.id) is some(ours) and ours.span.has(spot)
+  claim any fault in found { fault.soaks.has(wall.id()) }
+
+  cause = if not water.outfalls[plot.id].is_empty() {
+    Cause.spout_at_a_wall
+  } else if suffers(block, water, plot, :blocked_spout) {
+    :blocked_spout
+  } else if suffers(block, water, plot, :no_spout) {
+    :no_spout
+  } else {
+    :higher_roof
+  }
+
+  prove wets(block, water, plot, cause, spot)
+  prove suffers(block, water, plot, cause)
+  prove soaks(block, water, plot, cause, wall)
 }

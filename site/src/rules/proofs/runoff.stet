@@ -53,3 +53,31 @@ pub proof fn shares_the_loop(block: Survey, water: Runoff, roof: PlotId, other: 
 
   flow.shares_the_loop(water.network, roof, other)
 }
+
+// An open spout on the low edge points at another house, and one of the two has no height.
+pub spec fn spouts_onto_a_guess(block: Survey, plot: Plot, spot: Spot, other: Plot) -> Bool {
+  plot.use is :house(built)
+    and built.spouts.get(spot) is some(:clear | :broken)
+    and slopes_toward(built, spot.side)
+    and plot.outline.looks_onto(spot, other.outline)
+    and lacks_a_height(block, built, other.id)
+}
+
+pub proof fn missing_height_traps(
+  block: Survey,
+  water: Runoff,
+  plot: Plot,
+  spot: Spot,
+  other: Plot,
+) {
+  require water.is_true_to(block), water.flags_trapped_roofs(block)
+  require block.has(plot), block.has(other), spouts_onto_a_guess(block, plot, spot, other)
+  claim water.is_trapped(plot.id)
+
+  if plot.use is :house(built) {
+    fall = Outfall { spot, spout: built.spouts[spot], onto: :unmeasured(other.id) }
+    prove block.is_beyond(plot.outline, spot, other.id)
+    prove runs(block, plot, fall)
+    prove water.outfalls[plot.id].has(fall)
+  }
+}
