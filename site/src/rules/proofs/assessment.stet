@@ -86,6 +86,17 @@ proof fn spare_spouts_are_mended(block: Survey, found: Assessment) {
   require found.has_the_repairs_of(block)
   claim found.leaves_no_spare_spout(block)
 
+  // Each such spout is a fault of its roof, and each such fault has its repair.
+  prove every _, plot in block.plots {
+    if plot.use is :house(built) {
+      every spot, spout in built.spouts {
+        if spout != :clear and not runoff.slopes_toward(built, spot.side) {
+          faults.suffers(block, found.water, plot, :spare_spout)
+        }
+      }
+    }
+  }
+
   prove every fault in found.faults {
     if fault.cause == :spare_spout {
       any repair in found.repairs { repair.job == :drainage(fault.place, :spare_spout) }
@@ -103,7 +114,6 @@ proof fn wet_wall_is_soaked(block: Survey, found: Assessment, plot: Plot, spot: 
   claim found.is_soaked(id)
 
   spec wall = found.walls[id]
-  prove wall.stretch_of(plot.id) is some(ours) and ours.span.has(spot)
   faults.spout_soaks_its_wall(
     block,
     found.walls.values(),

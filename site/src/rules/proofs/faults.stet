@@ -131,6 +131,5 @@ pub proof fn spout_soaks_its_wall(
   }
 
   prove wets(block, water, plot, cause, spot)
-  prove suffers(block, water, plot, cause)
   prove soaks(block, water, plot, cause, wall)
 }

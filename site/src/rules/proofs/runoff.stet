@@ -77,7 +77,6 @@ pub proof fn missing_height_traps(
   if plot.use is :house(built) {
     fall = Outfall { spot, spout: built.spouts[spot], onto: :unmeasured(other.id) }
     prove block.is_beyond(plot.outline, spot, other.id)
-    prove runs(block, plot, fall)
     prove water.outfalls[plot.id].has(fall)
   }
 }
