@@ -115,7 +115,7 @@ pub fn losses(block: Survey, found: Assessment, house: PlotId, meters: [Spot]) -
   for (id, stretch) in found.faces_of(house) {
     lost = meters.count(spot => stretch.span.has(spot))
     if lost > 0 {
-      sentences.push("{face_name(block, found.walls[id], stretch)}, would lose {lost} m.")
+      sentences.push("{face_name(block, found.walls[id], stretch)}, would lose {lost} m of them.")
     }
   }
 

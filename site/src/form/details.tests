@@ -43,7 +43,7 @@ test "measurements are refused, with the reason, if they overlap a plot or cut o
   for (width, shown) in [
     ("12", "That would overlap River Lane."),
     ("8", "That would cut off a crack or a spout. Remove it first."),
-    ("9", "Tapo: north wall, on Goat yard, would lose 2 m."),
+    ("9", "Tapo: north wall, on Goat yard, would lose 2 m of them."),
   ] {
     tab.type("West to east, in m", width)
     tab.click("Apply measurements")
@@ -202,7 +202,7 @@ test "a change of size that would cut off a failing wall asks first" {
   rebuild: Text = "Sow: south wall, facing undrawn ground 18.0 m², failing. Rebuild Urgent 135,000"
   tab = open_sow(:failing)
   measure(tab, west: -20, width: 7)
-  expect question(tab) == ["Sow: south wall, facing undrawn ground, would lose 6 m."]
+  expect question(tab) == ["Sow: south wall, facing undrawn ground, would lose 6 m of them."]
   tab.click("Cancel")
   expect tab.is_visible("House, 6 by 6 m") and tab.is_disabled("Undo")
   expect repairs(tab) == [rebuild]
@@ -227,7 +227,7 @@ test "each wall that would lose damaged meters is named, with just those meters"
   tab = open_three_houses(graded(:damaged), graded(:failing))
   measure(tab, width: 5)
   expect question(tab) == [
-    "A: north wall, shared with B, would lose 1 m. A: north wall, shared with C, would lose 2 m.",
+    "A: north wall, shared with B, would lose 1 m of them. A: north wall, shared with C, would lose 2 m of them.",
   ]
 }
 
@@ -239,7 +239,7 @@ test "only the damaged meters of a face are counted, and a neighbor's are left a
   tab = open_with(block)
   tab.click("Open Sow")
   measure(tab, width: 2)
-  expect question(tab) == ["Sow: south wall, facing undrawn ground, would lose 2 m."]
+  expect question(tab) == ["Sow: south wall, facing undrawn ground, would lose 2 m of them."]
 }
 
 test "a change that's refused isn't asked about" {
@@ -260,7 +260,7 @@ test "a yes doesn't cover damage that another tab recorded while the question wa
   other.click("Damaged")
   tab.click("Cut them off")
   expect question(tab) == [
-    "Sow: north wall, facing undrawn ground, would lose 1 m. Sow: south wall, facing undrawn ground, would lose 1 m.",
+    "Sow: north wall, facing undrawn ground, would lose 1 m of them. Sow: south wall, facing undrawn ground, would lose 1 m of them.",
   ]
   tab.click("Cut them off")
   expect tab.is_visible("House, 5 by 6 m")

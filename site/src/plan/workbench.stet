@@ -19,12 +19,14 @@ pub view Workbench() {
   >
     <Toolbar/>
     <Zoomable label="Plan of the block" class="sheet">
+      // A finger's short drag would also be a click, which could answer the question that it opens.
       <Plan
         aria-hidden="true"
         data-tool={pencil.tool}
         on.pointerdown={pencil.press(event)}
         on.pointermove={pencil.follow(event)}
         on.pointerup={pencil.release(event)}
+        on.touchend={if pencil.tool == :arrange { event.prevent_default() }}
         on.pointercancel={pencil.cancel()}
       >
         <Highlight/>

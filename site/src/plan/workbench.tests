@@ -1,5 +1,7 @@
+import json
 import test_tabs { BrowserTab, css, open_blank_tab, open_tab, wait }
 import ../rules/blocks { graded, lone_house }
+import ../rules/geometry { Outline }
 import ../steps { open_with, question, title }
 
 with test_tabs
@@ -53,10 +55,30 @@ test "dragging a dot over a failing meter asks first" {
   for (answer, outline) in [("Cancel", "0 0 6 6"), ("Cut them off", "0 0 5 6")] {
     expect tab.is_disabled("Undo")
     stroke(tab, (5, 5), (4, 5))
-    expect question(tab) == ["Sow: south wall, facing undrawn ground, would lose 1 m."]
+    expect question(tab) == ["Sow: south wall, facing undrawn ground, would lose 1 m of them."]
     tab.click(answer)
     expect outline_of(tab, "Sow") == outline
   }
+}
+
+// A short drag is also a tap, which the browser sends to whatever is there once the finger is up.
+test "the finger that ends a drag doesn't answer the question that opens under it" {
+  tab = open_blank_tab()
+  tab.add_touch_screen()
+  tab.resize(390, 740)
+  tab.visit("/")
+  var block = lone_house(graded(:failing))
+  block.place(1, Outline { x: 24, y: 13, width: 6, depth: 6 })
+  tab.store(:unsent, "survey", json.encode(block))
+  tab.click("Move")
+  tab.finger_down(css(".plan"), 29.2, 18.5)
+  tab.finger_move(css(".plan"), 28.7, 18.5)
+  tab.finger_up()
+  wait(1s)
+  expect outline_of(tab, "Sow") == "24 13 6 6"
+
+  (dot, yes) = (tab.bounding_box(css(".handle")), tab.bounding_box("Cut them off"))
+  expect yes.x < dot.x < yes.x + yes.width and yes.y < dot.y < yes.y + yes.height
 }
 
 test "nothing is drawn by a drag that overlaps, by one that's escaped, or by a click" {
