@@ -1,9 +1,10 @@
 // A roof's slope and spouts, and where they send its water.
 import icons { Icon }
+import widgets/toasts
 import ../notebook
 import ../rules/faults
 import ../rules/geometry { Side, Spot }
-import ../rules/house { House, Slope, Spout }
+import ../rules/house { House, Slope, Spout, read_height }
 import ../rules/runoff
 import ../rules/survey { Plot }
 import ../wording
@@ -12,6 +13,16 @@ import ./fault_note { FaultNotes }
 
 fn change_roof(plot: Plot, make_change: pure fn(edit House)) {
   notebook.change(block => block.change_house(plot.id, make_change))
+}
+
+// An emptied field takes the height back.
+fn enter_height(plot: Plot, typed: Str) {
+  height = read_height(typed)
+  if height is none and not typed.is_blank() {
+    return toasts.show("A height is from 1.5 to 15 m, with one decimal at most.", kind: :warning)
+  }
+
+  change_roof(plot, it => it.set_height(height))
 }
 
 fn beneath(plot: Plot, spot: Spot) -> Text {
@@ -39,8 +50,8 @@ pub view RoofForm(plot: Plot, built: House) {
     "Height of the roof in meters"
     <input
       inputmode="decimal"
-      value={built.height()}
-      on.change={change_roof(plot, it => it.set_height(value))}
+      value={built.height()?.text() else ""}
+      on.change={enter_height(plot, value)}
     />
   </label>
   <section>

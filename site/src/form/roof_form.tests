@@ -60,6 +60,21 @@ test "raising a roof dams its neighbor, and a height that makes no sense isn't s
   }
 }
 
+test "a height may have a comma, and one that's refused is told what's allowed" {
+  (field, allowed) =
+    ("Height of the roof in meters", "A height is from 1.5 to 15 m, with one decimal at most.")
+  tab = open_tab("/")
+  open_roof(tab, "Tapo")
+  tab.type(field, "2,5")
+  tab.press("enter")
+  expect tab.value(field) == "2.5" and not tab.is_visible(allowed)
+  tab.type(field, each("2.75", "20", "tall"))
+  tab.press("enter")
+  expect tab.value(field) == "2.5" and tab.is_visible(allowed)
+  tab.click("Undo")
+  expect tab.value(field) == "3.4" and tab.is_disabled("Undo")
+}
+
 test "a roof's page says where its water is left, when the next has no height" {
   tab = open_tab("/")
   open_roof(tab, "Traoré")

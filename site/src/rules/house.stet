@@ -1,6 +1,7 @@
 // What's recorded about one house. Its walls are kept a meter at a time, so the record still holds
 // when a neighbor is drawn later and cuts one wall into two, or is removed and leaves two as one.
 import json { Json }
+import unicode
 import ./condition { worse }
 import ./face { Entry, Face, Obstacle, keeps_the_rest, says_the_same }
 import ./geometry { Outline, Side, Span, Spot, is_same_meter }
@@ -9,6 +10,20 @@ pub type Tenths = Decimal(1)
 pub type Height = Tenths where 1.5 <= it <= 15, "Give a height from 1.5 to 15 meters."
 
 pub const assumed_height: Height = 3.0
+
+// Reads a height in the digits and the decimal mark of any keyboard. It's never rounded.
+pub fn read_height(typed: Str) -> Height? {
+  var plain = ""
+  for char in unicode.trim(typed).chars {
+    if unicode.digit_value(char) is some(digit) {
+      plain.add("{digit}")
+    } else {
+      plain.push_char(if char is ',' | '٫' { '.' } else { char })
+    }
+  }
+
+  Height.of(try Tenths.read(plain))
+}
 
 pub table Slope | label: Str | low_side: Side? {
   north         | "North"    | :north
