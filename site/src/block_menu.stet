@@ -11,8 +11,9 @@ import ./plan/pencil
 import ./rules/example { example_block }
 import ./rules/survey { Survey }
 import ./rules/survey_file
+import ./year_forms { YearForm }
 
-type Prompt = start | rename | open
+type Prompt = start | rename | year | open
 
 var prompt: Prompt? = none
 
@@ -25,6 +26,7 @@ pub view BlockMenu() {
     }
     <menus.MenuItem on.click={ask_to_start()}>"Start a new block"</menus.MenuItem>
     <menus.MenuItem on.click={@prompt = :rename}>"Rename this block"</menus.MenuItem>
+    <menus.MenuItem on.click={@prompt = :year}>"Set the year"</menus.MenuItem>
     <menus.MenuItem on.click={save_file()}>"Save to a file"</menus.MenuItem>
     for index, text in notebook.unreadable_texts key index {
       <menus.MenuItem on.click={save_unreadable(text)}>
@@ -64,6 +66,7 @@ pub view BlockDialogs() {
           accept="Rename"
           on.name={notebook.change(block => block.name = copy value)}
         />
+        :year => <YearForm on.done={@prompt = none}/>
         :open => <FileForm/>
       }
     </dialog.Dialog>
@@ -118,7 +121,7 @@ view FileForm() {
 }
 
 fn save_file() {
-  Files.download(File([json.encode(notebook.block)], "{notebook.block.name}.json"))
+  Files.download(File([json.encode(notebook.block)], "{notebook.block.title()}.json"))
 }
 
 fn save_unreadable(text: Str) { Files.download(File([text], "Unreadable survey.json")) }

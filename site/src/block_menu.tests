@@ -1,12 +1,7 @@
 import test_tabs { BrowserTab, css, open_tab }
-import ./steps { title, trapped }
+import ./steps { choose, title, trapped }
 
 with test_tabs
-
-fn choose(tab: BrowserTab, item: Str) {
-  tab.click("Block menu")
-  tab.click(item)
-}
 
 fn open_file(tab: BrowserTab, contents: [u8]) {
   choose(tab, "Open a file")

@@ -11,6 +11,11 @@ pub fn open_with(block: Survey) -> BrowserTab {
 
 pub fn title(tab: BrowserTab) -> Text { tab.texts(css("#form-title"))[0] }
 
+pub fn choose(tab: BrowserTab, item: Str) {
+  tab.click("Block menu")
+  tab.click(item)
+}
+
 // Opens one of the present house's walls, by the name of what's beyond it.
 pub fn open_wall(tab: BrowserTab, toward: Str) { tab.click(css(".walls button", showing: toward)) }
 
@@ -38,6 +43,12 @@ pub fn measure(
 // The houses that the plan flags.
 pub fn trapped(tab: BrowserTab) -> List<Text> {
   tab.texts(css(".name:has(.flag) text:first-child"))
+}
+
+// Turns to the report, and reads its heading.
+pub fn heading(tab: BrowserTab) -> Text {
+  tab.click("Report")
+  tab.texts(css(".report h2"))[0]
 }
 
 // Turns to the report, and reads the figures at its top.

@@ -11,7 +11,7 @@ pub view Overview() {
   live ground = notebook.block.plots.values().filter(plot => not plot.is_house())
 
   <header>
-    <h2 id="form-title" tabindex="-1">{notebook.block.name}</h2>
+    <h2 id="form-title" tabindex="-1">{notebook.block.title()}</h2>
     <Advice/>
   </header>
   if notebook.block.plots.is_empty() {

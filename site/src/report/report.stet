@@ -18,7 +18,7 @@ pub view Report() {
         <p class="muted">
           "Repair report for {notebook.block.houses().size.with_noun("household", "households")}"
         </p>
-        <h2>{notebook.block.name}</h2>
+        <h2>{notebook.block.title()}</h2>
       </div>
       <button class="primary" on.click={Window.print()}><Icon name={icons.printer}/>"Print"</button>
     </header>

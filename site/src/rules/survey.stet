@@ -4,6 +4,7 @@ import ./face { Entry, Face, Mismatch, says_the_same }
 import ./geometry { Outline, Side, Span, Spot }
 import ./house { House, keeps_records }
 import ./rates { Rates }
+import ./years { Dating, TooEarly, Year }
 
 pub type PlotId = Int
 
@@ -32,6 +33,7 @@ pub data NeedsAgreement { meters: List<Spot> }
 
 pub type Survey {
   pub name: Text,
+  dating: Dating? = none,
   pub prices: Rates = Rates {},
   pub readonly plots: Map<PlotId, Plot> = Map(),
 
@@ -54,6 +56,24 @@ pub type Survey {
 pub Survey is Json
 
 pub fn Survey.new(name: Str) -> Survey { Survey { name } }
+
+pub fn Survey.year(self) -> Year? { @dating?.year }
+
+// The latest year that has been closed.
+pub fn Survey.follows(self) -> Year? { @dating?.follows }
+
+pub fn Survey.title(self) -> Text {
+  if @year() is some(year) { "{@name} {year}" } else { @name }
+}
+
+pub fn Survey.set_year(edit self, year: Year) {
+  claim fails == ((old self).follows() is some(closed) and year <= closed)
+  claim if fails { identical(self, old self) } else { @year() == year }
+  claim @follows() == (old self).follows()
+
+  if @follows() is some(closed) and year <= closed { fail TooEarly { follows: closed } }
+  @dating = Dating { year, follows: @follows() }
+}
 
 pub fn Survey.houses(self) -> List<Plot> { @plots.values().filter(plot => plot.is_house()) }
 
