@@ -20,6 +20,7 @@ claim never uses Storage.set except [
   notebook.enter,
   notebook.place,
   notebook.confirm,
+  notebook.start_year,
   notebook.open,
   notebook.step_back,
   notebook.step_forward,

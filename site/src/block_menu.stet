@@ -11,9 +11,9 @@ import ./plan/pencil
 import ./rules/example { example_block }
 import ./rules/survey { Survey }
 import ./rules/survey_file
-import ./year_forms { YearForm }
+import ./year_forms { NewYearForm, YearForm }
 
-type Prompt = start | rename | year | open
+type Prompt = start | rename | year | new_year | open
 
 var prompt: Prompt? = none
 
@@ -27,7 +27,8 @@ pub view BlockMenu() {
     <menus.MenuItem on.click={ask_to_start()}>"Start a new block"</menus.MenuItem>
     <menus.MenuItem on.click={@prompt = :rename}>"Rename this block"</menus.MenuItem>
     <menus.MenuItem on.click={@prompt = :year}>"Set the year"</menus.MenuItem>
-    <menus.MenuItem on.click={save_file()}>"Save to a file"</menus.MenuItem>
+    <menus.MenuItem on.click={@prompt = :new_year}>"Start a new year"</menus.MenuItem>
+    <menus.MenuItem on.click={save_file(notebook.block)}>"Save to a file"</menus.MenuItem>
     for index, text in notebook.unreadable_texts key index {
       <menus.MenuItem on.click={save_unreadable(text)}>
         "Save the unreadable survey" if index > 0 { " ({index + 1})" }
@@ -67,6 +68,7 @@ pub view BlockDialogs() {
           on.name={notebook.change(block => block.name = copy value)}
         />
         :year => <YearForm on.done={@prompt = none}/>
+        :new_year => <NewYearForm on.save={save_file(value)} on.done={@prompt = none}/>
         :open => <FileForm/>
       }
     </dialog.Dialog>
@@ -120,9 +122,7 @@ view FileForm() {
   </div>
 }
 
-fn save_file() {
-  Files.download(File([json.encode(notebook.block)], "{notebook.block.title()}.json"))
-}
+fn save_file(block: Survey) { Files.download(File([json.encode(block)], "{block.title()}.json")) }
 
 fn save_unreadable(text: Str) { Files.download(File([text], "Unreadable survey.json")) }
 

@@ -8,6 +8,7 @@ import ./rules/geometry { Outline, Spot }
 import ./rules/queries
 import ./rules/survey { PlotId, Survey }
 import ./rules/walls { Stretch, Wall }
+import ./rules/years { Year }
 
 var history = undo.History<Survey>.new(max_steps: 100)
 
@@ -40,8 +41,8 @@ fn find_unreadable() {
   @unreadable_texts = Set.of(keys.reversed().filter_map(key => Storage.get(:unsent, key))).keys()
 }
 
-// The page changes a face by `enter`, an outline by `place` and a confirmation by `confirm`. It's
-// proved that nothing which is passed to this function does any of those.
+// Faces, memories, outlines and confirmations are changed by the functions below this one. It's
+// proved that nothing which is passed to this function changes any of those.
 pub fn change<R: Owned, E>(make_change: pure fn(edit Survey) -> R fails E) -> R fails E {
   save(it => it.amend(make_change))
 }
@@ -55,6 +56,8 @@ pub fn place(id: PlotId, outline: Outline, agreed: [Spot]) {
 }
 
 pub fn confirm(wall: Wall) { save(it => queries.confirm(edit it, wall)) }
+
+pub fn start_year(closing: Year, year: Year) { save(it => it.start_year(closing, year)) }
 
 pub fn open(next: Survey) { save(it => it = copy next) }
 

@@ -16,6 +16,14 @@ pub fn choose(tab: BrowserTab, item: Str) {
   tab.click(item)
 }
 
+// Closes 2026, if the survey has no year of its own.
+pub fn start_year(tab: BrowserTab, year: Int = 2027) {
+  choose(tab, "Start a new year")
+  if tab.is_visible("Closing year") { tab.type("Closing year", "2026") }
+  tab.type("New year", "{year}")
+  tab.click("Start")
+}
+
 // Opens one of the present house's walls, by the name of what's beyond it.
 pub fn open_wall(tab: BrowserTab, toward: Str) { tab.click(css(".walls button", showing: toward)) }
 

@@ -1,6 +1,7 @@
 // What a surveyor records about one face of a wall.
 import json { Json }
 import ./condition { Condition, Grade, worse }
+import ./years { Year }
 
 pub table Material | label: Str {
   round_brick      | "Round mud brick"
@@ -47,6 +48,9 @@ pub Findings is Json
 
 // Only a face that was seen has anywhere to keep a grade.
 pub type Face = unvisited | unseen(Obstacle) | seen(Findings)
+
+// What was found in one meter, in the latest closed year in which it was seen.
+pub data Memory { year: Year, findings: Findings }
 
 pub fn Face.condition(self) -> Condition {
   claim (result == :unknown) == (self is not :seen(_))

@@ -3,8 +3,9 @@
 import json { Json }
 import unicode
 import ./condition { worse }
-import ./face { Entry, Face, Obstacle, keeps_the_rest, says_the_same }
+import ./face { Entry, Face, Memory, Obstacle, keeps_the_rest, says_the_same }
 import ./geometry { Outline, Side, Span, Spot, is_same_meter }
+import ./years { Year }
 
 pub type Tenths = Decimal(1)
 pub type Height = Tenths where 1.5 <= it <= 15, "Give a height from 1.5 to 15 meters."
@@ -49,17 +50,21 @@ pub type House {
   pub slope: Slope = :unrecorded,
   pub spouts: Map<Spot, Spout> = Map(),
   meters: Map<Spot, Face> = Map(),
+  memories: Map<Spot, Memory> = Map(),
 }
   claim every spot, record in @meters {
     if record is :seen(found) {
       every crack in found.cracks { crack.meter == spot.meter }
     }
   }
+  claim every spot, memory in @memories {
+    every crack in memory.findings.cracks { crack.meter == spot.meter }
+  }
 
 pub House is Json { last_height as "height" }
 
 pub fn House.new() -> House {
-  claim every spot: Spot { result.face_at(spot) == :unvisited }
+  claim every spot: Spot { result.face_at(spot) == :unvisited and result.memory_at(spot) is none }
   claim result.height() is none
 
   House { has_height: false }
@@ -81,6 +86,31 @@ pub fn House.set_height(edit self, height: Height?) {
 pub fn House.drawn_height(self) -> Height { @height() else assumed_height }
 
 pub fn House.face_at(self, spot: Spot) -> Face { @meters.get(spot) else :unvisited }
+
+pub fn House.memory_at(self, spot: Spot) -> Memory? { @memories.get(spot) }
+
+// Turns this year's findings into memories, and leaves every meter unvisited.
+pub fn House.close_year(edit self, year: Year) {
+  claim is_closed(old self, year, self)
+
+  for spot, record in @meters {
+    if record is :seen(findings) { @memories[spot] = Memory { year, findings } }
+  }
+
+  @meters = Map()
+}
+
+// A meter that wasn't seen in the year keeps the memory that it had.
+pub spec fn is_closed(was: House, year: Year, now: House) -> Bool {
+  identical(now, House { ..was, meters: now.meters, memories: now.memories })
+    and every spot: Spot {
+      now.face_at(spot) == :unvisited and if was.face_at(spot) is :seen(findings) {
+        identical(now.memory_at(spot), some(Memory { year, findings }))
+      } else {
+        identical(now.memory_at(spot), was.memory_at(spot))
+      }
+    }
+}
 
 // A length of wall is as bad as its worst meter.
 pub fn House.face(self, span: Span) -> Face {

@@ -1,8 +1,8 @@
 // The whole record of one block. All else that the page shows is worked out from this.
 import json { Json }
-import ./face { Entry, Face, Mismatch, says_the_same }
+import ./face { Entry, Face, Memory, Mismatch, says_the_same }
 import ./geometry { Outline, Side, Span, Spot }
-import ./house { House, keeps_records }
+import ./house { House, is_closed, keeps_records }
 import ./rates { Rates }
 import ./years { Dating, TooEarly, Year }
 
@@ -75,6 +75,44 @@ pub fn Survey.set_year(edit self, year: Year) {
   @dating = Dating { year, follows: @follows() }
 }
 
+// `closing` is the year to close, if the survey doesn't have one yet.
+pub fn Survey.start_year(edit self, closing: Year, year: Year) {
+  spec closed = (old self).year() else closing
+
+  claim fails == (year <= closed)
+  claim if fails { identical(self, old self) }
+  claim if succeeds { @year() == year and @follows() == closed }
+  claim if succeeds { @confirmed.is_empty() and @confirmed_in_part.is_empty() }
+
+  // Nothing from an earlier year counts as seen.
+  claim every id: PlotId {
+    every spot: Spot { fails or @face_at(id, spot) == :unvisited }
+  }
+
+  // All else stays.
+  claim every id: PlotId { @plots.has(id) == (old self).plots.has(id) }
+  claim every id, was in (old self).plots { fails or is_next_year(was, closed, @plots[id]) }
+  claim identical((@name, @prices, @back_to_back), old (@name, @prices, @back_to_back))
+
+  follows = @year() else closing
+  if year <= follows { fail TooEarly { follows } }
+  for _, edit plot in @plots {
+    if edit plot.use is :house(built) { built.close_year(follows) }
+  }
+
+  @dating = Dating { year, follows }
+  (@confirmed, @confirmed_in_part) = (Map(), Map())
+}
+
+spec fn is_next_year(was: Plot, closed: Year, now: Plot) -> Bool {
+  identical(now, Plot { ..was, use: now.use })
+    and if was.use is :house(built) {
+      now.use is :house(changed) and is_closed(built, closed, changed)
+    } else {
+      now.use == was.use
+    }
+}
+
 pub fn Survey.houses(self) -> List<Plot> { @plots.values().filter(plot => plot.is_house()) }
 
 pub fn Survey.name_of(self, id: PlotId) -> Text { @plots[id].name }
@@ -94,6 +132,10 @@ pub fn Survey.face_at(self, id: PlotId, spot: Spot) -> Face {
   }
 }
 
+pub fn Survey.memory_at(self, id: PlotId, spot: Spot) -> Memory? {
+  (try (try @plots.get(id)).house()).memory_at(spot)
+}
+
 // Whether this is the plot that's just outside a spot, or is none and nothing has been drawn there.
 pub spec fn Survey.is_beyond(self, outline: Outline, spot: Spot, beyond: PlotId?) -> Bool {
   (if beyond is some(drawn) { @plots.has(drawn) })
@@ -108,6 +150,13 @@ pub fn Survey.amend<R: Owned, E>(edit self, make_change: pure fn(edit Survey) ->
   claim every id, _ in @plots {
     every spot: Spot { @face_at(id, spot) == (old self).face_at(id, spot) }
   }
+
+  // It has the memories that it had too, and a new one has none.
+  claim every id, _ in @plots {
+    every spot: Spot { @memory_at(id, spot) == (old self).memory_at(id, spot) }
+  }
+
+  claim @follows() == (old self).follows()
 
   claim every id, plot in @plots {
     if (old self).plots.get(id) is some(was) { plot.outline == was.outline }

@@ -1,4 +1,4 @@
-import ./blocks { graded, lone_house }
+import ./blocks { describe_side, graded, lone_house }
 import ./face { Crack }
 import ./geometry { Spot }
 
@@ -36,4 +36,25 @@ test "a file is turned away if a crack is kept under another meter than its own"
   wrong = each("4", "99", "-9223372036854775808")
   expect json.try_decode<Survey>(text.replace(`"meter":3,"width"`, "\"meter\":{wrong},\"width\""))
     is none
+}
+
+test "a meter remembers the latest closed year in which it was seen" {
+  var block = lone_house(graded(:failing))
+  block.start_year(2026, 2027)
+  describe_side(edit block, 1, :north, graded(:worn))
+  describe_side(edit block, 1, :south, :unseen(:no_entry))
+  block.start_year(2027, 2030)
+  block.start_year(2030, 2031)
+  north = block.memory_at(1, Spot { side: :north, meter: 0 })
+  south = block.memory_at(1, Spot { side: :south, meter: 5 })
+  expect north?.year == 2027 and north?.findings.grade == :worn
+  expect south?.year == 2026 and south?.findings.grade == :failing
+}
+
+test "a file is turned away if its year isn't later than the one that it follows" {
+  var block = Survey("Test")
+  block.start_year(2026, 2027)
+  text = json.encode(block)
+  expect json.try_decode<Survey>(text) == block
+  expect json.try_decode<Survey>(text.replace("2027", each("2026", "20270"))) is none
 }
