@@ -20,6 +20,7 @@ claim never uses Storage.set except [
   notebook.enter,
   notebook.place,
   notebook.confirm,
+  notebook.check,
   notebook.start_year,
   notebook.open,
   notebook.step_back,

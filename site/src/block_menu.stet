@@ -122,7 +122,9 @@ view FileForm() {
   </div>
 }
 
-fn save_file(block: Survey) { Files.download(File([json.encode(block)], "{block.title()}.json")) }
+fn save_file(block: Survey) {
+  Files.download(File([json.encode(block)], "{block.title()}.json"))
+}
 
 fn save_unreadable(text: Str) { Files.download(File([text], "Unreadable survey.json")) }
 

@@ -41,8 +41,8 @@ fn find_unreadable() {
   @unreadable_texts = Set.of(keys.reversed().filter_map(key => Storage.get(:unsent, key))).keys()
 }
 
-// Faces, memories, outlines and confirmations are changed by the functions below this one. It's
-// proved that nothing which is passed to this function changes any of those.
+// Faces, memories, outlines, checks and confirmations are changed by the functions below this one.
+// It's proved that nothing which is passed to this function changes any of those.
 pub fn change<R: Owned, E>(make_change: pure fn(edit Survey) -> R fails E) -> R fails E {
   save(it => it.amend(make_change))
 }
@@ -56,6 +56,8 @@ pub fn place(id: PlotId, outline: Outline, agreed: [Spot]) {
 }
 
 pub fn confirm(wall: Wall) { save(it => queries.confirm(edit it, wall)) }
+
+pub fn check(id: PlotId) { save(it => it.check(id)) }
 
 pub fn start_year(closing: Year, year: Year) { save(it => it.start_year(closing, year)) }
 

@@ -32,6 +32,13 @@ pub fn open_roof(tab: BrowserTab, house: Str) {
   tab.click("Roof")
 }
 
+// Presses "I checked this" for a roof or a courtyard, from the report or the form's first page.
+pub fn check(tab: BrowserTab, plot: Str) {
+  for button in ["Survey", "Open {plot}"] { tab.click(button) }
+  if tab.is_visible("Roof") { tab.click("Roof") }
+  for button in ["I checked this", "Back to Block"] { tab.click(button) }
+}
+
 // Changes some of the present house's measurements, all at once.
 pub fn measure(
   tab: BrowserTab,

@@ -93,9 +93,9 @@ pub fn journey(block: Survey, water: Runoff, start: PlotId) -> Text {
   sentences.join(" ")
 }
 
-// What the survey lacks at a roof, and what follows from that.
+// What the survey lacks at a roof or a courtyard, and what follows from that.
 pub fn gap(block: Survey, water: Runoff, fault: Fault) -> Text {
-  if not fault.cause.traps { return "{fault.cause.label}." }
+  if not fault.cause.traps or fault.sources.is_empty() { return "{fault.cause.label}." }
   said = "{fault.cause.label}, so water from {names(block, fault.sources)} counts as trapped."
   if fault.cause != :unmeasured_drop { return said }
   needed = water.heights_needed(block, fault.place)

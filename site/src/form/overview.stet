@@ -71,6 +71,7 @@ view HouseRow(plot: Plot) {
       if faces.any(((id, _)) => found.queried.has(id)) {
         <span class="badge warning">"Queried"</span>
       }
+      if plot.is_unchecked { <span class="badge">"Roof unchecked"</span> }
       if found.water.is_trapped(plot.id) { <span class="badge wet">"Water trapped"</span> }
       if found.urgent().any(repair => repair.payers.has(plot.id)) {
         <span class="badge danger">"Urgent"</span>

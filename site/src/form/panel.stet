@@ -5,6 +5,7 @@ import ../notebook
 import ../rules/house { House }
 import ../rules/survey { Plot }
 import ../wording
+import ./check_note { CheckNote }
 import ./details { Details }
 import ./fault_note { FaultNotes }
 import ./heading { Heading }
@@ -51,7 +52,11 @@ view CourtyardForm(plot: Plot, has_drain: Bool) {
     />
     "It has a working drain to the street"
   </label>
-  <FaultNotes faults={notebook.found.faults.filter(fault => fault.place == plot.id)}/>
+  if plot.is_unchecked {
+    <CheckNote plot={plot}/>
+  } else {
+    <FaultNotes faults={notebook.found.faults.filter(fault => fault.place == plot.id)}/>
+  }
   <Details plot={plot}/>
 }
 

@@ -9,6 +9,7 @@ import ../rules/runoff
 import ../rules/survey { Plot }
 import ../wording
 import ./cascade { Cascade }
+import ./check_note { CheckNote }
 import ./fault_note { FaultNotes }
 
 fn change_roof(plot: Plot, make_change: pure fn(edit House)) {
@@ -32,6 +33,7 @@ fn beneath(plot: Plot, spot: Spot) -> Text {
 pub view RoofForm(plot: Plot, built: House) {
   at_walls = faults.spouts_at_walls(notebook.block, notebook.found.water, plot, built)
 
+  if plot.is_unchecked { <CheckNote plot={plot}/> }
   <fieldset class="choices">
     <legend>"The roof slopes down to the"</legend>
     for slope in Slope.all {
@@ -74,7 +76,7 @@ view SpoutRow(plot: Plot, spot: Spot, spout: Spout, is_at_a_wall: Bool) {
   <li>
     <span>
       "{spot.side.label} edge, meter {spot.meter + 1}, over {beneath(plot, spot)}"
-      if not is_running {
+      if not is_running and not plot.is_unchecked {
         <small class="muted idle">
           if is_at_a_wall { "It pours against a taller house." } else { "No water leaves here." }
         </small>

@@ -141,7 +141,7 @@ view Name(plot: Plot) {
       <text class="flag" y="-1.2">"water trapped"</text>
     } else if plot.use is :courtyard(has_drain) {
       <text class="note" y="1">
-        if has_drain { "has a drain" } else { "no drain" }
+        if plot.is_unchecked { "unchecked" } else if has_drain { "has a drain" } else { "no drain" }
       </text>
     }
   </g>

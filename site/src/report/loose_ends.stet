@@ -26,10 +26,13 @@ pub view LooseEnds() {
         />
       }
       for fault in found.survey_gaps() key (fault.place, fault.cause) {
+        plot = block.plots[fault.place]
         <LooseEnd
-          place="{block.name_of(fault.place)}: roof"
+          place={if plot.is_house() { "{plot.name}: roof" } else { plot.name }}
           why={wording.gap(block, found.water, fault)}
-          on.open={cursor.show_roof(fault.place)}
+          on.open={
+            if plot.is_house() { cursor.show_roof(plot.id) } else { cursor.show_plot(plot.id) }
+          }
         />
       }
       <UnseenFaces/>

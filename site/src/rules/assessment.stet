@@ -50,7 +50,8 @@ pub fn assess(block: Survey) -> Assessment {
   claim result.leaves_no_spare_spout(block)
   claim result.calls_no_wet_wall_dry(block)
   claim result.trusts_no_missing_height(block)
-  claim if result.is_complete() { is_all_measured(block) }
+  claim result.trusts_nothing_unchecked(block)
+  claim if result.is_complete() { is_all_measured(block) and is_all_checked(block) }
   claim if result.is_complete() { is_all_seen(block) and has_no_unasked_crack(block) }
   claim if result.is_complete() { has_no_unasked_mismatch(block) }
 
@@ -197,10 +198,11 @@ spec fn Assessment.frees(self, roof: PlotId) -> Bool {
   }
 }
 
-// A blocked or broken spout off the low edge has its job, whatever else is wrong with the roof.
+// A blocked or broken spout off the low edge has its job, whatever else is wrong with the roof,
+// once that's been checked.
 spec fn Assessment.leaves_no_spare_spout(self, block: Survey) -> Bool {
   every roof, plot in block.plots {
-    if plot.use is :house(built) {
+    if plot.use is :house(built) and not plot.is_unchecked {
       every spot, spout in built.spouts {
         if spout is :blocked | :broken and not runoff.slopes_toward(built, spot.side) {
           any repair in @repairs { repair.job == :drainage(roof, :spare_spout) }
@@ -240,6 +242,27 @@ spec fn Assessment.trusts_no_missing_height(self, block: Survey) -> Bool {
       }
     }
   }
+}
+
+// An unchecked roof or courtyard is a gap in the survey, has no drainage repair and soaks no wall.
+// Water that comes to it is trapped, and goes no further.
+spec fn Assessment.trusts_nothing_unchecked(self, block: Survey) -> Bool {
+  every id, plot in block.plots {
+    if plot.is_unchecked and plot.use is not :street {
+      (any gap in @survey_gaps() { gap.place == id })
+        and (every repair in @repairs { not (repair.job is :drainage(place, _) and place == id) })
+        and (every fault in @faults { fault.place != id or fault.soaks.is_empty() })
+        and (not plot.is_house() or @water.is_trapped(id))
+        and every other: PlotId {
+          not @water.pours_onto(id, other)
+            and (not @water.pours_onto(other, id) or @water.is_trapped(other))
+        }
+    }
+  }
+}
+
+spec fn is_all_checked(block: Survey) -> Bool {
+  every _, plot in block.plots { not plot.is_unchecked or plot.use is :street }
 }
 
 spec fn is_all_measured(block: Survey) -> Bool {
@@ -350,7 +373,7 @@ pub fn Assessment.is_complete(self) -> Bool {
     == (@queried.is_empty()
       and (every fault in @faults {
         fault.cause is not :slope_unrecorded | :height_unrecorded | :unmapped_ground
-          | :unmeasured_drop
+          | :unmeasured_drop | :unchecked_roof | :unchecked_yard
       })
       and every stretch in @stretches() { stretch.unseen_meters == 0 })
 

@@ -106,6 +106,16 @@ pub fn generated(cells: [Cell]) -> Survey {
   block
 }
 
+// The same block a year later, with all its plots checked but these.
+pub fn with_unchecked(take block: Survey, ids: [Choice]) -> Survey {
+  block.start_year(2026, 2027)
+  for id in block.plots.keys() {
+    if not ids.has(id) { block.check(id) }
+  }
+
+  block
+}
+
 fn house_in(cell: Cell) -> House {
   var built = House()
   side = cell.side

@@ -9,6 +9,8 @@ part proofs/faults
 
 // A cause that has no remedy is a gap in the survey, and not a job for a mason.
 pub table Cause     | traps: Bool | label: Str                                       | remedy: Str? {
+  unchecked_roof    | true        | "The roof hasn't been checked this year"         | none
+  unchecked_yard    | true        | "The courtyard hasn't been checked this year"    | none
   slope_unrecorded  | true        | "The roof's slope isn't recorded"                | none
   unmapped_ground   | true        | "A spout pours onto ground that isn't drawn"     | none
   unmeasured_drop   | true        | "A spout pours toward a roof that may be higher" | none
@@ -29,6 +31,7 @@ pub data Fault { place: PlotId, cause: Cause, sources: List<PlotId>, soaks: List
 
 // Whether this is wrong with a plot.
 pub spec fn suffers(block: Survey, water: Runoff, plot: Plot, cause: Cause) -> Bool {
+  if plot.is_unchecked { return is_gap_in_unchecked(plot, cause) }
   :house(built) = plot.use
     else return cause == :closed_courtyard
       and plot.use is :courtyard(false)
@@ -56,7 +59,17 @@ pub spec fn suffers(block: Survey, water: Runoff, plot: Plot, cause: Cause) -> B
         and not wets(block, water, plot, :spout_at_a_wall, spot)
         and not (falls.is_empty() and has_spout and slopes_toward(built, spot.side))
     }
-    :closed_courtyard => false
+    :closed_courtyard | :unchecked_roof | :unchecked_yard => false
+  }
+}
+
+// Nothing is said of an unchecked plot's drainage, but a height that's missing is still asked for.
+spec fn is_gap_in_unchecked(plot: Plot, cause: Cause) -> Bool {
+  match plot.use {
+    :house(built) =>
+      cause == :unchecked_roof or (cause == :height_unrecorded and built.height() is none)
+    :courtyard(_) => cause == :unchecked_yard
+    :street => false
   }
 }
 
@@ -87,7 +100,7 @@ spec fn wets(block: Survey, water: Runoff, plot: Plot, cause: Cause, spot: Spot)
     :spout_at_a_wall => not falls.is_empty() and pours_against_a_wall(block, plot, spot)
     :circling => any fall in falls { fall.spot == spot and water.comes_back(plot.id, fall) }
     :slope_unrecorded | :height_unrecorded | :unmapped_ground | :unmeasured_drop => false
-    :hollow | :closed_courtyard | :spare_spout => false
+    :hollow | :closed_courtyard | :spare_spout | :unchecked_roof | :unchecked_yard => false
   }
 }
 
@@ -124,7 +137,7 @@ spec fn comes_to(water: Runoff, roof: PlotId, plot: Plot) -> Bool {
 pub spec fn Fault.is_true_to(self, block: Survey, all_walls: [Wall], water: Runoff) -> Bool {
   block.plots.get(@place) is some(plot)
     and suffers(block, water, plot, @cause)
-    and not @sources.is_empty()
+    and (not @sources.is_empty() or @cause == :unchecked_yard)
     and (every roof: PlotId { @sources.has(roof) == comes_to(water, roof, plot) })
     and every id: WallId {
       @soaks.has(id)
@@ -247,6 +260,12 @@ fn faults_at(
         found.push(Fault { place, cause, sources, soaks: soaked })
       }
     }
+    :courtyard(_) if plot.is_unchecked => found.push(Fault {
+      place,
+      cause: :unchecked_yard,
+      sources: sources_of(water, routes, plot),
+      soaks: [],
+    })
     :courtyard(false) => {
       sources = sources_of(water, routes, plot)
       prove every roof: PlotId {
@@ -285,8 +304,14 @@ fn roof_faults(
     is_listed(result, cause) == suffers(block, water, plot, cause)
   }
 
-  falls = water.outfalls[plot.id]
   var found = List<(Cause, List<Spot>)>()
+  if plot.is_unchecked {
+    found.push((:unchecked_roof, []))
+    if built.height() is none { found.push((:height_unrecorded, [])) }
+    return found
+  }
+
+  falls = water.outfalls[plot.id]
   if falls.is_empty() { found.push(why_water_stays(block, plot, built)) }
   prove falls.is_empty() or slopes_toward(built, falls[0].spot.side)
   prove every cause: Cause {

@@ -1,4 +1,6 @@
-import ./blocks { Cell, add, generated, lay_roof, measured, set_roof, terrace }
+import ./blocks {
+  Cell, Choice, add, generated, lay_roof, measured, set_roof, terrace, with_unchecked,
+}
 import ./geometry { Side, Span }
 import ./survey { Pair }
 
@@ -65,6 +67,17 @@ test "water is followed no further than a missing height, but its broken spout i
   ]
 }
 
+test "an unchecked roof has no fault but its gaps, and the water that comes to it stops there" {
+  var block = two_roofs_to_a_street()
+  lay_roof(edit block, 2, :east, [(:east, 1, :broken), (:north, 1, :blocked)])
+  block = with_unchecked(block, [2])
+  expect faults_in(block)
+    == [Fault { place: 2, cause: :unchecked_roof, sources: [1, 2], soaks: [] }]
+  block.change_house(2, built => built.set_height(none))
+  expect faults_in(block).map(fault => fault.cause)
+    == [:unmeasured_drop, :unchecked_roof, :height_unrecorded]
+}
+
 test "a closed courtyard soaks every wall round it, even of a house that sends it no water" {
   var block = terrace(1)
   yard = add(edit block, :courtyard(false), 4, 0)
@@ -117,8 +130,9 @@ test "a blocked spout traps water only if no other runs" {
 
 test "a roof is trapped just when a plain model says so, and then a fault says why" (
   cells: List<Cell>,
+  unchecked: List<Choice>,
 ) {
-  block = generated(cells)
+  block = with_unchecked(generated(cells), unchecked[..min(unchecked.size, each(0, 3))])
   (water, found) = (Runoff(block), faults_in(block))
   for plot in block.houses() {
     expect water.is_trapped(plot.id) == not gets_away(block, plot, [])
@@ -129,6 +143,7 @@ test "a roof is trapped just when a plain model says so, and then a fault says w
 
 // Follows every drop across the ground's squares, with none of the code that it checks.
 fn gets_away(block: Survey, plot: Plot, crossed: List<PlotId>) -> Bool {
+  if plot.is_unchecked { return false }
   :house(built) = plot.use else return plot.use != :courtyard(false)
   if crossed.has(plot.id) { return false }
   var has_left = false
@@ -150,8 +165,9 @@ fn gets_away(block: Survey, plot: Plot, crossed: List<PlotId>) -> Bool {
 test "the walls that are soaked are those that a plain model wets" (
   cells: List<Cell>,
   are_shared: Bool,
+  unchecked: List<Choice>,
 ) {
-  var block = generated(cells)
+  var block = with_unchecked(generated(cells), unchecked[..min(unchecked.size, each(0, 3))])
   for a in 1..=12 {
     for b in 1..a { block.set_shared(Pair(a, b), are_shared) }
   }
@@ -187,6 +203,7 @@ fn wet_edges(block: Survey) -> Set<(Int, Int)> {
 
 // `left_by` has each roof that this water has crossed, and the spout that it left by.
 fn rain_on(block: Survey, plot: Plot, left_by: List<(PlotId, Spot)>, edit wet: Set<(Int, Int)>) {
+  if plot.is_unchecked { return }
   if plot.use == :courtyard(false) {
     for side in Side.all { wet_side(plot, side, edit wet) }
   }

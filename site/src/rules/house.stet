@@ -64,7 +64,10 @@ pub type House {
 pub House is Json { last_height as "height" }
 
 pub fn House.new() -> House {
-  claim every spot: Spot { result.face_at(spot) == :unvisited and result.memory_at(spot) is none }
+  claim every spot: Spot {
+    result.face_at(spot) == :unvisited and result.memory_at(spot) is none
+  }
+
   claim result.height() is none
 
   House { has_height: false }
@@ -102,14 +105,14 @@ pub fn House.close_year(edit self, year: Year) {
 
 // A meter that wasn't seen in the year keeps the memory that it had.
 pub spec fn is_closed(was: House, year: Year, now: House) -> Bool {
-  identical(now, House { ..was, meters: now.meters, memories: now.memories })
-    and every spot: Spot {
-      now.face_at(spot) == :unvisited and if was.face_at(spot) is :seen(findings) {
+  identical(now, House { ..was, meters: now.meters, memories: now.memories }) and every spot: Spot {
+    now.face_at(spot) == :unvisited
+      and if was.face_at(spot) is :seen(findings) {
         identical(now.memory_at(spot), some(Memory { year, findings }))
       } else {
         identical(now.memory_at(spot), was.memory_at(spot))
       }
-    }
+  }
 }
 
 // A length of wall is as bad as its worst meter.

@@ -120,6 +120,7 @@ fn wall_repair(wall: Wall, found: [Fault], prices: Rates) -> Repair? {
 }
 
 table work_on(cause: Cause) -> Work? {
+  :unchecked_roof or :unchecked_yard   => none
   :slope_unrecorded or :height_unrecorded or :unmapped_ground or :unmeasured_drop => none
   :hollow or :higher_roof or :circling => :slope
   :no_spout or :blocked_spout or :broken_spout or :spout_at_a_wall or :spare_spout => :spout

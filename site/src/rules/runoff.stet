@@ -50,10 +50,11 @@ pub spec fn slopes_toward(built: House, side: Side) -> Bool {
   (built.slope, side) is (:north, :north) | (:east, :east) | (:south, :south) | (:west, :west)
 }
 
-// A spout runs if it's on the low edge, isn't blocked, and doesn't face a taller house. Its water
-// lands on the square of ground that's just outside it.
+// A checked roof's spout runs if it's on the low edge, isn't blocked, and doesn't face a taller
+// house. Its water lands on the square of ground that's just outside it.
 pub spec fn runs(block: Survey, plot: Plot, fall: Outfall) -> Bool {
   plot.use is :house(built)
+    and not plot.is_unchecked
     and built.spouts.get(fall.spot) == fall.spout
     and fall.spout is :clear | :broken
     and slopes_toward(built, fall.spot.side)
@@ -73,6 +74,7 @@ spec fn lacks_a_height(block: Survey, built: House, below: PlotId) -> Bool {
 
 pub spec fn pours_against_a_wall(block: Survey, plot: Plot, spot: Spot) -> Bool {
   plot.use is :house(built)
+    and not plot.is_unchecked
     and built.spouts.get(spot) is some(:clear | :broken)
     and slopes_toward(built, spot.side)
     and faces_a_taller_house(block, plot, built, spot)
@@ -82,6 +84,7 @@ fn outfalls_of(block: Survey, plot: Plot, built: House) -> List<Outfall> {
   proved require block.has(plot) and identical(plot.use, :house(built))
   claim every fall: Outfall { result.has(fall) == runs(block, plot, fall) }
 
+  if plot.is_unchecked { return [] }
   var found = List<Outfall>()
   for spot, spout in built.spouts {
     invariant every fall: Outfall {
@@ -164,12 +167,12 @@ pub type Runoff {
 
 pub fn Runoff.is_trapped(self, roof: PlotId) -> Bool { not @ranks.has(roof) }
 
-// The water lands in a street, in a courtyard that has a drain, or on a roof that isn't trapped and
-// is nearer to an outlet than the one that it left.
+// The water lands in a street, in a checked courtyard that has a drain, or on a roof that isn't
+// trapped and is nearer to an outlet than the one that it left.
 spec fn Runoff.gets_nearer(self, block: Survey, roof: PlotId, outfall: Outfall) -> Bool {
   outfall.onto is :plot(next) and block.plots.get(next) is some(below) and match below.use {
     :street => true
-    :courtyard(has_drain) => has_drain
+    :courtyard(has_drain) => has_drain and not below.is_unchecked
     :house(_) => @ranks.get(next) is some(lower) and @ranks.get(roof) is some(rank) and lower < rank
   }
 }
@@ -178,7 +181,7 @@ spec fn Runoff.gets_nearer(self, block: Survey, roof: PlotId, outfall: Outfall) 
 spec fn Runoff.is_safe(self, block: Survey, outfall: Outfall) -> Bool {
   outfall.onto is :plot(next) and block.plots.get(next) is some(below) and match below.use {
     :street => true
-    :courtyard(has_drain) => has_drain
+    :courtyard(has_drain) => has_drain and not below.is_unchecked
     :house(_) => not @is_trapped(next)
   }
 }

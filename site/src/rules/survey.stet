@@ -11,7 +11,16 @@ pub type PlotId = Int
 // A street is an outlet for water, and so is a courtyard that has a drain to one.
 pub type Use = house(House) | courtyard(has_drain: Bool) | street
 
-pub data Plot { key id: PlotId, name: Text, outline: Outline, use: Use, remarks: Text = "" }
+pub data Plot {
+  key id: PlotId,
+  name: Text,
+  outline: Outline,
+  use: Use,
+  remarks: Text = "",
+
+  // What's recorded of this roof or courtyard is from an earlier year, and nobody has looked since.
+  is_unchecked: Bool = false,
+}
 
 pub fn Plot.house(self) -> read House? {
   if @use is :house(built) { built } else { none }
@@ -19,7 +28,9 @@ pub fn Plot.house(self) -> read House? {
 
 pub fn Plot.is_house(self) -> Bool { @use is :house(_) }
 
-pub fn Plot.is_outlet(self) -> Bool { @use is :street | :courtyard(true) }
+pub fn Plot.is_outlet(self) -> Bool {
+  @use is :street or (@use is :courtyard(true) and not @is_unchecked)
+}
 
 // Two plots, which make the same pair whichever is named first.
 pub data Pair { low: PlotId, high: PlotId }
@@ -84,10 +95,12 @@ pub fn Survey.start_year(edit self, closing: Year, year: Year) {
   claim if succeeds { @year() == year and @follows() == closed }
   claim if succeeds { @confirmed.is_empty() and @confirmed_in_part.is_empty() }
 
-  // Nothing from an earlier year counts as seen.
+  // Nothing from an earlier year counts as seen or checked.
   claim every id: PlotId {
     every spot: Spot { fails or @face_at(id, spot) == :unvisited }
   }
+
+  claim every _, plot in @plots { fails or plot.is_unchecked == (plot.use is not :street) }
 
   // All else stays.
   claim every id: PlotId { @plots.has(id) == (old self).plots.has(id) }
@@ -98,6 +111,7 @@ pub fn Survey.start_year(edit self, closing: Year, year: Year) {
   if year <= follows { fail TooEarly { follows } }
   for _, edit plot in @plots {
     if edit plot.use is :house(built) { built.close_year(follows) }
+    plot.is_unchecked = plot.use is not :street
   }
 
   @dating = Dating { year, follows }
@@ -105,12 +119,25 @@ pub fn Survey.start_year(edit self, closing: Year, year: Year) {
 }
 
 spec fn is_next_year(was: Plot, closed: Year, now: Plot) -> Bool {
-  identical(now, Plot { ..was, use: now.use })
+  identical(now, Plot { ..was, use: now.use, is_unchecked: now.is_unchecked })
     and if was.use is :house(built) {
       now.use is :house(changed) and is_closed(built, closed, changed)
     } else {
       now.use == was.use
     }
+}
+
+// Records that somebody has looked at a roof or a courtyard this year.
+pub fn Survey.check(edit self, id: PlotId) {
+  claim if (old self).plots.get(id) is some(was) {
+    identical(@plots.get(id), some(Plot { ..was, is_unchecked: false }))
+  }
+
+  claim every other: PlotId {
+    other == id or identical(@plots.get(other), (old self).plots.get(other))
+  }
+
+  if edit @plots.get(id) is some(plot) { plot.is_unchecked = false }
 }
 
 pub fn Survey.houses(self) -> List<Plot> { @plots.values().filter(plot => plot.is_house()) }
@@ -157,6 +184,11 @@ pub fn Survey.amend<R: Owned, E>(edit self, make_change: pure fn(edit Survey) ->
   }
 
   claim @follows() == (old self).follows()
+
+  // No edit checks a plot, and a new one needs no check.
+  claim every id, plot in @plots {
+    plot.is_unchecked == ((old self).plots.get(id)?.is_unchecked else false)
+  }
 
   claim every id, plot in @plots {
     if (old self).plots.get(id) is some(was) { plot.outline == was.outline }
@@ -267,7 +299,7 @@ pub fn Survey.place(edit self, id: PlotId, outline: Outline, agreed: [Spot] = []
 
 // Whether a plot has kept all that doesn't depend on where it is.
 spec fn is_same_plot(was: Plot, now: Plot) -> Bool {
-  (now.name, now.remarks) == (was.name, was.remarks)
+  (now.name, now.remarks, now.is_unchecked) == (was.name, was.remarks, was.is_unchecked)
     and if was.use is :house(built) {
       now.use is :house(changed)
         and (changed.height(), changed.slope) == (built.height(), built.slope)
