@@ -119,6 +119,10 @@ pub fn losses(block: Survey, found: Assessment, house: PlotId, meters: [Spot]) -
     }
   }
 
+  if meters.any(spot => block.face_at(house, spot) is not :seen(_)) {
+    sentences.push("That counts meters which were found so before, and haven't been seen again.")
+  }
+
   sentences.join(" ")
 }
 

@@ -4,7 +4,7 @@ import ../rules/condition { Grade }
 import ../rules/face { Crack, Face }
 import ../rules/geometry { Span }
 import ../rules/survey { Survey }
-import ../steps { measure, open_wall, open_with, question, repairs, title, trapped }
+import ../steps { measure, open_wall, open_with, question, repairs, start_year, title, trapped }
 
 with test_tabs
 
@@ -214,6 +214,18 @@ test "a change of size that would cut off a failing wall asks first" {
   expect repairs(tab) == []
   tab.click("Undo")
   expect repairs(tab) == [rebuild] and tab.is_disabled("Undo")
+}
+
+test "a remembered crack refuses no correction, but remembered damage is asked about" {
+  tab = open_with(lone_house(graded(:failing, cracks: [Crack { meter: 1, width: :gaping }])))
+  start_year(tab)
+  tab.click("Open Sow")
+  measure(tab, west: 2, width: 4)
+  expect question(tab) == [
+    "Sow: south wall, facing undrawn ground, would lose 2 m of them. That counts meters which were found so before, and haven't been seen again.",
+  ]
+  tab.click("Cut them off")
+  expect tab.is_visible("House, 4 by 6 m")
 }
 
 test "nothing is asked about a move alone, or about a wall that's only worn" {

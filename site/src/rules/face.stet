@@ -207,9 +207,20 @@ pub spec fn Findings.has_entry(self, entry: Entry, meter: Int) -> Bool {
 pub fn Face.renumbered(self, shift: Int) -> Face {
   claim says_the_same(self, result, shift)
 
-  :seen(found) = self else return self
-  cracks = found.cracks.map(crack => Crack { ..crack, meter: crack.meter + shift })
-  :seen(Findings { ..found, cracks })
+  if self is :seen(found) { :seen(found.renumbered(shift)) } else { self }
+}
+
+pub fn Findings.renumbered(self, shift: Int) -> Findings {
+  claim says_the_same(:seen(self), :seen(result), shift)
+
+  Findings { ..self, cracks: @cracks.map(crack => Crack { ..crack, meter: crack.meter + shift }) }
+}
+
+pub spec fn remembers_the_same(first: Memory?, second: Memory?, shift: Int) -> Bool {
+  a = first else return second is none
+  second is some(b)
+    and a.year == b.year
+    and says_the_same(:seen(a.findings), :seen(b.findings), shift)
 }
 
 // Whether two faces differ only in that the meter of each crack is `shift` higher in the second.

@@ -3,7 +3,7 @@
 import json { Json }
 import unicode
 import ./condition { worse }
-import ./face { Entry, Face, Memory, Obstacle, keeps_the_rest, says_the_same }
+import ./face { Entry, Face, Memory, Obstacle, keeps_the_rest, remembers_the_same, says_the_same }
 import ./geometry { Outline, Side, Span, Spot, is_same_meter }
 import ./years { Year }
 
@@ -91,6 +91,22 @@ pub fn House.drawn_height(self) -> Height { @height() else assumed_height }
 pub fn House.face_at(self, spot: Spot) -> Face { @meters.get(spot) else :unvisited }
 
 pub fn House.memory_at(self, spot: Spot) -> Memory? { @memories.get(spot) }
+
+// Whether this meter is remembered as damaged or failing, and is unseen this year.
+pub fn House.is_not_seen_again(self, spot: Spot) -> Bool {
+  @face_at(spot) is not :seen(_)
+    and @memory_at(spot) is some(memory)
+    and memory.findings.grade.is_at_least(:damaged)
+}
+
+// Whether each memory is from a year that's been closed, and has no crack that's off the house.
+pub fn House.could_remember(self, outline: Outline, closed: Year?) -> Bool {
+  @memories.all(
+    (spot, memory) => closed is some(latest)
+      and memory.year <= latest
+      and (outline.has(spot) or memory.findings.cracks.is_empty())
+  )
+}
 
 // Turns this year's findings into memories, and leaves every meter unvisited.
 pub fn House.close_year(edit self, year: Year) {
@@ -333,15 +349,18 @@ pub fn House.fits(self, was: Outline, now: Outline) -> Bool {
     )
 }
 
-// The damaged and failing meters that would be cut off if its outline changed.
+// The meters that were damaged or failing when last seen, and would be cut off if its outline
+// changed.
 pub fn House.damage_cut_off(self, was: Outline, now: Outline) -> List<Spot> {
   claim every spot: Spot { result.has(spot) == @would_lose_damage_at(spot, was, now) }
 
-  @meters.keys().filter(
-    spot => was.has(spot)
-      and was.carry(spot, now) is none
-      and @face_at(spot).condition().is_at_least(:damaged)
-  )
+  Set.of(@meters.keys() + @memories.keys())
+    .keys()
+    .filter(
+      spot => was.has(spot)
+        and was.carry(spot, now) is none
+        and (@face_at(spot).condition().is_at_least(:damaged) or @is_not_seen_again(spot))
+    )
 }
 
 // Keeps the records of the meters that are on both outlines. A survey that was saved by an earlier
@@ -379,15 +398,33 @@ pub fn House.remeasured(self, was: Outline, now: Outline) -> House {
     meters[carried] = recorded.renumbered(carried.meter - spot.meter)
   }
 
-  House { ..self, spouts, meters }
+  House { ..self, spouts, meters, memories: @carried_memories(was, now) }
 }
 
-// Each meter that's still there has the findings and the spout that it had.
+fn House.carried_memories(self, was: Outline, now: Outline) -> Map<Spot, Memory> {
+  var kept = Map<Spot, Memory>()
+  for spot, memory in @memories {
+    carried = was.carry(spot, now) else continue
+    kept[carried] = Memory {
+      ..memory,
+      findings: memory.findings.renumbered(carried.meter - spot.meter),
+    }
+  }
+
+  kept
+}
+
+// Each meter that's still there has the findings, the memory and the spout that it had.
 pub spec fn keeps_records(built: House, was: Outline, changed: House, now: Outline) -> Bool {
   every before: Spot {
     every after: Spot {
       if is_same_meter(was, before, now, after) {
         says_the_same(built.face_at(before), changed.face_at(after), after.meter - before.meter)
+          and remembers_the_same(
+            built.memory_at(before),
+            changed.memory_at(after),
+            after.meter - before.meter,
+          )
           and changed.spouts.get(after) == built.spouts.get(before)
       }
     }
@@ -397,7 +434,7 @@ pub spec fn keeps_records(built: House, was: Outline, changed: House, now: Outli
 pub spec fn House.is_blank_where_added(self, was: Outline, now: Outline) -> Bool {
   every after: Spot {
     if every before: Spot { not is_same_meter(was, before, now, after) } {
-      @face_at(after) == :unvisited and not @spouts.has(after)
+      @face_at(after) == :unvisited and @memory_at(after) is none and not @spouts.has(after)
     }
   }
 }
@@ -411,7 +448,12 @@ pub spec fn House.would_lose_a_crack_or_spout(self, was: Outline, now: Outline) 
 
 pub spec fn House.would_lose_damage_at(self, before: Spot, was: Outline, now: Outline) -> Bool {
   was.has(before)
-    and @face_at(before) is :seen(found)
-    and found.grade is :damaged | :failing
+    and @was_last_seen_damaged(before)
     and every after: Spot { not is_same_meter(was, before, now, after) }
+}
+
+// This meter was damaged or failing when it was last seen, in this year or any other.
+pub spec fn House.was_last_seen_damaged(self, spot: Spot) -> Bool {
+  if @face_at(spot) is :seen(found) { return found.grade is :damaged | :failing }
+  @memory_at(spot) is some(memory) and memory.findings.grade is :damaged | :failing
 }

@@ -228,7 +228,7 @@ pub fn Survey.add(edit self, name: Str, outline: Outline, take use: Use) -> Plot
 pub fn Survey.place(edit self, id: PlotId, outline: Outline, agreed: [Spot] = []) {
   claim if fails { identical(self, old self) }
 
-  // No damaged or failing meter is cut off without that agreement.
+  // No meter that was last seen damaged or failing is cut off without that agreement.
   claim if succeeds and (old self).plots.get(id) is some(plot) and plot.use is :house(built) {
     every spot: Spot {
       if built.would_lose_damage_at(spot, plot.outline, outline) { agreed.has(spot) }

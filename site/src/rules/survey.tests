@@ -58,3 +58,40 @@ test "a file is turned away if its year isn't later than the one that it follows
   expect json.try_decode<Survey>(text) == block
   expect json.try_decode<Survey>(text.replace("2027", each("2026", "20270"))) is none
 }
+
+test "memories move with a house, keep their place when it's corrected, and don't come back" {
+  var block = lone_house(graded(:worn, cracks: [Crack { meter: 1 }]))
+  block.start_year(2026, 2027)
+  block.place(1, Outline { x: 10, y: 0, width: 6, depth: 6 })
+  block.place(1, Outline { x: 7, y: 0, width: 9, depth: 6 })
+  expect south_memories(block) == [none, none, none, 0, 1, 0, 0, 0, 0]
+  expect block.memory_at(1, Spot { side: :south, meter: 4 })?.findings.cracks
+    == [Crack { meter: 4 }]
+  block.place(1, Outline { x: 12, y: 0, width: 4, depth: 6 })
+  block.place(1, Outline { x: 10, y: 0, width: 6, depth: 6 })
+  expect south_memories(block) == [none, none, 0, 0, 0, 0]
+}
+
+// How many cracks each meter remembers, if it remembers anything.
+fn south_memories(block: Survey) -> List<Int?> {
+  List.filled_by(
+    block.plots[1].outline.width,
+    meter => block.memory_at(1, Spot { side: :south, meter })?.findings.cracks.size,
+  )
+}
+
+test "a cut is asked about just if the meter was damaged or failing when it was last seen" {
+  (then, now) =
+    (graded(each(:worn, :damaged)), each(Face.unseen(:covered), graded(:sound), graded(:failing)))
+  var block = lone_house(then)
+  block.start_year(2026, 2027)
+  describe_side(edit block, 1, :south, now)
+  narrower = Outline { x: 0, y: 0, width: 5, depth: 6 }
+  if now == graded(:failing) or (now is :unseen(_) and then == graded(:damaged)) {
+    expect block.place(1, narrower) fails NeedsAgreement {
+      meters: [Spot { side: :south, meter: 5 }],
+    }
+  } else {
+    block.place(1, narrower)
+  }
+}

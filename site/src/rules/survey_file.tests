@@ -49,3 +49,17 @@ test "a house has a height only if its file gives one" {
   opened = read(saved_house().replace(`"height":3.0,`, "")) else panic("the file was turned away")
   expect opened.plots[1].house()?.height() is none
 }
+
+test "a later year is read back, unless a memory is off its wall or from a year that isn't closed" {
+  var block = lone_house(graded(:worn, cracks: [Crack { meter: 3 }]))
+  block.start_year(2026, 2028)
+  text = json.encode(block)
+  expect read(text) == block
+  (good, bad) = each(
+    (`"year":2026`, `"year":2027`),
+    (`,"follows":2026`, ""),
+    (`"width":6`, `"width":3`),
+    (`"meter":3,"width"`, `"meter":4,"width"`),
+  )
+  expect read(text.replace(good, bad)) is none
+}
