@@ -11,3 +11,4 @@
 }
 
 .condition::before { content: ""; padding: 0.25rem; border-radius: 50%; background: var(--condition) }
+.then { white-space: nowrap }

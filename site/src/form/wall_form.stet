@@ -5,6 +5,7 @@ import ../notebook
 import ../rules/repairs
 import ../rules/walls { Stretch, Wall }
 import ../wording
+import ./earlier_note { EarlierNote }
 import ./face_form { FaceForm }
 import ./fault_note { FaultNotes }
 import ./heading { Heading }
@@ -18,6 +19,7 @@ pub view WallForm(wall: Wall, stretch: Stretch) {
     on.back={cursor.show_plot(stretch.owner)}
   />
   <FaceForm stretch={stretch}/>
+  <EarlierNote stretch={stretch}/>
   if stretch.beyond is some(id)
       and notebook.block.plots.get(id) is some(beyond)
       and beyond.is_house() {

@@ -47,6 +47,10 @@ pub fn Stretch.spot_at(self, offset: Int) -> Spot {
   Spot { side: @span.side, meter: @span.from + offset }
 }
 
+pub fn Stretch.spots(self) -> List<Spot> {
+  List.filled_by(@span.length(), offset => @spot_at(offset))
+}
+
 // Two people who pace out the same crack may differ by a meter.
 pub fn Stretch.has_crack_near(self, offset: Int) -> Bool {
   @face.cracks().any(crack => (@offset_of(crack) - offset).abs() <= 1)

@@ -1,0 +1,27 @@
+// What a face's meters remember, which is kept apart from this year's fields.
+import ../badges { EarlierBadge }
+import ../notebook
+import ../rules/earlier
+import ../rules/walls { Stretch }
+
+pub view EarlierNote(stretch: Stretch) {
+  if notebook.block.follows() is none { return }
+
+  memories = earlier.memories(notebook.block, stretch)
+  forgotten = stretch.span.length() - memories.size
+
+  <section class="earlier">
+    <div class="row">
+      <h3>"In earlier years"</h3>
+      <EarlierBadge then={earlier.of_face(notebook.block, stretch)}/>
+    </div>
+    for crack in memories.flat_map(memory => memory.findings.cracks) {
+      <p>"Meter {stretch.offset_of(crack) + 1}: {crack.width.name} crack, {crack.course.name}."</p>
+    }
+    if memories.is_empty() {
+      <p class="muted">"Nothing is remembered of this face."</p>
+    } else if forgotten > 0 {
+      <p class="muted">"Nothing is remembered of {forgotten} m of it."</p>
+    }
+  </section>
+}
