@@ -7,6 +7,7 @@ limits site
   // Only the surveyor speaks for a face, checks a roof, confirms a query, cuts off damage, closes a
   // year or replaces the survey.
   only site/src/form/face_form may use site/src/notebook.enter
+  only site/src/form/earlier_note may use site/src/notebook.see_as_it_was
   only site/src/form/check_note may use site/src/notebook.check
   only site/src/form/neighbor may use site/src/notebook.confirm
   only site/src/placing may use site/src/notebook.place

@@ -18,6 +18,7 @@ import ./report/report { Report }
 claim never uses Storage.set except [
   notebook.change,
   notebook.enter,
+  notebook.see_as_it_was,
   notebook.place,
   notebook.confirm,
   notebook.check,

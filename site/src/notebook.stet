@@ -51,6 +51,8 @@ pub fn enter(stretch: Stretch, entry: Entry) {
   save(it => it.enter(stretch.owner, stretch.span, entry))
 }
 
+pub fn see_as_it_was(stretch: Stretch) { save(it => it.see_as_it_was(stretch.owner, stretch.span)) }
+
 pub fn place(id: PlotId, outline: Outline, agreed: [Spot]) {
   save(it => it.place(id, outline, agreed: agreed))
 }

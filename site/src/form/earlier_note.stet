@@ -23,5 +23,12 @@ pub view EarlierNote(stretch: Stretch) {
     } else if forgotten > 0 {
       <p class="muted">"Nothing is remembered of {forgotten} m of it."</p>
     }
+    if notebook.block.plots.get(stretch.owner) is some(plot)
+        and plot.use is :house(built)
+        and built.may_be_as_it_was(stretch.span) {
+      <button class="small" on.click={notebook.see_as_it_was(stretch)}>
+        "I looked, and it's as it was"
+      </button>
+    }
   </section>
 }

@@ -1,9 +1,11 @@
 import test_tabs { BrowserTab, css, open_tab }
 import ../rules/blocks { graded, lone_house }
 import ../rules/face { Crack }
-import ../steps { measure, open_wall, open_with, start_year }
+import ../steps { measure, open_wall, open_with, repairs, start_year }
 
 with test_tabs
+
+const as_it_was = "I looked, and it's as it was"
 
 fn remembered(tab: BrowserTab) -> List<Text> { tab.texts(css(".earlier .then, .earlier p")) }
 
@@ -35,6 +37,7 @@ test "a face that nobody has ever seen remembers nothing" {
   tab.click("Open Nientao")
   open_wall(tab, "Cissé")
   expect remembered(tab) == ["Unknown", "Nothing is remembered of this face."]
+  expect not tab.is_visible(as_it_was)
 }
 
 // Sow's south wall had a gaping crack in meter 2, and has since grown 3 m to the west.
@@ -55,4 +58,32 @@ test "a remembered crack keeps its place when its house is corrected" {
     "Meter 5: gaping crack, vertical.",
     "Nothing is remembered of 3 m of it.",
   ]
+}
+
+test "saying that a face is as it was leaves the meters that remember nothing unvisited" {
+  tab = open_widened()
+  open_wall(tab, "South")
+  tab.click(as_it_was)
+  expect tab.is_checked("Failing") and tab.value("Width of the crack in meter 5") == "gaping"
+  expect tab.is_visible("3 m not visited yet.") and not tab.is_visible(as_it_was)
+
+  tab.click("Back to Sow")
+  open_wall(tab, "North")
+  tab.click(as_it_was)
+  tab.click("Back to Sow")
+  expect tab.texts(css(".walls .condition")) == ["Unknown", "Unknown", "Failing", "Unknown"]
+  expect repairs(tab)
+    == ["Sow: south wall, facing undrawn ground 27.0 m², failing. Rebuild Urgent 202,500"]
+}
+
+test "a face can be as it was until any of it is seen, and then has its material and thickness" {
+  tab = open_tab("/")
+  start_year(tab)
+  tab.click("Open Kontao")
+  open_wall(tab, "Traoré")
+  tab.click("Sound")
+  expect not tab.is_visible(as_it_was)
+  for button in ["Not seen", as_it_was] { tab.click(button) }
+  expect tab.is_checked("Worn")
+  expect tab.value("Built of") == "molded_brick" and tab.value("Thickness in cm") == "45"
 }

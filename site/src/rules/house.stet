@@ -339,6 +339,36 @@ pub fn House.enter(edit self, span: Span, entry: Entry) {
   }
 }
 
+// Whether the face has any memory, and no meter that's been seen this year.
+pub fn House.may_be_as_it_was(self, span: Span) -> Bool {
+  claim result
+    == ((any spot: Spot { span.has(spot) and @memory_at(spot) is not none })
+      and every spot: Spot { not span.has(spot) or @face_at(spot) is not :seen(_) })
+
+  @unseen_meters(span) == span.length() and @memories.any((spot, _) => span.has(spot))
+}
+
+// Records that somebody looked, and found what each meter remembers.
+pub fn House.see_as_it_was(edit self, span: Span) {
+  claim is_seen_as_it_was(old self, span, self)
+
+  if not @may_be_as_it_was(span) { return }
+  for spot, memory in @memories {
+    if span.has(spot) { @meters[spot] = :seen(memory.findings) }
+  }
+}
+
+// A meter that remembers nothing stays as it was, and so does all else.
+pub spec fn is_seen_as_it_was(was: House, span: Span, now: House) -> Bool {
+  identical(now, House { ..was, meters: now.meters }) and every spot: Spot {
+    if was.may_be_as_it_was(span) and span.has(spot) and was.memory_at(spot) is some(memory) {
+      identical(now.face_at(spot), :seen(memory.findings))
+    } else {
+      identical(now.face_at(spot), was.face_at(spot))
+    }
+  }
+}
+
 // Whether every spout and crack would still be on the house if its outline changed.
 pub fn House.fits(self, was: Outline, now: Outline) -> Bool {
   claim result == not @would_lose_a_crack_or_spout(was, now)

@@ -2,7 +2,7 @@
 import json { Json }
 import ./face { Entry, Face, Memory, Mismatch, says_the_same }
 import ./geometry { Outline, Side, Span, Spot }
-import ./house { House, is_closed, keeps_records }
+import ./house { House, is_closed, is_seen_as_it_was, keeps_records }
 import ./rates { Rates }
 import ./years { Dating, TooEarly, Year }
 
@@ -450,6 +450,12 @@ pub fn Survey.enter(edit self, id: PlotId, span: Span, entry: Entry) {
     }
   }
 
+  // No entry changes a memory, or checks a roof.
+  claim every other, plot in @plots {
+    plot.is_unchecked == (old self).plots[other].is_unchecked
+      and every spot: Spot { @memory_at(other, spot) == (old self).memory_at(other, spot) }
+  }
+
   claim identical(@confirmed, old @confirmed)
   claim identical(@confirmed_in_part, old @confirmed_in_part)
 
@@ -460,6 +466,23 @@ spec fn after_entry(built: House, span: Span, entry: Entry) -> House {
   var changed = built
   changed.enter(span, entry)
   changed
+}
+
+pub fn Survey.see_as_it_was(edit self, id: PlotId, span: Span) {
+  claim if (old self).plots.get(id) is some(was) and was.use is :house(built) {
+    @plots.get(id) is some(plot)
+      and identical(plot, Plot { ..was, use: plot.use })
+      and plot.use is :house(changed)
+      and is_seen_as_it_was(built, span, changed)
+  }
+
+  claim every other: PlotId {
+    other == id or identical(@plots.get(other), (old self).plots.get(other))
+  }
+
+  claim identical(self, Survey { ..old self, plots: @plots })
+
+  @change_house(id, built => built.see_as_it_was(span))
 }
 
 pub fn Survey.set_shared(edit self, pair: Pair, is_shared: Bool) {
