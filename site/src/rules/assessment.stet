@@ -9,6 +9,7 @@ import ./queries
 import ./repairs { Repair }
 import ./runoff { Runoff }
 import ./survey { Pair, Plot, PlotId, Survey }
+import ./trends { Comparison, Trend }
 import ./walls { Stretch, Wall, WallId, face_toward }
 
 part proofs/assessment
@@ -20,6 +21,7 @@ pub data Assessment {
   repairs: List<Repair>,
   parties: List<Party>,
   queried: List<WallId>,
+  compared: Map<WallId, Comparison>,
 }
 
 pub fn assess(block: Survey) -> Assessment {
@@ -42,6 +44,7 @@ pub fn assess(block: Survey) -> Assessment {
   claim result.has_the_repairs_of(block)
   claim are_the_parties(result.parties, result.repairs)
   claim are_the_queried(block, result.walls, result.queried)
+  claim trends.are_the_comparisons(block, result.walls, result.compared)
 
   // These are the harms that the rules are there to prevent.
   claim result.calls_nothing_unseen_sound(block)
@@ -51,6 +54,8 @@ pub fn assess(block: Survey) -> Assessment {
   claim result.calls_no_wet_wall_dry(block)
   claim result.trusts_no_missing_height(block)
   claim result.trusts_nothing_unchecked(block)
+  claim result.loses_no_damaged_meter(block)
+  claim result.calls_nothing_unseen_better(block)
   claim if result.is_complete() { is_all_measured(block) and is_all_checked(block) }
   claim if result.is_complete() { is_all_seen(block) and has_no_unasked_crack(block) }
   claim if result.is_complete() { has_no_unasked_mismatch(block) }
@@ -62,6 +67,7 @@ pub fn assess(block: Survey) -> Assessment {
   listed = repairs.list_repairs(all_walls, found, block.prices)
   assessed = Assessment {
     queried: queried_walls(block, all_walls),
+    compared: trends.compare_walls(block, all_walls),
     parties: dearest_first(listed),
     walls: all_walls,
     water,
@@ -261,6 +267,32 @@ spec fn Assessment.trusts_nothing_unchecked(self, block: Survey) -> Bool {
   }
 }
 
+// Each meter that was last seen damaged or failing has its wall among the repairs, or among those
+// that weren't seen again.
+spec fn Assessment.loses_no_damaged_meter(self, block: Survey) -> Bool {
+  every owner, plot in block.plots {
+    every spot: Spot {
+      if plot.use is :house(built)
+          and plot.outline.has(spot)
+          and built.was_last_seen_damaged(spot) {
+        any id, wall in @walls { wall.has(owner, spot) and @reports(id) }
+      }
+    }
+  }
+}
+
+spec fn Assessment.reports(self, id: WallId) -> Bool {
+  @compared.get(id)?.trend == :not_seen_again or any repair in @repairs { repair.job == :wall(id) }
+}
+
+spec fn Assessment.calls_nothing_unseen_better(self, block: Survey) -> Bool {
+  every id, said in @compared {
+    if said.trend == :better {
+      @walls.get(id) is some(wall) and trends.is_all_seen(block, wall)
+    }
+  }
+}
+
 spec fn is_all_checked(block: Survey) -> Bool {
   every _, plot in block.plots { not plot.is_unchecked or plot.use is :street }
 }
@@ -352,6 +384,12 @@ pub fn Assessment.trapped_roofs(self) -> List<PlotId> {
   }
 
   @water.outfalls.keys().filter(roof => @water.is_trapped(roof))
+}
+
+pub fn Assessment.walls_under(self, trend: Trend) -> List<WallId> {
+  claim every id: WallId { result.has(id) == (@compared.get(id)?.trend == trend) }
+
+  @compared.keys().filter(id => @compared[id].trend == trend)
 }
 
 pub fn Assessment.is_soaked(self, id: WallId) -> Bool { @faults.any(fault => fault.soaks.has(id)) }
