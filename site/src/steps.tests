@@ -78,5 +78,11 @@ pub fn repairs(tab: BrowserTab) -> List<Text> {
   tab.texts(css(".all-repairs tr:has(.site)"))
 }
 
+// Turns to the report, and reads each heading and wall under "Since the last survey".
+pub fn since(tab: BrowserTab) -> List<Text> {
+  tab.click("Report")
+  tab.texts(css(".since h4, .since li"))
+}
+
 // What the page is asking about, if it's waiting for a yes or a no.
 pub fn question(tab: BrowserTab) -> List<Text> { tab.texts(css("dialog p")) }

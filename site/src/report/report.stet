@@ -5,6 +5,7 @@ import ../plan/plan { Legend, Plan }
 import ../wording
 import ./costs { Prices, RepairTable, ShareTable }
 import ./loose_ends { LooseEnds }
+import ./since { SinceLastSurvey }
 import ./urgent { UrgentRepairs }
 
 pub view Report() {
@@ -30,6 +31,7 @@ pub view Report() {
         <Legend/>
       </figure>
     </div>
+    <SinceLastSurvey/>
     <LooseEnds/>
     <RepairTable/>
     <ShareTable/>

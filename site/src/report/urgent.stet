@@ -8,11 +8,26 @@ import ../wording
 pub view UrgentRepairs() {
   <section class="parties">
     <h3>"Urgent, before the replastering"</h3>
+    <NotSeenAgain/>
     if notebook.found.parties.is_empty() {
       <p class="muted">"Nothing that's been recorded is urgent."</p>
     }
     for index, party in notebook.found.parties key index { <PartyCard party={party}/> }
   </section>
+}
+
+view NotSeenAgain() {
+  count = notebook.found.walls_under(:not_seen_again).size
+  if count == 0 { return }
+
+  <p class="callout queries">
+    if count == 1 {
+      "1 wall was damaged or failing, and hasn't been seen again. "
+    } else {
+      "{count} walls were damaged or failing, and haven't been seen again. "
+    }
+    "See “Since the last survey”."
+  </p>
 }
 
 view PartyCard(party: Party) {

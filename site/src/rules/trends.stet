@@ -55,7 +55,7 @@ pub spec fn is_said_of(block: Survey, wall: Wall, said: Comparison?) -> Bool {
     and if said is some(comparison) { comparison.then == then }
 }
 
-fn is_not_seen_again(block: Survey, stretch: Stretch) -> Bool {
+pub fn is_not_seen_again(block: Survey, stretch: Stretch) -> Bool {
   built = block.plots[stretch.owner].house() else panic("only a house has walls")
   stretch.spots().any(spot => built.is_not_seen_again(spot))
 }
