@@ -3,7 +3,7 @@ import ./rules/blocks { add, describe_side, graded, set_roof }
 import ./rules/geometry { Side }
 import ./rules/house { House }
 import ./rules/survey { Survey }
-import ./steps { figures, measure, open_roof, open_wall, open_with, repairs, trapped }
+import ./steps { figures, measure, open_roof, open_wall, open_with, repairs, start_year, trapped }
 
 with test_tabs
 
@@ -115,11 +115,17 @@ test "a block of sixty houses is reported in full" {
   expect tab.texts(css(".figure")) == ["0", "136 of 136", "0", "1,632,000 F"]
   tab.set_printing(true)
   expect tab.count(css(".all-repairs .site")) == 136
+
+  tab.set_printing(false)
+  start_year(tab)
+  expect figures(tab) == ["0", "0 of 136", "60", "0 F"]
+  expect tab.count(css(".loose-ends li")) == 60 + 60 * 4
 }
 
 test "every screen fits a phone" {
   tab = open_tab("/")
   tab.resize(360, 740)
+  if each(false, true) { start_year(tab) }
   wall = css(".walls button", showing: "Maïga")
   for target in ["House", "Open Touré", "Roof", "Details", "Walls", wall[..], "Report"] {
     tab.click(target)
@@ -138,5 +144,14 @@ test "nothing that's done at random makes the page panic" {
   set_time_limit(120s)
   tab = open_tab("/")
   tab.click(each("Open Touré", "Open Nientao", "House"))
+  tab.run_random_steps(60)
+}
+
+test "nothing that's done at random in a later year makes the page panic" {
+  set_time_limit(120s)
+  tab = open_tab("/")
+  start_year(tab)
+  tab.click("Open Touré")
+  open_wall(tab, "Maïga")
   tab.run_random_steps(60)
 }

@@ -1,5 +1,5 @@
 import test_tabs { BrowserTab, css, open_tab }
-import ./steps { choose, title, trapped }
+import ./steps { check, choose, figures, heading, start_year, title, trapped }
 
 with test_tabs
 
@@ -50,6 +50,55 @@ test "a saved file opens on another device" {
   open_file(phone, saved.body)
   phone.click("Replace")
   expect trapped(phone) == ["Maïga", "Cissé", "Diarra"]
+}
+
+fn whole_report(tab: BrowserTab) -> List<Text> {
+  tab.click("Report")
+  tab.texts(css(".report"))
+}
+
+test "a later year's memories and checks outlast a reload, and open on another device" {
+  set_time_limit(120s)
+  tab = open_tab("/")
+  start_year(tab)
+  for plot in ["Nientao", "Kontao", "Traoré", "Maïga", "Well court", "Cissé", "Goat yard"] {
+    check(tab, plot)
+  }
+
+  report = whole_report(tab)
+  stored = tab.stored(:unsent, "survey")
+  expect figures(tab) == ["2", "0 of 30", "4", "18,000 F"] and tab.is_visible("Not seen again")
+  tab.reload()
+  expect whole_report(tab) == report and heading(tab) == "Example block 2027"
+
+  choose(tab, "Save to a file")
+  saved = tab.downloads()[0]
+  expect saved.name == "Example block 2027.json"
+  phone = open_tab("/", browser: "phone")
+  open_file(phone, saved.body)
+  expect whole_report(phone) == report and phone.stored(:unsent, "survey") == stored
+}
+
+// The last version that had no years saved this.
+const before_years = `{"name":"Old","prices":{"chosen":[]},"plots":[[1,{"id":1,"name":"Sow",`
+  + `"outline":{"x":0,"y":0,"width":1,"depth":1},"use":{"house":{"height":2.5,"has_height":true,`
+  + `"slope":"east","spouts":[[{"side":"east","meter":0},"clear"]],`
+  + `"meters":[[{"side":"south","meter":0},{"seen":{"grade":"failing","cracks":[]}}]]}},`
+  + `"remarks":""}],[2,{"id":2,"name":"Yard","outline":{"x":1,"y":0,"width":1,"depth":1},`
+  + `"use":{"courtyard":true},"remarks":""}]],"back_to_back":[],"confirmed":[],`
+  + `"confirmed_in_part":[],"next_id":3}`
+
+test "a survey or a file from before there were years has none, and nothing to check" {
+  tab = open_tab("/")
+  if each(true, false) {
+    open_file(tab, before_years.bytes)
+  } else {
+    tab.store(:unsent, "survey", before_years)
+  }
+
+  expect heading(tab) == "Old" and figures(tab) == ["1", "1 of 4", "0", "18,750 F"]
+  expect tab.texts(css(".loose-ends small")) == List.filled(3, "Not visited yet.")
+  expect not tab.is_visible("Since the last survey")
 }
 
 // The page saved this when every house had a height. It's the example, with its queries confirmed.
