@@ -18,6 +18,7 @@ pub view UrgentRepairs() {
 
 view NotSeenAgain() {
   count = notebook.found.walls_under(:not_seen_again).size
+
   if count == 0 { return }
 
   <p class="callout queries">

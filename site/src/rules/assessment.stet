@@ -81,6 +81,8 @@ pub fn assess(block: Survey) -> Assessment {
     spare_spouts_are_mended(block, assessed)
     wet_walls_are_soaked(block, assessed)
     free_water_is_measured(block, assessed)
+    unchecked_plots_are_gaps(block, assessed)
+    damaged_meters_are_reported(block, assessed)
     complete_means_measured(block, assessed)
     complete_means_seen(block, assessed)
     complete_means_asked(block, assessed)
@@ -258,11 +260,7 @@ spec fn Assessment.trusts_nothing_unchecked(self, block: Survey) -> Bool {
       (any gap in @survey_gaps() { gap.place == id })
         and (every repair in @repairs { not (repair.job is :drainage(place, _) and place == id) })
         and (every fault in @faults { fault.place != id or fault.soaks.is_empty() })
-        and (not plot.is_house() or @water.is_trapped(id))
-        and every other: PlotId {
-          not @water.pours_onto(id, other)
-            and (not @water.pours_onto(other, id) or @water.is_trapped(other))
-        }
+        and @water.stops_at(plot)
     }
   }
 }

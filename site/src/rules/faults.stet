@@ -370,7 +370,7 @@ pub fn spouts_at_walls(block: Survey, water: Runoff, plot: Plot, built: House) -
     are_wet(block, water, plot, :spout_at_a_wall, result)
   }
 
-  if water.outfalls[plot.id].is_empty() { return [] }
+  if plot.is_unchecked or water.outfalls[plot.id].is_empty() { return [] }
   built.spouts.keys().filter(
     spot => built.spouts[spot] != :blocked
       and built.slope.low_side == spot.side

@@ -113,6 +113,14 @@ pub fn House.close_year(edit self, year: Year) {
   claim is_closed(old self, year, self)
 
   for spot, record in @meters {
+    invariant every at: Spot {
+      if @face_at(at) is :seen(findings) and not _rest.has(at) {
+        identical(@memory_at(at), some(Memory { year, findings }))
+      } else {
+        identical(@memory_at(at), (old self).memory_at(at))
+      }
+    }
+
     if record is :seen(findings) { @memories[spot] = Memory { year, findings } }
   }
 
@@ -345,7 +353,8 @@ pub fn House.may_be_as_it_was(self, span: Span) -> Bool {
     == ((any spot: Spot { span.has(spot) and @memory_at(spot) is not none })
       and every spot: Spot { not span.has(spot) or @face_at(spot) is not :seen(_) })
 
-  @unseen_meters(span) == span.length() and @memories.any((spot, _) => span.has(spot))
+  @memories.any((spot, _) => span.has(spot))
+    and not @meters.any((spot, record) => span.has(spot) and record is :seen(_))
 }
 
 // Records that somebody looked, and found what each meter remembers.
@@ -354,6 +363,14 @@ pub fn House.see_as_it_was(edit self, span: Span) {
 
   if not @may_be_as_it_was(span) { return }
   for spot, memory in @memories {
+    invariant every at: Spot {
+      if span.has(at) and @memory_at(at) is some(copied) and not _rest.has(at) {
+        identical(@face_at(at), :seen(copied.findings))
+      } else {
+        identical(@face_at(at), (old self).face_at(at))
+      }
+    }
+
     if span.has(spot) { @meters[spot] = :seen(memory.findings) }
   }
 }
@@ -432,8 +449,24 @@ pub fn House.remeasured(self, was: Outline, now: Outline) -> House {
 }
 
 fn House.carried_memories(self, was: Outline, now: Outline) -> Map<Spot, Memory> {
+  claim every after: Spot {
+    if now.carry(after, was) is some(before) {
+      remembers_the_same(@memory_at(before), result.get(after), after.meter - before.meter)
+    } else {
+      not result.has(after)
+    }
+  }
+
   var kept = Map<Spot, Memory>()
   for spot, memory in @memories {
+    invariant every after: Spot {
+      if now.carry(after, was) is some(before) and not _rest.has(before) {
+        remembers_the_same(@memory_at(before), kept.get(after), after.meter - before.meter)
+      } else {
+        not kept.has(after)
+      }
+    }
+
     carried = was.carry(spot, now) else continue
     kept[carried] = Memory {
       ..memory,

@@ -179,3 +179,23 @@ pub fn open_queries(block: Survey, wall: Wall) -> List<Query> {
 
   if is_confirmed(block, wall) { [] } else { conflicts(block, wall) }
 }
+
+// A mismatch between two opposite meters raises one kind of query or the other.
+pub proof fn mismatch_is_queried(
+  block: Survey,
+  wall: Wall,
+  back: Stretch,
+  offset: Int,
+  mismatch: Mismatch,
+) {
+  require identical(wall.back, some(back)), wall.front.face is :seen(_), back.face is :seen(_)
+  require 0 <= offset < wall.front.span.length()
+  claim if differ_by(
+    record_at(block, wall.front, offset),
+    record_at(block, back, offset),
+    mismatch,
+  ) {
+    calls_for(block, wall, :details_differ(mismatch))
+      or calls_for(block, wall, :details_differ_in_part(mismatch))
+  }
+}

@@ -202,6 +202,13 @@ pub spec fn Runoff.pours_onto(self, roof: PlotId, place: PlotId) -> Bool {
   @outfalls.get(roof) is some(falls) and any fall in falls { fall.onto == :plot(place) }
 }
 
+// No water goes on from this plot, and each roof whose water falls or pours on it is trapped.
+pub spec fn Runoff.stops_at(self, plot: Plot) -> Bool {
+  (not plot.is_house() or @is_trapped(plot.id)) and every other: PlotId {
+    not @pours_onto(plot.id, other) and (not @pours_onto(other, plot.id) or @is_trapped(other))
+  }
+}
+
 // Whether some of one roof's water crosses another. Every roof reaches itself.
 pub spec fn Runoff.reaches(self, roof: PlotId, other: PlotId) -> Bool {
   flow.reaches(@network, roof, other)

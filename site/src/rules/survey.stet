@@ -110,6 +110,14 @@ pub fn Survey.start_year(edit self, closing: Year, year: Year) {
   follows = @year() else closing
   if year <= follows { fail TooEarly { follows } }
   for _, edit plot in @plots {
+    invariant every id, was in (old self).plots {
+      if _rest.has(id) {
+        identical(@plots[id], was)
+      } else {
+        is_next_year(was, follows, @plots[id])
+      }
+    }
+
     if edit plot.use is :house(built) { built.close_year(follows) }
     plot.is_unchecked = plot.use is not :street
   }
@@ -119,7 +127,7 @@ pub fn Survey.start_year(edit self, closing: Year, year: Year) {
 }
 
 spec fn is_next_year(was: Plot, closed: Year, now: Plot) -> Bool {
-  identical(now, Plot { ..was, use: now.use, is_unchecked: now.is_unchecked })
+  identical(now, Plot { ..was, use: now.use, is_unchecked: was.use is not :street })
     and if was.use is :house(built) {
       now.use is :house(changed) and is_closed(built, closed, changed)
     } else {
@@ -136,6 +144,8 @@ pub fn Survey.check(edit self, id: PlotId) {
   claim every other: PlotId {
     other == id or identical(@plots.get(other), (old self).plots.get(other))
   }
+
+  claim identical(self, Survey { ..old self, plots: @plots })
 
   if edit @plots.get(id) is some(plot) { plot.is_unchecked = false }
 }

@@ -14,13 +14,16 @@ pub table Trend  | label: Str {
 
 pub data Comparison { trend: Trend, then: Earlier }
 
+spec fn is_unseen_damage(block: Survey, owner: PlotId, spot: Spot) -> Bool {
+  block.face_at(owner, spot) is not :seen(_)
+    and block.memory_at(owner, spot) is some(memory)
+    and memory.findings.grade is :damaged | :failing
+}
+
 spec fn has_lost_sight_of_damage(block: Survey, wall: Wall) -> Bool {
   any owner: PlotId {
     any spot: Spot {
-      wall.has(owner, spot)
-        and block.face_at(owner, spot) is not :seen(_)
-        and block.memory_at(owner, spot) is some(memory)
-        and memory.findings.grade is :damaged | :failing
+      wall.has(owner, spot) and is_unseen_damage(block, owner, spot)
     }
   }
 }
@@ -56,6 +59,10 @@ pub spec fn is_said_of(block: Survey, wall: Wall, said: Comparison?) -> Bool {
 }
 
 pub fn is_not_seen_again(block: Survey, stretch: Stretch) -> Bool {
+  claim result == any spot: Spot {
+    stretch.span.has(spot) and is_unseen_damage(block, stretch.owner, spot)
+  }
+
   built = block.plots[stretch.owner].house() else panic("only a house has walls")
   stretch.spots().any(spot => built.is_not_seen_again(spot))
 }
@@ -73,6 +80,10 @@ fn trend_of(block: Survey, wall: Wall, then: Condition) -> Trend? {
   claim result == heading_for(block, wall, then)
 
   (faces, now) = (wall.stretches(), wall.condition())
+  prove has_lost_sight_of_damage(block, wall)
+    == (is_not_seen_again(block, wall.front)
+      or (wall.back is some(back) and is_not_seen_again(block, back)))
+  prove is_all_seen(block, wall) == faces.all(stretch => stretch.unseen_meters == 0)
   if faces.any(stretch => is_not_seen_again(block, stretch)) { return :not_seen_again }
   if then == :unknown or now == :unknown { return none }
   if not then.is_at_least(now) { return :worse }
@@ -98,6 +109,14 @@ pub fn compare_walls(block: Survey, all_walls: Map<WallId, Wall>) -> Map<WallId,
   claim are_the_comparisons(block, all_walls, result)
 
   var compared = Map<WallId, Comparison>()
-  for id, wall in all_walls { compared[id] = compare(block, wall) else continue }
+  for id, wall in all_walls {
+    invariant every key, _ in compared { all_walls.has(key) and not _rest.has(key) }
+    invariant every key, done in all_walls {
+      _rest.has(key) or is_said_of(block, done, compared.get(key))
+    }
+
+    compared[id] = compare(block, wall) else continue
+  }
+
   compared
 }

@@ -88,7 +88,7 @@ proof fn spare_spouts_are_mended(block: Survey, found: Assessment) {
 
   // Each such spout is a fault of its roof, and each such fault has its repair.
   prove every _, plot in block.plots {
-    if plot.use is :house(built) {
+    if plot.use is :house(built) and not plot.is_unchecked {
       every spot, spout in built.spouts {
         if spout != :clear and not runoff.slopes_toward(built, spot.side) {
           faults.suffers(block, found.water, plot, :spare_spout)
@@ -155,6 +155,76 @@ proof fn free_water_is_measured(block: Survey, found: Assessment) {
     }
   } by {
     runoff.missing_height_traps(block, found.water, plot, spot, other)
+  }
+}
+
+proof fn unchecked_plots_are_gaps(block: Survey, found: Assessment) {
+  require found.water.is_true_to(block), found.water.flags_trapped_roofs(block)
+  require found.has_the_faults_of(block), found.has_the_repairs_of(block)
+  claim found.trusts_nothing_unchecked(block)
+  claim if found.is_complete() { is_all_checked(block) }
+
+  prove every _, plot in block.plots {
+    if plot.is_unchecked and plot.use is not :street {
+      faults.suffers(
+        block,
+        found.water,
+        plot,
+        if plot.is_house() { :unchecked_roof } else { :unchecked_yard },
+      )
+    }
+  }
+
+  prove every fault in found.faults {
+    if block.plots[fault.place].is_unchecked {
+      fault.cause.remedy is none and fault.soaks.is_empty()
+    }
+  } by {
+    faults.unchecked_plot_soaks_nothing(block, found.walls.values(), found.water, fault)
+  }
+
+  prove every _, plot in block.plots {
+    if plot.is_unchecked and plot.use is not :street { found.water.stops_at(plot) }
+  } by {
+    runoff.water_stops_where_unchecked(block, found.water, plot)
+  }
+}
+
+proof fn damaged_meter_is_reported(
+  block: Survey,
+  found: Assessment,
+  id: WallId,
+  plot: Plot,
+  spot: Spot,
+) {
+  require found.counts_once(id), block.has(plot)
+  require found.walls.get(id) is some(wall)
+    and walls.is_true_to(block, wall)
+    and wall.has(plot.id, spot)
+    and trends.is_said_of(block, wall, found.compared.get(id))
+  require plot.use is :house(built) and built.was_last_seen_damaged(spot)
+  claim found.reports(id)
+
+  if block.face_at(plot.id, spot) is :seen(_) { prove found.walls[id].condition().needs_repair() }
+}
+
+proof fn damaged_meters_are_reported(block: Survey, found: Assessment) {
+  require found.has_the_walls_of(block), found.has_the_repairs_of(block)
+  require trends.are_the_comparisons(block, found.walls, found.compared)
+  claim found.loses_no_damaged_meter(block)
+
+  prove every id, wall in found.walls {
+    every owner, plot in block.plots {
+      every spot: Spot {
+        if wall.has(owner, spot)
+            and plot.use is :house(built)
+            and built.was_last_seen_damaged(spot) {
+          found.reports(id)
+        }
+      }
+    }
+  } by {
+    damaged_meter_is_reported(block, found, id, plot, spot)
   }
 }
 
@@ -258,6 +328,7 @@ proof fn unqueried_meters_agree(
   prove every mismatch: Mismatch { not queries.differ_by(ours, theirs, mismatch) } by {
     prove not queries.calls_for(block, wall, :details_differ(mismatch))
     prove not queries.calls_for(block, wall, :details_differ_in_part(mismatch))
+    queries.mismatch_is_queried(block, wall, back, offset, mismatch)
   }
 
   if ours is :seen(a) and theirs is :seen(b) {

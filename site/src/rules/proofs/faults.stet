@@ -89,14 +89,15 @@ proof fn dead_end_is_reported(
         found,
         roof,
         block.plots[yard],
-        :closed_courtyard,
+        if block.plots[yard].is_unchecked { :unchecked_yard } else { :closed_courtyard },
       )
       :unmeasured(_) =>
         fault_is_reported(block, all_walls, water, found, roof, plot, :unmeasured_drop)
       :undrawn => fault_is_reported(block, all_walls, water, found, roof, plot, :unmapped_ground)
     }
   } else {
-    prove suffers(block, water, plot, :slope_unrecorded)
+    prove suffers(block, water, plot, :unchecked_roof)
+      or suffers(block, water, plot, :slope_unrecorded)
       or suffers(block, water, plot, :hollow)
       or suffers(block, water, plot, :higher_roof)
       or suffers(block, water, plot, :no_spout)
@@ -132,4 +133,18 @@ pub proof fn spout_soaks_its_wall(
 
   prove wets(block, water, plot, cause, spot)
   prove soaks(block, water, plot, cause, wall)
+}
+
+pub proof fn unchecked_plot_soaks_nothing(
+  block: Survey,
+  all_walls: [Wall],
+  water: Runoff,
+  fault: Fault,
+) {
+  require fault.is_true_to(block, all_walls, water), block.plots[fault.place].is_unchecked
+  claim fault.cause.remedy is none and fault.soaks.is_empty()
+
+  prove fault.cause is :unchecked_roof | :unchecked_yard | :height_unrecorded
+
+  if fault.soaks.first() is some(id) { prove not fault.soaks.has(id) }
 }

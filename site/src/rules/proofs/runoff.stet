@@ -74,9 +74,19 @@ pub proof fn missing_height_traps(
   require block.has(plot), block.has(other), spouts_onto_a_guess(block, plot, spot, other)
   claim water.is_trapped(plot.id)
 
-  if plot.use is :house(built) {
+  if plot.use is :house(built) and not plot.is_unchecked {
     fall = Outfall { spot, spout: built.spouts[spot], onto: :unmeasured(other.id) }
     prove block.is_beyond(plot.outline, spot, other.id)
     prove water.outfalls[plot.id].has(fall)
+  }
+}
+
+pub proof fn water_stops_where_unchecked(block: Survey, water: Runoff, plot: Plot) {
+  require water.is_true_to(block), water.flags_trapped_roofs(block)
+  require block.has(plot), plot.is_unchecked, plot.use is not :street
+  claim water.stops_at(plot)
+
+  if water.outfalls.get(plot.id) is some(falls) and falls.first() is some(fall) {
+    prove not falls.has(fall)
   }
 }
