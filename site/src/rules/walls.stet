@@ -50,12 +50,7 @@ pub fn Stretch.spot_at(self, offset: Int) -> Spot {
 pub fn Stretch.spots(self) -> List<Spot> {
   claim every spot: Spot { result.has(spot) == @span.has(spot) }
 
-  spots = List.filled_by(@span.length(), offset => @spot_at(offset))
-  prove every spot: Spot {
-    if @span.has(spot) { spots[spot.meter - @span.from] == spot }
-  }
-
-  spots
+  List.filled_by(@span.length(), offset => @spot_at(offset))
 }
 
 // Two people who pace out the same crack may differ by a meter.

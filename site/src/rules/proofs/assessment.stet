@@ -164,17 +164,6 @@ proof fn unchecked_plots_are_gaps(block: Survey, found: Assessment) {
   claim found.trusts_nothing_unchecked(block)
   claim if found.is_complete() { is_all_checked(block) }
 
-  prove every _, plot in block.plots {
-    if plot.is_unchecked and plot.use is not :street {
-      faults.suffers(
-        block,
-        found.water,
-        plot,
-        if plot.is_house() { :unchecked_roof } else { :unchecked_yard },
-      )
-    }
-  }
-
   prove every fault in found.faults {
     if block.plots[fault.place].is_unchecked {
       fault.cause.remedy is none and fault.soaks.is_empty()
@@ -326,8 +315,6 @@ proof fn unqueried_meters_agree(
   claim agree(ours, theirs) and agree(theirs, ours)
 
   prove every mismatch: Mismatch { not queries.differ_by(ours, theirs, mismatch) } by {
-    prove not queries.calls_for(block, wall, :details_differ(mismatch))
-    prove not queries.calls_for(block, wall, :details_differ_in_part(mismatch))
     queries.mismatch_is_queried(block, wall, back, offset, mismatch)
   }
 

@@ -50,6 +50,7 @@ proof fn loop_is_reported(
       explains(found, roof)
     }
   } by {
+    // The water goes on round the loop, to a roof that was drawn earlier.
     runoff.reaches_onward(water, roof, end, other)
     runoff.shares_the_loop(block, water, end, other)
     loop_is_reported(
@@ -96,6 +97,7 @@ proof fn dead_end_is_reported(
       :undrawn => fault_is_reported(block, all_walls, water, found, roof, plot, :unmapped_ground)
     }
   } else {
+    // No spout runs, and each reason for that is a fault.
     prove suffers(block, water, plot, :unchecked_roof)
       or suffers(block, water, plot, :slope_unrecorded)
       or suffers(block, water, plot, :hollow)
@@ -143,8 +145,4 @@ pub proof fn unchecked_plot_soaks_nothing(
 ) {
   require fault.is_true_to(block, all_walls, water), block.plots[fault.place].is_unchecked
   claim fault.cause.remedy is none and fault.soaks.is_empty()
-
-  prove fault.cause is :unchecked_roof | :unchecked_yard | :height_unrecorded
-
-  if fault.soaks.first() is some(id) { prove not fault.soaks.has(id) }
 }
