@@ -104,6 +104,22 @@ pub fn Face.set_thickness(edit self, thickness: Thickness?) {
   if edit self is :seen(found) { found.thickness = thickness }
 }
 
+// One meter's record once the mason has mended its wall. Mending isn't seeing, so a meter that
+// nobody saw stays as it was.
+pub fn Face.mended(self) -> Face {
+  claim is_mended(self, result)
+
+  if self is :seen(found) { :seen(Findings { ..found, grade: :sound, cracks: [] }) } else { self }
+}
+
+pub spec fn is_mended(before: Face, after: Face) -> Bool {
+  :seen(was) = before else return after == before
+  after is :seen(now)
+    and now.grade == :sound
+    and now.cracks.is_empty()
+    and (now.material, now.thickness) == (was.material, was.thickness)
+}
+
 // One thing that a surveyor enters about a face.
 pub type Entry =
   | grade(Grade)

@@ -386,6 +386,24 @@ pub spec fn is_seen_as_it_was(was: House, span: Span, now: House) -> Bool {
   }
 }
 
+// Clears the damage that was seen along one face.
+pub fn House.mend(edit self, span: Span) {
+  claim identical(self, House { ..old self, meters: @meters })
+  claim every spot: Spot {
+    was = (old self).face_at(spot)
+    identical(@face_at(spot), if span.has(spot) { was.mended() } else { was })
+  }
+
+  for spot, edit record in @meters {
+    if span.has(spot) { record = record.mended() }
+  }
+}
+
+// Whether the two differ in nothing but this year's findings about their walls.
+pub spec fn differ_only_in_faces(was: House, now: House) -> Bool {
+  identical(now, House { ..was, meters: now.meters })
+}
+
 // Whether every spout and crack would still be on the house if its outline changed.
 pub fn House.fits(self, was: Outline, now: Outline) -> Bool {
   claim result == not @would_lose_a_crack_or_spout(was, now)

@@ -495,6 +495,21 @@ pub fn Survey.see_as_it_was(edit self, id: PlotId, span: Span) {
   @change_house(id, built => built.see_as_it_was(span))
 }
 
+// Whether the two differ in nothing but this year's findings about their houses' walls.
+pub spec fn differ_only_in_faces(was: Survey, now: Survey) -> Bool {
+  identical(now, Survey { ..was, plots: now.plots })
+    and (every id: PlotId { now.plots.has(id) == was.plots.has(id) })
+    and every id, before in was.plots {
+      after = now.plots[id]
+      identical(after, Plot { ..before, use: after.use })
+        and if before.use is :house(built) {
+          after.use is :house(changed) and house.differ_only_in_faces(built, changed)
+        } else {
+          after.use == before.use
+        }
+    }
+}
+
 pub fn Survey.set_shared(edit self, pair: Pair, is_shared: Bool) {
   claim every other: Pair {
     @back_to_back.has(other)
