@@ -4,10 +4,11 @@ stet 56 sha384:658c0ceddce032c2ec93ad0d6c2df790ca35b82e3f3ce2910de0543e517042ed5
 limits site
   may connect to self
 
-  // Only the surveyor speaks for a face, checks a roof, confirms a query, cuts off damage, closes a
-  // year or replaces the survey.
+  // Only the surveyor speaks for a face, marks a wall as done, checks a roof, confirms a query, cuts
+  // off damage, closes a year or replaces the survey.
   only site/src/form/face_form may use site/src/notebook.enter
   only site/src/form/earlier_note may use site/src/notebook.see_as_it_was
+  only site/src/report/done_button may use site/src/notebook.mark_done
   only site/src/form/check_note may use site/src/notebook.check
   only site/src/form/neighbor may use site/src/notebook.confirm
   only site/src/placing may use site/src/notebook.place

@@ -12,6 +12,7 @@ import ./notebook
 import ./placing
 import ./plan/pencil
 import ./plan/workbench { Workbench }
+import ./report/done_button
 import ./report/report { Report }
 
 // The survey is changed in these ways and no others, whatever handler is added later.
@@ -19,6 +20,7 @@ claim never uses Storage.set except [
   notebook.change,
   notebook.enter,
   notebook.see_as_it_was,
+  notebook.mark_done,
   notebook.place,
   notebook.confirm,
   notebook.check,
@@ -32,6 +34,11 @@ claim never uses Storage.set except [
 claim before notebook.place(id, _, agreed) {
   agreed.is_empty()
     or (dialog.confirm returned true and placing.confirm_losing(id, agreed) returned true)
+}
+
+// Only the surveyor's yes marks a wall as done, and it's the wall that was asked about.
+claim before notebook.mark_done(wall) {
+  dialog.confirm returned true and done_button.confirm_done(wall) returned true
 }
 
 type Shortcut = undo | redo | cancel

@@ -5,6 +5,7 @@ import ./rules/assessment { assess }
 import ./rules/example { example_block }
 import ./rules/face { Entry }
 import ./rules/geometry { Outline, Spot }
+import ./rules/mending
 import ./rules/queries
 import ./rules/survey { PlotId, Survey }
 import ./rules/walls { Stretch, Wall }
@@ -52,6 +53,8 @@ pub fn enter(stretch: Stretch, entry: Entry) {
 }
 
 pub fn see_as_it_was(stretch: Stretch) { save(it => it.see_as_it_was(stretch.owner, stretch.span)) }
+
+pub fn mark_done(wall: Wall) -> Bool { save(it => mending.mark_done(edit it, wall)) }
 
 pub fn place(id: PlotId, outline: Outline, agreed: [Spot]) {
   save(it => it.place(id, outline, agreed: agreed))

@@ -126,6 +126,18 @@ pub fn losses(block: Survey, found: Assessment, house: PlotId, meters: [Spot]) -
   sentences.join(" ")
 }
 
+// What marking this wall as done would do.
+pub fn mending(block: Survey, wall: Wall) -> Text {
+  sides = if wall.is_shared() { ", on both sides" } else { "" }
+  outcome = if wall.stretches().all(stretch => stretch.unseen_meters == 0) {
+    "Its cracks go, and it becomes Sound{sides}."
+  } else {
+    "Its cracks go, and what was seen of it becomes Sound. The rest is still to be seen."
+  }
+
+  "{wall_name(block, wall)}. {outcome}"
+}
+
 pub fn question(block: Survey, wall: Wall, query: Query) -> Text {
   (front, back): (Text, Text) = match query {
     :grades_differ(a, b) => (a.label, b.label)

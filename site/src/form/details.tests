@@ -129,7 +129,7 @@ test "a correction doesn't spread a failing face to the wall beside it" {
   expect conditions(tab) == ["Failing", "Sound", "Sound", "Sound", "Sound"]
   tab.click("Report")
   expect tab.texts(css(".party li"))
-    == ["Rebuild The wall between A and B 15.0 m², failing. 112,500 F"]
+    == ["Rebuild The wall between A and B 15.0 m², failing. 112,500 F Mark as done"]
   expect tab.texts(css(".figure")).last() == "112,500 F"
 }
 

@@ -1,6 +1,6 @@
 .report { display: grid; grid-template-columns: minmax(0, 1fr); gap: 2rem; max-width: 72rem; margin: 0.5rem auto 3rem }
 .report > header { display: flex; align-items: end; justify-content: space-between; gap: 1rem }
-.report :global(section) { display: grid; grid-template-columns: minmax(0, 1fr); gap: 0.75rem; align-content: start }
+.report :global(section) { display: grid; grid-template-columns: minmax(0, 1fr); gap: 0.75rem; align-content: start; outline: none }
 .report :global(h3) { font-size: 1.35rem; break-after: avoid }
 .report :global(.loose-ends) { columns: 26rem; column-gap: 2rem }
 .report :global(.loose-ends li) { break-inside: avoid }

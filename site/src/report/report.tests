@@ -88,7 +88,7 @@ test "a spout that pours against a taller house has to be moved, and soaks their
   expect tab.texts(css(".party h4")) == ["A and B"]
   expect tab.texts(css(".party li")) == [
     "Move the spout A: roof A spout pours against a taller house. The water is from A. 3,000 F",
-    "Patch and replaster The wall between A and B 15.0 m², damaged, soaked by water from A. 30,000 F",
+    "Patch and replaster The wall between A and B 15.0 m², damaged, soaked by water from A. 30,000 F Mark as done",
   ]
   expect tab.texts(css(".shares tbody tr:has(td + td)")) == ["A 18,000 18,000", "B 15,000 15,000"]
 }

@@ -4,9 +4,10 @@ import ../notebook
 import ../rules/parties { Party }
 import ../rules/repairs { Repair }
 import ../wording
+import ./done_button { DoneButton }
 
 pub view UrgentRepairs() {
-  <section class="parties">
+  <section class="parties" tabindex="-1">
     <h3>"Urgent, before the replastering"</h3>
     <NotSeenAgain/>
     if notebook.found.parties.is_empty() {
@@ -65,5 +66,6 @@ view Task(repair: Repair) {
       <small>{wording.reason(block, found, repair)}</small>
     </div>
     <span class="cost">{wording.francs(repair.cost)}</span>
+    if repair.job is :wall(id) { <DoneButton class="done" id={id}/> }
   </li>
 }

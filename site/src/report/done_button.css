@@ -1,0 +1,3 @@
+@media print {
+  button { display: none }
+}
