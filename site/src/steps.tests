@@ -72,10 +72,11 @@ pub fn figures(tab: BrowserTab) -> List<Text> {
   tab.texts(css(".figure"))
 }
 
-// Turns to the report, and reads each row of its table of repairs.
+// Turns to the report, and reads each row of its table of repairs, up to the column of buttons.
 pub fn repairs(tab: BrowserTab) -> List<Text> {
   tab.click("Report")
-  tab.texts(css(".all-repairs tr:has(.site)"))
+  cells = tab.texts(css(".all-repairs tr:has(.site) td:not(:nth-child(5))"))
+  cells.chunks(4).map(row => row.join(" "))
 }
 
 // Turns to the report, and reads each heading and wall under "Since the last survey".

@@ -6,6 +6,7 @@ import ../rules/rates { Work }
 import ../rules/repairs { Repair }
 import ../rules/survey { Plot, PlotId }
 import ../wording
+import ./done_button { DoneButton }
 
 data RepairRow { number: Int, site: Text, task: Text, reason: Text, when: Text, cost: Int }
 RepairRow is fields.Fields
@@ -29,6 +30,7 @@ pub view RepairTable() {
     column("task", "Work", width: 200, cell_class: "wrap"),
     column("when", "When", width: 140),
     column("cost", "Francs", width: 120),
+    data_table.actions_column("Done", width: 140),
   ]
   live table = data_table.table(
     @rows,
@@ -45,6 +47,9 @@ pub view RepairTable() {
         match field {
           "site" => <div class="site">{row.site}<small class="muted">{row.reason}</small></div>
           "cost" => "{row.cost.with_commas()}"
+          "actions" => if @listed.get(row.number)?.job is some(:wall(id)) {
+            <DoneButton key={id} id={id}/>
+          }
           else => "{@table.cell_text(row, field)}"
         }
       }

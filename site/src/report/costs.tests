@@ -43,7 +43,8 @@ test "the tables' sorting numbers and arrows are on the screen, but not on paper
   tab = open_tab("/")
   tab.click("Report")
   (headings, arrows) = (css(".all-repairs th"), css("th svg"))
-  expect tab.texts(headings) == ["Where", "Work", "When 1", "Francs 2"] and tab.is_visible(arrows)
+  expect tab.texts(headings) == ["Where", "Work", "When 1", "Francs 2", "Done"]
+    and tab.is_visible(arrows)
   tab.set_printing(true)
   expect tab.texts(headings) == ["Where", "Work", "When", "Francs"] and not tab.is_visible(arrows)
 }

@@ -10,7 +10,7 @@ pub view DoneButton(id: WallId, ...button) {
   <button
     class="small"
     aria-label="Mark as done: {wording.wall_name(notebook.block, wall)}"
-    on.click={await ask_and_mark(id)}
+    on.click={ask_and_mark(id)}
     ...
   >
     "Mark as done"
@@ -18,7 +18,9 @@ pub view DoneButton(id: WallId, ...button) {
 }
 
 // It asks again if the wall has changed by the time of the answer, as by an entry in another tab.
-fn ask_and_mark(id: WallId) {
+action ask_and_mark(id: WallId) {
+  skip if running
+
   loop {
     wall = copy (notebook.found.walls.get(id) else return)
     if not wall.condition().needs_repair() or not await confirm_done(wall) { return }

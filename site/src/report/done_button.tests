@@ -1,15 +1,17 @@
-import test_tabs { BrowserTab, css, open_tab }
+import test_tabs { BrowserTab, css, in_row, open_tab }
 import ../rules/blocks { add, add_sound_house, describe, describe_side, graded, lay_roof }
 import ../rules/blocks { lone_house, terrace }
 import ../rules/face { Crack }
 import ../rules/geometry { Outline, Span }
 import ../rules/survey { Survey }
-import ../steps { figures, open_wall, open_with, question, since, start_year }
+import ../steps { figures, open_wall, open_with, question, repairs, since, start_year }
 
 with test_tabs
 
 const urgent = ".parties"
+const every_repair = ".all-repairs"
 const maiga_toure = "The wall between Maïga and Touré"
+const buttons = `button[aria-label^="Mark as done"]`
 const yes = "Yes, it's done"
 
 // Turns to the report, and presses a wall's button in one of its lists.
@@ -37,13 +39,17 @@ fn is_queried(tab: BrowserTab, wall: Str) -> Bool {
 }
 
 test "only a wall's repair has the button, which asks first and changes nothing on a no" {
+  set_time_limit(120s)
   tab = open_tab("/")
   tab.click("Report")
   expect tab.texts(css(".party li:has(button) p"))
     == [maiga_toure, "Traoré: south wall, on Market Street", "Tapo: north wall, on Goat yard"]
   expect tab.texts(css(".party li:not(:has(button)) p")) == ["Traoré: roof", "Goat yard"]
+  expect tab.count(css(".all-repairs td button", text: "Mark as done")) == 6
+  expect tab.texts(css(".all-repairs tr:has(.site):not(:has(button)) td:nth-child(2)"))
+    == ["Open a drain to the street", "Replace the spout"]
 
-  ask(tab, urgent, maiga_toure)
+  ask(tab, each(urgent, every_repair), maiga_toure)
   expect question(tab) == ["{maiga_toure}. Its cracks go, and it becomes Sound, on both sides."]
   if each(false, true) { tab.press("escape") } else { tab.click("Cancel") }
   expect figures(tab) == ["5", "6 of 30", "2", "443,900 F"] and tab.is_disabled("Undo")
@@ -78,6 +84,71 @@ test "a mended wall that's still soaked keeps its household in the drain's work 
   expect figures(tab) == ["4", "5 of 30", "2", "409,900 F"] and shares(tab).has("Tapo 0 0")
   expect parties(tab)[4..] == ["Cissé, Diarra and Tapo", "15,000 F"]
   expect tab.is_visible("Cissé and Diarra")
+}
+
+test "a confirmed query is open again once its wall is marked" {
+  tab = open_tab("/")
+  wall = "The wall between Traoré and Kontao"
+  open_face(tab, "Traoré", "Kontao")
+  for button in ["I looked again, and both are right", "Report"] { tab.click(button) }
+  expect not is_queried(tab, wall)
+  mark(tab, every_repair, wall)
+  expect figures(tab) == ["5", "5 of 30", "2", "427,900 F"] and tab.is_visible("403,000 F")
+  expect is_queried(tab, wall)
+}
+
+test "once every wall is marked, only the drainage is left, after a reload too" {
+  set_time_limit(120s)
+  tab = open_tab("/")
+  for wall in [
+    "Diarra: east wall, on Goat yard",
+    maiga_toure,
+    "Tapo: north wall, on Goat yard",
+    "The wall between Traoré and Kontao",
+    "Cissé: east wall, on River Lane",
+    "Traoré: south wall, on Market Street",
+  ] {
+    mark(tab, every_repair, wall)
+  }
+
+  tab.reload()
+  expect figures(tab) == ["2", "0 of 30", "2", "18,000 F"]
+  expect tab.texts(css(".figures dd"))[1] == "18,000 F" and tab.count(css(buttons)) == 0
+  expect shares(tab).filter(row => not row.ends_with(" 0 0"))
+    == ["Cissé 7,500 7,500", "Diarra 7,500 7,500", "Traoré 3,000 3,000"]
+}
+
+test "a row's button marks that row's wall, however the table is sorted" {
+  tab = open_tab("/")
+  for button in ["Report", "Where"] { tab.click(button) }
+  tab.click(in_row("Cissé: east wall, on River Lane", css(buttons)))
+  tab.click(yes)
+  expect figures(tab).last() == "429,500 F"
+  expect repairs(tab)[0].starts_with("Diarra: east wall")
+}
+
+test "paper has neither the buttons nor their column" {
+  tab = open_tab("/")
+  tab.click("Report")
+  column = css(".all-repairs tr > :nth-child(5)")
+  expect tab.is_visible(css(buttons)) and tab.is_visible(column)
+  tab.set_printing(true)
+  expect not tab.is_visible(css(buttons)) and not tab.is_visible(column)
+  (whole, costs) =
+    (tab.bounding_box(css(every_repair)), tab.bounding_box(css(".all-repairs th:nth-child(4)")))
+  expect costs.x + costs.width == whole.x + whole.width
+}
+
+test "on a phone, a wall is marked from either list, which keeps the focus and its width" {
+  tab = open_tab("/")
+  tab.resize(390, 800)
+  list = each(urgent, every_repair)
+  ask(tab, list, maiga_toure)
+  expect not tab.overflows_horizontally(css("html"))
+  expect not tab.overflows_horizontally(css(".all-repairs div:has(> table)"))
+  tab.click(yes)
+  expect tab.is_visible(css("{list}:focus-within")) and not tab.overflows_horizontally(css("html"))
+  expect figures(tab).last() == "164,900 F"
 }
 
 // A stands north of both B and C.
