@@ -4,6 +4,14 @@ import ../notebook
 import ../rules/earlier
 import ../rules/walls { Stretch }
 
+// As in "Molded mud brick, 45 cm thick", or just the part of that which is remembered.
+fn build_of(stretch: Stretch) -> Text? {
+  var parts = List<Text>()
+  if earlier.material(notebook.block, stretch) is some(material) { parts.push(material.label) }
+  if earlier.thickness(notebook.block, stretch) is some(cm) { parts.push("{cm} cm thick") }
+  if parts.is_empty() { none } else { parts.join(", ") }
+}
+
 pub view EarlierNote(stretch: Stretch) {
   if notebook.block.follows() is none { return }
 
@@ -15,6 +23,7 @@ pub view EarlierNote(stretch: Stretch) {
       <h3>"In earlier years"</h3>
       <EarlierBadge then={earlier.of_face(notebook.block, stretch)}/>
     </div>
+    if build_of(stretch) is some(build) { <p>"{build}."</p> }
     for crack in memories.flat_map(memory => memory.findings.cracks) {
       <p>"Meter {stretch.offset_of(crack) + 1}: {crack.width.name} crack, {crack.course.name}."</p>
     }

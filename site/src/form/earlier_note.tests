@@ -1,6 +1,7 @@
 import test_tabs { BrowserTab, css, open_tab }
 import ../rules/blocks { graded, lone_house }
-import ../rules/face { Crack }
+import ../rules/face { Crack, Entry }
+import ../rules/geometry { Span }
 import ../steps { measure, open_wall, open_with, repairs, start_year }
 
 with test_tabs
@@ -20,6 +21,7 @@ test "a face shows what it remembers apart from this year's findings, which don'
   open_wall(tab, "Maïga")
   before: List<Text> = [
     "Failing in 2026",
+    "Round mud brick, 45 cm thick.",
     "Meter 2: hairline crack, vertical.",
     "Meter 5: gaping crack, diagonal.",
   ]
@@ -86,4 +88,32 @@ test "a face can be as it was until any of it is seen, and then has its material
   for button in ["Not seen", as_it_was] { tab.click(button) }
   expect tab.is_checked("Worn")
   expect tab.value("Built of") == "molded_brick" and tab.value("Thickness in cm") == "45"
+}
+
+test "a face shows its earlier material and thickness, and doesn't fill in this year's with them" {
+  tab = open_tab("/")
+  start_year(tab)
+  tab.click("Open Maïga")
+  open_wall(tab, "Potters' Lane")
+  expect remembered(tab) == ["Unknown", "Nothing is remembered of this face."]
+
+  for button in ["Back to Maïga", "Back to Block", "Open Kontao"] { tab.click(button) }
+  open_wall(tab, "Traoré")
+  before: List<Text> = ["Worn in 2026", "Molded mud brick, 45 cm thick."]
+  expect remembered(tab) == before
+  tab.click("Sound")
+  expect remembered(tab) == before
+  expect tab.value("Built of") == "" and tab.value("Thickness in cm") == ""
+}
+
+test "a face that remembers just a material, or just a thickness, shows that" {
+  (entry, shown) =
+    each((Entry.material(:cement_block), "Cement block."), (Entry.thickness(30), "30 cm thick."))
+  var block = lone_house(graded(:worn))
+  block.enter(1, Span { side: :south, from: 2, to: 3 }, entry)
+  tab = open_with(block)
+  start_year(tab)
+  tab.click("Open Sow")
+  open_wall(tab, "South")
+  expect remembered(tab) == ["Worn in 2026", shown]
 }

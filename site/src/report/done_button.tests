@@ -207,12 +207,17 @@ test "a marked wall is better than it remembers, and is remembered as sound a ye
   expect since(tab)[3..] == ["Better", "{maiga_toure} Was Failing in 2026, now Sound"]
   expect figures(tab).last() == "0 F"
   tab.click("Survey")
-  expect tab.texts(css(".earlier .then, .earlier p"))
-    == ["Failing in 2026", "Meter 2: hairline crack, vertical.", "Meter 5: gaping crack, diagonal."]
+  expect tab.texts(css(".earlier .then, .earlier p")) == [
+    "Failing in 2026",
+    "Round mud brick, 45 cm thick.",
+    "Meter 2: hairline crack, vertical.",
+    "Meter 5: gaping crack, diagonal.",
+  ]
 
   start_year(tab, year: 2028)
   open_face(tab, "Touré", "Maïga")
-  expect tab.texts(css(".earlier .then, .earlier p")) == ["Sound in 2027"]
+  expect tab.texts(css(".earlier .then, .earlier p"))
+    == ["Sound in 2027", "Round mud brick, 45 cm thick."]
 }
 
 test "a face that nobody saw is still to find out once its wall is marked" {

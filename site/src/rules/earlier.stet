@@ -1,6 +1,6 @@
 // What a face or a wall was like in earlier years, from what its meters remember.
 import ./condition { Condition }
-import ./face { Memory }
+import ./face { Material, Memory, Thickness }
 import ./geometry { Spot }
 import ./survey { PlotId, Survey }
 import ./walls { Stretch, Wall }
@@ -79,4 +79,14 @@ pub fn of_wall(block: Survey, wall: Wall) -> Earlier {
 // Those that the face's meters have, from its north or west end.
 pub fn memories(block: Survey, stretch: Stretch) -> List<Memory> {
   stretch.spots().filter_map(spot => block.memory_at(stretch.owner, spot))
+}
+
+// The first that's remembered, from the face's north or west end.
+pub fn material(block: Survey, stretch: Stretch) -> Material? {
+  memories(block, stretch).filter_map(memory => memory.findings.material).first()
+}
+
+// This is the first too, and may be from another meter than the material.
+pub fn thickness(block: Survey, stretch: Stretch) -> Thickness? {
+  memories(block, stretch).filter_map(memory => memory.findings.thickness).first()
 }

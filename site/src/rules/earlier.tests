@@ -39,3 +39,18 @@ test "a shared wall's earlier condition is that of its worse face, however old" 
   expect of_wall(block, walls.find_walls(block)[:shared(Pair(1, 2))])
     == Earlier { condition: :failing, year: 2026 }
 }
+
+test "a face's earlier material and thickness are each the first that's remembered, however old" {
+  var block = lone_house(graded(:worn))
+  block.enter(1, south(1, 2), :material(:cement_block))
+  block.enter(1, south(3, 4), :thickness(60))
+  block.start_year(2026, 2027)
+  for entry in [face.Entry.grade(:failing), :material(:round_brick), :thickness(30)] {
+    block.enter(1, south(4, 6), entry)
+  }
+
+  block.start_year(2027, 2028)
+  block.place(1, geometry.Outline { x: -2, y: 0, width: 8, depth: 6 })
+  stretch = walls.find_walls(block)[:own(1, south(0, 8))].front
+  expect material(block, stretch) == :cement_block and thickness(block, stretch) == 60
+}
