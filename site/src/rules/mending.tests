@@ -1,4 +1,3 @@
-import ./assessment { assess }
 import ./blocks { Cell, describe_side, generated, graded, lone_house, terrace }
 import ./face { Crack, Face }
 import ./geometry { Span }

@@ -315,7 +315,7 @@ proof fn stretches_agree(block: Survey, a: Stretch, b: Stretch, spot: Spot) {
   claim a.span == b.span
 }
 
-proof fn walls_agree(block: Survey, a: Wall, b: Wall, owner: PlotId, spot: Spot) {
+pub proof fn walls_agree(block: Survey, a: Wall, b: Wall, owner: PlotId, spot: Spot) {
   require is_true_to(block, a), is_true_to(block, b), a.has(owner, spot), b.has(owner, spot)
   claim a.id() == b.id()
 
