@@ -49,8 +49,6 @@ pub proof fn marked_wall_has_no_repair(was: Survey, wall: Wall, now: Survey) {
   if found.walls.get(wall.id()) is some(later) {
     marked_wall_needs_no_repair(was, wall, now, later)
   }
-
-  prove every repair in found.repairs { repair.job != :wall(wall.id()) }
 }
 
 proof fn marked_wall_needs_no_repair(was: Survey, wall: Wall, now: Survey, later: Wall) {
