@@ -1,9 +1,9 @@
 import test_tabs { BrowserTab, css, open_tab }
-import ../rules/blocks { graded, lone_house }
+import ../rules/blocks { graded, half_seen_block, lone_house }
 import ../rules/condition { Grade }
 import ../rules/face { Crack }
-import ../rules/geometry { Span }
-import ../steps { measure, open_wall, open_with, repairs, title }
+import ../rules/geometry { Outline, Span }
+import ../steps { figures, measure, open_wall, open_with, repairs, title }
 
 with test_tabs
 
@@ -224,4 +224,75 @@ fn resize_and_return(tab: BrowserTab, width: Int) {
   measure(tab, width: width)
   tab.click("Walls")
   open_wall(tab, "South")
+}
+
+const same_all_along = "I looked, and it's the same all along"
+
+fn open_half_seen_face(tab: BrowserTab) {
+  for button in ["Survey", "Open B"] { tab.click(button) }
+  open_wall(tab, "shared with A")
+}
+
+test "correcting the grade of a half-seen face leaves the rest unseen, until the surveyor has looked" {
+  set_time_limit(120s)
+  tab = open_with(half_seen_block())
+  expect figures(tab).last() == "48,000 F"
+  open_half_seen_face(tab)
+  for (grade, wall, total) in [("Worn", "Worn", "12,000 F"), ("Sound", "Unknown", "0 F")] {
+    tab.click(grade)
+    expect tab.texts(css(".face .callout p")) == ["4 m not seen. Nobody let us in."]
+    expect tab.is_checked(grade) and tab.texts(css(".verdict .condition")) == [wall]
+    expect figures(tab).last() == total and tab.is_visible("The survey isn't complete")
+    expect tab.texts(css(".loose-ends li"))
+      == ["B: north wall, shared with A 4 m not seen. Nobody let us in."]
+    tab.click("Survey")
+  }
+
+  tab.reload()
+  open_half_seen_face(tab)
+  expect tab.is_checked("Sound") and not tab.is_checked("Not seen")
+  tab.click(same_all_along)
+  expect tab.texts(css(".verdict .condition")) == ["Sound"]
+  expect figures(tab).last() == "0 F" and tab.is_visible("The survey is complete")
+}
+
+test "the rest of a half-seen face can be seen after its wall is marked as done" {
+  tab = open_with(half_seen_block())
+  for button in ["Report", "Mark as done: The wall between A and B", "Yes, it's done"] {
+    tab.click(button)
+  }
+
+  open_half_seen_face(tab)
+  expect tab.is_checked("Sound")
+  for button in [same_all_along, "Report"] { tab.click(button) }
+  expect tab.is_visible("The survey is complete")
+}
+
+// Of this wall's 9 meters, 4 have the grade, 2 weren't seen and 3 are unvisited.
+fn open_wall_in_three_parts(grade: Grade) -> BrowserTab {
+  var block = lone_house(graded(grade))
+  block.enter(1, Span { side: :south, from: 4, to: 6 }, :not_seen(:covered))
+  block.place(1, Outline { x: 0, y: 0, width: 9, depth: 6 })
+  tab = open_with(block)
+  tab.click("Open Sow")
+  open_wall(tab, "South")
+  expect_told(tab, "south", "2 m not seen. It's covered up. 3 m not visited yet.")
+  tab
+}
+
+test "a grade covers a half-seen face's unvisited meters, but not those that weren't seen" {
+  tab = open_wall_in_three_parts(:damaged)
+  tab.click("Worn")
+  expect_told(tab, "south", "2 m not seen. It's covered up.")
+  expect figures(tab).last() == "13,500 F"
+}
+
+test "a grade covers all of a face that wasn't seen at all" {
+  tab = open_tab("/")
+  loose_end = css(".loose-ends button", showing: "Nientao: east wall, shared with Cissé")
+  for button in ["Report", loose_end[..]] { tab.click(button) }
+  tab.click("Sound")
+  expect tab.is_checked("Sound") and tab.count(css(".face .callout")) == 0
+  tab.click("Report")
+  expect tab.count(loose_end) == 0
 }

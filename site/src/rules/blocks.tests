@@ -61,6 +61,20 @@ pub fn lone_house(south: Face) -> Survey {
   block
 }
 
+// A stands north of B, and each drains to a street. Of B's north face, meters 1 to 4 have this
+// grade, and nobody was let in to see 5 to 8. Every other face is sound.
+pub fn half_seen_block(grade: Grade = :damaged) -> Survey {
+  var block = Survey("Test")
+  add_sound_house(edit block, "A", Outline { x: 0, y: 0, width: 8, depth: 6 })
+  add_sound_house(edit block, "B", Outline { x: 0, y: 6, width: 8, depth: 6 })
+  for y in [-4, 12] { _ = add(edit block, :street, 0, y, width: 8) }
+  set_roof(edit block, 1, :north)
+  set_roof(edit block, 2, :south)
+  block.enter(2, Span { side: :north, from: 0, to: 4 }, :grade(grade))
+  block.enter(2, Span { side: :north, from: 4, to: 8 }, :not_seen(:no_entry))
+  block
+}
+
 // Gives the roof a spout in the second meter of its low edge.
 pub fn set_roof(
   edit block: Survey,
