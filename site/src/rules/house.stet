@@ -281,12 +281,24 @@ pub fn House.enter(edit self, span: Span, entry: Entry) {
     (old self).face_at(Spot { side: span.side, meter }) is :seen(_)
   }
 
+  spec is_any_seen = any meter in span.from..span.to {
+    (old self).face_at(Spot { side: span.side, meter }) is :seen(_)
+  }
+
   // Saying that the rest of a face couldn't be seen never changes what was seen.
   claim every spot: Spot {
     if entry is :not_seen(_) | :obstacle(_)
         and not is_all_seen
         and (old self).face_at(spot) is :seen(_) {
       identical(@face_at(spot), (old self).face_at(spot))
+    }
+  }
+
+  // Where part of a face was seen, a meter that couldn't be seen only comes to count as seen if the
+  // surveyor says that they looked, or marks a crack in it.
+  claim every spot: Spot {
+    if is_any_seen and (old self).face_at(spot) is :unseen(_) and @face_at(spot) is :seen(_) {
+      entry == :same_all_along or (entry is :crack(crack) and crack.meter == spot.meter)
     }
   }
 
