@@ -2,33 +2,37 @@
 import icons { Icon }
 import ../notebook { enter }
 import ../rules/condition { grades }
-import ../rules/face { Course, Crack, Findings, Material, Obstacle, Width }
+import ../rules/face { Course, Crack, Face, Findings, Material, Obstacle, Width }
 import ../rules/walls { Stretch }
 import ../wording
 import ./elevation { Elevation }
 
 pub view FaceForm(stretch: Stretch) {
+  plot = notebook.block.plots.get(stretch.owner) else return
+  :house(built) = plot.use else return
+  shown = built.shown_face(stretch.span)
+
   <section class="face">
-    <ConditionChoices stretch={stretch}/>
+    <ConditionChoices stretch={stretch} shown={shown}/>
     <Elevation stretch={stretch}>
-      if stretch.face is :seen(_) { <CrackButtons stretch={stretch}/> }
+      if shown is :seen(_) { <CrackButtons stretch={stretch}/> }
     </Elevation>
-    match stretch.face {
+    match shown {
       :unvisited => <p class="muted">
         "Choose a condition, or “Not seen” if you couldn't look at it."
       </p>
       :unseen(_) => {}
       :seen(found) => <FindingsFields stretch={stretch} found={found}/>
     }
-    if stretch.is_mixed() { <UnseenPart stretch={stretch}/> }
+    if stretch.is_mixed() { <UnseenPart stretch={stretch} shown={shown}/> }
     if stretch.obstacle is some(obstacle) { <ObstacleField stretch={stretch} obstacle={obstacle}/> }
   </section>
 }
 
-view UnseenPart(stretch: Stretch) {
+view UnseenPart(stretch: Stretch, shown: Face) {
   <div class="callout queries">
     <p>{wording.unseen(stretch)}</p>
-    if stretch.face is :seen(_) {
+    if shown is :seen(_) {
       <button class="small" on.click={enter(stretch, :same_all_along)}>
         "I looked, and it's the same all along"
       </button>
@@ -36,8 +40,12 @@ view UnseenPart(stretch: Stretch) {
   </div>
 }
 
-view ConditionChoices(stretch: Stretch) {
-  state = stretch.face.condition()
+view ConditionChoices(stretch: Stretch, shown: Face) {
+  state = shown.condition()
+
+  // A press on the grade that's already chosen sends no change. Here nothing else would give it to
+  // just the unvisited meters.
+  may_repeat = stretch.hidden_meters() > 0 and stretch.unvisited_meters > 0
 
   <fieldset class="choices">
     <legend>"Condition of this face"</legend>
@@ -49,6 +57,7 @@ view ConditionChoices(stretch: Stretch) {
           checked={state == grade}
           disabled={not stretch.face.allows(grade)}
           on.change={enter(stretch, :grade(grade))}
+          on.click={if may_repeat and state == grade { enter(stretch, :grade(grade)) }}
         />
         {grade.label}
       </label>
@@ -57,7 +66,7 @@ view ConditionChoices(stretch: Stretch) {
       <input
         type="radio"
         name="condition"
-        checked={stretch.face is :unseen(_)}
+        checked={shown is :unseen(_)}
         disabled={stretch.unseen_meters == 0 and not stretch.face.cracks().is_empty()}
         on.change={enter(stretch, :not_seen(stretch.obstacle else :no_entry))}
       />

@@ -77,13 +77,10 @@ test "when a wall grows, the part that nobody saw is neither sound nor forgotten
 
   for button in ["Open Nientao", "Walls"] { tab.click(button) }
   open_wall(tab, "undrawn ground")
-  if grade == "Sound" {
-    expect tab.is_checked("Not seen")
-  } else {
-    expect tab.is_checked("Worn") and tab.is_visible("6 m not seen. Nobody let us in.")
-    tab.click("I looked, and it's the same all along")
-    expect tab.count(css(".callout")) == 0
-  }
+  expect tab.is_checked(grade) and tab.is_visible("6 m not seen. Nobody let us in.")
+  expect tab.texts(css(".elevation text")).has("Only partly seen") == (grade == "Sound")
+  tab.click("I looked, and it's the same all along")
+  expect tab.count(css(".callout")) == 0
 }
 
 test "a crack is placed from the end of its wall, which may not be the corner of its house" {
@@ -209,7 +206,7 @@ test "a sound length is still sound when the rest couldn't be seen, and the reas
   tab = open_grown_wall(grade: :sound)
   tab.click("Not seen")
   tab.type("Why not?", "It's covered up")
-  expect tab.is_checked("Not seen") and tab.texts(css(".elevation text")) == ["Only partly seen"]
+  expect tab.is_checked("Sound") and tab.texts(css(".elevation text")) == ["Only partly seen"]
   expect_told(tab, "south", "3 m not seen. It's covered up.")
   resize_and_return(tab, 11)
   expect_told(tab, "south", "3 m not seen. It's covered up. 2 m not visited yet.")
@@ -295,4 +292,23 @@ test "a grade covers all of a face that wasn't seen at all" {
   expect tab.is_checked("Sound") and tab.count(css(".face .callout")) == 0
   tab.click("Report")
   expect tab.count(loose_end) == 0
+}
+
+test "the grade that a half-seen face already shows can be given to its unvisited meters" {
+  grade: Grade = each(:sound, :damaged)
+  tab = open_wall_in_three_parts(grade)
+  expect tab.is_checked(grade.label) and tab.is_visible(same_all_along)
+  tab.click(grade.label)
+  expect tab.is_checked(grade.label)
+  expect_told(tab, "south", "2 m not seen. It's covered up.")
+}
+
+test "the sound part of a half-seen face takes details and cracks, which leave the rest unseen" {
+  tab = open_with(half_seen_block(grade: :sound))
+  open_half_seen_face(tab)
+  tab.type("Built of", "Cement block")
+  tab.click("Not seen")
+  expect tab.is_checked("Sound") and tab.value("Built of") == "cement_block"
+  tab.click("Crack in meter 2")
+  expect tab.is_checked("Worn") and tab.is_visible("4 m not seen. Nobody let us in.")
 }

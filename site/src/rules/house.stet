@@ -275,8 +275,25 @@ pub fn House.first_obstacle(self, span: Span) -> Obstacle? {
   none
 }
 
+// Whether the face has both meters that were seen and meters that are recorded as not seen.
+pub fn House.is_half_seen(self, span: Span) -> Bool {
+  claim result
+    == ((any meter in span.from..span.to { @face_at(Spot { side: span.side, meter }) is :seen(_) })
+      and any meter in span.from..span.to {
+        @face_at(Spot { side: span.side, meter }) is :unseen(_)
+      })
+
+  @seen_part(span) is :seen(_) and @first_obstacle(span) is not none
+}
+
+// The face as its form shows it. A half-seen one shows its seen meters, even if they're sound and
+// the face as a whole is therefore unknown.
+pub fn House.shown_face(self, span: Span) -> Face {
+  if @is_half_seen(span) { @seen_part(span) } else { @face(span) }
+}
+
 pub fn House.enter(edit self, span: Span, entry: Entry) {
-  spec shown = old @face(span)
+  spec shown = old @shown_face(span)
   spec is_all_seen = every meter in span.from..span.to {
     (old self).face_at(Spot { side: span.side, meter }) is :seen(_)
   }
@@ -320,6 +337,7 @@ pub fn House.enter(edit self, span: Span, entry: Entry) {
     if span.has(spot) {
       (was, state) = ((old self).face_at(spot), @face_at(spot).condition())
       match entry {
+        :grade(_) if is_any_seen and was is :unseen(_) => @face_at(spot) == was
         :grade(grade) if shown.allows(grade) => state == grade
         :not_seen(obstacle) if is_all_seen or was is not :seen(_) =>
           @face_at(spot) == :unseen(obstacle)
@@ -342,18 +360,21 @@ pub fn House.enter(edit self, span: Span, entry: Entry) {
     keeps_the_rest((old self).face_at(spot), @face_at(spot), entry, shown.condition())
   }
 
-  if not @face(span).accepts(entry) { return }
+  if not @shown_face(span).accepts(entry) { return }
   known = @seen_part(span)
   spares_the_seen = entry is :not_seen(_) and @unseen_meters(span) > 0
+  spares_the_hidden = entry is :grade(_) and known is :seen(_)
   for meter in span.from..span.to {
     invariant every spot: Spot {
       was = (old self).face_at(spot)
-      is_done = span.has(spot) and spot.meter < meter and not (spares_the_seen and was is :seen(_))
+      is_spared = (spares_the_seen and was is :seen(_)) or (spares_the_hidden and was is :unseen(_))
+      is_done = span.has(spot) and spot.meter < meter and not is_spared
       identical(@face_at(spot), if is_done { was.entered(entry, spot.meter, known) } else { was })
     }
 
     spot = Spot { side: span.side, meter }
     if spares_the_seen and @face_at(spot) is :seen(_) { continue }
+    if spares_the_hidden and @face_at(spot) is :unseen(_) { continue }
     record = @face_at(spot).entered(entry, meter, known)
     if record != :unvisited { @meters[spot] = record }
   }

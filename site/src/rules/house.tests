@@ -1,4 +1,5 @@
 import ./blocks { describe, graded }
+import ./condition { Grade }
 import ./face { Crack, Findings }
 
 fn east(from: Int, to: Int) -> Span { Span { side: :east, from, to } }
@@ -87,11 +88,8 @@ test "a grade that the cracks rule out makes no meter seen" {
   expect house == cracked_house()
 }
 
-test "a face counts its unseen and unvisited meters, and gives the first reason" (
-  drawn: List<Obstacle??>,
-) {
-  // A meter is unvisited, seen, or hidden by an obstacle.
-  meters = drawn[..min(drawn.size, 20)]
+// Each meter of its east side is unvisited, seen, or hidden by an obstacle.
+fn house_with(meters: [Obstacle??]) -> House {
   var house = House()
   for meter, visit in meters {
     obstacle = visit else continue
@@ -101,11 +99,38 @@ test "a face counts its unseen and unvisited meters, and gives the first reason"
     )
   }
 
+  house
+}
+
+test "a face counts its unseen and unvisited meters, and gives the first reason" (
+  drawn: List<Obstacle??>,
+) {
+  meters = drawn[..min(drawn.size, 20)]
+  house = house_with(meters)
   span = east(0, meters.size + 1)
   reasons = meters.filter_map(visit => try visit)
   expect house.unvisited_meters(span) == meters.count(visit => visit is none) + 1
   expect house.unseen_meters(span) - house.unvisited_meters(span) == reasons.size
   expect house.first_obstacle(span) == reasons.first()
+}
+
+test "a grade spares just the not-seen meters of a half-seen face, each with its own reason" (
+  drawn: List<Obstacle??>,
+  grade: Grade,
+) {
+  meters = drawn[..min(drawn.size, 20)]
+  var house = house_with(meters)
+  span = east(0, meters.size + 1)
+  is_any_seen = meters.any(visit => visit is some(none))
+  house.enter(span, :grade(grade))
+  for meter, visit in meters {
+    expect house.face(east(meter, meter + 1))
+      == if is_any_seen and visit is some(some(why)) { Face.unseen(why) } else { graded(grade) }
+  }
+
+  expect house.shown_face(span) == graded(grade)
+  house.enter(span, :same_all_along)
+  expect house.face(span) == graded(grade) and house.unseen_meters(span) == 0
 }
 
 test "each height is read with a point or a comma, and no other number is" {
