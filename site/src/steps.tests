@@ -1,11 +1,19 @@
 // Steps that the page tests share.
 import json
-import test_tabs { BrowserTab, css, open_tab }
+import test_tabs { BrowserTab, css, open_blank_tab, open_tab }
 import ./rules/survey { Survey }
 
 pub fn open_with(block: Survey) -> BrowserTab {
   tab = open_tab("/")
   tab.store(:unsent, "survey", json.encode(block))
+  tab
+}
+
+pub fn open_phone(width: Int, has_touch: Bool) -> BrowserTab {
+  tab = open_blank_tab()
+  if has_touch { tab.add_touch_screen() }
+  tab.resize(width, 740)
+  tab.visit("/")
   tab
 }
 

@@ -2,7 +2,7 @@ import json
 import test_tabs { BrowserTab, css, open_blank_tab, open_tab, wait }
 import ../rules/blocks { graded, lone_house }
 import ../rules/geometry { Outline }
-import ../steps { open_with, question, title }
+import ../steps { open_phone, open_with, question, title }
 
 with test_tabs
 
@@ -165,4 +165,30 @@ test "a second finger calls off a drag" {
   tab.finger_up()
   tab.finger_up(finger: 2)
   expect outline_of(tab, "River Lane") == "32 0 3 22"
+}
+
+test "on a phone, each tool shows in full and is no smaller, and a street can be drawn" {
+  set_time_limit(120s)
+  (width, has_touch) = each((320, true), (360, true), (390, true), (320, false))
+  tools = css(".segmented button")
+  tab = open_phone(600, has_touch)
+  roomy = tab.bounding_boxes(tools)
+  tab.resize(width, 740)
+  expect tab.texts(tools) == ["Inspect", "Move", "House", "Courtyard", "Street"]
+  for index, box in tab.bounding_boxes(tools) {
+    expect box.x >= 0.0 and box.x + box.width <= F64(width)
+    expect box.width >= roomy[index].width and box.height >= if has_touch { 38.0 } else { 26.0 }
+  }
+
+  expect not tab.overflows_horizontally(css("html, .segmented, .segmented button"))
+  tab.click("Street")
+  if has_touch {
+    tab.finger_down(css(".plan"), 2.5, 26.5)
+    tab.finger_move(css(".plan"), 9.5, 26.5)
+    tab.finger_up()
+  } else {
+    stroke(tab, (2, 26), (9, 26))
+  }
+
+  expect outline_of(tab, "Street 1") == "2 26 8 1"
 }
