@@ -1,9 +1,12 @@
+import json
 import test_tabs { BrowserTab, css, open_tab, role }
-import ./rules/blocks { add, describe_side, graded, set_roof }
+import ./rules/blocks { add, describe_side, graded, half_seen_block, set_roof }
+import ./rules/example { example_block }
 import ./rules/geometry { Side }
 import ./rules/house { House }
 import ./rules/survey { Survey }
-import ./steps { figures, measure, open_roof, open_wall, open_with, repairs, start_year, trapped }
+import ./steps { figures, measure, open_phone, open_roof, open_wall, open_with, repairs }
+import ./steps { start_year, trapped }
 
 with test_tabs
 
@@ -122,14 +125,65 @@ test "a block of sixty houses is reported in full" {
   expect tab.count(css(".loose-ends li")) == 60 + 60 * 4
 }
 
-test "every screen fits a phone" {
-  tab = open_tab("/")
-  tab.resize(360, 740)
-  if each(false, true) { start_year(tab) }
-  wall = css(".walls button", showing: "Maïga")
-  for target in ["House", "Open Touré", "Roof", "Details", "Walls", wall[..], "Report"] {
+// The narrowest phone, the usual ones, and the widths at which the layout changes.
+const widths = [320, 360, 390, 449, 641, 896]
+
+fn expect_fit(tab: BrowserTab, width: Int) {
+  expect not tab.overflows_horizontally(
+    css("html, dialog, [role=menu], .panel, .face, .callout, .party")
+  )
+
+  // A dialog or a menu is fixed, so it could be cut off without making the page scroll.
+  for box in tab.bounding_boxes(css("main, dialog, [role=menu]")) {
+    expect box.x >= 0.0 and box.x + box.width <= F64(width)
+  }
+}
+
+fn expect_each_to_fit(tab: BrowserTab, width: Int, presses: [Text]) {
+  for target in presses {
     tab.click(target)
-    expect not tab.overflows_horizontally(css("html"))
+    expect_fit(tab, width)
+  }
+}
+
+test "every screen fits from 320 pixels up, with a touch screen or without" {
+  set_time_limit(10m)
+  width = widths[each(0..widths.size)]
+  tab = open_phone(width, each(true, false))
+  for is_later in [false, true] {
+    if is_later { start_year(tab) }
+    expect_each_to_fit(tab, width, ["House", "Open Touré", "Roof", "Details", "Walls"])
+    expect_each_to_fit(tab, width, [css(".walls button", showing: "Maïga"), "Report", "Survey"])
+    expect_each_to_fit(tab, width, ["Back to Touré", "Back to Block", "Open Goat yard"])
+    expect_each_to_fit(tab, width, ["Back to Block"])
+  }
+}
+
+test "every menu, dialog and note fits the narrowest phone" {
+  set_time_limit(5m)
+  tab = open_phone(320, each(true, false))
+  for item in ["Start a new block", "Set the year", "Start a new year", "Open a file"] {
+    expect_each_to_fit(tab, 320, ["Block menu", item, "Cancel"])
+  }
+
+  tab.store(:unsent, "survey", json.encode(half_seen_block()))
+  expect_each_to_fit(tab, 320, ["Open B", css(".walls button", showing: "shared with A")])
+  expect_each_to_fit(tab, 320, ["Report", "Mark as done: The wall between A and B"])
+}
+
+test "long names don't widen the narrowest phone's screens" {
+  set_time_limit(5m)
+  long = each("and the sons of Abdoulaye Boubacar the elder", "w".repeat(40))
+  var block = example_block()
+  for id in block.plots.keys() { block.rename(id, "{block.name_of(id)} {long}") }
+  tab = open_phone(320, true)
+  tab.store(:unsent, "survey", json.encode(block))
+  for is_later in [false, true] {
+    if is_later { start_year(tab) }
+    expect_each_to_fit(tab, 320, ["Open Touré {long}", "Roof", "Details", "Walls"])
+    expect_each_to_fit(tab, 320, [css(".walls button", showing: "Maïga"), "Report", "Survey"])
+    expect_each_to_fit(tab, 320, ["Back to Touré {long}", "Back to Block"])
+    expect_each_to_fit(tab, 320, ["Open Goat yard {long}", "Back to Block"])
   }
 }
 
