@@ -146,3 +146,7 @@ h1, h2, h3, p { margin: 0 }
 .callout ul { margin: 0; padding-inline-start: 1.1rem }
 .callout button.small { background: var(--card) }
 button.link { white-space: normal; text-align: start }
+
+/* A button or a name that's too long for a phone goes on to another line. */
+.panel button.small, dialog button { max-width: 100%; white-space: normal; text-align: start }
+.rows, .party, .figures, dialog p { overflow-wrap: anywhere }

@@ -9,6 +9,14 @@
 
 .toolbar { display: flex; flex-wrap: wrap; align-items: center; gap: 0.3rem 1rem; width: 100% }
 
+/* Where the tools don't fit in one row, they take two, so that none has to shrink. */
+.segmented { flex-wrap: wrap; max-width: 100% }
+.segmented button { flex: 1 0 auto }
+
+@media (pointer: coarse) and (max-width: 25rem) {
+  .segmented button { flex-basis: 30% }
+}
+
 /* Its height is fixed, so that the plan doesn't shift under a drag when the words change. */
 .hint { flex: 1 1 16rem; height: 2.5rem; align-content: center; font-size: 0.8rem; line-height: 1.2rem }
 .hint button { min-height: 0; font: inherit }

@@ -68,14 +68,14 @@ test "the finger that ends a drag doesn't answer the question that opens under i
   tab.resize(390, 740)
   tab.visit("/")
   var block = lone_house(graded(:failing))
-  block.place(1, Outline { x: 24, y: 13, width: 6, depth: 6 })
+  block.place(1, Outline { x: 24, y: 9, width: 6, depth: 6 })
   tab.store(:unsent, "survey", json.encode(block))
   tab.click("Move")
-  tab.finger_down(css(".plan"), 29.2, 18.5)
-  tab.finger_move(css(".plan"), 28.7, 18.5)
+  tab.finger_down(css(".plan"), 29.2, 14.5)
+  tab.finger_move(css(".plan"), 28.7, 14.5)
   tab.finger_up()
   wait(1s)
-  expect outline_of(tab, "Sow") == "24 13 6 6"
+  expect outline_of(tab, "Sow") == "24 9 6 6"
 
   (dot, yes) = (tab.bounding_box(css(".handle")), tab.bounding_box("Cut them off"))
   expect yes.x < dot.x < yes.x + yes.width and yes.y < dot.y < yes.y + yes.height
