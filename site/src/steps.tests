@@ -63,6 +63,13 @@ pub fn measure(
   tab.click("Apply measurements")
 }
 
+// Presses a plot's button for removing it, from the form's first page.
+pub fn press_remove(tab: BrowserTab, plot: Str) {
+  tab.click("Open {plot}")
+  if tab.is_visible("Details") { tab.click("Details") }
+  tab.click("Remove from the block")
+}
+
 // The houses that the plan flags.
 pub fn trapped(tab: BrowserTab) -> List<Text> {
   tab.texts(css(".name:has(.flag) text:first-child"))

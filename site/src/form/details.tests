@@ -4,7 +4,8 @@ import ../rules/condition { Grade }
 import ../rules/face { Crack, Face }
 import ../rules/geometry { Span }
 import ../rules/survey { Survey }
-import ../steps { measure, open_wall, open_with, question, repairs, start_year, title, trapped }
+import ../steps { figures, measure, open_wall, open_with, press_remove, question, repairs }
+import ../steps { start_year, title, trapped }
 
 with test_tabs
 
@@ -293,4 +294,41 @@ test "a meter that was cut off in an older save doesn't come back as seen" {
   expect conditions(tab)[0] == "Sound"
   measure(tab, width: 2)
   expect conditions(tab)[0] == "Unknown"
+}
+
+const toure_would_lose = "Touré: west wall, shared with Maïga, would lose 6 m of them."
+
+test "removing a house that has a failing wall asks first, and is one step of Undo" {
+  set_time_limit(120s)
+  tab = open_tab("/")
+  press_remove(tab, "Touré")
+  expect question(tab) == [toure_would_lose] and tab.has_text(css("dialog"), "Remove Touré")
+  if each(false, true) { tab.press("escape") } else { tab.click("Cancel") }
+  expect title(tab) == "Touré" and figures(tab).last() == "443,900 F" and tab.is_disabled("Undo")
+
+  for button in ["Survey", "Remove from the block", "Remove"] { tab.click(button) }
+  expect title(tab) == "Example block"
+  expect figures(tab) == ["4", "6 of 29", "2", "183,500 F"] and tab.is_visible("124,000 F")
+  tab.click("Undo")
+  expect figures(tab).last() == "443,900 F" and tab.is_disabled("Undo")
+}
+
+test "any other plot is removed without a question, even beside a neighbor's damage" {
+  tab = open_tab("/")
+  name = each("Kontao", "Maïga", "Goat yard", "Market Street")
+  press_remove(tab, name)
+  expect question(tab) == [] and title(tab) == "Example block" and not tab.is_visible("Open {name}")
+}
+
+test "removing a house asks about remembered damage, until that's been seen again" {
+  tab = open_tab("/")
+  start_year(tab)
+  press_remove(tab, "Touré")
+  expect question(tab) == [
+    "{toure_would_lose} That counts meters which were found so before, and haven't been seen again.",
+  ]
+  for button in ["Cancel", "Walls"] { tab.click(button) }
+  open_wall(tab, "Maïga")
+  for button in ["Sound", "Back to Touré", "Details", "Remove from the block"] { tab.click(button) }
+  expect question(tab) == [] and tab.count(css(".houses li")) == 7
 }
