@@ -183,6 +183,9 @@ pub spec fn Survey.is_beyond(self, outline: Outline, spot: Spot, beyond: PlotId?
 // the page passes, so they cover a handler that's added later too.
 pub fn Survey.amend<R: Owned, E>(edit self, make_change: pure fn(edit Survey) -> R fails E) -> R
     fails E {
+  // No plot goes, since its findings and memories would go with it.
+  claim every id, _ in (old self).plots { @plots.has(id) }
+
   // Each plot has the faces that it had, and a new one is unvisited.
   claim every id, _ in @plots {
     every spot: Spot { @face_at(id, spot) == (old self).face_at(id, spot) }
