@@ -149,4 +149,4 @@ button.link { white-space: normal; text-align: start }
 
 /* A button or a name that's too long for a phone goes on to another line. */
 .panel button.small, dialog button { max-width: 100%; white-space: normal; text-align: start }
-.rows, .party, .figures, dialog p { overflow-wrap: anywhere }
+.rows, .party, .figures, dialog :is(h2, p) { overflow-wrap: anywhere }

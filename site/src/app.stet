@@ -12,6 +12,7 @@ import ./notebook
 import ./placing
 import ./plan/pencil
 import ./plan/workbench { Workbench }
+import ./removing
 import ./report/done_button
 import ./report/report { Report }
 
@@ -22,6 +23,7 @@ claim never uses Storage.set except [
   notebook.see_as_it_was,
   notebook.mark_done,
   notebook.place,
+  notebook.remove,
   notebook.confirm,
   notebook.check,
   notebook.start_year,
@@ -34,6 +36,12 @@ claim never uses Storage.set except [
 claim before notebook.place(id, _, agreed) {
   agreed.is_empty()
     or (dialog.confirm returned true and placing.confirm_losing(id, agreed) returned true)
+}
+
+// Only the surveyor's yes agrees to remove a house that has one.
+claim before notebook.remove(id, agreed) {
+  agreed.is_empty()
+    or (dialog.confirm returned true and removing.confirm_removing(id, agreed) returned true)
 }
 
 // Only the surveyor's yes marks a wall as done, and it's the wall that was asked about.

@@ -185,6 +185,8 @@ test "long names don't widen the narrowest phone's screens" {
     expect_each_to_fit(tab, 320, ["Back to Touré {long}", "Back to Block"])
     expect_each_to_fit(tab, 320, ["Open Goat yard {long}", "Back to Block"])
   }
+
+  expect_each_to_fit(tab, 320, ["Open Touré {long}", "Details", "Remove from the block"])
 }
 
 test "the tinted page reaches the bottom of a tall window" {

@@ -43,7 +43,7 @@ fn find_unreadable() {
 }
 
 // Faces, memories, outlines, checks and confirmations are changed by the functions below this one.
-// It's proved that nothing which is passed to this function changes any of those.
+// It's proved that nothing which is passed to this function changes any of those, or removes a plot.
 pub fn change<R: Owned, E>(make_change: pure fn(edit Survey) -> R fails E) -> R fails E {
   save(it => it.amend(make_change))
 }
@@ -59,6 +59,8 @@ pub fn mark_done(wall: Wall) -> Bool { save(it => mending.mark_done(edit it, wal
 pub fn place(id: PlotId, outline: Outline, agreed: [Spot]) {
   save(it => it.place(id, outline, agreed: agreed))
 }
+
+pub fn remove(id: PlotId, agreed: [Spot]) { save(it => it.remove(id, agreed: agreed)) }
 
 pub fn confirm(wall: Wall) { save(it => queries.confirm(edit it, wall)) }
 

@@ -1,18 +1,11 @@
 // What every plot has: a name, remarks and a place on the plan.
 import icons { Icon }
-import widgets/toasts
-import ../cursor
 import ../notebook
 import ../placing
+import ../removing
 import ../rules/geometry { Outline }
 import ../rules/survey { Plot, PlotId }
 import ../wording
-
-fn remove(plot: Plot) {
-  notebook.change(block => block.remove(plot.id))
-  toasts.show("{plot.name} was removed. Undo brings it back.")
-  cursor.show_block()
-}
 
 pub view Details(plot: Plot) {
   <label>
@@ -27,7 +20,7 @@ pub view Details(plot: Plot) {
     ></textarea>
   </label>
   <Measurements key={plot.outline} id={plot.id} outline={plot.outline}/>
-  <button class="ghost danger" on.click={remove(plot)}>
+  <button class="ghost danger" on.click={removing.remove(plot.id)}>
     <Icon name={icons.trash_2}/>"Remove from the block"
   </button>
 }

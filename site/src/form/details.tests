@@ -1,5 +1,7 @@
+import json
 import test_tabs { BrowserTab, css, open_tab }
-import ../rules/blocks { add, add_sound_house, describe, graded, lay_roof, lone_house }
+import ../rules/blocks { add, add_sound_house, describe, graded, half_seen_block, lay_roof }
+import ../rules/blocks { lone_house }
 import ../rules/condition { Grade }
 import ../rules/face { Crack, Face }
 import ../rules/geometry { Span }
@@ -60,7 +62,7 @@ test "removing a house leaves the roofs above it with nowhere to drain, until th
   expect tab.is_disabled("Undo")
   tab.click("Open Traoré")
   tab.click("Details")
-  tab.click("Remove from the block")
+  for button in ["Remove from the block", "Remove"] { tab.click(button) }
   expect trapped(tab) == ["Cissé", "Nientao", "Diarra", "Kontao"]
   tab.click("Undo")
   expect trapped(tab) == ["Cissé", "Diarra"] and tab.is_disabled("Undo")
@@ -331,4 +333,42 @@ test "removing a house asks about remembered damage, until that's been seen agai
   open_wall(tab, "Maïga")
   for button in ["Sound", "Back to Touré", "Details", "Remove from the block"] { tab.click(button) }
   expect question(tab) == [] and tab.count(css(".houses li")) == 7
+}
+
+test "the question about removing a house counts each wall's damaged meters, and no others" {
+  tab = open_three_houses(graded(:damaged), graded(:failing))
+  for button in ["Details", "Remove from the block"] { tab.click(button) }
+  expect question(tab) == [
+    "A: north wall, shared with B, would lose 6 m of them. A: north wall, shared with C, would lose 2 m of them.",
+  ]
+
+  tab.click("Cancel")
+  tab.store(:unsent, "survey", json.encode(half_seen_block()))
+  tab.click("Back to Block")
+  press_remove(tab, "B")
+  expect question(tab) == ["B: north wall, shared with A, would lose 4 m of them."]
+}
+
+test "a yes to removing a house doesn't cover damage that another tab recorded meanwhile" {
+  tab = open_tab("/")
+  press_remove(tab, "Touré")
+  other = open_tab("/")
+  other.click("Open Touré")
+  open_wall(other, "Mosque Street")
+  other.click("Damaged")
+  tab.click("Remove")
+  expect question(tab)
+    == ["Touré: north wall, on Mosque Street, would lose 11 m of them. {toure_would_lose}"]
+  tab.click("Remove")
+  expect other.count(css(".houses li")) == 7
+}
+
+test "a yes to removing a house doesn't pass to a block that another tab has opened" {
+  tab = open_tab("/")
+  press_remove(tab, "Touré")
+  block = each(Survey("Empty"), half_seen_block(grade: :worn))
+  tab.store(:unsent, "survey", json.encode(block))
+  tab.click("Remove")
+  expect question(tab) == [] and tab.is_disabled("Undo")
+  expect tab.stored(:unsent, "survey") == json.encode(block)
 }

@@ -24,7 +24,7 @@ fn stroke(tab: BrowserTab, from: (Int, Int), to: (Int, Int)) {
 
 // This clears the ground from (21, 15) to (31, 21).
 fn remove_tapo(tab: BrowserTab) {
-  for button in ["Open Tapo", "Details", "Remove from the block"] { tab.click(button) }
+  for button in ["Open Tapo", "Details", "Remove from the block", "Remove"] { tab.click(button) }
 }
 
 fn outline_of(tab: BrowserTab, name: Str) -> Text {

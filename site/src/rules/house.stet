@@ -447,18 +447,25 @@ pub fn House.fits(self, was: Outline, now: Outline) -> Bool {
     )
 }
 
-// The meters that were damaged or failing when last seen, and would be cut off if its outline
-// changed.
-pub fn House.damage_cut_off(self, was: Outline, now: Outline) -> List<Spot> {
-  claim every spot: Spot { result.has(spot) == @would_lose_damage_at(spot, was, now) }
+// The meters that were damaged or failing when last seen.
+pub fn House.damaged_meters(self, outline: Outline) -> List<Spot> {
+  claim every spot: Spot {
+    result.has(spot) == (outline.has(spot) and @was_last_seen_damaged(spot))
+  }
 
   Set.of(@meters.keys() + @memories.keys())
     .keys()
     .filter(
-      spot => was.has(spot)
-        and was.carry(spot, now) is none
+      spot => outline.has(spot)
         and (@face_at(spot).condition().is_at_least(:damaged) or @is_not_seen_again(spot))
     )
+}
+
+// Those of them that would be cut off if its outline changed.
+pub fn House.damage_cut_off(self, was: Outline, now: Outline) -> List<Spot> {
+  claim every spot: Spot { result.has(spot) == @would_lose_damage_at(spot, was, now) }
+
+  @damaged_meters(was).filter(spot => was.carry(spot, now) is none)
 }
 
 // Keeps the records of the meters that are on both outlines. A survey that was saved by an earlier

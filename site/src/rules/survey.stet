@@ -428,7 +428,28 @@ spec fn gapes_alone(
     }
 }
 
-pub fn Survey.remove(edit self, id: PlotId) { @plots.retain((other, _) => other != id) }
+// `agreed` has the meters that the surveyor has agreed to lose.
+pub fn Survey.remove(edit self, id: PlotId, agreed: [Spot] = []) {
+  // It fails just if it would lose an unagreed meter that was last seen damaged or failing.
+  claim fails
+    == ((old self).plots.get(id) is some(plot) and plot.use is :house(built) and any spot: Spot {
+      plot.outline.has(spot) and built.was_last_seen_damaged(spot) and not agreed.has(spot)
+    })
+
+  claim if fails { identical(self, old self) } else { not @plots.has(id) }
+  claim every other: PlotId {
+    other == id or identical(@plots.get(other), (old self).plots.get(other))
+  }
+
+  claim identical(self, Survey { ..old self, plots: @plots })
+
+  if @plots.get(id) is some(plot) and plot.use is :house(built) {
+    lost = built.damaged_meters(plot.outline)
+    if not lost.all(spot => agreed.has(spot)) { fail NeedsAgreement { meters: lost } }
+  }
+
+  @plots.retain((other, _) => other != id)
+}
 
 // A blank name is ignored, since the report has no other way to speak of a plot.
 pub fn Survey.rename(edit self, id: PlotId, name: Str) {
