@@ -1,5 +1,6 @@
-import test_tabs { css, open_tab }
+import test_tabs { BrowserTab, css, open_tab }
 import ../rules/blocks { add, graded, lay_roof, lone_house }
+import ../rules/rates { Work }
 import ../steps { open_with, repairs }
 
 with test_tabs
@@ -60,4 +61,41 @@ test "a spare spout is a job of its own, though the low edge is blocked" {
   ]
   expect tab.texts(css(".figure")).last() == "6,000 F"
   expect tab.value("Spout work, per job") == "3000"
+}
+
+fn field_of(work: Work) -> Text { "{work.label}, {work.unit}" }
+
+// What the paper shows as this price, whether that's in its field or beside its label.
+fn printed_price(tab: BrowserTab, work: Work) -> Text {
+  if tab.is_visible(css(".prices input")) { return tab.value(field_of(work)) }
+  line = tab.texts(css(".prices > *"))[Int(work)]
+  (line.strip_prefix(field_of(work)) else panic("that's another price")).trim()
+}
+
+// Starts to print, and reads the price of rebuilding and the total.
+fn print_rebuilding(tab: BrowserTab) -> (Text, Text) {
+  tab.set_printing(true)
+  (printed_price(tab, :rebuild), tab.texts(css(".figure"))[3])
+}
+
+fn type_price(work: Work, typed: Str) -> BrowserTab {
+  tab = open_tab("/")
+  tab.click("Report")
+  tab.type(field_of(work), typed)
+  tab
+}
+
+test "printing from the browser in the middle of a price gives a sheet that adds up" {
+  expect print_rebuilding(type_price(:rebuild, "12000")) is ("12000", "611,300 F")
+    | ("7500", "443,900 F")
+}
+
+test "text that isn't a price is never printed as one" {
+  expect print_rebuilding(type_price(:rebuild, "abc")) == ("7500", "443,900 F")
+}
+
+test "the page's Print button takes the price that's being typed" {
+  tab = type_price(:rebuild, "12000")
+  tab.click("Print")
+  expect print_rebuilding(tab) == ("12000", "611,300 F")
 }
