@@ -1,6 +1,8 @@
 import test_tabs { BrowserTab, css, open_tab }
+import ../rules/assessment { assess }
 import ../rules/blocks { add, graded, lay_roof, lone_house }
-import ../rules/rates { Work }
+import ../rules/example { example_block }
+import ../rules/rates { Francs, Work }
 import ../steps { open_with, repairs }
 
 with test_tabs
@@ -98,4 +100,17 @@ test "the page's Print button takes the price that's being typed" {
   tab = type_price(:rebuild, "12000")
   tab.click("Print")
   expect print_rebuilding(tab) == ("12000", "611,300 F")
+}
+
+test "whatever is being typed in any price, the paper's figures follow from the paper's prices" {
+  set_time_limit(5m)
+  tab = type_price(Work.all[each(0..Work.all.size)], each("1234", "", "99999999"))
+  tab.set_printing(true)
+  var block = example_block()
+  for work in Work.all {
+    printed = Francs.of(printed_price(tab, work).to_int() else -1)
+    block.prices.chosen[work] = printed else panic("the paper shows something that isn't a price")
+  }
+
+  expect tab.texts(css(".figure"))[3] == wording.francs(assess(block).total_cost())
 }
