@@ -106,14 +106,18 @@ pub view Prices() {
     </p>
     <div class="prices">
       for work in Work.all {
-        <label>
-          "{work.label}, {work.unit}"
-          <input
-            inputmode="numeric"
-            value={notebook.block.prices.price(work)}
-            on.change={notebook.change(block => block.prices.chosen[work] = value)}
-          />
-        </label>
+        price = notebook.block.prices.price(work)
+        <div>
+          <label>
+            "{work.label}, {work.unit}"
+            <input
+              inputmode="numeric"
+              value={price}
+              on.change={notebook.change(block => block.prices.chosen[work] = value)}
+            />
+          </label>
+          <p class="printed">"{price}"</p>
+        </div>
       }
     </div>
   </section>

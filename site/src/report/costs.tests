@@ -67,9 +67,9 @@ test "a spare spout is a job of its own, though the low edge is blocked" {
 
 fn field_of(work: Work) -> Text { "{work.label}, {work.unit}" }
 
-// What the paper shows as this price, whether that's in its field or beside its label.
+// What the paper shows as this price. It has no field, which could show another.
 fn printed_price(tab: BrowserTab, work: Work) -> Text {
-  if tab.is_visible(css(".prices input")) { return tab.value(field_of(work)) }
+  expect not tab.is_visible(css("input"))
   line = tab.texts(css(".prices > *"))[Int(work)]
   (line.strip_prefix(field_of(work)) else panic("that's another price")).trim()
 }
@@ -113,4 +113,12 @@ test "whatever is being typed in any price, the paper's figures follow from the 
   }
 
   expect tab.texts(css(".figure"))[3] == wording.francs(assess(block).total_cost())
+}
+
+test "a price that was being typed isn't lost by printing" {
+  tab = type_price(:rebuild, "12000")
+  for is_printing in [true, false] { tab.set_printing(is_printing) }
+  tab.press_in(field_of(:rebuild), "enter")
+  expect tab.value(field_of(:rebuild)) == "12000" and tab.texts(css(".figure"))[3] == "611,300 F"
+  expect not tab.is_visible(css(".printed"))
 }
