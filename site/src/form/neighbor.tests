@@ -1,9 +1,11 @@
 import test_tabs { BrowserTab, css, open_tab }
-import ../rules/blocks { add, add_sound_house, describe_side, graded, set_roof }
+import ../rules/blocks { add, add_sound_house, describe_side, graded, half_seen_block }
+import ../rules/blocks { set_roof }
+import ../rules/condition { Grade }
 import ../rules/face { Crack, Material, Thickness }
 import ../rules/geometry { Outline, Side, Span }
 import ../rules/survey { Survey }
-import ../steps { measure, open_wall, open_with, title }
+import ../steps { measure, open_wall, open_with, repairs, title }
 
 with test_tabs
 
@@ -124,4 +126,58 @@ test "faces that conflict along part of a wall are queried, whichever part that 
   tab.reload()
   tab.click("Report")
   expect tab.count(css(".loose-ends li", showing: "between A and B")) == 0
+}
+
+// Gives A's side of the half-seen wall a gaping crack, in a meter that counts from 1.
+fn cracked_block(meter: Int, far_grade: Grade) -> Survey {
+  var block = half_seen_block(grade: far_grade)
+  crack = Crack { meter: meter - 1, width: :gaping }
+  describe_side(edit block, 1, :south, graded(:failing, cracks: [crack]))
+  block
+}
+
+fn open_b_side(block: Survey) -> BrowserTab {
+  tab = open_with(block)
+  tab.click("Open B")
+  open_wall(tab, "shared with A")
+  tab
+}
+
+// The form, which is open at the wall between A and B, and the report both ask just this about it.
+fn expect_asked(tab: BrowserTab, asked: List<Text>) {
+  expect tab.texts(css(".queries li")) == asked
+  tab.click("Report")
+  expect tab.texts(css(".loose-ends li", showing: "between A and B")).join("")
+    == if asked.is_empty() { "" } else { "The wall between A and B {asked.join(" ")}" }
+  tab.click("Survey")
+}
+
+const grades_differ: Text = "It's failing on the A side, but worn on the B side."
+const both_are_right = "I looked again, and both are right"
+const same_all_along = "I looked, and it's the same all along"
+
+fn gapes_in(meter: Int) -> Text {
+  "A crack gapes in meter {meter} on the A side, but none shows there on the other."
+}
+
+test "a gaping crack is queried only if the meter directly opposite it was seen" {
+  meter = each(7, 5, 4)
+  tab = open_b_side(cracked_block(meter, :damaged))
+  expect_asked(tab, if meter == 4 { [gapes_in(4)] } else { [] })
+  expect repairs(tab) == ["The wall between A and B 24.0 m², failing. Rebuild Urgent 180,000"]
+}
+
+test "a crack is queried once the meter opposite is seen, though its wall was confirmed meanwhile" {
+  set_time_limit(120s)
+  tab = open_b_side(cracked_block(7, :worn))
+  expect_asked(tab, [grades_differ])
+  tab.click(both_are_right)
+  expect_asked(tab, [])
+  tab.reload()
+  tab.click("Open B")
+  open_wall(tab, "shared with A")
+  tab.click(same_all_along)
+  expect_asked(tab, [grades_differ, gapes_in(7)])
+  tab.click(both_are_right)
+  expect_asked(tab, [])
 }
