@@ -1,6 +1,7 @@
 // Questions for the surveyor, when the two faces of a shared wall don't sound like the same wall.
 import ./condition { Grade, grades }
 import ./face { Face, Mismatch }
+import ./geometry { Spot }
 import ./survey { Pair, PlotId, Survey }
 import ./walls { Stretch, Wall }
 
@@ -60,8 +61,26 @@ spec fn gapes_on_one_side(near: Stretch, far: Stretch, query: Query) -> Bool {
     and every other in far.face.cracks() { (other.meter - far.span.from - offset).abs() > 1 }
 }
 
+// Whether somebody has seen the meter that's this far along the stretch, this year.
+spec fn is_seen_at(block: Survey, stretch: Stretch, offset: Int) -> Bool {
+  any spot: Spot {
+    spot.side == stretch.span.side
+      and spot.meter == stretch.span.from + offset
+      and block.face_at(stretch.owner, spot) is :seen(_)
+  }
+}
+
 pub fn conflicts(block: Survey, wall: Wall) -> List<Query> {
   claim every query: Query { result.has(query) == calls_for(block, wall, query) }
+
+  // No query says what does or doesn't show in a meter that nobody saw.
+  claim every query in result {
+    every stretch in wall.stretches() {
+      if query is :one_sided_crack(seen_by, offset) and stretch.owner != seen_by {
+        is_seen_at(block, stretch, offset)
+      }
+    }
+  }
 
   back = wall.back else return []
   :seen(ours) = wall.front.face else return []

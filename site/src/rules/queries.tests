@@ -1,6 +1,6 @@
 import ./blocks { describe_side, graded, terrace }
 import ./face { Crack, Findings, Material, Thickness }
-import ./geometry { Coordinate, Length, Outline, Side, Span, Spot }
+import ./geometry { Coordinate, Length, Outline, Side, Span }
 import ./survey { Plot }
 
 fn block_with(front: Face, back: Face) -> Survey {
