@@ -43,7 +43,7 @@ fn find_unreadable() {
 }
 
 // Faces, memories, outlines, checks and confirmations are changed by the functions below this one.
-// It's proved that nothing which is passed to this function changes any of those, or removes a plot.
+// It's proved that nothing passed to this function changes any of those, or removes a plot.
 pub fn change<R: Owned, E>(make_change: pure fn(edit Survey) -> R fails E) -> R fails E {
   save(it => it.amend(make_change))
 }

@@ -1,8 +1,8 @@
 // Questions for the surveyor, when the two faces of a shared wall don't sound like the same wall.
 import ./condition { Grade, grades }
-import ./face { Face, Mismatch }
+import ./face { Crack, Face, Mismatch }
 import ./geometry { Spot }
-import ./survey { Pair, PlotId, Survey }
+import ./survey { CrackId, Pair, PlotId, Survey }
 import ./walls { Stretch, Wall }
 
 // Plaster alone can account for this many centimeters.
@@ -26,8 +26,8 @@ pub spec fn calls_for(block: Survey, wall: Wall, query: Query) -> Bool {
       (a, b) == (ours.grade, theirs.grade) and (is_far_better(a, b) or is_far_better(b, a))
     :details_differ(mismatch) => differ_by(wall.front.face, back.face, mismatch)
     :details_differ_in_part(mismatch) => is_hidden(block, wall.front, back, mismatch)
-    :one_sided_crack(_, _) =>
-      gapes_on_one_side(wall.front, back, query) or gapes_on_one_side(back, wall.front, query)
+    :one_sided_crack(_, _) => gapes_on_one_side(block, wall.front, back, query)
+      or gapes_on_one_side(block, back, wall.front, query)
   }
 }
 
@@ -52,13 +52,31 @@ spec fn is_far_better(a: Grade, b: Grade) -> Bool {
   (a, b) is (:sound, :damaged) | (:sound, :failing) | (:worn, :failing)
 }
 
-spec fn gapes_on_one_side(near: Stretch, far: Stretch, query: Query) -> Bool {
+spec fn gapes_on_one_side(block: Survey, near: Stretch, far: Stretch, query: Query) -> Bool {
   query is :one_sided_crack(seen_by, offset)
     and seen_by == near.owner
-    and (any crack in near.face.cracks() {
-      crack.width == :gaping and crack.meter - near.span.from == offset
-    })
+    and any crack in near.face.cracks() {
+      crack.meter - near.span.from == offset and gapes_alone(block, near, far, crack)
+    }
+}
+
+// The crack gapes, the meter directly opposite was seen, and no crack is within a meter of that.
+spec fn gapes_alone(block: Survey, near: Stretch, far: Stretch, crack: Crack) -> Bool {
+  offset = crack.meter - near.span.from
+  crack.width == :gaping
+    and is_seen_at(block, far, offset)
     and every other in far.face.cracks() { (other.meter - far.span.from - offset).abs() > 1 }
+}
+
+spec fn names_a_lone_crack(block: Survey, near: Stretch, far: Stretch, id: CrackId) -> Bool {
+  id.owner == near.owner
+    and near.face.cracks().get(id.index) is some(crack)
+    and gapes_alone(block, near, far, crack)
+}
+
+// Whether this is a crack that calls for a query, on either side.
+spec fn is_queried_crack(block: Survey, front: Stretch, back: Stretch, id: CrackId) -> Bool {
+  names_a_lone_crack(block, front, back, id) or names_a_lone_crack(block, back, front, id)
 }
 
 // Whether somebody has seen the meter that's this far along the stretch, this year.
@@ -93,8 +111,8 @@ pub fn conflicts(block: Survey, wall: Wall) -> List<Query> {
   found
     + mismatches(wall.front.face, back.face).map(it => Query.details_differ(it))
     + hidden_mismatches(block, wall.front, back).map(it => Query.details_differ_in_part(it))
-    + one_sided_cracks(wall.front, back)
-    + one_sided_cracks(back, wall.front)
+    + one_sided_cracks(block, wall.front, back)
+    + one_sided_cracks(block, back, wall.front)
 }
 
 fn mismatches(first: Face, second: Face) -> List<Mismatch> {
@@ -143,13 +161,41 @@ fn record_at(block: Survey, stretch: Stretch, offset: Int) -> Face {
 
 fn rank(grade: Grade) -> Int { grades.find(grade) else panic("every grade is listed") }
 
-// A crack that gapes should show on the other side too.
-fn one_sided_cracks(near: Stretch, far: Stretch) -> List<Query> {
-  claim every query: Query { result.has(query) == gapes_on_one_side(near, far, query) }
+// A crack that gapes should show on the other side too, if somebody could look there.
+fn is_one_sided(block: Survey, near: Stretch, far: Stretch, crack: Crack) -> Bool {
+  claim result == gapes_alone(block, near, far, crack)
+
+  offset = near.offset_of(crack)
+  crack.width == :gaping
+    and record_at(block, far, offset) is :seen(_)
+    and not far.has_crack_near(offset)
+}
+
+fn one_sided_cracks(block: Survey, near: Stretch, far: Stretch) -> List<Query> {
+  claim every query: Query {
+    result.has(query) == gapes_on_one_side(block, near, far, query)
+  }
 
   near.face.cracks()
-    .filter(crack => crack.width == :gaping and not far.has_crack_near(near.offset_of(crack)))
+    .filter(crack => is_one_sided(block, near, far, crack))
     .map(crack => Query.one_sided_crack(near.owner, near.offset_of(crack)))
+}
+
+fn one_sided_ids(block: Survey, near: Stretch, far: Stretch) -> List<CrackId> {
+  claim every id: CrackId { result.has(id) == names_a_lone_crack(block, near, far, id) }
+
+  var found = List<CrackId>()
+  for index, crack in near.face.cracks() {
+    if is_one_sided(block, near, far, crack) { found.push(CrackId { owner: near.owner, index }) }
+  }
+
+  found
+}
+
+fn queried_cracks(block: Survey, front: Stretch, back: Stretch) -> List<CrackId> {
+  claim every id: CrackId { result.has(id) == is_queried_crack(block, front, back, id) }
+
+  one_sided_ids(block, front, back) + one_sided_ids(block, back, front)
 }
 
 // Records that someone looked again and stands by both faces. It lapses if either one changes.
@@ -158,7 +204,14 @@ pub fn confirm(edit block: Survey, wall: Wall) {
   claim every pair: Pair {
     wall.id() == :shared(pair)
       or (block.confirmed.get(pair) == (old block).confirmed.get(pair)
-        and block.confirmed_in_part.get(pair) == (old block).confirmed_in_part.get(pair))
+        and block.confirmed_in_part.get(pair) == (old block).confirmed_in_part.get(pair)
+        and block.confirmed_cracks.get(pair) == (old block).confirmed_cracks.get(pair))
+  }
+
+  // It covers no crack that wasn't being queried.
+  claim if wall.back is some(far) {
+    block.confirmed_cracks.get(Pair(wall.front.owner, far.owner)) is some(covered)
+      and every id in covered { is_queried_crack(old block, wall.front, far, id) }
   }
 
   claim identical(block.plots, old block.plots)
@@ -167,6 +220,7 @@ pub fn confirm(edit block: Survey, wall: Wall) {
   pair = Pair(wall.front.owner, back.owner)
   block.confirmed[pair] = (wall.front.face, back.face)
   block.confirmed_in_part[pair] = hidden_mismatches(block, wall.front, back)
+  block.confirmed_cracks[pair] = queried_cracks(block, wall.front, back)
 }
 
 pub fn is_confirmed(block: Survey, wall: Wall) -> Bool {
@@ -175,16 +229,25 @@ pub fn is_confirmed(block: Survey, wall: Wall) -> Bool {
   answered = block.confirmed_in_part.get(pair) else []
   block.confirmed.get(pair) == (wall.front.face, back.face)
     and hidden_mismatches(block, wall.front, back).all(mismatch => answered.has(mismatch))
+    and queried_cracks(block, wall.front, back).all(id => block.covers_crack(pair, id))
 }
 
-// Somebody has confirmed the very faces that the wall has now, and each mismatch that they hide.
+// Somebody has confirmed the very faces that the wall has now, each mismatch that they hide, and
+// each crack that's queried.
 spec fn is_answered(block: Survey, front: Stretch, back: Stretch) -> Bool {
   pair = Pair(front.owner, back.owner)
-  block.confirmed.get(pair) == (front.face, back.face) and every mismatch: Mismatch {
-    if is_hidden(block, front, back, mismatch) {
-      block.confirmed_in_part.get(pair) is some(answered) and answered.has(mismatch)
+  block.confirmed.get(pair) == (front.face, back.face)
+    and (every mismatch: Mismatch {
+      if is_hidden(block, front, back, mismatch) {
+        block.confirmed_in_part.get(pair) is some(answered) and answered.has(mismatch)
+      }
+    })
+    and every id: CrackId {
+      if is_queried_crack(block, front, back, id)
+          and block.confirmed_cracks.get(pair) is some(covered) {
+        covered.has(id)
+      }
     }
-  }
 }
 
 pub spec fn is_in_doubt(block: Survey, wall: Wall) -> Bool {

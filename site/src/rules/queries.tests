@@ -210,3 +210,66 @@ test "two meters that are opposite and disagree are queried, until that's been c
 fn meter_of(house: HouseId, meter: Meter) -> Span {
   Span { side: if house == 1 { :east } else { :west }, from: meter, to: meter + 1 }
 }
+
+// A crack gapes in the last of the east side's 4 meters. Opposite, the first two are worn.
+fn half_seen_wall() -> Survey {
+  gaping = Crack { meter: 3, width: :gaping }
+  var block = block_with(graded(:failing, cracks: [gaping]), graded(:worn))
+  block.enter(2, Span { side: :west, from: 2, to: 4 }, :not_seen(:no_entry))
+  block
+}
+
+fn confirm_shared(edit block: Survey) {
+  wall = shared_wall(block)
+  confirm(edit block, wall)
+}
+
+fn look_at(edit block: Survey, meter: Meter) { block.enter(2, meter_of(2, meter), :grade(:worn)) }
+
+test "a gaping crack isn't queried opposite a meter that's unvisited, or is only remembered" {
+  var block = block_with(graded(:worn), graded(:worn))
+  block.start_year(2026, 2027)
+  (near, far): (HouseId, HouseId) = each((1, 2), (2, 1))
+  block.enter(far, meter_of(far, 2), :grade(:damaged))
+  for entry in [face.Entry.grade(:failing), :crack(Crack { meter: 3, width: :gaping })] {
+    block.enter(near, meter_of(near, 3), entry)
+  }
+
+  expect conflicts(block, shared_wall(block)) == []
+  block.enter(far, meter_of(far, 3), :grade(:damaged))
+  expect conflicts(block, shared_wall(block)) == [:one_sided_crack(near, 3)]
+}
+
+test "a confirmation outlasts seeing any meter but the one opposite its crack, and a correction" {
+  var block = half_seen_wall()
+  confirm_shared(edit block)
+  for id in each(List<HouseId>(), [1], [1, 2]) {
+    block.place(id, Outline { ..block.plots[id].outline, y: -1, depth: 5 })
+  }
+
+  offset = shared_wall(block).front.span.length() - 1
+  last = block.plots[2].outline.depth - 1
+  block.enter(2, Span { side: :west, from: last - 1, to: last }, :grade(:worn))
+  expect open_queries(block, shared_wall(block)) == []
+  block.enter(2, Span { side: :west, from: last, to: last + 1 }, :grade(:worn))
+  expect open_queries(block, shared_wall(block))
+    == [:grades_differ(:failing, :worn), :one_sided_crack(1, offset)]
+}
+
+test "seeing the meter opposite leaves a wall confirmed if a crack beside that one matches" {
+  var block = half_seen_wall()
+  look_at(edit block, 2)
+  block.enter(2, meter_of(2, 2), :crack(Crack { meter: 2 }))
+  confirm_shared(edit block)
+  look_at(edit block, 3)
+  expect open_queries(block, shared_wall(block)) == []
+}
+
+test "confirming one crack doesn't cover another, whose opposite is seen later" {
+  var block = half_seen_wall()
+  block.enter(1, meter_of(1, 0), :crack(Crack { meter: 0, width: :gaping }))
+  confirm_shared(edit block)
+  expect open_queries(block, shared_wall(block)) == []
+  look_at(edit block, 3)
+  expect open_queries(block, shared_wall(block)).has(:one_sided_crack(1, 3))
+}

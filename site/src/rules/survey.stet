@@ -37,6 +37,10 @@ pub data Pair { low: PlotId, high: PlotId }
 
 pub fn Pair.new(a: PlotId, b: PlotId) -> Pair { Pair { low: min(a, b), high: max(a, b) } }
 
+// A crack of a confirmed face, by its place among that face's cracks. Unlike its meter, that stays
+// the same when the house's size is corrected.
+pub data CrackId { owner: PlotId, index: Int }
+
 pub type Refusal = overlaps(name: Text) | cuts_off_records
 
 // A change that's only made once the surveyor has agreed to lose these damaged or failing meters.
@@ -56,6 +60,9 @@ pub type Survey {
 
   // What else was confirmed then, which only the records of single meters showed.
   pub confirmed_in_part: Map<Pair, List<Mismatch>> = Map(),
+
+  // The gaping cracks that were queried then. A confirmation by an earlier version has no list.
+  pub confirmed_cracks: Map<Pair, List<CrackId>> = Map(),
   next_id: PlotId = 1,
 }
   claim every id, plot in @plots { plot.id == id and id < @next_id }
@@ -94,6 +101,7 @@ pub fn Survey.start_year(edit self, closing: Year, year: Year) {
   claim if fails { identical(self, old self) }
   claim if succeeds { @year() == year and @follows() == closed }
   claim if succeeds { @confirmed.is_empty() and @confirmed_in_part.is_empty() }
+  claim if succeeds { @confirmed_cracks.is_empty() }
 
   // Nothing from an earlier year counts as seen or checked.
   claim every id: PlotId {
@@ -123,7 +131,7 @@ pub fn Survey.start_year(edit self, closing: Year, year: Year) {
   }
 
   @dating = Dating { year, follows }
-  (@confirmed, @confirmed_in_part) = (Map(), Map())
+  (@confirmed, @confirmed_in_part, @confirmed_cracks) = (Map(), Map(), Map())
 }
 
 spec fn is_next_year(was: Plot, closed: Year, now: Plot) -> Bool {
@@ -148,6 +156,10 @@ pub fn Survey.check(edit self, id: PlotId) {
   claim identical(self, Survey { ..old self, plots: @plots })
 
   if edit @plots.get(id) is some(plot) { plot.is_unchecked = false }
+}
+
+pub fn Survey.covers_crack(self, pair: Pair, id: CrackId) -> Bool {
+  (@confirmed_cracks.get(pair) else return true).has(id)
 }
 
 pub fn Survey.houses(self) -> List<Plot> { @plots.values().filter(plot => plot.is_house()) }
@@ -209,6 +221,7 @@ pub fn Survey.amend<R: Owned, E>(edit self, make_change: pure fn(edit Survey) ->
 
   claim identical(@confirmed, old @confirmed)
   claim identical(@confirmed_in_part, old @confirmed_in_part)
+  claim identical(@confirmed_cracks, old @confirmed_cracks)
 
   make_change(edit self)
 }
@@ -284,6 +297,7 @@ pub fn Survey.place(edit self, id: PlotId, outline: Outline, agreed: [Spot] = []
   }
 
   claim identical(@confirmed_in_part, old @confirmed_in_part)
+  claim identical(@confirmed_cracks, old @confirmed_cracks)
 
   // No confirmation passes to a wall on another side of the two houses.
   claim every pair, _ in @confirmed {
@@ -492,6 +506,7 @@ pub fn Survey.enter(edit self, id: PlotId, span: Span, entry: Entry) {
 
   claim identical(@confirmed, old @confirmed)
   claim identical(@confirmed_in_part, old @confirmed_in_part)
+  claim identical(@confirmed_cracks, old @confirmed_cracks)
 
   @change_house(id, built => built.enter(span, entry))
 }
