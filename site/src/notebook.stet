@@ -49,10 +49,18 @@ pub fn change<R: Owned, E>(make_change: pure fn(edit Survey) -> R fails E) -> R 
 }
 
 pub fn enter(stretch: Stretch, entry: Entry) {
-  save(it => it.enter(stretch.owner, stretch.span, entry))
+  save(it => {
+    queries.list_confirmed_cracks(edit it)
+    it.enter(stretch.owner, stretch.span, entry)
+  })
 }
 
-pub fn see_as_it_was(stretch: Stretch) { save(it => it.see_as_it_was(stretch.owner, stretch.span)) }
+pub fn see_as_it_was(stretch: Stretch) {
+  save(it => {
+    queries.list_confirmed_cracks(edit it)
+    it.see_as_it_was(stretch.owner, stretch.span)
+  })
+}
 
 pub fn mark_done(wall: Wall) -> Bool { save(it => mending.mark_done(edit it, wall)) }
 

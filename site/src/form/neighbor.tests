@@ -1,3 +1,4 @@
+import json
 import test_tabs { BrowserTab, css, open_tab }
 import ../rules/blocks { add, add_sound_house, describe_side, graded, half_seen_block }
 import ../rules/blocks { set_roof }
@@ -180,4 +181,28 @@ test "a crack is queried once the meter opposite is seen, though its wall was co
   expect_asked(tab, [grades_differ, gapes_in(7)])
   tab.click(both_are_right)
   expect_asked(tab, [])
+}
+
+// The wall was confirmed by a version that queried every gaping crack, and kept no list of them.
+fn open_confirmed_earlier(meter: Int) -> BrowserTab {
+  var block = cracked_block(meter, :worn)
+  wall = walls.find_walls(block)[:shared(Pair(1, 2))]
+  queries.confirm(edit block, wall)
+  block.confirmed_cracks = Map()
+  saved = json.encode(block).replace(`"confirmed_cracks":[],`, "")
+  expect not saved.contains("confirmed_cracks")
+
+  tab = open_tab("/")
+  tab.store(:unsent, "survey", saved)
+  tab.click("Open B")
+  open_wall(tab, "shared with A")
+  tab
+}
+
+test "an older save's confirmation covers just the cracks that had a seen meter opposite" {
+  meter = each(4, 7)
+  tab = open_confirmed_earlier(meter)
+  expect_asked(tab, [])
+  tab.click(same_all_along)
+  expect_asked(tab, if meter == 4 { [] } else { [grades_differ, gapes_in(7)] })
 }

@@ -223,6 +223,28 @@ pub fn confirm(edit block: Survey, wall: Wall) {
   block.confirmed_cracks[pair] = queried_cracks(block, wall.front, back)
 }
 
+// An earlier version didn't list the cracks that a confirmation covers. Call this before making any
+// meter seen, while it's still plain which of them had nothing to be compared with.
+pub fn list_confirmed_cracks(edit block: Survey) {
+  claim survey.differ_only_in_confirmed_cracks(old block, block)
+  claim every pair, listed in (old block).confirmed_cracks {
+    block.confirmed_cracks.get(pair) == listed
+  }
+
+  for pair in block.confirmed.keys() {
+    if block.confirmed_cracks.has(pair) { continue }
+    block.confirmed_cracks[pair] = queried_as_confirmed(block, pair) else continue
+  }
+}
+
+// The faces may have changed since, or stand back to back, and the confirmation still come back.
+fn queried_as_confirmed(block: Survey, pair: Pair) -> List<CrackId>? {
+  (low, high) = (try block.plots.get(pair.low), try block.plots.get(pair.high))
+  (front, back) = (try walls.stretch_toward(low, high), try walls.stretch_toward(high, low))
+  faces = try block.confirmed.get(pair)
+  queried_cracks(block, Stretch { ..front, face: faces.0 }, Stretch { ..back, face: faces.1 })
+}
+
 pub fn is_confirmed(block: Survey, wall: Wall) -> Bool {
   back = wall.back else return false
   pair = Pair(wall.front.owner, back.owner)

@@ -549,6 +549,10 @@ pub spec fn differ_only_in_faces(was: Survey, now: Survey) -> Bool {
     }
 }
 
+pub spec fn differ_only_in_confirmed_cracks(was: Survey, now: Survey) -> Bool {
+  identical(now, Survey { ..was, confirmed_cracks: now.confirmed_cracks })
+}
+
 pub fn Survey.set_shared(edit self, pair: Pair, is_shared: Bool) {
   claim every other: Pair {
     @back_to_back.has(other)

@@ -126,7 +126,7 @@ pub fn Wall.is_cracked_through(self) -> Bool {
 }
 
 // The side that a house turns to another plot, if they touch.
-fn stretch_toward(plot: Plot, other: Plot) -> Stretch? {
+pub fn stretch_toward(plot: Plot, other: Plot) -> Stretch? {
   claim if result is some(found) { identical(found.face, face_toward(plot, other)) }
 
   Stretch(plot.id, try plot.house(), try plot.outline.contact(other.outline), other.id)
