@@ -155,6 +155,13 @@ pub fn Face.entered(self, entry: Entry, meter: Int, known: Face) -> Face {
   claim keeps_the_rest(self, result, entry, known.condition())
   claim if result is :seen(found) { found.has_entry(entry, meter) }
   claim if result == :unvisited { self == :unvisited }
+  claim every crack in result.cracks() { crack.meter == meter or @cracks().has(crack) }
+  claim if entry is :grade(grade) and @allows(grade) { result.condition() == grade }
+  claim if entry == :same_all_along and known is :seen(_) {
+    result.condition()
+      == worse((if self is :seen(_) { self } else { known }).condition(), known.condition())
+  }
+
   claim if entry is :crack(crack) and crack.meter == meter and known is :seen(_) {
     result.condition()
       == worse((if self is :seen(_) { self } else { known }).condition(), crack.width.least)

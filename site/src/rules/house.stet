@@ -289,6 +289,10 @@ pub fn House.is_half_seen(self, span: Span) -> Bool {
 // The face as its form shows it. A half-seen one shows its seen meters, even if they're sound and
 // the face as a whole is therefore unknown.
 pub fn House.shown_face(self, span: Span) -> Face {
+  claim if @is_half_seen(span) { result is :seen(_) } else { identical(result, @face(span)) }
+  claim result is not :seen(_) or identical(result, @seen_part(span))
+  claim @has_cracks(span.side, span.from, span.to, result)
+
   if @is_half_seen(span) { @seen_part(span) } else { @face(span) }
 }
 
@@ -362,21 +366,40 @@ pub fn House.enter(edit self, span: Span, entry: Entry) {
 
   if not @shown_face(span).accepts(entry) { return }
   known = @seen_part(span)
-  spares_the_seen = entry is :not_seen(_) and @unseen_meters(span) > 0
-  spares_the_hidden = entry is :grade(_) and known is :seen(_)
+  is_any_unseen = @unseen_meters(span) > 0
+  prove is_any_unseen != is_all_seen
+  prove is_any_seen == (known is :seen(_))
+  prove every spot: Spot {
+    if span.has(spot) and @face_at(spot) is :seen(found) {
+      known is :seen(_) and known.condition().is_at_least(found.grade)
+    }
+  }
+
+  prove every spot: Spot {
+    if span.has(spot) and entry is :grade(grade) { @face_at(spot).allows(grade) }
+  }
+
   for meter in span.from..span.to {
     invariant every spot: Spot {
       was = (old self).face_at(spot)
-      is_spared = (spares_the_seen and was is :seen(_)) or (spares_the_hidden and was is :unseen(_))
-      is_done = span.has(spot) and spot.meter < meter and not is_spared
+      is_done =
+        span.has(spot) and spot.meter < meter and not spares(entry, was, known, is_any_unseen)
       identical(@face_at(spot), if is_done { was.entered(entry, spot.meter, known) } else { was })
     }
 
     spot = Spot { side: span.side, meter }
-    if spares_the_seen and @face_at(spot) is :seen(_) { continue }
-    if spares_the_hidden and @face_at(spot) is :unseen(_) { continue }
+    if spares(entry, @face_at(spot), known, is_any_unseen) { continue }
     record = @face_at(spot).entered(entry, meter, known)
     if record != :unvisited { @meters[spot] = record }
+  }
+}
+
+// On a partly seen face, "Not seen" leaves what was seen, and a grade leaves what couldn't be.
+fn spares(entry: Entry, record: Face, known: Face, is_any_unseen: Bool) -> Bool {
+  match (entry, record) {
+    (:not_seen(_), :seen(_)) => is_any_unseen
+    (:grade(_), :unseen(_)) => known is :seen(_)
+    else => false
   }
 }
 

@@ -243,9 +243,11 @@ proof fn crack_is_matched(block: Survey, wall: Wall, near: Stretch, far: Stretch
   require far.face is :seen(_),
     near.face.cracks().has(crack),
     crack.width == :gaping,
-    near.span.from <= crack.meter
+    near.span.from <= crack.meter < near.span.to
+  require is_all_seen(block), far.is_true_to(block), near.span.length() == far.span.length()
   claim is_near(far, crack.meter - near.span.from)
 
+  prove block.face_at(far.owner, far.spot_at(crack.meter - near.span.from)) is :seen(_)
   prove not queries.calls_for(
     block,
     wall,
