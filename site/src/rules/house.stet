@@ -367,6 +367,8 @@ pub fn House.enter(edit self, span: Span, entry: Entry) {
   if not @shown_face(span).accepts(entry) { return }
   known = @seen_part(span)
   is_any_unseen = @unseen_meters(span) > 0
+
+  // What's known of the face as a whole holds of each of its meters.
   prove is_any_unseen != is_all_seen
   prove is_any_seen == (known is :seen(_))
   prove every spot: Spot {

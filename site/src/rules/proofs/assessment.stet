@@ -268,6 +268,11 @@ proof fn unqueried_cracks_go_through(block: Survey, wall: Wall, a: Plot, b: Plot
   geometry.contact_is_mutual(a.outline, b.outline)
   if wall.stretch_of(a.id) is some(near) and wall.stretch_of(b.id) is some(far) {
     prove identical(near.face, face_toward(a, b)) and identical(far.face, face_toward(b, a))
+
+    // Each crack is within the wall, so the meter opposite is one of those that were seen.
+    prove near.span.length() == far.span.length()
+    prove every crack in near.face.cracks() { near.span.from <= crack.meter < near.span.to }
+    prove a.outline.contact(b.outline) == near.span and b.outline.contact(a.outline) == far.span
     seen_stretch_has_a_grade(block, near)
     seen_stretch_has_a_grade(block, far)
     prove every crack in near.face.cracks() {
