@@ -214,3 +214,14 @@ test "a tab that's already open offers the unreadable survey too, whichever tab 
   start_a_block(second)
   expect rescued(first) == ["nonsense"] and rescued(second) == ["nonsense"]
 }
+
+test "a new block starts with the placeholder prices" {
+  tab = open_tab("/")
+  tab.click("Report")
+  tab.type("Rebuild, per m²", "9000")
+  tab.press("enter")
+  choose(tab, "Start a new block")
+  tab.type("Name of the block", "Sankoré 4")
+  for button in ["Start", "Replace", "Or add one and type its size", "Report"] { tab.click(button) }
+  expect tab.value("Rebuild, per m²") == "7500"
+}

@@ -1,5 +1,5 @@
 import test_tabs { css, open_tab, role }
-import ../steps { check, figures, open_roof, repairs, start_year, title, trapped }
+import ../steps { check, figures, open_roof, open_wall, repairs, start_year, title, trapped }
 
 with test_tabs
 
@@ -76,4 +76,22 @@ test "a plot that's drawn in the new year needs no check" {
   for button in [kind, "Or add one and type its size"] { tab.click(button) }
   if kind == "House" { tab.click("Roof") }
   expect title(tab) == "{kind} 1" and not tab.is_visible("I checked this")
+}
+
+test "a roof's water makes a damaged wall urgent only once that roof is checked" {
+  set_time_limit(120s)
+  tab = open_tab("/")
+  start_year(tab)
+  tab.click("Open Traoré")
+  open_wall(tab, "Market Street")
+  tab.click("I looked, and it's as it was")
+  wall = "Traoré: south wall, on Market Street 36.0 m², damaged"
+  expect repairs(tab) == ["{wall}. Patch and replaster At replastering 72,000"]
+  expect figures(tab)[0] == "0"
+
+  for button in ["Survey", "Back to Traoré", "Back to Block"] { tab.click(button) }
+  check(tab, "Traoré")
+  expect repairs(tab)[0] == "{wall}, soaked by water from Traoré. Patch and replaster Urgent 72,000"
+  expect tab.texts(css(".figures dd"))[..2] == ["2", "75,000 F"]
+  expect tab.texts(css(".party h4")) == ["Traoré"]
 }

@@ -372,3 +372,15 @@ test "a yes to removing a house doesn't pass to a block that another tab has ope
   expect question(tab) == [] and tab.is_disabled("Undo")
   expect tab.stored(:unsent, "survey") == json.encode(block)
 }
+
+// README.md gives this as a limit. Only a removal checks that it's still the same house.
+test "a yes to cutting off meters passes to a block that another tab has opened" {
+  tab = open_with(lone_house(graded(:failing)))
+  tab.click("Open Sow")
+  measure(tab, width: 5)
+  var other = lone_house(graded(:sound))
+  other.rename(1, "Bah")
+  tab.store(:unsent, "survey", json.encode(other))
+  tab.click("Cut them off")
+  expect title(tab) == "Bah" and tab.is_visible("House, 5 by 6 m")
+}

@@ -117,3 +117,15 @@ test "a face that remembers just a material, or just a thickness, shows that" {
   open_wall(tab, "South")
   expect remembered(tab) == ["Worn in 2026", shown]
 }
+
+test "a face that's seen with its material and thickness left blank forgets the earlier ones" {
+  tab = open_tab("/")
+  start_year(tab)
+  tab.click("Open Kontao")
+  open_wall(tab, "Traoré")
+  tab.click("Sound")
+  start_year(tab, year: 2028)
+  tab.click("Open Kontao")
+  open_wall(tab, "Traoré")
+  expect remembered(tab) == ["Sound in 2027"]
+}

@@ -312,3 +312,14 @@ test "the sound part of a half-seen face takes details and cracks, which leave t
   tab.click("Crack in meter 2")
   expect tab.is_checked("Worn") and tab.is_visible("4 m not seen. Nobody let us in.")
 }
+
+test "removing a crack leaves the grade that it forced" {
+  tab = open_tab("/")
+  tab.click("Open Maïga")
+  open_wall(tab, "Mosque Street")
+  tab.click("Crack in meter 3")
+  tab.type("Width of the crack in meter 3", "Gaping")
+  tab.click("Remove the crack in meter 3")
+  expect tab.is_checked("Failing") and tab.count(css(".crack")) == 0
+  expect figures(tab).last() == "908,900 F"
+}

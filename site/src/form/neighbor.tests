@@ -6,7 +6,7 @@ import ../rules/condition { Grade }
 import ../rules/face { Crack, Material, Thickness }
 import ../rules/geometry { Outline, Side, Span }
 import ../rules/survey { Survey }
-import ../steps { measure, open_wall, open_with, repairs, title }
+import ../steps { figures, measure, open_wall, open_with, press_remove, repairs, title }
 
 with test_tabs
 
@@ -205,4 +205,58 @@ test "an older save's confirmation covers just the cracks that had a seen meter 
   expect_asked(tab, [])
   tab.click(same_all_along)
   expect_asked(tab, if meter == 4 { [] } else { [grades_differ, gapes_in(7)] })
+}
+
+const traore_kontao = "The wall between Traoré and Kontao"
+
+fn is_queried(tab: BrowserTab, wall: Str) -> Bool {
+  tab.click("Report")
+  tab.count(css(".loose-ends li", showing: wall)) > 0
+}
+
+test "a confirmation outlasts standing back to back, and a removal that's undone" {
+  set_time_limit(120s)
+  tab = open_between("Kontao", "Traoré")
+  expect is_queried(tab, traore_kontao)
+  for button in ["Survey", both_are_right, "One wall, shared with Traoré"] { tab.click(button) }
+  expect figures(tab)[1] == "6 of 31"
+  for button in ["Survey", "One wall, shared with Traoré"] { tab.click(button) }
+  expect figures(tab)[1] == "6 of 30" and not is_queried(tab, traore_kontao)
+
+  for button in ["Survey", "Back to Kontao", "Back to Block"] { tab.click(button) }
+  press_remove(tab, "Kontao")
+  expect tab.count(css(".houses li")) == 7
+  tab.click("Undo")
+  expect figures(tab)[1] == "6 of 30" and not is_queried(tab, traore_kontao)
+}
+
+test "a confirmation holds again once both faces read as they did" {
+  set_time_limit(120s)
+  tab = open_between("Kontao", "Traoré")
+  for button in ["Sound", both_are_right, "Failing"] { tab.click(button) }
+  expect tab.texts(css(".queries li")) == [
+    "It's sound on the Traoré side, but failing on the Kontao side.",
+    "It's round mud brick on the Traoré side, but molded mud brick on the Kontao side.",
+  ]
+  expect figures(tab).last() == "667,900 F" and is_queried(tab, traore_kontao)
+
+  tab.click(css(".parties button[aria-label=\"Mark as done: {traore_kontao}\"]"))
+  tab.click("Yes, it's done")
+  expect figures(tab).last() == "427,900 F" and not is_queried(tab, traore_kontao)
+}
+
+test "two houses still stand back to back when one is moved to another side" {
+  var block = Survey("Test")
+  add_sound_house(edit block, "A", Outline { x: 0, y: 0, width: 6, depth: 6 })
+  add_sound_house(edit block, "B", Outline { x: 6, y: 0, width: 6, depth: 6 })
+  describe_side(edit block, 1, :south, graded(:worn))
+  describe_side(edit block, 2, :north, graded(:worn))
+  block.set_shared(Pair(1, 2), false)
+  tab = open_with(block)
+  tab.click("Open B")
+  measure(tab, west: 0, north: 6)
+  expect repairs(tab) == [
+    "A: south wall, back to back with B 18.0 m², worn. Replaster At replastering 9,000",
+    "B: north wall, back to back with A 18.0 m², worn. Replaster At replastering 9,000",
+  ]
 }

@@ -1,6 +1,6 @@
 import test_tabs { css, open_tab }
 import ../rules/blocks { add, add_sound_house, describe_side, graded, lay_roof }
-import ../rules/geometry { Outline, Side, Span }
+import ../rules/geometry { Length, Outline, Side, Span }
 import ../rules/house { Spout }
 import ../rules/survey { Survey }
 import ../steps { figures, open_roof, open_wall, open_with, repairs, title }
@@ -105,4 +105,41 @@ test "a roof whose only spout faces a taller house is trapped, and needs another
   tab = open_with(beside_a_taller_house([(:south, 2, :clear)]))
   expect figures(tab) == ["2", "1 of 8", "1", "33,000 F"]
   expect tab.texts(css(".party li strong")) == ["Fit a spout", "Patch and replaster"]
+}
+
+// A pours south onto undrained courtyards of these depths, which reach B's damaged north wall.
+fn across_courtyards(depths: [Length]) -> Survey {
+  var block = Survey("Test")
+  add_sound_house(edit block, "A", Outline { x: 0, y: 0, width: 6, depth: 6 })
+  add_sound_house(edit block, "B", Outline { x: 0, y: 12, width: 6, depth: 6 })
+  _ = add(edit block, :street, 0, 18, width: 6)
+  for id in [1, 2] { lay_roof(edit block, id, :south, [(:south, 1, :clear)]) }
+  describe_side(edit block, 2, :north, graded(:damaged))
+  for index, depth in depths {
+    _ = add(edit block, :courtyard(false), 0, 6 + depths[..index].sum(), width: 6, depth: depth)
+  }
+
+  block
+}
+
+test "a courtyard's water soaks the far wall, unless the ground is drawn as two courtyards" {
+  whole = open_with(across_courtyards([6]))
+  expect figures(whole).last() == "51,000 F"
+  expect whole.texts(css(".figures dd"))[..2] == ["2", "51,000 F"]
+  expect whole.texts(css(".party h4")) == ["A and B"]
+
+  halved = open_with(across_courtyards([4, 2]))
+  expect figures(halved).last() == "51,000 F"
+  expect halved.texts(css(".figures dd"))[..2] == ["1", "15,000 F"]
+  expect halved.texts(css(".party h4, .party li p")) == ["A", "Plot 4"]
+}
+
+test "two walls on one side of a house can have the same name" {
+  var block = Survey("Test")
+  add_sound_house(edit block, "A", Outline { x: 0, y: 0, width: 12, depth: 6 })
+  describe_side(edit block, 1, :south, graded(:worn))
+  _ = add(edit block, :street, 4, 6)
+  expect repairs(open_with(block))
+      .count(row => row.starts_with("A: south wall, facing undrawn ground"))
+    == 2
 }
