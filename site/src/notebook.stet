@@ -6,7 +6,6 @@ import ./rules/example { example_block }
 import ./rules/face { Entry }
 import ./rules/geometry { Outline, Spot }
 import ./rules/mending
-import ./rules/queries
 import ./rules/survey { PlotId, Survey }
 import ./rules/walls { Stretch, Wall }
 import ./rules/years { Year }
@@ -50,14 +49,14 @@ pub fn change<R: Owned, E>(make_change: pure fn(edit Survey) -> R fails E) -> R 
 
 pub fn enter(stretch: Stretch, entry: Entry) {
   save(it => {
-    queries.list_confirmed_cracks(edit it)
+    it.list_confirmed_cracks()
     it.enter(stretch.owner, stretch.span, entry)
   })
 }
 
 pub fn see_as_it_was(stretch: Stretch) {
   save(it => {
-    queries.list_confirmed_cracks(edit it)
+    it.list_confirmed_cracks()
     it.see_as_it_was(stretch.owner, stretch.span)
   })
 }
@@ -70,7 +69,7 @@ pub fn place(id: PlotId, outline: Outline, agreed: [Spot]) {
 
 pub fn remove(id: PlotId, agreed: [Spot]) { save(it => it.remove(id, agreed: agreed)) }
 
-pub fn confirm(wall: Wall) { save(it => queries.confirm(edit it, wall)) }
+pub fn confirm(wall: Wall) { save(it => it.confirm(wall)) }
 
 pub fn check(id: PlotId) { save(it => it.check(id)) }
 

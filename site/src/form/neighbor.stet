@@ -56,7 +56,7 @@ view Queries(wall: Wall) {
   conflicts = queries.conflicts(notebook.block, wall)
 
   if conflicts.is_empty() { return }
-  if queries.is_confirmed(notebook.block, wall) {
+  if notebook.block.is_confirmed(wall) {
     <p class="muted">"The two faces differ, and both have been checked again."</p>
   } else {
     <div class="callout queries" role="status">

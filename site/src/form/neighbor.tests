@@ -1,7 +1,6 @@
-import json
 import test_tabs { BrowserTab, css, open_tab }
 import ../rules/blocks { add, add_sound_house, describe_side, graded, half_seen_block }
-import ../rules/blocks { set_roof }
+import ../rules/blocks { as_older_save, set_roof }
 import ../rules/condition { Grade }
 import ../rules/face { Crack, Material, Thickness }
 import ../rules/geometry { Outline, Side, Span }
@@ -187,10 +186,8 @@ test "a crack is queried once the meter opposite is seen, though its wall was co
 fn open_confirmed_earlier(meter: Int) -> BrowserTab {
   var block = cracked_block(meter, :worn)
   wall = walls.find_walls(block)[:shared(Pair(1, 2))]
-  queries.confirm(edit block, wall)
-  block.confirmed_cracks = Map()
-  saved = json.encode(block).replace(`"confirmed_cracks":[],`, "")
-  expect not saved.contains("confirmed_cracks")
+  block.confirm(wall)
+  saved = as_older_save(block)
 
   tab = open_tab("/")
   tab.store(:unsent, "survey", saved)

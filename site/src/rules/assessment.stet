@@ -95,7 +95,7 @@ pub fn assess(block: Survey) -> Assessment {
 fn queried_walls(block: Survey, all_walls: Map<WallId, Wall>) -> List<WallId> {
   claim are_the_queried(block, all_walls, result)
 
-  all_walls.keys().filter(id => not queries.open_queries(block, all_walls[id]).is_empty())
+  all_walls.keys().filter(id => not block.open_queries(all_walls[id]).is_empty())
 }
 
 fn dearest_first(listed: [Repair]) -> List<Party> {
@@ -150,7 +150,7 @@ spec fn are_the_parties(formed: [Party], listed: [Repair]) -> Bool {
 
 spec fn are_the_queried(block: Survey, all_walls: Map<WallId, Wall>, queried: [WallId]) -> Bool {
   every id: WallId {
-    queried.has(id) == (all_walls.get(id) is some(wall) and queries.is_in_doubt(block, wall))
+    queried.has(id) == (all_walls.get(id) is some(wall) and block.is_in_doubt(wall))
   }
 }
 
@@ -313,7 +313,7 @@ spec fn is_all_seen(block: Survey) -> Bool {
 spec fn has_no_unasked_crack(block: Survey) -> Bool {
   every _, a in block.plots {
     every _, b in block.plots {
-      if block.share_a_wall(a, b) and not block.confirmed.has(Pair(a.id, b.id)) {
+      if block.share_a_wall(a, b) and not block.has_confirmation(Pair(a.id, b.id)) {
         cracks_go_through(a, b)
       }
     }
@@ -338,7 +338,7 @@ spec fn cracks_go_through(near: Plot, far: Plot) -> Bool {
 spec fn has_no_unasked_mismatch(block: Survey) -> Bool {
   every _, a in block.plots {
     every _, b in block.plots {
-      if block.share_a_wall(a, b) and not block.confirmed.has(Pair(a.id, b.id)) {
+      if block.share_a_wall(a, b) and not block.has_confirmation(Pair(a.id, b.id)) {
         are_built_alike(block, a, b)
       }
     }

@@ -1,9 +1,11 @@
 // Helpers that build small blocks for the tests of the rules.
+import json
 import ./condition { Grade }
-import ./face { Crack, Face }
+import ./face { Crack, Face, Material, Thickness }
 import ./geometry { Outline, Side, Span, Spot }
 import ./house { Height, House, Slope, Spout }
-import ./survey { Plot, PlotId, Survey, Use }
+import ./survey { Pair, Plot, PlotId, Survey, Use }
+import ./walls { Wall }
 
 pub fn add(edit block: Survey, use: Use, x: Int, y: Int, width: Int = 4, depth: Int = 4) -> PlotId {
   block.add("Plot {block.plots.size + 1}", Outline { x, y, width, depth }, use)
@@ -30,6 +32,12 @@ pub fn graded(grade: Grade, cracks: [Crack] = []) -> Face {
   described
 }
 
+pub fn built_of(material: Material?, thickness: Thickness?) -> Face {
+  var described = graded(:sound)
+  if edit described is :seen(found) { (found.material, found.thickness) = (material, thickness) }
+  described
+}
+
 // Makes the entries that leave a face as it's described here, whatever it was before.
 pub fn describe(edit built: House, span: Span, described: Face) {
   // Only a face that's all seen can be taken back, and any face allows this grade.
@@ -52,6 +60,21 @@ pub fn describe_side(edit block: Survey, id: PlotId, side: Side, described: Face
 pub fn add_sound_house(edit block: Survey, name: Str, outline: Outline) {
   id = block.add(name, outline, :house(measured()))
   for side in Side.all { describe_side(edit block, id, side, graded(:sound)) }
+}
+
+// Two houses whose shared wall has these faces, on the first's east side and the second's west.
+pub fn block_with(front: Face, back: Face) -> Survey {
+  var block = terrace(2)
+  describe_side(edit block, 1, :east, front)
+  describe_side(edit block, 2, :west, back)
+  block
+}
+
+pub fn shared_wall(block: Survey) -> Wall { walls.find_walls(block)[:shared(Pair(1, 2))] }
+
+// One meter of that wall, on this house's side.
+pub fn meter_of(house: PlotId, meter: Int) -> Span {
+  Span { side: if house == 1 { :east } else { :west }, from: meter, to: meter + 1 }
 }
 
 // One house of 6 by 6 meters, named Sow, whose other three walls are sound.
@@ -98,6 +121,14 @@ pub fn lay_roof(edit block: Survey, id: PlotId, slope: Slope, spouts: [(Side, In
     built.spouts =
       Map.of(spouts, ((side, meter, spout)) => (Spot { side, meter: meter - 1 }, spout))
   })
+}
+
+// The block as it was saved before a confirmation listed the cracks that it covers.
+pub fn as_older_save(block: Survey) -> Text {
+  saved = json.encode(block)
+  (before, some(lists)) = saved.cut_text(`"confirmed_cracks":`) else panic("it has no such field")
+  (_, some(after)) = lists.cut_text(`"next_id":`) else panic("that field should be the next")
+  before + `"next_id":` + after
 }
 
 // One cell of a generated block. Most are houses that share a height, so that water travels far.

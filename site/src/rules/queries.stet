@@ -2,7 +2,7 @@
 import ./condition { Grade, grades }
 import ./face { Crack, Face, Mismatch }
 import ./geometry { Spot }
-import ./survey { CrackId, Pair, PlotId, Survey }
+import ./survey { PlotId, Survey }
 import ./walls { Stretch, Wall }
 
 // Plaster alone can account for this many centimeters.
@@ -42,7 +42,7 @@ pub spec fn differ_by(first: Face, second: Face, mismatch: Mismatch) -> Bool {
 }
 
 // Two meters that are opposite each other differ in a way that the faces as a whole don't show.
-spec fn is_hidden(block: Survey, front: Stretch, back: Stretch, mismatch: Mismatch) -> Bool {
+pub spec fn is_hidden(block: Survey, front: Stretch, back: Stretch, mismatch: Mismatch) -> Bool {
   not differ_by(front.face, back.face, mismatch) and any offset in 0..front.span.length() {
     differ_by(record_at(block, front, offset), record_at(block, back, offset), mismatch)
   }
@@ -61,22 +61,11 @@ spec fn gapes_on_one_side(block: Survey, near: Stretch, far: Stretch, query: Que
 }
 
 // The crack gapes, the meter directly opposite was seen, and no crack is within a meter of that.
-spec fn gapes_alone(block: Survey, near: Stretch, far: Stretch, crack: Crack) -> Bool {
+pub spec fn gapes_alone(block: Survey, near: Stretch, far: Stretch, crack: Crack) -> Bool {
   offset = crack.meter - near.span.from
   crack.width == :gaping
     and is_seen_at(block, far, offset)
     and every other in far.face.cracks() { (other.meter - far.span.from - offset).abs() > 1 }
-}
-
-spec fn names_a_lone_crack(block: Survey, near: Stretch, far: Stretch, id: CrackId) -> Bool {
-  id.owner == near.owner
-    and near.face.cracks().get(id.index) is some(crack)
-    and gapes_alone(block, near, far, crack)
-}
-
-// Whether this is a crack that calls for a query, on either side.
-spec fn is_queried_crack(block: Survey, front: Stretch, back: Stretch, id: CrackId) -> Bool {
-  names_a_lone_crack(block, front, back, id) or names_a_lone_crack(block, back, front, id)
 }
 
 // Whether somebody has seen the meter that's this far along the stretch, this year.
@@ -135,7 +124,7 @@ fn mismatches(first: Face, second: Face) -> List<Mismatch> {
 }
 
 // A face that was once two walls shows one material and one thickness, but each meter has its own.
-fn hidden_mismatches(block: Survey, front: Stretch, back: Stretch) -> List<Mismatch> {
+pub fn hidden_mismatches(block: Survey, front: Stretch, back: Stretch) -> List<Mismatch> {
   claim every mismatch: Mismatch {
     result.has(mismatch) == is_hidden(block, front, back, mismatch)
   }
@@ -162,7 +151,7 @@ fn record_at(block: Survey, stretch: Stretch, offset: Int) -> Face {
 fn rank(grade: Grade) -> Int { grades.find(grade) else panic("every grade is listed") }
 
 // A crack that gapes should show on the other side too, if somebody could look there.
-fn is_one_sided(block: Survey, near: Stretch, far: Stretch, crack: Crack) -> Bool {
+pub fn is_one_sided(block: Survey, near: Stretch, far: Stretch, crack: Crack) -> Bool {
   claim result == gapes_alone(block, near, far, crack)
 
   offset = near.offset_of(crack)
@@ -179,109 +168,6 @@ fn one_sided_cracks(block: Survey, near: Stretch, far: Stretch) -> List<Query> {
   near.face.cracks()
     .filter(crack => is_one_sided(block, near, far, crack))
     .map(crack => Query.one_sided_crack(near.owner, near.offset_of(crack)))
-}
-
-fn one_sided_ids(block: Survey, near: Stretch, far: Stretch) -> List<CrackId> {
-  claim every id: CrackId { result.has(id) == names_a_lone_crack(block, near, far, id) }
-
-  var found = List<CrackId>()
-  for index, crack in near.face.cracks() {
-    if is_one_sided(block, near, far, crack) { found.push(CrackId { owner: near.owner, index }) }
-  }
-
-  found
-}
-
-fn queried_cracks(block: Survey, front: Stretch, back: Stretch) -> List<CrackId> {
-  claim every id: CrackId { result.has(id) == is_queried_crack(block, front, back, id) }
-
-  one_sided_ids(block, front, back) + one_sided_ids(block, back, front)
-}
-
-// Records that someone looked again and stands by both faces. It lapses if either one changes.
-pub fn confirm(edit block: Survey, wall: Wall) {
-  claim is_confirmed(block, wall) == wall.is_shared()
-  claim every pair: Pair {
-    wall.id() == :shared(pair)
-      or (block.confirmed.get(pair) == (old block).confirmed.get(pair)
-        and block.confirmed_in_part.get(pair) == (old block).confirmed_in_part.get(pair)
-        and block.confirmed_cracks.get(pair) == (old block).confirmed_cracks.get(pair))
-  }
-
-  // It covers no crack that wasn't being queried.
-  claim if wall.back is some(far) {
-    block.confirmed_cracks.get(Pair(wall.front.owner, far.owner)) is some(covered)
-      and every id in covered { is_queried_crack(old block, wall.front, far, id) }
-  }
-
-  claim identical(block.plots, old block.plots)
-
-  back = wall.back else return
-  pair = Pair(wall.front.owner, back.owner)
-  block.confirmed[pair] = (wall.front.face, back.face)
-  block.confirmed_in_part[pair] = hidden_mismatches(block, wall.front, back)
-  block.confirmed_cracks[pair] = queried_cracks(block, wall.front, back)
-}
-
-// An earlier version didn't list the cracks that a confirmation covers. Call this before making any
-// meter seen, while it's still plain which of them had nothing to be compared with.
-pub fn list_confirmed_cracks(edit block: Survey) {
-  claim survey.differ_only_in_confirmed_cracks(old block, block)
-  claim every pair, listed in (old block).confirmed_cracks {
-    block.confirmed_cracks.get(pair) == listed
-  }
-
-  for pair in block.confirmed.keys() {
-    if block.confirmed_cracks.has(pair) { continue }
-    block.confirmed_cracks[pair] = queried_as_confirmed(block, pair) else continue
-  }
-}
-
-// The faces may have changed since, or stand back to back, and the confirmation still come back.
-fn queried_as_confirmed(block: Survey, pair: Pair) -> List<CrackId>? {
-  (low, high) = (try block.plots.get(pair.low), try block.plots.get(pair.high))
-  (front, back) = (try walls.stretch_toward(low, high), try walls.stretch_toward(high, low))
-  faces = try block.confirmed.get(pair)
-  queried_cracks(block, Stretch { ..front, face: faces.0 }, Stretch { ..back, face: faces.1 })
-}
-
-pub fn is_confirmed(block: Survey, wall: Wall) -> Bool {
-  back = wall.back else return false
-  pair = Pair(wall.front.owner, back.owner)
-  answered = block.confirmed_in_part.get(pair) else []
-  block.confirmed.get(pair) == (wall.front.face, back.face)
-    and hidden_mismatches(block, wall.front, back).all(mismatch => answered.has(mismatch))
-    and queried_cracks(block, wall.front, back).all(id => block.covers_crack(pair, id))
-}
-
-// Somebody has confirmed the very faces that the wall has now, each mismatch that they hide, and
-// each crack that's queried.
-spec fn is_answered(block: Survey, front: Stretch, back: Stretch) -> Bool {
-  pair = Pair(front.owner, back.owner)
-  block.confirmed.get(pair) == (front.face, back.face)
-    and (every mismatch: Mismatch {
-      if is_hidden(block, front, back, mismatch) {
-        block.confirmed_in_part.get(pair) is some(answered) and answered.has(mismatch)
-      }
-    })
-    and every id: CrackId {
-      if is_queried_crack(block, front, back, id)
-          and block.confirmed_cracks.get(pair) is some(covered) {
-        covered.has(id)
-      }
-    }
-}
-
-pub spec fn is_in_doubt(block: Survey, wall: Wall) -> Bool {
-  wall.back is some(back)
-    and not is_answered(block, wall.front, back)
-    and any query: Query { calls_for(block, wall, query) }
-}
-
-pub fn open_queries(block: Survey, wall: Wall) -> List<Query> {
-  claim result.is_empty() != is_in_doubt(block, wall)
-
-  if is_confirmed(block, wall) { [] } else { conflicts(block, wall) }
 }
 
 // A mismatch between two opposite meters raises one kind of query or the other.

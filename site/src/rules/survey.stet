@@ -1,10 +1,14 @@
 // The whole record of one block. All else that the page shows is worked out from this.
 import json { Json }
-import ./face { Entry, Face, Memory, Mismatch, says_the_same }
+import ./face { Crack, Entry, Face, Memory, Mismatch }
 import ./geometry { Outline, Side, Span, Spot }
 import ./house { House, is_closed, is_seen_as_it_was, keeps_records }
+import ./queries { Query }
 import ./rates { Rates }
+import ./walls { Stretch, Wall }
 import ./years { Dating, TooEarly, Year }
+
+part confirmations
 
 pub type PlotId = Int
 
@@ -37,10 +41,6 @@ pub data Pair { low: PlotId, high: PlotId }
 
 pub fn Pair.new(a: PlotId, b: PlotId) -> Pair { Pair { low: min(a, b), high: max(a, b) } }
 
-// A crack of a confirmed face, by its place among that face's cracks. Unlike its meter, that stays
-// the same when the house's size is corrected.
-pub data CrackId { owner: PlotId, index: Int }
-
 pub type Refusal = overlaps(name: Text) | cuts_off_records
 
 // A change that's only made once the surveyor has agreed to lose these damaged or failing meters.
@@ -55,14 +55,11 @@ pub type Survey {
   // Houses that touch share the wall between them, unless they're listed here.
   pub back_to_back: Set<Pair> = Set(),
 
-  // The faces of each shared wall that was queried and found to be right, as they were then.
-  pub confirmed: Map<Pair, (Face, Face)> = Map(),
+  // Only confirmations.stet uses these three, and it says what they hold.
+  confirmed: Map<Pair, (Face, Face)> = Map(),
+  confirmed_in_part: Map<Pair, List<Mismatch>> = Map(),
+  confirmed_cracks: Map<Pair, List<CrackId>> = Map(),
 
-  // What else was confirmed then, which only the records of single meters showed.
-  pub confirmed_in_part: Map<Pair, List<Mismatch>> = Map(),
-
-  // The gaping cracks that were queried then. A confirmation by an earlier version has no list.
-  pub confirmed_cracks: Map<Pair, List<CrackId>> = Map(),
   next_id: PlotId = 1,
 }
   claim every id, plot in @plots { plot.id == id and id < @next_id }
@@ -100,8 +97,7 @@ pub fn Survey.start_year(edit self, closing: Year, year: Year) {
   claim fails == (year <= closed)
   claim if fails { identical(self, old self) }
   claim if succeeds { @year() == year and @follows() == closed }
-  claim if succeeds { @confirmed.is_empty() and @confirmed_in_part.is_empty() }
-  claim if succeeds { @confirmed_cracks.is_empty() }
+  claim if succeeds { @has_no_confirmation() }
 
   // Nothing from an earlier year counts as seen or checked.
   claim every id: PlotId {
@@ -131,7 +127,7 @@ pub fn Survey.start_year(edit self, closing: Year, year: Year) {
   }
 
   @dating = Dating { year, follows }
-  (@confirmed, @confirmed_in_part, @confirmed_cracks) = (Map(), Map(), Map())
+  @drop_confirmations()
 }
 
 spec fn is_next_year(was: Plot, closed: Year, now: Plot) -> Bool {
@@ -156,10 +152,6 @@ pub fn Survey.check(edit self, id: PlotId) {
   claim identical(self, Survey { ..old self, plots: @plots })
 
   if edit @plots.get(id) is some(plot) { plot.is_unchecked = false }
-}
-
-pub fn Survey.covers_crack(self, pair: Pair, id: CrackId) -> Bool {
-  (@confirmed_cracks.get(pair) else return true).has(id)
 }
 
 pub fn Survey.houses(self) -> List<Plot> { @plots.values().filter(plot => plot.is_house()) }
@@ -219,9 +211,7 @@ pub fn Survey.amend<R: Owned, E>(edit self, make_change: pure fn(edit Survey) ->
     if (old self).plots.get(id) is some(was) { plot.outline == was.outline }
   }
 
-  claim identical(@confirmed, old @confirmed)
-  claim identical(@confirmed_in_part, old @confirmed_in_part)
-  claim identical(@confirmed_cracks, old @confirmed_cracks)
+  claim @has_the_confirmations_of(old self)
 
   make_change(edit self)
 }
@@ -290,25 +280,8 @@ pub fn Survey.place(edit self, id: PlotId, outline: Outline, agreed: [Spot] = []
       and (fails NeedsAgreement { .. }) == (is_unagreed and not is_refused)
   }
 
-  // No confirmation is made up, or comes to cover a crack that it didn't leave on one side only.
-  claim every pair, faces in @confirmed {
-    (old self).confirmed.get(pair) is some(earlier)
-      and gape_alike((old self).plots, earlier, @plots, faces, pair)
-  }
-
-  claim identical(@confirmed_in_part, old @confirmed_in_part)
-  claim identical(@confirmed_cracks, old @confirmed_cracks)
-
-  // No confirmation passes to a wall on another side of the two houses.
-  claim every pair, _ in @confirmed {
-    side_between(@plots, pair) == side_between((old self).plots, pair)
-  }
-
-  claim every pair, faces in old @confirmed {
-    @confirmed.has(pair)
-      or ((old self).plots.get(id) is some(plot)
-        and may_lapse(pair, faces, @plots, id, plot.outline))
-  }
+  claim spreads_no_confirmation(old self, self)
+  claim confirmations_lapse_for_cause(old self, id, self)
 
   if @obstacle(outline, moving: id) is some(other) { fail Refusal.overlaps(other.name) }
   if not @plots.has(id) { return }
@@ -321,7 +294,7 @@ pub fn Survey.place(edit self, id: PlotId, outline: Outline, agreed: [Spot] = []
   }
 
   @plots[id].outline = outline
-  @confirmed = still_confirmed(@confirmed, @plots, id, was)
+  @carry_confirmations(id, was)
 }
 
 // Whether a plot has kept all that doesn't depend on where it is.
@@ -332,113 +305,6 @@ spec fn is_same_plot(was: Plot, now: Plot) -> Bool {
         and (changed.height(), changed.slope) == (built.height(), built.slope)
     } else {
       now.use == was.use
-    }
-}
-
-// The confirmations that stand once a plot has left the outline that it had.
-fn still_confirmed(
-  confirmed: Map<Pair, (Face, Face)>,
-  plots: Map<PlotId, Plot>,
-  id: PlotId,
-  was: Outline,
-) -> Map<Pair, (Face, Face)> {
-  claim every pair, faces in result {
-    confirmed.get(pair) is some(earlier)
-      and identical(carried(pair, earlier, plots, id, was), some(faces))
-  }
-
-  claim every pair, faces in confirmed {
-    result.has(pair) or may_lapse(pair, faces, plots, id, was)
-  }
-
-  var kept = Map<Pair, (Face, Face)>()
-  for pair, faces in confirmed {
-    kept[pair] = carried(pair, faces, plots, id, was) else continue
-  }
-
-  kept
-}
-
-// A confirmed face's cracks are numbered as its house's are, or it would seem to have changed. A
-// confirmation lapses if the houses stop touching on that side. A gaping crack was judged by what
-// was opposite it, so its confirmation also lapses if that changes.
-fn carried(
-  pair: Pair,
-  faces: (Face, Face),
-  plots: Map<PlotId, Plot>,
-  id: PlotId,
-  was: Outline,
-) -> (Face, Face)? {
-  if pair.low != id and pair.high != id { return faces }
-  now = (plots.get(id) else return faces).outline
-  neighbor =
-    (plots.get(if pair.low == id { pair.high } else { pair.low }) else return faces).outline
-  if now.contact(neighbor)?.side != was.contact(neighbor)?.side { return none }
-  if (faces.0.gapes() or faces.1.gapes()) and not was.stays_opposite(neighbor, now) { return none }
-  shift = was.shift_to(now, (was.contact(neighbor) else return faces).side)
-  if pair.low == id {
-    (faces.0.renumbered(shift), faces.1)
-  } else {
-    (faces.0, faces.1.renumbered(shift))
-  }
-}
-
-// The wall belongs to the plot that was moved, and either has a gaping crack or is no longer on the
-// same side of it.
-spec fn may_lapse(
-  pair: Pair,
-  faces: (Face, Face),
-  plots: Map<PlotId, Plot>,
-  id: PlotId,
-  was: Outline,
-) -> Bool {
-  plots.get(id) is some(moved) and any key, other in plots {
-    (pair == Pair { low: id, high: key } or pair == Pair { low: key, high: id })
-      and (faces.0.gapes()
-        or faces.1.gapes()
-        or moved.outline.contact(other.outline)?.side != was.contact(other.outline)?.side)
-  }
-}
-
-// The side that the pair's first plot turns to its second, if they touch.
-spec fn side_between(plots: Map<PlotId, Plot>, pair: Pair) -> Side? {
-  (try plots.get(pair.low)).outline.contact((try plots.get(pair.high)).outline)?.side
-}
-
-// Whether the same cracks of a wall gape on one side only, before and after its plots change.
-spec fn gape_alike(
-  before: Map<PlotId, Plot>,
-  was: (Face, Face),
-  after: Map<PlotId, Plot>,
-  now: (Face, Face),
-  pair: Pair,
-) -> Bool {
-  every index: Int {
-    gapes_alone(before, pair.low, was.0, index, pair.high, was.1)
-        == gapes_alone(after, pair.low, now.0, index, pair.high, now.1)
-      and gapes_alone(before, pair.high, was.1, index, pair.low, was.0)
-        == gapes_alone(after, pair.high, now.1, index, pair.low, now.0)
-  }
-}
-
-// Whether this one of our cracks gapes, and none of theirs is within a meter of it on the plan.
-spec fn gapes_alone(
-  plots: Map<PlotId, Plot>,
-  us: PlotId,
-  ours: Face,
-  index: Int,
-  them: PlotId,
-  theirs: Face,
-) -> Bool {
-  plots.get(us) is some(near)
-    and plots.get(them) is some(far)
-    and near.outline.contact(far.outline) is some(span)
-    and ours.cracks().get(index) is some(crack)
-    and crack.width == :gaping
-    and every other in theirs.cracks() {
-      (
-        near.outline.start(span.side) + crack.meter - far.outline.start(span.side) - other.meter
-      ).abs() > 1
     }
 }
 
@@ -504,9 +370,7 @@ pub fn Survey.enter(edit self, id: PlotId, span: Span, entry: Entry) {
       and every spot: Spot { @memory_at(other, spot) == (old self).memory_at(other, spot) }
   }
 
-  claim identical(@confirmed, old @confirmed)
-  claim identical(@confirmed_in_part, old @confirmed_in_part)
-  claim identical(@confirmed_cracks, old @confirmed_cracks)
+  claim @has_the_confirmations_of(old self)
 
   @change_house(id, built => built.enter(span, entry))
 }
@@ -547,10 +411,6 @@ pub spec fn differ_only_in_faces(was: Survey, now: Survey) -> Bool {
           after.use == before.use
         }
     }
-}
-
-pub spec fn differ_only_in_confirmed_cracks(was: Survey, now: Survey) -> Bool {
-  identical(now, Survey { ..was, confirmed_cracks: now.confirmed_cracks })
 }
 
 pub fn Survey.set_shared(edit self, pair: Pair, is_shared: Bool) {

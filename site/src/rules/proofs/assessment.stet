@@ -239,7 +239,7 @@ spec fn is_near(far: Stretch, offset: Int) -> Bool {
 proof fn crack_is_matched(block: Survey, wall: Wall, near: Stretch, far: Stretch, crack: Crack) {
   require identical(wall, Wall { front: near, back: far })
     or identical(wall, Wall { front: far, back: near })
-  require not block.confirmed.has(Pair(near.owner, far.owner)), not queries.is_in_doubt(block, wall)
+  require not block.has_confirmation(Pair(near.owner, far.owner)), not block.is_in_doubt(wall)
   require far.face is :seen(_),
     near.face.cracks().has(crack),
     crack.width == :gaping,
@@ -261,8 +261,8 @@ proof fn unqueried_cracks_go_through(block: Survey, wall: Wall, a: Plot, b: Plot
     walls.is_true_to(block, wall),
     wall.id() == :shared(Pair(a.id, b.id))
   require is_all_seen(block),
-    not block.confirmed.has(Pair(a.id, b.id)),
-    not queries.is_in_doubt(block, wall)
+    not block.has_confirmation(Pair(a.id, b.id)),
+    not block.is_in_doubt(wall)
   claim cracks_go_through(a, b)
 
   geometry.contact_is_mutual(a.outline, b.outline)
@@ -296,7 +296,7 @@ proof fn complete_means_asked(block: Survey, found: Assessment) {
       if found.queried.is_empty()
           and is_all_seen(block)
           and block.share_a_wall(a, b)
-          and not block.confirmed.has(Pair(a.id, b.id)) {
+          and not block.has_confirmation(Pair(a.id, b.id)) {
         cracks_go_through(a, b)
       }
     }
@@ -314,8 +314,8 @@ proof fn unqueried_meters_agree(
   theirs: Face,
 ) {
   require identical(wall.back, some(back)), wall.front.face is :seen(_), back.face is :seen(_)
-  require not block.confirmed.has(Pair(wall.front.owner, back.owner)),
-    not queries.is_in_doubt(block, wall)
+  require not block.has_confirmation(Pair(wall.front.owner, back.owner)),
+    not block.is_in_doubt(wall)
   require 0 <= offset < wall.front.span.length()
   require identical(ours, block.face_at(wall.front.owner, wall.front.spot_at(offset)))
   require identical(theirs, block.face_at(back.owner, back.spot_at(offset)))
@@ -342,8 +342,8 @@ proof fn unqueried_wall_is_alike(block: Survey, wall: Wall, a: Plot, b: Plot) {
     walls.is_true_to(block, wall),
     wall.id() == :shared(Pair(a.id, b.id))
   require is_all_seen(block),
-    not block.confirmed.has(Pair(a.id, b.id)),
-    not queries.is_in_doubt(block, wall)
+    not block.has_confirmation(Pair(a.id, b.id)),
+    not block.is_in_doubt(wall)
   claim are_built_alike(block, a, b)
 
   geometry.contact_is_mutual(a.outline, b.outline)
@@ -385,7 +385,7 @@ proof fn complete_means_alike(block: Survey, found: Assessment) {
       if found.queried.is_empty()
           and is_all_seen(block)
           and block.share_a_wall(a, b)
-          and not block.confirmed.has(Pair(a.id, b.id)) {
+          and not block.has_confirmation(Pair(a.id, b.id)) {
         are_built_alike(block, a, b)
       }
     }
