@@ -48,18 +48,10 @@ pub fn change<R: Owned, E>(make_change: pure fn(edit Survey) -> R fails E) -> R 
 }
 
 pub fn enter(stretch: Stretch, entry: Entry) {
-  save(it => {
-    it.list_confirmed_cracks()
-    it.enter(stretch.owner, stretch.span, entry)
-  })
+  save(it => it.enter(stretch.owner, stretch.span, entry))
 }
 
-pub fn see_as_it_was(stretch: Stretch) {
-  save(it => {
-    it.list_confirmed_cracks()
-    it.see_as_it_was(stretch.owner, stretch.span)
-  })
-}
+pub fn see_as_it_was(stretch: Stretch) { save(it => it.see_as_it_was(stretch.owner, stretch.span)) }
 
 pub fn mark_done(wall: Wall) -> Bool { save(it => mending.mark_done(edit it, wall)) }
 

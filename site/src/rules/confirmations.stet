@@ -126,15 +126,32 @@ fn queried_cracks(block: Survey, front: Stretch, back: Stretch) -> List<CrackId>
 }
 
 // An older save's confirmation has no list, and covers each crack whose opposite meter was already
-// seen. That list is written before any other meter is seen. So while it's still missing, every
-// crack that's queried is one of those.
+// seen. `look_at_house` writes that list before any other meter is seen. So while it's still
+// missing, every crack that's queried is one of those.
 fn Survey.covers_crack(self, pair: Pair, id: CrackId) -> Bool {
   (@confirmed_cracks.get(pair) else return true).has(id)
 }
 
+// Makes a change to a house that may leave more of its meters seen.
+fn Survey.look_at_house(edit self, id: PlotId, change: fn(edit House)) {
+  @list_confirmed_cracks()
+  @change_house(id, change)
+}
+
+// It has the other's confirmations, with the lists that those were due before anything changed.
+spec fn Survey.has_the_listed_confirmations_of(self, other: Survey) -> Bool {
+  var listed = other
+  listed.list_confirmed_cracks()
+  @has_the_confirmations_of(listed)
+}
+
+spec fn Survey.differs_only_in_plots_and_lists(self, other: Survey) -> Bool {
+  identical(self, Survey { ..other, plots: @plots, confirmed_cracks: @confirmed_cracks })
+}
+
 // Writes each list that an older save lacks, while it's still plain which cracks had nothing to be
 // compared with.
-pub fn Survey.list_confirmed_cracks(edit self) {
+fn Survey.list_confirmed_cracks(edit self) {
   claim identical(self, Survey { ..old self, confirmed_cracks: @confirmed_cracks })
   claim every pair, listed in old @confirmed_cracks { @confirmed_cracks.get(pair) == listed }
 

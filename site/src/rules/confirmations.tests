@@ -1,4 +1,6 @@
-import ./blocks { block_with, built_of, describe_side, graded, meter_of, shared_wall }
+import ./blocks {
+  as_older_save, block_with, built_of, describe_side, graded, meter_of, shared_wall,
+}
 import ./condition { Grade }
 import ./face { Findings, Material }
 import ./geometry { Coordinate, Length, Span, Spot }
@@ -211,5 +213,18 @@ test "confirming one crack doesn't cover another, whose opposite is seen later" 
   confirm_shared(edit block)
   expect block.open_queries(shared_wall(block)) == []
   look_at(edit block, 3)
+  expect block.open_queries(shared_wall(block)).has(:one_sided_crack(1, 3))
+}
+
+test "an older save's confirmation doesn't cover a crack whose opposite is seen later, by any way" {
+  var block = half_seen_wall()
+  look_at(edit block, 3)
+  block.start_year(2026, 2027)
+  block.see_as_it_was(1, Span { side: :east, from: 0, to: 4 })
+  look_at(edit block, 0)
+  confirm_shared(edit block)
+  block = json.decode<Survey>(as_older_save(block))
+  expect block.open_queries(shared_wall(block)) == []
+  if each(true, false) { look_at(edit block, 3) } else { block.see_as_it_was(2, meter_of(2, 3)) }
   expect block.open_queries(shared_wall(block)).has(:one_sided_crack(1, 3))
 }

@@ -370,9 +370,9 @@ pub fn Survey.enter(edit self, id: PlotId, span: Span, entry: Entry) {
       and every spot: Spot { @memory_at(other, spot) == (old self).memory_at(other, spot) }
   }
 
-  claim @has_the_confirmations_of(old self)
+  claim @has_the_listed_confirmations_of(old self)
 
-  @change_house(id, built => built.enter(span, entry))
+  @look_at_house(id, built => built.enter(span, entry))
 }
 
 spec fn after_entry(built: House, span: Span, entry: Entry) -> House {
@@ -393,9 +393,10 @@ pub fn Survey.see_as_it_was(edit self, id: PlotId, span: Span) {
     other == id or identical(@plots.get(other), (old self).plots.get(other))
   }
 
-  claim identical(self, Survey { ..old self, plots: @plots })
+  claim @differs_only_in_plots_and_lists(old self)
+  claim @has_the_listed_confirmations_of(old self)
 
-  @change_house(id, built => built.see_as_it_was(span))
+  @look_at_house(id, built => built.see_as_it_was(span))
 }
 
 // Whether the two differ in nothing but this year's findings about their houses' walls.
