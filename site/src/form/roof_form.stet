@@ -4,7 +4,8 @@ import widgets/toasts
 import ../notebook
 import ../rules/faults
 import ../rules/geometry { Side, Spot }
-import ../rules/house { House, Slope, Spout, read_height }
+import ../rules/height { read_height }
+import ../rules/house { House, Slope, Spout }
 import ../rules/runoff
 import ../rules/survey { Plot }
 import ../wording

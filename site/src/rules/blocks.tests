@@ -3,7 +3,8 @@ import json
 import ./condition { Grade }
 import ./face { Crack, Face, Material, Thickness }
 import ./geometry { Outline, Side, Span, Spot }
-import ./house { Height, House, Slope, Spout }
+import ./height { Height }
+import ./house { House, Slope, Spout }
 import ./survey { Pair, Plot, PlotId, Survey, Use }
 import ./walls { Wall }
 

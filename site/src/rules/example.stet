@@ -2,7 +2,8 @@
 import ./condition { Grade }
 import ./face { Crack, Entry, Material }
 import ./geometry { Outline, Spot }
-import ./house { Height, House, Slope, Spout }
+import ./height { Height }
+import ./house { House, Slope, Spout }
 import ./survey { Pair, Plot, Survey, Use }
 import ./walls
 

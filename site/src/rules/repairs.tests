@@ -1,8 +1,8 @@
 import ./blocks { Cell, add, describe_side, generated, graded, set_roof, terrace }
 import ./face { Crack }
+import ./height { Height }
 import ./runoff { Runoff }
 import ./survey { Pair, Survey }
-import ./house
 
 fn repairs_in(block: Survey) -> List<Repair> {
   all_walls = walls.find_walls(block)
@@ -24,7 +24,7 @@ test "a shared wall is priced once, by its worse face, and two back to back are 
 }
 
 test "a shared wall takes 3 m for a missing height, and is then assumed whichever is taller" {
-  (ours, theirs, cost): (house.Height?, house.Height?, Int) =
+  (ours, theirs, cost): (Height?, Height?, Int) =
     each((none, none, 6000), (2.5, none, 6000), (none, 5.0, 10_000), (2.5, 2.0, 5000))
   var block = terrace(2)
   block.change_house(1, built => built.set_height(ours))

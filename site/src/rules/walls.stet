@@ -2,7 +2,8 @@
 import ./condition { Condition, worse }
 import ./face { Crack, Face, Obstacle }
 import ./geometry { Length, Outline, Side, Span, Spot }
-import ./house { Height, House, Tenths, assumed_height }
+import ./height { Height, Tenths, assumed_height }
+import ./house { House }
 import ./survey { Pair, Plot, PlotId, Survey }
 
 // One house's side of a wall. `beyond` is the plot that it faces, if that's been drawn. A face that
