@@ -47,9 +47,9 @@ pub fn of_face(block: Survey, stretch: Stretch) -> Earlier {
   }
 
   span = stretch.span
-  var whole = of_meter(block, stretch.owner, Spot { side: span.side, meter: span.from })
+  var whole = of_meter(block, stretch.owner, span.spot(span.from))
   for meter in span.from + 1..span.to {
-    whole = heavier(whole, of_meter(block, stretch.owner, Spot { side: span.side, meter }))
+    whole = heavier(whole, of_meter(block, stretch.owner, span.spot(meter)))
   }
 
   whole

@@ -35,6 +35,13 @@ pub fn Span.length(self) -> Int { @to - @from }
 
 pub fn Span.has(self, spot: Spot) -> Bool { spot.side == @side and @from <= spot.meter < @to }
 
+// `meter` counts from the end of the side, and not from the start of the span.
+pub fn Span.spot(self, meter: Int) -> Spot {
+  claim result.side == @side and result.meter == meter
+
+  Spot { side: @side, meter }
+}
+
 pub data Outline { x: Coordinate, y: Coordinate, width: Length, depth: Length }
 
 pub fn Outline.right(self) -> Int { @x + @width }

@@ -44,9 +44,7 @@ pub fn Stretch.is_mixed(self) -> Bool {
 // How far a crack is from the wall's north or west end, which is the same from both sides.
 pub fn Stretch.offset_of(self, crack: Crack) -> Int { crack.meter - @span.from }
 
-pub fn Stretch.spot_at(self, offset: Int) -> Spot {
-  Spot { side: @span.side, meter: @span.from + offset }
-}
+pub fn Stretch.spot_at(self, offset: Int) -> Spot { @span.spot(@span.from + offset) }
 
 pub fn Stretch.spots(self) -> List<Spot> {
   claim every spot: Spot { result.has(spot) == @span.has(spot) }

@@ -4,10 +4,8 @@ part of house
 // Whether the face has both meters that were seen and meters that are recorded as not seen.
 pub fn House.is_half_seen(self, span: Span) -> Bool {
   claim result
-    == ((any meter in span.from..span.to { @face_at(Spot { side: span.side, meter }) is :seen(_) })
-      and any meter in span.from..span.to {
-        @face_at(Spot { side: span.side, meter }) is :unseen(_)
-      })
+    == (@is_any_seen(span)
+      and any meter in span.from..span.to { @face_at(span.spot(meter)) is :unseen(_) })
 
   @seen_part(span) is :seen(_) and @first_obstacle(span) is not none
 }
@@ -24,13 +22,8 @@ pub fn House.shown_face(self, span: Span) -> Face {
 
 pub fn House.enter(edit self, span: Span, entry: Entry) {
   spec shown = old @shown_face(span)
-  spec is_all_seen = every meter in span.from..span.to {
-    (old self).face_at(Spot { side: span.side, meter }) is :seen(_)
-  }
-
-  spec is_any_seen = any meter in span.from..span.to {
-    (old self).face_at(Spot { side: span.side, meter }) is :seen(_)
-  }
+  spec is_all_seen = old @is_all_seen(span)
+  spec is_any_seen = old @is_any_seen(span)
 
   // Saying that the rest of a face couldn't be seen never changes what was seen.
   claim every spot: Spot {
@@ -115,7 +108,7 @@ pub fn House.enter(edit self, span: Span, entry: Entry) {
       identical(@face_at(spot), if is_done { was.entered(entry, spot.meter, known) } else { was })
     }
 
-    spot = Spot { side: span.side, meter }
+    spot = span.spot(meter)
     if spares(entry, @face_at(spot), known, is_any_unseen) { continue }
     record = @face_at(spot).entered(entry, meter, known)
     if record != :unvisited { @meters[spot] = record }

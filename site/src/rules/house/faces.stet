@@ -4,24 +4,22 @@ part of house
 // A length of wall is as bad as its worst meter.
 pub fn House.face(self, span: Span) -> Face {
   claim every meter in span.from..span.to {
-    result.condition().is_at_least(@face_at(Spot { side: span.side, meter }).condition())
+    result.condition().is_at_least(@face_at(span.spot(meter)).condition())
   }
 
   claim any meter in span.from..span.to {
-    result.condition() == @face_at(Spot { side: span.side, meter }).condition()
+    result.condition() == @face_at(span.spot(meter)).condition()
   }
 
   // It's never sound unless somebody saw all of it.
-  claim if result.condition() == :sound {
-    every meter in span.from..span.to { @face_at(Spot { side: span.side, meter }) is :seen(_) }
-  }
+  claim if result.condition() == :sound { @is_all_seen(span) }
 
   claim result is not :seen(_) or identical(result, @seen_part(span))
 
   // A face without a grade is left to visit just if one of its meters is.
   claim result is :seen(_)
     or (result == :unvisited)
-      == any meter in span.from..span.to { @face_at(Spot { side: span.side, meter }) == :unvisited }
+      == any meter in span.from..span.to { @face_at(span.spot(meter)) == :unvisited }
 
   // It hides no crack, and if it has a grade then it hides no material or thickness.
   claim @has_cracks(span.side, span.from, span.to, result)
@@ -32,16 +30,23 @@ pub fn House.face(self, span: Span) -> Face {
   if whole is :seen(_) { whole.joined(rest) } else { rest }
 }
 
+spec fn House.is_all_seen(self, span: Span) -> Bool {
+  every meter in span.from..span.to { @face_at(span.spot(meter)) is :seen(_) }
+}
+
+spec fn House.is_any_seen(self, span: Span) -> Bool {
+  any meter in span.from..span.to { @face_at(span.spot(meter)) is :seen(_) }
+}
+
 // Describes the meters that nobody saw, if there are any. One that's unvisited speaks for them all.
 fn House.unseen_part(self, span: Span) -> Face? {
-  claim (result is none)
-    == every meter in span.from..span.to { @face_at(Spot { side: span.side, meter }) is :seen(_) }
+  claim (result is none) == @is_all_seen(span)
 
   var first: Face? = none
   for meter in span.from..span.to {
     invariant first is none | some(:unseen(_))
 
-    record = @face_at(Spot { side: span.side, meter })
+    record = @face_at(span.spot(meter))
     if record == :unvisited { return record }
     if first is none and record is :unseen(_) { first = record }
   }
@@ -60,7 +65,7 @@ fn House.seen_part(self, span: Span) -> Face {
     invariant @is_worst_seen(span.side, span.from, meter, whole)
     invariant @has_details(span.side, span.from, meter, whole)
 
-    record = @face_at(Spot { side: span.side, meter })
+    record = @face_at(span.spot(meter))
     if record is not :seen(_) { continue }
     whole = if whole is :seen(_) { whole.joined(record) } else { record }
   }
@@ -107,12 +112,11 @@ spec fn House.has_details(self, side: Side, from: Int, to: Int, whole: Face) -> 
 }
 
 pub fn House.unseen_meters(self, span: Span) -> Int {
-  claim (result == 0)
-    == every meter in span.from..span.to { @face_at(Spot { side: span.side, meter }) is :seen(_) }
+  claim (result == 0) == @is_all_seen(span)
 
   var count = 0
   for meter in span.from..span.to {
-    if @face_at(Spot { side: span.side, meter }) is not :seen(_) { count += 1 }
+    if @face_at(span.spot(meter)) is not :seen(_) { count += 1 }
   }
 
   count
@@ -122,7 +126,7 @@ pub fn House.unseen_meters(self, span: Span) -> Int {
 pub fn House.unvisited_meters(self, span: Span) -> Int {
   var count = 0
   for meter in span.from..span.to {
-    if @face_at(Spot { side: span.side, meter }) == :unvisited { count += 1 }
+    if @face_at(span.spot(meter)) == :unvisited { count += 1 }
   }
 
   count
@@ -131,7 +135,7 @@ pub fn House.unvisited_meters(self, span: Span) -> Int {
 // The first reason, from the north or west end, why a meter couldn't be seen.
 pub fn House.first_obstacle(self, span: Span) -> Obstacle? {
   for meter in span.from..span.to {
-    if @face_at(Spot { side: span.side, meter }) is :unseen(obstacle) { return obstacle }
+    if @face_at(span.spot(meter)) is :unseen(obstacle) { return obstacle }
   }
 
   none
