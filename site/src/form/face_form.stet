@@ -13,7 +13,11 @@ pub view FaceForm(stretch: Stretch) {
   shown = built.shown_face(stretch.span)
 
   <section class="face">
-    <ConditionChoices stretch={stretch} shown={shown}/>
+    <ConditionChoices
+      stretch={stretch}
+      shown={shown}
+      may_repeat={built.may_repeat_grade(stretch.span)}
+    />
     <Elevation stretch={stretch}>
       if shown is :seen(_) { <CrackButtons stretch={stretch}/> }
     </Elevation>
@@ -40,12 +44,9 @@ view UnseenPart(stretch: Stretch, shown: Face) {
   </div>
 }
 
-view ConditionChoices(stretch: Stretch, shown: Face) {
+// A press on the grade that's already chosen sends no change, so it's heard as a click.
+view ConditionChoices(stretch: Stretch, shown: Face, may_repeat: Bool) {
   state = shown.condition()
-
-  // A press on the grade that's already chosen sends no change. Here nothing else would give it to
-  // just the unvisited meters.
-  may_repeat = stretch.hidden_meters() > 0 and stretch.unvisited_meters > 0
 
   <fieldset class="choices">
     <legend>"Condition of this face"</legend>

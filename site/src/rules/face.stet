@@ -131,15 +131,6 @@ pub type Entry =
   | crack(Crack)
   | no_crack(meter: Int)
 
-// Whether the entry says that somebody has seen this meter of its face.
-fn Entry.vouches_for(self, meter: Int) -> Bool {
-  match self {
-    :grade(_) | :same_all_along => true
-    :crack(crack) => crack.meter == meter
-    :not_seen(_) | :obstacle(_) | :material(_) | :thickness(_) | :no_crack(_) => false
-  }
-}
-
 // A grade has to fit the face's cracks, and a face has to have a grade before it has any detail.
 pub fn Face.accepts(self, entry: Entry) -> Bool {
   match entry {
@@ -149,8 +140,9 @@ pub fn Face.accepts(self, entry: Entry) -> Bool {
   }
 }
 
-// One meter's record after an entry. `known` describes all the seen meters of its face, and a meter
-// that's seen for the first time starts with that grade, material and thickness.
+// One meter's record after an entry that speaks for it, which house/entries.stet decides. `known`
+// describes all the seen meters of its face, and a meter that's seen for the first time starts with
+// that grade, material and thickness.
 pub fn Face.entered(self, entry: Entry, meter: Int, known: Face) -> Face {
   claim keeps_the_rest(self, result, entry, known.condition())
   claim if result is :seen(found) { found.has_entry(entry, meter) }
@@ -168,7 +160,7 @@ pub fn Face.entered(self, entry: Entry, meter: Int, known: Face) -> Face {
   }
 
   var record = copy self
-  if self is not :seen(_) and entry.vouches_for(meter) and known is :seen(found) {
+  if self is not :seen(_) and known is :seen(found) {
     record = :seen(Findings { ..found, cracks: [] })
   }
 

@@ -1,8 +1,29 @@
-// What an entry does to each meter of its face.
+// Which meters of its face an entry speaks for, and what the form shows and offers for it.
+//
+// A face is half seen if it has both seen meters and meters that are recorded as not seen. A grade
+// then leaves the not-seen ones alone (`speaks_for`). So its form shows the others (`shown_face`),
+// and can give their grade again to any that are unvisited (`may_repeat_grade`).
 part of house
 
-// Whether the face has both meters that were seen and meters that are recorded as not seen.
-pub fn House.is_half_seen(self, span: Span) -> Bool {
+// An entry leaves a meter as it is unless it speaks for it.
+fn speaks_for(
+  entry: Entry,
+  meter: Int,
+  record: Face,
+  is_any_seen: Bool,
+  is_all_seen: Bool,
+) -> Bool {
+  match entry {
+    :grade(_) => record is not :unseen(_) or not is_any_seen
+    :same_all_along => true
+    :not_seen(_) => record is not :seen(_) or is_all_seen
+    :obstacle(_) => record is :unseen(_)
+    :crack(crack) => record is :seen(_) or crack.meter == meter
+    :material(_) | :thickness(_) | :no_crack(_) => record is :seen(_)
+  }
+}
+
+fn House.is_half_seen(self, span: Span) -> Bool {
   claim result
     == (@is_any_seen(span)
       and any meter in span.from..span.to { @face_at(span.spot(meter)) is :unseen(_) })
@@ -18,6 +39,12 @@ pub fn House.shown_face(self, span: Span) -> Face {
   claim @has_cracks(span.side, span.from, span.to, result)
 
   if @is_half_seen(span) { @seen_part(span) } else { @face(span) }
+}
+
+// Whether the grade that's already chosen can be pressed again. On a half-seen face, nothing else
+// would give it to just the unvisited meters.
+pub fn House.may_repeat_grade(self, span: Span) -> Bool {
+  @unvisited_meters(span) > 0 and @is_half_seen(span)
 }
 
 pub fn House.enter(edit self, span: Span, entry: Entry) {
@@ -85,11 +112,11 @@ pub fn House.enter(edit self, span: Span, entry: Entry) {
 
   if not @shown_face(span).accepts(entry) { return }
   known = @seen_part(span)
-  is_any_unseen = @unseen_meters(span) > 0
+  (has_seen, has_only_seen) = (known is :seen(_), @unseen_meters(span) == 0)
 
   // What's known of the face as a whole holds of each of its meters.
-  prove is_any_unseen != is_all_seen
-  prove is_any_seen == (known is :seen(_))
+  prove has_only_seen == is_all_seen
+  prove has_seen == is_any_seen
   prove every spot: Spot {
     if span.has(spot) and @face_at(spot) is :seen(found) {
       known is :seen(_) and known.condition().is_at_least(found.grade)
@@ -103,23 +130,15 @@ pub fn House.enter(edit self, span: Span, entry: Entry) {
   for meter in span.from..span.to {
     invariant every spot: Spot {
       was = (old self).face_at(spot)
-      is_done =
-        span.has(spot) and spot.meter < meter and not spares(entry, was, known, is_any_unseen)
+      is_done = span.has(spot)
+        and spot.meter < meter
+        and speaks_for(entry, spot.meter, was, has_seen, has_only_seen)
       identical(@face_at(spot), if is_done { was.entered(entry, spot.meter, known) } else { was })
     }
 
     spot = span.spot(meter)
-    if spares(entry, @face_at(spot), known, is_any_unseen) { continue }
+    if not speaks_for(entry, meter, @face_at(spot), has_seen, has_only_seen) { continue }
     record = @face_at(spot).entered(entry, meter, known)
     if record != :unvisited { @meters[spot] = record }
-  }
-}
-
-// On a partly seen face, "Not seen" leaves what was seen, and a grade leaves what couldn't be.
-fn spares(entry: Entry, record: Face, known: Face, is_any_unseen: Bool) -> Bool {
-  match (entry, record) {
-    (:not_seen(_), :seen(_)) => is_any_unseen
-    (:grade(_), :unseen(_)) => known is :seen(_)
-    else => false
   }
 }
