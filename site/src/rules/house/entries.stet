@@ -48,75 +48,20 @@ pub fn House.may_repeat_grade(self, span: Span) -> Bool {
 }
 
 pub fn House.enter(edit self, span: Span, entry: Entry) {
-  spec shown = old @shown_face(span)
-  spec is_all_seen = old @is_all_seen(span)
-  spec is_any_seen = old @is_any_seen(span)
-
-  // Saying that the rest of a face couldn't be seen never changes what was seen.
-  claim every spot: Spot {
-    if entry is :not_seen(_) | :obstacle(_)
-        and not is_all_seen
-        and (old self).face_at(spot) is :seen(_) {
-      identical(@face_at(spot), (old self).face_at(spot))
-    }
-  }
-
-  // Where part of a face was seen, a meter that couldn't be seen only comes to count as seen if the
-  // surveyor says that they looked, or marks a crack in it.
-  claim every spot: Spot {
-    if is_any_seen and (old self).face_at(spot) is :unseen(_) and @face_at(spot) is :seen(_) {
-      entry == :same_all_along or (entry is :crack(crack) and crack.meter == spot.meter)
-    }
-  }
-
-  // A meter that nobody saw stays as it was, unless the entry speaks of its whole face, marks a
-  // crack in it, or gives another reason why it wasn't seen.
-  claim every spot: Spot {
-    if (old self).face_at(spot) is not :seen(_) and @face_at(spot) != (old self).face_at(spot) {
-      entry is :grade(_) | :not_seen(_) | :same_all_along
-        or (entry is :crack(crack) and crack.meter == spot.meter)
-        or (entry is :obstacle(obstacle) and @face_at(spot) == :unseen(obstacle))
-    }
-  }
-
-  claim every spot: Spot { span.has(spot) or @face_at(spot) == (old self).face_at(spot) }
-  claim shown.accepts(entry) or identical(self, old self)
-  claim identical(self, House { ..old self, meters: @meters })
-
-  claim every spot: Spot {
-    if span.has(spot) {
-      (was, state) = ((old self).face_at(spot), @face_at(spot).condition())
-      match entry {
-        :grade(_) if is_any_seen and was is :unseen(_) => @face_at(spot) == was
-        :grade(grade) if shown.allows(grade) => state == grade
-        :not_seen(obstacle) if is_all_seen or was is not :seen(_) =>
-          @face_at(spot) == :unseen(obstacle)
-        :same_all_along if shown is :seen(_) => state == shown.condition()
-        :crack(crack) if crack.meter == spot.meter and shown is :seen(_) =>
-          state == worse((if was is :seen(_) { was } else { shown }).condition(), crack.width.least)
-        else => true
-      }
-    }
-  }
-
-  // The entry is recorded, and all else that was recorded is kept.
-  claim every spot: Spot {
-    if span.has(spot) and shown is :seen(_) and @face_at(spot) is :seen(found) {
-      found.has_entry(entry, spot.meter)
-    }
-  }
-
-  claim every spot: Spot {
-    keeps_the_rest((old self).face_at(spot), @face_at(spot), entry, shown.condition())
-  }
+  claim (old @shown_face(span)).accepts(entry) or identical(self, old self)
+  claim changes_only_its_face(old self, span, self)
+  claim records_the_entry(old self, span, entry, self)
+  claim keeps_what_was_seen(old self, span, entry, self)
+  claim leaves_unseen_meters(old self, entry, self)
+  claim leaves_the_not_seen_half(old self, span, entry, self)
 
   if not @shown_face(span).accepts(entry) { return }
   known = @seen_part(span)
-  (has_seen, has_only_seen) = (known is :seen(_), @unseen_meters(span) == 0)
+  (is_any_seen, is_all_seen) = (known is :seen(_), @unseen_meters(span) == 0)
 
   // What's known of the face as a whole holds of each of its meters.
-  prove has_only_seen == is_all_seen
-  prove has_seen == is_any_seen
+  prove is_all_seen == @is_all_seen(span)
+  prove is_any_seen == @is_any_seen(span)
   prove every spot: Spot {
     if span.has(spot) and @face_at(spot) is :seen(found) {
       known is :seen(_) and known.condition().is_at_least(found.grade)
@@ -132,13 +77,81 @@ pub fn House.enter(edit self, span: Span, entry: Entry) {
       was = (old self).face_at(spot)
       is_done = span.has(spot)
         and spot.meter < meter
-        and speaks_for(entry, spot.meter, was, has_seen, has_only_seen)
+        and speaks_for(entry, spot.meter, was, is_any_seen, is_all_seen)
       identical(@face_at(spot), if is_done { was.entered(entry, spot.meter, known) } else { was })
     }
 
     spot = span.spot(meter)
-    if not speaks_for(entry, meter, @face_at(spot), has_seen, has_only_seen) { continue }
+    if not speaks_for(entry, meter, @face_at(spot), is_any_seen, is_all_seen) { continue }
     record = @face_at(spot).entered(entry, meter, known)
     if record != :unvisited { @meters[spot] = record }
+  }
+}
+
+// No other meter's findings change, and nor does anything else about the house.
+spec fn changes_only_its_face(was: House, span: Span, now: House) -> Bool {
+  differ_only_in_faces(was, now)
+    and every spot: Spot { span.has(spot) or now.face_at(spot) == was.face_at(spot) }
+}
+
+// Each meter that the entry is about has the grade, the obstacle or the detail that it gives.
+spec fn records_the_entry(was: House, span: Span, entry: Entry, now: House) -> Bool {
+  shown = was.shown_face(span)
+  every spot: Spot {
+    (before, after) = (was.face_at(spot), now.face_at(spot))
+    is_in_the_not_seen_half = was.is_any_seen(span) and before is :unseen(_)
+    has_its_condition = match entry {
+      :grade(grade) if shown.allows(grade) and not is_in_the_not_seen_half =>
+        after.condition() == grade
+      :not_seen(obstacle) if was.is_all_seen(span) or before is not :seen(_) =>
+        after == :unseen(obstacle)
+      :same_all_along if shown is :seen(_) => after.condition() == shown.condition()
+      :crack(crack) if crack.meter == spot.meter and shown is :seen(_) => after.condition()
+        == worse((if before is :seen(_) { before } else { shown }).condition(), crack.width.least)
+      else => true
+    }
+
+    if span.has(spot) {
+      has_its_condition
+        and if shown is :seen(_) and after is :seen(found) { found.has_entry(entry, spot.meter) }
+    }
+  }
+}
+
+// A seen meter keeps each finding that the entry isn't about. Saying that the rest of its face
+// couldn't be seen doesn't change it at all.
+spec fn keeps_what_was_seen(was: House, span: Span, entry: Entry, now: House) -> Bool {
+  is_about_the_rest = entry is :not_seen(_) | :obstacle(_) and not was.is_all_seen(span)
+  every spot: Spot {
+    (before, after) = (was.face_at(spot), now.face_at(spot))
+    keeps_the_rest(before, after, entry, was.shown_face(span).condition())
+      and if is_about_the_rest and before is :seen(_) { identical(after, before) }
+  }
+}
+
+// An unseen meter stays as it was, unless the entry is about its whole face, marks a crack in it,
+// or gives another obstacle.
+spec fn leaves_unseen_meters(was: House, entry: Entry, now: House) -> Bool {
+  every spot: Spot {
+    (before, after) = (was.face_at(spot), now.face_at(spot))
+    if before is not :seen(_) and after != before {
+      entry is :grade(_) | :not_seen(_) | :same_all_along
+        or (entry is :crack(crack) and crack.meter == spot.meter)
+        or (entry is :obstacle(obstacle) and after == :unseen(obstacle))
+    }
+  }
+}
+
+// On a half-seen face, a grade leaves a not-seen meter just as it was. That only comes to count as
+// seen if the surveyor says that they looked, or marks a crack in it.
+spec fn leaves_the_not_seen_half(was: House, span: Span, entry: Entry, now: House) -> Bool {
+  every spot: Spot {
+    (before, after) = (was.face_at(spot), now.face_at(spot))
+    if was.is_any_seen(span) and before is :unseen(_) {
+      (if entry is :grade(_) { after == before })
+        and if after is :seen(_) {
+          entry == :same_all_along or (entry is :crack(crack) and crack.meter == spot.meter)
+        }
+    }
   }
 }
