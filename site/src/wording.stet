@@ -1,4 +1,4 @@
-// The phrases that the form and the report both use.
+// The phrases that the page builds from a survey, for its form, plan, questions and report.
 import ./rules/assessment { Assessment }
 import ./rules/faults { Fault }
 import ./rules/geometry { Spot }
@@ -45,7 +45,7 @@ pub fn unseen(stretch: Stretch) -> Text {
   var sentences = List<Text>()
   if stretch.obstacle is some(obstacle) {
     sentences.push(
-      if stretch.is_mixed() { "{stretch.hidden_meters()} m not seen." } else { "Not seen." }
+      if stretch.is_mixed() { "{stretch.not_seen_meters()} m not seen." } else { "Not seen." }
     )
     sentences.push("{obstacle.label}.")
   }

@@ -115,7 +115,7 @@ fn cracks(tab: BrowserTab, toward: Str) -> List<Text> {
 }
 
 test "a wall that wasn't seen is still unknown when the house's other end is corrected" {
-  tab = open_three_houses(graded(:sound), :unseen(:no_entry))
+  tab = open_three_houses(graded(:sound), :not_seen(:no_entry))
   measure(tab, west: 2, width: 6)
   tab.click("Walls")
   expect tab.texts(css(".walls li"))[..2]

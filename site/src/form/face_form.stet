@@ -25,7 +25,7 @@ pub view FaceForm(stretch: Stretch) {
       :unvisited => <p class="muted">
         "Choose a condition, or “Not seen” if you couldn't look at it."
       </p>
-      :unseen(_) => {}
+      :not_seen(_) => {}
       :seen(found) => <FindingsFields stretch={stretch} found={found}/>
     }
     if stretch.is_mixed() { <UnseenPart stretch={stretch} shown={shown}/> }
@@ -67,7 +67,7 @@ view ConditionChoices(stretch: Stretch, shown: Face, may_repeat: Bool) {
       <input
         type="radio"
         name="condition"
-        checked={shown is :unseen(_)}
+        checked={shown is :not_seen(_)}
         disabled={stretch.unseen_meters == 0 and not stretch.face.cracks().is_empty()}
         on.change={enter(stretch, :not_seen(stretch.obstacle else :no_entry))}
       />

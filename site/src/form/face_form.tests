@@ -101,7 +101,7 @@ fn open_grown_wall(grade: Grade = :worn, cracks: [Crack] = []) -> BrowserTab {
   tab
 }
 
-fn expect_unseen(tab: BrowserTab, meters: Int) {
+fn expect_unvisited(tab: BrowserTab, meters: Int) {
   expect_told(tab, "south", "{meters} m not visited yet.")
 }
 
@@ -113,11 +113,11 @@ test "unseen meters stay unseen until one has a crack, or the surveyor has looke
   tab.click("Crack in meter 2")
   tab.type("Width of the crack in meter 2", "Open")
   expect tab.is_checked("Damaged")
-  expect_unseen(tab, 3)
+  expect_unvisited(tab, 3)
   expect tab.value("Thickness in cm") == "40" and tab.value("Built of") == "cement_block"
 
   tab.click("Crack in meter 8")
-  expect_unseen(tab, 2)
+  expect_unvisited(tab, 2)
 
   tab.click("I looked, and it's the same all along")
   expect tab.is_checked("Damaged") and tab.count(css(".callout")) == 0
@@ -128,10 +128,10 @@ test "unseen meters stay unseen until one has a crack, or the surveyor has looke
 test "changing or removing a crack leaves meters unseen, but choosing a grade covers them" {
   tab = open_grown_wall(cracks: [Crack { meter: 1 }])
   tab.type("Course of the crack in meter 2", "Diagonal")
-  expect_unseen(tab, 3)
+  expect_unvisited(tab, 3)
   tab.click(each("Remove the crack in meter 2", "Crack in meter 2"))
   expect tab.count(css(".crack")) == 0
-  expect_unseen(tab, 3)
+  expect_unvisited(tab, 3)
   tab.click("Damaged")
   expect tab.is_checked("Damaged") and tab.count(css(".callout")) == 0
 }
@@ -149,7 +149,7 @@ test "a sound wall that has grown keeps its details when it's graded again" {
   expect tab.value("Thickness in cm") == "45" and tab.value("Built of") == "round_brick"
 }
 
-test "giving another reason why a wall's end wasn't seen leaves the rest of it sound" {
+test "giving another obstacle for a wall's not-seen end leaves the rest of it sound" {
   var block = lone_house(graded(:sound))
   block.enter(1, Span { side: :south, from: 4, to: 6 }, :not_seen(:no_entry))
   tab = open_with(block)
@@ -177,11 +177,11 @@ test "not seeing the rest of a wall leaves the part that was seen, with its crac
   cracks: List<Crack> = each([], [Crack { meter: 1, width: :gaping }])
   tab = open_grown_wall(grade: :failing, cracks: cracks)
   tab.click("Not seen")
-  for reason in ["Nobody let us in", "It's covered up"] {
-    if reason != "Nobody let us in" { tab.type("Why not?", reason) }
+  for obstacle in ["Nobody let us in", "It's covered up"] {
+    if obstacle != "Nobody let us in" { tab.type("Why not?", obstacle) }
     expect tab.is_checked("Failing") and not tab.is_checked("Not seen")
     expect tab.count(css(".crack")) == cracks.size
-    expect_told(tab, "south", "3 m not seen. {reason}.")
+    expect_told(tab, "south", "3 m not seen. {obstacle}.")
     expect repairs(tab)
       == ["Sow: south wall, facing undrawn ground 27.0 m², failing. Rebuild Urgent 202,500"]
     tab.click("Survey")
@@ -189,7 +189,7 @@ test "not seeing the rest of a wall leaves the part that was seen, with its crac
 }
 
 test "a wall that wasn't seen is to be visited again, whichever end of it grows" {
-  tab = open_with(lone_house(:unseen(:no_entry)))
+  tab = open_with(lone_house(:not_seen(:no_entry)))
   tab.click("Open Sow")
   measure(tab, west: each(-3, 0), width: 9)
   tab.click("Walls")
@@ -202,7 +202,7 @@ test "a wall that wasn't seen is to be visited again, whichever end of it grows"
   expect tab.texts(css(".elevation text")) == ["Only partly visited"]
 }
 
-test "a sound length is still sound when the rest couldn't be seen, and the reason outlasts more growth" {
+test "a sound length is still sound when the rest couldn't be seen, and the obstacle outlasts more growth" {
   tab = open_grown_wall(grade: :sound)
   tab.click("Not seen")
   tab.type("Why not?", "It's covered up")

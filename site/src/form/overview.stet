@@ -62,12 +62,12 @@ view FirstSteps() {
 view HouseRow(plot: Plot) {
   found = notebook.found
   faces = found.faces_of(plot.id)
-  unknown = faces.count(((_, stretch)) => stretch.unseen_meters > 0)
+  unseen = faces.count(((_, stretch)) => stretch.unseen_meters > 0)
 
   <li>
     <button class="plain" aria-label="Open {plot.name}" on.click={cursor.show_plot(plot.id)}>
       <strong>{plot.name}</strong>
-      if unknown > 0 { <span class="badge">"{unknown} unseen"</span> }
+      if unseen > 0 { <span class="badge">"{unseen} unseen"</span> }
       if faces.any(((id, _)) => found.queried.has(id)) {
         <span class="badge warning">"Queried"</span>
       }

@@ -76,7 +76,7 @@ pub fn free_ground(block: Survey) -> Outline? {
   for y in 0..=frame.y + frame.depth {
     for x in 0..frame.x + frame.width - size {
       wanted = outline_at(x, y, size, size) else continue
-      if block.obstacle(wanted) is none { return wanted }
+      if block.plot_in_the_way(wanted) is none { return wanted }
     }
   }
 

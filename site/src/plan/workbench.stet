@@ -74,7 +74,7 @@ table icon_of(tool: Tool) -> icons.Drawing {
 view Sketch() {
   drag = pencil.drag else return
   outline = drag.outline() else return
-  is_refused = notebook.block.obstacle(outline, moving: drag.held()) is not none
+  is_refused = notebook.block.plot_in_the_way(outline, moving: drag.held()) is not none
 
   <Patch class="sketch" class.refused={is_refused} outline={outline}/>
 }
@@ -88,7 +88,7 @@ view Highlight() {
   }
 }
 
-// Unseen shapes that take the clicks. The form has a button for each of them too.
+// Invisible shapes that take the clicks. The form has a button for each of them too.
 view Targets() {
   for id, plot in notebook.block.plots {
     <Patch

@@ -223,7 +223,7 @@ test "a marked wall is better than it remembers, and is remembered as sound a ye
 test "a face that nobody saw is still to find out once its wall is marked" {
   var block = terrace(2)
   describe_side(edit block, 1, :east, graded(:failing))
-  describe_side(edit block, 2, :west, :unseen(:no_entry))
+  describe_side(edit block, 2, :west, :not_seen(:no_entry))
   tab = open_with(block)
   wall = "The wall between Plot 1 and Plot 2"
   ask(tab, urgent, wall)

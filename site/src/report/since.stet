@@ -30,7 +30,7 @@ view ComparedWall(id: WallId) {
   said = notebook.found.compared.get(id) else return
 
   // This leads to the face that has to be seen again, if there is one.
-  owner = wall.stretches().first_where(it => trends.is_not_seen_again(notebook.block, it))?.owner
+  owner = wall.stretches().first_where(it => trends.has_unseen_damage(notebook.block, it))?.owner
     else wall.front.owner
 
   <li>

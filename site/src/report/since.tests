@@ -134,7 +134,7 @@ test "walls are worse or better, but not if they were unknown or have a face tha
   set_time_limit(120s)
   var block = lone_house(graded(:damaged))
   describe_side(edit block, 1, :east, graded(:worn))
-  describe_side(edit block, 1, :west, :unseen(:no_entry))
+  describe_side(edit block, 1, :west, :not_seen(:no_entry))
   tab = open_a_year_on(block)
   describe(tab, "Sow", "West", "Failing")
   for wall in ["North", "East", "South"] { describe(tab, "Sow", wall, "Worn") }

@@ -44,7 +44,7 @@ pub fn describe(edit built: House, span: Span, described: Face) {
   // Only a face that's all seen can be taken back, and any face allows this grade.
   built.enter(span, :grade(:failing))
   built.enter(span, :same_all_along)
-  built.enter(span, :not_seen(if described is :unseen(obstacle) { obstacle } else { :no_entry }))
+  built.enter(span, :not_seen(if described is :not_seen(obstacle) { obstacle } else { :no_entry }))
   if described is :seen(found) {
     built.enter(span, :grade(found.grade))
     built.enter(span, :material(found.material))

@@ -53,7 +53,7 @@ pub fn Survey.confirm(edit self, wall: Wall) {
   back = wall.back else return
   pair = Pair(wall.front.owner, back.owner)
   @confirmed[pair] = (wall.front.face, back.face)
-  @confirmed_in_part[pair] = queries.hidden_mismatches(self, wall.front, back)
+  @confirmed_in_part[pair] = queries.mismatches_in_part(self, wall.front, back)
   @confirmed_cracks[pair] = queried_cracks(self, wall.front, back)
 }
 
@@ -62,17 +62,17 @@ pub fn Survey.is_confirmed(self, wall: Wall) -> Bool {
   pair = Pair(wall.front.owner, back.owner)
   answered = @confirmed_in_part.get(pair) else []
   @confirmed.get(pair) == (wall.front.face, back.face)
-    and queries.hidden_mismatches(self, wall.front, back).all(mismatch => answered.has(mismatch))
+    and queries.mismatches_in_part(self, wall.front, back).all(mismatch => answered.has(mismatch))
     and queried_cracks(self, wall.front, back).all(id => @covers_crack(pair, id))
 }
 
-// Somebody has confirmed the very faces that the wall has now, each mismatch that they hide, and
+// Somebody has confirmed the very faces that the wall has now, each mismatch in part of it, and
 // each crack that's queried.
 spec fn Survey.is_answered(self, front: Stretch, back: Stretch) -> Bool {
   pair = Pair(front.owner, back.owner)
   @confirmed.get(pair) == (front.face, back.face)
     and (every mismatch: Mismatch {
-      if queries.is_hidden(self, front, back, mismatch) {
+      if queries.differ_in_part_by(self, front, back, mismatch) {
         @confirmed_in_part.get(pair) is some(answered) and answered.has(mismatch)
       }
     })

@@ -22,6 +22,7 @@ pub table Course | label: Str {
   horizontal     | "Horizontal"
 }
 
+// Why a face was not seen.
 pub table Obstacle | label: Str {
   no_entry         | "Nobody let us in"
   covered          | "It's covered up"
@@ -46,8 +47,11 @@ pub type Findings {
 
 pub Findings is Json
 
-// Only a face that was seen has anywhere to keep a grade.
-pub type Face = unvisited | unseen(Obstacle) | seen(Findings)
+// A face is `unvisited` until somebody tries to look at it, and `not_seen` if they couldn't. Either
+// way it's called unseen. Only a face that was seen has anywhere to keep a grade.
+pub type Face = unvisited | not_seen(Obstacle) | seen(Findings)
+
+pub Face is Json { not_seen as "unseen" }
 
 // What was found in one meter, in the latest closed year in which it was seen.
 pub data Memory { year: Year, findings: Findings }
@@ -166,8 +170,8 @@ pub fn Face.entered(self, entry: Entry, meter: Int, known: Face) -> Face {
 
   match entry {
     :grade(grade) => record.set_grade(grade)
-    :not_seen(obstacle) => record = :unseen(obstacle)
-    :obstacle(obstacle) => if self is :unseen(_) { record = :unseen(obstacle) }
+    :not_seen(obstacle) => record = :not_seen(obstacle)
+    :obstacle(obstacle) => if self is :not_seen(_) { record = :not_seen(obstacle) }
     :same_all_along => if known is :seen(found) { record.lower_to(found.grade) }
     :material(material) => record.set_material(material)
     :thickness(thickness) => record.set_thickness(thickness)

@@ -21,13 +21,18 @@ test "a meter holds one crack" {
 }
 
 test "a face that wasn't seen takes no cracks" {
-  var face = Face.unseen(:covered)
+  var face = Face.not_seen(:covered)
   face.set_crack(Crack { meter: 0 })
-  expect face == :unseen(:covered)
+  expect face == :not_seen(:covered)
 }
 
 test "an unseen length outweighs a sound one, but not a worn one" {
-  hidden = Face.unseen(:no_entry)
-  expect Face.seen(Findings { grade: :sound }).joined(hidden) == hidden
-  expect hidden.joined(:seen(Findings { grade: :worn })).condition() == :worn
+  unseen = Face.not_seen(:no_entry)
+  expect Face.seen(Findings { grade: :sound }).joined(unseen) == unseen
+  expect unseen.joined(:seen(Findings { grade: :worn })).condition() == :worn
+}
+
+test "a face that's not seen is saved as it always was" {
+  expect json.encode(Face.not_seen(:covered)) == `{"unseen":"covered"}`
+  expect json.try_decode<Face>(`{"unseen":"covered"}`) == :not_seen(:covered)
 }

@@ -21,7 +21,7 @@ fn two_walls_as_one() -> House {
   house
 }
 
-// Each meter of its east side is unvisited, seen, or hidden by an obstacle.
+// Each meter of its east side is unvisited, seen, or not seen because of an obstacle.
 fn house_with(meters: [Obstacle??]) -> House {
   var house = House()
   for meter, visit in meters {

@@ -29,8 +29,8 @@ test "each meter of a mended wall keeps its own material and thickness" {
 test "a face that nobody saw isn't made sound by mending its wall from the other side" {
   var block = terrace(2)
   describe_side(edit block, 1, :east, graded(:failing))
-  far = each(Face.unvisited, Face.unseen(:no_entry))
-  if far is :unseen(_) { describe_side(edit block, 2, :west, far) }
+  far = each(Face.unvisited, Face.not_seen(:no_entry))
+  if far is :not_seen(_) { describe_side(edit block, 2, :west, far) }
   mark(edit block, between)
   found = assess(block)
   expect found.walls[between].stretches().map(stretch => stretch.face) == [graded(:sound), far]

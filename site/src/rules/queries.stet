@@ -25,7 +25,7 @@ pub spec fn calls_for(block: Survey, wall: Wall, query: Query) -> Bool {
     :grades_differ(a, b) =>
       (a, b) == (ours.grade, theirs.grade) and (is_far_better(a, b) or is_far_better(b, a))
     :details_differ(mismatch) => differ_by(wall.front.face, back.face, mismatch)
-    :details_differ_in_part(mismatch) => is_hidden(block, wall.front, back, mismatch)
+    :details_differ_in_part(mismatch) => differ_in_part_by(block, wall.front, back, mismatch)
     :one_sided_crack(_, _) => gapes_on_one_side(block, wall.front, back, query)
       or gapes_on_one_side(block, back, wall.front, query)
   }
@@ -42,7 +42,12 @@ pub spec fn differ_by(first: Face, second: Face, mismatch: Mismatch) -> Bool {
 }
 
 // Two meters that are opposite each other differ in a way that the faces as a whole don't show.
-pub spec fn is_hidden(block: Survey, front: Stretch, back: Stretch, mismatch: Mismatch) -> Bool {
+pub spec fn differ_in_part_by(
+  block: Survey,
+  front: Stretch,
+  back: Stretch,
+  mismatch: Mismatch,
+) -> Bool {
   not differ_by(front.face, back.face, mismatch) and any offset in 0..front.span.length() {
     differ_by(record_at(block, front, offset), record_at(block, back, offset), mismatch)
   }
@@ -99,7 +104,7 @@ pub fn conflicts(block: Survey, wall: Wall) -> List<Query> {
 
   found
     + mismatches(wall.front.face, back.face).map(it => Query.details_differ(it))
-    + hidden_mismatches(block, wall.front, back).map(it => Query.details_differ_in_part(it))
+    + mismatches_in_part(block, wall.front, back).map(it => Query.details_differ_in_part(it))
     + one_sided_cracks(block, wall.front, back)
     + one_sided_cracks(block, back, wall.front)
 }
@@ -124,9 +129,9 @@ fn mismatches(first: Face, second: Face) -> List<Mismatch> {
 }
 
 // A face that was once two walls shows one material and one thickness, but each meter has its own.
-pub fn hidden_mismatches(block: Survey, front: Stretch, back: Stretch) -> List<Mismatch> {
+pub fn mismatches_in_part(block: Survey, front: Stretch, back: Stretch) -> List<Mismatch> {
   claim every mismatch: Mismatch {
-    result.has(mismatch) == is_hidden(block, front, back, mismatch)
+    result.has(mismatch) == differ_in_part_by(block, front, back, mismatch)
   }
 
   var found = List<Mismatch>()

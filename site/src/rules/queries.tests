@@ -10,7 +10,7 @@ test "grades are queried once they're two steps apart" {
   expect queried(graded(:sound), graded(:worn)) == []
   expect queried(graded(:sound), graded(:damaged)) == [:grades_differ(:sound, :damaged)]
   expect queried(graded(:failing), graded(:worn)) == [:grades_differ(:failing, :worn)]
-  expect queried(graded(:failing), :unseen(:covered)) == []
+  expect queried(graded(:failing), :not_seen(:covered)) == []
 }
 
 test "material and thickness are queried only if both sides gave them" {

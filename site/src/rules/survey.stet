@@ -217,7 +217,7 @@ pub fn Survey.amend<R: Owned, E>(edit self, make_change: pure fn(edit Survey) ->
 }
 
 // Returns a plot that's in the way of this outline, other than the one that's being moved.
-pub fn Survey.obstacle(self, outline: Outline, moving: PlotId? = none) -> read Plot? {
+pub fn Survey.plot_in_the_way(self, outline: Outline, moving: PlotId? = none) -> read Plot? {
   claim (result is none)
     == every id, plot in @plots { moving == id or not plot.outline.overlaps(outline) }
 
@@ -232,7 +232,7 @@ pub fn Survey.add(edit self, name: Str, outline: Outline, take use: Use) -> Plot
   claim succeeds == every _, plot in old @plots { not plot.outline.overlaps(outline) }
   claim if fails { identical(self, old self) }
 
-  if @obstacle(outline) is some(other) { fail Refusal.overlaps(other.name) }
+  if @plot_in_the_way(outline) is some(other) { fail Refusal.overlaps(other.name) }
   id = @next_id
   @next_id += 1
   @plots[id] = Plot { id, name, outline, use }
@@ -270,7 +270,7 @@ pub fn Survey.place(edit self, id: PlotId, outline: Outline, agreed: [Spot] = []
 
   // Nobody is asked about a change that's refused anyway, or that loses no such meter.
   claim if (old self).plots.get(id) is some(plot) {
-    is_refused = (old self).obstacle(outline, moving: id) is not none
+    is_refused = (old self).plot_in_the_way(outline, moving: id) is not none
       or (plot.use is :house(built) and built.would_lose_a_crack_or_spout(plot.outline, outline))
     is_unagreed = plot.use is :house(built) and any spot: Spot {
       built.would_lose_damage_at(spot, plot.outline, outline) and not agreed.has(spot)
@@ -283,7 +283,7 @@ pub fn Survey.place(edit self, id: PlotId, outline: Outline, agreed: [Spot] = []
   claim spreads_no_confirmation(old self, self)
   claim confirmations_lapse_for_cause(old self, id, self)
 
-  if @obstacle(outline, moving: id) is some(other) { fail Refusal.overlaps(other.name) }
+  if @plot_in_the_way(outline, moving: id) is some(other) { fail Refusal.overlaps(other.name) }
   if not @plots.has(id) { return }
   was = @plots[id].outline
   if @plots[id].use is :house(built) {

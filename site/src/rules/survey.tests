@@ -42,7 +42,7 @@ test "a meter remembers the latest closed year in which it was seen" {
   var block = lone_house(graded(:failing))
   block.start_year(2026, 2027)
   describe_side(edit block, 1, :north, graded(:worn))
-  describe_side(edit block, 1, :south, :unseen(:no_entry))
+  describe_side(edit block, 1, :south, :not_seen(:no_entry))
   block.start_year(2027, 2030)
   block.start_year(2030, 2031)
   north = block.memory_at(1, Spot { side: :north, meter: 0 })
@@ -82,12 +82,12 @@ fn south_memories(block: Survey) -> List<Int?> {
 
 test "a cut is asked about just if the meter was damaged or failing when it was last seen" {
   (then, now) =
-    (graded(each(:worn, :damaged)), each(Face.unseen(:covered), graded(:sound), graded(:failing)))
+    (graded(each(:worn, :damaged)), each(Face.not_seen(:covered), graded(:sound), graded(:failing)))
   var block = lone_house(then)
   block.start_year(2026, 2027)
   describe_side(edit block, 1, :south, now)
   narrower = Outline { x: 0, y: 0, width: 5, depth: 6 }
-  if now == graded(:failing) or (now is :unseen(_) and then == graded(:damaged)) {
+  if now == graded(:failing) or (now is :not_seen(_) and then == graded(:damaged)) {
     expect block.place(1, narrower) fails NeedsAgreement {
       meters: [Spot { side: :south, meter: 5 }],
     }

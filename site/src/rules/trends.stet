@@ -58,13 +58,13 @@ pub spec fn is_said_of(block: Survey, wall: Wall, said: Comparison?) -> Bool {
     and if said is some(comparison) { comparison.then == then }
 }
 
-pub fn is_not_seen_again(block: Survey, stretch: Stretch) -> Bool {
+pub fn has_unseen_damage(block: Survey, stretch: Stretch) -> Bool {
   claim result == any spot: Spot {
     stretch.span.has(spot) and is_unseen_damage(block, stretch.owner, spot)
   }
 
   built = block.plots[stretch.owner].house() else panic("only a house has walls")
-  stretch.spots().any(spot => built.is_not_seen_again(spot))
+  stretch.spots().any(spot => built.has_unseen_damage(spot))
 }
 
 fn compare(block: Survey, wall: Wall) -> Comparison? {
@@ -81,10 +81,10 @@ fn trend_of(block: Survey, wall: Wall, then: Condition) -> Trend? {
 
   (faces, now) = (wall.stretches(), wall.condition())
   prove has_lost_sight_of_damage(block, wall)
-    == (is_not_seen_again(block, wall.front)
-      or (wall.back is some(back) and is_not_seen_again(block, back)))
+    == (has_unseen_damage(block, wall.front)
+      or (wall.back is some(back) and has_unseen_damage(block, back)))
   prove is_all_seen(block, wall) == faces.all(stretch => stretch.unseen_meters == 0)
-  if faces.any(stretch => is_not_seen_again(block, stretch)) { return :not_seen_again }
+  if faces.any(stretch => has_unseen_damage(block, stretch)) { return :not_seen_again }
   if then == :unknown or now == :unknown { return none }
   if not then.is_at_least(now) { return :worse }
   if then == now {

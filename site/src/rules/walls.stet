@@ -6,17 +6,18 @@ import ./height { Height, Tenths, assumed_height }
 import ./house { House }
 import ./survey { Pair, Plot, PlotId, Survey }
 
-// One house's side of a wall. `beyond` is the plot that it faces, if that's been drawn. A face that
-// has damage may still have `unseen_meters`, if the wall has grown since it was described.
+// One house's side of a wall. `beyond` is the plot that it faces, if that's been drawn.
 pub data Stretch {
   owner: PlotId,
   span: Span,
   beyond: PlotId?,
   height: Height?,
   face: Face,
+
+  // A face may have these even if it has a grade, which is then that of its other meters.
   unseen_meters: Int,
 
-  // Some of those may be unvisited. The others couldn't be seen, and this is the first reason.
+  // Some of those may be unvisited. The others are not seen, and this is the first one's obstacle.
   unvisited_meters: Int,
   obstacle: Obstacle?,
 }
@@ -34,11 +35,11 @@ fn Stretch.new(owner: PlotId, built: House, span: Span, beyond: PlotId?) -> Stre
   }
 }
 
-pub fn Stretch.hidden_meters(self) -> Int { @unseen_meters - @unvisited_meters }
+pub fn Stretch.not_seen_meters(self) -> Int { @unseen_meters - @unvisited_meters }
 
-// Whether its meters aren't all seen, all hidden or all unvisited.
+// Whether its meters aren't all seen, all not seen or all unvisited.
 pub fn Stretch.is_mixed(self) -> Bool {
-  @unseen_meters > 0 and max(@hidden_meters(), @unvisited_meters) < @span.length()
+  @unseen_meters > 0 and max(@not_seen_meters(), @unvisited_meters) < @span.length()
 }
 
 // How far a crack is from the wall's north or west end, which is the same from both sides.

@@ -14,10 +14,10 @@ fn speaks_for(
   is_all_seen: Bool,
 ) -> Bool {
   match entry {
-    :grade(_) => record is not :unseen(_) or not is_any_seen
+    :grade(_) => record is not :not_seen(_) or not is_any_seen
     :same_all_along => true
     :not_seen(_) => record is not :seen(_) or is_all_seen
-    :obstacle(_) => record is :unseen(_)
+    :obstacle(_) => record is :not_seen(_)
     :crack(crack) => record is :seen(_) or crack.meter == meter
     :material(_) | :thickness(_) | :no_crack(_) => record is :seen(_)
   }
@@ -26,7 +26,7 @@ fn speaks_for(
 fn House.is_half_seen(self, span: Span) -> Bool {
   claim result
     == (@is_any_seen(span)
-      and any meter in span.from..span.to { @face_at(span.spot(meter)) is :unseen(_) })
+      and any meter in span.from..span.to { @face_at(span.spot(meter)) is :not_seen(_) })
 
   @seen_part(span) is :seen(_) and @first_obstacle(span) is not none
 }
@@ -99,12 +99,12 @@ spec fn records_the_entry(was: House, span: Span, entry: Entry, now: House) -> B
   shown = was.shown_face(span)
   every spot: Spot {
     (before, after) = (was.face_at(spot), now.face_at(spot))
-    is_in_the_not_seen_half = was.is_any_seen(span) and before is :unseen(_)
+    is_in_the_not_seen_half = was.is_any_seen(span) and before is :not_seen(_)
     has_its_condition = match entry {
       :grade(grade) if shown.allows(grade) and not is_in_the_not_seen_half =>
         after.condition() == grade
       :not_seen(obstacle) if was.is_all_seen(span) or before is not :seen(_) =>
-        after == :unseen(obstacle)
+        after == :not_seen(obstacle)
       :same_all_along if shown is :seen(_) => after.condition() == shown.condition()
       :crack(crack) if crack.meter == spot.meter and shown is :seen(_) => after.condition()
         == worse((if before is :seen(_) { before } else { shown }).condition(), crack.width.least)
@@ -137,7 +137,7 @@ spec fn leaves_unseen_meters(was: House, entry: Entry, now: House) -> Bool {
     if before is not :seen(_) and after != before {
       entry is :grade(_) | :not_seen(_) | :same_all_along
         or (entry is :crack(crack) and crack.meter == spot.meter)
-        or (entry is :obstacle(obstacle) and after == :unseen(obstacle))
+        or (entry is :obstacle(obstacle) and after == :not_seen(obstacle))
     }
   }
 }
@@ -147,7 +147,7 @@ spec fn leaves_unseen_meters(was: House, entry: Entry, now: House) -> Bool {
 spec fn leaves_the_not_seen_half(was: House, span: Span, entry: Entry, now: House) -> Bool {
   every spot: Spot {
     (before, after) = (was.face_at(spot), now.face_at(spot))
-    if was.is_any_seen(span) and before is :unseen(_) {
+    if was.is_any_seen(span) and before is :not_seen(_) {
       (if entry is :grade(_) { after == before })
         and if after is :seen(_) {
           entry == :same_all_along or (entry is :crack(crack) and crack.meter == spot.meter)

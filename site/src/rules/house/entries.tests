@@ -35,7 +35,7 @@ test "a grade that the cracks rule out makes no meter seen" {
   expect house == cracked_house()
 }
 
-test "a grade spares just the not-seen meters of a half-seen face, each with its own reason" (
+test "a grade spares just the not-seen meters of a half-seen face, each with its own obstacle" (
   drawn: List<Obstacle??>,
   grade: Grade,
 ) {
@@ -46,7 +46,7 @@ test "a grade spares just the not-seen meters of a half-seen face, each with its
   house.enter(span, :grade(grade))
   for meter, visit in meters {
     expect house.face(east(meter, meter + 1))
-      == if is_any_seen and visit is some(some(why)) { Face.unseen(why) } else { graded(grade) }
+      == if is_any_seen and visit is some(some(why)) { Face.not_seen(why) } else { graded(grade) }
   }
 
   expect house.shown_face(span) == graded(grade)

@@ -44,11 +44,11 @@ fn House.unseen_part(self, span: Span) -> Face? {
 
   var first: Face? = none
   for meter in span.from..span.to {
-    invariant first is none | some(:unseen(_))
+    invariant first is none | some(:not_seen(_))
 
     record = @face_at(span.spot(meter))
     if record == :unvisited { return record }
-    if first is none and record is :unseen(_) { first = record }
+    if first is none and record is :not_seen(_) { first = record }
   }
 
   first
@@ -132,10 +132,10 @@ pub fn House.unvisited_meters(self, span: Span) -> Int {
   count
 }
 
-// The first reason, from the north or west end, why a meter couldn't be seen.
+// That of the first meter that's not seen, from the north or west end.
 pub fn House.first_obstacle(self, span: Span) -> Obstacle? {
   for meter in span.from..span.to {
-    if @face_at(span.spot(meter)) is :unseen(obstacle) { return obstacle }
+    if @face_at(span.spot(meter)) is :not_seen(obstacle) { return obstacle }
   }
 
   none

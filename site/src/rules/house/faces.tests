@@ -23,14 +23,14 @@ test "an unseen meter doesn't hide the details of a sound length before it" {
   expect house.face(east(0, 5)) is :seen(Findings { grade: :worn, thickness: some(45), .. })
 }
 
-test "a face counts its unseen and unvisited meters, and gives the first reason" (
+test "a face counts its not-seen and unvisited meters, and gives the first obstacle" (
   drawn: List<Obstacle??>,
 ) {
   meters = drawn[..min(drawn.size, 20)]
   house = house_with(meters)
   span = east(0, meters.size + 1)
-  reasons = meters.filter_map(visit => try visit)
+  obstacles = meters.filter_map(visit => try visit)
   expect house.unvisited_meters(span) == meters.count(visit => visit is none) + 1
-  expect house.unseen_meters(span) - house.unvisited_meters(span) == reasons.size
-  expect house.first_obstacle(span) == reasons.first()
+  expect house.unseen_meters(span) - house.unvisited_meters(span) == obstacles.size
+  expect house.first_obstacle(span) == obstacles.first()
 }

@@ -81,7 +81,7 @@ pub spec fn is_seen_as_it_was(was: House, span: Span, now: House) -> Bool {
 }
 
 // Whether this meter is remembered as damaged or failing, and is unseen this year.
-pub fn House.is_not_seen_again(self, spot: Spot) -> Bool {
+pub fn House.has_unseen_damage(self, spot: Spot) -> Bool {
   @face_at(spot) is not :seen(_)
     and @memory_at(spot) is some(memory)
     and memory.findings.grade.is_at_least(:damaged)
@@ -97,7 +97,7 @@ pub fn House.damaged_meters(self, outline: Outline) -> List<Spot> {
     .keys()
     .filter(
       spot => outline.has(spot)
-        and (@face_at(spot).condition().is_at_least(:damaged) or @is_not_seen_again(spot))
+        and (@face_at(spot).condition().is_at_least(:damaged) or @has_unseen_damage(spot))
     )
 }
 

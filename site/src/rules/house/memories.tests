@@ -7,7 +7,7 @@ test "each meter of a face that's as it was gets its own findings back, unless o
     expect house.face(east(meter, meter + 1)) == two_walls_as_one().face(east(meter, meter + 1))
   }
 
-  expect house.face(east(6, 7)) == :unseen(:covered)
+  expect house.face(east(6, 7)) == :not_seen(:covered)
 
   house.close_year(2027)
   house.enter(east(5, 6), :grade(:sound))
