@@ -31,11 +31,11 @@ pub fn House.face(self, span: Span) -> Face {
 }
 
 spec fn House.is_all_seen(self, span: Span) -> Bool {
-  every meter in span.from..span.to { @face_at(span.spot(meter)) is :seen(_) }
+  every spot: Spot { not span.has(spot) or @face_at(spot) is :seen(_) }
 }
 
 spec fn House.is_any_seen(self, span: Span) -> Bool {
-  any meter in span.from..span.to { @face_at(span.spot(meter)) is :seen(_) }
+  any spot: Spot { span.has(spot) and @face_at(spot) is :seen(_) }
 }
 
 // Describes the meters that nobody saw, if there are any. One that's unvisited speaks for them all.
