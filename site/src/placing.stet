@@ -1,22 +1,16 @@
 // Moves or resizes a plot, from the form or by a drag, and asks before that cuts off any damage.
 import widgets/dialog
+import ./agreement { change_if_agreed }
 import ./notebook
 import ./rules/geometry { Outline, Spot }
-import ./rules/survey { NeedsAgreement, PlotId }
+import ./rules/survey { PlotId }
 import ./wording
 
-// It asks again if more would be lost by the time of the answer, as after an entry in another tab.
 pub fn place(id: PlotId, outline: Outline) {
-  var at_stake = attempt(id, outline, [])
-  while at_stake is some(meters) and await confirm_losing(id, meters) {
-    at_stake = attempt(id, outline, meters)
-  }
-}
-
-// Makes the change, or else returns the meters that have to be agreed to first.
-fn attempt(id: PlotId, outline: Outline, agreed: [Spot]) -> List<Spot>? {
-  notebook.place(id, outline, agreed) catch NeedsAgreement(needed) { return needed.meters }
-  none
+  _ = await change_if_agreed(
+    agreed => notebook.place(id, outline, agreed),
+    meters => confirm_losing(id, meters),
+  )
 }
 
 fn confirm_losing(house: PlotId, meters: [Spot]) -> Bool {
