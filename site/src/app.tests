@@ -5,7 +5,7 @@ import ./rules/example { example_block }
 import ./rules/geometry { Side }
 import ./rules/house { House }
 import ./rules/survey { Survey }
-import ./steps { figures, measure, open_phone, open_roof, open_wall, open_with, repairs }
+import ./steps { figures, measure, open_face, open_phone, open_roof, open_wall, open_with, repairs }
 import ./steps { start_year, trapped }
 
 with test_tabs
@@ -16,8 +16,7 @@ test "one house is surveyed from start to finish" {
   _ = add(edit block, :street, 4, 0)
   tab = open_with(block)
   expect trapped(tab) == ["Plot 1"]
-  tab.click("Open Plot 1")
-  open_wall(tab, "North")
+  open_face(tab, "Plot 1", "North")
   for button in ["Sound", "Next wall", "Worn", "Next wall", "Sound", "Next wall", "Sound", "Done"] {
     tab.click(button)
   }
@@ -36,7 +35,6 @@ fn survey_house(tab: BrowserTab, name: Str, north_edge: Int, north_wall: Str) {
   for button in ["House", "Or add one and type its size"] { tab.click(button) }
   tab.type("Household", name)
   measure(tab, west: 0, north: north_edge)
-  tab.click("Walls")
   open_wall(tab, "North")
   tab.click(north_wall)
   for _ in 0..3 {
@@ -49,7 +47,6 @@ fn survey_house(tab: BrowserTab, name: Str, north_edge: Int, north_wall: Str) {
 }
 
 fn set_height(tab: BrowserTab, house: Str, height: Str) {
-  tab.click("Survey")
   open_roof(tab, house)
   tab.type("Height of the roof in meters", height)
   tab.click("Back to Block")
@@ -207,7 +204,6 @@ test "nothing that's done at random in a later year makes the page panic" {
   set_time_limit(120s)
   tab = open_tab("/")
   start_year(tab)
-  tab.click("Open Touré")
-  open_wall(tab, "Maïga")
+  open_face(tab, "Touré", "Maïga")
   tab.run_random_steps(60)
 }

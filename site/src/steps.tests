@@ -3,6 +3,10 @@ import json
 import test_tabs { BrowserTab, css, open_blank_tab, open_tab }
 import ./rules/survey { Survey }
 
+pub const as_it_was = "I looked, and it's as it was"
+pub const same_all_along = "I looked, and it's the same all along"
+pub const both_are_right = "I looked again, and both are right"
+
 pub fn open_with(block: Survey) -> BrowserTab {
   tab = open_tab("/")
   tab.store(:unsent, "survey", json.encode(block))
@@ -32,17 +36,33 @@ pub fn start_year(tab: BrowserTab, year: Int = 2027) {
   tab.click("Start")
 }
 
-// Opens one of the present house's walls, by the name of what's beyond it.
-pub fn open_wall(tab: BrowserTab, toward: Str) { tab.click(css(".walls button", showing: toward)) }
+// Opens a plot's page of the form, from any screen or page.
+pub fn open_plot(tab: BrowserTab, plot: Str) {
+  back = css(`button[aria-label^="Back to"]`)
+  if not tab.is_visible(css(".panel")) { tab.click("Survey") }
+  while tab.is_visible(back) { tab.click(back) }
+  tab.click("Open {plot}")
+}
+
+// Opens one of the present house's walls, by its side or the name of what's beyond it.
+pub fn open_wall(tab: BrowserTab, toward: Str) {
+  if not tab.is_visible(css(".walls")) { tab.click("Walls") }
+  tab.click(css(".walls button", showing: toward))
+}
+
+pub fn open_face(tab: BrowserTab, house: Str, toward: Str) {
+  open_plot(tab, house)
+  open_wall(tab, toward)
+}
 
 pub fn open_roof(tab: BrowserTab, house: Str) {
-  tab.click("Open {house}")
+  open_plot(tab, house)
   tab.click("Roof")
 }
 
-// Presses "I checked this" for a roof or a courtyard, from the report or the form's first page.
+// Presses "I checked this" for a roof or a courtyard.
 pub fn check(tab: BrowserTab, plot: Str) {
-  for button in ["Survey", "Open {plot}"] { tab.click(button) }
+  open_plot(tab, plot)
   if tab.is_visible("Roof") { tab.click("Roof") }
   for button in ["I checked this", "Back to Block"] { tab.click(button) }
 }
@@ -63,11 +83,12 @@ pub fn measure(
   tab.click("Apply measurements")
 }
 
-// Presses a plot's button for removing it, from the form's first page.
-pub fn press_remove(tab: BrowserTab, plot: Str) {
-  tab.click("Open {plot}")
+// Presses a plot's button for removing it, and gives this answer to the question, if there's one.
+pub fn press_remove(tab: BrowserTab, plot: Str, answer: Str? = none) {
+  open_plot(tab, plot)
   if tab.is_visible("Details") { tab.click("Details") }
   tab.click("Remove from the block")
+  if answer is some(button) { tab.click(button) }
 }
 
 // The houses that the plan flags.
@@ -98,6 +119,12 @@ pub fn repairs(tab: BrowserTab) -> List<Text> {
 pub fn since(tab: BrowserTab) -> List<Text> {
   tab.click("Report")
   tab.texts(css(".since h4, .since li"))
+}
+
+// Turns to the report, and looks for a query about this wall's grades or details.
+pub fn is_queried(tab: BrowserTab, wall: Str) -> Bool {
+  tab.click("Report")
+  tab.texts(css(".loose-ends li")).any(line => line.starts_with("{wall} It's"))
 }
 
 // What the page is asking about, if it's waiting for a yes or a no.

@@ -1,5 +1,6 @@
 import test_tabs { css, open_tab, role }
-import ../steps { check, figures, open_roof, open_wall, repairs, start_year, title, trapped }
+import ../steps { as_it_was, check, figures, open_face, open_roof, repairs, start_year, title }
+import ../steps { trapped }
 
 with test_tabs
 
@@ -82,14 +83,12 @@ test "a roof's water makes a damaged wall urgent only once that roof is checked"
   set_time_limit(120s)
   tab = open_tab("/")
   start_year(tab)
-  tab.click("Open Traoré")
-  open_wall(tab, "Market Street")
-  tab.click("I looked, and it's as it was")
+  open_face(tab, "Traoré", "Market Street")
+  tab.click(as_it_was)
   wall = "Traoré: south wall, on Market Street 36.0 m², damaged"
   expect repairs(tab) == ["{wall}. Patch and replaster At replastering 72,000"]
   expect figures(tab)[0] == "0"
 
-  for button in ["Survey", "Back to Traoré", "Back to Block"] { tab.click(button) }
   check(tab, "Traoré")
   expect repairs(tab)[0] == "{wall}, soaked by water from Traoré. Patch and replaster Urgent 72,000"
   expect tab.texts(css(".figures dd"))[..2] == ["2", "75,000 F"]

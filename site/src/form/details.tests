@@ -6,8 +6,8 @@ import ../rules/condition { Grade }
 import ../rules/face { Crack, Face }
 import ../rules/geometry { Span }
 import ../rules/survey { Survey }
-import ../steps { figures, measure, open_wall, open_with, press_remove, question, repairs }
-import ../steps { start_year, title, trapped }
+import ../steps { figures, measure, open_face, open_wall, open_with, press_remove, question }
+import ../steps { repairs, start_year, title, trapped }
 
 with test_tabs
 
@@ -60,9 +60,7 @@ test "measurements are refused, with the reason, if they overlap a plot or cut o
 test "removing a house leaves the roofs above it with nowhere to drain, until that's undone" {
   tab = open_tab("/")
   expect tab.is_disabled("Undo")
-  tab.click("Open Traoré")
-  tab.click("Details")
-  for button in ["Remove from the block", "Remove"] { tab.click(button) }
+  press_remove(tab, "Traoré", answer: "Remove")
   expect trapped(tab) == ["Cissé", "Nientao", "Diarra", "Kontao"]
   tab.click("Undo")
   expect trapped(tab) == ["Cissé", "Diarra"] and tab.is_disabled("Undo")
@@ -109,7 +107,6 @@ fn spouts(tab: BrowserTab) -> List<Text> {
 
 // Opens a wall, and returns the meters that have cracks.
 fn cracks(tab: BrowserTab, toward: Str) -> List<Text> {
-  tab.click("Walls")
   open_wall(tab, toward)
   tab.texts(css(".meter[aria-pressed=true]"))
 }
@@ -270,8 +267,7 @@ test "a yes doesn't cover damage that another tab recorded while the question wa
   tab = open_sow(:failing)
   measure(tab, width: 5)
   other = open_tab("/")
-  other.click("Open Sow")
-  open_wall(other, "North")
+  open_face(other, "Sow", "North")
   other.click("Damaged")
   tab.click("Cut them off")
   expect question(tab) == [
@@ -329,22 +325,22 @@ test "removing a house asks about remembered damage, until that's been seen agai
   expect question(tab) == [
     "{toure_would_lose} That counts meters which were found so before, and haven't been seen again.",
   ]
-  for button in ["Cancel", "Walls"] { tab.click(button) }
+  tab.click("Cancel")
   open_wall(tab, "Maïga")
-  for button in ["Sound", "Back to Touré", "Details", "Remove from the block"] { tab.click(button) }
+  tab.click("Sound")
+  press_remove(tab, "Touré")
   expect question(tab) == [] and tab.count(css(".houses li")) == 7
 }
 
 test "the question about removing a house counts each wall's damaged meters, and no others" {
   tab = open_three_houses(graded(:damaged), graded(:failing))
-  for button in ["Details", "Remove from the block"] { tab.click(button) }
+  press_remove(tab, "A")
   expect question(tab) == [
     "A: north wall, shared with B, would lose 6 m of them. A: north wall, shared with C, would lose 2 m of them.",
   ]
 
   tab.click("Cancel")
   tab.store(:unsent, "survey", json.encode(half_seen_block()))
-  tab.click("Back to Block")
   press_remove(tab, "B")
   expect question(tab) == ["B: north wall, shared with A, would lose 4 m of them."]
 }
@@ -353,8 +349,7 @@ test "a yes to removing a house doesn't cover damage that another tab recorded m
   tab = open_tab("/")
   press_remove(tab, "Touré")
   other = open_tab("/")
-  other.click("Open Touré")
-  open_wall(other, "Mosque Street")
+  open_face(other, "Touré", "Mosque Street")
   other.click("Damaged")
   tab.click("Remove")
   expect question(tab)

@@ -2,23 +2,19 @@ import test_tabs { BrowserTab, css, open_tab }
 import ../rules/blocks { graded, lone_house }
 import ../rules/face { Crack, Entry }
 import ../rules/geometry { Span }
-import ../steps { measure, open_wall, open_with, repairs, start_year }
+import ../steps { as_it_was, measure, open_face, open_wall, open_with, repairs, start_year }
 
 with test_tabs
-
-const as_it_was = "I looked, and it's as it was"
 
 fn remembered(tab: BrowserTab) -> List<Text> { tab.texts(css(".earlier .then, .earlier p")) }
 
 test "a face shows what it remembers apart from this year's findings, which don't change it" {
   tab = open_tab("/")
-  tab.click("Open Touré")
-  open_wall(tab, "Maïga")
+  open_face(tab, "Touré", "Maïga")
   expect remembered(tab) == []
 
   start_year(tab)
-  tab.click("Open Touré")
-  open_wall(tab, "Maïga")
+  open_face(tab, "Touré", "Maïga")
   before: List<Text> = [
     "Failing in 2026",
     "Round mud brick, 45 cm thick.",
@@ -36,8 +32,7 @@ test "a face shows what it remembers apart from this year's findings, which don'
 test "a face that nobody has ever seen remembers nothing" {
   tab = open_tab("/")
   start_year(tab)
-  tab.click("Open Nientao")
-  open_wall(tab, "Cissé")
+  open_face(tab, "Nientao", "Cissé")
   expect remembered(tab) == ["Unknown", "Nothing is remembered of this face."]
   expect not tab.is_visible(as_it_was)
 }
@@ -48,13 +43,12 @@ fn open_widened() -> BrowserTab {
   start_year(tab)
   tab.click("Open Sow")
   measure(tab, west: -3, width: 9)
-  tab.click("Walls")
+  open_wall(tab, "South")
   tab
 }
 
 test "a remembered crack keeps its place when its house is corrected" {
   tab = open_widened()
-  open_wall(tab, "South")
   expect remembered(tab) == [
     "Failing in 2026",
     "Meter 5: gaping crack, vertical.",
@@ -64,13 +58,11 @@ test "a remembered crack keeps its place when its house is corrected" {
 
 test "saying that a face is as it was leaves the meters that remember nothing unvisited" {
   tab = open_widened()
-  open_wall(tab, "South")
   tab.click(as_it_was)
   expect tab.is_checked("Failing") and tab.value("Width of the crack in meter 5") == "gaping"
   expect tab.is_visible("3 m not visited yet.") and not tab.is_visible(as_it_was)
 
-  tab.click("Back to Sow")
-  open_wall(tab, "North")
+  open_face(tab, "Sow", "North")
   tab.click(as_it_was)
   tab.click("Back to Sow")
   expect tab.texts(css(".walls .condition")) == ["Unknown", "Unknown", "Failing", "Unknown"]
@@ -81,8 +73,7 @@ test "saying that a face is as it was leaves the meters that remember nothing un
 test "a face can be as it was until any of it is seen, and then has its material and thickness" {
   tab = open_tab("/")
   start_year(tab)
-  tab.click("Open Kontao")
-  open_wall(tab, "Traoré")
+  open_face(tab, "Kontao", "Traoré")
   tab.click("Sound")
   expect not tab.is_visible(as_it_was)
   for button in ["Not seen", as_it_was] { tab.click(button) }
@@ -93,12 +84,10 @@ test "a face can be as it was until any of it is seen, and then has its material
 test "a face shows its earlier material and thickness, and doesn't fill in this year's with them" {
   tab = open_tab("/")
   start_year(tab)
-  tab.click("Open Maïga")
-  open_wall(tab, "Potters' Lane")
+  open_face(tab, "Maïga", "Potters' Lane")
   expect remembered(tab) == ["Unknown", "Nothing is remembered of this face."]
 
-  for button in ["Back to Maïga", "Back to Block", "Open Kontao"] { tab.click(button) }
-  open_wall(tab, "Traoré")
+  open_face(tab, "Kontao", "Traoré")
   before: List<Text> = ["Worn in 2026", "Molded mud brick, 45 cm thick."]
   expect remembered(tab) == before
   tab.click("Sound")
@@ -113,19 +102,16 @@ test "a face that remembers just a material, or just a thickness, shows that" {
   block.enter(1, Span { side: :south, from: 2, to: 3 }, entry)
   tab = open_with(block)
   start_year(tab)
-  tab.click("Open Sow")
-  open_wall(tab, "South")
+  open_face(tab, "Sow", "South")
   expect remembered(tab) == ["Worn in 2026", shown]
 }
 
 test "a face that's seen with its material and thickness left blank forgets the earlier ones" {
   tab = open_tab("/")
   start_year(tab)
-  tab.click("Open Kontao")
-  open_wall(tab, "Traoré")
+  open_face(tab, "Kontao", "Traoré")
   tab.click("Sound")
   start_year(tab, year: 2028)
-  tab.click("Open Kontao")
-  open_wall(tab, "Traoré")
+  open_face(tab, "Kontao", "Traoré")
   expect remembered(tab) == ["Sound in 2027"]
 }

@@ -3,19 +3,17 @@ import ../rules/blocks { graded, half_seen_block, lone_house }
 import ../rules/condition { Grade }
 import ../rules/face { Crack }
 import ../rules/geometry { Outline, Span }
-import ../steps { figures, measure, open_wall, open_with, repairs, title }
+import ../steps { figures, measure, open_face, open_wall, open_with, press_remove, repairs }
+import ../steps { same_all_along, title }
 
 with test_tabs
 
-// This wall of 9 meters hasn't been visited.
-fn open_lane_wall(tab: BrowserTab) {
-  tab.click("Open Maïga")
-  open_wall(tab, "Potters' Lane")
-}
+// Maïga's wall on this lane is 9 meters long, and hasn't been visited.
+const lane = "Potters' Lane"
 
 test "a face starts with nothing chosen, and what's entered outlasts a reload" {
   tab = open_tab("/")
-  open_lane_wall(tab)
+  open_face(tab, "Maïga", lane)
   expect not tab.is_checked("Sound") and not tab.is_checked("Not seen")
   tab.click("Worn")
   tab.type("Built of", "Cement block")
@@ -23,14 +21,14 @@ test "a face starts with nothing chosen, and what's entered outlasts a reload" {
   tab.press("enter")
   tab.reload()
   expect tab.is_visible("42 of 42 wall faces visited")
-  open_lane_wall(tab)
+  open_face(tab, "Maïga", lane)
   expect tab.is_checked("Worn") and tab.value("Thickness in cm") == "35"
   expect tab.value("Built of") == "cement_block"
 }
 
 test "a crack is drawn in its meter, and rules out the grades that it contradicts" {
   tab = open_tab("/")
-  open_lane_wall(tab)
+  open_face(tab, "Maïga", lane)
   tab.click("Sound")
   tab.click("Crack in meter 5")
   expect tab.attribute(css(".crack"), "transform") == "translate(200 52)"
@@ -43,7 +41,7 @@ test "a crack is drawn in its meter, and rules out the grades that it contradict
 
 test "a face that turns out not to have been seen stops being sound" {
   tab = open_tab("/")
-  open_lane_wall(tab)
+  open_face(tab, "Maïga", lane)
   tab.click("Sound")
   tab.click("Not seen")
   tab.type("Why not?", "It's covered up")
@@ -53,40 +51,30 @@ test "a face that turns out not to have been seen stops being sound" {
 
 test "a thickness that's still being typed stays with its own wall" {
   tab = open_tab("/")
-  tab.click("Open Tapo")
-  open_wall(tab, "River Lane")
+  open_face(tab, "Tapo", "River Lane")
   tab.type("Thickness in cm", "60")
   tab.click("Next wall")
   expect title(tab) == "South wall" and tab.value("Thickness in cm") == "45"
-  tab.click("Back to Tapo")
-  open_wall(tab, "River Lane")
+  open_face(tab, "Tapo", "River Lane")
   expect tab.value("Thickness in cm") == "60"
 }
 
 test "when a wall grows, the part that nobody saw is neither sound nor forgotten" {
   tab = open_tab("/")
-  tab.click("Open Nientao")
-  open_wall(tab, "Cissé")
+  open_face(tab, "Nientao", "Cissé")
   grade = each("Sound", "Worn")
   tab.click(grade)
-  for button in ["Back to Nientao", "Back to Block"] { tab.click(button) }
-  for name in ["Cissé", "Diarra"] {
-    tab.click("Open {name}")
-    for button in ["Details", "Remove from the block"] { tab.click(button) }
-  }
-
-  for button in ["Open Nientao", "Walls"] { tab.click(button) }
-  open_wall(tab, "undrawn ground")
+  for name in ["Cissé", "Diarra"] { press_remove(tab, name) }
+  open_face(tab, "Nientao", "undrawn ground")
   expect tab.is_checked(grade) and tab.is_visible("6 m not seen. Nobody let us in.")
   expect tab.texts(css(".elevation text")).has("Only partly seen") == (grade == "Sound")
-  tab.click("I looked, and it's the same all along")
+  tab.click(same_all_along)
   expect tab.count(css(".callout")) == 0
 }
 
 test "a crack is placed from the end of its wall, which may not be the corner of its house" {
   tab = open_tab("/")
-  tab.click("Open Tapo")
-  open_wall(tab, "Goat yard")
+  open_face(tab, "Tapo", "Goat yard")
   expect tab.attribute("Crack in meter 3", "aria-pressed") == "true" and tab.is_visible("Meter 3")
   expect tab.attribute(css(".crack"), "transform") == "translate(200 52)"
 }
@@ -96,7 +84,6 @@ fn open_grown_wall(grade: Grade = :worn, cracks: [Crack] = []) -> BrowserTab {
   tab = open_with(lone_house(graded(grade, cracks: cracks)))
   tab.click("Open Sow")
   measure(tab, width: 9)
-  tab.click("Walls")
   open_wall(tab, "South")
   tab
 }
@@ -119,7 +106,7 @@ test "unseen meters stay unseen until one has a crack, or the surveyor has looke
   tab.click("Crack in meter 8")
   expect_unvisited(tab, 2)
 
-  tab.click("I looked, and it's the same all along")
+  tab.click(same_all_along)
   expect tab.is_checked("Damaged") and tab.count(css(".callout")) == 0
   tab.click("Report")
   expect tab.count(css(".loose-ends li", showing: "south wall")) == 0
@@ -143,7 +130,6 @@ test "a sound wall that has grown keeps its details when it's graded again" {
   tab = open_with(lone_house(south))
   tab.click("Open Sow")
   measure(tab, west: each(0, -1), width: 7)
-  tab.click("Walls")
   open_wall(tab, "South")
   tab.click(each("Sound", "Worn"))
   expect tab.value("Thickness in cm") == "45" and tab.value("Built of") == "round_brick"
@@ -153,13 +139,11 @@ test "giving another obstacle for a wall's not-seen end leaves the rest of it so
   var block = lone_house(graded(:sound))
   block.enter(1, Span { side: :south, from: 4, to: 6 }, :not_seen(:no_entry))
   tab = open_with(block)
-  tab.click("Open Sow")
-  open_wall(tab, "South")
+  open_face(tab, "Sow", "South")
   tab.type("Why not?", "It's covered up")
   expect tab.value("Why not?") == "covered"
   tab.click("Back to Sow")
   measure(tab, width: 4)
-  tab.click("Walls")
   open_wall(tab, "South")
   expect tab.is_checked("Sound")
 }
@@ -196,8 +180,7 @@ test "a wall that wasn't seen is to be visited again, whichever end of it grows"
   expect tab.texts(css(".walls li"))[0] == "North wall 9 m, facing undrawn ground To visit Unknown"
   open_wall(tab, "South")
   expect_told(tab, "south", "6 m not seen. Nobody let us in. 3 m not visited yet.")
-  tab.click("Back to Sow")
-  open_wall(tab, "North")
+  open_face(tab, "Sow", "North")
   expect_told(tab, "north", "3 m not visited yet.")
   expect tab.texts(css(".elevation text")) == ["Only partly visited"]
 }
@@ -219,22 +202,14 @@ test "a sound length is still sound when the rest couldn't be seen, and the obst
 fn resize_and_return(tab: BrowserTab, width: Int) {
   tab.click("Back to Sow")
   measure(tab, width: width)
-  tab.click("Walls")
   open_wall(tab, "South")
-}
-
-const same_all_along = "I looked, and it's the same all along"
-
-fn open_half_seen_face(tab: BrowserTab) {
-  for button in ["Survey", "Open B"] { tab.click(button) }
-  open_wall(tab, "shared with A")
 }
 
 test "correcting the grade of a half-seen face leaves the rest unseen, until the surveyor has looked" {
   set_time_limit(120s)
   tab = open_with(half_seen_block())
   expect figures(tab).last() == "48,000 F"
-  open_half_seen_face(tab)
+  open_face(tab, "B", "shared with A")
   for (grade, wall, total) in [("Worn", "Worn", "12,000 F"), ("Sound", "Unknown", "0 F")] {
     tab.click(grade)
     expect tab.texts(css(".face .callout p")) == ["4 m not seen. Nobody let us in."]
@@ -246,7 +221,7 @@ test "correcting the grade of a half-seen face leaves the rest unseen, until the
   }
 
   tab.reload()
-  open_half_seen_face(tab)
+  open_face(tab, "B", "shared with A")
   expect tab.is_checked("Sound") and not tab.is_checked("Not seen")
   tab.click(same_all_along)
   expect tab.texts(css(".verdict .condition")) == ["Sound"]
@@ -259,7 +234,7 @@ test "the rest of a half-seen face can be seen after its wall is marked as done"
     tab.click(button)
   }
 
-  open_half_seen_face(tab)
+  open_face(tab, "B", "shared with A")
   expect tab.is_checked("Sound")
   for button in [same_all_along, "Report"] { tab.click(button) }
   expect tab.is_visible("The survey is complete")
@@ -271,8 +246,7 @@ fn open_wall_in_three_parts(grade: Grade) -> BrowserTab {
   block.enter(1, Span { side: :south, from: 4, to: 6 }, :not_seen(:covered))
   block.place(1, Outline { x: 0, y: 0, width: 9, depth: 6 })
   tab = open_with(block)
-  tab.click("Open Sow")
-  open_wall(tab, "South")
+  open_face(tab, "Sow", "South")
   expect_told(tab, "south", "2 m not seen. It's covered up. 3 m not visited yet.")
   tab
 }
@@ -305,7 +279,7 @@ test "the grade that a half-seen face already shows can be given to its unvisite
 
 test "the sound part of a half-seen face takes details and cracks, which leave the rest unseen" {
   tab = open_with(half_seen_block(grade: :sound))
-  open_half_seen_face(tab)
+  open_face(tab, "B", "shared with A")
   tab.type("Built of", "Cement block")
   tab.click("Not seen")
   expect tab.is_checked("Sound") and tab.value("Built of") == "cement_block"
@@ -315,8 +289,7 @@ test "the sound part of a half-seen face takes details and cracks, which leave t
 
 test "removing a crack leaves the grade that it forced" {
   tab = open_tab("/")
-  tab.click("Open Maïga")
-  open_wall(tab, "Mosque Street")
+  open_face(tab, "Maïga", "Mosque Street")
   tab.click("Crack in meter 3")
   tab.type("Width of the crack in meter 3", "Gaping")
   tab.click("Remove the crack in meter 3")

@@ -5,21 +5,16 @@ import ../rules/condition { Grade }
 import ../rules/face { Crack, Material, Thickness }
 import ../rules/geometry { Outline, Side, Span }
 import ../rules/survey { Survey }
-import ../steps { figures, measure, open_wall, open_with, press_remove, repairs, title }
+import ../steps { both_are_right, figures, is_queried, measure, open_face, open_with, press_remove }
+import ../steps { repairs, same_all_along, title }
 
 with test_tabs
-
-fn open_between(house: Str, next_door: Str) -> BrowserTab {
-  tab = open_tab("/")
-  tab.click("Open {house}")
-  open_wall(tab, next_door)
-  tab
-}
 
 fn verdict(tab: BrowserTab) -> List<Text> { tab.texts(css(".verdict .condition")) }
 
 test "both sides of a shared wall show the same verdict and the same queries" {
-  tab = open_between("Maïga", "Touré")
+  tab = open_tab("/")
+  open_face(tab, "Maïga", "Touré")
   asked: List<Text> = [
     "It's worn on the Maïga side, but failing on the Touré side.",
     "A crack gapes in meter 5 on the Touré side, but none shows there on the other.",
@@ -35,7 +30,8 @@ test "both sides of a shared wall show the same verdict and the same queries" {
 }
 
 test "a wall that's sound on one side and unseen on the other is unknown" {
-  tab = open_between("Diarra", "Nientao")
+  tab = open_tab("/")
+  open_face(tab, "Diarra", "Nientao")
   expect tab.is_checked("Sound") and verdict(tab) == ["Unknown"]
   tab.click("Go to Nientao")
   tab.click("Sound")
@@ -43,10 +39,11 @@ test "a wall that's sound on one side and unseen on the other is unknown" {
 }
 
 test "a query goes when it's confirmed or corrected, and comes back if a confirmed face changes" {
-  tab = open_between("Kontao", "Traoré")
+  tab = open_tab("/")
+  open_face(tab, "Kontao", "Traoré")
   expect tab.texts(css(".queries li"))
     == ["It's round mud brick on the Traoré side, but molded mud brick on the Kontao side."]
-  tab.click("I looked again, and both are right")
+  tab.click(both_are_right)
   expect tab.count(css(".queries li")) == 0
   tab.type("Built of", "Cement block")
   expect tab.count(css(".queries li")) == 1
@@ -55,7 +52,8 @@ test "a query goes when it's confirmed or corrected, and comes back if a confirm
 }
 
 test "a wall can be split in two and joined again, and loses nothing" {
-  tab = open_between("Maïga", "Touré")
+  tab = open_tab("/")
+  open_face(tab, "Maïga", "Touré")
   tab.click("One wall, shared with Touré")
   expect tab.is_visible("6 m, back to back with Touré") and verdict(tab) == []
   expect tab.is_focused("One wall, shared with Touré")
@@ -79,9 +77,8 @@ fn open_confirmed() -> BrowserTab {
   }
 
   tab = open_with(block)
-  tab.click("Open A")
-  open_wall(tab, "shared with B")
-  for button in ["I looked again, and both are right", "Back to A"] { tab.click(button) }
+  open_face(tab, "A", "shared with B")
+  for button in [both_are_right, "Back to A"] { tab.click(button) }
   tab
 }
 
@@ -116,13 +113,12 @@ test "faces that conflict along part of a wall are queried, whichever part that 
   add_sound_house(edit block, "B", Outline { x: 0, y: 4, width: 8, depth: 4 })
 
   tab = open_with(block)
-  tab.click("Open B")
-  open_wall(tab, "shared with A")
+  open_face(tab, "B", "shared with A")
   tab.type("Built of", "Round mud brick")
   subject = if west == :cement_block { "It's" } else { "Part of it is" }
   expect tab.texts(css(".queries li"))
     == ["{subject} cement block on the A side, but round mud brick on the B side."]
-  tab.click("I looked again, and both are right")
+  tab.click(both_are_right)
   tab.reload()
   tab.click("Report")
   expect tab.count(css(".loose-ends li", showing: "between A and B")) == 0
@@ -136,13 +132,6 @@ fn cracked_block(meter: Int, far_grade: Grade) -> Survey {
   block
 }
 
-fn open_b_side(block: Survey) -> BrowserTab {
-  tab = open_with(block)
-  tab.click("Open B")
-  open_wall(tab, "shared with A")
-  tab
-}
-
 // The form, which is open at the wall between A and B, and the report both ask just this about it.
 fn expect_asked(tab: BrowserTab, asked: List<Text>) {
   expect tab.texts(css(".queries li")) == asked
@@ -153,8 +142,6 @@ fn expect_asked(tab: BrowserTab, asked: List<Text>) {
 }
 
 const grades_differ: Text = "It's failing on the A side, but worn on the B side."
-const both_are_right = "I looked again, and both are right"
-const same_all_along = "I looked, and it's the same all along"
 
 fn gapes_in(meter: Int) -> Text {
   "A crack gapes in meter {meter} on the A side, but none shows there on the other."
@@ -162,20 +149,21 @@ fn gapes_in(meter: Int) -> Text {
 
 test "a gaping crack is queried only if the meter directly opposite it was seen" {
   meter = each(7, 5, 4)
-  tab = open_b_side(cracked_block(meter, :damaged))
+  tab = open_with(cracked_block(meter, :damaged))
+  open_face(tab, "B", "shared with A")
   expect_asked(tab, if meter == 4 { [gapes_in(4)] } else { [] })
   expect repairs(tab) == ["The wall between A and B 24.0 m², failing. Rebuild Urgent 180,000"]
 }
 
 test "a crack is queried once the meter opposite is seen, though its wall was confirmed meanwhile" {
   set_time_limit(120s)
-  tab = open_b_side(cracked_block(7, :worn))
+  tab = open_with(cracked_block(7, :worn))
+  open_face(tab, "B", "shared with A")
   expect_asked(tab, [grades_differ])
   tab.click(both_are_right)
   expect_asked(tab, [])
   tab.reload()
-  tab.click("Open B")
-  open_wall(tab, "shared with A")
+  open_face(tab, "B", "shared with A")
   tab.click(same_all_along)
   expect_asked(tab, [grades_differ, gapes_in(7)])
   tab.click(both_are_right)
@@ -191,8 +179,7 @@ fn open_confirmed_earlier(meter: Int) -> BrowserTab {
 
   tab = open_tab("/")
   tab.store(:unsent, "survey", saved)
-  tab.click("Open B")
-  open_wall(tab, "shared with A")
+  open_face(tab, "B", "shared with A")
   tab
 }
 
@@ -206,21 +193,16 @@ test "an older save's confirmation covers just the cracks that had a seen meter 
 
 const traore_kontao = "The wall between Traoré and Kontao"
 
-fn is_queried(tab: BrowserTab, wall: Str) -> Bool {
-  tab.click("Report")
-  tab.count(css(".loose-ends li", showing: wall)) > 0
-}
-
 test "a confirmation outlasts standing back to back, and a removal that's undone" {
   set_time_limit(120s)
-  tab = open_between("Kontao", "Traoré")
+  tab = open_tab("/")
+  open_face(tab, "Kontao", "Traoré")
   expect is_queried(tab, traore_kontao)
   for button in ["Survey", both_are_right, "One wall, shared with Traoré"] { tab.click(button) }
   expect figures(tab)[1] == "6 of 31"
   for button in ["Survey", "One wall, shared with Traoré"] { tab.click(button) }
   expect figures(tab)[1] == "6 of 30" and not is_queried(tab, traore_kontao)
 
-  for button in ["Survey", "Back to Kontao", "Back to Block"] { tab.click(button) }
   press_remove(tab, "Kontao")
   expect tab.count(css(".houses li")) == 7
   tab.click("Undo")
@@ -229,7 +211,8 @@ test "a confirmation outlasts standing back to back, and a removal that's undone
 
 test "a confirmation holds again once both faces read as they did" {
   set_time_limit(120s)
-  tab = open_between("Kontao", "Traoré")
+  tab = open_tab("/")
+  open_face(tab, "Kontao", "Traoré")
   for button in ["Sound", both_are_right, "Failing"] { tab.click(button) }
   expect tab.texts(css(".queries li")) == [
     "It's sound on the Traoré side, but failing on the Kontao side.",

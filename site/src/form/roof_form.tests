@@ -1,5 +1,5 @@
 import test_tabs { css, open_tab }
-import ../steps { open_roof, open_wall, trapped }
+import ../steps { open_face, open_roof, trapped }
 
 with test_tabs
 
@@ -79,7 +79,6 @@ test "a roof's page says where its water is left, when the next has no height" {
   tab = open_tab("/")
   open_roof(tab, "Traoré")
   tab.type("Height of the roof in meters", "")
-  tab.click("Back to Block")
   open_roof(tab, "Nientao")
   expect tab.texts(css(".cascade text")) == ["Nientao", "Kontao"]
   expect tab.texts(css(".route"))
@@ -89,7 +88,6 @@ test "a roof's page says where its water is left, when the next has no height" {
 
 test "a wall's page says whose water soaks it" {
   tab = open_tab("/")
-  tab.click("Open Tapo")
-  open_wall(tab, "Goat yard")
+  open_face(tab, "Tapo", "Goat yard")
   expect tab.is_visible("Water from Cissé and Diarra soaks:")
 }

@@ -2,7 +2,7 @@ import json
 import test_tabs { BrowserTab, css, open_blank_tab, open_tab, wait }
 import ../rules/blocks { graded, lone_house }
 import ../rules/geometry { Outline }
-import ../steps { open_phone, open_with, question, title }
+import ../steps { open_phone, open_with, press_remove, question, title }
 
 with test_tabs
 
@@ -22,20 +22,16 @@ fn stroke(tab: BrowserTab, from: (Int, Int), to: (Int, Int)) {
   tab.pointer_up()
 }
 
-// This clears the ground from (21, 15) to (31, 21).
-fn remove_tapo(tab: BrowserTab) {
-  for button in ["Open Tapo", "Details", "Remove from the block", "Remove"] { tab.click(button) }
-}
-
 fn outline_of(tab: BrowserTab, name: Str) -> Text {
   ["x", "y", "width", "height"]
     .filter_map(part => tab.attribute(css("[data-plot='{name}']"), part))
     .join(" ")
 }
 
+// Several of these tests remove Tapo, which clears the ground from (21, 15) to (31, 21).
 test "a house that's drawn against another shares its wall, and can be moved and resized" {
   tab = open_tab("/")
-  remove_tapo(tab)
+  press_remove(tab, "Tapo", answer: "Remove")
   tab.click("House")
   stroke(tab, (26, 18), (22, 15))
   expect title(tab) == "House 1" and outline_of(tab, "House 1") == "22 15 5 4"
@@ -83,7 +79,7 @@ test "the finger that ends a drag doesn't answer the question that opens under i
 
 test "nothing is drawn by a drag that overlaps, by one that's escaped, or by a click" {
   tab = open_tab("/")
-  remove_tapo(tab)
+  press_remove(tab, "Tapo", answer: "Remove")
   tab.click("House")
   stroke(tab, (24, 18), (22, 14))
   expect tab.is_visible("That would overlap Diarra.")
@@ -99,7 +95,7 @@ test "a finger draws too, unless its touch is interrupted" {
   tab = open_blank_tab()
   tab.add_touch_screen()
   tab.visit("/")
-  remove_tapo(tab)
+  press_remove(tab, "Tapo", answer: "Remove")
   tab.click("Courtyard")
   for is_interrupted in [true, false] {
     expect tab.count(css(".plan .courtyard")) == 2
@@ -113,7 +109,7 @@ test "a finger draws too, unless its touch is interrupted" {
 
 test "a name that's just been typed is kept when a finger draws the next house" {
   tab = open_tab("/")
-  remove_tapo(tab)
+  press_remove(tab, "Tapo", answer: "Remove")
   tab.click("House")
   stroke(tab, (22, 16), (24, 18))
   tab.type("Household", "Sanogo")
@@ -125,7 +121,7 @@ test "a name that's just been typed is kept when a finger draws the next house" 
 
 test "a plan that's zoomed in is drawn on at the right place" {
   tab = open_tab("/")
-  remove_tapo(tab)
+  press_remove(tab, "Tapo", answer: "Remove")
   tab.click("Zoom in")
   wait(1s)
   tab.click("House")

@@ -4,7 +4,8 @@ import ../rules/blocks { lone_house, terrace }
 import ../rules/face { Crack }
 import ../rules/geometry { Outline, Span }
 import ../rules/survey { Survey }
-import ../steps { figures, open_wall, open_with, question, repairs, since, start_year }
+import ../steps { as_it_was, both_are_right, figures, is_queried, open_face, open_with, question }
+import ../steps { repairs, since, start_year }
 
 with test_tabs
 
@@ -25,18 +26,9 @@ fn mark(tab: BrowserTab, list: Str, wall: Str) {
   tab.click(yes)
 }
 
-fn open_face(tab: BrowserTab, house: Str, toward: Str) {
-  for button in ["Survey", "Open {house}"] { tab.click(button) }
-  open_wall(tab, toward)
-}
-
 fn parties(tab: BrowserTab) -> List<Text> { tab.texts(css(".party h4, .party header .cost")) }
 
 fn shares(tab: BrowserTab) -> List<Text> { tab.texts(css(".shares tbody tr:has(td + td)")) }
-
-fn is_queried(tab: BrowserTab, wall: Str) -> Bool {
-  tab.texts(css(".loose-ends li")).any(line => line.starts_with("{wall} It's"))
-}
 
 test "only a wall's repair has the button, which asks first and changes nothing on a no" {
   set_time_limit(120s)
@@ -90,7 +82,7 @@ test "a confirmed query is open again once its wall is marked" {
   tab = open_tab("/")
   wall = "The wall between Traoré and Kontao"
   open_face(tab, "Traoré", "Kontao")
-  for button in ["I looked again, and both are right", "Report"] { tab.click(button) }
+  for button in [both_are_right, "Report"] { tab.click(button) }
   expect not is_queried(tab, wall)
   mark(tab, every_repair, wall)
   expect figures(tab) == ["5", "5 of 30", "2", "427,900 F"] and tab.is_visible("403,000 F")
@@ -188,7 +180,6 @@ test "marking a wall leaves the one that stands back to back with it" {
   expect figures(tab).last() == "306,000 F"
   mark(tab, urgent, "A: south wall, back to back with B")
   expect figures(tab).last() == "171,000 F" and shares(tab).has("B 0 36,000")
-  for button in ["Survey", "Back to A", "Back to Block"] { tab.click(button) }
   open_face(tab, "B", "back to back with A")
   expect tab.is_checked("Damaged")
 }
@@ -198,7 +189,6 @@ test "a marked wall is better than it remembers, and is remembered as sound a ye
   tab = open_tab("/")
   start_year(tab)
   open_face(tab, "Maïga", "Touré")
-  as_it_was = "I looked, and it's as it was"
   for button in [as_it_was, "Go to Touré", as_it_was] { tab.click(button) }
   expect since(tab)[3..] == ["No better", "{maiga_toure} Was Failing in 2026, now Failing"]
   expect figures(tab).last() == "279,000 F"

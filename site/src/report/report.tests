@@ -3,7 +3,7 @@ import ../rules/blocks { add, add_sound_house, describe_side, graded, lay_roof }
 import ../rules/geometry { Length, Outline, Side, Span }
 import ../rules/house { Spout }
 import ../rules/survey { Survey }
-import ../steps { figures, open_roof, open_wall, open_with, repairs, title }
+import ../steps { figures, open_face, open_roof, open_with, repairs, title }
 
 with test_tabs
 
@@ -44,8 +44,7 @@ test "urgent repairs are grouped by who must arrange them, with the water first"
 
 test "a failing wall that isn't shared after all falls to one household, at its own height" {
   tab = open_tab("/")
-  tab.click("Open Touré")
-  open_wall(tab, "Maïga")
+  open_face(tab, "Touré", "Maïga")
   tab.click("One wall, shared with Maïga")
   tab.click("Report")
   expect tab.texts(css(".party header"))[0] == "Touré 144,000 F This household can go ahead alone"

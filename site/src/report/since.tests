@@ -3,11 +3,10 @@ import ../rules/blocks { add, add_sound_house, describe_side, graded, lay_roof, 
 import ../rules/face { Crack }
 import ../rules/geometry { Outline }
 import ../rules/survey { Survey }
-import ../steps { check, figures, measure, open_wall, open_with, repairs, since, start_year, title }
+import ../steps { as_it_was, both_are_right, check, figures, measure, open_face, open_plot }
+import ../steps { open_with, repairs, since, start_year, title }
 
 with test_tabs
-
-const as_it_was = "I looked, and it's as it was"
 
 fn warnings(tab: BrowserTab) -> List<Text> { tab.texts(css(".parties .callout")) }
 
@@ -32,7 +31,8 @@ test "the example's three bad walls are not seen again, on paper too" {
 
 // Returns how many of the house's faces offered the button.
 fn see_all_as_it_was(tab: BrowserTab, house: Str) -> Int {
-  for button in ["Open {house}", "Walls", css(".walls li:first-child button")] { tab.click(button) }
+  open_plot(tab, house)
+  for button in ["Walls", css(".walls li:first-child button")] { tab.click(button) }
   var count = 0
   loop {
     if tab.is_visible(as_it_was) {
@@ -51,9 +51,8 @@ fn see_all_as_it_was(tab: BrowserTab, house: Str) -> Int {
 test "a block that's all as it was has the same repairs, and its queries are open again" {
   set_time_limit(5m)
   tab = open_tab("/")
-  tab.click("Open Traoré")
-  open_wall(tab, "Kontao")
-  tab.click("I looked again, and both are right")
+  open_face(tab, "Traoré", "Kontao")
+  tab.click(both_are_right)
   start_year(tab)
 
   houses = ["Maïga", "Touré", "Cissé", "Nientao", "Diarra", "Traoré", "Kontao", "Tapo"]
@@ -87,12 +86,6 @@ fn open_a_year_on(take block: Survey) -> BrowserTab {
   tab
 }
 
-fn describe(tab: BrowserTab, house: Str, wall: Str, button: Str) {
-  for step in ["Survey", "Open {house}", "Walls"] { tab.click(step) }
-  open_wall(tab, wall)
-  for step in [button, "Back to {house}", "Back to Block"] { tab.click(step) }
-}
-
 test "a failing face behind a locked door stays in the report, year after year" {
   set_time_limit(120s)
   var block = Survey("Test")
@@ -104,8 +97,10 @@ test "a failing face behind a locked door stays in the report, year after year" 
   lost_sight: List<Text> = ["Not seen again", "{was}, now Unknown"]
 
   tab = open_a_year_on(block)
-  describe(tab, "A", "South", "Sound")
-  describe(tab, "B", "North", "Not seen")
+  open_face(tab, "A", "South")
+  tab.click("Sound")
+  open_face(tab, "B", "North")
+  tab.click("Not seen")
   expect since(tab) == lost_sight and repairs(tab) == []
   expect warnings(tab)
     == ["1 wall was damaged or failing, and hasn't been seen again. See “Since the last survey”."]
@@ -116,17 +111,21 @@ test "a failing face behind a locked door stays in the report, year after year" 
   expect title(tab) == "North wall" and tab.texts(css(".then")) == ["Failing in 2026"]
   tab.click("Go to A")
   expect tab.texts(css(".then")) == ["Sound in 2027"]
-  for button in ["Back to A", "Back to Block"] { tab.click(button) }
 
-  describe(tab, "A", "South", "Failing")
-  describe(tab, "B", "North", "Failing")
+  open_face(tab, "A", "South")
+  tab.click("Failing")
+  open_face(tab, "B", "North")
+  tab.click("Failing")
   expect since(tab) == ["No better", "{was}, now Failing"]
   expect repairs(tab) == ["The wall between A and B 18.0 m², failing. Rebuild Urgent 135,000"]
 
-  describe(tab, "A", "South", "Sound")
-  describe(tab, "B", "North", "Sound")
+  open_face(tab, "A", "South")
+  tab.click("Sound")
+  open_face(tab, "B", "North")
+  tab.click("Sound")
   expect since(tab) == ["Better", "{was}, now Sound"]
-  describe(tab, "B", "North", "Not seen")
+  open_face(tab, "B", "North")
+  tab.click("Not seen")
   expect since(tab) == lost_sight
 }
 
@@ -136,8 +135,13 @@ test "walls are worse or better, but not if they were unknown or have a face tha
   describe_side(edit block, 1, :east, graded(:worn))
   describe_side(edit block, 1, :west, :not_seen(:no_entry))
   tab = open_a_year_on(block)
-  describe(tab, "Sow", "West", "Failing")
-  for wall in ["North", "East", "South"] { describe(tab, "Sow", wall, "Worn") }
+  open_face(tab, "Sow", "West")
+  tab.click("Failing")
+  for wall in ["North", "East", "South"] {
+    open_face(tab, "Sow", wall)
+    tab.click("Worn")
+  }
+
   worse: List<Text> = [
     "Worse",
     "Sow: north wall, facing undrawn ground Was Sound in 2026, now Worn",
@@ -148,8 +152,7 @@ test "walls are worse or better, but not if they were unknown or have a face tha
 
   for button in ["Survey", "House", "Or add one and type its size"] { tab.click(button) }
   measure(tab, west: 0, north: 6, width: 6, depth: 6)
-  for button in ["Back to Block", "Open Sow", "Walls"] { tab.click(button) }
-  open_wall(tab, "6 m, shared with House")
+  open_face(tab, "Sow", "6 m, shared with House")
   expect tab.texts(css(".verdict .condition, .then")) == ["Damaged in 2026", "Worn"]
   expect since(tab) == worse
 }
@@ -159,11 +162,12 @@ test "a corrected wall is still compared with what it remembers" {
   was = "Sow: south wall, facing undrawn ground Was Failing in 2026"
   tab.click("Open Sow")
   measure(tab, west: -3, width: 9)
-  tab.click("Back to Block")
-  describe(tab, "Sow", "South", as_it_was)
+  open_face(tab, "Sow", "South")
+  tab.click(as_it_was)
   expect since(tab) == ["No better", "{was}, now Failing"]
 
-  for button in ["Undo", "Undo", "Survey", "Open Sow"] { tab.click(button) }
+  for _ in 0..2 { tab.click("Undo") }
+  open_plot(tab, "Sow")
   measure(tab, west: 2, width: 4)
   tab.click("Cut them off")
   expect tab.is_visible("House, 4 by 6 m")
