@@ -1,5 +1,5 @@
 import test_tabs { css, open_tab }
-import ../steps { title }
+import ../steps { title, trapped }
 
 with test_tabs
 
@@ -32,4 +32,12 @@ test "a click on the plan lists that house's walls, each in the condition of its
   ]
   tab.click("Back to Block")
   expect title(tab) == "Example block"
+}
+
+test "a courtyard's drain frees the roofs that pour into it" {
+  tab = open_tab("/")
+  tab.click("Open Goat yard")
+  expect trapped(tab) == ["Cissé", "Diarra"] and tab.count(css(".fault li")) == 3
+  tab.click("It has a working drain to the street")
+  expect trapped(tab) == [] and tab.count(css(".fault li")) == 0
 }

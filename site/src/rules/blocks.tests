@@ -86,6 +86,20 @@ pub fn lone_house(south: Face) -> Survey {
   block
 }
 
+// A's north side runs for 6 m along B, and then for 2 m along C.
+pub fn beside_two_houses(toward_b: Face, toward_c: Face) -> Survey {
+  var block = Survey("Test")
+  add_sound_house(edit block, "A", Outline { x: 0, y: 0, width: 8, depth: 6 })
+  add_sound_house(edit block, "B", Outline { x: 0, y: -4, width: 6, depth: 4 })
+  add_sound_house(edit block, "C", Outline { x: 6, y: -4, width: 6, depth: 4 })
+  block.change_house(1, built => {
+    describe(edit built, Span { side: :north, from: 0, to: 6 }, toward_b)
+    describe(edit built, Span { side: :north, from: 6, to: 8 }, toward_c)
+  })
+
+  block
+}
+
 // A stands north of B, and each drains to a street. Of B's north face, meters 1 to 4 have this
 // grade, and nobody was let in to see 5 to 8. Every other face is sound.
 pub fn half_seen_block(grade: Grade = :damaged) -> Survey {
