@@ -1,6 +1,6 @@
 import json
 import test_tabs { BrowserTab, css, open_tab }
-import ./rules/blocks { add, add_sound_house, beside_two_houses, graded, lay_roof, lone_house }
+import ./rules/blocks { add, add_sound_house, beside_two_houses, graded, lone_house, set_roof }
 import ./rules/condition { Grade }
 import ./rules/face { Crack }
 import ./rules/geometry { Span }
@@ -126,7 +126,7 @@ test "meters that are cut off and added again are unvisited, until both steps ar
 fn open_sow(south: Grade) -> BrowserTab {
   var block = lone_house(graded(south))
   _ = add(edit block, :street, 6, 0, depth: 6)
-  lay_roof(edit block, 1, :east, [(:east, 1, :clear)])
+  set_roof(edit block, 1, :east, spouts: [(:east, 1, :clear)])
   tab = open_with(block)
   tab.click("Open Sow")
   tab

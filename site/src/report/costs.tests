@@ -1,6 +1,6 @@
 import test_tabs { BrowserTab, css, open_tab }
 import ../rules/assessment { assess }
-import ../rules/blocks { add, graded, lay_roof, lone_house }
+import ../rules/blocks { add, graded, lone_house, set_roof }
 import ../rules/example { example_block }
 import ../rules/rates { Francs, Work }
 import ../steps { open_with, repairs }
@@ -55,7 +55,7 @@ test "the tables' sorting numbers and arrows are on the screen, but not on paper
 test "a spare spout is a job of its own, though the low edge is blocked" {
   var block = lone_house(graded(:sound))
   _ = add(edit block, :street, 0, 6, width: 6)
-  lay_roof(edit block, 1, :south, [(:south, 1, :blocked), (:north, 1, :broken)])
+  set_roof(edit block, 1, :south, spouts: [(:south, 1, :blocked), (:north, 1, :broken)])
   tab = open_with(block)
   expect repairs(tab) == [
     "Sow: roof A spout on the low edge is blocked. The water is from Sow. Clear the spout Urgent 3,000",

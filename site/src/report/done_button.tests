@@ -1,6 +1,6 @@
 import test_tabs { BrowserTab, css, in_row, open_tab }
-import ../rules/blocks { add, add_sound_house, describe, describe_side, graded, lay_roof }
-import ../rules/blocks { lone_house, terrace }
+import ../rules/blocks { add, add_sound_house, describe, describe_side, graded, lone_house }
+import ../rules/blocks { set_roof, terrace }
 import ../rules/face { Crack }
 import ../rules/geometry { Outline, Span }
 import ../rules/survey { Survey }
@@ -150,13 +150,13 @@ fn three_houses() -> Survey {
   add_sound_house(edit block, "B", Outline { x: 0, y: 6, width: 6, depth: 6 })
   add_sound_house(edit block, "C", Outline { x: 6, y: 6, width: 6, depth: 6 })
   for y in [-4, 12] { _ = add(edit block, :street, 0, y, width: 12) }
-  lay_roof(edit block, 1, :north, [(:north, 1, :clear)])
+  set_roof(edit block, 1, :north, spouts: [(:north, 1, :clear)])
   for (id, from) in [(2, 0), (3, 6)] {
     failing = graded(:failing, cracks: [Crack { meter: from + 1, width: :gaping }])
     span = Span { side: :south, from, to: from + 6 }
     block.change_house(1, built => describe(edit built, span, failing))
     describe_side(edit block, id, :north, graded(:damaged))
-    lay_roof(edit block, id, :south, [(:south, 1, :clear)])
+    set_roof(edit block, id, :south, spouts: [(:south, 1, :clear)])
   }
 
   block

@@ -1,5 +1,5 @@
 import test_tabs { css, open_tab }
-import ../rules/blocks { add, add_sound_house, describe_side, graded, lay_roof }
+import ../rules/blocks { add, add_sound_house, describe_side, graded, set_roof }
 import ../rules/geometry { Length, Outline, Side, Span }
 import ../rules/house { Spout }
 import ../rules/survey { Survey }
@@ -67,17 +67,16 @@ test "each loose end is listed, and leads to its page of the form" {
 }
 
 // B is taller than A, and stands along the first 3 m of its low edge. Their wall is damaged.
-fn beside_a_taller_house(spouts: [(Side, Int, Spout)]) -> Survey {
+fn beside_a_taller_house(spouts: List<(Side, Int, Spout)>) -> Survey {
   var block = Survey("Test")
   add_sound_house(edit block, "A", Outline { x: 0, y: 0, width: 6, depth: 6 })
   add_sound_house(edit block, "B", Outline { x: 0, y: 6, width: 3, depth: 4 })
   _ = add(edit block, :street, 3, 6, width: 3)
   _ = add(edit block, :street, -2, 10, width: 12, depth: 2)
-  block.change_house(2, built => built.set_height(5.0))
   block.enter(1, Span { side: :south, from: 0, to: 3 }, :grade(:damaged))
   describe_side(edit block, 2, :north, graded(:damaged))
-  lay_roof(edit block, 1, :south, spouts)
-  lay_roof(edit block, 2, :south, [(:south, 1, :clear)])
+  set_roof(edit block, 1, :south, spouts: spouts)
+  set_roof(edit block, 2, :south, height: 5.0, spouts: [(:south, 1, :clear)])
   block
 }
 
@@ -112,7 +111,10 @@ fn across_courtyards(depths: [Length]) -> Survey {
   add_sound_house(edit block, "A", Outline { x: 0, y: 0, width: 6, depth: 6 })
   add_sound_house(edit block, "B", Outline { x: 0, y: 12, width: 6, depth: 6 })
   _ = add(edit block, :street, 0, 18, width: 6)
-  for id in [1, 2] { lay_roof(edit block, id, :south, [(:south, 1, :clear)]) }
+  for id in [1, 2] {
+    set_roof(edit block, id, :south, spouts: [(:south, 1, :clear)])
+  }
+
   describe_side(edit block, 2, :north, graded(:damaged))
   for index, depth in depths {
     _ = add(edit block, :courtyard(false), 0, 6 + depths[..index].sum(), width: 6, depth: depth)

@@ -1,5 +1,5 @@
 import test_tabs { BrowserTab, css, open_tab }
-import ../rules/blocks { add, add_sound_house, describe_side, graded, lay_roof, lone_house }
+import ../rules/blocks { add, add_sound_house, describe_side, graded, lone_house, set_roof }
 import ../rules/face { Crack }
 import ../rules/geometry { Outline }
 import ../rules/survey { Survey }
@@ -79,7 +79,10 @@ test "a block that's all as it was has the same repairs, and its queries are ope
 
 // Opens a block in 2027, after turning its roofs to a street on their east.
 fn open_a_year_on(take block: Survey) -> BrowserTab {
-  for plot in block.houses() { lay_roof(edit block, plot.id, :east, [(:east, 1, :clear)]) }
+  for plot in block.houses() {
+    set_roof(edit block, plot.id, :east, spouts: [(:east, 1, :clear)])
+  }
+
   _ = add(edit block, :street, 6, 0, depth: 12)
   tab = open_with(block)
   start_year(tab)

@@ -114,27 +114,21 @@ pub fn half_seen_block(grade: Grade = :damaged) -> Survey {
   block
 }
 
-// Gives the roof a spout in the second meter of its low edge.
+// Gives the roof this slope, this height and just these spouts, whose meters count from 1 as the
+// form's do. If they're left out, it has a clear one in the second meter of its low edge.
 pub fn set_roof(
   edit block: Survey,
   id: PlotId,
   slope: Slope,
   height: Height = 3.0,
-  spout: Spout = :clear,
+  spouts: List<(Side, Int, Spout)>? = none,
 ) {
+  listed = spouts else [(slope.low_side else panic("this roof has no low edge"), 2, Spout.clear)]
   block.change_house(id, built => {
     built.slope = slope
     built.set_height(height)
-    if slope.low_side is some(side) { built.spouts[Spot { side, meter: 1 }] = spout }
-  })
-}
-
-// Gives the roof this slope and just these spouts, whose meters count from 1 as the form's do.
-pub fn lay_roof(edit block: Survey, id: PlotId, slope: Slope, spouts: [(Side, Int, Spout)]) {
-  block.change_house(id, built => {
-    built.slope = slope
     built.spouts =
-      Map.of(spouts, ((side, meter, spout)) => (Spot { side, meter: meter - 1 }, spout))
+      Map.of(listed, ((side, meter, spout)) => (Spot { side, meter: meter - 1 }, spout))
   })
 }
 

@@ -1,6 +1,4 @@
-import ./blocks {
-  Cell, Choice, add, generated, lay_roof, measured, set_roof, terrace, with_unchecked,
-}
+import ./blocks { Cell, Choice, add, generated, measured, set_roof, terrace, with_unchecked }
 import ./geometry { Side, Span }
 import ./survey { Pair }
 
@@ -21,7 +19,7 @@ fn two_roofs_to_a_street() -> Survey {
 test "a broken spout soaks the wall under it, with the water of every roof above" {
   var block = two_roofs_to_a_street()
   expect faults_in(block) == []
-  set_roof(edit block, 2, :east, spout: :broken)
+  set_roof(edit block, 2, :east, spouts: [(:east, 2, :broken)])
   expect faults_in(block)
     == [Fault { place: 2, cause: :broken_spout, sources: [1, 2], soaks: [own(2, :east)] }]
 }
@@ -40,7 +38,9 @@ test "spouts that pour against a taller house are one fault, with the water of t
   tall = add(edit block, :house(House()), 8, 0, depth: 2)
   _ = add(edit block, :street, 8, 2, width: 8, depth: 2)
   set_roof(edit block, 1, :east)
-  lay_roof(edit block, 2, :east, [(:east, 1, :clear), (:east, 2, :broken), (:east, 4, :clear)])
+  set_roof(edit block, 2, :east, spouts: [
+    (:east, 1, :clear), (:east, 2, :broken), (:east, 4, :clear),
+  ])
   set_roof(edit block, tall, :south, height: 6.0)
   fault = Fault { place: 2, cause: :spout_at_a_wall, sources: [1, 2], soaks: [:shared(Pair(2, 3))] }
   expect faults_in(block) == [fault]
@@ -56,8 +56,8 @@ test "spouts that pour against a taller house are one fault, with the water of t
 
 test "water is followed no further than a missing height, but its broken spout is still a fault" {
   var block = two_roofs_to_a_street()
-  set_roof(edit block, 1, :east, spout: :broken)
-  set_roof(edit block, 2, :east, height: 2.0, spout: :broken)
+  set_roof(edit block, 1, :east, spouts: [(:east, 2, :broken)])
+  set_roof(edit block, 2, :east, height: 2.0, spouts: [(:east, 2, :broken)])
   block.change_house(2, built => built.set_height(none))
   expect faults_in(block) == [
     Fault { place: 1, cause: :unmeasured_drop, sources: [1], soaks: [] },
@@ -69,7 +69,7 @@ test "water is followed no further than a missing height, but its broken spout i
 
 test "an unchecked roof has no fault but its gaps, and the water that comes to it stops there" {
   var block = two_roofs_to_a_street()
-  lay_roof(edit block, 2, :east, [(:east, 1, :broken), (:north, 1, :blocked)])
+  set_roof(edit block, 2, :east, spouts: [(:east, 1, :broken), (:north, 1, :blocked)])
   block = with_unchecked(block, [2])
   expect faults_in(block)
     == [Fault { place: 2, cause: :unchecked_roof, sources: [1, 2], soaks: [] }]
@@ -94,7 +94,7 @@ test "a closed courtyard soaks every wall round it, even of a house that sends i
 
 test "two roofs that drain into each other are one fault" {
   var block = two_roofs_to_a_street()
-  set_roof(edit block, 2, :west)
+  set_roof(edit block, 2, :west, spouts: [(:east, 2, :clear), (:west, 2, :clear)])
   expect faults_in(block)
     == [Fault { place: 1, cause: :circling, sources: [1, 2], soaks: [:shared(Pair(1, 2))] }]
 }
@@ -120,7 +120,7 @@ test "a loop of three roofs soaks each wall that it crosses, whichever was drawn
 
 test "a blocked spout traps water only if no other runs" {
   var block = two_roofs_to_a_street()
-  set_roof(edit block, 2, :east, spout: :blocked)
+  set_roof(edit block, 2, :east, spouts: [(:east, 2, :blocked)])
   expect faults_in(block).map(fault => fault.cause) == [:blocked_spout]
   block.change_house(2, built => built.spouts[Spot { side: :east, meter: 3 }] = :clear)
   expect faults_in(block).map(fault => fault.cause) == [:spare_spout]

@@ -47,7 +47,7 @@ test "a soaked wall is urgent if it's damaged, and brings in the roofs above wit
   var block = terrace(2)
   _ = add(edit block, :street, 8, 0)
   set_roof(edit block, 1, :east)
-  set_roof(edit block, 2, :east, spout: :broken)
+  set_roof(edit block, 2, :east, spouts: [(:east, 2, :broken)])
   describe_side(edit block, 2, :east, graded(:worn))
   expect repairs_in(block).map(repair => repair.is_urgent) == [true, false]
   describe_side(edit block, 2, :east, graded(:damaged))

@@ -22,9 +22,9 @@ test "water steps from roof to roof down to the street" {
 
 test "a blocked spout traps its roof and those above it, and a broken one doesn't" {
   var block = cascade()
-  set_roof(edit block, 2, :east, spout: :blocked)
+  set_roof(edit block, 2, :east, spouts: [(:east, 2, :blocked)])
   expect trapped(block) == [1, 2]
-  set_roof(edit block, 2, :east, spout: :broken)
+  set_roof(edit block, 2, :east, spouts: [(:east, 2, :broken)])
   expect trapped(block) == []
 }
 
