@@ -102,14 +102,14 @@ test "a survey or a file from before there were years has none, and nothing to c
 }
 
 // The page saved this when every house had a height. It's the example, with its queries confirmed.
-const earlier_example: Str = embed "earlier_example.json"
+const older_save: Str = embed "older_save.json"
 
-test "a survey or a file from an earlier version keeps its heights and its confirmations" {
+test "an older save, in the browser or a file, keeps its heights and its confirmations" {
   tab = open_tab("/")
   if each(true, false) {
-    open_file(tab, earlier_example.bytes)
+    open_file(tab, older_save.bytes)
   } else {
-    tab.store(:unsent, "survey", earlier_example)
+    tab.store(:unsent, "survey", older_save)
   }
 
   tab.click("Report")
@@ -157,12 +157,12 @@ const broken_survey = `{"name":"Sanfil","plots":[[1,`
 
 // Saves each unreadable survey that the menu offers, and returns what those files hold.
 fn rescued(tab: BrowserTab) -> List<Text> {
-  earlier = tab.downloads().size
+  before = tab.downloads().size
   tab.click("Block menu")
   offers = tab.texts(css("[role=menuitem]", showing: "unreadable"))
   tab.press("escape")
   for offer in offers { choose(tab, offer) }
-  tab.downloads()[earlier..].map(file => file.body.utf8() else panic("this isn't text"))
+  tab.downloads()[before..].map(file => file.body.utf8() else panic("this isn't text"))
 }
 
 fn start_a_block(tab: BrowserTab) {

@@ -212,8 +212,8 @@ test "a yes doesn't cover damage that another tab recorded while the question wa
   expect tab.is_visible("House, 5 by 6 m")
 }
 
-// An earlier version saved this. The house is 1 m wide, but has a record of a second meter.
-const narrowed_earlier = `{"name":"Old","prices":{"chosen":[]},"plots":[[1,{"id":1,"name":"Sow",`
+// In this older save, the house is 1 m wide, but has a record of a second meter.
+const older_narrowed = `{"name":"Old","prices":{"chosen":[]},"plots":[[1,{"id":1,"name":"Sow",`
   + `"outline":{"x":0,"y":0,"width":1,"depth":1},`
   + `"use":{"house":{"height":3.0,"slope":"unrecorded","spouts":[],"meters":[`
   + `[{"side":"north","meter":0},{"seen":{"grade":"sound","cracks":[]}}],`
@@ -222,7 +222,7 @@ const narrowed_earlier = `{"name":"Old","prices":{"chosen":[]},"plots":[[1,{"id"
 
 test "a meter that was cut off in an older save doesn't come back as seen" {
   tab = open_tab("/")
-  tab.store(:unsent, "survey", narrowed_earlier)
+  tab.store(:unsent, "survey", older_narrowed)
   tab.click("Open Sow")
   expect conditions(tab)[0] == "Sound"
   measure(tab, width: 2)

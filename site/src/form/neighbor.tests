@@ -171,7 +171,7 @@ test "a crack is queried once the meter opposite is seen, though its wall was co
 }
 
 // The wall was confirmed by a version that queried every gaping crack, and kept no list of them.
-fn open_confirmed_earlier(meter: Int) -> BrowserTab {
+fn open_older_confirmed(meter: Int) -> BrowserTab {
   var block = cracked_block(meter, :worn)
   wall = walls.find_walls(block)[:shared(Pair(1, 2))]
   block.confirm(wall)
@@ -185,7 +185,7 @@ fn open_confirmed_earlier(meter: Int) -> BrowserTab {
 
 test "an older save's confirmation covers just the cracks that had a seen meter opposite" {
   meter = each(4, 7)
-  tab = open_confirmed_earlier(meter)
+  tab = open_older_confirmed(meter)
   expect_asked(tab, [])
   tab.click(same_all_along)
   expect_asked(tab, if meter == 4 { [] } else { [grades_differ, gapes_in(7)] })

@@ -26,7 +26,7 @@ pub table Spout | label: Str {
 }
 
 pub type House {
-  // These two are read by `height`. Earlier versions saved just the first, which counts as entered.
+  // These two are read by `height`. An older save has just the first, which counts as entered.
   last_height: Height = 3.0,
   has_height: Bool = true,
 

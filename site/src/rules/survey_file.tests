@@ -34,8 +34,8 @@ test "a file is read only if each crack and spout is on its wall" {
   expect (read(text) is not none) == (width > 3 and depth > 1)
 }
 
-// An earlier version left a record of the meter that it had cut off.
-test "a file from an earlier version is read" {
+// This one still has the record of a meter that was cut off.
+test "an older save is read" {
   text = `{"name":"Old","prices":{"chosen":[]},"plots":[[1,{"id":1,"name":"Sow",`
     + `"outline":{"x":0,"y":0,"width":1,"depth":1},`
     + `"use":{"house":{"height":3.0,"slope":"unrecorded","spouts":[],"meters":[`

@@ -18,8 +18,8 @@ pub fn House.damage_cut_off(self, was: Outline, now: Outline) -> List<Spot> {
   @damaged_meters(was).filter(spot => was.carry(spot, now) is none)
 }
 
-// Keeps the records of the meters that are on both outlines. A survey that was saved by an earlier
-// version may have records beyond the end of a wall, and those are dropped too.
+// Keeps the records of the meters that are on both outlines. An older save may have records beyond
+// the end of a wall, and those are dropped too.
 pub fn House.remeasured(self, was: Outline, now: Outline) -> House {
   claim keeps_records(self, was, result, now)
   claim result.is_blank_where_added(was, now)
