@@ -1,8 +1,8 @@
 // A confirmation says that somebody looked again at a queried wall, and stands by both its faces.
 //
-// It's set aside, and holds again if that's put back, for as long as either face reads differently
-// or the wall raises a query that it doesn't cover (`is_confirmed`). It lapses for good when a move
-// changes what's opposite what (`carried`), and at a new year.
+// It's set aside for as long as either face reads differently, or the wall raises a query that it
+// doesn't cover (`is_confirmed`). It lapses for good at a new year, or when a move changes what's
+// opposite what (`carried`).
 //
 // A survey keeps each pair's confirmation in three maps, since that's how it's saved:
 // - `confirmed` has the wall's two faces, as they were when it was confirmed.
@@ -42,10 +42,17 @@ pub fn Survey.confirm(edit self, wall: Wall) {
     wall.id() == :shared(pair) or @confirms_alike(old self, pair)
   }
 
-  // It covers no crack that wasn't being queried.
+  // It covers no crack or mismatch that wasn't being queried.
   claim if wall.back is some(far) {
     @confirmed_cracks.get(Pair(wall.front.owner, far.owner)) is some(covered)
       and every id in covered { is_queried_crack(old self, wall.front, far, id) }
+  }
+
+  claim if wall.back is some(far) {
+    @confirmed_in_part.get(Pair(wall.front.owner, far.owner)) is some(covered)
+      and every mismatch in covered {
+        queries.differ_in_part_by(old self, wall.front, far, mismatch)
+      }
   }
 
   claim identical(@plots, old @plots)
