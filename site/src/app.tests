@@ -5,8 +5,8 @@ import ./rules/example { example_block }
 import ./rules/geometry { Side }
 import ./rules/house { House }
 import ./rules/survey { Survey }
-import ./steps { figures, measure, open_face, open_phone, open_roof, open_wall, open_with, repairs }
-import ./steps { start_year, trapped }
+import ./steps { choose, figures, measure, open_face, open_phone, open_roof, open_wall, open_with }
+import ./steps { repairs, start_year, trapped }
 
 with test_tabs
 
@@ -28,6 +28,59 @@ test "one house is surveyed from start to finish" {
   tab.click("Report")
   expect tab.texts(css(".figure")) == ["0", "1 of 4", "0", "6,000 F"]
   expect tab.is_visible("The survey is complete") and tab.count(css(".loose-ends li")) == 0
+}
+
+test "README.md's example works as it's shown" {
+  set_time_limit(120s)
+  add_one = "Or add one and type its size"
+  tab = open_tab("/")
+  choose(tab, "Start a new block")
+  tab.type("Name of the block", "Corner")
+  tab.click("Start")
+
+  for name in ["Sow", "Bah"] {
+    for button in ["House", add_one] { tab.click(button) }
+    tab.type("Household", name)
+    expect tab.is_visible("House, 6 by 6 m")
+  }
+
+  for button in ["Street", add_one] { tab.click(button) }
+  for (field, meters) in [
+    ("West to east, in m", "12"), ("West edge at", "0"), ("North edge at", "6"),
+  ] {
+    tab.type(field, meters)
+  }
+
+  tab.click("Apply measurements")
+
+  for (house, side, grade) in [("Sow", Side.east, "Worn"), ("Bah", Side.south, "Damaged")] {
+    open_face(tab, house, "North")
+    for next in Side.all {
+      tab.click(if next == side { grade } else { "Sound" })
+      tab.click(if next == :west { "Done" } else { "Next wall" })
+    }
+  }
+
+  for (house, slope, height) in [("Sow", "East", "4"), ("Bah", "South", "3")] {
+    open_roof(tab, house)
+    tab.click(role(:radio, slope))
+    tab.type("Height of the roof in meters", height)
+    tab.click("Add spout")
+  }
+
+  tab.type(css(".spouts select"), "Broken")
+
+  expect figures(tab) == ["2", "2 of 7", "0", "51,000 F"]
+    and tab.is_visible("The survey is complete")
+  expect tab.texts(css(".party h4")) == ["Sow and Bah"]
+  expect repairs(tab) == [
+    "Bah: south wall, on Street 1 18.0 m², damaged, soaked by water from Sow and Bah. Patch and replaster Urgent 36,000",
+    "Bah: roof A broken spout pours down the wall. The water is from Sow and Bah. Replace the spout Urgent 3,000",
+    "The wall between Sow and Bah 24.0 m², worn. Replaster At replastering 12,000",
+  ]
+
+  for button in [css(".party button")[..], "Yes, it's done"] { tab.click(button) }
+  expect figures(tab).last() == "15,000 F"
 }
 
 // Draws a house as a surveyor would, with a spout on its low south edge, but gives it no height.
