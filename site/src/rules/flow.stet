@@ -99,8 +99,10 @@ pub fn downstream(network: Network, start: PlotId) -> List<PlotId> {
 
   var reached: List<PlotId> = [start], done = 0
   while done < reached.size {
-    // Only roofs that the water reaches are listed, and those that are done pour onto no others.
+    // Only roofs that the water reaches are listed.
     invariant reached.has(start) and every roof in reached { reaches(network, start, roof) }
+
+    // Those that are done pour onto no others.
     invariant every i in 0..done {
       every next: PlotId {
         if pours_onto(network, reached[i], next) { reached.has(next) }
@@ -109,6 +111,7 @@ pub fn downstream(network: Network, start: PlotId) -> List<PlotId> {
 
     from = reached[done]
     for at, step in network[from] {
+      // A roof that's added is reached by way of this one.
       invariant every roof in reached { reaches(network, start, roof) }
       invariant every i in 0..at {
         if network[from][i] is :onto(next) { reached.has(next) }

@@ -346,6 +346,7 @@ proof fn unqueried_wall_is_alike(block: Survey, wall: Wall, a: Plot, b: Plot) {
     not block.is_in_doubt(wall)
   claim are_built_alike(block, a, b)
 
+  // Meters that are as far along the two faces are opposite each other on the plan.
   geometry.contact_is_mutual(a.outline, b.outline)
   if wall.back is some(back)
       and wall.stretch_of(a.id) is some(near)
